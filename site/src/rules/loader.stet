@@ -1,0 +1,133 @@
+// The loader, who walks down the queue and gives each vehicle a lane, or a reason why there's none.
+import ./deck { Deck }
+import ./lane { Lane, Rider }
+import ./ports { Port }
+import ./vehicles { Vehicle }
+
+// A vehicle that isn't going this way is waiting for some other boat, and isn't being refused.
+pub type Verdict = board(lane: Size, rider: Rider) | no_room | would_trap | not_this_way
+
+pub data Decision { vehicle: Vehicle, verdict: Verdict }
+
+pub fn Decision.is_boarding(self) -> Bool { @verdict is :board(_, _) }
+
+// For each destination that this boat is any use for, the port at which to get off.
+pub type Connections = Map<Port, Port>
+
+spec fn booking(deck: Deck, connections: Connections, vehicle: Vehicle) -> Rider? {
+  deck.book(vehicle, try connections.get(vehicle.destination))
+}
+
+pub spec fn meters_given(decisions: [Decision], lane: Int) -> Int {
+  decisions.sum(decision => match decision.verdict {
+    :board(given, rider) if given == lane => rider.meters()
+    else => 0
+  })
+}
+
+// Whether a lane is long enough for a rider, once it has taken its share of those who are `ahead`.
+spec fn has_room(deck: Deck, ahead: [Decision], lane: Int, rider: Rider) -> Bool {
+  meters_given(ahead, lane) + rider.meters() <= deck.lanes[lane].free_meters()
+}
+
+spec fn can_take(deck: Deck, ahead: [Decision], lane: Int, rider: Rider) -> Bool {
+  has_room(deck, ahead, lane, rider) and deck.lanes[lane].admits(rider, deck.ramp())
+}
+
+// A rider boards if any of the first `lane_count` lanes can take them. If none can, the reason is
+// true.
+spec fn is_owed(
+  verdict: Verdict,
+  rider: Rider,
+  ahead: [Decision],
+  deck: Deck,
+  lane_count: Int,
+) -> Bool {
+  match verdict {
+    :board(lane, boarder) =>
+      boarder == rider and lane < lane_count and can_take(deck, ahead, lane, rider)
+    :no_room => every lane in 0..lane_count { not has_room(deck, ahead, lane, rider) }
+    :would_trap => (any lane in 0..lane_count { has_room(deck, ahead, lane, rider) })
+      and every lane in 0..lane_count { not can_take(deck, ahead, lane, rider) }
+    :not_this_way => false
+  }
+}
+
+// A verdict depends on those who are ahead in the queue, and not at all on those behind. So a
+// newcomer never takes a place that an earlier vehicle could have had.
+pub spec fn is_fair(
+  decision: Decision,
+  ahead: [Decision],
+  deck: Deck,
+  connections: Connections,
+) -> Bool {
+  rider = booking(deck, connections, decision.vehicle) else return decision.verdict is :not_this_way
+  is_owed(decision.verdict, rider, ahead, deck, deck.lanes.size)
+}
+
+// Decides who sails, from the front of the queue to the back.
+pub fn decide(deck: Deck, queue: [Vehicle], connections: Connections) -> List<Decision> {
+  claim result.map(decision => decision.vehicle) == queue
+  claim every i in 0..result.size { is_fair(result[i], result[..i], deck, connections) }
+  claim every lane in 0..deck.lanes.size {
+    meters_given(result, lane) <= deck.lanes[lane].free_meters()
+  }
+
+  var decisions = List<Decision>()
+  for at, vehicle in queue {
+    invariant decisions.map(decision => decision.vehicle) == queue[..at]
+    invariant every i in 0..at { is_fair(decisions[i], decisions[..i], deck, connections) }
+    invariant every lane in 0..deck.lanes.size {
+      meters_given(decisions, lane) <= deck.lanes[lane].free_meters()
+    }
+
+    var verdict = Verdict.not_this_way
+    if connections.get(vehicle.destination) is some(port)
+        and deck.book(vehicle, port) is some(rider) {
+      verdict = find_lane(deck, decisions, rider)
+    }
+
+    decisions.push(Decision { vehicle, verdict })
+  }
+
+  decisions
+}
+
+// Of the lanes that can take the rider, this prefers the least mixed, and then the tightest fit.
+fn find_lane(deck: Deck, ahead: [Decision], rider: Rider) -> Verdict {
+  claim is_owed(result, rider, ahead, deck, deck.lanes.size)
+
+  var verdict = Verdict.no_room, best = (0, 0)
+  for i, lane in deck.lanes {
+    invariant is_owed(verdict, rider, ahead, deck, i)
+
+    given = boarders(ahead, i)
+    free = lane.free_meters() - given.sum(other => other.meters())
+    if free < rider.meters() { continue }
+    if not lane.admits(rider, deck.ramp()) {
+      if verdict is :no_room { verdict = :would_trap }
+      continue
+    }
+
+    cost = (mixing(lane.riders + given, rider), free)
+    if verdict is not :board(_, _) or cost < best { (verdict, best) = (:board(i, rider), cost) }
+  }
+
+  verdict
+}
+
+// A lane that's all for one port empties at once, and is then open to anyone. So the loader would
+// rather add to such a lane than start an empty one, and would rather do that than mix ports.
+fn mixing(others: [Rider], rider: Rider) -> Int {
+  if others.is_empty() { 1 } else if others.any(other => other.call == rider.call) { 0 } else { 2 }
+}
+
+// Those who were given this lane.
+pub fn boarders(decisions: [Decision], lane: Int) -> List<Rider> {
+  claim result.sum(rider => rider.meters()) == meters_given(decisions, lane)
+
+  decisions.filter_map(decision => match decision.verdict {
+    :board(given, rider) if given == lane => rider
+    else => none
+  })
+}

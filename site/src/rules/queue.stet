@@ -1,0 +1,54 @@
+// The vehicles that are waiting at one pier.
+import ./deck { Deck }
+import ./loader { Connections, Decision }
+import ./vehicles { Vehicle }
+
+// The front of the queue comes first. Only the two methods below can change it, so whoever is left
+// behind stays ahead of everyone who comes later.
+pub type Queue { pub readonly vehicles: List<Vehicle> = [] }
+
+pub fn Queue.new() -> Queue { Queue {} }
+
+pub fn Queue.meters(self) -> Int { @vehicles.sum(vehicle => vehicle.kind.meters) }
+
+pub fn Queue.join(edit self, vehicle: Vehicle) {
+  claim @vehicles == old @vehicles + [vehicle]
+
+  @vehicles.push(vehicle)
+}
+
+// Loads a boat that's at the pier, and returns what the loader decided for each vehicle.
+pub fn Queue.load(edit self, edit deck: Deck, connections: Connections) -> List<Decision> {
+  // Everyone is considered, in the order in which they came.
+  claim result.map(decision => decision.vehicle) == old @vehicles
+  claim every i in 0..result.size {
+    loader.is_fair(result[i], result[..i], old deck, connections)
+  }
+
+  // Those who don't board stay in the queue, in the same order.
+  claim @vehicles == result.filter(it => not it.is_boarding()).map(it => it.vehicle)
+
+  // Each lane gains just those who were given it, and loses nobody.
+  claim deck.lanes.size == old deck.lanes.size and deck.itinerary == old deck.itinerary
+  claim every i in 0..deck.lanes.size {
+    is_permutation(deck.lanes[i].riders, (old deck.lanes)[i].riders + loader.boarders(result, i))
+  }
+
+  decisions = loader.decide(deck, @vehicles, connections)
+  for i in 0..deck.lanes.size {
+    invariant (deck.ramps, deck.call, deck.itinerary) == old (deck.ramps, deck.call, deck.itinerary)
+    invariant deck.lanes.size == old deck.lanes.size
+    invariant every later in i..deck.lanes.size { deck.lanes[later] == (old deck.lanes)[later] }
+    invariant every done in 0..i {
+      is_permutation(
+        deck.lanes[done].riders,
+        (old deck.lanes)[done].riders + loader.boarders(decisions, done),
+      )
+    }
+
+    deck.take_on(i, loader.boarders(decisions, i))
+  }
+
+  @vehicles = decisions.filter(it => not it.is_boarding()).map(it => it.vehicle)
+  decisions
+}

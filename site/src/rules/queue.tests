@@ -1,0 +1,102 @@
+import ./loader { Verdict }
+import ./models { Model }
+import ./ports { Port }
+import ./vehicles { Kind }
+
+const direct: Connections = Map.of(Port.all, port => (port, port))
+
+fn deck_bound_for(model: Model, onward: [Port]) -> Deck {
+  var deck = Deck.new(model, :rowan)
+  for port in onward { deck.add_call(port) }
+  deck
+}
+
+// The vehicles are numbered from `first_id`.
+fn add(edit queue: Queue, first_id: Int, wanted: [(Kind, Port)]) {
+  for i, (kind, destination) in wanted {
+    queue.join(Vehicle { id: first_id + i, kind, destination })
+  }
+}
+
+fn waiting(queue: Queue) -> List<Int> { queue.vehicles.map(vehicle => vehicle.id) }
+
+fn parked(deck: Deck) -> List<List<Int>> {
+  deck.lanes.map(lane => lane.riders.map(rider => rider.vehicle.id))
+}
+
+test "the loader keeps each port's vehicles together while there are lanes to spare" {
+  var deck = deck_bound_for(:otter, [:gorse, :thrift]), queue = Queue()
+  add(edit queue, 1, [(:car, :gorse), (:car, :thrift), (:van, :gorse), (:van, :thrift)])
+  _ = queue.load(edit deck, direct)
+  expect parked(deck) == [[1, 3], [2, 4], []]
+}
+
+test "a short car slips aboard past a truck that doesn't fit, and the truck is first next time" {
+  var deck = deck_bound_for(:puffin, [:gorse]), queue = Queue()
+  add(edit queue, 1, [(:truck, :gorse); 4])
+  add(edit queue, 5, [(:car, :gorse)])
+  expect queue.load(edit deck, direct)[3].verdict == :no_room
+  expect waiting(queue) == [4]
+
+  add(edit queue, 6, [(:truck, :gorse); 3])
+  var next = deck_bound_for(:puffin, [:gorse])
+  _ = queue.load(edit next, direct)
+  expect waiting(queue) == [8]
+}
+
+test "a car for a later port is left behind when it would trap those aboard, though there's room" {
+  var deck = deck_bound_for(:puffin, [:gorse, :thrift, :yarrow])
+  var at_rowan = Queue()
+  var at_gorse = Queue()
+  add(edit at_rowan, 1, [(:truck, :thrift); 3])
+  _ = at_rowan.load(edit deck, direct)
+  _ = deck.arrive()
+  add(edit at_gorse, 4, [(:car, :yarrow), (:car, :thrift), (:car, :heather)])
+  verdicts = at_gorse.load(edit deck, direct).map(decision => decision.verdict)
+  expect verdicts[0] == :would_trap and verdicts[2] == :not_this_way
+  expect waiting(at_gorse) == [4, 6]
+}
+
+test "a vehicle that changes boats is booked to the port where it changes" {
+  var deck = deck_bound_for(:puffin, [:gorse]), queue = Queue()
+  add(edit queue, 1, [(:car, :yarrow)])
+  _ = queue.load(edit deck, Map.of([Port.yarrow], port => (port, Port.gorse)))
+  expect deck.riders().map(rider => rider.port) == [Port.gorse]
+}
+
+type Offset = Int where 1 <= it <= 3
+const round: List<Port> = [:rowan, :gorse, :harebell, :samphire]
+
+// The model knows nothing of calls or bookings. It only lets a vehicle out if it's at the end of
+// its lane that's at the pier.
+test "round after round, everyone can drive straight off at their own port" (
+  model: Model,
+  arrivals: List<List<(Kind, Offset)>>,
+) {
+  var deck = deck_bound_for(model, round[1..]), queues = List.filled(4, Queue()), next_id = 0
+  for call, newcomers in arrivals {
+    here = call % 4
+    add(
+      edit queues[here],
+      next_id,
+      newcomers.map(((kind, offset)) => (kind, round[(here + offset) % 4])),
+    )
+    next_id += newcomers.size
+    _ = queues[here].load(edit deck, direct)
+
+    var lanes = deck.lanes.map(lane => lane.riders.map(rider => rider.vehicle))
+    port = round[(here + 1) % 4]
+    is_bow_in = model.ramps == :both_ends and call % 2 == 0
+    for i, length in models.lane_lengths(model) {
+      expect lanes[i].sum(vehicle => vehicle.kind.meters) <= length
+      if is_bow_in { lanes[i].reverse() }
+      while lanes[i].last()?.destination == port { _ = lanes[i].pop() }
+      if is_bow_in { lanes[i].reverse() }
+      expect lanes[i].all(vehicle => vehicle.destination != port)
+    }
+
+    deck.add_call(round[here])
+    _ = deck.arrive()
+    expect parked(deck) == lanes.map(lane => lane.map(vehicle => vehicle.id))
+  }
+}
