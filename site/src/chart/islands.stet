@@ -1,0 +1,79 @@
+// Where the islands are, and the shapes of their coasts and roads.
+import math { pi, tau }
+import shading { Vec2, cos, direction, sin, vec2 }
+import ../rules/ports { Port }
+import ./path { Path, Pose }
+
+// `seed` shapes the coast, and `facing` is the angle at which the pier points out to sea. `hand` is
+// 1 if the queue trails away to the right of that, and -1 if it goes to the left.
+pub data Island { center: Vec2, radius: F32, seed: F32, facing: F32 = 0, hand: F32 = 1 }
+
+pub table island(port: Port) -> Island {
+  :rowan    => Island { center: vec2(-205, -100), radius: 50, seed: 1.0, facing: 0.35, hand: 1 }
+  :gorse    => Island { center: vec2(-25, -160), radius: 47, seed: 2.3, facing: 1.25, hand: -1 }
+  :harebell => Island { center: vec2(5, 30), radius: 45, seed: 3.9, facing: 3.3, hand: 1 }
+  :samphire => Island { center: vec2(-200, 115), radius: 48, seed: 5.2, facing: 0.15, hand: -1 }
+  :thrift   => Island { center: vec2(185, -140), radius: 46, seed: 6.1, facing: 2.2, hand: 1 }
+  :heather  => Island { center: vec2(245, 50), radius: 52, seed: 7.7, facing: 3.2, hand: -1 }
+  :yarrow   => Island { center: vec2(125, 185), radius: 45, seed: 9.4, facing: 3.3, hand: -1 }
+}
+
+// Nobody lives on these.
+pub const skerries: List<Island> = [
+  Island { center: vec2(-290, 15), radius: 13, seed: 0.4 },
+  Island { center: vec2(-268, 32), radius: 6, seed: 1.4 },
+  Island { center: vec2(-125, -190), radius: 11, seed: 2.9 },
+  Island { center: vec2(-142, -203), radius: 5, seed: 3.3 },
+  Island { center: vec2(80, -205), radius: 9, seed: 4.6 },
+  Island { center: vec2(290, -70), radius: 12, seed: 5.8 },
+  Island { center: vec2(308, -92), radius: 5, seed: 6.6 },
+  Island { center: vec2(245, 175), radius: 14, seed: 7.1 },
+  Island { center: vec2(-85, 205), radius: 12, seed: 8.5 },
+  Island { center: vec2(-62, 218), radius: 5, seed: 9.9 },
+]
+
+pub const all_land: List<Island> = Port.all.map(port => island(port)) + skerries
+
+// How far the coast is from the center, at this angle.
+pub fn Island.reach(self, angle: F32) -> F32 {
+  bays = cos(angle * 2 + @seed * 2.1) * 0.12 + cos(angle * 3 + @seed * 4.7) * 0.08
+  @radius * (1 + bays + cos(angle * 5 + @seed * 1.3) * 0.045)
+}
+
+// Roughly how far a place is from the sea. It's negative offshore.
+pub fn Island.inland(self, at: Vec2) -> F32 {
+  offset = at - @center
+  @reach(offset.y.atan2(offset.x)) - offset.length()
+}
+
+// The place that's a part of a turn round from the pier, and a part of the way out to the coast.
+pub fn Island.place(self, turn: F32, outward: F32) -> Vec2 {
+  angle = @facing + turn * tau * @hand
+  @center + direction(angle) * (@reach(angle) * outward)
+}
+
+pub const pier_length: F32 = 13
+
+// The end of the pier, looking out to sea.
+pub fn Island.pier_head(self) -> Pose {
+  Pose { at: @place(0, 1), heading: direction(@facing) }.moved(pier_length - 4)
+}
+
+// One road goes round each island. The village is this far round it, so the way down to the pier,
+// where vehicles queue, is much longer than the way back up.
+pub const village_turn: F32 = 0.72
+
+fn Island.road_place(self, turn: F32) -> Vec2 {
+  @place(turn, 0.66 + sin(turn * pi * 9 + @seed) * 0.075)
+}
+
+pub fn Island.road_down(self) -> Path {
+  bends = List.filled_by(14, k => @road_place(village_turn - F32(k) * 0.049))
+  Path.smooth(bends + [@place(0, 0.72), @place(0, 1), @pier_head().at])
+}
+
+pub fn Island.road_up(self) -> Path {
+  head = @pier_head().moved(0, -2 * @hand)
+  bends = List.filled_by(5, k => @road_place(village_turn + F32(4 - k) * 0.05))
+  Path.smooth([head.at, head.place(-pier_length), head.place(-pier_length - 7)] + bends)
+}

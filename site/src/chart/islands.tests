@@ -1,0 +1,20 @@
+test "each road keeps to dry land as far as the pier" {
+  land = island(each(Port.all))
+  for pose in land.road_down().poses(0, land.road_down().length() - pier_length - 4, 2) {
+    expect land.inland(pose.at) > 6
+  }
+
+  for pose in land.road_up().poses(pier_length + 4, land.road_up().length(), 2) {
+    expect land.inland(pose.at) > 6
+  }
+}
+
+test "each island's two roads meet in its village" {
+  land = island(each(Port.all))
+  expect (land.road_up().place_at(999) - land.road_down().place_at(0)).length() < 0.01
+}
+
+test "each pier ends in the sea" {
+  head = island(each(Port.all)).pier_head()
+  expect all_land.all(land => land.inland(head.at) < -5)
+}
