@@ -24,15 +24,34 @@ pub const skerries: List<Island> = [
   Island { center: vec2(-268, 32), radius: 6, seed: 1.4 },
   Island { center: vec2(-125, -190), radius: 11, seed: 2.9 },
   Island { center: vec2(-142, -203), radius: 5, seed: 3.3 },
-  Island { center: vec2(80, -205), radius: 9, seed: 4.6 },
+  Island { center: vec2(92, -208), radius: 9, seed: 4.6 },
   Island { center: vec2(290, -70), radius: 12, seed: 5.8 },
   Island { center: vec2(308, -92), radius: 5, seed: 6.6 },
-  Island { center: vec2(245, 175), radius: 14, seed: 7.1 },
+  Island { center: vec2(255, 178), radius: 14, seed: 7.1 },
   Island { center: vec2(-85, 205), radius: 12, seed: 8.5 },
   Island { center: vec2(-62, 218), radius: 5, seed: 9.9 },
 ]
 
-pub const all_land: List<Island> = Port.all.map(port => island(port)) + skerries
+// These join on to the islands, away from the sea lanes, and give each its own outline.
+pub const headlands: List<Island> = [
+  Island { center: vec2(-258, -118), radius: 22, seed: 0.7 },
+  Island { center: vec2(-283, -141), radius: 12, seed: 1.9 },
+  Island { center: vec2(-182, -160), radius: 14, seed: 2.6 },
+  Island { center: vec2(24, -190), radius: 19, seed: 3.1 },
+  Island { center: vec2(-80, -172), radius: 14, seed: 4.4 },
+  Island { center: vec2(49, 48), radius: 15, seed: 5.0 },
+  Island { center: vec2(-236, 160), radius: 21, seed: 6.3 },
+  Island { center: vec2(-262, 181), radius: 11, seed: 7.4 },
+  Island { center: vec2(-172, 166), radius: 13, seed: 8.0 },
+  Island { center: vec2(232, -172), radius: 20, seed: 8.8 },
+  Island { center: vec2(160, -186), radius: 13, seed: 9.1 },
+  Island { center: vec2(292, 14), radius: 18, seed: 0.2 },
+  Island { center: vec2(284, 102), radius: 15, seed: 1.1 },
+  Island { center: vec2(176, 208), radius: 18, seed: 2.2 },
+]
+
+pub const green_land: List<Island> = Port.all.map(port => island(port)) + headlands
+pub const all_land: List<Island> = green_land + skerries
 
 // How far the coast is from the center, at this angle.
 pub fn Island.reach(self, angle: F32) -> F32 {

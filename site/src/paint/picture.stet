@@ -1,0 +1,30 @@
+// Puts one frame together.
+import browser
+import gpu
+import graphics as g
+import shading { Camera2d }
+import ../chart/islands
+import ../rules/ports { Port }
+import ./roads
+import ./shapes { Shape, Shapes }
+import ./terrain
+
+// The parts of the picture that never change, which stay on the GPU.
+pub type Backdrop { survey: g.Texture, scenery: gpu.Buffer<Shape> }
+
+pub fn Backdrop.new() -> Backdrop {
+  var sketch = Shapes()
+  for port in Port.all { roads.add(edit sketch, islands.island(port)) }
+
+  Backdrop { survey: terrain.survey(), scenery: gpu.Buffer.of(sketch) }
+}
+
+pub fn draw(canvas: HTMLCanvasElement, backdrop: Backdrop, view: Camera2d, time: F32) {
+  frame = g.Frame.new(canvas)
+  blur = view.size.y / F32(frame.height)
+  frame.render_to_screen(shading.black, (edit pass) => {
+    pass.camera = view
+    pass.fill(pixel => terrain.color_at(backdrop.survey, pixel.position_2d(), time, blur))
+    shapes.draw(edit pass, backdrop.scenery, :alpha, blur)
+  })
+}
