@@ -7,9 +7,11 @@ import extra/gestures
 import ./page/camera { Camera }
 import ./paint/picture { Backdrop }
 import ./rules/ports { Port }
+import ./world/world { World }
 
 var screen: HTMLCanvasElement? = none
 var has_gpu: Bool? = none
+var world = World()
 var camera = Camera {}
 var pointers = gestures.Pointers.new()
 
@@ -30,12 +32,15 @@ task play {
   run while @has_gpu == true and @screen is some(canvas)
 
   backdrop = Backdrop()
+  var last_frame = await Window.next_frame()
   loop {
     now = await Window.next_frame()
+    @world.step(F32(min(now - last_frame, 250) / 1000))
+    last_frame = now
     graphics.resize_to_display(canvas)
     size = vec2(F32(canvas.client_width), F32(canvas.client_height))
     if size != @camera.size { @camera = Camera { size }.framing(Port.all) }
-    picture.draw(canvas, backdrop, @camera.view(), F32(now / 1000))
+    picture.draw(canvas, backdrop, @camera.view(), @world)
   }
 }
 

@@ -4,9 +4,9 @@ import ../rules/ports { Port }
 import ./islands { Island }
 import ./path { Path }
 
-// A course runs straight out from a pier for at least this far, so that boats lie square to it.
-const straight_run: F32 = 32
-const turning_room: F32 = 52
+// A course runs straight out from a pier before it bends, so that boats lie square to it.
+const straight_run: F32 = 17
+const turning_room: F32 = 56
 
 // The course from one pier head to another. It keeps to the right, so that boats which are going
 // opposite ways pass clear of each other.

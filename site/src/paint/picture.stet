@@ -5,6 +5,9 @@ import graphics as g
 import shading { Camera2d }
 import ../chart/islands
 import ../rules/ports { Port }
+import ../world/world { World }
+import ./boats
+import ./tracks
 import ./roads
 import ./shapes { Shape, Shapes }
 import ./terrain
@@ -19,12 +22,21 @@ pub fn Backdrop.new() -> Backdrop {
   Backdrop { survey: terrain.survey(), scenery: gpu.Buffer.of(sketch) }
 }
 
-pub fn draw(canvas: HTMLCanvasElement, backdrop: Backdrop, view: Camera2d, time: F32) {
+pub fn draw(canvas: HTMLCanvasElement, backdrop: Backdrop, view: Camera2d, world: World) {
+  time = F32(world.time)
+  var afloat = Shapes()
+  for route in world.routes {
+    for leg in route.legs { tracks.add_leg(edit afloat, leg, time, 0) }
+  }
+
+  for ferry in world.ferries { boats.add(edit afloat, ferry) }
+
   frame = g.Frame.new(canvas)
   blur = view.size.y / F32(frame.height)
   frame.render_to_screen(shading.black, (edit pass) => {
     pass.camera = view
     pass.fill(pixel => terrain.color_at(backdrop.survey, pixel.position_2d(), time, blur))
     shapes.draw(edit pass, backdrop.scenery, :alpha, blur)
+    shapes.draw(edit pass, gpu.Buffer.of(afloat), :alpha, blur)
   })
 }

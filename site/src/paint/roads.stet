@@ -2,9 +2,9 @@
 import shading { Rgb, srgb }
 import ../chart/islands { Island, pier_length }
 import ../chart/path { Path }
+import ./colors { asphalt }
 import ./shapes { Shapes, box, disc, stroke }
 
-const asphalt = srgb(0x454b55)
 const verge = srgb(0xd8d2b4)
 const concrete = srgb(0xb9b6a8)
 const timber = srgb(0x5a4636)
@@ -22,7 +22,7 @@ pub fn add(edit sketch: Shapes, land: Island) {
 }
 
 fn add_ribbon(edit sketch: Shapes, road: Path, width: F32, color: Rgb) {
-  poses = road.poses(0, road.length() - 3, 2)
+  poses = road.poses(0, road.length() - 4, 2)
   for i in 1..poses.size {
     sketch.push(stroke(poses[i - 1].at, poses[i].at, width, color))
   }
@@ -31,12 +31,12 @@ fn add_ribbon(edit sketch: Shapes, road: Path, width: F32, color: Rgb) {
 fn add_pier(edit sketch: Shapes, land: Island) {
   head = land.pier_head()
   for k in 0..4 {
-    for side in [-6.4, 6.4] {
+    for side in [-7.7, 7.7] {
       sketch.push(disc(head.place(-0.9 - F32(k) * 3, F32(side)), 0.7, timber))
     }
   }
 
   middle = head.moved(-pier_length / 2)
-  shapes.add_solid(edit sketch, box(middle, pier_length, 12.4, concrete, rounding: 0.8), 1.4)
-  sketch.push(box(middle, pier_length, 9.6, asphalt))
+  shapes.add_solid(edit sketch, box(middle, pier_length, 15, concrete, rounding: 0.8), 1.4)
+  sketch.push(box(middle, pier_length, 12.4, asphalt))
 }

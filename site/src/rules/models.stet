@@ -14,9 +14,9 @@ pub table Model | title: Str | ramps: Ramps | price: Int {
 // A boat with one ramp has a pointed bow, which shortens its outer lanes.
 pub table lane_lengths(model: Model) -> List<Meters> {
   :puffin  => [15, 19, 15]
-  :otter   => [17, 17, 17]
-  :selkie  => [22, 27, 27, 22]
-  :narwhal => [25, 25, 25, 25, 25]
+  :otter   => [20, 20, 20]
+  :selkie  => [24, 29, 29, 24]
+  :narwhal => [28, 28, 28, 28, 28]
 }
 
 // The end that's at the pier at a boat's call with this number. A boat with one ramp always turns

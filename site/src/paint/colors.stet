@@ -1,0 +1,11 @@
+// The colors that more than one part of the picture uses.
+import shading { Rgb, srgb }
+import ../rules/ports { Port }
+
+pub const paintwork = srgb(0xf7f5ec)
+pub const glass = srgb(0x1b2838)
+pub const asphalt = srgb(0x454b55)
+
+const port_colors: List<Rgb> = Port.all.map(port => srgb(port.hex))
+
+pub fn of(port: Port) -> Rgb { port_colors[Int(port)] }

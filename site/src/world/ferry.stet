@@ -1,0 +1,75 @@
+// One boat, as it goes from call to call.
+import shading { Vec2 }
+import ../chart/path { Pose }
+import ../rules/deck { Deck }
+import ../rules/models { Model }
+import ../rules/ports { Port }
+import ../rules/rounds { Round }
+import ./hull { Hull }
+import ./voyage { Voyage }
+
+pub type Phase = sailing | unloading | loading
+
+// `route` is the number of the round that it works. `voyage` is the latest, which is over while the
+// boat is at a pier. `sidestep` is how far it has left its course to give way to other boats.
+pub data Ferry {
+  id: Int,
+  model: Model,
+  route: Int?,
+  deck: Deck,
+  voyage: Voyage,
+  phase: Phase = :sailing,
+  seconds_in_phase: F32 = 0,
+  sidestep: Vec2 = Vec2.zero(),
+}
+
+// A new boat starts at sea, halfway along the leg of its round that begins at `from`.
+pub fn Ferry.new(id: Int, model: Model, route: Int, round: Round, from: Port) -> Ferry {
+  var deck = Deck.new(model, from)
+  deck.add_call(rounds.next_port(round, from))
+  Ferry { id, model, route, deck, voyage: Voyage(deck, Hull.of(model), head_start: 0.45) }
+}
+
+pub fn Ferry.hull(self) -> Hull { Hull.of(@model) }
+
+pub fn Ferry.pose(self) -> Pose {
+  on_course = @voyage.pose()
+  Pose { at: on_course.at + @sidestep, heading: on_course.heading }
+}
+
+// The port that it's at, or else the one that it's sailing to.
+pub fn Ferry.port(self) -> Port {
+  @deck.itinerary[if @phase == :sailing { 1 } else { 0 }]
+}
+
+pub fn Ferry.begin(edit self, phase: Phase) { (@phase, @seconds_in_phase) = (phase, 0) }
+
+// Plans a whole lap of the round, after any calls that it still owes to those aboard.
+pub fn Ferry.plan_calls(edit self, round: Round) {
+  @deck.drop_spare_calls()
+  for _ in round {
+    @deck.add_call(rounds.next_port(round, @deck.itinerary[@deck.itinerary.size - 1]))
+  }
+}
+
+pub fn Ferry.cast_off(edit self) {
+  @voyage = Voyage(@deck, @hull())
+  @begin(:sailing)
+}
+
+// Edges away from boats that are too close. Near a pier it has to hold its course, and they give
+// way.
+pub fn Ferry.give_way(edit self, others: [Pose], seconds: F32) {
+  track = @voyage.track()
+  var wanted = Vec2.zero()
+  for other in others {
+    apart = @pose().at - other.at
+    side = track.heading.perpendicular()
+    push = shading.smoothstep(52, 26, apart.length()) * 17
+    wanted += side * (if apart.dot(side) < -1 { -push } else { push })
+  }
+
+  freedom = shading.smoothstep(26, 60, min(@voyage.along, @voyage.to_go()))
+  @sidestep = @sidestep.mix(wanted, min(seconds * 1.6, 1))
+  @sidestep = @sidestep.normalize_or_zero() * min(@sidestep.length(), 17 * freedom)
+}
