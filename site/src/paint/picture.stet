@@ -8,6 +8,7 @@ import ../rules/ports { Port }
 import ../world/world { World }
 import ./boats
 import ./tracks
+import ./traffic
 import ./roads
 import ./shapes { Shape, Shapes }
 import ./terrain
@@ -30,6 +31,13 @@ pub fn draw(canvas: HTMLCanvasElement, backdrop: Backdrop, view: Camera2d, world
   }
 
   for ferry in world.ferries { boats.add(edit afloat, ferry) }
+  for pier in world.piers {
+    for waiting in pier.line.waiting {
+      if waiting.along > 0 {
+        traffic.add(edit afloat, waiting.vehicle, pier.line.pose_of(waiting))
+      }
+    }
+  }
 
   frame = g.Frame.new(canvas)
   blur = view.size.y / F32(frame.height)

@@ -1,6 +1,8 @@
 // The whole archipelago, and how it moves on from one moment to the next.
 import ../rules/ports { Port }
 import ../rules/rounds { Round }
+import ../rules/vehicles { Vehicle }
+import ./demand { Demand }
 import ./ferry { Ferry }
 import ./pier { Pier }
 import ./route { Route }
@@ -17,10 +19,12 @@ pub type World {
   pub readonly piers: List<Pier>,
   pub readonly routes: List<Route> = [],
   pub readonly ferries: List<Ferry> = [],
+  pub readonly open_ports: List<Port> = Port.all[..4],
+  demand: Demand,
 }
 
-pub fn World.new() -> World {
-  var world = World { piers: Port.all.map(port => Pier(port)) }
+pub fn World.new(seed: Int) -> World {
+  var world = World { piers: Port.all.map(port => Pier(port)), demand: Demand(seed) }
   (inner, shuttle): (Round, Round) = ([:rowan, :gorse, :harebell], [:harebell, :samphire])
   world.routes = [Route(1, inner), Route(2, shuttle)]
   world.ferries = [
@@ -38,6 +42,11 @@ pub fn World.route(self, number: Int?) -> read Route? {
 
 pub fn World.step(edit self, seconds: F32) {
   @time += seconds
+  for port in copy @open_ports {
+    if @demand.traveler(port, @open_ports, seconds) is some(vehicle) { @set_out(port, vehicle) }
+    @piers[Int(port)].step(seconds)
+  }
+
   poses = @ferries.map(ferry => ferry.pose())
   for i in 0..@ferries.size {
     @ferries[i].seconds_in_phase += seconds
@@ -49,6 +58,12 @@ pub fn World.step(edit self, seconds: F32) {
       :loading => if is_ready { @ferries[i].cast_off() }
     }
   }
+}
+
+// Islanders stay at home if they can see that the queue reaches their door.
+fn World.set_out(edit self, from: Port, vehicle: Vehicle) {
+  edit pier = @piers[Int(from)]
+  if not pier.is_jammed() { pier.join(vehicle) }
 }
 
 fn World.sail(edit self, index: Int, seconds: F32) {

@@ -1,5 +1,5 @@
 test "each boat calls at its round's ports in order, and no two share a berth" {
-  var world = World(), calls = List.filled(3, List<Port>())
+  var world = World(1), calls = List.filled(3, List<Port>())
   for _ in 0..1500 {
     world.step(0.1)
     berthed = world.ferries.filter(ferry => ferry.phase != :sailing)
