@@ -5,6 +5,7 @@ import graphics as g
 import shading { Camera2d }
 import ../chart/islands
 import ../rules/ports { Port }
+import ../world/sightings
 import ../world/world { World }
 import ./boats
 import ./tracks
@@ -31,13 +32,7 @@ pub fn draw(canvas: HTMLCanvasElement, backdrop: Backdrop, view: Camera2d, world
   }
 
   for ferry in world.ferries { boats.add(edit afloat, ferry) }
-  for pier in world.piers {
-    for waiting in pier.line.waiting {
-      if waiting.along > 0 {
-        traffic.add(edit afloat, waiting.vehicle, pier.line.pose_of(waiting))
-      }
-    }
-  }
+  for sighting in sightings.of(world) { traffic.add(edit afloat, sighting) }
 
   frame = g.Frame.new(canvas)
   blur = view.size.y / F32(frame.height)

@@ -51,6 +51,12 @@ pub fn add_solid(edit shapes: Shapes, shape: Shape, height: F32) {
   shapes.push(shape)
 }
 
+// Fades all the shapes that have been added since there were `first` of them.
+pub fn fade_since(edit shapes: Shapes, first: Size, opacity: F32) {
+  if opacity >= 1 { return }
+  for i in first..shapes.size { shapes[i] = shapes[i].faded(opacity) }
+}
+
 // `blur` is the width of a pixel, in meters.
 pub fn draw(edit pass: g.RenderPass, shapes: gpu.Buffer<Shape>, blend: g.Blend, blur: F32) {
   pass.draw_quads(

@@ -1,16 +1,17 @@
 // Cars, vans, campers, buses and trucks, each in the color of the island that it's bound for.
 import shading { Rgb }
 import ../chart/path { Pose }
-import ../rules/vehicles { Vehicle }
+import ../world/sightings { Sighting }
 import ./colors { glass, paintwork }
-import ./shapes { Shapes, add_solid, box }
+import ./shapes { Shapes, add_solid, box, disc }
 
 const width: F32 = 2.4
 
 // The part of a vehicle's length that's left as a gap to the next.
 const gap: F32 = 0.5
 
-pub fn add(edit sketch: Shapes, vehicle: Vehicle, pose: Pose) {
+pub fn add(edit sketch: Shapes, sighting: Sighting) {
+  (vehicle, pose, first) = (sighting.vehicle, sighting.pose, sketch.size)
   color = colors.of(vehicle.destination)
   length = F32(vehicle.kind.meters) - gap
   match vehicle.kind {
@@ -20,6 +21,15 @@ pub fn add(edit sketch: Shapes, vehicle: Vehicle, pose: Pose) {
     :bus => add_bus(edit sketch, pose, length, color)
     :truck => add_truck(edit sketch, pose, length, color)
   }
+
+  if sighting.changes_at is some(port) { add_sticker(edit sketch, pose, colors.of(port)) }
+  shapes.fade_since(edit sketch, first, sighting.opacity)
+}
+
+// A vehicle that's going to change boats has a sticker in the color of the port where it gets off.
+fn add_sticker(edit sketch: Shapes, pose: Pose, color: Rgb) {
+  sketch.push(disc(pose.place(-0.3), 0.95, glass))
+  sketch.push(disc(pose.place(-0.3), 0.75, color))
 }
 
 fn roof(color: Rgb) -> Rgb { color.mix(paintwork, 0.1) }

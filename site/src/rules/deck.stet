@@ -62,7 +62,7 @@ pub fn Deck.book(self, vehicle: Vehicle, port: Port) -> Rider? {
   claim if result is some(rider) { rider.vehicle == vehicle and rider.port == port }
 
   call = @call + 1 + (try @itinerary[1..].find(port))
-  Rider { vehicle, port, call, exit: @ramps.end_at(call) }
+  Rider { vehicle, port, call, entry: @ramp(), exit: @ramps.end_at(call) }
 }
 
 // Parks riders in one lane, by the ramp that's at the pier.

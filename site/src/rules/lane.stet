@@ -6,7 +6,8 @@ pub type End = bow | stern
 
 // A boat numbers its calls as it makes them. A rider leaves at the call with this number, which is
 // at `port`, by the ramp at `exit`. That's its destination, or else a port where it changes boats.
-pub data Rider { vehicle: Vehicle, port: Port, call: Size, exit: End }
+// It came aboard by the ramp at `entry`.
+pub data Rider { vehicle: Vehicle, port: Port, call: Size, entry: End, exit: End }
 
 pub fn Rider.meters(self) -> Int { @vehicle.kind.meters }
 

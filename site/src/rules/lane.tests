@@ -1,7 +1,13 @@
 import ./vehicles { Kind }
 
 fn rider(id: Int, call: Size, exit: End, kind: Kind = :car) -> Rider {
-  Rider { vehicle: Vehicle { id, kind, destination: :gorse }, port: :gorse, call, exit }
+  Rider {
+    vehicle: Vehicle { id, kind, destination: :gorse },
+    port: :gorse,
+    call,
+    entry: :stern,
+    exit,
+  }
 }
 
 fn ids(riders: [Rider]) -> List<Int> { riders.map(each_rider => each_rider.vehicle.id) }

@@ -2,22 +2,27 @@
 import shading { Vec2 }
 import ../chart/path { Pose }
 import ../rules/deck { Deck }
+import ../rules/lane { Rider }
 import ../rules/models { Model }
 import ../rules/ports { Port }
 import ../rules/rounds { Round }
 import ./hull { Hull }
 import ./voyage { Voyage }
 
+const rolling_speed: F32 = 14
+
 pub type Phase = sailing | unloading | loading
 
 // `route` is the number of the round that it works. `voyage` is the latest, which is over while the
 // boat is at a pier. `sidestep` is how far it has left its course to give way to other boats.
+// `slack` is how far each lane's vehicles have yet to roll, to close up away from the ramp.
 pub data Ferry {
   id: Int,
   model: Model,
   route: Int?,
   deck: Deck,
   voyage: Voyage,
+  slack: List<F32>,
   phase: Phase = :sailing,
   seconds_in_phase: F32 = 0,
   sidestep: Vec2 = Vec2.zero(),
@@ -27,7 +32,8 @@ pub data Ferry {
 pub fn Ferry.new(id: Int, model: Model, route: Int, round: Round, from: Port) -> Ferry {
   var deck = Deck.new(model, from)
   deck.add_call(rounds.next_port(round, from))
-  Ferry { id, model, route, deck, voyage: Voyage(deck, Hull.of(model), head_start: 0.45) }
+  voyage = Voyage(deck, Hull.of(model), head_start: 0.45)
+  Ferry { id, model, route, deck, voyage, slack: deck.lanes.map(_ => F32(0)) }
 }
 
 pub fn Ferry.hull(self) -> Hull { Hull.of(@model) }
@@ -43,6 +49,18 @@ pub fn Ferry.port(self) -> Port {
 }
 
 pub fn Ferry.begin(edit self, phase: Phase) { (@phase, @seconds_in_phase) = (phase, 0) }
+
+// Makes the next call, and returns those who get off. A boat with two ramps has come in with its
+// other end, so those who stay aboard are now parked against the ramp, and have to roll back.
+pub fn Ferry.berth(edit self) -> List<Rider> {
+  if @deck.ramps == :both_ends { @slack = @deck.lanes.map(lane => F32(lane.free_meters())) }
+  @begin(:unloading)
+  @deck.arrive().flat_map(ashore => ashore)
+}
+
+pub fn Ferry.close_up(edit self, seconds: F32) {
+  for edit slack in @slack { slack = max(slack - rolling_speed * seconds, 0) }
+}
 
 // Plans a whole lap of the round, after any calls that it still owes to those aboard.
 pub fn Ferry.plan_calls(edit self, round: Round) {

@@ -1,6 +1,8 @@
 // A queue as it stands on the road. The rules say who's in it, and this says where each one is.
+import shading { Vec2 }
 import ../chart/islands { Island }
 import ../chart/path { Path, Pose }
+import ../rules/loader { Decision, Verdict }
 import ../rules/vehicles { Vehicle }
 
 pub const road_speed: F32 = 27
@@ -10,8 +12,11 @@ const lane_offset: F32 = 1.6
 const stop_line: F32 = 3
 
 // `along` is how far down the road the middle of the vehicle is. While that's negative, it's still
-// out of sight in the village.
-pub data Waiting { vehicle: Vehicle, along: F32, speed: F32 = road_speed }
+// out of sight in the village. `verdict` is the latest from a boat that was going its way.
+pub data Waiting { vehicle: Vehicle, along: F32, speed: F32 = road_speed, verdict: Verdict? = none }
+
+pub fn Waiting.is_called(self) -> Bool { @verdict is some(:board(_, _)) }
+pub fn Waiting.was_left(self) -> Bool { @verdict is some(:no_room | :would_trap) }
 
 fn Waiting.half_length(self) -> F32 { F32(@vehicle.kind.meters) / 2 }
 
@@ -31,11 +36,39 @@ pub fn Line.join(edit self, vehicle: Vehicle) {
   @waiting.push(Waiting { vehicle, along: min(tail - F32(vehicle.kind.meters) / 2, 0) })
 }
 
-// Each vehicle closes up on the one ahead, and brakes as the gap shrinks.
+// The decisions are in the order of the line.
+pub fn Line.hear(edit self, decisions: [Decision]) {
+  require decisions.size == @waiting.size
+
+  for i, decision in decisions {
+    if decision.verdict != :not_this_way { @waiting[i].verdict = decision.verdict }
+  }
+}
+
+// The way that a vehicle takes when it's called: out of the queue, and past it to the pier.
+pub fn Line.way_down(self, waiting: Waiting) -> List<Vec2> {
+  var way: List<Vec2> = [@pose_of(waiting).at]
+  (from, to) = (max(waiting.along, 0) + 5, @road.length() - 4)
+  if from < to {
+    way.extend(@road.poses(from, to, 4).map(pose => pose.place(0, -lane_offset * @hand)))
+  }
+
+  way
+}
+
+pub fn Line.remove(edit self, vehicle: Vehicle) { @waiting.retain(it => it.vehicle != vehicle) }
+
+// Each vehicle closes up on the one ahead, and brakes as the gap shrinks. One that has been called
+// stays where it is until it pulls out.
 pub fn Line.step(edit self, seconds: F32) {
   var tail = @road.length() - stop_line
   for edit waiting in @waiting {
-    gap = max(tail - waiting.half_length() - waiting.along, 0)
+    gap = if waiting.is_called() {
+      F32(0)
+    } else {
+      max(tail - waiting.half_length() - waiting.along, 0)
+    }
+
     waiting.speed = min(waiting.speed + 40 * seconds, min(road_speed, gap * 4))
     waiting.along += min(waiting.speed * seconds, gap)
     tail = waiting.along - waiting.half_length()

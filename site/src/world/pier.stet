@@ -1,29 +1,32 @@
-// One island's pier, which has room for one boat at a time.
+// One island's pier, which has room for one boat at a time, and the traffic on its roads.
+import shading { Vec2 }
 import ../chart/islands
+import ../chart/path { Path }
+import ../rules/loader { Connections, Decision }
 import ../rules/ports { Port }
 import ../rules/queue { Queue }
 import ../rules/vehicles { Vehicle }
-import ./line { Line }
+import ./ferry { Ferry }
+import ./line { Line, road_speed }
+import ./stowage { Spot }
+import ./trip { Trip }
 
-// `callers` has the ids of the boats that are at the berth or waiting for it, in their turn.
+// `callers` has the ids of the boats that are at the berth or waiting for it, in their turn. Those
+// who are `boarding` are aboard as far as the rules go, but are still driving to their lanes.
 pub type Pier {
   pub readonly port: Port,
   pub readonly queue: Queue = Queue(),
   pub readonly line: Line,
+  pub readonly boarding: List<Trip> = [],
+  pub readonly landing: List<Trip> = [],
+  road_up: Path,
   callers: List<Int> = [],
 }
 
-pub fn Pier.new(port: Port) -> Pier { Pier { port, line: Line(islands.island(port)) } }
-
-// Whether the queue reaches all the way back to the village.
-pub fn Pier.is_jammed(self) -> Bool { @queue.meters() >= @line.capacity() }
-
-pub fn Pier.join(edit self, vehicle: Vehicle) {
-  @queue.join(vehicle)
-  @line.join(vehicle)
+pub fn Pier.new(port: Port) -> Pier {
+  land = islands.island(port)
+  Pier { port, line: Line(land), road_up: land.road_up() }
 }
-
-pub fn Pier.step(edit self, seconds: F32) { @line.step(seconds) }
 
 // Gives a boat a turn at the berth, if it hasn't one yet, and returns how many come before it.
 pub fn Pier.request_berth(edit self, ferry: Int) -> Int {
@@ -33,3 +36,80 @@ pub fn Pier.request_berth(edit self, ferry: Int) -> Int {
 }
 
 pub fn Pier.release_berth(edit self, ferry: Int) { @callers.retain(id => id != ferry) }
+
+// Whether the queue reaches all the way back to the village.
+pub fn Pier.is_jammed(self) -> Bool { @queue.meters() >= @line.capacity() }
+
+pub fn Pier.join(edit self, vehicle: Vehicle) {
+  @queue.join(vehicle)
+  @line.join(vehicle)
+}
+
+// Berths a boat, and starts those who get off here on their way up to the village.
+pub fn Pier.unload(edit self, edit ferry: Ferry) {
+  spots = stowage.spots(ferry)
+  ashore = ferry.berth()
+  leaving =
+    spots.filter(spot => ashore.has(spot.rider)).sorted_by(spot => spot.depth(ferry.deck.ramp()))
+  var trips = leaving.map(spot => @trip_ashore(spot, ferry))
+  trip.stagger(edit trips)
+  @landing.append(trips)
+}
+
+fn Pier.trip_ashore(self, spot: Spot, ferry: Ferry) -> Trip {
+  (parked, mouth) = (spot.pose(ferry.pose()).at, lane_mouth(spot, ferry))
+  road = @road_up.poses(6, @road_up.length(), 3).map(pose => pose.at)
+  Trip {
+    vehicle: spot.rider.vehicle,
+    way: Path.new([parked, mouth] + road),
+    pier_head: (parked - mouth).length(),
+    is_backing: spot.rider.entry == spot.rider.exit,
+  }
+}
+
+// Has the loader go down the queue, and calls those who are to sail, the farthest in first.
+pub fn Pier.load(edit self, edit ferry: Ferry, connections: Connections) -> List<Decision> {
+  decisions = @queue.load(edit ferry.deck, connections)
+  @line.hear(decisions)
+  var trips = stowage.spots(ferry)
+    .sorted_by(spot => -spot.depth(ferry.deck.ramp()))
+    .filter_map(spot => @trip_aboard(spot, ferry))
+  trip.stagger(edit trips)
+  @boarding = trips
+  ferry.begin(:loading)
+  decisions
+}
+
+// This is none for a vehicle that was aboard already.
+fn Pier.trip_aboard(self, spot: Spot, ferry: Ferry) -> Trip? {
+  waiting = try @line.waiting.first_where(it => it.vehicle == spot.rider.vehicle)
+  (parked, mouth) = (spot.pose(ferry.pose()).at, lane_mouth(spot, ferry))
+  way = Path.new(@line.way_down(waiting) + [mouth, parked])
+  Trip { vehicle: waiting.vehicle, way, pier_head: way.length() - (parked - mouth).length() }
+}
+
+// The place on the ramp that's in line with a spot's lane.
+fn lane_mouth(spot: Spot, ferry: Ferry) -> Vec2 {
+  reach = ferry.hull().standoff() - 1
+  ferry.pose().place(if ferry.deck.ramp() == :bow { reach } else { -reach }, spot.right)
+}
+
+// Whether nobody is left driving on the ramp or the pier.
+pub fn Pier.is_clear(self) -> Bool {
+  @boarding.is_empty() and @landing.all(it => it.along > it.pier_head + trip.turning_distance)
+}
+
+// Moves the traffic on, and returns those who have reached the village.
+pub fn Pier.step(edit self, seconds: F32) -> List<Vehicle> {
+  for edit leaving in @landing { leaving.along += road_speed * seconds }
+  for edit called in @boarding {
+    called.along += road_speed * seconds
+    if called.along > 0 { @line.remove(called.vehicle) }
+  }
+
+  @line.step(seconds)
+  @boarding.retain(it => not it.is_over())
+  in_village = @landing.filter(it => it.is_over()).map(it => it.vehicle)
+  @landing.retain(it => not it.is_over())
+  in_village
+}

@@ -1,3 +1,6 @@
+import shading { Vec2 }
+import ./sightings
+
 test "each boat calls at its round's ports in order, and no two share a berth" {
   var world = World(1), calls = List.filled(3, List<Port>())
   for _ in 0..1500 {
@@ -11,4 +14,53 @@ test "each boat calls at its round's ports in order, and no two share a berth" {
 
   expect calls[0][..4] == [Port.rowan, Port.gorse, Port.harebell, Port.rowan]
   expect calls[2][..3] == [Port.samphire, Port.harebell, Port.samphire]
+}
+
+fn run(edit world: World, seconds: Int) {
+  for _ in 0..seconds * 10 { world.step(0.1) }
+}
+
+fn travelers(world: World) -> List<Vehicle> {
+  world.piers.flat_map(pier => pier.queue.vehicles + pier.landing.map(trip => trip.vehicle))
+    + world.ferries.flat_map(ferry => ferry.deck.riders().map(rider => rider.vehicle))
+}
+
+test "everyone who has set out is in exactly one place until they arrive" {
+  var world = World(each(1, 2))
+  for _ in 0..300 {
+    run(edit world, 1)
+    ids = travelers(world).map(vehicle => vehicle.id)
+    expect Set.of(ids).size == ids.size == world.tally.set_out - world.tally.arrived
+  }
+
+  expect world.tally.arrived > 100
+}
+
+test "a vehicle changes boats to reach an island on another round" {
+  var world = World(1)
+  visitor = Vehicle { id: -1, kind: :car, destination: :samphire }
+  world.set_out(:rowan, visitor)
+  var seen_at = List<Port>()
+  for _ in 0..200 {
+    run(edit world, 1)
+    for pier in world.piers {
+      is_here = pier.landing.any(trip => trip.vehicle == visitor)
+      if is_here and seen_at.last() != pier.port { seen_at.push(pier.port) }
+    }
+  }
+
+  expect seen_at == [Port.harebell, Port.samphire]
+  expect not travelers(world).has(visitor)
+}
+
+test "no vehicle jumps, or is seen twice, as it drives on and off" {
+  var world = World(3), before = Map<Int, Vec2>()
+  for _ in 0..2400 {
+    world.step(0.05)
+    seen = sightings.of(world)
+    now = Map.of(seen, it => (it.vehicle.id, it.pose.at))
+    expect now.size == seen.size
+    for id, at in now { expect (at - (before.get(id) else at)).length() < 3 }
+    before = now
+  }
 }
