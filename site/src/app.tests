@@ -1,6 +1,7 @@
 import shading { Vec2 }
 import test_tabs { BrowserTab, TestColor, css, open_blank_tab, open_tab, wait }
 import ./chart/islands
+import ./chart/landmarks
 
 with test_tabs
 
@@ -28,6 +29,15 @@ test "the sea is blue, the islands are green, and their piers are paved" {
   expect grass.g > grass.r > grass.b
   road = color_of(tab, land.pier_head().place(-5, 3))
   expect max(road.r, max(road.g, road.b)) < 100 and road.b - road.r < 25
+}
+
+test "each village's roofs are in its island's color" {
+  set_time_limit(2m)
+  tab = open_with_gpu()
+  red = color_of(tab, landmarks.village(:rowan)[0].pose.place(-0.8, 0.5))
+  expect red.r > red.g + 80 and red.r > red.b + 80
+  blue = color_of(tab, landmarks.village(:harebell)[0].pose.place(-0.8, 0.5))
+  expect blue.b > blue.r + 80
 }
 
 test "a browser with no GPU is told so" {

@@ -11,6 +11,7 @@ import ./boats
 import ./tracks
 import ./traffic
 import ./roads
+import ./scenery
 import ./shapes { Shape, Shapes }
 import ./terrain
 
@@ -20,6 +21,7 @@ pub type Backdrop { survey: g.Texture, scenery: gpu.Buffer<Shape> }
 pub fn Backdrop.new() -> Backdrop {
   var sketch = Shapes()
   for port in Port.all { roads.add(edit sketch, islands.island(port)) }
+  scenery.add(edit sketch)
 
   Backdrop { survey: terrain.survey(), scenery: gpu.Buffer.of(sketch) }
 }

@@ -11,18 +11,21 @@ const timber = srgb(0x5a4636)
 
 pub fn add(edit sketch: Shapes, land: Island) {
   (down, up) = (land.road_down(), land.road_up())
+  square = disc(down.place_at(0), 5.4, verge)
+  sketch.push(square)
   add_ribbon(edit sketch, down, 7.4, verge)
   add_ribbon(edit sketch, up, 4.6, verge)
   add_pier(edit sketch, land)
   add_ribbon(edit sketch, down, 6.4, asphalt)
   add_ribbon(edit sketch, up, 3.6, asphalt)
-  for pose in down.poses(4, down.length() - 3, 4.5) {
+  sketch.push(disc(square.pose.at, 4.9, asphalt))
+  for pose in down.poses(8, down.length() - 3, 4.5) {
     sketch.push(box(pose, 1.8, 0.22, verge).faded(0.5))
   }
 }
 
 fn add_ribbon(edit sketch: Shapes, road: Path, width: F32, color: Rgb) {
-  poses = road.poses(0, road.length() - 4, 2)
+  poses = road.poses(0, road.length() - width / 2 - 1, 2)
   for i in 1..poses.size {
     sketch.push(stroke(poses[i - 1].at, poses[i].at, width, color))
   }

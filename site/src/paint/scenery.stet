@@ -1,0 +1,47 @@
+// Villages, woods and lighthouses. A village's roofs are in its island's color.
+import shading { Vec2, srgb, vec2 }
+import ../chart/landmarks { House, Tree }
+import ../rules/ports { Port }
+import ./colors { glass, paintwork }
+import ./shapes { Shapes, add_solid, box, disc }
+
+const pine = srgb(0x2f6447)
+const birch = srgb(0x5b9147)
+const lighthouse_red = srgb(0xd6483a)
+
+pub fn add(edit sketch: Shapes) {
+  houses = Port.all.flat_map(port => landmarks.village(port))
+  trees = landmarks.woods(houses)
+  for tree in trees {
+    sketch.push(disc(tree.at, tree.radius, pine).shadow(1.5).faded(0.8))
+  }
+
+  for tree in trees { add_crown(edit sketch, tree) }
+  for house in houses { add_house(edit sketch, house) }
+  for place in landmarks.lighthouses { add_lighthouse(edit sketch, place) }
+}
+
+fn add_crown(edit sketch: Shapes, tree: Tree) {
+  leaves = pine.mix(birch, tree.shade * tree.shade)
+  sketch.push(disc(tree.at, tree.radius, leaves))
+  sketch.push(disc(tree.at - vec2(0.18, 0.24) * tree.radius, tree.radius * 0.58, leaves * 1.4))
+}
+
+// The slope of the roof that faces the sun is brighter than the other.
+fn add_house(edit sketch: Shapes, house: House) {
+  (pose, roof) = (house.pose, colors.of(house.port))
+  add_solid(edit sketch, box(pose, house.length + 0.5, 4.3, paintwork), 1.4)
+  for side in [F32(-1), 1] {
+    sunlight = 0.78 - pose.heading.perpendicular().dot(vec2(0.6, 0.8)) * side * 0.2 + side * 0.08
+    sketch.push(box(pose.moved(0, side * 0.95), house.length, 2, roof * sunlight, rounding: 0.05))
+  }
+
+  add_solid(edit sketch, box(pose.moved(house.length * 0.32), 0.7, 0.9, paintwork), 0.4)
+}
+
+fn add_lighthouse(edit sketch: Shapes, at: Vec2) {
+  sketch.push(shapes.stroke(at, at + vec2(4.5, 6), 4, glass).faded(0.35).blurred(0.6))
+  for ring, color in [paintwork, lighthouse_red, paintwork, glass] {
+    sketch.push(disc(at, 3.2 - F32(ring) * 0.72, color))
+  }
+}
