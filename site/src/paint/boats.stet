@@ -15,7 +15,7 @@ const funnel_red = srgb(0xc8402e)
 const lifeboat_orange = srgb(0xff8a2b)
 
 pub fn add(edit sketch: Shapes, ferry: Ferry) {
-  (pose, hull) = (ferry.pose(), ferry.hull())
+  (pose, hull, first) = (ferry.pose(), ferry.hull(), sketch.size)
   match ferry.model.ramps {
     :one_end => add_pointed_hull(edit sketch, pose, hull)
     :both_ends => add_double_ended_hull(edit sketch, pose, hull)
@@ -33,6 +33,7 @@ pub fn add(edit sketch: Shapes, ferry: Ferry) {
 
   add_ramp(edit sketch, pose.reversed(), hull, lowering(ferry, :stern))
   if ferry.model.ramps == :both_ends { add_ramp(edit sketch, pose, hull, lowering(ferry, :bow)) }
+  shapes.fade_since(edit sketch, first, ferry.opacity)
 }
 
 // A boat with one ramp has its bridge on the foredeck.
@@ -85,6 +86,7 @@ fn add_ramp(edit sketch: Shapes, outward: Pose, hull: Hull, lowering: F32) {
 // How far the ramp at one end is down, from 0 to 1.
 fn lowering(ferry: Ferry, end: End) -> F32 {
   (deck, standoff) = (ferry.deck, ferry.hull().standoff())
+  if ferry.phase == :leaving { return 0 }
   if ferry.phase != :sailing {
     return if deck.ramp() == end { 1 } else { 0 }
   }

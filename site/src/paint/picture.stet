@@ -29,11 +29,11 @@ pub fn Backdrop.new() -> Backdrop {
 pub fn draw(canvas: HTMLCanvasElement, backdrop: Backdrop, view: Camera2d, world: World) {
   time = F32(world.time)
   var afloat = Shapes()
-  for route in world.routes {
+  for route in world.fleet.routes {
     for leg in route.legs { tracks.add_leg(edit afloat, leg, time, 0) }
   }
 
-  for ferry in world.ferries { boats.add(edit afloat, ferry) }
+  for ferry in world.fleet.ferries { boats.add(edit afloat, ferry) }
   for sighting in sightings.of(world) { traffic.add(edit afloat, sighting) }
 
   frame = g.Frame.new(canvas)

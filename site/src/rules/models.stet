@@ -4,7 +4,7 @@ import ./vehicles { Meters }
 
 pub type Ramps = one_end | both_ends
 
-pub table Model | title: Str | ramps: Ramps | price: Int {
+pub table Model | title: Str | ramps: Ramps | price: Size {
   puffin        | "Puffin"   | :one_end     | 120
   otter         | "Otter"    | :both_ends   | 180
   selkie        | "Selkie"   | :one_end     | 320

@@ -3,12 +3,12 @@ import ./ports { Port }
 pub type Meters = Int where 1 <= it <= 100
 
 // A length is what the vehicle takes up in a lane, with the gap to the next one.
-pub table Kind | meters: Meters {
-  car          | 4
-  van          | 5
-  camper       | 6
-  bus          | 9
-  truck        | 11
+pub table Kind | meters: Meters | fare: Size {
+  car          | 4              | 2
+  van          | 5              | 3
+  camper       | 6              | 3
+  bus          | 9              | 5
+  truck        | 11             | 6
 }
 
 pub data Vehicle { id: Int, kind: Kind, destination: Port }

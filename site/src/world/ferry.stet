@@ -11,11 +11,13 @@ import ./voyage { Voyage }
 
 const rolling_speed: F32 = 14
 
-pub type Phase = sailing | unloading | loading
+// A boat that has been sold fades away while it's `leaving`.
+pub type Phase = sailing | unloading | loading | leaving
 
-// `route` is the number of the round that it works. `voyage` is the latest, which is over while the
-// boat is at a pier. `sidestep` is how far it has left its course to give way to other boats.
-// `slack` is how far each lane's vehicles have yet to roll, to close up away from the ramp.
+// `route` is the number of the round that it works, or none if it's retiring. `voyage` is the
+// latest, which is over while the boat is at a pier. `sidestep` is how far it has left its course
+// to give way to other boats. `slack` is how far each lane's vehicles have yet to roll, to close up
+// away from the ramp.
 pub data Ferry {
   id: Int,
   model: Model,
@@ -25,13 +27,14 @@ pub data Ferry {
   slack: List<F32>,
   phase: Phase = :sailing,
   seconds_in_phase: F32 = 0,
+  opacity: F32 = 0,
   sidestep: Vec2 = Vec2.zero(),
 }
 
-// A new boat starts at sea, halfway along the leg of its round that begins at `from`.
-pub fn Ferry.new(id: Int, model: Model, route: Int, round: Round, from: Port) -> Ferry {
+// A new boat starts at sea, about halfway between two ports.
+pub fn Ferry.new(id: Int, model: Model, route: Int, from: Port, to: Port) -> Ferry {
   var deck = Deck.new(model, from)
-  deck.add_call(rounds.next_port(round, from))
+  deck.add_call(to)
   voyage = Voyage(deck, Hull.of(model), head_start: 0.45)
   Ferry { id, model, route, deck, voyage, slack: deck.lanes.map(_ => F32(0)) }
 }
@@ -58,7 +61,13 @@ pub fn Ferry.berth(edit self) -> List<Rider> {
   @deck.arrive().flat_map(ashore => ashore)
 }
 
-pub fn Ferry.close_up(edit self, seconds: F32) {
+pub fn Ferry.is_gone(self) -> Bool { @phase == :leaving and @opacity == 0 }
+
+// The small movements that go on in every phase. `others` are where the other boats are.
+pub fn Ferry.drift(edit self, others: [Pose], seconds: F32) {
+  @seconds_in_phase += seconds
+  @opacity = shading.saturate(@opacity + (if @phase == :leaving { -seconds } else { seconds }))
+  @give_way(others, seconds)
   for edit slack in @slack { slack = max(slack - rolling_speed * seconds, 0) }
 }
 
@@ -77,7 +86,7 @@ pub fn Ferry.cast_off(edit self) {
 
 // Edges away from boats that are too close. Near a pier it has to hold its course, and they give
 // way.
-pub fn Ferry.give_way(edit self, others: [Pose], seconds: F32) {
+fn Ferry.give_way(edit self, others: [Pose], seconds: F32) {
   track = @voyage.track()
   var wanted = Vec2.zero()
   for other in others {

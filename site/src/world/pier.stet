@@ -2,7 +2,7 @@
 import shading { Vec2 }
 import ../chart/islands
 import ../chart/path { Path }
-import ../rules/loader { Connections, Decision }
+import ../rules/loader { Connections }
 import ../rules/ports { Port }
 import ../rules/queue { Queue }
 import ../rules/vehicles { Vehicle }
@@ -68,16 +68,13 @@ fn Pier.trip_ashore(self, spot: Spot, ferry: Ferry) -> Trip {
 }
 
 // Has the loader go down the queue, and calls those who are to sail, the farthest in first.
-pub fn Pier.load(edit self, edit ferry: Ferry, connections: Connections) -> List<Decision> {
-  decisions = @queue.load(edit ferry.deck, connections)
-  @line.hear(decisions)
+pub fn Pier.load(edit self, edit ferry: Ferry, connections: Connections) {
+  @line.hear(@queue.load(edit ferry.deck, connections))
   var trips = stowage.spots(ferry)
     .sorted_by(spot => -spot.depth(ferry.deck.ramp()))
     .filter_map(spot => @trip_aboard(spot, ferry))
   trip.stagger(edit trips)
   @boarding = trips
-  ferry.begin(:loading)
-  decisions
 }
 
 // This is none for a vehicle that was aboard already.

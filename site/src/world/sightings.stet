@@ -14,7 +14,7 @@ const fading_distance: F32 = 4
 pub data Sighting { vehicle: Vehicle, pose: Pose, opacity: F32 = 1, changes_at: Port? = none }
 
 pub fn of(world: World) -> List<Sighting> {
-  world.ferries.flat_map(ferry => on_deck(ferry, world.pier(ferry.port())))
+  world.fleet.ferries.flat_map(ferry => on_deck(ferry, world.pier(ferry.port())))
     + world.piers.flat_map(pier => on_roads(pier))
 }
 

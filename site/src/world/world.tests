@@ -5,14 +5,14 @@ test "each boat calls at its round's ports in order, and no two share a berth" {
   var world = World(1), calls = List.filled(3, List<Port>())
   for _ in 0..1500 {
     world.step(0.1)
-    berthed = world.ferries.filter(ferry => ferry.phase != :sailing)
+    berthed = world.fleet.ferries.filter(ferry => ferry.phase != :sailing)
     expect Set.of(berthed.map(ferry => ferry.port())).size == berthed.size
     for ferry in berthed {
       if calls[ferry.id - 1].last() != ferry.port() { calls[ferry.id - 1].push(ferry.port()) }
     }
   }
 
-  expect calls[0][..4] == [Port.rowan, Port.gorse, Port.harebell, Port.rowan]
+  expect calls[0][..4] == [Port.gorse, Port.harebell, Port.rowan, Port.gorse]
   expect calls[2][..3] == [Port.samphire, Port.harebell, Port.samphire]
 }
 
@@ -22,7 +22,7 @@ fn run(edit world: World, seconds: Int) {
 
 fn travelers(world: World) -> List<Vehicle> {
   world.piers.flat_map(pier => pier.queue.vehicles + pier.landing.map(trip => trip.vehicle))
-    + world.ferries.flat_map(ferry => ferry.deck.riders().map(rider => rider.vehicle))
+    + world.fleet.ferries.flat_map(ferry => ferry.deck.riders().map(rider => rider.vehicle))
 }
 
 test "everyone who has set out is in exactly one place until they arrive" {
@@ -63,4 +63,40 @@ test "no vehicle jumps, or is seen twice, as it drives on and off" {
     for id, at in now { expect (at - (before.get(id) else at)).length() < 3 }
     before = now
   }
+}
+
+type Few = Int where 1 <= it <= 4
+type Order = start(Set<Port>, Model) | add(Few, Model) | redraw(Few, Set<Port>) | retire(Few) | wait
+type Orders = List<Order> where it.size <= 8
+
+fn round_of(ports: Set<Port>) -> rounds.Round {
+  var listed = List<Port>()
+  for port in ports { listed.push(port) }
+  rounds.Round.of(listed) else [:gorse, :samphire]
+}
+
+test "whatever the player orders, nobody is lost, and every boat can still be emptied and sold" (
+  orders: Orders,
+) {
+  var world = World(4)
+  world.open_ports = Port.all
+  world.fleet.earn(2000)
+  for order in orders {
+    run(edit world, 9)
+    match order {
+      :start(ports, model) => world.fleet.start_round(round_of(ports), model)
+      :add(number, model) => world.fleet.add_boat(number, model)
+      :redraw(number, ports) => world.fleet.redraw(number, round_of(ports))
+      :retire(id) => world.fleet.retire(id)
+      :wait => {}
+    }
+  }
+
+  for id in 1..20 { world.fleet.retire(id) }
+  for _ in 0..400 {
+    if not world.fleet.ferries.is_empty() { run(edit world, 1) }
+  }
+
+  expect world.fleet.ferries.is_empty()
+  expect travelers(world).size == world.tally.traveling()
 }

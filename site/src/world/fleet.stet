@@ -1,0 +1,131 @@
+// The player's rounds, boats and money.
+import ../rules/models { Model }
+import ../rules/ports { Port }
+import ../rules/rounds { Round }
+import ./ferry { Ferry }
+import ./pier { Pier }
+import ./route { Route }
+
+pub const most_boats = 10
+
+// A boat asks for a berth this far from the pier, and gives it up once it's this far away again.
+const hailing_distance: F32 = 125
+const clear_distance: F32 = 40
+
+const shortest_stay: F32 = 0.5
+
+// Every route has a boat, since islanders plan their journeys by the routes.
+pub type Fleet {
+  pub readonly coins: Size,
+  pub readonly routes: List<Route> = [],
+  pub readonly ferries: List<Ferry> = [],
+  boats_bought: Int = 0,
+}
+
+pub fn Fleet.new(coins: Size) -> Fleet { Fleet { coins } }
+
+pub fn Fleet.route(self, number: Int?) -> read Route? {
+  @routes.first_where(route => route.number == number)
+}
+
+pub fn Fleet.ferry(self, id: Int) -> read Ferry? { @ferries.first_where(ferry => ferry.id == id) }
+
+pub fn Fleet.rounds(self) -> List<Round> { @routes.map(route => route.round) }
+
+pub fn Fleet.earn(edit self, coins: Size) { @coins += coins }
+
+pub fn Fleet.can_buy(self, model: Model) -> Bool {
+  model.price <= @coins and @ferries.size < most_boats
+}
+
+// Starts a new round with a new boat, and returns its number, unless the boat can't be bought.
+pub fn Fleet.start_round(edit self, round: Round, model: Model) -> ignorable Int? {
+  if not @can_buy(model) { return none }
+  var number = 1
+  while @route(number) is not none { number += 1 }
+  @routes.push(Route(number, round))
+  @routes.sort_by(route => route.number)
+  @add_boat(number, model)
+  number
+}
+
+// A new boat takes the leg that's farthest from the round's others, to keep the service even.
+pub fn Fleet.add_boat(edit self, number: Int, model: Model) {
+  if not @can_buy(model) { return }
+  route = @route(number) else return
+  others = @ferries.filter(ferry => ferry.route == number).map(ferry => ferry.pose().at)
+  leg = route.legs.max_by(leg => others.map(at => leg.distance_to(at)).min() else 0) else return
+  ferry = Ferry(@boats_bought + 1, model, number, leg.from, leg.to)
+  @ferries.push(ferry)
+  @boats_bought += 1
+  @coins -= model.price
+}
+
+// The round's boats take up the new one as soon as they've made the calls that they have promised.
+pub fn Fleet.redraw(edit self, number: Int, round: Round) {
+  for edit route in @routes {
+    if route.number == number { route = Route(number, round) }
+  }
+}
+
+// The boat takes on nobody else. Once it's empty, it's sold for what it cost.
+pub fn Fleet.retire(edit self, id: Int) {
+  for edit ferry in @ferries {
+    if ferry.id == id { ferry.route = none }
+  }
+
+  worked = @ferries.filter_map(ferry => ferry.route)
+  @routes.retain(route => worked.has(route.number))
+}
+
+// The piers are in the order of `Port.all`.
+pub fn Fleet.step(edit self, edit piers: [Pier], seconds: F32) {
+  poses = @ferries.map(ferry => ferry.pose())
+  all_rounds = @rounds()
+  for i in 0..@ferries.size {
+    round = @route(@ferries[i].route).map(route => route.round)
+    @ferries[i].drift(poses[..i] + poses[i + 1..], seconds)
+    work(edit @ferries[i], edit piers, round, all_rounds, seconds)
+  }
+
+  for ferry in @ferries.filter(it => it.is_gone()) {
+    for edit pier in piers { pier.release_berth(ferry.id) }
+    @coins += ferry.model.price
+  }
+
+  @ferries.retain(ferry => not ferry.is_gone())
+}
+
+// `round` is none for a boat that's retiring.
+fn work(edit ferry: Ferry, edit piers: [Pier], round: Round?, all_rounds: [Round], seconds: F32) {
+  is_finished = round is none and ferry.deck.riders().is_empty()
+  is_ready = ferry.seconds_in_phase > shortest_stay
+    and ferry.slack.all(slack => slack == 0)
+    and piers[Int(ferry.port())].is_clear()
+  match ferry.phase {
+    :sailing if is_finished => ferry.begin(:leaving)
+    :sailing => sail(edit ferry, edit piers, seconds)
+    :unloading if is_ready and is_finished => ferry.begin(:leaving)
+    :unloading if is_ready => load(edit ferry, edit piers[Int(ferry.port())], round, all_rounds)
+    :loading if is_ready => ferry.cast_off()
+    else => {}
+  }
+}
+
+fn sail(edit ferry: Ferry, edit piers: [Pier], seconds: F32) {
+  if ferry.voyage.along > clear_distance { piers[Int(ferry.deck.port())].release_berth(ferry.id) }
+
+  edit pier = piers[Int(ferry.port())]
+  is_near = ferry.voyage.to_go() < hailing_distance
+  ferry.voyage.step(seconds, if is_near { pier.request_berth(ferry.id) } else { 0 })
+  if ferry.voyage.is_over() { pier.unload(edit ferry) }
+}
+
+// Nobody is booked to a port that the boat has left its round to call at, or it might never return.
+fn load(edit ferry: Ferry, edit pier: Pier, worked: Round?, all_rounds: [Round]) {
+  ferry.begin(:loading)
+  round = worked else return
+  ferry.plan_calls(round)
+  onward = ferry.deck.itinerary[1..].filter(port => round.has(port))
+  pier.load(edit ferry, rounds.connections(pier.port, onward, all_rounds))
+}

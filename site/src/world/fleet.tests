@@ -1,0 +1,60 @@
+import ../rules/vehicles { Vehicle }
+
+type Harbor { fleet: Fleet, piers: List<Pier>, landed: List<(Int, Port)> = [] }
+
+fn Harbor.new(coins: Size) -> Harbor {
+  Harbor { fleet: Fleet(coins), piers: Port.all.map(port => Pier(port)) }
+}
+
+fn Harbor.run_until(edit self, is_done: fn(Harbor) -> Bool) {
+  for _ in 0..3000 {
+    if is_done(self) { return }
+    @fleet.step(edit @piers, 0.1)
+    for edit pier in @piers {
+      for vehicle in pier.step(0.1) { @landed.push((vehicle.id, pier.port)) }
+    }
+  }
+
+  panic("it didn't happen in five minutes")
+}
+
+// One Puffin, which has just taken on a car at Gorse for Rowan, two calls away.
+fn with_a_car_aboard() -> Harbor {
+  var harbor = Harbor(120)
+  harbor.fleet.start_round([:rowan, :gorse, :harebell], :puffin)
+  harbor.piers[Int(Port.gorse)].join(Vehicle { id: 1, kind: :car, destination: :rowan })
+  harbor.run_until(it => it.fleet.ferries[0].deck.riders().size == 1)
+  harbor
+}
+
+test "a boat that can't be paid for isn't bought, and starts no round" {
+  var fleet = Fleet(299)
+  expect fleet.start_round([:rowan, :gorse], :otter) == 1
+  expect fleet.start_round([:rowan, :harebell], :puffin) is none
+  fleet.add_boat(1, :puffin)
+  expect (fleet.coins, fleet.routes.size, fleet.ferries.size) == (119, 1, 1)
+}
+
+test "the fleet stops at ten boats" {
+  var fleet = Fleet(9000)
+  for _ in 0..11 { fleet.start_round([:rowan, :gorse], :puffin) }
+  expect (fleet.coins, fleet.routes.size, fleet.ferries.size) == (7800, 10, 10)
+}
+
+test "a retiring boat takes those aboard to their port, takes nobody else, and is then sold" {
+  var harbor = with_a_car_aboard()
+  harbor.piers[Int(Port.harebell)].join(Vehicle { id: 2, kind: :car, destination: :rowan })
+  harbor.fleet.retire(1)
+  expect harbor.fleet.routes.is_empty() and harbor.fleet.coins == 0
+  harbor.run_until(it => it.fleet.ferries.is_empty() and not it.landed.is_empty())
+  expect harbor.landed == [(1, Port.rowan)] and harbor.fleet.coins == 120
+  expect harbor.piers[Int(Port.harebell)].queue.vehicles.size == 1
+}
+
+test "a boat whose round is redrawn keeps its promises, and then takes up the new round" {
+  var harbor = with_a_car_aboard()
+  harbor.piers[Int(Port.thrift)].join(Vehicle { id: 2, kind: :bus, destination: :heather })
+  harbor.fleet.redraw(1, [:thrift, :heather])
+  harbor.run_until(it => it.landed.size == 2)
+  expect harbor.landed == [(1, Port.rowan), (2, Port.heather)]
+}
