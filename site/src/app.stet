@@ -11,7 +11,7 @@ import ./world/world { World }
 
 var screen: HTMLCanvasElement? = none
 var has_gpu: Bool? = none
-var world = World(1)
+var world = World.under_way(1)
 var camera = Camera {}
 var pointers = gestures.Pointers.new()
 

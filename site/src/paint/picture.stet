@@ -33,6 +33,7 @@ pub fn draw(canvas: HTMLCanvasElement, backdrop: Backdrop, view: Camera2d, world
     for leg in route.legs { tracks.add_leg(edit afloat, leg, time, 0) }
   }
 
+  for port in Port.all { roads.add_pier(edit afloat, port, world.is_open(port)) }
   for ferry in world.fleet.ferries { boats.add(edit afloat, ferry) }
   for sighting in sightings.of(world) { traffic.add(edit afloat, sighting) }
 

@@ -2,8 +2,12 @@
 import random { Rng }
 import ../rules/ports { Port }
 import ../rules/vehicles { Kind, Vehicle }
+import ./calendar { Date }
 
-const trips_per_second = 0.2
+// What the islanders' wishes depend on.
+pub data Season { date: Date, open_ports: List<Port>, arrived: Int }
+
+pub fn Season.fair(self) -> Port? { @date.fair(@open_ports) }
 
 table share(kind: Kind) -> F64 {
   :car    => 58
@@ -17,12 +21,25 @@ pub type Demand { rng: Rng, next_id: Int = 1 }
 
 pub fn Demand.new(seed: Int) -> Demand { Demand { rng: random.new(seed) } }
 
+// Word of a good service gets round, so trips grow with the number who have arrived, up to a limit.
+fn trips_per_second(from: Port, season: Season) -> F64 {
+  growth = min(F64(season.arrived) / 1500, 1)
+  is_leaving_fair = season.fair() == from and not season.date.is_going_out()
+  (0.27 + 0.1 * growth) * (1 - F64(season.date.night()) * 0.5)
+    * (if is_leaving_fair { 2.2 } else { 1.0 })
+}
+
+fn appeal(to: Port, season: Season) -> F64 {
+  if season.fair() == to and season.date.is_going_out() { 4 } else { 1 }
+}
+
 // The vehicle, if any, that wants to leave this island for another open one in the next few
 // seconds.
-pub fn Demand.traveler(edit self, from: Port, open: [Port], seconds: F64) -> Vehicle? {
-  if not @rng.chance(trips_per_second * seconds) { return none }
+pub fn Demand.traveler(edit self, from: Port, season: Season, seconds: F64) -> Vehicle? {
+  if not @rng.chance(trips_per_second(from, season) * seconds) { return none }
   kind = Kind.all[try @rng.weighted(Kind.all.map(share))]
-  destination = try @rng.choice(open.filter(port => port != from))
+  others = season.open_ports.filter(port => port != from)
+  destination = others[try @rng.weighted(others.map(port => appeal(port, season)))]
   @next_id += 1
   Vehicle { id: @next_id - 1, kind, destination }
 }

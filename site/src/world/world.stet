@@ -3,21 +3,29 @@ import ../rules/models { Model }
 import ../rules/ports { Port }
 import ../rules/rounds
 import ../rules/vehicles { Vehicle }
-import ./demand { Demand }
+import ./calendar { Date }
+import ./demand { Demand, Season }
 import ./fleet { Fleet }
 import ./pier { Pier }
 import ./tally { Tally }
 
 const most_travelers = 400
 const most_hopefuls = 2
-const spare_coins = 150
+const spare_coins = 160
+
+// The outer islands get their piers once this many vehicles have arrived.
+pub table arrivals_to_open(port: Port) -> Int {
+  :thrift  => 60
+  :heather => 240
+  :yarrow  => 520
+  else     => 0
+}
 
 // The piers are in the order of `Port.all`.
 pub type World {
   pub readonly time: F64 = 0,
   pub readonly piers: List<Pier>,
   pub fleet: Fleet,
-  pub readonly open_ports: List<Port> = Port.all[..4],
   pub readonly tally: Tally = Tally {},
   demand: Demand,
 }
@@ -31,12 +39,29 @@ pub fn World.new(seed: Int) -> World {
   World { piers: Port.all.map(port => Pier(port)), fleet: inherited, demand: Demand(seed) }
 }
 
+// A world whose boats have been running for a while, so that there's something to see at once.
+pub fn World.under_way(seed: Int) -> World {
+  var world = World(seed)
+  for _ in 0..700 { world.step(0.1) }
+  world
+}
+
 pub fn World.pier(self, port: Port) -> read Pier { @piers[Int(port)] }
+
+pub fn World.date(self) -> Date { Date.at(@time) }
+
+pub fn World.is_open(self, port: Port) -> Bool { @tally.arrived >= arrivals_to_open(port) }
+
+pub fn World.season(self) -> Season {
+  open_ports = Port.all.filter(port => @is_open(port))
+  Season { date: @date(), open_ports, arrived: @tally.arrived }
+}
 
 pub fn World.step(edit self, seconds: F32) {
   @time += seconds
-  for port in copy @open_ports {
-    if @demand.traveler(port, @open_ports, seconds) is some(vehicle) { @set_out(port, vehicle) }
+  season = @season()
+  for port in season.open_ports {
+    if @demand.traveler(port, season, seconds) is some(vehicle) { @set_out(port, vehicle) }
     for vehicle in @piers[Int(port)].step(seconds) { @reach_village(port, vehicle) }
   }
 

@@ -79,7 +79,7 @@ test "whatever the player orders, nobody is lost, and every boat can still be em
   orders: Orders,
 ) {
   var world = World(4)
-  world.open_ports = Port.all
+  world.tally = Tally { set_out: 600, arrived: 600 }
   world.fleet.earn(2000)
   for order in orders {
     run(edit world, 9)
@@ -99,4 +99,13 @@ test "whatever the player orders, nobody is lost, and every boat can still be em
 
   expect world.fleet.ferries.is_empty()
   expect travelers(world).size == world.tally.traveling()
+}
+
+test "an outer island has no traffic until its pier opens, and then only a few hopefuls" {
+  var world = World.under_way(1)
+  expect not world.is_open(:thrift)
+  expect travelers(world).all(vehicle => vehicle.destination != :thrift)
+  run(edit world, 150)
+  expect world.is_open(:thrift) and not world.is_open(:heather)
+  expect world.pier(:thrift).queue.vehicles.size == 8
 }
