@@ -4,14 +4,16 @@ import gpu
 import graphics
 import shading { vec2 }
 import extra/gestures
+import widgets/tooltips
 import ./page/camera { Camera }
 import ./paint/picture { Backdrop }
 import ./rules/ports { Port }
-import ./world/world { World }
+import ./page/session
+import ./page/panel { Panel }
+import ./page/controls
 
 var screen: HTMLCanvasElement? = none
 var has_gpu: Bool? = none
-var world = World.under_way(1)
 var camera = Camera {}
 var pointers = gestures.Pointers.new()
 
@@ -35,27 +37,32 @@ task play {
   var last_frame = await Window.next_frame()
   loop {
     now = await Window.next_frame()
-    @world.step(F32(min(now - last_frame, 250) / 1000))
+    session.advance(min(now - last_frame, 250) / 1000)
     last_frame = now
     graphics.resize_to_display(canvas)
     size = vec2(F32(canvas.client_width), F32(canvas.client_height))
     if size != @camera.size { @camera = Camera { size }.framing(Port.all) }
-    picture.draw(canvas, backdrop, @camera.view(), @world)
+    picture.draw(canvas, backdrop, @camera.view(), session.world)
   }
 }
 
 view Page() {
-  <main>
-    <canvas
-      role="img"
-      aria-label="A chart of seven islands"
-      on.mount={@screen = element}
-      on.pointerdown={@pointers.press(event)}
-      on.pointermove={if @pointers.move(event) is some(motion) { @camera.follow(motion) }}
-      on.pointerup={@pointers.lift(event)}
-      on.pointercancel={@pointers.cancel(event)}
-      on.wheel.prevent={@camera.follow(gestures.wheel(event, always_zooms: true))}
-    ></canvas>
-    if @has_gpu == false { <p>"This page needs WebGPU."</p> }
+  <main class="light">
+    <Panel/>
+    <div class="chart">
+      <canvas
+        role="img"
+        aria-label="A chart of seven islands"
+        on.mount={@screen = element}
+        on.pointerdown={@pointers.press(event)}
+        on.pointermove={if @pointers.move(event) is some(motion) { @camera.follow(motion) }}
+        on.pointerup={@pointers.lift(event)}
+        on.pointercancel={@pointers.cancel(event)}
+        on.wheel.prevent={@camera.follow(gestures.wheel(event, always_zooms: true))}
+      ></canvas>
+      <controls.Clock/>
+      if @has_gpu == false { <p class="notice">"This page needs WebGPU."</p> }
+    </div>
+    <tooltips.Tooltips/>
   </main>
 }

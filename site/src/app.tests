@@ -8,7 +8,7 @@ with test_tabs
 fn open_with_gpu() -> BrowserTab {
   tab = open_blank_tab()
   tab.add_gpu()
-  tab.resize(900, 600)
+  tab.resize(1240, 600)
   tab.visit("/")
   wait(50ms)
   tab

@@ -1,0 +1,57 @@
+// What the panel says about the fleet. It's worked out here, so that the views are plain loops.
+import ../rules/models { Model }
+import ../rules/ports { Port }
+import ../world/ferry { Ferry }
+import ../world/fleet { Fleet }
+import ../world/stowage
+
+const boat_names: List<Text> = [
+  "Morag", "Isla", "Effie", "Ailsa", "Nessa", "Catriona", "Una", "Sorcha", "Elspeth", "Iona",
+  "Mairi",
+]
+
+// One vehicle in a deck plan. `ahead` and `right` are meters from the middle of the deck.
+pub data Tile { key id: Int, ahead: F32, right: F32, meters: Int, destination: Port, port: Port }
+
+pub data BoatCard { key id: Int, name: Text, model: Model, doing: Text, tiles: List<Tile> }
+pub data RoundCard { key number: Int, ports: List<Port>, boats: List<BoatCard> }
+
+pub fn rounds(fleet: Fleet) -> List<RoundCard> {
+  fleet.routes.map(route => {
+    RoundCard { number: route.number, ports: route.round, boats: boats(fleet, route.number) }
+  })
+}
+
+// The boats on one round, or those that are retiring.
+pub fn boats(fleet: Fleet, route: Int?) -> List<BoatCard> {
+  fleet.ferries.filter(ferry => ferry.route == route).map(ferry => BoatCard.of(ferry))
+}
+
+pub fn name_of(ferry: Int) -> Text { boat_names[(ferry - 1).floor_mod(boat_names.size)] }
+
+fn BoatCard.of(ferry: Ferry) -> BoatCard {
+  tiles = stowage.spots(ferry).map(spot => {
+    (vehicle, port) = (spot.rider.vehicle, spot.rider.port)
+    (id, meters, destination) = (vehicle.id, vehicle.kind.meters, vehicle.destination)
+    Tile { id, ahead: spot.ahead, right: spot.right, meters, destination, port }
+  })
+
+  BoatCard { id: ferry.id, name: name_of(ferry.id), model: ferry.model, doing: doing(ferry), tiles }
+}
+
+fn doing(ferry: Ferry) -> Text {
+  port = ferry.port().title
+  match ferry.phase {
+    :sailing => "To {port}"
+    :unloading => "Unloading at {port}"
+    :loading => "Loading at {port}"
+    :leaving => "Sold"
+  }
+}
+
+// The deck plan in words, such as "3 for Rowan, 1 for Gorse".
+pub fn BoatCard.manifest(self) -> Text {
+  counts = Port.all.map(port => (port, @tiles.count(tile => tile.destination == port)))
+  parts = counts.filter(it => it.1 > 0).map(((port, count)) => "{count} for {port.title}")
+  if parts.is_empty() { "Empty" } else { parts.join(", ") }
+}

@@ -1,0 +1,24 @@
+// The world that's being played, and the player's orders to it.
+import ../world/world { World }
+
+// The world moves in steps of at most this long, however fast it's running.
+const longest_step = 0.1
+
+pub table Pace | factor: F64 {
+  paused       | 0.0
+  normal       | 1.0
+  fast         | 3.0
+}
+
+pub var world = World.under_way(1)
+pub var pace = Pace.normal
+
+pub fn set_pace(chosen: Pace) { @pace = chosen }
+
+pub fn advance(real_seconds: F64) {
+  seconds = real_seconds * @pace.factor
+  steps = (seconds / longest_step).ceil().to_int_clamped(0, 100)
+  for _ in 0..steps { @world.step(F32(seconds / F64(steps))) }
+}
+
+pub fn retire(ferry: Int) { @world.fleet.retire(ferry) }
