@@ -41,6 +41,9 @@ h2 { margin: 0; font-size: 15px; }
 .calls li:not(:last-child)::after { content: "›"; margin-left: 8px; color: var(--muted-foreground); }
 
 .boat { display: flex; align-items: center; gap: 6px; }
+.boat > .plain { display: flex; flex: 1; align-items: center; gap: 8px; margin-left: -4px; padding: 4px; border-radius: 6px; cursor: pointer; }
+.boat > .plain:hover { background: var(--paper); }
+.boat > .plain[aria-pressed="true"] { background: #d9ebee; }
 .boat .about { display: grid; flex: 1; min-width: 0; line-height: 1.25; text-align: left; }
 .boat small { min-height: 2.5em; color: var(--muted-foreground); }
 
@@ -58,8 +61,30 @@ canvas { position: absolute; inset: 0; width: 100%; height: 100%; touch-action: 
 
 .clock { position: absolute; top: 12px; right: 12px; display: flex; align-items: center; gap: 10px; padding: 4px 4px 4px 12px; border-radius: 10px; background: var(--paper); box-shadow: 0 2px 10px #0004; font-weight: 600; font-variant-numeric: tabular-nums; }
 
+.sign { position: absolute; display: grid; justify-items: center; gap: 2px; width: max-content; translate: -50% -50%; pointer-events: none; }
+.sign .name { display: flex; align-items: center; gap: 4px; padding: 1px 9px; border-radius: 99px; background: var(--port); color: #101820; font-weight: 700; font-size: 13px; box-shadow: 0 1px 5px #0007; }
+.sign small { padding: 0 6px; border-radius: 99px; background: #101820b0; color: white; font-size: 11px; }
+.sign.closed .name { background: #101820b0; color: var(--port); box-shadow: none; }
+.sign.trouble small { background: #a82818; font-weight: 700; }
+
+.sheet { position: absolute; bottom: 14px; left: 50%; display: grid; gap: 8px; width: min(560px, 100% - 20px); padding: 10px 14px 14px; border-radius: 12px; background: var(--paper); box-shadow: 0 4px 20px #0006; translate: -50%; z-index: 2; }
+.sheet header { display: flex; align-items: center; justify-content: space-between; }
+.sheet p { margin: 0; }
+
+.queue { display: flex; flex-wrap: wrap; gap: 4px 2px; padding: 5px; border-radius: 5px; background: #454b55; }
+.queue:empty, .reasons:empty { display: none; }
+.queue i { display: grid; place-content: center; height: 14px; border-radius: 3px; background: var(--port); font: 700 12px/1 system-ui, sans-serif; }
+.reasons { margin: 0; padding: 0; list-style: none; }
+.reasons li { margin: 0; }
+.reasons li::before { display: inline-block; width: 18px; font-weight: 700; }
+.newcomer::before { content: ""; }
+.no_room::before { content: "−"; }
+.would_trap::before { content: "×"; }
+.no_way::before { content: "?"; }
+
 @media (max-width: 720px) {
   main { grid-template: minmax(0, 3fr) minmax(0, 2fr) / minmax(0, 1fr); }
   .panel { order: 1; padding-top: 12px; }
   h1 { font-size: 20px; }
+  .sign .name { padding: 0 6px; font-size: 11px; }
 }

@@ -2,6 +2,8 @@ import shading { Vec2 }
 import test_tabs { BrowserTab, TestColor, css, open_blank_tab, open_tab, wait }
 import ./chart/islands
 import ./chart/landmarks
+import ./page/camera { Camera }
+import ./rules/ports { Port }
 
 with test_tabs
 

@@ -65,6 +65,11 @@ pub fn Island.inland(self, at: Vec2) -> F32 {
   @reach(offset.y.atan2(offset.x)) - offset.length()
 }
 
+// The island that a place is on, or just off.
+pub fn port_at(place: Vec2) -> Port? {
+  Port.all.first_where(port => island(port).inland(place) > -8)
+}
+
 // The place that's a part of a turn round from the pier, and a part of the way out to the coast.
 pub fn Island.place(self, turn: F32, outward: F32) -> Vec2 {
   angle = @facing + turn * tau * @hand

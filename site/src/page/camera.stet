@@ -32,6 +32,25 @@ pub fn Camera.framing(self, ports: [Port]) -> Camera {
   Camera { center: low.mix(high, 0.5), scale: min(fit.x, fit.y), size: @size }
 }
 
+// A view of a place, whose shorter side is `span` meters.
+pub fn Camera.close_on(self, center: Vec2, span: F32) -> Camera {
+  Camera { center, scale: min(@size.x, @size.y) / span, size: @size }
+}
+
+// The view a moment later, as it glides toward another. It stops once it's as good as there.
+pub fn Camera.eased(self, goal: Camera, seconds: F32) -> Camera {
+  if (goal.center - @center).length() < 0.05 and (goal.scale / @scale - 1).abs() < 0.001 {
+    return goal
+  }
+
+  part = 1 - (seconds * -4).exp()
+  Camera {
+    center: @center.mix(goal.center, part),
+    scale: 1 / shading.mix(1 / @scale, 1 / goal.scale, part),
+    size: @size,
+  }
+}
+
 // Drags or zooms the chart, so that what was under the pointer stays under it.
 pub fn Camera.follow(edit self, motion: Motion) {
   origin = @pixel_of(Vec2.zero()).to_f64()

@@ -3,6 +3,7 @@ import icons { Icon }
 import ../rules/ports { Port }
 import ./board { BoatCard, RoundCard }
 import ./deck_plan { DeckPlan }
+import ./lookout
 import ./session
 
 pub view Panel() {
@@ -54,12 +55,22 @@ pub view Calls(ports: [Port]) {
 }
 
 view Boat(boat: BoatCard, is_retiring: Bool = false) {
+  live is_watched = lookout.subject == some(:boat(boat.id))
+
   <div class="boat">
-    <DeckPlan model={boat.model} tiles={boat.tiles} label="{boat.name}'s deck: {boat.manifest()}"/>
-    <div class="about">
-      <strong>{boat.name}</strong>
-      <small>{boat.doing}</small>
-    </div>
+    <button
+      class="plain"
+      aria-label="Follow {boat.name}"
+      aria-pressed={@is_watched}
+      on.click={lookout.watch(if @is_watched { none } else { :boat(boat.id) })}
+    >
+      <DeckPlan
+        model={boat.model}
+        tiles={boat.tiles}
+        label="{boat.name}'s deck: {boat.manifest()}"
+      />
+      <span class="about"><strong>{boat.name}</strong><small>{boat.doing}</small></span>
+    </button>
     if not is_retiring {
       <button
         class="ghost icon small"

@@ -1,10 +1,12 @@
 // Cars, vans, campers, buses and trucks, each in the color of the island that it's bound for.
-import shading { Rgb }
+import shading { Rgb, Vec2, srgb, vec2 }
 import ../chart/path { Pose }
+import ../rules/loader { Verdict }
 import ../world/sightings { Sighting }
 import ./colors { glass, paintwork }
 import ./shapes { Shapes, add_solid, box, disc }
 
+const warning = srgb(0xc8402e)
 const width: F32 = 2.4
 
 // The part of a vehicle's length that's left as a gap to the next.
@@ -23,6 +25,7 @@ pub fn add(edit sketch: Shapes, sighting: Sighting) {
   }
 
   if sighting.changes_at is some(port) { add_sticker(edit sketch, pose, colors.of(port)) }
+  if sighting.refusal is some(verdict) { add_badge(edit sketch, pose.at, verdict) }
   shapes.fade_since(edit sketch, first, sighting.opacity)
 }
 
@@ -30,6 +33,18 @@ pub fn add(edit sketch: Shapes, sighting: Sighting) {
 fn add_sticker(edit sketch: Shapes, pose: Pose, color: Rgb) {
   sketch.push(disc(pose.place(-0.3), 0.95, glass))
   sketch.push(disc(pose.place(-0.3), 0.75, color))
+}
+
+// A vehicle that was left behind wears a badge: a bar if it was too long, and a cross if it would
+// have trapped someone.
+fn add_badge(edit sketch: Shapes, vehicle: Vec2, verdict: Verdict) {
+  level = Pose { at: vehicle + vec2(1.5, -1.9), heading: vec2(1, 0) }
+  add_solid(edit sketch, disc(level.at, 1.3, paintwork), 0.5)
+  if verdict == :no_room {
+    sketch.push(box(level, 1.6, 0.5, glass))
+  } else {
+    for angle in [F32(-0.79), 0.79] { sketch.push(box(level.turned(angle), 1.8, 0.45, warning)) }
+  }
 }
 
 fn roof(color: Rgb) -> Rgb { color.mix(paintwork, 0.1) }

@@ -1,6 +1,7 @@
 // Every vehicle that can be seen, wherever it is.
 import shading { saturate }
 import ../chart/path { Pose }
+import ../rules/loader { Verdict }
 import ../rules/ports { Port }
 import ../rules/vehicles { Vehicle }
 import ./ferry { Ferry }
@@ -11,7 +12,14 @@ import ./world { World }
 // A vehicle fades in over this distance as it leaves a village, and fades out as it comes home.
 const fading_distance: F32 = 4
 
-pub data Sighting { vehicle: Vehicle, pose: Pose, opacity: F32 = 1, changes_at: Port? = none }
+// `refusal` is why the last boat left it behind, if it did.
+pub data Sighting {
+  vehicle: Vehicle,
+  pose: Pose,
+  opacity: F32 = 1,
+  changes_at: Port? = none,
+  refusal: Verdict? = none,
+}
 
 pub fn of(world: World) -> List<Sighting> {
   world.fleet.ferries.flat_map(ferry => on_deck(ferry, world.pier(ferry.port())))
@@ -33,7 +41,13 @@ fn on_roads(pier: Pier) -> List<Sighting> {
   for waiting in pier.line.waiting {
     if waiting.along <= 0 { continue }
     opacity = saturate(waiting.along / fading_distance)
-    seen.push(Sighting { vehicle: waiting.vehicle, pose: pier.line.pose_of(waiting), opacity })
+    refusal = if waiting.was_left() { waiting.verdict } else { none }
+    seen.push(Sighting {
+      vehicle: waiting.vehicle,
+      pose: pier.line.pose_of(waiting),
+      opacity,
+      refusal,
+    })
   }
 
   for trip in pier.boarding {

@@ -1,0 +1,58 @@
+// What the player is watching, and the camera that follows it.
+import shading { Vec2 }
+import extra/gestures { Motion }
+import ../chart/islands
+import ../rules/ports { Port }
+import ./camera { Camera }
+import ./session
+
+pub type Subject = boat(id: Int) | pier(Port)
+
+pub var camera = Camera {}
+pub var subject: Subject? = none
+
+// Once the player has dragged or zoomed the chart, it stays where they put it.
+var is_steered = false
+
+// Watching nothing shows the whole chart.
+pub fn watch(chosen: Subject?) { (@subject, @is_steered) = (chosen, false) }
+
+pub fn steer(motion: Motion) {
+  @camera.follow(motion)
+  @is_steered = true
+}
+
+pub fn zoom(factor: F64) {
+  middle = (@camera.size / 2).to_f64()
+  if factor == 0 { watch(none) } else { steer(Motion { x: middle.x, y: middle.y, scale: factor }) }
+}
+
+pub fn resize(size: Vec2) {
+  if size == @camera.size { return }
+  @camera.size = size
+  if not @is_steered { @camera = wanted_view() }
+}
+
+pub fn advance(seconds: F32) {
+  if @subject is some(:boat(id)) and session.world.fleet.ferry(id) is none { watch(none) }
+  if not @is_steered { @camera = @camera.eased(wanted_view(), seconds) }
+}
+
+fn wanted_view() -> Camera {
+  match @subject {
+    some(:boat(id)) if session.world.fleet.ferry(id) is some(ferry) =>
+      @camera.close_on(ferry.pose().at, 125)
+    some(:pier(port)) => @camera.close_on(islands.island(port).place(0, 0.45), 175)
+    else => @camera.framing(Port.all)
+  }
+}
+
+// The boat or island at a place on the chart.
+pub fn subject_at(place: Vec2) -> Subject? {
+  ferries = session.world.fleet.ferries
+  if ferries.first_where(ferry => (ferry.pose().at - place).length() < 18) is some(ferry) {
+    return :boat(ferry.id)
+  }
+
+  :pier(try islands.port_at(place))
+}

@@ -1,0 +1,26 @@
+fn queued(id: Int, meters: Int, wait: Wait) -> Queued {
+  Queued { id, destination: :gorse, meters, wait }
+}
+
+test "a report adds up the queue, and counts each reason for waiting" {
+  queue = [queued(1, 11, :no_room), queued(2, 4, :newcomer), queued(3, 9, :no_room)]
+  report = PierReport {
+    queue,
+    arrivals_to_go: 0,
+    is_served: true,
+    is_jammed: true,
+    has_fair: false,
+  }
+
+  expect report.summary() == "3 waiting, in 24 m of queue."
+  expect report.counts() == [(Wait.no_room, 2), (Wait.newcomer, 1)]
+  expect report.trouble() == "Road full"
+}
+
+test "when an island's only round ends, its report says that nobody has a way" {
+  var cut_off = World.under_way(1)
+  cut_off.fleet.retire(3)
+  report = PierReport.of(cut_off, :samphire)
+  expect report.trouble() == "No boat calls"
+  expect report.counts() == [(Wait.no_way, cut_off.pier(:samphire).queue.vehicles.size)]
+}
