@@ -82,6 +82,14 @@ canvas { position: absolute; inset: 0; width: 100%; height: 100%; touch-action: 
 .would_trap::before { content: "×"; }
 .no_way::before { content: "?"; }
 
+.calls:empty { display: none; }
+.draft { padding: 8px 10px 10px; border-color: #14506e; }
+.draft p { margin: 0; }
+.boatyard { display: grid; grid-template-columns: 1fr 1fr; gap: 6px; }
+.boatyard button { display: grid; gap: 1px; justify-items: start; align-content: end; height: auto; padding: 8px; line-height: 1.3; white-space: normal; text-align: left; }
+.boatyard .deck-plan { width: 100%; height: 46px; }
+.boatyard small { color: var(--muted-foreground); font-weight: 400; }
+
 @media (max-width: 720px) {
   main { grid-template: minmax(0, 3fr) minmax(0, 2fr) / minmax(0, 1fr); }
   .panel { order: 1; padding-top: 12px; }

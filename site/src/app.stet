@@ -41,7 +41,7 @@ task play {
     graphics.resize_to_display(canvas)
     lookout.resize(vec2(F32(max(canvas.client_width, 1)), F32(max(canvas.client_height, 1))))
     lookout.advance(F32(seconds))
-    picture.draw(canvas, backdrop, lookout.camera.view(), session.world)
+    picture.draw(canvas, backdrop, lookout.camera.view(), session.world, chart_view.highlight())
   }
 }
 

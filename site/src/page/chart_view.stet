@@ -3,23 +3,73 @@ import browser
 import shading { Vec2, vec2 }
 import extra/gestures
 import extra/zoomable/buttons
+import ../chart/islands
+import ../paint/tracks { Highlight }
 import ../rules/ports { Port }
 import ./controls { Clock }
 import ./lookout
+import ./planner
+import ./session
 import ./signs { PierCard, Sign }
 
+// When the chart is zoomed in beyond this, islands fill the window, so dragging on one pans.
+const closest_drawing_scale: F32 = 3.6
+
 var pointers = gestures.Pointers.new()
+
+// The island on which the drag that's going on began, if that's drawing a round.
+var drawing_from: Port? = none
+
+// Where the pointer is while it draws.
+var pen: Vec2? = none
 
 fn place_of(event: PointerEvent) -> Vec2 {
   lookout.camera.place_under(vec2(F32(event.x), F32(event.y)))
 }
 
+fn press(event: PointerEvent) {
+  @pointers.press(event)
+  port = islands.port_at(place_of(event))
+  can_draw = @pointers.count() == 1
+    and lookout.camera.scale < closest_drawing_scale
+    and lookout.subject is none
+  @drawing_from = if can_draw and port is some(it) and session.world.is_open(it) {
+    port
+  } else {
+    none
+  }
+}
+
 fn drag(event: PointerEvent) {
-  if @pointers.move(event) is some(motion) { lookout.steer(motion) }
+  motion = @pointers.move(event) else return
+  first = @drawing_from else return lookout.steer(motion)
+  planner.pass_over(first)
+  @pen = place_of(event)
+  if islands.port_at(place_of(event)) is some(port) { planner.pass_over(port) }
 }
 
 fn lift(event: PointerEvent) {
-  if @pointers.lift(event) { lookout.watch(lookout.subject_at(place_of(event))) }
+  (@drawing_from, @pen) = (none, none)
+  if not @pointers.lift(event) { return }
+  if planner.draft is none {
+    lookout.watch(lookout.subject_at(place_of(event)))
+  } else if islands.port_at(place_of(event)) is some(port) {
+    planner.toggle(port)
+  }
+}
+
+fn abandon(event: PointerEvent) {
+  (@drawing_from, @pen) = (none, none)
+  @pointers.cancel(event)
+}
+
+fn choose(port: Port) {
+  if planner.draft is none { lookout.watch(:pier(port)) } else { planner.toggle(port) }
+}
+
+pub fn highlight() -> Highlight {
+  draft = planner.draft else return Highlight {}
+  Highlight { legs: draft.legs(), ports: draft.ports, pen: @pen }
 }
 
 pub view Chart(on.mount: HTMLCanvasElement, children: view()) {
@@ -28,18 +78,18 @@ pub view Chart(on.mount: HTMLCanvasElement, children: view()) {
       role="img"
       aria-label="Seven islands, with ferries sailing between them and vehicles queuing on their roads"
       on.mount={on.mount(element)}
-      on.pointerdown={@pointers.press(event)}
+      on.pointerdown={press(event)}
       on.pointermove={drag(event)}
       on.pointerup={lift(event)}
-      on.pointercancel={@pointers.cancel(event)}
+      on.pointercancel={abandon(event)}
       on.wheel.prevent={lookout.steer(gestures.wheel(event, always_zooms: true))}
     ></canvas>
     for port in Port.all {
-      <Sign port={port} on.choose={lookout.watch(:pier(port))}/>
+      <Sign port={port} on.choose={choose(port)}/>
     }
     <Clock/>
     <buttons.Buttons can_zoom_in={true} can_zoom_out={true} on.zoom={lookout.zoom(value)}/>
-    if lookout.subject is some(:pier(port)) { <PierCard port={port}/> }
+    if planner.draft is none and lookout.subject is some(:pier(port)) { <PierCard port={port}/> }
     children()
   </div>
 }

@@ -1,29 +1,39 @@
 // The panel beside the chart: the company's figures, and each round with its boats.
 import icons { Icon }
-import ../rules/ports { Port }
+import widgets/dialog
 import ./board { BoatCard, RoundCard }
 import ./deck_plan { DeckPlan }
 import ./lookout
+import ./calls { Calls }
+import ./planner { DraftCard }
 import ./session
+import ./boatyard { Boatyard }
 
 pub view Panel() {
-  live rounds = board.rounds(session.world.fleet)
-  live retiring = board.boats(session.world.fleet, none)
-
   <aside class="panel">
     <h1>"Last On, First Ashore"</h1>
     <Figures/>
-    for round in @rounds { <Round round={round}/> }
-    if @rounds.is_empty() {
-      <p class="empty">"There are no rounds, so nobody can leave their island."</p>
-    }
-    if not @retiring.is_empty() {
-      <section class="round" aria-label="Retiring">
-        <header><h2>"Finishing their last calls"</h2></header>
-        for boat in @retiring { <Boat boat={boat} is_retiring={true}/> }
-      </section>
-    }
+    if planner.draft is some(draft) { <DraftCard shown={draft}/> } else { <Rounds/> }
   </aside>
+}
+
+view Rounds() {
+  live rounds = board.rounds(session.world.fleet)
+  live retiring = board.boats(session.world.fleet, none)
+
+  <button class="primary" on.click={planner.begin()}>
+    <Icon name={icons.route}/>"Draw a round"
+  </button>
+  for round in @rounds { <Round round={round}/> }
+  if @rounds.is_empty() {
+    <p class="empty">"There are no rounds, so nobody can leave their island."</p>
+  }
+  if not @retiring.is_empty() {
+    <section class="round" aria-label="Retiring">
+      <header><h2>"Finishing their last calls"</h2></header>
+      for boat in @retiring { <Boat boat={boat} is_retiring={true}/> }
+    </section>
+  }
 }
 
 view Figures() {
@@ -40,18 +50,41 @@ view Figures() {
 }
 
 view Round(round: RoundCard) {
+  var is_buying = false
+
   <section class="round" aria-label="Round {round.number}">
-    <header><h2>"Round {round.number}"</h2></header>
+    <header>
+      <h2>"Round {round.number}"</h2>
+      <button
+        class="ghost small"
+        aria-label="Redraw round {round.number}"
+        on.click={planner.begin(round.number)}
+      >
+        <Icon name={icons.pencil}/>"Redraw"
+      </button>
+      <button
+        class="ghost small"
+        aria-label="Add a boat to round {round.number}"
+        on.click={@is_buying = true}
+      >
+        <Icon name={icons.plus}/>"Boat"
+      </button>
+    </header>
     <Calls ports={round.ports}/>
     for boat in round.boats { <Boat boat={boat}/> }
+    if @is_buying {
+      <dialog.Dialog aria-label="Add a boat" on.close={@is_buying = false}>
+        <h2>"Another boat for round {round.number}"</h2>
+        <Boatyard
+          on.choose={
+            session.add_boat(round.number, value)
+            @is_buying = false
+          }
+        />
+        <footer><button on.click={@is_buying = false}>"Not now"</button></footer>
+      </dialog.Dialog>
+    }
   </section>
-}
-
-// The ports of a round, in order.
-pub view Calls(ports: [Port]) {
-  <ol class="calls">
-    for port in ports { <li class="port-{port.name}">{port.title}</li> }
-  </ol>
 }
 
 view Boat(boat: BoatCard, is_retiring: Bool = false) {

@@ -1,4 +1,6 @@
 // The world that's being played, and the player's orders to it.
+import ../rules/models { Model }
+import ../rules/rounds { Round }
 import ../world/world { World }
 
 // The world moves in steps of at most this long, however fast it's running.
@@ -21,4 +23,7 @@ pub fn advance(real_seconds: F64) {
   for _ in 0..steps { @world.step(F32(seconds / F64(steps))) }
 }
 
+pub fn start_round(round: Round, model: Model) { @world.fleet.start_round(round, model) }
+pub fn redraw(number: Int, round: Round) { @world.fleet.redraw(number, round) }
+pub fn add_boat(number: Int, model: Model) { @world.fleet.add_boat(number, model) }
 pub fn retire(ferry: Int) { @world.fleet.retire(ferry) }

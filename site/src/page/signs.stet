@@ -26,7 +26,9 @@ pub view Sign(port: Port, on.choose) {
       if @report.has_fair { <Icon name={icons.tent}/> }
     </span>
     if @report.trouble() is some(trouble) { <small>{trouble}</small> }
-    if @report.arrivals_to_go > 0 { <small>"Opens in {@report.arrivals_to_go}"</small> }
+    if @report.arrivals_to_go > 0 {
+      <small>"In {@report.arrivals_to_go.with_noun("arrival", "arrivals")}"</small>
+    }
   </button>
 }
 

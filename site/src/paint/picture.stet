@@ -8,7 +8,7 @@ import ../rules/ports { Port }
 import ../world/sightings
 import ../world/world { World }
 import ./boats
-import ./tracks
+import ./tracks { Highlight }
 import ./traffic
 import ./roads
 import ./scenery
@@ -26,13 +26,16 @@ pub fn Backdrop.new() -> Backdrop {
   Backdrop { survey: terrain.survey(), scenery: gpu.Buffer.of(sketch) }
 }
 
-pub fn draw(canvas: HTMLCanvasElement, backdrop: Backdrop, view: Camera2d, world: World) {
+pub fn draw(
+  canvas: HTMLCanvasElement,
+  backdrop: Backdrop,
+  view: Camera2d,
+  world: World,
+  highlight: Highlight,
+) {
   time = F32(world.time)
   var afloat = Shapes()
-  for route in world.fleet.routes {
-    for leg in route.legs { tracks.add_leg(edit afloat, leg, time, 0) }
-  }
-
+  tracks.add(edit afloat, world.fleet.routes, highlight, time)
   for port in Port.all { roads.add_pier(edit afloat, port, world.is_open(port)) }
   for ferry in world.fleet.ferries { boats.add(edit afloat, ferry) }
   for sighting in sightings.of(world) { traffic.add(edit afloat, sighting) }
