@@ -27,6 +27,12 @@ main { position: fixed; inset: 0; display: grid; grid-template-columns: 340px mi
 h1 { margin: 0; font: italic 700 26px/1.1 Georgia, "Liberation Serif", serif; color: #14506e; }
 h2 { margin: 0; font-size: 15px; }
 
+.panel > footer { margin-top: auto; color: var(--muted-foreground); }
+.panel > footer p { margin: 0 0 2px; }
+.help { width: min(560px, 100% - 20px); }
+.help h2 { font-size: 20px; }
+.toasts { --toasts-inset: auto auto 12px 352px; }
+
 .figures { display: flex; justify-content: space-between; margin: 0; padding: 8px 0; border-block: 1px solid var(--rule); }
 .figures dt { font-size: 12px; color: var(--muted-foreground); }
 .figures dd { margin: 0; font-size: 20px; font-weight: 700; font-variant-numeric: tabular-nums; }
@@ -93,6 +99,7 @@ canvas { position: absolute; inset: 0; width: 100%; height: 100%; touch-action: 
 @media (max-width: 720px) {
   main { grid-template: minmax(0, 3fr) minmax(0, 2fr) / minmax(0, 1fr); }
   .panel { order: 1; padding-top: 12px; }
+  .toasts { --toasts-inset: auto 10px 10px 10px; }
   h1 { font-size: 20px; }
   .sign .name { padding: 0 6px; font-size: 11px; }
 }

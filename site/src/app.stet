@@ -3,8 +3,10 @@ import browser
 import gpu
 import graphics
 import shading { vec2 }
+import widgets/toasts
 import widgets/tooltips
 import ./page/chart_view { Chart }
+import ./page/help
 import ./page/lookout
 import ./page/panel { Panel }
 import ./page/session
@@ -46,11 +48,13 @@ task play {
 }
 
 view Page() {
-  <main class="light">
+  <main class="light" on.keydown={help.press(event)}>
     <Panel/>
     <Chart on.mount={@screen = value}>
       if @has_gpu == false { <p class="notice">"This page needs WebGPU."</p> }
     </Chart>
+    <help.Help/>
+    <toasts.ToastList/>
     <tooltips.Tooltips/>
   </main>
 }

@@ -3,6 +3,7 @@ import icons { Icon }
 import widgets/dialog
 import ./board { BoatCard, RoundCard }
 import ./deck_plan { DeckPlan }
+import ./help
 import ./lookout
 import ./calls { Calls }
 import ./planner { DraftCard }
@@ -14,6 +15,10 @@ pub view Panel() {
     <h1>"Last On, First Ashore"</h1>
     <Figures/>
     if planner.draft is some(draft) { <DraftCard shown={draft}/> } else { <Rounds/> }
+    <footer>
+      <p>"Drag from island to island to draw a round. Tap a boat or an island to watch it."</p>
+      <button class="link" on.click={help.open()}>"How to play"</button>
+    </footer>
   </aside>
 }
 

@@ -1,4 +1,6 @@
 // The world that's being played, and the player's orders to it.
+import widgets/toasts
+import ./news { Newsdesk }
 import ../rules/models { Model }
 import ../rules/rounds { Round }
 import ../world/world { World }
@@ -14,13 +16,21 @@ pub table Pace | factor: F64 {
 
 pub var world = World.under_way(1)
 pub var pace = Pace.normal
+var newsdesk = Newsdesk(@world.season())
 
 pub fn set_pace(chosen: Pace) { @pace = chosen }
+
+pub fn toggle_pace(chosen: Pace) {
+  @pace = if @pace == chosen { :normal } else { chosen }
+}
 
 pub fn advance(real_seconds: F64) {
   seconds = real_seconds * @pace.factor
   steps = (seconds / longest_step).ceil().to_int_clamped(0, 100)
   for _ in 0..steps { @world.step(F32(seconds / F64(steps))) }
+  for headline in @newsdesk.headlines(@world.season(), @world.tally) {
+    toasts.show(headline, duration: 9s)
+  }
 }
 
 pub fn start_round(round: Round, model: Model) { @world.fleet.start_round(round, model) }

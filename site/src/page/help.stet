@@ -1,0 +1,64 @@
+// The keys, and the page that explains the game.
+import widgets/dialog
+import widgets/shortcuts { Command }
+import ./lookout
+import ./planner
+import ./session
+
+type Action = draw | pause | hurry | zoom_in | zoom_out | back | explain
+
+const commands: List<Command<Action>> = [
+  Command { id: :draw, label: "Draw a round", keys: "n" },
+  Command { id: :pause, label: "Pause, or go on", keys: "p" },
+  Command { id: :hurry, label: "Fast forward", keys: "f" },
+  Command { id: :zoom_in, label: "Zoom in", keys: "i" },
+  Command { id: :zoom_out, label: "Zoom out", keys: "o" },
+  Command { id: :back, label: "Cancel, and show the whole chart", keys: "escape" },
+  Command { id: :explain, label: "How to play", keys: "?" },
+]
+
+var listener = shortcuts.Listener()
+var is_open = false
+
+pub fn open() { @is_open = true }
+
+pub fn press(event: KeyEvent) {
+  match @listener.press(event, commands) else return {
+    :draw => planner.begin()
+    :pause => session.toggle_pace(:paused)
+    :hurry => session.toggle_pace(:fast)
+    :zoom_in => lookout.zoom(2)
+    :zoom_out => lookout.zoom(0.5)
+    :explain => open()
+    :back => {
+      planner.cancel()
+      lookout.watch(none)
+    }
+  }
+}
+
+pub view Help() {
+  if @is_open {
+    <dialog.Dialog class="help" aria-label="How to play" on.close={@is_open = false}>
+      <h2>"How to play"</h2>
+      <p>
+        "Each vehicle is the color of the island that it's bound for. "
+        "Drag from island to island to draw a round, and choose a boat to work it. "
+        "Vehicles change boats where rounds meet, and a dot on the roof shows where."
+      </p>
+      <p>
+        "Nobody can overtake in a deck lane. So the loader leaves behind whoever is too long (−), "
+        "or would trap someone who gets off sooner (×). They're considered first at the next sailing."
+      </p>
+      <p>
+        "A boat with one ramp has to turn and back in, and its last on are first ashore. "
+        "A boat with two comes straight in, and those for the next port drive through."
+      </p>
+      <p>"Arrivals pay for more boats, and open the outer piers. A boat sells for what it cost."</p>
+      <shortcuts.Sheet commands={commands}/>
+      <footer>
+        <button class="primary" on.click={@is_open = false}>"Back to the boats"</button>
+      </footer>
+    </dialog.Dialog>
+  }
+}
