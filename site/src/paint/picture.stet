@@ -4,26 +4,34 @@ import gpu
 import graphics as g
 import shading { Camera2d }
 import ../chart/islands
+import ../chart/landmarks
 import ../rules/ports { Port }
-import ../world/sightings
+import ../world/sightings { Sighting }
 import ../world/world { World }
 import ./boats
-import ./tracks { Highlight }
-import ./traffic
+import ./lighting { Lamps }
 import ./roads
 import ./scenery
 import ./shapes { Shape, Shapes }
 import ./terrain
+import ./tracks { Highlight }
+import ./traffic
 
-// The parts of the picture that never change, which stay on the GPU.
-pub type Backdrop { survey: g.Texture, scenery: gpu.Buffer<Shape> }
+// The parts of the picture that never change.
+pub type Backdrop { survey: g.Texture, scenery: gpu.Buffer<Shape>, lamps: Lamps }
 
 pub fn Backdrop.new() -> Backdrop {
-  var sketch = Shapes()
-  for port in Port.all { roads.add(edit sketch, islands.island(port)) }
-  scenery.add(edit sketch)
+  var sketch = Shapes(), lamps = Lamps {}
+  for port in Port.all {
+    roads.add(edit sketch, islands.island(port))
+    lamps.add_street_lamps(islands.island(port))
+  }
 
-  Backdrop { survey: terrain.survey(), scenery: gpu.Buffer.of(sketch) }
+  houses = Port.all.flat_map(port => landmarks.village(port))
+  scenery.add(edit sketch, houses)
+  for house in houses { lamps.add_house(house) }
+
+  Backdrop { survey: terrain.survey(), scenery: gpu.Buffer.of(sketch), lamps }
 }
 
 pub fn draw(
@@ -33,19 +41,61 @@ pub fn draw(
   world: World,
   highlight: Highlight,
 ) {
-  time = F32(world.time)
-  var afloat = Shapes()
-  tracks.add(edit afloat, world.fleet.routes, highlight, time)
-  for port in Port.all { roads.add_pier(edit afloat, port, world.is_open(port)) }
-  for ferry in world.fleet.ferries { boats.add(edit afloat, ferry) }
-  for sighting in sightings.of(world) { traffic.add(edit afloat, sighting) }
+  var frame = g.Frame.new(canvas)
+  (time, blur) = (clock_of(world), view.size.y / F32(frame.height))
+  vehicles = sightings.of(world)
+  (sky, lamps) = (lighting.sky(world.date()), lit_lamps(backdrop, world, vehicles))
 
-  frame = g.Frame.new(canvas)
-  blur = view.size.y / F32(frame.height)
+  // Light has no sharp edges, so a smaller picture of it will do.
+  (width, height) = (frame.width / 3 + 1, frame.height / 3 + 1)
+  light = frame.render_to_texture(width, height, shading.transparent, (edit pass) => {
+    pass.camera = view
+    pass.fill(pixel => sky * lighting.clearness(pixel.position_2d(), time))
+    shapes.draw(edit pass, gpu.Buffer.of(lamps.pools), :add, blur)
+  })
+
   frame.render_to_screen(shading.black, (edit pass) => {
     pass.camera = view
     pass.fill(pixel => terrain.color_at(backdrop.survey, pixel.position_2d(), time, blur))
     shapes.draw(edit pass, backdrop.scenery, :alpha, blur)
-    shapes.draw(edit pass, gpu.Buffer.of(afloat), :alpha, blur)
+    shapes.draw(edit pass, gpu.Buffer.of(moving_things(world, highlight)), :alpha, blur)
+    pass.fill_with_alpha(
+      :multiply,
+      pixel => pixel.sample(light, pixel.uv).rgb().min(shading.white).opaque(),
+    )
+
+    // Vehicles go on after the light, so that their colors can be told apart at any hour.
+    shapes.draw(edit pass, gpu.Buffer.of(traffic.sketch_of(vehicles)), :alpha, blur)
+    shapes.draw(edit pass, gpu.Buffer.of(lamps.glows), :add, blur)
   })
+}
+
+// An F32 gets too coarse to animate by after some hours, so the picture's own clock starts again.
+fn clock_of(world: World) -> F32 { F32(world.time - (world.time / 10_000).floor() * 10_000) }
+
+// These are listed from the lowest to the highest.
+fn moving_things(world: World, highlight: Highlight) -> Shapes {
+  var sketch = Shapes()
+  tracks.add(edit sketch, world.fleet.routes, highlight, clock_of(world))
+  for port in Port.all { roads.add_pier(edit sketch, port, world.is_open(port)) }
+  for ferry in world.fleet.ferries { boats.add(edit sketch, ferry) }
+
+  sketch
+}
+
+fn lit_lamps(backdrop: Backdrop, world: World, vehicles: [Sighting]) -> Lamps {
+  night = world.date().night()
+  if night == 0 { return Lamps {} }
+  var lamps = copy backdrop.lamps
+  for i, at in landmarks.lighthouses {
+    lamps.add_lighthouse(at, clock_of(world) * 0.7 + F32(i) * 2)
+  }
+
+  for port in world.season().open_ports { lamps.add_pier(islands.island(port)) }
+  for ferry in world.fleet.ferries { lamps.add_ferry(ferry) }
+  for sighting in vehicles {
+    if sighting.is_driving { lamps.add_headlights(sighting) }
+  }
+
+  lamps.dimmed(night)
 }

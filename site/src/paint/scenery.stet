@@ -1,7 +1,6 @@
 // Villages, woods and lighthouses. A village's roofs are in its island's color.
 import shading { Vec2, srgb, vec2 }
 import ../chart/landmarks { House, Tree }
-import ../rules/ports { Port }
 import ./colors { glass, paintwork }
 import ./shapes { Shapes, add_solid, box, disc }
 
@@ -9,8 +8,7 @@ const pine = srgb(0x2f6447)
 const birch = srgb(0x5b9147)
 const lighthouse_red = srgb(0xd6483a)
 
-pub fn add(edit sketch: Shapes) {
-  houses = Port.all.flat_map(port => landmarks.village(port))
+pub fn add(edit sketch: Shapes, houses: [House]) {
   trees = landmarks.woods(houses)
   for tree in trees {
     sketch.push(disc(tree.at, tree.radius, pine).shadow(1.5).faded(0.8))

@@ -32,7 +32,7 @@ pub fn add(edit sketch: Shapes, routes: [Route], highlight: Highlight, time: F32
 }
 
 fn add_dashes(edit sketch: Shapes, leg: Leg, time: F32, width: F32, opacity: F32) {
-  (length, color) = (leg.course.length(), colors.of(leg.to).mix(colors.paintwork, 0.08))
+  (length, color) = (leg.course.length(), colors.of(leg.to).mix(colors.paintwork, 0.14))
   var along = fract(time * 0.5) * spacing
   while along < length {
     dash = box(leg.course.pose_at(along), 3.2, width, color, rounding: width / 2)

@@ -12,7 +12,14 @@ const width: F32 = 2.4
 // The part of a vehicle's length that's left as a gap to the next.
 const gap: F32 = 0.5
 
-pub fn add(edit sketch: Shapes, sighting: Sighting) {
+pub fn sketch_of(vehicles: [Sighting]) -> Shapes {
+  var sketch = Shapes()
+  for sighting in vehicles { add(edit sketch, sighting) }
+
+  sketch
+}
+
+fn add(edit sketch: Shapes, sighting: Sighting) {
   (vehicle, pose, first) = (sighting.vehicle, sighting.pose, sketch.size)
   color = colors.of(vehicle.destination)
   length = F32(vehicle.kind.meters) - gap

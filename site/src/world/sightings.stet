@@ -17,6 +17,7 @@ pub data Sighting {
   vehicle: Vehicle,
   pose: Pose,
   opacity: F32 = 1,
+  is_driving: Bool = false,
   changes_at: Port? = none,
   refusal: Verdict? = none,
 }
@@ -46,19 +47,25 @@ fn on_roads(pier: Pier) -> List<Sighting> {
       vehicle: waiting.vehicle,
       pose: pier.line.pose_of(waiting),
       opacity,
+      is_driving: waiting.speed > 1,
       refusal,
     })
   }
 
   for trip in pier.boarding {
     if trip.along > 0 {
-      seen.push(Sighting { vehicle: trip.vehicle, pose: trip.pose() })
+      seen.push(Sighting { vehicle: trip.vehicle, pose: trip.pose(), is_driving: true })
     }
   }
 
   for trip in pier.landing {
     opacity = saturate((trip.way.length() - trip.along) / fading_distance)
-    seen.push(Sighting { vehicle: trip.vehicle, pose: trip.pose(), opacity })
+    seen.push(Sighting {
+      vehicle: trip.vehicle,
+      pose: trip.pose(),
+      opacity,
+      is_driving: trip.along > 0,
+    })
   }
 
   seen
