@@ -2,13 +2,16 @@
 import math { tau }
 import shading { Vec2, direction, noise, random }
 import ../rules/ports { Port }
-import ./islands
+import ./islands { Island }
 import ./path { Path, Pose }
 
 pub data House { pose: Pose, length: F32, port: Port }
 pub data Tree { at: Vec2, radius: F32, shade: F32 }
 
 pub const lighthouses: List<Vec2> = [0, 5, 7].map(k => islands.skerries[k].center)
+
+// The larger headlands are kept clear of trees, for grazing.
+pub const pastures: List<Island> = islands.headlands.filter(land => land.radius >= 15)
 
 // The houses line both sides of the road, near where its two halves meet.
 pub fn village(port: Port) -> List<House> {
@@ -42,8 +45,9 @@ pub fn woods(houses: [House]) -> List<Tree> {
       seed = i * 10_000 + k * 4
       at = land.center
         + direction(random(seed) * tau) * (random(seed + 1).sqrt() * land.radius * 1.1)
-      if noise(at * 0.06) + random(seed + 2) * 0.22 < 0.7 { continue }
+      if noise(at * 0.06) + random(seed + 2) * 0.22 < 0.64 { continue }
       is_free = houses.all(house => (house.pose.at - at).length() > 5.5)
+        and pastures.all(pasture => pasture.inland(at) < 3)
         and trees.all(tree => (tree.at - at).length() > 2.6)
       if is_free and is_open_ground(at, roads, 6.4) {
         trees.push(Tree { at, radius: 1.6 + random(seed + 3) * 1.1, shade: random(seed + 2) })

@@ -3,6 +3,7 @@ import shading { Rgb, srgb }
 import ../rules/ports { Port }
 
 pub const paintwork = srgb(0xf7f5ec)
+pub const foam = srgb(0xeefaf4)
 pub const glass = srgb(0x1b2838)
 pub const asphalt = srgb(0x454b55)
 

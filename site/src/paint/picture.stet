@@ -16,6 +16,8 @@ import ./shapes { Shape, Shapes }
 import ./terrain
 import ./tracks { Highlight }
 import ./traffic
+import ./wakes
+import ./wildlife
 
 // The parts of the picture that never change.
 pub type Backdrop { survey: g.Texture, scenery: gpu.Buffer<Shape>, lamps: Lamps }
@@ -65,7 +67,7 @@ pub fn draw(
     )
 
     // Vehicles go on after the light, so that their colors can be told apart at any hour.
-    shapes.draw(edit pass, gpu.Buffer.of(traffic.sketch_of(vehicles)), :alpha, blur)
+    shapes.draw(edit pass, gpu.Buffer.of(traffic.sketch_of(vehicles) + gulls(world)), :alpha, blur)
     shapes.draw(edit pass, gpu.Buffer.of(lamps.glows), :add, blur)
   })
 }
@@ -75,10 +77,26 @@ fn clock_of(world: World) -> F32 { F32(world.time - (world.time / 10_000).floor(
 
 // These are listed from the lowest to the highest.
 fn moving_things(world: World, highlight: Highlight) -> Shapes {
+  (time, ferries) = (clock_of(world), world.fleet.ferries)
   var sketch = Shapes()
-  tracks.add(edit sketch, world.fleet.routes, highlight, clock_of(world))
+  wildlife.add_whale(edit sketch, time)
+  wildlife.add_sheep(edit sketch, time)
+  tracks.add(edit sketch, world.fleet.routes, highlight, time)
+  for ferry in ferries { wakes.add(edit sketch, ferry) }
   for port in Port.all { roads.add_pier(edit sketch, port, world.is_open(port)) }
-  for ferry in world.fleet.ferries { boats.add(edit sketch, ferry) }
+  for ferry in ferries { boats.add(edit sketch, ferry) }
+
+  sketch
+}
+
+// The gulls go to roost at night.
+fn gulls(world: World) -> Shapes {
+  var sketch = Shapes()
+  for ferry in world.fleet.ferries {
+    first = sketch.size
+    wildlife.add_gulls(edit sketch, ferry.pose().at, ferry.id, clock_of(world))
+    shapes.fade_since(edit sketch, first, ferry.opacity * (1 - world.date().night()))
+  }
 
   sketch
 }

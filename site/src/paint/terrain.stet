@@ -5,6 +5,7 @@ import shading {
   Camera2d, Rgb, Vec2, abs, floor, fract, noise, rgba, saturate, sin, smoothstep, srgb, vec2,
 }
 import ../chart/islands { Island }
+import ./colors { foam }
 
 // Everything outside this is deep water.
 const surveyed = Camera2d { top_left: vec2(-440, -340), size: vec2(880, 680) }
@@ -13,7 +14,6 @@ const deep_water = srgb(0x14506e)
 const open_water = srgb(0x1b6c88)
 const shallows = srgb(0x3aa3aa)
 const shoal = srgb(0x86d3c2)
-const foam = srgb(0xeefaf4)
 const sand = srgb(0xe9dcb0)
 const rock = srgb(0x8d918c)
 const meadow = srgb(0x86ad68)

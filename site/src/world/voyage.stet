@@ -17,7 +17,7 @@ const swing_end: F32 = 32
 
 // `along` is how far the middle of the boat is from the pier that it left by its end `last_ramp`.
 pub type Voyage {
-  course: Path,
+  pub readonly course: Path,
   standoff: F32,
   last_ramp: End,
   has_to_swing: Bool,
