@@ -91,9 +91,13 @@ fn Island.road_place(self, turn: F32) -> Vec2 {
   @place(turn, 0.66 + sin(turn * pi * 9 + @seed) * 0.075)
 }
 
+// The last bend is a wide one, since buses and trucks have to queue round it.
 pub fn Island.road_down(self) -> Path {
-  bends = List.filled_by(14, k => @road_place(village_turn - F32(k) * 0.049))
-  Path.smooth(bends + [@place(0, 0.72), @place(0, 1), @pier_head().at])
+  bends = List.filled_by(13, k => @road_place(village_turn - F32(k) * 0.049))
+  Path.smooth(
+    bends + [@place(0.05, 0.56), @place(0, 0.66), @place(0, 1), @pier_head().at],
+    passes: 4,
+  )
 }
 
 pub fn Island.road_up(self) -> Path {

@@ -42,6 +42,7 @@ fn BoatCard.of(ferry: Ferry) -> BoatCard {
 fn doing(ferry: Ferry) -> Text {
   port = ferry.port().title
   match ferry.phase {
+    :sailing if ferry.voyage.is_held => "Waiting off {port}"
     :sailing => "To {port}"
     :unloading => "Unloading at {port}"
     :loading => "Loading at {port}"

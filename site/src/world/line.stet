@@ -20,19 +20,24 @@ pub fn Waiting.was_left(self) -> Bool { @verdict is some(:no_room | :would_trap)
 
 fn Waiting.half_length(self) -> F32 { F32(@vehicle.kind.meters) / 2 }
 
-pub type Line { road: Path, hand: F32, pub readonly waiting: List<Waiting> = [] }
+// `lane` is the side of the road on which the queue stands.
+pub type Line { lane: Path, hand: F32, pub readonly waiting: List<Waiting> = [] }
 
-pub fn Line.new(land: Island) -> Line { Line { road: land.road_down(), hand: land.hand } }
+pub fn Line.new(land: Island) -> Line {
+  road = land.road_down()
+  beside = road.poses(0, road.length(), 1).map(pose => pose.place(0, lane_offset * land.hand))
+  Line { lane: Path.new(beside), hand: land.hand }
+}
 
 // How many meters of vehicles fit between the pier and the village.
-pub fn Line.capacity(self) -> Int { (@road.length() - stop_line).to_int_clamped(0, 1000) }
+pub fn Line.capacity(self) -> Int { (@lane.length() - stop_line).to_int_clamped(0, 1000) }
 
 pub fn Line.pose_of(self, waiting: Waiting) -> Pose {
-  @road.pose_at(waiting.along).moved(0, lane_offset * @hand)
+  @lane.pose_at(waiting.along, span: waiting.half_length() * 1.5)
 }
 
 pub fn Line.join(edit self, vehicle: Vehicle) {
-  tail = @waiting.last().map(last => last.along - last.half_length()) else @road.length()
+  tail = @waiting.last().map(last => last.along - last.half_length()) else @lane.length()
   @waiting.push(Waiting { vehicle, along: min(tail - F32(vehicle.kind.meters) / 2, 0) })
 }
 
@@ -48,9 +53,9 @@ pub fn Line.hear(edit self, decisions: [Decision]) {
 // The way that a vehicle takes when it's called: out of the queue, and past it to the pier.
 pub fn Line.way_down(self, waiting: Waiting) -> List<Vec2> {
   var way: List<Vec2> = [@pose_of(waiting).at]
-  (from, to) = (max(waiting.along, 0) + 5, @road.length() - 4)
+  (from, to) = (max(waiting.along, 0) + 5, @lane.length() - 4)
   if from < to {
-    way.extend(@road.poses(from, to, 4).map(pose => pose.place(0, -lane_offset * @hand)))
+    way.extend(@lane.poses(from, to, 4).map(pose => pose.place(0, -2 * lane_offset * @hand)))
   }
 
   way
@@ -61,7 +66,7 @@ pub fn Line.remove(edit self, vehicle: Vehicle) { @waiting.retain(it => it.vehic
 // Each vehicle closes up on the one ahead, and brakes as the gap shrinks. One that has been called
 // stays where it is until it pulls out.
 pub fn Line.step(edit self, seconds: F32) {
-  var tail = @road.length() - stop_line
+  var tail = @lane.length() - stop_line
   for edit waiting in @waiting {
     gap = if waiting.is_called() {
       F32(0)

@@ -15,6 +15,6 @@ test "vehicles come to rest nose to tail at the pier, and never overlap on the w
   }
 
   last = line.waiting.last() else return
-  tail = line.road.length() - 3 - F32(kinds.sum(kind => kind.meters))
+  tail = line.lane.length() - 3 - F32(kinds.sum(kind => kind.meters))
   expect (last.along - last.half_length() - tail).abs() < 0.1
 }

@@ -16,6 +16,7 @@ const swing_start: F32 = 62
 const swing_end: F32 = 32
 
 // `along` is how far the middle of the boat is from the pier that it left by its end `last_ramp`.
+// It `is_held` while another boat has the berth ahead.
 pub type Voyage {
   pub readonly course: Path,
   standoff: F32,
@@ -23,6 +24,7 @@ pub type Voyage {
   has_to_swing: Bool,
   pub readonly along: F32,
   pub readonly speed: F32 = 0,
+  pub readonly is_held: Bool = false,
 }
 
 // Sets off for the deck's next call. With `head_start`, it has that part of the way behind it.
@@ -53,6 +55,7 @@ pub fn Voyage.step(edit self, seconds: F32, boats_ahead: Int) {
   }
 
   @speed = min(@speed + acceleration * seconds, limit)
+  @is_held = boats_ahead > 0
   @along += min(@speed * seconds, room)
 }
 

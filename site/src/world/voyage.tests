@@ -26,5 +26,5 @@ test "a boat waits well off a pier that's taken" {
   var deck = Deck.new(:otter, :rowan)
   deck.add_call(:gorse)
   voyage = sail(deck, :otter, 60, boats_ahead: 1)
-  expect voyage.to_go() > 80 and voyage.speed < 0.1
+  expect voyage.to_go() > 80 and voyage.speed < 0.1 and voyage.is_held
 }
