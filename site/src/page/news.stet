@@ -15,7 +15,7 @@ pub fn Newsdesk.headlines(edit self, season: Season, tally: Tally) -> List<Text>
     found.push("{port.title}'s pier has opened. Draw a round that calls there.")
   }
 
-  if season.fair() != @season.fair() and season.fair() is some(port) {
+  if season.fair != @season.fair and season.fair is some(port) {
     found.push("It's fair day on {port.title}. Everyone will want to go, and then to come home.")
   }
 

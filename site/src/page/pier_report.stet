@@ -37,7 +37,7 @@ pub fn PierReport.of(seen: World, port: Port) -> PierReport {
     arrivals_to_go: max(world.arrivals_to_open(port) - seen.tally.arrived, 0),
     is_served: all_rounds.any(round => round.has(port)),
     is_jammed: pier.is_jammed(),
-    has_fair: seen.season().fair() == port,
+    has_fair: seen.season().fair == port,
   }
 }
 

@@ -84,6 +84,7 @@ fn moving_things(world: World, highlight: Highlight) -> Shapes {
   tracks.add(edit sketch, world.fleet.routes, highlight, time)
   for ferry in ferries { wakes.add(edit sketch, ferry) }
   for port in Port.all { roads.add_pier(edit sketch, port, world.is_open(port)) }
+  if world.season().fair is some(port) { scenery.add_bunting(edit sketch, port, time) }
   for ferry in ferries { boats.add(edit sketch, ferry) }
 
   sketch

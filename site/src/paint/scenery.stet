@@ -1,8 +1,12 @@
 // Villages, woods and lighthouses. A village's roofs are in its island's color.
+import math { tau }
 import shading { Vec2, srgb, vec2 }
+import ../chart/islands
+import ../chart/path { Pose }
+import ../rules/ports { Port }
 import ../chart/landmarks { House, Tree }
 import ./colors { glass, paintwork }
-import ./shapes { Shapes, add_solid, box, disc }
+import ./shapes { Shape, Shapes, add_solid, box, disc }
 
 const pine = srgb(0x2f6447)
 const birch = srgb(0x5b9147)
@@ -42,4 +46,24 @@ fn add_lighthouse(edit sketch: Shapes, at: Vec2) {
   for ring, color in [paintwork, lighthouse_red, paintwork, glass] {
     sketch.push(disc(at, 3.2 - F32(ring) * 0.72, color))
   }
+}
+
+// On fair day, strings of flags are hung from a pole in the village square.
+pub fn add_bunting(edit sketch: Shapes, port: Port, time: F32) {
+  pole = islands.island(port).road_down().place_at(0)
+  for k in 0..8 {
+    string = Pose { at: pole, heading: shading.direction(F32(k) / 8 * tau + 0.2) }
+    add_solid(edit sketch, shapes.stroke(pole, string.place(17), 0.2, paintwork), 1.5)
+    for n in 1..=7 {
+      flutter = shading.sin(time * 5 + F32(k * 7 + n)) * 0.3
+      pose = string.moved(F32(n) * 2.2 + 0.6).turned(tau / 4 + flutter).moved(0.9)
+      add_solid(
+        edit sketch,
+        Shape { ..box(pose, 1.8, 1.6, colors.of(Port.all[(k + n) % 7])), bow: 1.8 },
+        1.5,
+      )
+    }
+  }
+
+  sketch.push(disc(pole, 0.9, paintwork))
 }

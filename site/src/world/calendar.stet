@@ -1,7 +1,6 @@
-// The time of day, and the fairs.
+// The time of day.
 import math { tau }
 import shading { cos, smoothstep }
-import ../rules/ports { Port }
 
 const day_seconds = 200.0
 const first_hour = 0.5
@@ -20,11 +19,7 @@ pub fn Date.sun(self) -> F32 { -cos(@hour / 24 * tau) }
 // How dark it is, from 0 to 1. These are northern islands in summer, so the night is short.
 pub fn Date.night(self) -> F32 { smoothstep(-0.35, -0.8, @sun()) }
 
-// From the second day on, the open islands take turns to hold a fair, in no very obvious order.
-pub fn Date.fair(self, open: [Port]) -> Port? {
-  if @day < 2 or @hour < 5 or @hour >= 20 { return none }
-  open.get(@day * 11 % max(open.size, 1))
-}
+pub fn Date.is_fair_time(self) -> Bool { 5 <= @hour < 20 }
 
 // People go to a fair until early afternoon, and then come home.
 pub fn Date.is_going_out(self) -> Bool { @hour < 13 }

@@ -5,9 +5,7 @@ import ../rules/vehicles { Kind, Vehicle }
 import ./calendar { Date }
 
 // What the islanders' wishes depend on.
-pub data Season { date: Date, open_ports: List<Port>, arrived: Int }
-
-pub fn Season.fair(self) -> Port? { @date.fair(@open_ports) }
+pub data Season { date: Date, open_ports: List<Port>, arrived: Int, fair: Port? = none }
 
 table share(kind: Kind) -> F64 {
   :car    => 58
@@ -21,16 +19,18 @@ pub type Demand { rng: Rng, next_id: Int = 1 }
 
 pub fn Demand.new(seed: Int) -> Demand { Demand { rng: random.new(seed) } }
 
+pub fn Demand.choose_host(edit self, open: [Port]) -> Port? { @rng.choice(open) }
+
 // Word of a good service gets round, so trips grow with the number who have arrived, up to a limit.
 fn trips_per_second(from: Port, season: Season) -> F64 {
   growth = min(F64(season.arrived) / 1500, 1)
-  is_leaving_fair = season.fair() == from and not season.date.is_going_out()
+  is_leaving_fair = season.fair == from and not season.date.is_going_out()
   (0.27 + 0.1 * growth) * (1 - F64(season.date.night()) * 0.5)
     * (if is_leaving_fair { 2.2 } else { 1.0 })
 }
 
 fn appeal(to: Port, season: Season) -> F64 {
-  if season.fair() == to and season.date.is_going_out() { 4 } else { 1 }
+  if season.fair == to and season.date.is_going_out() { 4 } else { 1 }
 }
 
 // The vehicle, if any, that wants to leave this island for another open one in the next few

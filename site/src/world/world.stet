@@ -21,13 +21,14 @@ pub table arrivals_to_open(port: Port) -> Int {
   else     => 0
 }
 
-// The piers are in the order of `Port.all`.
+// The piers are in the order of `Port.all`. Each midnight, one island is chosen to `host` a fair.
 pub type World {
   pub readonly time: F64 = 0,
   pub readonly piers: List<Pier>,
   pub fleet: Fleet,
   pub readonly tally: Tally = Tally {},
   demand: Demand,
+  host: Port? = none,
 }
 
 // The player inherits three boats on two rounds.
@@ -54,12 +55,14 @@ pub fn World.is_open(self, port: Port) -> Bool { @tally.arrived >= arrivals_to_o
 
 pub fn World.season(self) -> Season {
   open_ports = Port.all.filter(port => @is_open(port))
-  Season { date: @date(), open_ports, arrived: @tally.arrived }
+  fair = if @date().is_fair_time() { @host } else { none }
+  Season { date: @date(), open_ports, arrived: @tally.arrived, fair }
 }
 
 pub fn World.step(edit self, seconds: F32) {
-  @time += seconds
   season = @season()
+  @time += seconds
+  if @date().day > season.date.day { @host = @demand.choose_host(season.open_ports) }
   for port in season.open_ports {
     if @demand.traveler(port, season, seconds) is some(vehicle) { @set_out(port, vehicle) }
     for vehicle in @piers[Int(port)].step(seconds) { @reach_village(port, vehicle) }

@@ -109,3 +109,15 @@ test "an outer island has no traffic until its pier opens, and then only a few h
   expect world.is_open(:thrift) and not world.is_open(:heather)
   expect world.pier(:thrift).queue.vehicles.size == 8
 }
+
+test "from the second day on, one open island has a fair, all day long" {
+  var world = World(1), hosts = Set<Port>()
+  for second in 0..395 {
+    run(edit world, 1)
+    season = world.season()
+    expect (season.fair is not none) == (237 <= second < 362)
+    if season.fair is some(port) { hosts.add(port) }
+  }
+
+  expect hosts.size == 1 and Port.all.all(port => world.is_open(port) or not hosts.has(port))
+}
