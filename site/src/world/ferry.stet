@@ -1,5 +1,6 @@
 // One boat, as it goes from call to call.
 import shading { Vec2 }
+import ../chart/islands
 import ../chart/path { Pose }
 import ../rules/deck { Deck }
 import ../rules/lane { Rider }
@@ -10,6 +11,7 @@ import ./hull { Hull }
 import ./voyage { Voyage }
 
 const rolling_speed: F32 = 14
+const widest_sidestep: F32 = 19
 
 // A boat that has been sold fades away while it's `leaving`.
 pub type Phase = sailing | unloading | loading | leaving
@@ -92,11 +94,13 @@ fn Ferry.give_way(edit self, others: [Pose], seconds: F32) {
   for other in others {
     apart = @pose().at - other.at
     side = track.heading.perpendicular()
-    push = shading.smoothstep(52, 26, apart.length()) * 17
+    push = shading.smoothstep(52, 26, apart.length()) * widest_sidestep
     wanted += side * (if apart.dot(side) < -1 { -push } else { push })
   }
 
   freedom = shading.smoothstep(26, 60, min(@voyage.along, @voyage.to_go()))
+  sea_room = max(islands.offshore(track.at) - 13, 0)
   @sidestep = @sidestep.mix(wanted, min(seconds * 1.6, 1))
-  @sidestep = @sidestep.normalize_or_zero() * min(@sidestep.length(), 17 * freedom)
+  @sidestep = @sidestep.normalize_or_zero()
+    * min(@sidestep.length(), min(widest_sidestep * freedom, sea_room))
 }

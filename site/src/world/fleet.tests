@@ -1,3 +1,4 @@
+import ../chart/islands
 import ../rules/vehicles { Vehicle }
 
 type Harbor { fleet: Fleet, piers: List<Pier>, landed: List<(Int, Port)> = [] }
@@ -57,4 +58,23 @@ test "a boat whose round is redrawn keeps its promises, and then takes up the ne
   harbor.fleet.redraw(1, [:thrift, :heather])
   harbor.run_until(it => it.landed.size == 2)
   expect harbor.landed == [(1, Port.rowan), (2, Port.heather)]
+}
+
+test "ten boats that crowd one pier all get their turn, one at a time, and none runs aground" {
+  var harbor = Harbor(9000), served = Set<Int>()
+  others = Port.all.filter(port => port != :harebell)
+  for k in 0..10 {
+    harbor.fleet.start_round(Round([others[k % 6], :harebell]), Model.all[k % 4])
+  }
+
+  for _ in 0..1200 {
+    harbor.fleet.step(edit harbor.piers, 0.1)
+    berthed =
+      harbor.fleet.ferries.filter(ferry => ferry.phase != :sailing and ferry.port() == :harebell)
+    expect berthed.size <= 1
+    for ferry in berthed { served.add(ferry.id) }
+    for ferry in harbor.fleet.ferries { expect islands.offshore(ferry.pose().at) > 8 }
+  }
+
+  expect served.size == 10
 }

@@ -10,6 +10,7 @@ import ./hull { Hull }
 const cruising_speed: F32 = 25
 const swinging_speed: F32 = 10
 const acceleration: F32 = 11
+const braking: F32 = 24
 
 // A boat with one ramp swings round between these distances from the pier, and backs in.
 const swing_start: F32 = 62
@@ -54,9 +55,9 @@ pub fn Voyage.step(edit self, seconds: F32, boats_ahead: Int) {
     limit = min(limit, swinging_speed + max(@to_go() - swing_start, 0) * 0.5)
   }
 
-  @speed = min(@speed + acceleration * seconds, limit)
+  @speed = shading.clamp(limit, @speed - braking * seconds, @speed + acceleration * seconds)
   @is_held = boats_ahead > 0
-  @along += min(@speed * seconds, room)
+  @along += min(@speed * seconds, @to_go() - @standoff)
 }
 
 // Where the boat is, heading the way that it's moving.
