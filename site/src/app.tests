@@ -1,45 +1,203 @@
-import shading { Vec2 }
+// These look at the picture itself. The page is paused before its first frame, so it shows the same
+// world as `World.under_way(1)`, and that says where each thing should be.
+import shading { Vec2, vec2 }
 import test_tabs { BrowserTab, TestColor, css, open_blank_tab, open_tab, wait }
 import ./chart/islands
 import ./chart/landmarks
+import ./chart/seaways
 import ./page/camera { Camera }
 import ./rules/ports { Port }
+import ./world/sightings { Sighting }
+import ./world/stowage
+import ./world/world { World }
 
 with test_tabs
 
-fn open_with_gpu() -> BrowserTab {
+const overview = Camera { size: vec2(900, 700) }.framing(Port.all)
+const open_sea = vec2(-20, 140)
+
+fn open_paused() -> BrowserTab {
   tab = open_blank_tab()
   tab.add_gpu()
-  tab.resize(1240, 600)
+  tab.resize(1240, 700)
+  tab.set_frame_rate(4)
   tab.visit("/")
-  wait(50ms)
+  tab.press("p")
+  wait(750ms)
   tab
 }
 
-fn color_of(tab: BrowserTab, place: Vec2) -> TestColor {
-  pixel = Camera { size: vec2(900, 600) }.framing(Port.all).pixel_of(place).to_f64()
+// Time passes much more quickly while nothing is drawn.
+fn skip(tab: BrowserTab, time: Duration) {
+  tab.set_gpu_drawing(false)
+  wait(time)
+  tab.set_gpu_drawing(true)
+  wait(500ms)
+}
+
+fn color_of(tab: BrowserTab, place: Vec2, camera: Camera = overview) -> TestColor {
+  pixel = camera.pixel_of(place).to_f64()
   tab.color_at(css("canvas"), pixel.x, pixel.y)
 }
 
-test "the sea is blue, the islands are green, and their piers are paved" {
-  set_time_limit(2m)
-  tab = open_with_gpu()
-  land = islands.island(:rowan)
-  sea = color_of(tab, vec2(-110, -30))
-  expect sea.b > sea.g > sea.r + 40
-  grass = color_of(tab, land.place(0.5, 0.84))
-  expect grass.g > grass.r > grass.b
-  road = color_of(tab, land.pier_head().place(-5, 3))
-  expect max(road.r, max(road.g, road.b)) < 100 and road.b - road.r < 25
+fn point_at(tab: BrowserTab, place: Vec2) {
+  pixel = overview.pixel_of(place).to_f64()
+  tab.point_at(css("canvas"), pixel.x, pixel.y)
 }
 
-test "each village's roofs are in its island's color" {
-  set_time_limit(2m)
-  tab = open_with_gpu()
-  red = color_of(tab, landmarks.village(:rowan)[0].pose.place(-0.8, 0.5))
-  expect red.r > red.g + 80 and red.r > red.b + 80
-  blue = color_of(tab, landmarks.village(:harebell)[0].pose.place(-0.8, 0.5))
-  expect blue.b > blue.r + 80
+fn tap(tab: BrowserTab, place: Vec2) {
+  point_at(tab, place)
+  tab.pointer_down()
+  tab.pointer_up()
+}
+
+// The port whose color this is, give or take some shade.
+fn port_of(color: TestColor) -> Port? {
+  Port.all.first_where(port => {
+    hex = Int(port.hex)
+    (color.r - hex / 65536).abs() + (color.g - hex / 256 % 256).abs() + (color.b - hex % 256).abs()
+      < 95
+  })
+}
+
+fn is_white(color: TestColor) -> Bool { min(color.r, min(color.g, color.b)) > 195 }
+fn is_sea(color: TestColor) -> Bool { color.b > color.g > color.r + 35 and color.b < 160 }
+fn brightness(color: TestColor) -> Int { color.r + color.g + color.b }
+
+// A place on a vehicle that has no window, hatch or sticker.
+fn paint_of(sighting: Sighting) -> Vec2 {
+  sighting.pose.place(0.62 - F32(sighting.vehicle.kind.meters) / 2)
+}
+
+test "the chart has its sea, grass, roads, woods, villages and piers" {
+  set_time_limit(5m)
+  tab = open_paused()
+  land = islands.island(:yarrow)
+  expect is_sea(color_of(tab, open_sea))
+  grass = color_of(tab, landmarks.pastures[0].center + vec2(-11, 6))
+  expect grass.g > grass.r > grass.b
+  road = color_of(tab, land.road_down().pose_at(40).place(0, 1.6))
+  expect brightness(road) < 260 and (road.b - road.r).abs() < 25
+  tree = landmarks.woods(Port.all.flat_map(port => landmarks.village(port)))[0]
+  expect brightness(color_of(tab, tree.at)) < brightness(grass) - 40
+  roof = color_of(tab, landmarks.village(:rowan)[0].pose.place(-0.8, 0.5))
+  expect roof.r > roof.g + 80 and roof.r > roof.b + 80
+
+  // Rowan's pier is open, and Yarrow's is still only piles.
+  expect port_of(color_of(tab, islands.island(:rowan).pier_head().place(-3, 6.8))) == :rowan
+  between_piles = color_of(tab, land.pier_head().place(-2.4))
+  expect between_piles.g > between_piles.r + 40
+}
+
+test "a boat that's tapped is shown close up, with each vehicle on deck in its destination's color" {
+  set_time_limit(5m)
+  tab = open_paused()
+  shown = World.under_way(1)
+  ferry = shown.fleet.ferries[1]
+  tap(tab, ferry.pose().at)
+  skip(tab, 4s)
+  close = overview.close_on(ferry.pose().at, 125)
+  expect is_white(color_of(tab, ferry.pose().place(ferry.hull().deck_length / 2 + 6), close))
+
+  spots = stowage.spots(ferry)
+  expect spots.any(spot => spot.rider.port != spot.rider.vehicle.destination)
+  for spot in spots {
+    seen = Sighting { vehicle: spot.rider.vehicle, pose: spot.pose(ferry.pose()) }
+    expect port_of(color_of(tab, paint_of(seen), close)) == seen.vehicle.destination
+    if spot.rider.port != seen.vehicle.destination {
+      expect port_of(color_of(tab, seen.pose.place(-0.3), close)) == spot.rider.port
+    }
+  }
+
+  // It's under way, so there's foam astern.
+  astern = color_of(tab, ferry.voyage.course.pose_at(ferry.voyage.along - 16).place(0, 1.5), close)
+  expect astern.r > color_of(tab, ferry.pose().place(0, 30), close).r + 30
+}
+
+test "an island that's tapped is shown close up, with its queue, and badges on those left behind" {
+  set_time_limit(5m)
+  tab = open_paused()
+  line = World.under_way(1).pier(:gorse).line
+  tap(tab, islands.island(:gorse).center)
+  skip(tab, 4s)
+  close = overview.close_on(islands.island(:gorse).place(0, 0.45), 175)
+  left = line.waiting.filter(waiting => waiting.was_left())
+  expect left.size == 3
+    and tab.texts(css(".reasons li")) == ["3 left behind, since no lane had the length"]
+  for waiting in left {
+    pose = line.pose_of(waiting)
+    expect is_white(color_of(tab, pose.at + vec2(1.5, -2.7), close))
+    expect port_of(color_of(tab, paint_of(Sighting { vehicle: waiting.vehicle, pose }), close))
+      == waiting.vehicle.destination
+  }
+}
+
+// How many of some places along the middle of a course are in the color of the port that it leads
+// to.
+fn dashes(tab: BrowserTab, from: Port, to: Port) -> Int {
+  course = seaways.course(from, to)
+  middle = course.length() / 2
+  course.poses(middle - 7, middle + 7, 1).count(pose => color_of(tab, pose.at).r > 110)
+}
+
+test "a drag across islands draws a round, which stays on the water once it has a boat" {
+  set_time_limit(5m)
+  tab = open_paused()
+  expect dashes(tab, :samphire, :rowan) == 0
+  point_at(tab, islands.island(:samphire).center)
+  tab.pointer_down()
+  for place in [vec2(-200, 20), islands.island(:rowan).center, vec2(-120, -130)] {
+    point_at(tab, place)
+  }
+
+  tab.pointer_up()
+  wait(500ms)
+  expect tab.texts(css(".draft li")) == ["Samphire", "Rowan"]
+  expect dashes(tab, :samphire, :rowan) > 3
+
+  tab.click("Puffin")
+  wait(500ms)
+  expect 3 < dashes(tab, :samphire, :rowan) < 12
+}
+
+test "a drag on the sea moves the chart, and draws nothing" {
+  set_time_limit(5m)
+  tab = open_paused()
+  before = tab.bounding_box("Harebell")
+  tab.point_at(css("canvas"), 400, 600)
+  tab.pointer_down()
+  tab.point_at(css("canvas"), 460, 570)
+  tab.pointer_up()
+  wait(500ms)
+  after = tab.bounding_box("Harebell")
+  expect (after.x - before.x, after.y - before.y) == (60, -30) and tab.count(css(".draft")) == 0
+}
+
+test "night falls and the lamps are lit, while arrivals mount up and Thrift's pier opens" {
+  set_time_limit(5m)
+  tab = open_paused()
+  lighthouse = landmarks.lighthouses[2] + vec2(-5, 0)
+  (sea_by_day, rock_by_day) = (color_of(tab, open_sea), color_of(tab, lighthouse))
+  tab.click("Fast forward")
+  skip(tab, 28s)
+  expect tab.is_visible("Thrift's pier has opened. Draw a round that calls there.")
+  skip(tab, 12s)
+  expect tab.texts(css("[role=timer]")) == ["Day 1, 23:00"]
+  expect color_of(tab, open_sea).g < sea_by_day.g * 6 / 10
+  expect color_of(tab, lighthouse).r > rock_by_day.r * 8 / 10
+  expect tab.texts(css(".sign.trouble")) == ["Thrift No boat calls"]
+}
+
+test "the same world is drawn again after the GPU has been lost" {
+  set_time_limit(5m)
+  tab = open_paused()
+  tab.click("Sell Effie")
+
+  // Drawing stays on, since the terrain has to be surveyed again.
+  tab.lose_gpu(missing_for: 1s)
+  wait(2750ms)
+  expect is_sea(color_of(tab, open_sea))
+  expect tab.texts(css("h2")) == ["Round 1", "Finishing their last calls"]
 }
 
 test "a browser with no GPU is told so" {

@@ -16,7 +16,8 @@ pub const pastures: List<Island> = islands.headlands.filter(land => land.radius 
 // The houses line both sides of the road, near where its two halves meet.
 pub fn village(port: Port) -> List<House> {
   land = islands.island(port)
-  (down, up) = (land.road_down(), land.road_up())
+  roads = [land.road_down(), land.road_up()]
+  (down, up) = (roads[0], roads[1])
   var houses = List<House>()
   for k in -3..=3 {
     along = F32(k) * 7.4
@@ -26,7 +27,7 @@ pub fn village(port: Port) -> List<House> {
       pose = street.moved(0, row + random(seed) - 0.5).turned((random(seed + 500) - 0.5) * 0.3)
       is_wanted = random(seed + 900) > F32(k.abs()) * 0.12 + (row.abs() - 7.6) * 0.04
       is_free = houses.all(other => (other.pose.at - pose.at).length() > 6.3)
-      if is_wanted and is_free and is_open_ground(pose.at, [down, up], 6.2) {
+      if is_wanted and is_free and is_open_ground(pose.at, roads, 6.2) {
         houses.push(House { pose, length: 4.6 + random(seed + 77) * 1.6, port })
       }
     }

@@ -26,7 +26,7 @@ pub fn add(edit sketch: Shapes, ferry: Ferry) {
     sketch.push(box(middle, F32(length) + 0.3, lane_width + 0.3, deck_gray, rounding: 0.3))
   }
 
-  for lane, length in models.lane_lengths(ferry.model)[1..] {
+  for lane in 0..ferry.deck.lanes.size - 1 {
     edge = pose.moved(-2, hull.lane_offset(lane) + lane_width / 2)
     sketch.push(box(edge, hull.deck_length - 5, 0.14, paintwork).faded(0.35))
   }
