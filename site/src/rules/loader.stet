@@ -65,6 +65,13 @@ pub spec fn is_fair(
   is_owed(decision.verdict, rider, ahead, deck, deck.lanes.size)
 }
 
+pub spec fn is_overtaken(earlier: Decision, later: Decision) -> Bool {
+  later.is_boarding()
+    and not earlier.is_boarding()
+    and earlier.vehicle.destination == later.vehicle.destination
+    and earlier.vehicle.kind.meters <= later.vehicle.kind.meters
+}
+
 // Decides who sails, from the front of the queue to the back.
 pub fn decide(deck: Deck, queue: [Vehicle], connections: Connections) -> List<Decision> {
   claim result.map(decision => decision.vehicle) == queue
@@ -125,6 +132,10 @@ fn mixing(others: [Rider], rider: Rider) -> Int {
 // Those who were given this lane.
 pub fn boarders(decisions: [Decision], lane: Int) -> List<Rider> {
   claim result.sum(rider => rider.meters()) == meters_given(decisions, lane)
+  claim result.size == decisions.count(it => it.verdict is :board(given, _) and given == lane)
+  claim every decision in decisions {
+    if decision.verdict is :board(given, rider) and given == lane { result.has(rider) }
+  }
 
   decisions.filter_map(decision => match decision.verdict {
     :board(given, rider) if given == lane => rider

@@ -25,6 +25,11 @@ pub fn Queue.load(edit self, edit deck: Deck, connections: Connections) -> List<
     loader.is_fair(result[i], result[..i], old deck, connections)
   }
 
+  // Nobody watches a vehicle from behind them sail, if it's going the same way and is no shorter.
+  claim every later in 0..result.size {
+    every earlier in 0..later { not loader.is_overtaken(result[earlier], result[later]) }
+  }
+
   // Those who don't board stay in the queue, in the same order.
   claim @vehicles == result.filter(it => not it.is_boarding()).map(it => it.vehicle)
 
