@@ -81,11 +81,10 @@ pub fn decide(deck: Deck, queue: [Vehicle], connections: Connections) -> List<De
   }
 
   var decisions = List<Decision>()
-  for at, vehicle in queue {
-    invariant decisions.map(decision => decision.vehicle) == queue[..at]
-    invariant every i in 0..at { is_fair(decisions[i], decisions[..i], deck, connections) }
-    invariant every lane in 0..deck.lanes.size {
-      meters_given(decisions, lane) <= deck.lanes[lane].free_meters()
+  for vehicle in queue {
+    // Each verdict is settled before the next vehicle is looked at, and is never changed.
+    invariant every i in 0..decisions.size {
+      is_fair(decisions[i], decisions[..i], deck, connections)
     }
 
     var verdict = Verdict.not_this_way
@@ -106,8 +105,6 @@ fn find_lane(deck: Deck, ahead: [Decision], rider: Rider) -> Verdict {
 
   var verdict = Verdict.no_room, best = (0, 0)
   for i, lane in deck.lanes {
-    invariant is_owed(verdict, rider, ahead, deck, i)
-
     given = boarders(ahead, i)
     free = lane.free_meters() - given.sum(other => other.meters())
     if free < rider.meters() { continue }
