@@ -30,7 +30,7 @@ h2 { margin: 0; font-size: 15px; }
 .panel > footer { margin-top: auto; color: var(--muted-foreground); }
 .panel > footer p { margin: 0 0 2px; }
 .help { width: min(560px, 100% - 20px); }
-.help h2 { font-size: 20px; }
+dialog h2 { margin-bottom: 14px; font-size: 20px; }
 .toasts { --toasts-inset: auto auto 12px 352px; }
 
 .figures { display: flex; justify-content: space-between; margin: 0; padding: 8px 0; border-block: 1px solid var(--rule); }
@@ -61,19 +61,20 @@ h2 { margin: 0; font-size: 15px; }
 .deck-plan .sticker { fill: var(--port); stroke: var(--ink); stroke-width: 0.25; }
 
 /* The chart */
-.chart { position: relative; overflow: hidden; background: #14506e; user-select: none; }
+.chart { position: relative; overflow: clip; background: #14506e; user-select: none; }
 canvas { position: absolute; inset: 0; width: 100%; height: 100%; touch-action: none; }
 .notice { position: absolute; inset: 45% 0 auto; text-align: center; color: white; }
 
 .clock { position: absolute; top: 12px; right: 12px; display: flex; align-items: center; gap: 10px; padding: 4px 4px 4px 12px; border-radius: 10px; background: var(--paper); box-shadow: 0 2px 10px #0004; font-weight: 600; font-variant-numeric: tabular-nums; }
 
 .sign { position: absolute; display: grid; justify-items: center; gap: 2px; width: max-content; translate: -50% -50%; pointer-events: none; }
-.sign .name { display: flex; align-items: center; gap: 4px; padding: 1px 9px; border-radius: 99px; background: var(--port); color: #101820; font-weight: 700; font-size: 13px; box-shadow: 0 1px 5px #0007; }
-.sign small { padding: 0 6px; border-radius: 99px; background: #101820b0; color: white; font-size: 11px; }
-.sign.closed .name { background: #101820b0; color: var(--port); box-shadow: none; }
+.sign .name { display: flex; align-items: center; gap: 4px; padding: 0.05em 0.6em; border-radius: 99px; background: var(--port); color: #101820; font-weight: 700; box-shadow: 0 1px 5px #0007; }
+.sign small { padding: 0 6px; border-radius: 99px; background: #101820b0; color: white; font-size: 0.85em; }
+.sign:focus-visible { border-radius: 1em; outline: 2px solid white; }
+.sign.closed .name { background: #101820b0; color: color-mix(in srgb, var(--port) 70%, white); box-shadow: none; }
 .sign.trouble small { background: #a82818; font-weight: 700; }
 
-.sheet { position: absolute; bottom: 14px; left: 50%; display: grid; gap: 8px; width: min(560px, 100% - 20px); padding: 10px 14px 14px; border-radius: 12px; background: var(--paper); box-shadow: 0 4px 20px #0006; translate: -50%; z-index: 2; }
+.sheet { position: absolute; top: 12px; left: 12px; display: grid; gap: 8px; width: min(380px, 100% - 250px); padding: 10px 14px 14px; border-radius: 12px; background: var(--paper); box-shadow: 0 4px 20px #0006; z-index: 2; }
 .sheet header { display: flex; align-items: center; justify-content: space-between; }
 .sheet p { margin: 0; }
 
@@ -92,8 +93,8 @@ canvas { position: absolute; inset: 0; width: 100%; height: 100%; touch-action: 
 .draft { padding: 8px 10px 10px; border-color: #14506e; }
 .draft p { margin: 0; }
 .boatyard { display: grid; grid-template-columns: 1fr 1fr; gap: 6px; }
-.boatyard button { display: grid; gap: 1px; justify-items: start; align-content: end; height: auto; padding: 8px; line-height: 1.3; white-space: normal; text-align: left; }
-.boatyard .deck-plan { width: 100%; height: 46px; }
+.boatyard button { display: grid; grid-template-columns: 100%; gap: 1px; justify-items: start; align-content: end; height: auto; padding: 8px; line-height: 1.3; white-space: normal; text-align: left; }
+.boatyard .deck-plan { width: 124px; height: 52px; }
 .boatyard small { color: var(--muted-foreground); font-weight: 400; }
 
 @media (max-width: 720px) {
@@ -101,5 +102,5 @@ canvas { position: absolute; inset: 0; width: 100%; height: 100%; touch-action: 
   .panel { order: 1; padding-top: 12px; }
   .toasts { --toasts-inset: auto 10px 10px 10px; }
   h1 { font-size: 20px; }
-  .sign .name { padding: 0 6px; font-size: 11px; }
+  .sheet { top: auto; bottom: 6px; left: 6px; width: calc(100% - 12px); }
 }

@@ -65,8 +65,8 @@ pub fn Island.inland(self, at: Vec2) -> F32 {
   @reach(offset.y.atan2(offset.x)) - offset.length()
 }
 
-// Roughly how far a place is from the nearest island.
-pub fn offshore(place: Vec2) -> F32 { green_land.map(land => -land.inland(place)).min() else 0 }
+// Roughly how far a place is from the nearest land.
+pub fn offshore(place: Vec2) -> F32 { all_land.map(land => -land.inland(place)).min() else 0 }
 
 // The island that a place is on, or just off.
 pub fn port_at(place: Vec2) -> Port? {

@@ -28,6 +28,7 @@ fn place_of(event: PointerEvent) -> Vec2 {
 }
 
 fn press(event: PointerEvent) {
+  if event.button != 0 { return }
   @pointers.press(event)
   port = islands.port_at(place_of(event))
   can_draw = @pointers.count() == 1

@@ -8,7 +8,8 @@ import ./session
 
 pub type Subject = boat(id: Int) | pier(Port)
 
-pub var camera = Camera {}
+// Until the canvas has been measured, this guesses at its size.
+pub var camera = Camera { size: shading.vec2(900, 700) }.framing(Port.all)
 pub var subject: Subject? = none
 
 // Once the player has dragged or zoomed the chart, it stays where they put it.

@@ -10,6 +10,7 @@ import ./session
 // The pointer goes through a sign to the chart, so `on.choose` is only heard from the keyboard.
 pub view Sign(port: Port, on.choose) {
   live at = lookout.camera.pixel_of(islands.island(port).center).to_f64()
+  live text_size = (lookout.camera.scale * 7.6).to_int_clamped(10, 16)
   live report = PierReport.of(session.world, port)
 
   <button
@@ -18,6 +19,7 @@ pub view Sign(port: Port, on.choose) {
     class.trouble={@report.trouble() is not none}
     style.left="{@at.x.round()}px"
     style.top="{@at.y.round()}px"
+    style.font-size="{@text_size}px"
     aria-label={port.title}
     on.click={on.choose()}
   >

@@ -15,6 +15,9 @@ const gap: F32 = 0.5
 pub fn sketch_of(vehicles: [Sighting]) -> Shapes {
   var sketch = Shapes()
   for sighting in vehicles { add(edit sketch, sighting) }
+  for sighting in vehicles {
+    if sighting.refusal is some(verdict) { add_badge(edit sketch, sighting.pose.at, verdict) }
+  }
 
   sketch
 }
@@ -32,7 +35,6 @@ fn add(edit sketch: Shapes, sighting: Sighting) {
   }
 
   if sighting.changes_at is some(port) { add_sticker(edit sketch, pose, colors.of(port)) }
-  if sighting.refusal is some(verdict) { add_badge(edit sketch, pose.at, verdict) }
   shapes.fade_since(edit sketch, first, sighting.opacity)
 }
 
