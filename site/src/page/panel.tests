@@ -14,3 +14,13 @@ test "selling a round's last boat ends the round" {
   tab.click("Sell Effie")
   expect tab.texts(css("h2")) == ["Round 1", "Finishing their last calls"]
 }
+
+test "a deck plan has a tile for each vehicle aboard, in its destination's color" {
+  tab = open_tab("/")
+  plan = "[aria-label='Follow Isla']"
+  expect tab.attribute(css("{plan} svg"), "aria-label")
+    == "Isla's deck: 4 for Gorse, 2 for Samphire"
+  expect tab.count(css("{plan} .tile.port-gorse")) == 4
+  expect tab.count(css("{plan} .tile.port-samphire")) == 2
+  expect tab.count(css("{plan} .sticker.port-harebell")) == 2
+}

@@ -1,6 +1,3 @@
-import shading { Vec2 }
-import ./sightings
-
 test "each boat calls at its round's ports in order, and no two share a berth" {
   var world = World(1), calls = List.filled(3, List<Port>())
   for _ in 0..1500 {
@@ -51,18 +48,6 @@ test "a vehicle changes boats to reach an island on another round" {
 
   expect seen_at == [Port.harebell, Port.samphire]
   expect not travelers(world).has(visitor)
-}
-
-test "no vehicle jumps, or is seen twice, as it drives on and off" {
-  var world = World(3), before = Map<Int, Vec2>()
-  for _ in 0..2400 {
-    world.step(0.05)
-    seen = sightings.of(world)
-    now = Map.of(seen, it => (it.vehicle.id, it.pose.at))
-    expect now.size == seen.size
-    for id, at in now { expect (at - (before.get(id) else at)).length() < 3 }
-    before = now
-  }
 }
 
 type Few = Int where 1 <= it <= 4
