@@ -27,7 +27,11 @@ pub fn boats(fleet: Fleet, route: Int?) -> List<BoatCard> {
   fleet.ferries.filter(ferry => ferry.route == route).map(ferry => BoatCard.of(ferry))
 }
 
-pub fn name_of(ferry: Int) -> Text { boat_names[(ferry - 1).floor_mod(boat_names.size)] }
+// Once the names have run out, they're used again with a number.
+fn name_of(ferry: Int) -> Text {
+  (name, times_used) = (boat_names[(ferry - 1) % boat_names.size], (ferry - 1) / boat_names.size)
+  if times_used == 0 { name } else { "{name} {times_used + 1}" }
+}
 
 fn BoatCard.of(ferry: Ferry) -> BoatCard {
   tiles = stowage.spots(ferry).map(spot => {

@@ -15,3 +15,5 @@ test "a deck plan shows each vehicle where it's parked, and says who's aboard" {
   expect (card.name, card.doing, card.manifest())
     == ("Isla", "To Gorse", "1 for Gorse, 1 for Thrift")
 }
+
+expect [1, 11, 12].map(name_of) == ["Morag", "Mairi", "Morag 2"]

@@ -32,6 +32,8 @@ pub fn Camera.framing(self, ports: [Port]) -> Camera {
   Camera { center: low.mix(high, 0.5), scale: min(fit.x, fit.y), size: @size }
 }
 
+pub fn Camera.is_close(self) -> Bool { @scale > @framing(Port.all).scale * 1.7 }
+
 // A view of a place, whose shorter side is `span` meters.
 pub fn Camera.close_on(self, center: Vec2, span: F32) -> Camera {
   Camera { center, scale: min(@size.x, @size.y) / span, size: @size }

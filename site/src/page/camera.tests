@@ -24,3 +24,9 @@ test "the islands can't be dragged out of reach" {
   camera.follow(Motion { x: 0, y: 0, dx: 1e6, dy: -1e6 })
   expect camera.center == vec2(-320, 240)
 }
+
+test "on any screen, the overview isn't close, and the view of a pier is" {
+  camera = Camera { size: each(vec2(390, 480), vec2(1100, 860), vec2(3500, 2100)) }
+  expect not camera.framing(Port.all).is_close()
+  expect camera.close_on(Vec2.zero(), 175).is_close()
+}

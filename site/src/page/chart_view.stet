@@ -12,9 +12,6 @@ import ./planner
 import ./session
 import ./signs { PierCard, Sign }
 
-// When the chart is zoomed in beyond this, islands fill the window, so dragging on one pans.
-const closest_drawing_scale: F32 = 3.6
-
 var pointers = gestures.Pointers.new()
 
 // The island on which the drag that's going on began, if that's drawing a round.
@@ -30,15 +27,12 @@ fn place_of(event: PointerEvent) -> Vec2 {
 fn press(event: PointerEvent) {
   if event.button != 0 { return }
   @pointers.press(event)
-  port = islands.port_at(place_of(event))
-  can_draw = @pointers.count() == 1
-    and lookout.camera.scale < closest_drawing_scale
-    and lookout.subject is none
-  @drawing_from = if can_draw and port is some(it) and session.world.is_open(it) {
-    port
-  } else {
-    none
-  }
+  @drawing_from = none
+
+  // Close up, an island fills the window, so a drag on it has to move the chart.
+  if @pointers.count() > 1 or lookout.camera.is_close() { return }
+  port = islands.port_at(place_of(event)) else return
+  if session.world.is_open(port) { @drawing_from = port }
 }
 
 fn drag(event: PointerEvent) {

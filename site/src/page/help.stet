@@ -48,7 +48,7 @@ pub view Help() {
       </p>
       <p>
         "Nobody can overtake in a deck lane. So the loader leaves behind whoever is too long (−), "
-        "or would trap someone who gets off sooner (×). They're considered first at the next sailing."
+        "or would trap someone or be trapped (×). They're considered first at the next sailing."
       </p>
       <p>
         "A boat with one ramp has to turn and back in, and its last on are first ashore. "

@@ -6,7 +6,7 @@ import ../world/world { World }
 
 pub table Wait | reason: Str {
   no_room      | "left behind, since no lane had the length"
-  would_trap   | "left behind, since they'd have trapped someone"
+  would_trap   | "left behind, since someone would be trapped"
   no_way       | "bound where no round can take them"
   newcomer     | "still to see a boat that's going their way"
 }

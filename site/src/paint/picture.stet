@@ -60,14 +60,13 @@ pub fn draw(
     pass.camera = view
     pass.fill(pixel => terrain.color_at(backdrop.survey, pixel.position_2d(), time, blur))
     shapes.draw(edit pass, backdrop.scenery, :alpha, blur)
-    shapes.draw(edit pass, gpu.Buffer.of(moving_things(world, highlight)), :alpha, blur)
+    shapes.draw(edit pass, gpu.Buffer.of(moving_things(world)), :alpha, blur)
     pass.fill_with_alpha(
       :multiply,
       pixel => pixel.sample(light, pixel.uv).rgb().min(shading.white).opaque(),
     )
 
-    // Vehicles go on after the light, so that their colors can be told apart at any hour.
-    shapes.draw(edit pass, gpu.Buffer.of(traffic.sketch_of(vehicles) + gulls(world)), :alpha, blur)
+    shapes.draw(edit pass, gpu.Buffer.of(unshaded_things(world, vehicles, highlight)), :alpha, blur)
     shapes.draw(edit pass, gpu.Buffer.of(lamps.glows), :add, blur)
   })
 }
@@ -76,12 +75,12 @@ pub fn draw(
 fn clock_of(world: World) -> F32 { F32(world.time - (world.time / 10_000).floor() * 10_000) }
 
 // These are listed from the lowest to the highest.
-fn moving_things(world: World, highlight: Highlight) -> Shapes {
+fn moving_things(world: World) -> Shapes {
   (time, ferries) = (clock_of(world), world.fleet.ferries)
   var sketch = Shapes()
   wildlife.add_whale(edit sketch, time)
   wildlife.add_sheep(edit sketch, time)
-  tracks.add(edit sketch, world.fleet.routes, highlight, time)
+  tracks.add_routes(edit sketch, world.fleet.routes, time)
   for ferry in ferries { wakes.add(edit sketch, ferry) }
   for port in Port.all { roads.add_pier(edit sketch, port, world.is_open(port)) }
   if world.season().fair is some(port) { scenery.add_bunting(edit sketch, port, time) }
@@ -90,15 +89,17 @@ fn moving_things(world: World, highlight: Highlight) -> Shapes {
   sketch
 }
 
-// The gulls go to roost at night.
-fn gulls(world: World) -> Shapes {
-  var sketch = Shapes()
+// These go on after the light, so that colors can be told apart at any hour.
+fn unshaded_things(world: World, vehicles: [Sighting], highlight: Highlight) -> Shapes {
+  var sketch = traffic.sketch_of(vehicles)
   for ferry in world.fleet.ferries {
+    // The gulls go to roost at night.
     first = sketch.size
     wildlife.add_gulls(edit sketch, ferry.pose().at, ferry.id, clock_of(world))
     shapes.fade_since(edit sketch, first, ferry.opacity * (1 - world.date().night()))
   }
 
+  tracks.add_highlight(edit sketch, highlight, clock_of(world))
   sketch
 }
 

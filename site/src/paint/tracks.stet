@@ -11,11 +11,13 @@ const spacing: F32 = 7
 // The round that the player is drawing, with a line from its last port to the pointer.
 pub data Highlight { legs: List<Leg> = [], ports: List<Port> = [], pen: Vec2? = none }
 
-pub fn add(edit sketch: Shapes, routes: [Route], highlight: Highlight, time: F32) {
+pub fn add_routes(edit sketch: Shapes, routes: [Route], time: F32) {
   for route in routes {
     for leg in route.legs { add_dashes(edit sketch, leg, time, 1, 0.6) }
   }
+}
 
+pub fn add_highlight(edit sketch: Shapes, highlight: Highlight, time: F32) {
   for leg in highlight.legs {
     poses = leg.course.poses(0, leg.course.length(), 2)
     for i in 1..poses.size {
@@ -43,5 +45,5 @@ fn add_dashes(edit sketch: Shapes, leg: Leg, time: F32, width: F32, opacity: F32
 
 fn add_halo(edit sketch: Shapes, port: Port, time: F32) {
   radius = 15 + (time * 4).sin()
-  sketch.push(disc(islands.island(port).pier_head().at, radius, colors.of(port)).faded(0.45))
+  sketch.push(disc(islands.island(port).pier_head().at, radius, colors.of(port)).faded(0.3))
 }
