@@ -7,6 +7,9 @@ import ../rules/vehicles { Vehicle }
 
 pub const road_speed: F32 = 27
 
+// A vehicle never brakes to less than this, or it would never quite close a gap.
+const creeping_speed: F32 = 0.5
+
 // The queue keeps this far to one side of the road, so that those who are called can pass it.
 const lane_offset: F32 = 1.6
 const stop_line: F32 = 3
@@ -74,7 +77,7 @@ pub fn Line.step(edit self, seconds: F32) {
       max(tail - waiting.half_length() - waiting.along, 0)
     }
 
-    waiting.speed = min(waiting.speed + 40 * seconds, min(road_speed, gap * 4))
+    waiting.speed = min(waiting.speed + 40 * seconds, min(road_speed, gap * 4 + creeping_speed))
     waiting.along += min(waiting.speed * seconds, gap)
     tail = waiting.along - waiting.half_length()
   }

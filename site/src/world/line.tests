@@ -3,6 +3,14 @@ import ../rules/vehicles { Kind }
 test "vehicles come to rest nose to tail at the pier, and never overlap on the way" (
   kinds: List<Kind>,
 ) {
+  expect_to_close_up(kinds)
+}
+
+test "small gaps don't add up along a very long queue" {
+  expect_to_close_up(List.filled(470, Kind.truck))
+}
+
+fn expect_to_close_up(kinds: [Kind]) {
   var line = Line(islands.island(:rowan))
   for id, kind in kinds { line.join(Vehicle { id, kind, destination: :gorse }) }
 
