@@ -1,3 +1,6 @@
+import ../rules/lane { Rider }
+import ./ferry { Ferry }
+
 test "each boat calls at its round's ports in order, and no two share a berth" {
   var world = World(1), calls = List.filled(3, List<Port>())
   for _ in 0..1500 {
@@ -48,6 +51,32 @@ test "a vehicle changes boats to reach an island on another round" {
 
   expect seen_at == [Port.harebell, Port.samphire]
   expect not travelers(world).has(visitor)
+}
+
+fn run_until(edit world: World, is_done: fn(World) -> Bool) {
+  for _ in 0..3000 {
+    if is_done(world) { return }
+    world.step(0.1)
+  }
+
+  panic("it didn't happen in five minutes")
+}
+
+fn aboard_for(ferry: Ferry, destination: Port) -> List<Rider> {
+  ferry.deck.riders().filter(rider => rider.vehicle.destination == destination)
+}
+
+test "after her round is redrawn, Morag puts those from Rowan for Gorse ashore at Gorse" {
+  var world = World.under_way(1)
+  world.fleet.start_round([:rowan, :harebell], :puffin)
+  world.fleet.redraw(1, [:gorse, :harebell])
+  run_until(edit world, it => it.fleet.ferries[0].deck.port() == :rowan)
+  from_before = aboard_for(world.fleet.ferries[0], :gorse)
+  run_until(edit world, it => it.fleet.ferries[0].phase == :loading)
+  from_rowan = aboard_for(world.fleet.ferries[0], :gorse).filter(it => not from_before.has(it))
+  run_until(edit world, it => it.fleet.ferries[0].deck.port() == :gorse)
+  expect aboard_for(world.fleet.ferries[0], :gorse).size == 0
+  expect from_rowan.map(rider => rider.port) == List.filled(5, Port.gorse)
 }
 
 type Few = Int where 1 <= it <= 4
