@@ -4,13 +4,15 @@ import ./models { Model, Ramps }
 import ./ports { Port }
 import ./vehicles { Vehicle }
 
-// Whether the rider leaves at the boat's next call at their port, by the ramp that's ashore then.
+// Whether the rider leaves at the boat's next call at their port, by the ramp that's ashore then,
+// and the boat doesn't call at their own island before that.
 spec fn is_booked(rider: Rider, ramps: Ramps, call: Int, itinerary: [Port]) -> Bool {
   stop = rider.call - call
   0 < stop < itinerary.size
     and itinerary[stop] == rider.port
     and rider.exit == ramps.end_at(rider.call)
     and every earlier in 1..stop { itinerary[earlier] != rider.port }
+    and every earlier in 1..stop { itinerary[earlier] != rider.vehicle.destination }
 }
 
 // `call` is the number of the latest call. The itinerary begins with that call's port.
@@ -99,6 +101,11 @@ pub fn Deck.arrive(edit self) -> List<List<Rider>> {
 
   claim every lane in @lanes {
     every rider in lane.riders { rider.port != @port() }
+  }
+
+  // Nobody stays aboard at their own island.
+  claim every lane in @lanes {
+    every rider in lane.riders { rider.vehicle.destination != @port() }
   }
 
   call = @call + 1

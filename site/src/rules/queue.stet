@@ -25,6 +25,18 @@ pub fn Queue.load(edit self, edit deck: Deck, connections: Connections) -> List<
     loader.is_fair(result[i], result[..i], old deck, connections)
   }
 
+  // A boat that will call at a vehicle's own island is going its way, and books it to that island.
+  claim every decision in result {
+    home = decision.vehicle.destination
+    if (old deck.itinerary)[1..].has(home) {
+      match decision.verdict {
+        :board(_, rider) => rider.port == home
+        :no_room | :would_trap => true
+        :not_this_way => false
+      }
+    }
+  }
+
   // Nobody watches a vehicle from behind them sail, if it's going the same way and is no shorter.
   claim every later in 0..result.size {
     every earlier in 0..later { not loader.is_overtaken(result[earlier], result[later]) }

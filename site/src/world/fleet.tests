@@ -1,5 +1,6 @@
+import random { Rng }
 import ../chart/islands
-import ../rules/vehicles { Vehicle }
+import ../rules/vehicles { Kind, Vehicle }
 
 type Harbor { fleet: Fleet, piers: List<Pier>, landed: List<(Int, Port)> = [] }
 
@@ -7,13 +8,17 @@ fn Harbor.new(coins: Size) -> Harbor {
   Harbor { fleet: Fleet(coins), piers: Port.all.map(port => Pier(port)) }
 }
 
+fn Harbor.step(edit self) {
+  @fleet.step(edit @piers, 0.1)
+  for edit pier in @piers {
+    for vehicle in pier.step(0.1) { @landed.push((vehicle.id, pier.port)) }
+  }
+}
+
 fn Harbor.run_until(edit self, is_done: fn(Harbor) -> Bool) {
   for _ in 0..3000 {
     if is_done(self) { return }
-    @fleet.step(edit @piers, 0.1)
-    for edit pier in @piers {
-      for vehicle in pier.step(0.1) { @landed.push((vehicle.id, pier.port)) }
-    }
+    @step()
   }
 
   panic("it didn't happen in five minutes")
@@ -77,4 +82,57 @@ test "ten boats that crowd one pier all get their turn, one at a time, and none 
   }
 
   expect served.size == 10
+}
+
+// With only four islands, a new round often shares some with the old one, and with the others.
+const inner: List<Port> = [:rowan, :gorse, :harebell, :samphire]
+
+fn some_round(edit rng: Rng) -> Round {
+  var ports = inner
+  rng.shuffle(edit ports)
+  ports.truncate(2 + rng.below(3))
+  Round(ports)
+}
+
+// Mostly redraws, with now and then a boat that's bought or sold.
+fn Harbor.give_some_order(edit self, edit rng: Rng) {
+  (number, model) = (1 + rng.below(3), Model.all[rng.below(4)])
+  match rng.below(8) {
+    0 => @fleet.start_round(some_round(edit rng), model)
+    1 => @fleet.add_boat(number, model)
+    2 => @fleet.retire(1 + rng.below(5))
+    else => @fleet.redraw(number, some_round(edit rng))
+  }
+}
+
+// Two minutes in which the player gives an order every ten seconds, and a vehicle sets out every
+// second. `watch` is given each boat before and after each step, with its round.
+fn play_restlessly(seed: Int, watch: fn(Ferry, Ferry, Round?)) {
+  var harbor = Harbor(9000), rng = random.new(seed)
+  for _ in 0..3 {
+    harbor.fleet.start_round(some_round(edit rng), Model.all[rng.below(4)])
+  }
+
+  for tick in 1..=1200 {
+    if tick % 100 == 0 { harbor.give_some_order(edit rng) }
+    if tick % 10 == 0 {
+      (trip, kind) = (some_round(edit rng), Kind.all[rng.below(5)])
+      harbor.piers[Int(trip[0])].join(Vehicle { id: tick, kind, destination: trip[1] })
+    }
+
+    ferries = harbor.fleet.ferries
+    harbor.step()
+    for before in ferries {
+      after = harbor.fleet.ferry(before.id) else continue
+      watch(before, after, harbor.fleet.route(after.route).map(route => route.round))
+    }
+  }
+}
+
+test "whatever the player orders, nobody stays aboard when their boat calls at their own island" (
+  seed: Int,
+) {
+  play_restlessly(seed, (_, ferry, _) => {
+    expect ferry.deck.riders().all(rider => rider.vehicle.destination != ferry.deck.port())
+  })
 }
