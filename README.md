@@ -17,12 +17,13 @@ These hold for every boat, queue and order of calls. The claims are in site/src/
 
 - **The vehicles in a lane never exceed its length.**
 - **Nobody is parked where they would block another.** At each call, all who are booked to that port get off, and they're the ones nearest to the ramp, so nobody else has to move. Nobody gets off at any other port, however the boat's later calls are changed.
+- **No vehicle stays aboard when its boat calls at its own island.** If that island is among the calls that a boat has planned when it loads, the boat is going the vehicle's way, whatever the rounds are. The vehicle is considered in its turn, and if it sails, it gets off at the first call there.
 - **Anyone left behind is considered ahead of newcomers.** Newcomers join the back of a queue, and those who are left keep their order. Whether a vehicle sails depends on those ahead of it, and never on those behind. So it never loses its place to one from behind that's bound for the same island and is at least as long.
 - **Nobody is left behind without a reason.** A vehicle that's going the boat's way sails if, at its turn, some lane is long enough and the loader's check for traps passes there. That the check is no stricter than it needs to be is only tested.
 - **Loading loses nobody.** Each vehicle either stays in the queue or is in the lane that it was given.
 
 ## What's only tested
-- Which boats a vehicle takes, and where it changes. The proofs take that choice as given.
+- Which calls a boat plans. Which boat a vehicle takes, and where it changes, when its own island isn't among those calls. The proofs take these choices as given.
 - That everyone who sets out is in exactly one place until they arrive, and that boats can always be emptied and sold, whatever the player orders.
 - That boats use a berth one at a time, keep off the land, and berth with the right ramp ashore.
 - Money, demand, fairs and the opening of piers.
@@ -34,9 +35,9 @@ Boats edge away from each other, but nothing stops two from overlapping for a mo
 - A boat with one ramp turns and backs in, so its last on are first ashore. A boat with two never turns. It comes in with each end by turns, so those for the next port drive through, and those for the one after back off.
 - The loader chooses who sails in the order of the queue, and then calls them aboard in the order that the lanes need. Those who are aboard already are never moved to another lane.
 - A short vehicle may sail while a longer one that's ahead of it is left. Being considered first doesn't promise a place.
-- Vehicles take the fewest boats that they can. One that changes boats joins the next queue as a newcomer.
+- A boat that's going to call at a vehicle's own island takes it there, with no dot on its roof, even if this pier or that island is on no round. Other vehicles go by the rounds, and take the fewest boats that they can. One that changes boats joins the next queue as a newcomer.
 - Nobody leaves a queue except by boat. Islanders stay home if their road is full, if 400 vehicles are already traveling, or if no round can take them and two are already waiting for the same island.
-- A boat that's sold, or whose round is redrawn, first makes the calls that it has promised. It sells for what it cost, and the fleet is limited to ten.
+- A boat that's sold, or whose round is redrawn, first makes the calls that it has promised. One that's being sold takes nobody on. It sells for what it cost, and the fleet is limited to ten.
 - The game has no end, and isn't saved. A reload starts it again from the same morning.
 
 ## The code

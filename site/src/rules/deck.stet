@@ -58,12 +58,19 @@ pub fn Deck.add_call(edit self, port: Port) {
   @itinerary.push(port)
 }
 
-// The booking of a vehicle to a port, or none if the boat isn't going there.
-pub fn Deck.book(self, vehicle: Vehicle, port: Port) -> Rider? {
-  claim (result is none) == not @itinerary[1..].has(port)
-  claim if result is some(rider) { rider.vehicle == vehicle and rider.port == port }
+// Books a vehicle to its own island if the boat is going to call there, and otherwise to the port
+// where it would change boats. This is none if the boat is going to neither.
+pub fn Deck.book(self, vehicle: Vehicle, change_at: Port?) -> Rider? {
+  spec is_direct = @itinerary[1..].has(vehicle.destination)
+  claim (result is none) == not (is_direct or @itinerary[1..].any(port => port == change_at))
+  claim if result is some(rider) {
+    rider.vehicle == vehicle
+      and if is_direct { rider.port == vehicle.destination } else { rider.port == change_at }
+  }
 
-  call = @call + 1 + (try @itinerary[1..].find(port))
+  onward = @itinerary[1..]
+  port = if onward.has(vehicle.destination) { vehicle.destination } else { try change_at }
+  call = @call + 1 + (try onward.find(port))
   Rider { vehicle, port, call, entry: @ramp(), exit: @ramps.end_at(call) }
 }
 

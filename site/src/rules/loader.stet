@@ -11,11 +11,12 @@ pub data Decision { vehicle: Vehicle, verdict: Verdict }
 
 pub fn Decision.is_boarding(self) -> Bool { @verdict is :board(_, _) }
 
-// For each destination that this boat is any use for, the port at which to get off.
+// For each destination that the rounds lead to by this boat, the port at which to get off. A vehicle
+// only goes by these if the boat won't call at its own island.
 pub type Connections = Map<Port, Port>
 
 spec fn booking(deck: Deck, connections: Connections, vehicle: Vehicle) -> Rider? {
-  deck.book(vehicle, try connections.get(vehicle.destination))
+  deck.book(vehicle, connections.get(vehicle.destination))
 }
 
 pub spec fn meters_given(decisions: [Decision], lane: Int) -> Int {
@@ -88,8 +89,7 @@ pub fn decide(deck: Deck, queue: [Vehicle], connections: Connections) -> List<De
     }
 
     var verdict = Verdict.not_this_way
-    if connections.get(vehicle.destination) is some(port)
-        and deck.book(vehicle, port) is some(rider) {
+    if deck.book(vehicle, connections.get(vehicle.destination)) is some(rider) {
       verdict = find_lane(deck, decisions, rider)
     }
 

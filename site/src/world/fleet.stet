@@ -121,7 +121,8 @@ fn sail(edit ferry: Ferry, edit piers: [Pier], seconds: F32) {
   if ferry.voyage.is_over() { pier.unload(edit ferry) }
 }
 
-// Nobody is booked to a port that the boat has left its round to call at, or it might never return.
+// Changes of boat are only planned at ports on the round. A vehicle may still ride to its own
+// island off the round, since the boat has promised that call already.
 fn load(edit ferry: Ferry, edit pier: Pier, worked: Round?, all_rounds: [Round]) {
   ferry.begin(:loading)
   round = worked else return
