@@ -1,5 +1,6 @@
 import random { Rng }
 import ../chart/islands
+import ../rules/loader { Verdict }
 import ../rules/vehicles { Kind, Vehicle }
 
 type Harbor { fleet: Fleet, piers: List<Pier>, landed: List<(Int, Port)> = [] }
@@ -65,6 +66,124 @@ test "a boat whose round is redrawn keeps its promises, and then takes up the ne
   expect harbor.landed == [(1, Port.rowan), (2, Port.heather)]
 }
 
+fn Harbor.join(edit self, port: Port, id: Int, kind: Kind, destination: Port) {
+  @piers[Int(port)].join(Vehicle { id, kind, destination })
+}
+
+// Each vehicle in a queue, with the verdict that its badge would show.
+fn Harbor.waiting_at(self, port: Port) -> List<(Int, Verdict?)> {
+  @piers[Int(port)].line.waiting.map(waiting => (waiting.vehicle.id, waiting.verdict))
+}
+
+// Each vehicle on the first boat, with the port where it's going to get off.
+fn Harbor.bookings(self) -> List<(Int, Port)> {
+  riders = @fleet.ferries[0].deck.riders().sorted_by(rider => rider.vehicle.id)
+  riders.map(rider => (rider.vehicle.id, rider.port))
+}
+
+// Runs until the first boat has made its next call and cast off, and returns that call's port.
+fn Harbor.make_call(edit self) -> Port {
+  @run_until(it => it.fleet.ferries[0].phase != :sailing)
+  @run_until(it => it.fleet.ferries[0].phase == :sailing)
+  @fleet.ferries[0].deck.port()
+}
+
+// One boat, which has just left its round's last port with these vehicles, numbered from 1.
+fn sailing_with(model: Model, round: Round, aboard: [(Kind, Port)]) -> Harbor {
+  var harbor = Harbor(1000)
+  harbor.fleet.start_round(round, model)
+  for i, (kind, destination) in aboard {
+    harbor.join(round[round.size - 1], i + 1, kind, destination)
+  }
+
+  harbor.run_until(
+    it => it.bookings().size == aboard.size and it.fleet.ferries[0].phase == :sailing
+  )
+  harbor
+}
+
+// The boat is sailing to Rowan with car 1 for Gorse, and van 2 is waiting there for Gorse too.
+fn with_a_van_waiting(model: Model) -> Harbor {
+  var harbor = sailing_with(model, [:rowan, :gorse, :harebell], [(:car, :gorse)])
+  harbor.join(:rowan, 2, :van, :gorse)
+  harbor
+}
+
+test "a van rides to its own island, which has been dropped from the round but is owed a call" {
+  var harbor = with_a_van_waiting(each(Model.puffin, Model.otter))
+  harbor.fleet.start_round([:gorse, :harebell], :puffin)
+  harbor.fleet.redraw(1, [:rowan, :harebell])
+  expect harbor.make_call() == :rowan and harbor.bookings() == [(1, Port.gorse), (2, Port.gorse)]
+  expect harbor.make_call() == :gorse and harbor.bookings().is_empty()
+  for _ in 0..3 {
+    expect harbor.make_call() == :rowan and harbor.make_call() == :harebell
+  }
+
+  expect harbor.landed.sorted_by(it => it.0) == [(1, Port.gorse), (2, Port.gorse)]
+}
+
+test "a van rides to an island that's on no round, but the next van is ignored and gets no badge" {
+  var harbor = with_a_van_waiting(:puffin)
+  harbor.fleet.redraw(1, [:rowan, :harebell])
+  expect harbor.make_call() == :rowan and harbor.bookings() == [(1, Port.gorse), (2, Port.gorse)]
+  harbor.join(:rowan, 3, :van, :gorse)
+  expect harbor.make_call() == :gorse
+  for _ in 0..3 {
+    expect harbor.make_call() == :rowan and harbor.make_call() == :harebell
+  }
+
+  expect harbor.landed.sorted_by(it => it.0) == [(1, Port.gorse), (2, Port.gorse)]
+  expect harbor.waiting_at(:rowan) == [(3, none)]
+}
+
+test "a pier that's on no round still loads for each island that the boat is going to call at" {
+  var harbor = with_a_van_waiting(:puffin)
+  harbor.join(:rowan, 3, :car, :samphire)
+  harbor.join(:rowan, 4, :car, :thrift)
+  harbor.fleet.redraw(1, [:harebell, :samphire])
+  expect harbor.make_call() == :rowan
+  expect harbor.bookings() == [(1, Port.gorse), (2, Port.gorse), (3, Port.samphire)]
+  expect harbor.waiting_at(:rowan) == [(4, none)]
+}
+
+test "a car that would trap a truck on the way to its own island is left, and not sent to change" {
+  trucks = List.filled(3, (Kind.truck, Port.gorse))
+  var harbor = sailing_with(
+    :puffin,
+    [:rowan, :gorse, :harebell, :samphire],
+    trucks + [(Kind.car, Port.harebell)],
+  )
+  expect harbor.fleet.ferries[0].deck.lanes.map(lane => lane.riders.map(it => it.vehicle.id))
+    == [[4, 1], [3], [2]]
+
+  harbor.fleet.start_round([:gorse, :harebell], :puffin)
+  harbor.fleet.redraw(1, [:rowan, :gorse])
+  harbor.join(:rowan, 5, :car, :harebell)
+  harbor.join(:rowan, 6, :car, :gorse)
+  expect harbor.make_call() == :rowan and harbor.bookings()[4..] == [(6, Port.gorse)]
+  harbor.join(:rowan, 7, :car, :gorse)
+  expect harbor.waiting_at(:rowan) == [(5, some(Verdict.would_trap)), (7, none)]
+}
+
+test "a truck that's too long for a last call at its own island is left with the usual reason" {
+  var harbor = sailing_with(:puffin, [:rowan, :gorse, :harebell], [(:truck, :gorse); 3])
+  harbor.fleet.redraw(1, [:rowan, :harebell])
+  harbor.join(:rowan, 4, :truck, :gorse)
+  harbor.join(:rowan, 5, :van, :gorse)
+  expect harbor.make_call() == :rowan and harbor.bookings()[3..] == [(5, Port.gorse)]
+  expect harbor.waiting_at(:rowan) == [(4, some(Verdict.no_room))]
+}
+
+test "a boat that's being sold takes nobody on, even for an island that it's going to call at" {
+  var harbor = with_a_van_waiting(:puffin)
+  harbor.fleet.start_round([:gorse, :harebell], :puffin)
+  harbor.fleet.retire(1)
+  expect harbor.make_call() == :rowan and harbor.bookings() == [(1, Port.gorse)]
+  harbor.run_until(it => it.fleet.ferry(1) is none and not it.landed.is_empty())
+  expect harbor.landed == [(1, Port.gorse)] and harbor.fleet.coins == 880
+  expect harbor.waiting_at(:rowan) == [(2, none)]
+}
+
 test "ten boats that crowd one pier all get their turn, one at a time, and none runs aground" {
   var harbor = Harbor(9000), served = Set<Int>()
   others = Port.all.filter(port => port != :harebell)
@@ -117,7 +236,7 @@ fn play_restlessly(seed: Int, watch: fn(Ferry, Ferry, Round?)) {
     if tick % 100 == 0 { harbor.give_some_order(edit rng) }
     if tick % 10 == 0 {
       (trip, kind) = (some_round(edit rng), Kind.all[rng.below(5)])
-      harbor.piers[Int(trip[0])].join(Vehicle { id: tick, kind, destination: trip[1] })
+      harbor.join(trip[0], tick, kind, trip[1])
     }
 
     ferries = harbor.fleet.ferries

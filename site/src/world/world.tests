@@ -40,16 +40,24 @@ test "a vehicle changes boats to reach an island on another round" {
   var world = World(1)
   visitor = Vehicle { id: -1, kind: :car, destination: :samphire }
   world.set_out(:rowan, visitor)
-  var seen_at = List<Port>()
+  var seen_at = List<Port>(), booked_to = List<Port>()
   for _ in 0..200 {
     run(edit world, 1)
+    for ferry in world.fleet.ferries {
+      for rider in ferry.deck.riders() {
+        if rider.vehicle == visitor and booked_to.last() != rider.port {
+          booked_to.push(rider.port)
+        }
+      }
+    }
+
     for pier in world.piers {
       is_here = pier.landing.any(trip => trip.vehicle == visitor)
       if is_here and seen_at.last() != pier.port { seen_at.push(pier.port) }
     }
   }
 
-  expect seen_at == [Port.harebell, Port.samphire]
+  expect seen_at == [Port.harebell, Port.samphire] and booked_to == seen_at
   expect not travelers(world).has(visitor)
 }
 
