@@ -25,6 +25,7 @@ These hold for every boat, queue and order of calls. The claims are in site/src/
 ## What's only tested
 - Which calls a boat plans. Which boat a vehicle takes, and where it changes, when its own island isn't among those calls. The proofs take these choices as given.
 - That everyone who sets out is in exactly one place until they arrive, and that boats can always be emptied and sold, whatever the player orders.
+- That a vehicle which boards after a redraw never causes an extra call off the new round.
 - That boats use a berth one at a time, keep off the land, and berth with the right ramp ashore.
 - Money, demand, fairs and the opening of piers.
 - That the picture follows the rules. site/src/app.tests looks in it for the sea, land, piers, rounds, boats, wakes, vehicles, badges and lamps. The gulls, sheep, whale and bunting have only been looked for by eye.

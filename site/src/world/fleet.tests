@@ -255,3 +255,20 @@ test "whatever the player orders, nobody stays aboard when their boat calls at t
     expect ferry.deck.riders().all(rider => rider.vehicle.destination != ferry.deck.port())
   })
 }
+
+// The number of the last call that a boat is bound to make, if nobody else boards it.
+fn last_call_owed(ferry: Ferry) -> Int {
+  committed = ferry.deck.call + (if ferry.phase == :unloading { 0 } else { 1 })
+  max(committed, ferry.deck.riders().map(rider => rider.call).max() else 0)
+}
+
+test "a boat only calls off its round until it has made the calls that it owed at the redraw" (
+  seed: Int,
+) {
+  var at_redraw = Map<Int, (Round, Int)>()
+  play_restlessly(seed, (before, after, worked) => {
+    round = worked else return
+    if at_redraw.get(after.id)?.0 != round { at_redraw[after.id] = (round, last_call_owed(before)) }
+    expect round.has(after.deck.port()) or after.deck.call <= at_redraw[after.id].1
+  })
+}
