@@ -1,7 +1,7 @@
 // These look at the picture itself. The page is paused before its first frame, so it shows the same
 // world as `World.under_way(1)`, and that says where each thing should be.
 import shading { Vec2, vec2 }
-import test_tabs { BrowserTab, TestColor, css, open_blank_tab, open_tab, wait }
+import test_tabs { BrowserTab, TestColor, becomes_true, css, open_blank_tab, open_tab, wait }
 import ./chart/islands
 import ./chart/landmarks
 import ./chart/seaways
@@ -186,6 +186,32 @@ test "night falls and the lamps are lit, while arrivals mount up and Thrift's pi
   expect color_of(tab, open_sea).g < sea_by_day.g * 6 / 10
   expect color_of(tab, lighthouse).r > rock_by_day.r * 8 / 10
   expect tab.texts(css(".sign.trouble")) == ["Thrift No boat calls"]
+}
+
+// Plays on until the panel says that Morag is doing this.
+fn wait_for_morag(tab: BrowserTab, doing: Str) {
+  expect becomes_true(1m, () => tab.texts(css("[aria-label='Follow Morag'] small")) == [doing])
+}
+
+test "after a redraw, Morag's vehicles for Gorse have no dot, and all drive off there" {
+  set_time_limit(5m)
+  tab = open_paused()
+  tab.set_gpu_drawing(false)
+  tab.click("Draw a round")
+  for name in ["Rowan", "Harebell"] { tab.press_in(name, "enter") }
+  tab.click("Puffin")
+  tab.click("Redraw round 1")
+  for name in ["Gorse", "Harebell"] { tab.press_in(name, "enter") }
+  tab.click("Use this round")
+  tab.click("Play")
+
+  plan = "[aria-label='Follow Morag']"
+  wait_for_morag(tab, "Loading at Rowan")
+  expect tab.attribute(css("{plan} svg"), "aria-label")
+    == "Morag's deck: 9 for Gorse, 1 for Harebell, 6 for Samphire"
+  expect tab.count(css("{plan} .tile.port-gorse + .sticker")) == 0
+  wait_for_morag(tab, "Unloading at Gorse")
+  expect tab.count(css("{plan} .tile.port-gorse")) == 0
 }
 
 test "the same world is drawn again after the GPU has been lost" {
