@@ -25,10 +25,10 @@ These hold for every boat, queue and order of calls. The claims are in site/src/
 ## What's only tested
 - Which calls a boat plans. Which boat a vehicle takes, and where it changes, when its own island isn't among those calls. The proofs take these choices as given.
 - That everyone who sets out is in exactly one place until they arrive, and that boats can always be emptied and sold, whatever the player orders.
-- That a vehicle which boards after a redraw never causes an extra call off the new round.
+- That a vehicle which boards after a redraw never causes an extra call off the new round, and that a boat that's being sold loads nobody.
 - That boats use a berth one at a time, keep off the land, and berth with the right ramp ashore.
 - Money, demand, fairs and the opening of piers.
-- That the picture follows the rules. site/src/app.tests looks in it for the sea, land, piers, rounds, boats, wakes, vehicles, badges and lamps. The gulls, sheep, whale and bunting have only been looked for by eye.
+- That the picture follows the rules. site/src/app.tests looks in it for the sea, land, piers, rounds, boats, wakes, vehicles, dots, badges and lamps. The gulls, sheep, whale and bunting have only been looked for by eye.
 
 Boats edge away from each other, but nothing stops two from overlapping for a moment in a crowded sound. Frames have only been drawn by a software GPU.
 
@@ -36,9 +36,10 @@ Boats edge away from each other, but nothing stops two from overlapping for a mo
 - A boat with one ramp turns and backs in, so its last on are first ashore. A boat with two never turns. It comes in with each end by turns, so those for the next port drive through, and those for the one after back off.
 - The loader chooses who sails in the order of the queue, and then calls them aboard in the order that the lanes need. Those who are aboard already are never moved to another lane.
 - A short vehicle may sail while a longer one that's ahead of it is left. Being considered first doesn't promise a place.
-- A boat that's going to call at a vehicle's own island takes it there, with no dot on its roof, even if this pier or that island is on no round. Other vehicles go by the rounds, and take the fewest boats that they can. One that changes boats joins the next queue as a newcomer.
+- A boat that's going to call at a vehicle's own island is going its way, even if this pier or that island is on no round. The vehicle sails straight there, with no dot on its roof, or is left behind with the usual badge. Other vehicles go by the rounds, and take the fewest boats that they can. One that changes boats joins the next queue as a newcomer.
+- If no round can take a vehicle, its pier's card says so, even if it also has a badge from a boat that left it behind.
 - Nobody leaves a queue except by boat. Islanders stay home if their road is full, if 400 vehicles are already traveling, or if no round can take them and two are already waiting for the same island.
-- A boat that's sold, or whose round is redrawn, first makes the calls that it has promised. One that's being sold takes nobody on. It sells for what it cost, and the fleet is limited to ten.
+- A boat that's sold, or whose round is redrawn, first makes the calls that it has promised. One that's being sold takes nobody on. A boat sells for what it cost, and the fleet is limited to ten.
 - The game has no end, and isn't saved. A reload starts it again from the same morning.
 
 ## The code

@@ -11,8 +11,8 @@ pub data Decision { vehicle: Vehicle, verdict: Verdict }
 
 pub fn Decision.is_boarding(self) -> Bool { @verdict is :board(_, _) }
 
-// For each destination that the rounds lead to by this boat, the port at which to get off. A vehicle
-// only goes by these if the boat won't call at its own island.
+// For each destination that the rounds lead to by this boat, the port at which to get off. A
+// vehicle only goes by these if the boat won't call at its own island.
 pub type Connections = Map<Port, Port>
 
 spec fn booking(deck: Deck, connections: Connections, vehicle: Vehicle) -> Rider? {
