@@ -17,11 +17,19 @@ spec fn is_booked(rider: Rider, ramps: Ramps, call: Int, itinerary: [Port]) -> B
 
 // `call` is the number of the latest call. The itinerary begins with that call's port.
 pub type Deck {
+  pub readonly model: Model,
   pub readonly ramps: Ramps,
   pub readonly lanes: List<Lane>,
   pub readonly call: Size = 0,
   pub readonly itinerary: List<Port>,
 }
+  // A deck has its model's ramps and lanes, and the vehicles in each lane fit in the model's
+  // length.
+  claim @ramps == @model.ramps and @lanes.size == models.lane_lengths(@model).size
+  claim every i, length in models.lane_lengths(@model) {
+    @lanes[i].length == length and @lanes[i].riders.sum(it => it.vehicle.kind.meters) <= length
+  }
+  claim every method { @model == old @model }
   claim @itinerary.size >= 1
   claim every lane in @lanes {
     every rider in lane.riders { is_booked(rider, @ramps, @call, @itinerary) }
@@ -29,8 +37,11 @@ pub type Deck {
 
 // An empty boat at a pier.
 pub fn Deck.new(model: Model, port: Port) -> Deck {
+  claim result.model == model and result.itinerary == [port]
+  claim every lane in result.lanes { lane.riders.is_empty() }
+
   lanes = models.lane_lengths(model).map(length => Lane.new(length))
-  Deck { ramps: model.ramps, lanes, itinerary: [port] }
+  Deck { model, ramps: model.ramps, lanes, itinerary: [port] }
 }
 
 // The port of the latest call, and the end that was at its pier.
@@ -83,6 +94,7 @@ pub fn Deck.take_on(edit self, lane: Size, boarders: List<Rider>) {
   }
 
   claim identical(self, Deck { ..old self, lanes: @lanes }) and @lanes.size == old @lanes.size
+  claim @lanes[lane].length == (old @lanes)[lane].length
   claim is_permutation(@lanes[lane].riders, (old @lanes)[lane].riders + boarders)
   claim every other in 0..@lanes.size { other == lane or @lanes[other] == (old @lanes)[other] }
 

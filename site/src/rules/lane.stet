@@ -32,7 +32,11 @@ pub type Lane { pub readonly length: Meters, pub readonly riders: List<Rider> = 
 
 pub fn Lane.new(length: Meters) -> Lane { Lane { length } }
 
-pub fn Lane.free_meters(self) -> Int { @length - @riders.sum(rider => rider.meters()) }
+pub fn Lane.free_meters(self) -> Int {
+  claim result == @length - @riders.sum(rider => rider.vehicle.kind.meters)
+
+  @length - @riders.sum(rider => rider.meters())
+}
 
 // Whether a rider who drove on at this end would be clear of all who are in the lane already.
 pub fn Lane.admits(self, rider: Rider, ramp: End) -> Bool {

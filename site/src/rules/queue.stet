@@ -47,13 +47,14 @@ pub fn Queue.load(edit self, edit deck: Deck, connections: Connections) -> List<
 
   // Each lane gains just those who were given it, and loses nobody.
   claim deck.lanes.size == old deck.lanes.size and deck.itinerary == old deck.itinerary
+  claim deck.model == old deck.model and deck.call == old deck.call
   claim every i in 0..deck.lanes.size {
     is_permutation(deck.lanes[i].riders, (old deck.lanes)[i].riders + loader.boarders(result, i))
   }
 
   decisions = loader.decide(deck, @vehicles, connections)
   for i in 0..deck.lanes.size {
-    invariant (deck.ramps, deck.call, deck.itinerary) == old (deck.ramps, deck.call, deck.itinerary)
+    invariant (deck.model, deck.call, deck.itinerary) == old (deck.model, deck.call, deck.itinerary)
     invariant deck.lanes.size == old deck.lanes.size
     invariant every later in i..deck.lanes.size { deck.lanes[later] == (old deck.lanes)[later] }
     invariant every done in 0..i {

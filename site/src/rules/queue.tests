@@ -100,3 +100,21 @@ test "round after round, everyone can drive straight off at their own port" (
     expect parked(deck) == lanes.map(lane => lane.map(vehicle => vehicle.id))
   }
 }
+
+// How many cars each lane takes, when a boat has emptied itself of a full load before.
+fn cars_taken(model: Model) -> List<Int> {
+  var deck = deck_bound_for(model, [:gorse, :rowan]), queue = Queue()
+  add(edit queue, 1, [(:truck, :gorse); 12])
+  _ = queue.load(edit deck, direct)
+  _ = deck.arrive()
+  add(edit queue, 13, [(:car, :rowan); 40])
+  _ = queue.load(edit deck, Connections())
+  parked(deck).map(lane => lane.size)
+}
+
+test cars_taken {
+  :puffin  => [3, 4, 3]
+  :otter   => [5, 5, 5]
+  :selkie  => [6, 7, 7, 6]
+  :narwhal => [7, 7, 7, 7, 7]
+}
