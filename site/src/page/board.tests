@@ -5,7 +5,7 @@ test "a deck plan shows each vehicle where it's parked, and says who's aboard" {
   var ferry = Ferry(2, :puffin, 1, :rowan, :gorse), queue = Queue()
   queue.join(Vehicle { id: 1, kind: :truck, destination: :gorse })
   queue.join(Vehicle { id: 2, kind: :car, destination: :thrift })
-  _ = queue.load(edit ferry.deck, Map.of([Port.gorse, Port.thrift], port => (port, Port.gorse)))
+  _ = ferry.load_from(edit queue, Map.of([Port.gorse, Port.thrift], port => (port, Port.gorse)))
 
   // The first lane runs from 9.5 m aft of the middle of the deck to 5.5 m ahead of it.
   card = BoatCard.of(ferry)

@@ -17,6 +17,28 @@ pub fn Queue.join(edit self, vehicle: Vehicle) {
   @vehicles.push(vehicle)
 }
 
+// Whether a queue and a deck are what these decisions make of an earlier queue and deck. All that
+// leads to `Queue.load` claims this, so that nothing on the way can add to what the loader did.
+pub spec fn Queue.is_loaded(
+  self,
+  before: Queue,
+  deck: Deck,
+  deck_before: Deck,
+  connections: Connections,
+  decisions: [Decision],
+) -> Bool {
+  decisions.map(decision => decision.vehicle) == before.vehicles
+    and (every i in 0..decisions.size {
+      loader.is_fair(decisions[i], decisions[..i], deck_before, connections)
+    })
+    and @vehicles == decisions.filter(it => not it.is_boarding()).map(it => it.vehicle)
+    and deck.itinerary == deck_before.itinerary
+    and deck.lanes.size == deck_before.lanes.size
+    and every i, lane in deck_before.lanes {
+      is_permutation(deck.lanes[i].riders, lane.riders + loader.boarders(decisions, i))
+    }
+}
+
 // Loads a boat that's at the pier, and returns what the loader decided for each vehicle.
 pub fn Queue.load(edit self, edit deck: Deck, connections: Connections) -> List<Decision> {
   // Everyone is considered, in the order in which they came.

@@ -3,12 +3,16 @@ import shading { Vec2 }
 import ../chart/islands
 import ../chart/path { Pose }
 import ../rules/deck { Deck }
-import ../rules/lane { Rider }
+import ../rules/lane { Lane, Rider }
+import ../rules/loader { Connections, Decision }
 import ../rules/models { Model }
 import ../rules/ports { Port }
+import ../rules/queue { Queue }
 import ../rules/rounds { Round }
 import ./hull { Hull }
 import ./voyage { Voyage }
+
+part proofs/ferry
 
 const rolling_speed: F32 = 14
 const widest_sidestep: F32 = 19
@@ -20,21 +24,33 @@ pub type Phase = sailing | unloading | loading | leaving
 // latest, which is over while the boat is at a pier. `sidestep` is how far it has left its course
 // to give way to other boats. `slack` is how far each lane's vehicles have yet to roll, to close up
 // away from the ramp.
-pub data Ferry {
-  id: Int,
-  model: Model,
-  route: Int?,
-  deck: Deck,
-  voyage: Voyage,
-  slack: List<F32>,
-  phase: Phase = :sailing,
-  seconds_in_phase: F32 = 0,
-  opacity: F32 = 0,
-  sidestep: Vec2 = Vec2.zero(),
+pub type Ferry {
+  pub readonly id: Int,
+  pub readonly model: Model,
+  pub route: Int?,
+  pub readonly deck: Deck,
+  pub voyage: Voyage,
+  pub readonly slack: List<F32>,
+  pub readonly phase: Phase = :sailing,
+  pub readonly seconds_in_phase: F32 = 0,
+  pub readonly opacity: F32 = 0,
+  pub readonly sidestep: Vec2 = Vec2.zero(),
 }
+  // The deck that's loaded is that of the boat that's paid for and drawn.
+  claim @deck.model == @model
+  claim every method { @id == old @id and @model == old @model }
+  // Nobody gets on, gets off or is moved, except by loading at a pier and by making a call.
+  claim every method except [load_from, berth] {
+    @deck.lanes == old @deck.lanes
+      and @deck.call == old @deck.call
+      and @deck.port() == old @deck.port()
+  }
 
 // A new boat starts at sea, about halfway between two ports.
 pub fn Ferry.new(id: Int, model: Model, route: Int, from: Port, to: Port) -> Ferry {
+  claim result.id == id and result.model == model and result.route == route
+  claim result.deck.riders().is_empty()
+
   var deck = Deck.new(model, from)
   deck.add_call(to)
   voyage = Voyage(deck, Hull.of(model), head_start: 0.45)
@@ -58,9 +74,26 @@ pub fn Ferry.begin(edit self, phase: Phase) { (@phase, @seconds_in_phase) = (pha
 // Makes the next call, and returns those who get off. A boat with two ramps has come in with its
 // other end, so those who stay aboard are now parked against the ramp, and have to roll back.
 pub fn Ferry.berth(edit self) -> List<Rider> {
+  // Those who get off are just those who were booked to this port, and the rest keep their places.
+  claim @deck.itinerary == (old @deck.itinerary)[1..]
+  claim result == (old @deck.riders()).filter(rider => rider.port == @deck.port())
+  claim every i, lane in old @deck.lanes {
+    @deck.lanes[i].riders == lane.riders.filter(rider => rider.port != @deck.port())
+  }
+
   if @deck.ramps == :both_ends { @slack = @deck.lanes.map(lane => F32(lane.free_meters())) }
   @begin(:unloading)
-  @deck.arrive().flat_map(ashore => ashore)
+  spec before = @deck
+  by_lane = @deck.arrive()
+  proof lanes_part_at(@deck.port(), before.lanes, @deck.lanes, by_lane)
+  by_lane.flat_map(ashore => ashore)
+}
+
+// Takes on those whom the loader chooses, and returns what it decided for each in the queue.
+pub fn Ferry.load_from(edit self, edit waiting: Queue, connections: Connections) -> List<Decision> {
+  claim waiting.is_loaded(old waiting, @deck, old @deck, connections, result)
+
+  waiting.load(edit @deck, connections)
 }
 
 pub fn Ferry.is_gone(self) -> Bool { @phase == :leaving and @opacity == 0 }

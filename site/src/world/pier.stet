@@ -69,7 +69,7 @@ fn Pier.trip_ashore(self, spot: Spot, ferry: Ferry) -> Trip {
 
 // Has the loader go down the queue, and calls those who are to sail, the farthest in first.
 pub fn Pier.load(edit self, edit ferry: Ferry, connections: Connections) {
-  @line.hear(@queue.load(edit ferry.deck, connections))
+  @line.hear(ferry.load_from(edit @queue, connections))
   var trips = stowage.spots(ferry)
     .sorted_by(spot => -spot.depth(ferry.deck.ramp()))
     .filter_map(spot => @trip_aboard(spot, ferry))
