@@ -79,6 +79,11 @@ pub fn Deck.book(self, vehicle: Vehicle, change_at: Port?) -> Rider? {
       and if is_direct { rider.port == vehicle.destination } else { rider.port == change_at }
   }
 
+  // It's to leave at the first call there, by the ramp that's ashore then.
+  claim if result is some(rider) {
+    is_booked(rider, @ramps, @call, @itinerary) and rider.entry == @ramp()
+  }
+
   onward = @itinerary[1..]
   port = if onward.has(vehicle.destination) { vehicle.destination } else { try change_at }
   call = @call + 1 + (try onward.find(port))

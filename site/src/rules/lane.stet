@@ -21,6 +21,25 @@ pub fn is_trap(fore: Rider, aft: Rider) -> Bool {
   }
 }
 
+// Whether another vehicle is out of a rider's way in time: it has left at an earlier call, or else
+// it drives off ahead of them by the same ramp.
+spec fn makes_way(other: Rider, rider: Rider) -> Bool {
+  other.call < rider.call or (other.call == rider.call and other.exit == rider.exit)
+}
+
+// Whether riders who are parked in this order, from the bow, each have a clear run to their ramp.
+// This is the rule itself, and `is_trap` is proved against it, so it mustn't use that.
+pub spec fn can_all_leave(riders: [Rider]) -> Bool {
+  opaque
+
+  every i, rider in riders {
+    match rider.exit {
+      :bow => every fore in 0..i { makes_way(riders[fore], rider) }
+      :stern => every aft in i + 1..riders.size { makes_way(riders[aft], rider) }
+    }
+  }
+}
+
 // The riders are listed from the bow to the stern.
 pub type Lane { pub readonly length: Meters, pub readonly riders: List<Rider> = [] }
   // The vehicles in a lane never exceed its length.
@@ -29,6 +48,7 @@ pub type Lane { pub readonly length: Meters, pub readonly riders: List<Rider> = 
   claim every aft in 0..@riders.size {
     every fore in 0..aft { not is_trap(@riders[fore], @riders[aft]) }
   }
+  claim can_all_leave(@riders)
 
 pub fn Lane.new(length: Meters) -> Lane { Lane { length } }
 
@@ -38,8 +58,16 @@ pub fn Lane.free_meters(self) -> Int {
   @length - @riders.sum(rider => rider.meters())
 }
 
+// Who would be in the lane, from the bow, once this rider had driven on at this end.
+pub spec fn Lane.with_rider(self, rider: Rider, ramp: End) -> [Rider] {
+  if ramp == :bow { [rider] + @riders } else { @riders + [rider] }
+}
+
 // Whether a rider who drove on at this end would be clear of all who are in the lane already.
 pub fn Lane.admits(self, rider: Rider, ramp: End) -> Bool {
+  // The check is no stricter than it needs to be, and no looser.
+  claim result == can_all_leave(@with_rider(rider, ramp))
+
   match ramp {
     :bow => @riders.all(other => not is_trap(rider, other))
     :stern => @riders.all(other => not is_trap(other, rider))

@@ -1,8 +1,10 @@
 // The loader, who walks down the queue and gives each vehicle a lane, or a reason why there's none.
 import ./deck { Deck }
-import ./lane { Lane, Rider }
+import ./lane { Lane, Rider, can_all_leave }
 import ./ports { Port }
 import ./vehicles { Vehicle }
+
+part proofs/loader
 
 // A vehicle that isn't going this way is waiting for some other boat, and isn't being refused.
 pub type Verdict = board(lane: Size, rider: Rider) | no_room | would_trap | not_this_way
@@ -32,7 +34,8 @@ spec fn has_room(deck: Deck, ahead: [Decision], lane: Int, rider: Rider) -> Bool
 }
 
 spec fn can_take(deck: Deck, ahead: [Decision], lane: Int, rider: Rider) -> Bool {
-  has_room(deck, ahead, lane, rider) and deck.lanes[lane].admits(rider, deck.ramp())
+  has_room(deck, ahead, lane, rider)
+    and can_all_leave(deck.lanes[lane].with_rider(rider, deck.ramp()))
 }
 
 // A rider boards if any of the first `lane_count` lanes can take them. If none can, the reason is
@@ -79,6 +82,12 @@ pub fn decide(deck: Deck, queue: [Vehicle], connections: Connections) -> List<De
   claim every i in 0..result.size { is_fair(result[i], result[..i], deck, connections) }
   claim every lane in 0..deck.lanes.size {
     meters_given(result, lane) <= deck.lanes[lane].free_meters()
+  }
+
+  claim every later in 0..result.size {
+    every earlier in 0..later { not is_overtaken(result[earlier], result[later]) }
+  } by {
+    nobody_is_overtaken(result, deck, connections)
   }
 
   var decisions = List<Decision>()

@@ -1,3 +1,4 @@
+import random
 import ./loader { Verdict }
 import ./models { Model }
 import ./ports { Port }
@@ -117,4 +118,71 @@ test cars_taken {
   :otter   => [5, 5, 5]
   :selkie  => [6, 7, 7, 6]
   :narwhal => [7, 7, 7, 7, 7]
+}
+
+// Plays out the next lap for one lane of vehicles, listed from the bow, after the call with this
+// number. At each port they can only get out at the end that's at the pier.
+fn empties_in_a_lap(take lane: List<Port>, model: Model, call: Int) -> Bool {
+  for next in call + 1..call + 4 {
+    (port, is_bow_in) = (round[next % 4], model.ramps == :both_ends and next % 2 == 1)
+    if is_bow_in { lane.reverse() }
+    while lane.last() == port { _ = lane.pop() }
+    if is_bow_in { lane.reverse() }
+  }
+
+  lane.is_empty()
+}
+
+// Loads a boat at each call of its round, and checks each refusal by trying the vehicle in every
+// lane. Returns how many were refused as traps.
+fn count_fair_refusals(model: Model, arrivals: [List<(Kind, Offset)>]) -> Int {
+  var deck = deck_bound_for(model, round[1..]), traps = 0
+  for call, newcomers in arrivals {
+    var queue = Queue(), free = models.lane_lengths(model).map(length => Int(length))
+    add(edit queue, 0, newcomers.map(((kind, offset)) => (kind, round[(call + offset) % 4])))
+    aboard = deck.lanes.map(lane => lane.riders.map(rider => rider.vehicle))
+    for i, lane in aboard { free[i] -= lane.sum(vehicle => vehicle.kind.meters) }
+
+    for decision in queue.load(edit deck, direct) {
+      (meters, port) = (decision.vehicle.kind.meters, decision.vehicle.destination)
+      if decision.verdict is :board(lane, _) {
+        free[lane] -= meters
+        continue
+      }
+
+      for i, lane in aboard {
+        ports = lane.map(vehicle => vehicle.destination)
+        is_bow_in = model.ramps == :both_ends and call % 2 == 1
+        with_it = if is_bow_in { [port] + ports } else { ports + [port] }
+        expect free[i] < meters or not empties_in_a_lap(with_it, model, call)
+      }
+
+      has_room = free.any(length => length >= meters)
+      expect decision.verdict == if has_room { Verdict.would_trap } else { Verdict.no_room }
+      if has_room { traps += 1 }
+    }
+
+    deck.add_call(round[call % 4])
+    _ = deck.arrive()
+  }
+
+  traps
+}
+
+test "a vehicle is only left if every lane is too short, or couldn't be emptied with it in" (
+  model: Model,
+  arrivals: List<List<(Kind, Offset)>>,
+) {
+  _ = count_fair_refusals(model, arrivals)
+}
+
+// Generated queues are mostly too short to fill a lane, so these are long, and mostly of cars.
+test "on a crowded boat too, a vehicle is only left if no lane could take it" {
+  var rng = random.new(1)
+  kinds: List<Kind> = [:car, :car, :car, :car, :van, :bus]
+  arrivals = List.filled_by(
+    400,
+    _ => List.filled_by(rng.below(30), _ => (kinds[rng.below(6)], Offset(1 + rng.below(3)))),
+  )
+  expect count_fair_refusals(each(Model.all), arrivals) > 100
 }

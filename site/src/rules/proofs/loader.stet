@@ -1,0 +1,35 @@
+part of loader
+
+proof fn nobody_is_overtaken(decisions: [Decision], deck: Deck, connections: Connections) {
+  require every i in 0..decisions.size { is_fair(decisions[i], decisions[..i], deck, connections) }
+  claim every later in 0..decisions.size {
+    every earlier in 0..later { not is_overtaken(decisions[earlier], decisions[later]) }
+  } by {
+    not_overtaken(decisions, earlier, later, deck, connections)
+  }
+}
+
+// The lane that the later vehicle was given had at least as much room at the earlier one's turn,
+// and the two would leave together, so it would have taken the earlier one too.
+proof fn not_overtaken(
+  decisions: [Decision],
+  earlier: Int,
+  later: Int,
+  deck: Deck,
+  connections: Connections,
+) {
+  require 0 <= earlier < later < decisions.size
+  require is_fair(decisions[earlier], decisions[..earlier], deck, connections)
+  require is_fair(decisions[later], decisions[..later], deck, connections)
+  claim not is_overtaken(decisions[earlier], decisions[later])
+
+  if is_overtaken(decisions[earlier], decisions[later])
+      and decisions[later].verdict is :board(lane, sailed)
+      and booking(deck, connections, decisions[earlier].vehicle) is some(left) {
+    prove left.call == sailed.call and left.exit == sailed.exit
+    prove meters_given(decisions[..earlier], lane) <= meters_given(decisions[..later], lane)
+    prove deck.lanes[lane].admits(sailed, deck.ramp())
+    prove deck.lanes[lane].admits(left, deck.ramp())
+    prove can_take(deck, decisions[..earlier], lane, left)
+  }
+}
