@@ -50,6 +50,10 @@ pub fn Deck.ramp(self) -> End { @ramps.end_at(@call) }
 
 pub fn Deck.riders(self) -> List<Rider> { @lanes.flat_map(lane => lane.riders) }
 
+pub spec fn Deck.carries(self, vehicle: Vehicle) -> Bool {
+  @lanes.any(lane => lane.riders.any(rider => rider.vehicle == vehicle))
+}
+
 // Forgets the calls that nobody aboard is waiting for, so that the boat can take up another round.
 pub fn Deck.drop_spare_calls(edit self) {
   claim identical(self, Deck { ..old self, itinerary: @itinerary })

@@ -74,6 +74,10 @@ pub fn Queue.load(edit self, edit deck: Deck, connections: Connections) -> List<
     is_permutation(deck.lanes[i].riders, (old deck.lanes)[i].riders + loader.boarders(result, i))
   }
 
+  claim every decision in result {
+    if decision.is_boarding() { deck.carries(decision.vehicle) }
+  }
+
   decisions = loader.decide(deck, @vehicles, connections)
   for i in 0..deck.lanes.size {
     invariant (deck.model, deck.call, deck.itinerary) == old (deck.model, deck.call, deck.itinerary)
@@ -87,6 +91,14 @@ pub fn Queue.load(edit self, edit deck: Deck, connections: Connections) -> List<
     }
 
     deck.take_on(i, loader.boarders(decisions, i))
+  }
+
+  prove every decision in decisions {
+    if decision.verdict is :board(lane, rider) {
+      rider.vehicle == decision.vehicle
+        and lane < deck.lanes.size
+        and deck.lanes[lane].riders.has(rider)
+    }
   }
 
   @vehicles = decisions.filter(it => not it.is_boarding()).map(it => it.vehicle)

@@ -124,6 +124,8 @@ fn sail(edit ferry: Ferry, edit piers: [Pier], seconds: F32) {
 // Changes of boat are only planned at ports on the round. A vehicle may still ride to its own
 // island off the round, since the boat has promised that call already.
 fn load(edit ferry: Ferry, edit pier: Pier, worked: Round?, all_rounds: [Round]) {
+  proved require pier.boarding.is_empty()
+
   ferry.begin(:loading)
   round = worked else return
   ferry.plan_calls(round)

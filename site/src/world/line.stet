@@ -5,6 +5,8 @@ import ../chart/path { Path, Pose }
 import ../rules/loader { Decision, Verdict }
 import ../rules/vehicles { Vehicle }
 
+part proofs/line
+
 pub const road_speed: F32 = 27
 
 // A vehicle never brakes to less than this, or it would never quite close a gap.
@@ -26,7 +28,14 @@ fn Waiting.half_length(self) -> F32 { F32(@vehicle.kind.meters) / 2 }
 // `lane` is the side of the road on which the queue stands.
 pub type Line { lane: Path, hand: F32, pub readonly waiting: List<Waiting> = [] }
 
+// Those on the road who haven't been called aboard, from the front.
+pub spec fn Line.queued(self) -> [Vehicle] {
+  @waiting.filter(it => not it.is_called()).map(it => it.vehicle)
+}
+
 pub fn Line.new(land: Island) -> Line {
+  claim result.waiting.is_empty()
+
   road = land.road_down()
   beside = road.poses(0, road.length(), 1).map(pose => pose.place(0, lane_offset * land.hand))
   Line { lane: Path.new(beside), hand: land.hand }
@@ -40,14 +49,40 @@ pub fn Line.pose_of(self, waiting: Waiting) -> Pose {
 }
 
 pub fn Line.join(edit self, vehicle: Vehicle) {
+  claim @waiting.size == old @waiting.size + 1
+  claim identical(@waiting[..old @waiting.size], old @waiting)
+  claim @waiting.last() is some(last) and last.vehicle == vehicle and last.verdict is none
+  claim @queued() == old @queued() + [vehicle]
+
   tail = @waiting.last().map(last => last.along - last.half_length()) else @lane.length()
   @waiting.push(Waiting { vehicle, along: min(tail - F32(vehicle.kind.meters) / 2, 0) })
+}
+
+// Whether each vehicle has the verdict that was given on it, or else the one that it had before, if
+// the boat wasn't going its way.
+pub spec fn Line.has_heard(self, before: Line, decisions: [Decision]) -> Bool {
+  @waiting.size == before.waiting.size == decisions.size and every i, decision in decisions {
+    @waiting[i].vehicle == decision.vehicle == before.waiting[i].vehicle
+      and @waiting[i].verdict
+        == if decision.verdict is :not_this_way {
+          before.waiting[i].verdict
+        } else {
+          some(decision.verdict)
+        }
+  }
 }
 
 // The decisions are in the order of the line.
 pub fn Line.hear(edit self, decisions: [Decision]) {
   require decisions.size == @waiting.size
+  proved require decisions.map(it => it.vehicle) == @queued()
+  proved require every waiting in @waiting { not waiting.is_called() }
+  claim @has_heard(old self, decisions)
+  claim @queued() == decisions.filter(it => not it.is_boarding()).map(it => it.vehicle) by {
+    same_left(@waiting, decisions)
+  }
 
+  proof filter_all(@waiting, it => not it.is_called())
   for i, decision in decisions {
     if decision.verdict != :not_this_way { @waiting[i].verdict = decision.verdict }
   }
@@ -64,11 +99,26 @@ pub fn Line.way_down(self, waiting: Waiting) -> List<Vec2> {
   way
 }
 
-pub fn Line.remove(edit self, vehicle: Vehicle) { @waiting.retain(it => it.vehicle != vehicle) }
+// A vehicle that has been called leaves the line.
+pub fn Line.pull_out(edit self, vehicle: Vehicle) {
+  claim @queued() == old @queued()
+  claim every waiting in @waiting { not (waiting.is_called() and waiting.vehicle == vehicle) }
+  claim every waiting in @waiting { (old @waiting).any(it => identical(it, waiting)) }
+
+  proof same_after_pulling_out(@waiting, vehicle)
+  @waiting.retain(it => not (it.is_called() and it.vehicle == vehicle))
+}
 
 // Each vehicle closes up on the one ahead, and brakes as the gap shrinks. One that has been called
 // stays where it is until it pulls out.
 pub fn Line.step(edit self, seconds: F32) {
+  claim @waiting.size == old @waiting.size
+  claim every i, before in old @waiting {
+    @waiting[i].vehicle == before.vehicle and @waiting[i].verdict == before.verdict
+  }
+
+  claim @queued() == old @queued() by { same_queued(@waiting, old @waiting) }
+
   var tail = @lane.length() - stop_line
   for edit waiting in @waiting {
     gap = if waiting.is_called() {

@@ -2,7 +2,7 @@
 import shading { Vec2 }
 import ../chart/islands
 import ../chart/path { Path }
-import ../rules/loader { Connections }
+import ../rules/loader { Connections, Decision }
 import ../rules/ports { Port }
 import ../rules/queue { Queue }
 import ../rules/vehicles { Vehicle }
@@ -22,6 +22,11 @@ pub type Pier {
   road_up: Path,
   callers: List<Int> = [],
 }
+  // The line on the road is the queue, in the same order, apart from those who are about to board.
+  claim @line.queued() == @queue.vehicles
+  claim every waiting in @line.waiting {
+    if waiting.is_called() { @boarding.any(trip => trip.vehicle == waiting.vehicle) }
+  }
 
 pub fn Pier.new(port: Port) -> Pier {
   land = islands.island(port)
@@ -68,20 +73,42 @@ fn Pier.trip_ashore(self, spot: Spot, ferry: Ferry) -> Trip {
 }
 
 // Has the loader go down the queue, and calls those who are to sail, the farthest in first.
-pub fn Pier.load(edit self, edit ferry: Ferry, connections: Connections) {
-  @line.hear(ferry.load_from(edit @queue, connections))
+pub fn Pier.load(
+  edit self,
+  edit ferry: Ferry,
+  connections: Connections,
+) -> ignorable List<Decision> {
+  proved require @boarding.is_empty()
+  claim @queue.is_loaded(old @queue, ferry.deck, old ferry.deck, connections, result)
+  claim @line.has_heard(old @line, result)
+
+  decisions = ferry.load_from(edit @queue, connections)
+  @line.hear(decisions)
+  @boarding = trips_aboard(@line, ferry)
+  decisions
+}
+
+// A trip for each vehicle that has a place on deck, and is still on the road.
+fn trips_aboard(road: Line, ferry: Ferry) -> List<Trip> {
+  claim every waiting in road.waiting {
+    if ferry.deck.carries(waiting.vehicle) { result.any(trip => trip.vehicle == waiting.vehicle) }
+  }
+
   var trips = stowage.spots(ferry)
     .sorted_by(spot => -spot.depth(ferry.deck.ramp()))
-    .filter_map(spot => @trip_aboard(spot, ferry))
+    .filter_map(spot => trip_aboard(road, spot, ferry))
   trip.stagger(edit trips)
-  @boarding = trips
+  trips
 }
 
 // This is none for a vehicle that was aboard already.
-fn Pier.trip_aboard(self, spot: Spot, ferry: Ferry) -> Trip? {
-  waiting = try @line.waiting.first_where(it => it.vehicle == spot.rider.vehicle)
+fn trip_aboard(road: Line, spot: Spot, ferry: Ferry) -> Trip? {
+  claim (result is not none) == road.waiting.any(it => it.vehicle == spot.rider.vehicle)
+  claim if result is some(found) { found.vehicle == spot.rider.vehicle }
+
+  waiting = try road.waiting.first_where(it => it.vehicle == spot.rider.vehicle)
   (parked, mouth) = (spot.pose(ferry.pose()).at, lane_mouth(spot, ferry))
-  way = Path.new(@line.way_down(waiting) + [mouth, parked])
+  way = Path.new(road.way_down(waiting) + [mouth, parked])
   Trip { vehicle: waiting.vehicle, way, pier_head: way.length() - (parked - mouth).length() }
 }
 
@@ -99,9 +126,18 @@ pub fn Pier.is_clear(self) -> Bool {
 // Moves the traffic on, and returns those who have reached the village.
 pub fn Pier.step(edit self, seconds: F32) -> List<Vehicle> {
   for edit leaving in @landing { leaving.along += road_speed * seconds }
-  for edit called in @boarding {
+  for i, edit called in @boarding {
+    invariant @line.queued() == @queue.vehicles
+    invariant every waiting in @line.waiting {
+      if waiting.is_called() {
+        any k, trip in @boarding {
+          trip.vehicle == waiting.vehicle and (k >= i or not trip.is_over())
+        }
+      }
+    }
+
     called.along += road_speed * seconds
-    if called.along > 0 { @line.remove(called.vehicle) }
+    if called.along > 0 or called.is_over() { @line.pull_out(called.vehicle) }
   }
 
   @line.step(seconds)

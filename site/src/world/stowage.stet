@@ -8,13 +8,23 @@ pub data Spot { rider: Rider, ahead: F32, right: F32 }
 
 // Vehicles close up toward the end that's away from the ramp, which leaves the free space by it.
 pub fn spots(ferry: Ferry) -> List<Spot> {
+  claim result.map(spot => spot.rider) == ferry.deck.riders()
+  claim every lane in ferry.deck.lanes {
+    every rider in lane.riders { result.any(spot => spot.rider == rider) }
+  }
+
   hull = ferry.hull()
   var found = List<Spot>()
   for i, lane in ferry.deck.lanes {
+    invariant found.map(spot => spot.rider) == ferry.deck.lanes[..i].flat_map(it => it.riders)
+
+    spec before = found.map(spot => spot.rider)
     slack = ferry.slack[i]
     gap_at_bow = if ferry.deck.ramp() == :stern { slack } else { F32(lane.free_meters()) - slack }
     var edge = F32(lane.length) - hull.deck_length / 2 - gap_at_bow
-    for rider in lane.riders {
+    for k, rider in lane.riders {
+      invariant found.map(spot => spot.rider) == before + lane.riders[..k]
+
       found.push(Spot { rider, ahead: edge - F32(rider.meters()) / 2, right: hull.lane_offset(i) })
       edge -= F32(rider.meters())
     }

@@ -27,6 +27,8 @@ pub fn Trip.pose(self) -> Pose {
 
 // Holds each trip back for just long enough that they cross the pier head in single file, in order.
 pub fn stagger(edit trips: List<Trip>) {
+  claim trips.map(trip => trip.vehicle) == (old trips).map(trip => trip.vehicle)
+
   var clear_at: F32 = 0
   for edit trip in trips {
     half_length = F32(trip.vehicle.kind.meters) / 2 + (if trip.is_backing { 2 } else { 0.5 })

@@ -1,0 +1,53 @@
+import ../rules/loader { Verdict }
+import ../rules/vehicles { Kind }
+
+// An empty Puffin at Rowan's pier, bound for one island.
+fn puffin_for(port: Port) -> Ferry { Ferry(1, :puffin, 1, :rowan, port) }
+
+fn Pier.add(edit self, id: Int, kind: Kind, destination: Port) {
+  @join(Vehicle { id, kind, destination })
+}
+
+fn Pier.expect_line_to_be_queue(self) {
+  on_road = @line.waiting.filter(waiting => not waiting.is_called())
+  expect on_road.map(waiting => waiting.vehicle) == @queue.vehicles
+}
+
+// Loads a Puffin, and waits until all whom it takes are aboard.
+fn Pier.send_boat_to(edit self, port: Port) {
+  var ferry = puffin_for(port)
+  @load(edit ferry, Connections())
+  while not @is_clear() {
+    @expect_line_to_be_queue()
+    _ = @step(0.1)
+  }
+}
+
+fn Pier.badges(self) -> List<(Int, Verdict?)> {
+  @line.waiting.map(waiting => (waiting.vehicle.id, waiting.verdict))
+}
+
+test "a badge goes on the vehicle that was refused, and stays when a boat for elsewhere calls" {
+  var pier = Pier(:rowan)
+  pier.add(1, :car, :thrift)
+  for id in 2..=5 { pier.add(id, :truck, :gorse) }
+  pier.add(6, :car, :gorse)
+  pier.add(7, :car, :yarrow)
+  pier.send_boat_to(:gorse)
+  expect pier.badges() == [(1, none), (5, some(Verdict.no_room)), (7, none)]
+  pier.send_boat_to(:thrift)
+  expect pier.badges() == [(5, some(Verdict.no_room)), (7, none)]
+}
+
+test "one who comes while others are boarding stands at the back, and is left for the next boat" {
+  var pier = Pier(:rowan), ferry = puffin_for(:gorse)
+  for id in 1..=4 { pier.add(id, :truck, :gorse) }
+  pier.load(edit ferry, Connections())
+  pier.add(5, :car, :gorse)
+  while not pier.is_clear() {
+    pier.expect_line_to_be_queue()
+    _ = pier.step(0.1)
+  }
+
+  expect pier.badges() == [(4, some(Verdict.no_room)), (5, none)]
+}
