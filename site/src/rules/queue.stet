@@ -3,18 +3,41 @@ import ./deck { Deck }
 import ./loader { Connections, Decision }
 import ./vehicles { Vehicle }
 
-// The front of the queue comes first. Only the two methods below can change it, so whoever is left
-// behind stays ahead of everyone who comes later.
-pub type Queue { pub readonly vehicles: List<Vehicle> = [] }
+part proofs/queue
+
+// Whether `few` is what's left of `all` once some have been taken out, with no change of order.
+spec fn keeps_order(few: [Vehicle], all: [Vehicle]) -> Bool {
+  last = few.last() else return true
+  if all.is_empty() { return false }
+  earlier = all[..all.size - 1]
+  keeps_order(few, earlier) or (all.last() == last and keeps_order(few[..few.size - 1], earlier))
+}
+
+// The front of the queue comes first. `joined` is everyone who has ever joined it, in order. Only
+// proofs have that, and the code that holds a queue claims never to rewrite it, so it can't build
+// another queue in a different order and put that in this one's place.
+pub type Queue {
+  pub readonly vehicles: List<Vehicle> = [],
+  pub readonly joined: ProofOnly<List<Vehicle>> = proof_only([]),
+}
+  // Whoever is left behind stays ahead of everyone who comes later.
+  claim keeps_order(@vehicles, @joined)
+  claim every method { @continues(old self) }
+
+// Whether all who had joined an earlier queue have joined this one, before anyone else did.
+pub spec fn Queue.continues(self, earlier: Queue) -> Bool {
+  earlier.joined.size <= @joined.size and @joined[..earlier.joined.size] == earlier.joined
+}
 
 pub fn Queue.new() -> Queue { Queue {} }
 
 pub fn Queue.meters(self) -> Int { @vehicles.sum(vehicle => vehicle.kind.meters) }
 
 pub fn Queue.join(edit self, vehicle: Vehicle) {
-  claim @vehicles == old @vehicles + [vehicle]
+  claim @vehicles == old @vehicles + [vehicle] and @joined == old @joined + [vehicle]
 
   @vehicles.push(vehicle)
+  @joined = proof_only(@joined + [vehicle])
 }
 
 // Whether a queue and a deck are what these decisions make of an earlier queue and deck. All that
@@ -32,6 +55,7 @@ pub spec fn Queue.is_loaded(
       loader.is_fair(decisions[i], decisions[..i], deck_before, connections)
     })
     and @vehicles == decisions.filter(it => not it.is_boarding()).map(it => it.vehicle)
+    and @joined == before.joined
     and deck.itinerary == deck_before.itinerary
     and deck.lanes.size == deck_before.lanes.size
     and every i, lane in deck_before.lanes {
@@ -66,6 +90,7 @@ pub fn Queue.load(edit self, edit deck: Deck, connections: Connections) -> List<
 
   // Those who don't board stay in the queue, in the same order.
   claim @vehicles == result.filter(it => not it.is_boarding()).map(it => it.vehicle)
+  claim @joined == old @joined
 
   // Each lane gains just those who were given it, and loses nobody.
   claim deck.lanes.size == old deck.lanes.size and deck.itinerary == old deck.itinerary
@@ -101,6 +126,7 @@ pub fn Queue.load(edit self, edit deck: Deck, connections: Connections) -> List<
     }
   }
 
+  proof those_left_keep_order(decisions, @joined)
   @vehicles = decisions.filter(it => not it.is_boarding()).map(it => it.vehicle)
   decisions
 }

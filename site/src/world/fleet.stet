@@ -78,8 +78,17 @@ pub fn Fleet.retire(edit self, id: Int) {
   @routes.retain(route => worked.has(route.number))
 }
 
+// Whether each pier still has the queue that it had, though some may have sailed from it.
+spec fn has_same_queues(piers: [Pier], before: [Pier]) -> Bool {
+  piers.size == before.size and every i, pier in before {
+    piers[i].port == pier.port and piers[i].queue.joined == pier.queue.joined
+  }
+}
+
 // The piers are in the order of `Port.all`.
 pub fn Fleet.step(edit self, edit piers: [Pier], seconds: F32) {
+  claim has_same_queues(piers, old piers)
+
   poses = @ferries.map(ferry => ferry.pose())
   all_rounds = @rounds()
   for i in 0..@ferries.size {
@@ -98,6 +107,8 @@ pub fn Fleet.step(edit self, edit piers: [Pier], seconds: F32) {
 
 // `round` is none for a boat that's retiring.
 fn work(edit ferry: Ferry, edit piers: [Pier], round: Round?, all_rounds: [Round], seconds: F32) {
+  claim has_same_queues(piers, old piers)
+
   is_finished = round is none and ferry.deck.riders().is_empty()
   is_ready = ferry.seconds_in_phase > shortest_stay
     and ferry.slack.all(slack => slack == 0)
@@ -113,6 +124,8 @@ fn work(edit ferry: Ferry, edit piers: [Pier], round: Round?, all_rounds: [Round
 }
 
 fn sail(edit ferry: Ferry, edit piers: [Pier], seconds: F32) {
+  claim has_same_queues(piers, old piers)
+
   if ferry.voyage.along > clear_distance { piers[Int(ferry.deck.port())].release_berth(ferry.id) }
 
   edit pier = piers[Int(ferry.port())]

@@ -27,8 +27,13 @@ pub type Pier {
   claim every waiting in @line.waiting {
     if waiting.is_called() { @boarding.any(trip => trip.vehicle == waiting.vehicle) }
   }
+  // The queue only changes when a newcomer joins it, and when a boat is loaded.
+  claim every method except [join, load] { identical(@queue, old @queue) }
+  claim every method { @port == old @port }
 
 pub fn Pier.new(port: Port) -> Pier {
+  claim result.port == port and result.queue.vehicles.is_empty() and result.landing.is_empty()
+
   land = islands.island(port)
   Pier { port, line: Line(land), road_up: land.road_up() }
 }
@@ -46,6 +51,9 @@ pub fn Pier.release_berth(edit self, ferry: Int) { @callers.retain(id => id != f
 pub fn Pier.is_jammed(self) -> Bool { @queue.meters() >= @line.capacity() }
 
 pub fn Pier.join(edit self, vehicle: Vehicle) {
+  claim @queue.vehicles == old @queue.vehicles + [vehicle]
+  claim @queue.joined == old @queue.joined + [vehicle]
+
   @queue.join(vehicle)
   @line.join(vehicle)
 }

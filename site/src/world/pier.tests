@@ -51,3 +51,17 @@ test "one who comes while others are boarding stands at the back, and is left fo
 
   expect pier.badges() == [(4, some(Verdict.no_room)), (5, none)]
 }
+
+test "however long the queue is, trucks sail in the order in which they came" {
+  var pier = Pier(:rowan), first = 1, last = 0
+  for newcomers in [2, 40, 1, 160, 0, 3] {
+    for _ in 0..newcomers {
+      last += 1
+      pier.add(last, :truck, :gorse)
+    }
+
+    pier.send_boat_to(:gorse)
+    first = min(first + 3, last + 1)
+    expect pier.queue.vehicles.map(it => it.id) == List.filled_by(last + 1 - first, k => first + k)
+  }
+}

@@ -30,6 +30,11 @@ pub type World {
   demand: Demand,
   host: Port? = none,
 }
+  claim @piers.map(pier => pier.port) == Port.all
+  // Each pier keeps its own queue for good, so all who wait there are in the order that they came.
+  claim every method {
+    every i, pier in old @piers { @piers[i].queue.continues(pier.queue) }
+  }
 
 // The player inherits three boats on two rounds.
 pub fn World.new(seed: Int) -> World {
