@@ -2,6 +2,8 @@
 import ./loader { Connections }
 import ./ports { Port }
 
+part proofs/rounds
+
 // A round calls at each of its ports once, and then starts again.
 pub type Round = List<Port>
   where it.size >= 2 and it.all(port => it.count(other => other == port) == 1)
@@ -12,33 +14,109 @@ pub fn next_port(round: Round, port: Port) -> Port {
   round[(at + 1) % round.size]
 }
 
+// Whether the rounds can take a vehicle from a port to its destination by at most this many boats.
+spec fn can_reach(destination: Port, from: Port, boats: Int, rounds: [Round]) -> Bool {
+  if boats <= 0 { return boats == 0 and from == destination }
+  can_reach(destination, from, boats - 1, rounds) or any round in rounds {
+    round.has(from) and any port in round { can_reach(destination, port, boats - 1, rounds) }
+  }
+}
+
+// Whether that many boats are the fewest that can.
+spec fn takes(destination: Port, from: Port, boats: Int, rounds: [Round]) -> Bool {
+  can_reach(destination, from, boats, rounds)
+    and not can_reach(destination, from, boats - 1, rounds)
+}
+
 // The fewest boats that take a vehicle to the destination, from each port that has a way there.
 pub fn rides_to(destination: Port, rounds: [Round]) -> Map<Port, Int> {
-  var rides = Map<Port, Int>()
-  rides[destination] = 0
-  for count in 0..rounds.size {
-    for round in rounds {
-      if not round.any(port => rides.get(port) == count) { continue }
-      for port in round { _ = rides.get_or_insert(port, count + 1) }
+  claim every port: Port {
+    every boats: Int {
+      (result.get(port) == boats) == takes(destination, port, boats, rounds)
     }
   }
 
+  claim terminates
+
+  var rides = Map<Port, Int>(), count = 0
+  rides[destination] = 0
+  while rides.any((_, boats) => boats == count) {
+    decreases Port.all.count(port => (rides.get(port) else count) >= count)
+    invariant count >= 0 and is_counted_to(count, rides, destination, rounds)
+
+    spec before = rides
+    for i, round in rounds {
+      invariant is_extended(rides, before, count, rounds[..i])
+
+      if round.any(port => rides.get(port) == count) { reach(edit rides, round, count + 1) }
+    }
+
+    proof one_more_boat(count, before, rides, destination, rounds)
+    count += 1
+  }
+
+  proof all_are_counted(count, rides, destination, rounds)
   rides
+}
+
+// Gives this count to each port of a round that hasn't one yet.
+fn reach(edit rides: Map<Port, Int>, round: Round, count: Int) {
+  claim every port: Port {
+    before = (old rides).get(port)
+    rides.get(port) == if round.has(port) { some(before else count) } else { before }
+  }
+
+  for port in round { _ = rides.get_or_insert(port, count) }
 }
 
 pub fn has_way(from: Port, to: Port, rounds: [Round]) -> Bool { rides_to(to, rounds).has(from) }
 
+// Whether a vehicle that went from `here` to `port` would then need one boat fewer.
+pub spec fn is_nearer(port: Port, here: Port, destination: Port, rounds: [Round]) -> Bool {
+  any boats: Int {
+    takes(destination, here, boats, rounds) and takes(destination, port, boats - 1, rounds)
+  }
+}
+
+// A vehicle that has a way is never stranded: some round calls at its pier and at a nearer port.
+pub proof fn some_round_is_nearer(here: Port, destination: Port, boats: Int, rounds: [Round]) {
+  require here != destination and takes(destination, here, boats, rounds)
+  claim any round in rounds {
+    round.has(here) and any port in round { is_nearer(port, here, destination, rounds) }
+  }
+}
+
 // Where vehicles from `here` should get off a boat that's going on to these ports. They only take a
 // boat that leaves them with fewer rides to go, so nobody is sent in circles.
 pub fn connections(here: Port, onward: [Port], rounds: [Round]) -> Connections {
+  claim every destination: Port {
+    result.get(destination)
+      == onward.first_where(port => is_nearer(port, here, destination, rounds))
+  }
+
   var found = Connections()
-  for destination in Port.all {
-    rides = rides_to(destination, rounds)
-    rides_from_here = rides.get(here) else continue
-    if onward.first_where(port => rides.get(port) == rides_from_here - 1) is some(port) {
+  for i, destination in Port.all {
+    invariant every to: Port {
+      found.get(to)
+        == if Int(to) < i {
+          onward.first_where(port => is_nearer(port, here, to, rounds))
+        } else {
+          none
+        }
+    }
+
+    if place_to_change(here, onward, destination, rounds) is some(port) {
       found[destination] = port
     }
   }
 
   found
+}
+
+fn place_to_change(here: Port, onward: [Port], destination: Port, rounds: [Round]) -> Port? {
+  claim result == onward.first_where(port => is_nearer(port, here, destination, rounds))
+
+  rides = rides_to(destination, rounds)
+  rides_from_here = try rides.get(here)
+  onward.first_where(port => rides.get(port) == rides_from_here - 1)
 }

@@ -39,3 +39,21 @@ test "a vehicle that has a way gets there, by any boats that it's offered" (
 
   expect (here == to) == has_way(from, to, rounds)
 }
+
+test "a chain of six rounds is followed from end to end, whichever was drawn first" {
+  chain = List.filled_by(6, k => Round([Port.all[k], Port.all[k + 1]]))
+  for rounds in [chain, chain.reversed()] {
+    rides = rides_to(:rowan, rounds)
+    expect Port.all.map(port => rides.get(port)) == [0, 1, 2, 3, 4, 5, 6]
+  }
+}
+
+test "with no rounds, nobody has a way" {
+  expect not has_way(:rowan, :gorse, []) and connections(:rowan, [:gorse], []).is_empty()
+}
+
+test "of two places to change that are as good, a vehicle takes the first that the boat comes to" {
+  rounds: List<Round> = [[:rowan, :gorse, :harebell, :samphire], [:samphire, :thrift, :harebell]]
+  expect connections(:rowan, [:gorse, :harebell, :samphire], rounds).get(:thrift) == :harebell
+  expect connections(:rowan, [:samphire, :harebell, :gorse], rounds).get(:thrift) == :samphire
+}
