@@ -54,10 +54,17 @@ pub spec fn Deck.carries(self, vehicle: Vehicle) -> Bool {
   @lanes.any(lane => lane.riders.any(rider => rider.vehicle == vehicle))
 }
 
+// Whether someone aboard is waiting for the call at this place in the itinerary, or a later one.
+pub spec fn Deck.is_owed(self, stop: Int) -> Bool {
+  @lanes.any(lane => lane.riders.any(rider => rider.call >= @call + stop))
+}
+
 // Forgets the calls that nobody aboard is waiting for, so that the boat can take up another round.
 pub fn Deck.drop_spare_calls(edit self) {
   claim identical(self, Deck { ..old self, itinerary: @itinerary })
   claim @port() == old @port()
+  claim @itinerary == (old @itinerary)[..@itinerary.size]
+  claim @itinerary.size == 1 or @is_owed(@itinerary.size - 1)
 
   var last_promised = @call
   for lane in @lanes {

@@ -69,6 +69,19 @@ pub spec fn is_fair(
   is_owed(decision.verdict, rider, ahead, deck, deck.lanes.size)
 }
 
+// Whether a verdict fits a boat that's going to make these calls. It's going a vehicle's way if it
+// calls at the vehicle's own island, or else at its place to change, and takes it just there.
+pub spec fn is_directed(decision: Decision, calls: [Port], connections: Connections) -> Bool {
+  home = decision.vehicle.destination
+  stop = if calls.has(home) { some(home) } else { connections.get(home) }
+  is_its_way = stop is some(port) and calls.has(port)
+  match decision.verdict {
+    :board(_, rider) => is_its_way and rider.port == stop
+    :no_room | :would_trap => is_its_way
+    :not_this_way => not is_its_way
+  }
+}
+
 pub spec fn is_overtaken(earlier: Decision, later: Decision) -> Bool {
   later.is_boarding()
     and not earlier.is_boarding()
@@ -80,6 +93,7 @@ pub spec fn is_overtaken(earlier: Decision, later: Decision) -> Bool {
 pub fn decide(deck: Deck, queue: [Vehicle], connections: Connections) -> List<Decision> {
   claim result.map(decision => decision.vehicle) == queue
   claim every i in 0..result.size { is_fair(result[i], result[..i], deck, connections) }
+  claim every decision in result { is_directed(decision, deck.itinerary[1..], connections) }
   claim every lane in 0..deck.lanes.size {
     meters_given(result, lane) <= deck.lanes[lane].free_meters()
   }

@@ -53,6 +53,7 @@ pub spec fn Queue.is_loaded(
   decisions.map(decision => decision.vehicle) == before.vehicles
     and (every i in 0..decisions.size {
       loader.is_fair(decisions[i], decisions[..i], deck_before, connections)
+        and loader.is_directed(decisions[i], deck_before.itinerary[1..], connections)
     })
     and @vehicles == decisions.filter(it => not it.is_boarding()).map(it => it.vehicle)
     and @joined == before.joined
@@ -81,6 +82,10 @@ pub fn Queue.load(edit self, edit deck: Deck, connections: Connections) -> List<
         :not_this_way => false
       }
     }
+  }
+
+  claim every decision in result {
+    loader.is_directed(decision, (old deck.itinerary)[1..], connections)
   }
 
   // Nobody watches a vehicle from behind them sail, if it's going the same way and is no shorter.

@@ -14,6 +14,14 @@ pub fn next_port(round: Round, port: Port) -> Port {
   round[(at + 1) % round.size]
 }
 
+// The calls of one whole lap, for a boat that sets off from this port.
+pub fn lap_after(round: Round, port: Port) -> List<Port> {
+  claim is_permutation(result, round)
+
+  first = (round.find(port) else -1) + 1
+  round[first..] + round[..first]
+}
+
 // Whether the rounds can take a vehicle from a port to its destination by at most this many boats.
 spec fn can_reach(destination: Port, from: Port, boats: Int, rounds: [Round]) -> Bool {
   if boats <= 0 { return boats == 0 and from == destination }

@@ -9,6 +9,15 @@ expect next_port(west, :gorse) == :harebell
 expect next_port(west, :harebell) == :rowan
 expect next_port(west, :yarrow) == :rowan
 
+test "a lap follows the legs that are drawn, from on the round or off it" {
+  (round, from) = (each(west, east), each(Port.all))
+  lap = lap_after(round, from)
+  expect lap.size == round.size
+  for i, port in lap {
+    expect port == next_port(round, if i == 0 { from } else { lap[i - 1] })
+  }
+}
+
 test "rides are counted across changes of boat, whichever round was drawn first" {
   for rounds in [[west, east, far_east], [far_east, east, west]] {
     rides = rides_to(:thrift, rounds)

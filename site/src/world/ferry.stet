@@ -108,9 +108,22 @@ pub fn Ferry.drift(edit self, others: [Pose], seconds: F32) {
 
 // Plans a whole lap of the round, after any calls that it still owes to those aboard.
 pub fn Ferry.plan_calls(edit self, round: Round) {
+  // The boat is going to every port of its round.
+  claim every port in round { @deck.itinerary[1..].has(port) }
+
+  // It makes no call off the round, except on the way to put ashore someone who's aboard already.
+  claim every stop in 1..@deck.itinerary.size {
+    round.has(@deck.itinerary[stop])
+      or (old @deck.is_owed(stop) and @deck.itinerary[stop] == (old @deck.itinerary)[stop])
+  }
+
   @deck.drop_spare_calls()
-  for _ in round {
-    @deck.add_call(rounds.next_port(round, @deck.itinerary[@deck.itinerary.size - 1]))
+  lap = rounds.lap_after(round, @deck.itinerary[@deck.itinerary.size - 1])
+  spec owed = @deck.itinerary
+  for i, port in lap {
+    invariant @deck.itinerary == owed + lap[..i]
+
+    @deck.add_call(port)
   }
 }
 

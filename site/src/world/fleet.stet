@@ -1,10 +1,13 @@
 // The player's rounds, boats and money.
+import ../rules/loader { Connections, Decision }
 import ../rules/models { Model }
 import ../rules/ports { Port }
 import ../rules/rounds { Round }
 import ./ferry { Ferry }
 import ./pier { Pier }
 import ./route { Route }
+
+part proofs/fleet
 
 pub const most_boats = 10
 
@@ -89,6 +92,12 @@ spec fn has_same_queues(piers: [Pier], before: [Pier]) -> Bool {
 pub fn Fleet.step(edit self, edit piers: [Pier], seconds: F32) {
   claim has_same_queues(piers, old piers)
 
+  // Each boat works its own round, and plans changes of boat by all of them.
+  claim before work(boat, _, worked, known, _) {
+    worked == (old @routes).first_where(it => it.number == boat.route).map(it => it.round)
+      and known == (old @routes).map(route => route.round)
+  }
+
   poses = @ferries.map(ferry => ferry.pose())
   all_rounds = @rounds()
   for i in 0..@ferries.size {
@@ -108,6 +117,7 @@ pub fn Fleet.step(edit self, edit piers: [Pier], seconds: F32) {
 // `round` is none for a boat that's retiring.
 fn work(edit ferry: Ferry, edit piers: [Pier], round: Round?, all_rounds: [Round], seconds: F32) {
   claim has_same_queues(piers, old piers)
+  claim before load(_, _, worked, known) { worked == round and known == all_rounds }
 
   is_finished = round is none and ferry.deck.riders().is_empty()
   is_ready = ferry.seconds_in_phase > shortest_stay
@@ -136,12 +146,54 @@ fn sail(edit ferry: Ferry, edit piers: [Pier], seconds: F32) {
 
 // Changes of boat are only planned at ports on the round. A vehicle may still ride to its own
 // island off the round, since the boat has promised that call already.
-fn load(edit ferry: Ferry, edit pier: Pier, worked: Round?, all_rounds: [Round]) {
+fn load(
+  edit ferry: Ferry,
+  edit pier: Pier,
+  worked: Round?,
+  all_rounds: [Round],
+) -> ignorable List<Decision> {
   proved require pier.boarding.is_empty()
 
+  // A boat that's being sold takes nobody on. Any other considers the whole queue.
+  claim if worked is none { identical(pier, old pier) and ferry.deck == old ferry.deck }
+  claim if worked is some(round) {
+    result.map(decision => decision.vehicle) == old pier.queue.vehicles
+      and every decision in result {
+        is_routed(decision, pier.port, ferry.deck.itinerary[1..], round, all_rounds)
+      }
+  }
+
   ferry.begin(:loading)
-  round = worked else return
+  round = worked else return []
   ferry.plan_calls(round)
   onward = ferry.deck.itinerary[1..].filter(port => round.has(port))
-  pier.load(edit ferry, rounds.connections(pier.port, onward, all_rounds))
+  connections = rounds.connections(pier.port, onward, all_rounds)
+  decisions = pier.load(edit ferry, connections)
+  prove every decision in decisions {
+    is_routed(decision, pier.port, ferry.deck.itinerary[1..], round, all_rounds)
+  } by {
+    routing(decision, pier.port, ferry.deck.itinerary[1..], round, all_rounds, connections)
+  }
+
+  decisions
+}
+
+// A vehicle is only told "not this way" if the boat won't call at its island, and no port of the
+// round would leave it with a boat fewer to take. If it sails, it's to one of those.
+spec fn is_routed(
+  decision: Decision,
+  here: Port,
+  calls: [Port],
+  round: Round,
+  all_rounds: [Round],
+) -> Bool {
+  home = decision.vehicle.destination
+  is_its_way = calls.has(home) or round.any(port => rounds.is_nearer(port, here, home, all_rounds))
+  match decision.verdict {
+    :not_this_way => not is_its_way
+    :no_room | :would_trap => is_its_way
+    :board(_, rider) if calls.has(home) => rider.port == home
+    :board(_, rider) =>
+      round.has(rider.port) and rounds.is_nearer(rider.port, here, home, all_rounds)
+  }
 }

@@ -2,6 +2,7 @@ import random { Rng }
 import ../chart/islands
 import ../rules/loader { Verdict }
 import ../rules/vehicles { Kind, Vehicle }
+import ./line { Waiting }
 
 type Harbor { fleet: Fleet, piers: List<Pier>, landed: List<(Int, Port)> = [] }
 
@@ -271,4 +272,88 @@ test "a boat only calls off its round until it has made the calls that it owed a
     if at_redraw.get(after.id)?.0 != round { at_redraw[after.id] = (round, last_call_owed(before)) }
     expect round.has(after.deck.port()) or after.deck.call <= at_redraw[after.id].1
   })
+}
+
+test "a vehicle boards for a change of boats, however many calls away that is" {
+  calls_away = each(1..=5)
+  long_round: Round = [:gorse, :harebell, :samphire, :thrift, :heather, :rowan]
+  var harbor = Harbor(1000)
+  harbor.fleet.start_round(long_round, each(Model.puffin, Model.otter))
+  harbor.fleet.start_round(Round([long_round[calls_away - 1], :yarrow]), :puffin)
+  while harbor.make_call() != :heather {}
+  harbor.join(:rowan, 1, :car, :yarrow)
+  expect harbor.make_call() == :rowan and harbor.bookings() == [(1, long_round[calls_away - 1])]
+  harbor.run_until(it => not it.landed.is_empty())
+  expect harbor.landed == [(1, long_round[calls_away - 1])]
+}
+
+// The fewest boats from one port to another, or 99 if there's no way.
+fn boats_between(from: Port, to: Port, all_rounds: [Round]) -> Int {
+  var reached: List<Port> = [from]
+  for boats in 0..7 {
+    if reached.has(to) { return boats }
+    reached += all_rounds.filter(round => round.any(port => reached.has(port))).flat_map(it => it)
+  }
+
+  99
+}
+
+// Where README.md says that a vehicle should get off a boat that has just loaded, if anywhere.
+fn Harbor.stop_for(self, vehicle: Vehicle, ferry: Ferry, round: Round) -> Port? {
+  (calls, home, all_rounds) = (ferry.deck.itinerary[1..], vehicle.destination, @fleet.rounds())
+  if calls.has(home) { return home }
+  from_here = boats_between(ferry.port(), home, all_rounds)
+  calls.first_where(
+    port => round.has(port) and boats_between(port, home, all_rounds) == from_here - 1
+  )
+}
+
+// `before` is the line as it stood when the boat began to load.
+fn Harbor.expect_fair_loading(self, ferry: Ferry, before: [Waiting]) {
+  round = @fleet.route(ferry.route).map(route => route.round) else return
+  expect round.all(port => ferry.deck.itinerary[1..].has(port))
+  for waiting in before {
+    stop = @stop_for(waiting.vehicle, ferry, round)
+    now = @piers[Int(ferry.port())].line.waiting.first_where(it => it.vehicle == waiting.vehicle)
+    match ferry.deck.riders().first_where(rider => rider.vehicle == waiting.vehicle) {
+      some(rider) => expect rider.port == stop
+      none if stop is none => expect now?.verdict == waiting.verdict
+      none => expect now is some(left) and left.was_left()
+    }
+  }
+}
+
+fn any_round(edit rng: Rng) -> Round {
+  var ports: List<Port> = Port.all
+  rng.shuffle(edit ports)
+  ports.truncate([2, 2, 3, 3, 4, 5][rng.below(6)])
+  Round(ports)
+}
+
+test "all over the chart, each boat considers just those who are going its way" (seed: Int) {
+  var harbor = Harbor(9000), rng = random.new(seed), loadings = 0
+  for _ in 0..4 {
+    harbor.fleet.start_round(any_round(edit rng), Model.all[rng.below(4)])
+  }
+
+  for tick in 1..=1200 {
+    if tick % 300 == 0 { harbor.fleet.redraw(1 + rng.below(4), any_round(edit rng)) }
+    if tick % 5 == 0 {
+      trip = any_round(edit rng)
+      harbor.join(trip[0], tick, Kind.all[rng.below(5)], trip[1])
+    }
+
+    unloading = harbor.fleet.ferries
+      .filter(ferry => ferry.phase == :unloading)
+      .map(ferry => (ferry.id, harbor.piers[Int(ferry.port())].line.waiting))
+    harbor.step()
+    for (id, line) in unloading {
+      if harbor.fleet.ferry(id) is some(ferry) and ferry.phase == :loading {
+        harbor.expect_fair_loading(ferry, line)
+        loadings += 1
+      }
+    }
+  }
+
+  expect loadings >= 8
 }
