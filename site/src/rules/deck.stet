@@ -38,7 +38,7 @@ pub type Deck {
 // An empty boat at a pier.
 pub fn Deck.new(model: Model, port: Port) -> Deck {
   claim result.model == model and result.itinerary == [port]
-  claim every lane in result.lanes { lane.riders.is_empty() }
+  claim result.is_empty()
 
   lanes = models.lane_lengths(model).map(length => Lane.new(length))
   Deck { model, ramps: model.ramps, lanes, itinerary: [port] }
@@ -50,8 +50,15 @@ pub fn Deck.ramp(self) -> End { @ramps.end_at(@call) }
 
 pub fn Deck.riders(self) -> List<Rider> { @lanes.flat_map(lane => lane.riders) }
 
+pub fn Deck.is_empty(self) -> Bool { @lanes.all(lane => lane.riders.is_empty()) }
+
 pub spec fn Deck.carries(self, vehicle: Vehicle) -> Bool {
   @lanes.any(lane => lane.riders.any(rider => rider.vehicle == vehicle))
+}
+
+// In how many places on deck a vehicle is. Claims add such counts up to show that nobody is lost.
+pub spec fn Deck.places_of(self, vehicle: Vehicle) -> Int {
+  @lanes.sum(lane => lane.riders.count(rider => rider.vehicle == vehicle))
 }
 
 // Whether someone aboard is waiting for the call at this place in the itinerary, or a later one.
@@ -113,6 +120,9 @@ pub fn Deck.take_on(edit self, lane: Size, boarders: List<Rider>) {
   claim @lanes[lane].length == (old @lanes)[lane].length
   claim is_permutation(@lanes[lane].riders, (old @lanes)[lane].riders + boarders)
   claim every other in 0..@lanes.size { other == lane or @lanes[other] == (old @lanes)[other] }
+  claim every vehicle: Vehicle {
+    @places_of(vehicle) == old @places_of(vehicle) + boarders.count(it => it.vehicle == vehicle)
+  }
 
   ramp = @ramp()
   @lanes[lane].take_on(boarders, ramp)

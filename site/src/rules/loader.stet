@@ -157,6 +157,12 @@ pub fn boarders(decisions: [Decision], lane: Int) -> List<Rider> {
     if decision.verdict is :board(given, rider) and given == lane { result.has(rider) }
   }
 
+  claim every vehicle: Vehicle {
+    result.count(rider => rider.vehicle == vehicle) == decisions.count(
+      it => it.verdict is :board(given, rider) and given == lane and rider.vehicle == vehicle
+    )
+  }
+
   decisions.filter_map(decision => match decision.verdict {
     :board(given, rider) if given == lane => rider
     else => none

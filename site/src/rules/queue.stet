@@ -29,6 +29,8 @@ pub spec fn Queue.continues(self, earlier: Queue) -> Bool {
   earlier.joined.size <= @joined.size and @joined[..earlier.joined.size] == earlier.joined
 }
 
+pub spec fn Queue.places_of(self, vehicle: Vehicle) -> Int { @vehicles.count(it => it == vehicle) }
+
 pub fn Queue.new() -> Queue { Queue {} }
 
 pub fn Queue.meters(self) -> Int { @vehicles.sum(vehicle => vehicle.kind.meters) }
@@ -108,6 +110,14 @@ pub fn Queue.load(edit self, edit deck: Deck, connections: Connections) -> List<
     if decision.is_boarding() { deck.carries(decision.vehicle) }
   }
 
+  // Nobody is lost between the two, and nobody is in both.
+  claim every vehicle: Vehicle {
+    @places_of(vehicle) + deck.places_of(vehicle)
+      == old (@places_of(vehicle) + deck.places_of(vehicle))
+  } by {
+    all_sail_or_stay(result, deck.lanes.size, vehicle)
+  }
+
   decisions = loader.decide(deck, @vehicles, connections)
   for i in 0..deck.lanes.size {
     invariant (deck.model, deck.call, deck.itinerary) == old (deck.model, deck.call, deck.itinerary)
@@ -118,6 +128,18 @@ pub fn Queue.load(edit self, edit deck: Deck, connections: Connections) -> List<
         deck.lanes[done].riders,
         (old deck.lanes)[done].riders + loader.boarders(decisions, done),
       )
+    }
+
+    invariant every vehicle: Vehicle {
+      deck.places_of(vehicle) == old deck.places_of(vehicle) + parked_before(i, decisions, vehicle)
+    }
+
+    prove every vehicle: Vehicle {
+      parked_before(i + 1, decisions, vehicle)
+        == parked_before(i, decisions, vehicle)
+          + loader.boarders(decisions, i).count(it => it.vehicle == vehicle)
+    } by {
+      one_more_lane(i, decisions, vehicle)
     }
 
     deck.take_on(i, loader.boarders(decisions, i))

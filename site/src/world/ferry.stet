@@ -9,6 +9,7 @@ import ../rules/models { Model }
 import ../rules/ports { Port }
 import ../rules/queue { Queue }
 import ../rules/rounds { Round }
+import ../rules/vehicles { Vehicle }
 import ./hull { Hull }
 import ./voyage { Voyage }
 
@@ -38,6 +39,8 @@ pub type Ferry {
 }
   // The deck that's loaded is that of the boat that's paid for and drawn.
   claim @deck.model == @model
+  // A boat is never sold with anyone aboard.
+  claim if @phase == :leaving { @deck.is_empty() }
   claim every method { @id == old @id and @model == old @model }
   // Nobody gets on, gets off or is moved, except by loading at a pier and by making a call.
   claim every method except [load_from, berth] {
@@ -49,7 +52,7 @@ pub type Ferry {
 // A new boat starts at sea, about halfway between two ports.
 pub fn Ferry.new(id: Int, model: Model, route: Int, from: Port, to: Port) -> Ferry {
   claim result.id == id and result.model == model and result.route == route
-  claim result.deck.riders().is_empty()
+  claim result.deck.is_empty()
 
   var deck = Deck.new(model, from)
   deck.add_call(to)
@@ -69,7 +72,11 @@ pub fn Ferry.port(self) -> Port {
   @deck.itinerary[if @phase == :sailing { 1 } else { 0 }]
 }
 
-pub fn Ferry.begin(edit self, phase: Phase) { (@phase, @seconds_in_phase) = (phase, 0) }
+pub fn Ferry.begin(edit self, phase: Phase) {
+  proved require phase != :leaving or @deck.is_empty()
+
+  (@phase, @seconds_in_phase) = (phase, 0)
+}
 
 // Makes the next call, and returns those who get off. A boat with two ramps has come in with its
 // other end, so those who stay aboard are now parked against the ramp, and have to roll back.
@@ -79,6 +86,13 @@ pub fn Ferry.berth(edit self) -> List<Rider> {
   claim result == (old @deck.riders()).filter(rider => rider.port == @deck.port())
   claim every i, lane in old @deck.lanes {
     @deck.lanes[i].riders == lane.riders.filter(rider => rider.port != @deck.port())
+  }
+
+  claim every vehicle: Vehicle {
+    old @deck.places_of(vehicle)
+      == @deck.places_of(vehicle) + result.count(it => it.vehicle == vehicle)
+  } by {
+    all_leave_or_stay(@deck.port(), old @deck.lanes, @deck.lanes, vehicle)
   }
 
   if @deck.ramps == :both_ends { @slack = @deck.lanes.map(lane => F32(lane.free_meters())) }
@@ -91,6 +105,7 @@ pub fn Ferry.berth(edit self) -> List<Rider> {
 
 // Takes on those whom the loader chooses, and returns what it decided for each in the queue.
 pub fn Ferry.load_from(edit self, edit waiting: Queue, connections: Connections) -> List<Decision> {
+  proved require @phase == :loading
   claim waiting.is_loaded(old waiting, @deck, old @deck, connections, result)
 
   waiting.load(edit @deck, connections)

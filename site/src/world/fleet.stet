@@ -4,8 +4,9 @@ import ../rules/models { Model }
 import ../rules/ports { Port }
 import ../rules/rounds { Round }
 import ./ferry { Ferry }
-import ./pier { Pier }
+import ./pier { Pier, loses_nobody }
 import ./route { Route }
+import ../rules/vehicles { Vehicle }
 
 part proofs/fleet
 
@@ -24,6 +25,16 @@ pub type Fleet {
   pub readonly ferries: List<Ferry> = [],
   boats_bought: Int = 0,
 }
+  // The player's orders never touch a deck, and a boat that's bought is empty.
+  claim every method except [step] {
+    @ferries.size >= old @ferries.size and every i, ferry in @ferries {
+      if i < old @ferries.size {
+        ferry.deck == (old @ferries)[i].deck
+      } else {
+        ferry.deck.is_empty()
+      }
+    }
+  }
 
 pub fn Fleet.new(coins: Size) -> Fleet { Fleet { coins } }
 
@@ -88,9 +99,21 @@ spec fn has_same_queues(piers: [Pier], before: [Pier]) -> Bool {
   }
 }
 
-// The piers are in the order of `Port.all`.
+// In how many places a vehicle is, on these boats and at these piers.
+pub spec fn places_of(vehicle: Vehicle, ferries: [Ferry], piers: [Pier]) -> Int {
+  ferries.sum(ferry => ferry.deck.places_of(vehicle)) + piers.sum(pier => pier.places_of(vehicle))
+}
+
+pub spec fn is_in_port_order(piers: [Pier]) -> Bool {
+  piers.size == Port.all.size and every i, pier in piers { Int(pier.port) == i }
+}
+
 pub fn Fleet.step(edit self, edit piers: [Pier], seconds: F32) {
+  proved require is_in_port_order(piers)
   claim has_same_queues(piers, old piers)
+  claim every vehicle: Vehicle {
+    places_of(vehicle, @ferries, piers) == places_of(vehicle, old @ferries, old piers)
+  }
 
   // Each boat works its own round, and plans changes of boat by all of them.
   claim before work(boat, _, worked, known, _) {
@@ -101,25 +124,54 @@ pub fn Fleet.step(edit self, edit piers: [Pier], seconds: F32) {
   poses = @ferries.map(ferry => ferry.pose())
   all_rounds = @rounds()
   for i in 0..@ferries.size {
+    invariant every vehicle: Vehicle {
+      places_of(vehicle, @ferries, piers) == places_of(vehicle, old @ferries, old piers)
+    }
+
     round = @route(@ferries[i].route).map(route => route.round)
     @ferries[i].drift(poses[..i] + poses[i + 1..], seconds)
     work(edit @ferries[i], edit piers, round, all_rounds, seconds)
   }
 
   for ferry in @ferries.filter(it => it.is_gone()) {
-    for edit pier in piers { pier.release_berth(ferry.id) }
+    invariant every vehicle: Vehicle {
+      places_of(vehicle, @ferries, piers) == places_of(vehicle, old @ferries, old piers)
+    }
+
+    release_berths(edit piers, ferry.id)
     @coins += ferry.model.price
+  }
+
+  prove every vehicle: Vehicle {
+    places_of(vehicle, @ferries.filter(ferry => not ferry.is_gone()), piers)
+      == places_of(vehicle, @ferries, piers)
+  } by {
+    sold_boats_are_empty(@ferries, vehicle)
   }
 
   @ferries.retain(ferry => not ferry.is_gone())
 }
 
+fn release_berths(edit piers: [Pier], ferry: Int) {
+  claim has_same_queues(piers, old piers)
+  claim every vehicle: Vehicle {
+    piers.sum(pier => pier.places_of(vehicle)) == (old piers).sum(pier => pier.places_of(vehicle))
+  }
+
+  for edit pier in piers { pier.release_berth(ferry) }
+}
+
 // `round` is none for a boat that's retiring.
 fn work(edit ferry: Ferry, edit piers: [Pier], round: Round?, all_rounds: [Round], seconds: F32) {
+  proved require is_in_port_order(piers)
   claim has_same_queues(piers, old piers)
+  claim every vehicle: Vehicle {
+    places_of(vehicle, [ferry], piers) == places_of(vehicle, [old ferry], old piers)
+  }
+
   claim before load(_, _, worked, known) { worked == round and known == all_rounds }
 
-  is_finished = round is none and ferry.deck.riders().is_empty()
+  is_finished = round is none and ferry.deck.is_empty()
   is_ready = ferry.seconds_in_phase > shortest_stay
     and ferry.slack.all(slack => slack == 0)
     and piers[Int(ferry.port())].is_clear()
@@ -134,7 +186,11 @@ fn work(edit ferry: Ferry, edit piers: [Pier], round: Round?, all_rounds: [Round
 }
 
 fn sail(edit ferry: Ferry, edit piers: [Pier], seconds: F32) {
+  proved require ferry.phase == :sailing and is_in_port_order(piers)
   claim has_same_queues(piers, old piers)
+  claim every vehicle: Vehicle {
+    places_of(vehicle, [ferry], piers) == places_of(vehicle, [old ferry], old piers)
+  }
 
   if ferry.voyage.along > clear_distance { piers[Int(ferry.deck.port())].release_berth(ferry.id) }
 
@@ -152,7 +208,9 @@ fn load(
   worked: Round?,
   all_rounds: [Round],
 ) -> ignorable List<Decision> {
+  proved require ferry.phase == :unloading and ferry.port() == pier.port
   proved require pier.boarding.is_empty()
+  claim loses_nobody(pier, ferry, old pier, old ferry)
 
   // A boat that's being sold takes nobody on. Any other considers the whole queue.
   claim if worked is none { identical(pier, old pier) and ferry.deck == old ferry.deck }

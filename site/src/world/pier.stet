@@ -2,6 +2,7 @@
 import shading { Vec2 }
 import ../chart/islands
 import ../chart/path { Path }
+import ../rules/lane { Rider }
 import ../rules/loader { Connections, Decision }
 import ../rules/ports { Port }
 import ../rules/queue { Queue }
@@ -10,6 +11,8 @@ import ./ferry { Ferry }
 import ./line { Line, road_speed }
 import ./stowage { Spot }
 import ./trip { Trip }
+
+part proofs/pier
 
 // `callers` has the ids of the boats that are at the berth or waiting for it, in their turn. Those
 // who are `boarding` are aboard as far as the rules go, but are still driving to their lanes.
@@ -30,6 +33,19 @@ pub type Pier {
   // The queue only changes when a newcomer joins it, and when a boat is loaded.
   claim every method except [join, load] { identical(@queue, old @queue) }
   claim every method { @port == old @port }
+
+// In how many places a vehicle is, in the queue or on its way up to the village.
+pub spec fn Pier.places_of(self, vehicle: Vehicle) -> Int {
+  @queue.places_of(vehicle) + @landing.count(trip => trip.vehicle == vehicle)
+}
+
+// Whether a pier and a boat have just the same vehicles between them as they had before.
+pub spec fn loses_nobody(pier: Pier, ferry: Ferry, pier_before: Pier, ferry_before: Ferry) -> Bool {
+  every vehicle: Vehicle {
+    pier.places_of(vehicle) + ferry.deck.places_of(vehicle)
+      == pier_before.places_of(vehicle) + ferry_before.deck.places_of(vehicle)
+  }
+}
 
 pub fn Pier.new(port: Port) -> Pier {
   claim result.port == port and result.queue.vehicles.is_empty() and result.landing.is_empty()
@@ -60,16 +76,40 @@ pub fn Pier.join(edit self, vehicle: Vehicle) {
 
 // Berths a boat, and starts those who get off here on their way up to the village.
 pub fn Pier.unload(edit self, edit ferry: Ferry) {
+  proved require ferry.phase == :sailing and ferry.port() == @port
+  claim loses_nobody(self, ferry, old self, old ferry)
+
   spots = stowage.spots(ferry)
   ashore = ferry.berth()
+  @landing.append(@trips_ashore(spots, ashore, ferry))
+}
+
+// A trip for each who's getting off, the nearest to the ramp first.
+fn Pier.trips_ashore(self, spots: [Spot], ashore: [Rider], ferry: Ferry) -> List<Trip> {
+  proved require ashore == spots.map(spot => spot.rider).filter(rider => rider.port == @port)
+  claim every vehicle: Vehicle {
+    result.count(trip => trip.vehicle == vehicle) == ashore.count(rider => rider.vehicle == vehicle)
+  } by {
+    same_counts(result, ashore, vehicle)
+  }
+
+  proof spots_of_those_ashore(spots, ashore, @port)
   leaving =
     spots.filter(spot => ashore.has(spot.rider)).sorted_by(spot => spot.depth(ferry.deck.ramp()))
   var trips = leaving.map(spot => @trip_ashore(spot, ferry))
+  proof permutation_map(
+    leaving,
+    spots.filter(spot => ashore.has(spot.rider)),
+    spot => spot.rider.vehicle,
+  )
+  prove trips.map(trip => trip.vehicle) == leaving.map(spot => spot.rider.vehicle)
   trip.stagger(edit trips)
-  @landing.append(trips)
+  trips
 }
 
 fn Pier.trip_ashore(self, spot: Spot, ferry: Ferry) -> Trip {
+  claim result.vehicle == spot.rider.vehicle
+
   (parked, mouth) = (spot.pose(ferry.pose()).at, lane_mouth(spot, ferry))
   road = @road_up.poses(6, @road_up.length(), 3).map(pose => pose.at)
   Trip {
@@ -86,7 +126,8 @@ pub fn Pier.load(
   edit ferry: Ferry,
   connections: Connections,
 ) -> ignorable List<Decision> {
-  proved require @boarding.is_empty()
+  proved require ferry.phase == :loading and ferry.port() == @port and @boarding.is_empty()
+  claim loses_nobody(self, ferry, old self, old ferry)
   claim @queue.is_loaded(old @queue, ferry.deck, old ferry.deck, connections, result)
   claim @line.has_heard(old @line, result)
 
@@ -133,6 +174,10 @@ pub fn Pier.is_clear(self) -> Bool {
 
 // Moves the traffic on, and returns those who have reached the village.
 pub fn Pier.step(edit self, seconds: F32) -> List<Vehicle> {
+  claim every vehicle: Vehicle {
+    old @places_of(vehicle) == @places_of(vehicle) + result.count(it => it == vehicle)
+  }
+
   for edit leaving in @landing { leaving.along += road_speed * seconds }
   for i, edit called in @boarding {
     invariant @line.queued() == @queue.vehicles

@@ -30,7 +30,7 @@ pub type World {
   demand: Demand,
   host: Port? = none,
 }
-  claim @piers.map(pier => pier.port) == Port.all
+  claim fleet.is_in_port_order(@piers)
   // Each pier keeps its own queue for good, so all who wait there are in the order that they came.
   claim every method {
     every i, pier in old @piers { @piers[i].queue.continues(pier.queue) }

@@ -13,3 +13,32 @@ proof fn those_left_keep_order(decisions: [Decision], joined: [Vehicle]) {
     }
   }
 }
+
+// How many times these decisions put a vehicle in one of the lanes before this one.
+spec fn parked_before(lane: Int, decisions: [Decision], vehicle: Vehicle) -> Int {
+  decisions.count(
+    it => it.verdict is :board(given, rider) and given < lane and rider.vehicle == vehicle
+  )
+}
+
+proof fn one_more_lane(lane: Int, decisions: [Decision], vehicle: Vehicle) {
+  claim parked_before(lane + 1, decisions, vehicle)
+    == parked_before(lane, decisions, vehicle) + decisions.count(
+      it => it.verdict is :board(given, rider) and given == lane and rider.vehicle == vehicle
+    )
+}
+
+proof fn all_sail_or_stay(decisions: [Decision], lanes: Int, vehicle: Vehicle) {
+  require every decision in decisions {
+    if decision.verdict is :board(lane, rider) {
+      lane < lanes and rider.vehicle == decision.vehicle
+    }
+  }
+
+  claim decisions.map(it => it.vehicle).count(it => it == vehicle)
+    == parked_before(lanes, decisions, vehicle)
+      + decisions
+        .filter(it => not it.is_boarding())
+        .map(it => it.vehicle)
+        .count(it => it == vehicle)
+}

@@ -48,3 +48,25 @@ proof fn leavers_of_each_lane(lanes: [Lane], by_lane: [List<Rider>], port: Port)
 
   if lanes.size > 0 { leavers_of_each_lane(lanes[1..], by_lane[1..], port) }
 }
+
+proof fn all_leave_or_stay(port: Port, before: [Lane], after: [Lane], vehicle: Vehicle) {
+  require before.size == after.size
+  require every i, lane in before { after[i].riders == lane.riders.filter(it => it.port != port) }
+  claim before.sum(lane => lane.riders.count(it => it.vehicle == vehicle))
+    == after.sum(lane => lane.riders.count(it => it.vehicle == vehicle))
+      + before
+        .flat_map(lane => lane.riders)
+        .filter(it => it.port == port)
+        .count(it => it.vehicle == vehicle)
+
+  if before.size > 0 {
+    each_leaves_or_stays(port, before[0].riders, vehicle)
+    all_leave_or_stay(port, before[1..], after[1..], vehicle)
+  }
+}
+
+proof fn each_leaves_or_stays(port: Port, riders: [Rider], vehicle: Vehicle) {
+  claim riders.count(it => it.vehicle == vehicle)
+    == riders.filter(it => it.port != port).count(it => it.vehicle == vehicle)
+      + riders.filter(it => it.port == port).count(it => it.vehicle == vehicle)
+}
