@@ -19,7 +19,7 @@ test "a report adds up the queue, and counts each reason for waiting" {
 
 test "when an island's only round ends, its report says that nobody has a way" {
   var cut_off = World.under_way(1)
-  cut_off.fleet.retire(3)
+  cut_off.retire(3)
   report = PierReport.of(cut_off, :samphire)
   expect report.trouble() == "No boat calls"
   expect report.counts() == [(Wait.no_way, cut_off.pier(:samphire).queue.vehicles.size)]

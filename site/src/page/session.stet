@@ -33,7 +33,7 @@ pub fn advance(real_seconds: F64) {
   }
 }
 
-pub fn start_round(round: Round, model: Model) { @world.fleet.start_round(round, model) }
-pub fn redraw(number: Int, round: Round) { @world.fleet.redraw(number, round) }
-pub fn add_boat(number: Int, model: Model) { @world.fleet.add_boat(number, model) }
-pub fn retire(ferry: Int) { @world.fleet.retire(ferry) }
+pub fn start_round(round: Round, model: Model) { @world.start_round(round, model) }
+pub fn redraw(number: Int, round: Round) { @world.redraw(number, round) }
+pub fn add_boat(number: Int, model: Model) { @world.add_boat(number, model) }
+pub fn retire(ferry: Int) { @world.retire(ferry) }

@@ -15,7 +15,7 @@ table share(kind: Kind) -> F64 {
   :truck  => 9
 }
 
-pub type Demand { rng: Rng, next_id: Int = 1 }
+pub type Demand { rng: Rng, pub readonly next_id: Int = 1 }
 
 pub fn Demand.new(seed: Int) -> Demand { Demand { rng: random.new(seed) } }
 
@@ -36,6 +36,9 @@ fn appeal(to: Port, season: Season) -> F64 {
 // The vehicle, if any, that wants to leave this island for another open one in the next few
 // seconds.
 pub fn Demand.traveler(edit self, from: Port, season: Season, seconds: F64) -> Vehicle? {
+  claim @next_id >= old @next_id
+  claim if result is some(vehicle) { old @next_id <= vehicle.id < @next_id }
+
   if not @rng.chance(trips_per_second(from, season) * seconds) { return none }
   kind = Kind.all[try @rng.weighted(Kind.all.map(share))]
   others = season.open_ports.filter(port => port != from)

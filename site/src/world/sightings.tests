@@ -28,9 +28,8 @@ fn standing_on(ferry: Ferry, seen: [Sighting]) -> List<(F32, Vec2)> {
 }
 
 test "no vehicle is ever seen to drive through another on a berthed boat's deck" {
-  var world = World(5), pairs = 0
-  world.fleet.earn(480)
-  world.fleet.start_round([:samphire, :gorse, :rowan, :harebell], :narwhal)
+  var world = World(5, spare_coins: 640), pairs = 0
+  world.start_round([:samphire, :gorse, :rowan, :harebell], :narwhal)
   for _ in 0..3000 {
     world.step(0.1)
     for ferry in world.fleet.ferries {

@@ -1,17 +1,16 @@
 // The whole archipelago, and how it moves on from one moment to the next.
 import ../rules/models { Model }
 import ../rules/ports { Port }
-import ../rules/rounds
+import ../rules/rounds { Round }
 import ../rules/vehicles { Vehicle }
 import ./calendar { Date }
 import ./demand { Demand, Season }
-import ./fleet { Fleet }
+import ./fleet { Fleet, is_in_port_order, places_of }
 import ./pier { Pier }
 import ./tally { Tally }
 
 const most_travelers = 400
 const most_hopefuls = 2
-const spare_coins = 160
 
 // The outer islands get their piers once this many vehicles have arrived.
 pub table arrivals_to_open(port: Port) -> Int {
@@ -22,22 +21,34 @@ pub table arrivals_to_open(port: Port) -> Int {
 }
 
 // The piers are in the order of `Port.all`. Each midnight, one island is chosen to `host` a fair.
+// Only proofs have `departures` and `arrivals`: all who have ever set out, and ever got there.
 pub type World {
   pub readonly time: F64 = 0,
   pub readonly piers: List<Pier>,
-  pub fleet: Fleet,
+  pub readonly fleet: Fleet,
   pub readonly tally: Tally = Tally {},
   demand: Demand,
   host: Port? = none,
+  departures: ProofOnly<List<Vehicle>> = proof_only([]),
+  arrivals: ProofOnly<List<Vehicle>> = proof_only([]),
 }
-  claim fleet.is_in_port_order(@piers)
+  // Everyone who has set out is in exactly one place until they arrive, and nobody else is
+  // anywhere.
+  claim every vehicle: Vehicle {
+    places_of(vehicle, @fleet.ferries, @piers) + @arrivals.count(it => it == vehicle)
+      == @departures.count(it => it == vehicle)
+      <= 1
+  }
+  claim every vehicle in @departures { vehicle.id < @demand.next_id }
+  claim @tally.set_out == @departures.size and @tally.arrived == @arrivals.size
+  claim is_in_port_order(@piers)
   // Each pier keeps its own queue for good, so all who wait there are in the order that they came.
   claim every method {
     every i, pier in old @piers { @piers[i].queue.continues(pier.queue) }
   }
 
 // The player inherits three boats on two rounds.
-pub fn World.new(seed: Int) -> World {
+pub fn World.new(seed: Int, spare_coins: Size = 160) -> World {
   var inherited = Fleet(Model.selkie.price + Model.puffin.price + Model.otter.price + spare_coins)
   inherited.start_round([:rowan, :gorse, :harebell], :selkie)
   inherited.add_boat(1, :puffin)
@@ -64,22 +75,31 @@ pub fn World.season(self) -> Season {
   Season { date: @date(), open_ports, arrived: @tally.arrived, fair }
 }
 
+// The player's orders. Other code can't edit the fleet, or it could put another in its place.
+pub fn World.start_round(edit self, round: Round, model: Model) { @fleet.start_round(round, model) }
+pub fn World.redraw(edit self, number: Int, round: Round) { @fleet.redraw(number, round) }
+pub fn World.add_boat(edit self, number: Int, model: Model) { @fleet.add_boat(number, model) }
+pub fn World.retire(edit self, ferry: Int) { @fleet.retire(ferry) }
+
 pub fn World.step(edit self, seconds: F32) {
   season = @season()
   @time += seconds
   if @date().day > season.date.day { @host = @demand.choose_host(season.open_ports) }
   for port in season.open_ports {
     if @demand.traveler(port, season, seconds) is some(vehicle) { @set_out(port, vehicle) }
-    for vehicle in @piers[Int(port)].step(seconds) { @reach_village(port, vehicle) }
+    @move_traffic(port, seconds)
   }
 
   @fleet.step(edit @piers, seconds)
 }
 
 fn World.set_out(edit self, from: Port, vehicle: Vehicle) {
+  proved require vehicle.id < @demand.next_id and not @departures.has(vehicle)
+
   if @is_worth_trying(from, vehicle.destination) {
     @piers[Int(from)].join(vehicle)
     @tally.set_out += 1
+    @departures = proof_only(@departures + [vehicle])
   } else {
     @tally.stayed_home += 1
   }
@@ -96,11 +116,25 @@ fn World.is_worth_trying(self, from: Port, to: Port) -> Bool {
 
 // A vehicle pays when it gets where it's going. One that's changing boats drives round through the
 // village, and queues as a newcomer.
-fn World.reach_village(edit self, port: Port, vehicle: Vehicle) {
-  if vehicle.destination == port {
-    @tally.arrived += 1
-    @fleet.earn(vehicle.kind.fare)
-  } else {
-    @piers[Int(port)].join(vehicle)
+fn World.move_traffic(edit self, port: Port, seconds: F32) {
+  // Nobody is counted as having arrived anywhere but at their own island.
+  claim every vehicle in @arrivals[old @arrivals.size..] { vehicle.destination == port }
+
+  in_village = @piers[Int(port)].step(seconds)
+  for i, vehicle in in_village {
+    invariant every other: Vehicle {
+      places_of(other, @fleet.ferries, @piers)
+          + @arrivals.count(it => it == other)
+          + in_village[i..].count(it => it == other)
+        == @departures.count(it => it == other)
+    }
+
+    if vehicle.destination == port {
+      @tally.arrived += 1
+      @arrivals = proof_only(@arrivals + [vehicle])
+      @fleet.earn(vehicle.kind.fare)
+    } else {
+      @piers[Int(port)].join(vehicle)
+    }
   }
 }

@@ -76,8 +76,8 @@ fn aboard_for(ferry: Ferry, destination: Port) -> List<Rider> {
 
 test "after her round is redrawn, Morag puts those from Rowan for Gorse ashore at Gorse" {
   var world = World.under_way(1)
-  world.fleet.start_round([:rowan, :harebell], :puffin)
-  world.fleet.redraw(1, [:gorse, :harebell])
+  world.start_round([:rowan, :harebell], :puffin)
+  world.redraw(1, [:gorse, :harebell])
   run_until(edit world, it => it.fleet.ferries[0].deck.port() == :rowan)
   from_before = aboard_for(world.fleet.ferries[0], :gorse)
   run_until(edit world, it => it.fleet.ferries[0].phase == :loading)
@@ -106,15 +106,15 @@ test "whatever the player orders, nobody is lost, and every boat can still be em
   for order in orders {
     run(edit world, 9)
     match order {
-      :start(ports, model) => world.fleet.start_round(round_of(ports), model)
-      :add(number, model) => world.fleet.add_boat(number, model)
-      :redraw(number, ports) => world.fleet.redraw(number, round_of(ports))
-      :retire(id) => world.fleet.retire(id)
+      :start(ports, model) => world.start_round(round_of(ports), model)
+      :add(number, model) => world.add_boat(number, model)
+      :redraw(number, ports) => world.redraw(number, round_of(ports))
+      :retire(id) => world.retire(id)
       :wait => {}
     }
   }
 
-  for id in 1..20 { world.fleet.retire(id) }
+  for id in 1..20 { world.retire(id) }
   for _ in 0..400 {
     if not world.fleet.ferries.is_empty() { run(edit world, 1) }
   }
