@@ -25,6 +25,9 @@ pub type Fleet {
   pub readonly ferries: List<Ferry> = [],
   boats_bought: Int = 0,
 }
+  claim @ferries.size <= 10
+  // A boat costs its price and sells for the same, so only fares change what the company is worth.
+  claim every method except [earn] { @worth() == old @worth() }
   // The player's orders never touch a deck, and a boat that's bought is empty.
   claim every method except [step] {
     @ferries.size >= old @ferries.size and every i, ferry in @ferries {
@@ -35,6 +38,8 @@ pub type Fleet {
       }
     }
   }
+
+pub spec fn Fleet.worth(self) -> Int { @coins + @ferries.sum(ferry => ferry.model.price) }
 
 pub fn Fleet.new(coins: Size) -> Fleet { Fleet { coins } }
 
@@ -124,6 +129,7 @@ pub fn Fleet.step(edit self, edit piers: [Pier], seconds: F32) {
   poses = @ferries.map(ferry => ferry.pose())
   all_rounds = @rounds()
   for i in 0..@ferries.size {
+    invariant @worth() == old @worth()
     invariant every vehicle: Vehicle {
       places_of(vehicle, @ferries, piers) == places_of(vehicle, old @ferries, old piers)
     }
@@ -133,32 +139,22 @@ pub fn Fleet.step(edit self, edit piers: [Pier], seconds: F32) {
     work(edit @ferries[i], edit piers, round, all_rounds, seconds)
   }
 
-  for ferry in @ferries.filter(it => it.is_gone()) {
-    invariant every vehicle: Vehicle {
-      places_of(vehicle, @ferries, piers) == places_of(vehicle, old @ferries, old piers)
-    }
-
-    release_berths(edit piers, ferry.id)
-    @coins += ferry.model.price
-  }
-
-  prove every vehicle: Vehicle {
-    places_of(vehicle, @ferries.filter(ferry => not ferry.is_gone()), piers)
-      == places_of(vehicle, @ferries, piers)
-  } by {
-    sold_boats_are_empty(@ferries, vehicle)
-  }
-
+  gone = @ferries.filter(ferry => ferry.is_gone())
+  release_berths(edit piers, gone)
+  proof sold_boats_are_empty(@ferries)
+  @coins += gone.sum(ferry => ferry.model.price)
   @ferries.retain(ferry => not ferry.is_gone())
 }
 
-fn release_berths(edit piers: [Pier], ferry: Int) {
+fn release_berths(edit piers: [Pier], gone: [Ferry]) {
   claim has_same_queues(piers, old piers)
   claim every vehicle: Vehicle {
     piers.sum(pier => pier.places_of(vehicle)) == (old piers).sum(pier => pier.places_of(vehicle))
   }
 
-  for edit pier in piers { pier.release_berth(ferry) }
+  for edit pier in piers {
+    for ferry in gone { pier.release_berth(ferry.id) }
+  }
 }
 
 // `round` is none for a boat that's retiring.

@@ -357,3 +357,76 @@ test "all over the chart, each boat considers just those who are going its way" 
 
   expect loadings >= 8
 }
+
+type Number = Int where 1 <= it <= 6
+type Order = start(Model) | add(Number, Model) | redraw(Number) | sell(Number)
+
+// A plain list of the rounds by their numbers, and another of the boats.
+data Boat { id: Int, model: Model, route: Int }
+data Ledger { coins: Int, rounds: List<Round?>, boats: List<Boat> = [], bought: Int = 0 }
+
+fn Ledger.buy(edit self, model: Model, route: Int) -> Bool {
+  if model.price > @coins or @boats.size == 10 { return false }
+  @coins -= model.price
+  @bought += 1
+  @boats.push(Boat { id: @bought, model, route })
+  true
+}
+
+fn Ledger.follow(edit self, order: Order, round: Round) {
+  match order {
+    :start(model) => {
+      free = @rounds.find_where(it => it is none) else panic("no number is free")
+      if @buy(model, free + 1) { @rounds[free] = round }
+    }
+    :add(number, model) => if @rounds[number - 1] is not none { _ = @buy(model, number) }
+    :redraw(number) => if @rounds[number - 1] is not none { @rounds[number - 1] = round }
+    :sell(id) => if @boats.find_where(boat => boat.id == id) is some(at) {
+      sold = @boats.remove(at)
+      @coins += sold.model.price
+      if @boats.all(boat => boat.route != sold.route) { @rounds[sold.route - 1] = none }
+    }
+  }
+}
+
+// The boats are empty, so one that's sold is gone within a few seconds.
+fn expect_to_match_ledger(coins: Size, orders: [Order]) {
+  var harbor = Harbor(coins), rng = random.new(1)
+  var ledger = Ledger { coins, rounds: List.filled(11, none) }
+  for order in orders {
+    round = any_round(edit rng)
+    ledger.follow(order, round)
+    match order {
+      :start(model) => harbor.fleet.start_round(round, model)
+      :add(number, model) => harbor.fleet.add_boat(number, model)
+      :redraw(number) => harbor.fleet.redraw(number, round)
+      :sell(id) => harbor.fleet.retire(id)
+    }
+
+    harbor.run_until(it => it.fleet.ferries.all(ferry => ferry.route is not none))
+    expect harbor.fleet.coins == ledger.coins
+    expect harbor.fleet.ferries.map(it => Boat {
+      id: it.id,
+      model: it.model,
+      route: it.route else 0,
+    }) == ledger.boats
+
+    expect harbor.fleet.rounds() == ledger.rounds.filter_map(it => it)
+    for i, drawn in ledger.rounds {
+      expect harbor.fleet.route(i + 1).map(it => it.round) == drawn
+    }
+  }
+}
+
+test "the rounds, boats and coins agree with a plain ledger" (coins: u16, orders: List<Order>) {
+  expect_to_match_ledger(coins, orders)
+}
+
+test "a full fleet takes no more boats on any round until one is sold" {
+  expect_to_match_ledger(
+    9000,
+    List.filled(9, Order.start(:otter)) + [
+      :add(1, :narwhal), :add(2, :puffin), :sell(3), :redraw(1), :start(:selkie), :add(3, :puffin),
+    ],
+  )
+}

@@ -41,6 +41,11 @@ pub type World {
   }
   claim every vehicle in @departures { vehicle.id < @demand.next_id }
   claim @tally.set_out == @departures.size and @tally.arrived == @arrivals.size
+  // The company gains just the fares of those who arrive.
+  claim every method {
+    @fleet.worth() - @arrivals.sum(it => it.kind.fare)
+      == old (@fleet.worth() - @arrivals.sum(it => it.kind.fare))
+  }
   claim is_in_port_order(@piers)
   // Each pier keeps its own queue for good, so all who wait there are in the order that they came.
   claim every method {
@@ -119,6 +124,9 @@ fn World.is_worth_trying(self, from: Port, to: Port) -> Bool {
 fn World.move_traffic(edit self, port: Port, seconds: F32) {
   // Nobody is counted as having arrived anywhere but at their own island.
   claim every vehicle in @arrivals[old @arrivals.size..] { vehicle.destination == port }
+
+  // One who's changing boats queues at this pier, and no other.
+  claim every i, pier in old @piers { i == Int(port) or identical(@piers[i], pier) }
 
   in_village = @piers[Int(port)].step(seconds)
   for i, vehicle in in_village {

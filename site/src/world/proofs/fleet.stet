@@ -19,9 +19,11 @@ proof fn routing(
   claim is_routed(decision, here, calls, round, all_rounds)
 }
 
-proof fn sold_boats_are_empty(ferries: [Ferry], vehicle: Vehicle) {
-  claim ferries.filter(ferry => not ferry.is_gone()).sum(ferry => ferry.deck.places_of(vehicle))
-    == ferries.sum(ferry => ferry.deck.places_of(vehicle))
+proof fn sold_boats_are_empty(ferries: [Ferry]) {
+  claim every vehicle: Vehicle {
+    ferries.filter(ferry => not ferry.is_gone()).sum(ferry => ferry.deck.places_of(vehicle))
+      == ferries.sum(ferry => ferry.deck.places_of(vehicle))
+  }
 
-  if ferries.size > 0 { sold_boats_are_empty(ferries[..ferries.size - 1], vehicle) }
+  if ferries.size > 0 { sold_boats_are_empty(ferries[..ferries.size - 1]) }
 }
