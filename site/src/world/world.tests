@@ -143,3 +143,67 @@ test "from the second day on, one open island has a fair, all day long" {
 
   expect hosts.size == 1 and Port.all.all(port => world.is_open(port) or not hosts.has(port))
 }
+
+// Has this many trucks try to set out, and returns how many did.
+fn try_trucks(edit world: World, count: Int, from: Port, to: Port) -> Int {
+  before = world.tally
+  for k in 0..count {
+    id = -1 - k - before.set_out - before.stayed_home
+    world.set_out(from, Vehicle { id, kind: :truck, destination: to })
+  }
+
+  gone = world.tally.set_out - before.set_out
+  expect world.tally.stayed_home - before.stayed_home == count - gone
+  gone
+}
+
+test "islanders stay home once their road is full, and not before" {
+  var world = World(1)
+  from = each(Port.rowan, Port.gorse, Port.harebell)
+  road = world.pier(from).line.capacity()
+  expect try_trucks(edit world, 100, from, :samphire) == road.ceil_div(11) < 100
+}
+
+test "islanders stay home while 400 vehicles are traveling" {
+  var world = World(1)
+  world.tally = Tally { set_out: 1398, arrived: 1000 }
+  expect try_trucks(edit world, 5, :rowan, :gorse) == 2
+}
+
+test "two hopefuls wait for each island that no round leads to, and more come once one does" {
+  var world = World(1)
+  expect try_trucks(edit world, 5, :rowan, :thrift) == 2
+  expect try_trucks(edit world, 5, :rowan, :yarrow) == 2
+  world.start_round([:samphire, :thrift], :puffin)
+  expect try_trucks(edit world, 3, :rowan, :thrift) == 3
+  expect try_trucks(edit world, 3, :rowan, :yarrow) == 0
+}
+
+test "a vehicle that's changing boats queues even if the road is full, and pays only at the end" {
+  var world = World(1)
+  _ = try_trucks(edit world, 100, :harebell, :rowan)
+  world.set_out(:gorse, Vehicle { id: -1000, kind: :bus, destination: :samphire })
+
+  // Nobody else sets out. Round 1's boats are sold once the bus is aboard, so no truck sails.
+  var was_queued = false
+  for _ in 0..3000 {
+    if world.fleet.ferries.any(ferry => aboard_for(ferry, :samphire).size > 0) {
+      for id in 1..=2 { world.retire(id) }
+    }
+
+    for port in Port.all { world.move_traffic(port, 0.1) }
+    world.fleet.step(edit world.piers, 0.1)
+    pier = world.pier(:harebell)
+    if pier.queue.vehicles.last()?.kind == :bus and pier.is_jammed() { was_queued = true }
+  }
+
+  expect was_queued and world.tally.arrived == 1 and world.fleet.coins == 160 + 320 + 120 + 5
+}
+
+fn open_after(arrivals: Int) -> Int {
+  var world = World(1)
+  world.tally = Tally { set_out: arrivals, arrived: arrivals }
+  world.season().open_ports.size
+}
+
+expect [0, 59, 60, 239, 240, 519, 520].map(open_after) == [4, 4, 5, 5, 6, 6, 7]
