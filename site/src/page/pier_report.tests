@@ -24,3 +24,23 @@ test "when an island's only round ends, its report says that nobody has a way" {
   expect report.trouble() == "No boat calls"
   expect report.counts() == [(Wait.no_way, cut_off.pier(:samphire).queue.vehicles.size)]
 }
+
+test "a report lists just the queue, in order, each with the loader's latest reason" {
+  var seen = World(1), reasons = Set<Wait>()
+  for _ in 0..1500 {
+    for _ in 0..2 { seen.step(0.1) }
+    for pier in seen.piers {
+      queue = PierReport.of(seen, pier.port).queue
+      expect queue.map(it => (it.id, it.destination, it.meters))
+        == pier.queue.vehicles.map(it => (it.id, it.destination, Int(it.kind.meters)))
+      for it in queue {
+        reasons.add(it.wait)
+        verdict = pier.line.waiting.first_where(other => other.vehicle.id == it.id)?.verdict
+        expect (it.wait == :no_room) == (verdict is some(:no_room))
+        expect (it.wait == :would_trap) == (verdict is some(:would_trap))
+      }
+    }
+  }
+
+  expect reasons.size == 4
+}

@@ -1,4 +1,5 @@
 import shading { Vec2 }
+import ../rules/models
 
 test "no vehicle jumps or is seen twice, and none spins round as it parks or sets off" {
   var world = World(3), before = Map<Int, Pose>()
@@ -46,4 +47,41 @@ test "no vehicle is ever seen to drive through another on a berthed boat's deck"
   }
 
   expect pairs > 1000
+}
+
+test "those who were left behind wear the loader's reason, and nobody else wears one" {
+  var world = World(1), worn = Set<Text>()
+  for _ in 0..300 {
+    for _ in 0..10 { world.step(0.1) }
+    lines = world.piers.flat_map(pier => pier.line.waiting)
+    for seen in of(world) {
+      verdict = lines.first_where(it => it.vehicle == seen.vehicle)?.verdict
+      expect seen.refusal == if verdict is some(:no_room | :would_trap) { verdict } else { none }
+      if seen.refusal is some(reason) {
+        worn.add(if reason == :no_room { "bar" } else { "cross" })
+      }
+    }
+  }
+
+  expect worn.size == 2
+}
+
+test "no vehicle is drawn beyond either end of the lane that's painted on its boat" {
+  var world = World(2, spare_coins: 480), full_lanes = 0
+  world.start_round([:samphire, :gorse, :rowan, :harebell], :narwhal)
+  for _ in 0..2000 {
+    world.step(0.1)
+    for ferry in world.fleet.ferries {
+      (hull, lengths) = (ferry.hull(), models.lane_lengths(ferry.model))
+      for spot in stowage.spots(ferry) {
+        lane = ferry.deck.lanes.find_where(it => it.riders.has(spot.rider)) else panic("not aboard")
+        (middle, half) = (spot.ahead + hull.deck_length / 2, F32(spot.rider.meters()) / 2)
+        expect spot.right == hull.lane_offset(lane)
+        expect middle - half > -0.01 and middle + half < F32(lengths[lane]) + 0.01
+        if ferry.deck.lanes[lane].free_meters() == 0 { full_lanes += 1 }
+      }
+    }
+  }
+
+  expect full_lanes > 0
 }
