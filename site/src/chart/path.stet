@@ -21,6 +21,7 @@ pub fn Pose.reversed(self) -> Pose { Pose { at: @at, heading: @heading * -1 } }
 
 // `distances` has how far along the path each point is.
 pub type Path { pub readonly points: List<Vec2>, distances: List<F32> }
+  claim @distances.size == @points.size >= 2
 
 pub fn Path.new(points: [Vec2]) -> Path {
   require points.size >= 2

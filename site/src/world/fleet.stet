@@ -3,10 +3,10 @@ import ../rules/loader { Connections, Decision }
 import ../rules/models { Model }
 import ../rules/ports { Port }
 import ../rules/rounds { Round }
+import ../rules/vehicles { Vehicle }
 import ./ferry { Ferry }
 import ./pier { Pier, loses_nobody }
 import ./route { Route }
-import ../rules/vehicles { Vehicle }
 
 part proofs/fleet
 

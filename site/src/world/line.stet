@@ -82,7 +82,6 @@ pub fn Line.hear(edit self, decisions: [Decision]) {
     same_left(@waiting, decisions)
   }
 
-  proof filter_all(@waiting, it => not it.is_called())
   for i, decision in decisions {
     if decision.verdict != :not_this_way { @waiting[i].verdict = decision.verdict }
   }

@@ -178,7 +178,6 @@ pub fn Pier.step(edit self, seconds: F32) -> List<Vehicle> {
     old @places_of(vehicle) == @places_of(vehicle) + result.count(it => it == vehicle)
   }
 
-  for edit leaving in @landing { leaving.along += road_speed * seconds }
   for i, edit called in @boarding {
     invariant @line.queued() == @queue.vehicles
     invariant every waiting in @line.waiting {
@@ -195,7 +194,19 @@ pub fn Pier.step(edit self, seconds: F32) -> List<Vehicle> {
 
   @line.step(seconds)
   @boarding.retain(it => not it.is_over())
-  in_village = @landing.filter(it => it.is_over()).map(it => it.vehicle)
-  @landing.retain(it => not it.is_over())
+  drive_up(edit @landing, seconds)
+}
+
+// Moves on those who have landed, and returns those whose trip is over.
+fn drive_up(edit landing: List<Trip>, seconds: F32) -> List<Vehicle> {
+  claim every vehicle: Vehicle {
+    (old landing).count(trip => trip.vehicle == vehicle)
+      == landing.count(trip => trip.vehicle == vehicle) + result.count(it => it == vehicle)
+  }
+
+  for edit leaving in landing { leaving.along += road_speed * seconds }
+  proof each_is_home_or_on_the_way(old landing, landing)
+  in_village = landing.filter(it => it.is_over()).map(it => it.vehicle)
+  landing.retain(it => not it.is_over())
   in_village
 }

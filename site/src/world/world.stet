@@ -58,7 +58,10 @@ pub fn World.new(seed: Int, spare_coins: Size = 160) -> World {
   inherited.start_round([:rowan, :gorse, :harebell], :selkie)
   inherited.add_boat(1, :puffin)
   inherited.start_round([:harebell, :samphire], :otter)
-  World { piers: Port.all.map(port => Pier(port)), fleet: inherited, demand: Demand(seed) }
+  var piers = List<Pier>()
+  for port in Port.all { piers.push(Pier(port)) }
+
+  World { piers, fleet: inherited, demand: Demand(seed) }
 }
 
 // A world whose boats have been running for a while, so that there's something to see at once.

@@ -9,8 +9,7 @@ proof fn nobody_is_overtaken(decisions: [Decision], deck: Deck, connections: Con
   }
 }
 
-// The lane that the later vehicle was given had at least as much room at the earlier one's turn,
-// and the two would leave together, so it would have taken the earlier one too.
+// The lane that the later vehicle was given would have taken the earlier one too.
 proof fn not_overtaken(
   decisions: [Decision],
   earlier: Int,
@@ -26,10 +25,10 @@ proof fn not_overtaken(
   if is_overtaken(decisions[earlier], decisions[later])
       and decisions[later].verdict is :board(lane, sailed)
       and booking(deck, connections, decisions[earlier].vehicle) is some(left) {
+    // The two would leave together, and the lane was no fuller at the earlier one's turn.
     prove left.call == sailed.call and left.exit == sailed.exit
     prove meters_given(decisions[..earlier], lane) <= meters_given(decisions[..later], lane)
     prove deck.lanes[lane].admits(sailed, deck.ramp())
     prove deck.lanes[lane].admits(left, deck.ramp())
-    prove can_take(deck, decisions[..earlier], lane, left)
   }
 }

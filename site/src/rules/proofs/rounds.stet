@@ -66,15 +66,6 @@ proof fn no_farther(count: Int, rides: Map<Port, Int>, to: Port, boats: Int, rou
   } by {
     more_boats_do_too(to, port, rides[port], count - 1, rounds)
   }
-
-  prove can_reach(to, to, count, rounds) by { more_boats_do_too(to, to, 0, count, rounds) }
-}
-
-proof fn only_one_count(to: Port, from: Port, a: Int, b: Int, rounds: [Round]) {
-  claim if takes(to, from, a, rounds) and takes(to, from, b, rounds) { a == b }
-
-  if a < b { more_boats_do_too(to, from, a, b - 1, rounds) }
-  if b < a { more_boats_do_too(to, from, b, a - 1, rounds) }
 }
 
 proof fn all_are_counted(count: Int, rides: Map<Port, Int>, to: Port, rounds: [Round]) {
@@ -84,6 +75,5 @@ proof fn all_are_counted(count: Int, rides: Map<Port, Int>, to: Port, rounds: [R
     every boats: Int { (rides.get(port) == boats) == takes(to, port, boats, rounds) }
   } by {
     no_farther(count, rides, to, boats, rounds)
-    only_one_count(to, port, boats, rides.get(port) else 0, rounds)
   }
 }

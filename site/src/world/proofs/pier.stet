@@ -22,3 +22,16 @@ proof fn same_counts(trips: [Trip], riders: [Rider], vehicle: Vehicle) {
   prove trips.map(it => it.vehicle).count(it => it == vehicle)
     == riders.map(it => it.vehicle).count(it => it == vehicle)
 }
+
+proof fn each_is_home_or_on_the_way(before: [Trip], moved: [Trip]) {
+  require before.size == moved.size and every i, it in moved { it.vehicle == before[i].vehicle }
+  claim every vehicle: Vehicle {
+    before.count(it => it.vehicle == vehicle)
+      == moved.filter(it => not it.is_over()).count(it => it.vehicle == vehicle)
+        + moved.filter(it => it.is_over()).map(it => it.vehicle).count(it => it == vehicle)
+  }
+
+  if moved.size > 0 {
+    each_is_home_or_on_the_way(before[..before.size - 1], moved[..moved.size - 1])
+  }
+}
