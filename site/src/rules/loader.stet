@@ -104,6 +104,11 @@ pub fn decide(deck: Deck, queue: [Vehicle], connections: Connections) -> List<De
     nobody_is_overtaken(result, deck, connections)
   }
 
+  // Even the choice of lane is made without looking at those behind.
+  claim every i in 0..result.size {
+    result[i].verdict == consider(deck, result[..i], queue[i], connections)
+  }
+
   var decisions = List<Decision>()
   for vehicle in queue {
     // Each verdict is settled before the next vehicle is looked at, and is never changed.
@@ -111,15 +116,20 @@ pub fn decide(deck: Deck, queue: [Vehicle], connections: Connections) -> List<De
       is_fair(decisions[i], decisions[..i], deck, connections)
     }
 
-    var verdict = Verdict.not_this_way
-    if deck.book(vehicle, connections.get(vehicle.destination)) is some(rider) {
-      verdict = find_lane(deck, decisions, rider)
+    invariant every i in 0..decisions.size {
+      decisions[i].verdict == consider(deck, decisions[..i], queue[i], connections)
     }
 
-    decisions.push(Decision { vehicle, verdict })
+    decisions.push(Decision { vehicle, verdict: consider(deck, decisions, vehicle, connections) })
   }
 
   decisions
+}
+
+// The verdict on one vehicle. This is never told who's behind it.
+fn consider(deck: Deck, ahead: [Decision], vehicle: Vehicle, connections: Connections) -> Verdict {
+  rider = deck.book(vehicle, connections.get(vehicle.destination)) else return :not_this_way
+  find_lane(deck, ahead, rider)
 }
 
 // Of the lanes that can take the rider, this prefers the least mixed, and then the tightest fit.

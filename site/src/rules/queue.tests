@@ -186,3 +186,15 @@ test "on a crowded boat too, a vehicle is only left if no lane could take it" {
   )
   expect count_fair_refusals(each(Model.all), arrivals) > 100
 }
+
+test "those who come later change nothing for those ahead, not even their lanes" (
+  model: Model,
+  ahead: List<(Kind, Port)>,
+  behind: List<(Kind, Port)>,
+) {
+  var deck = deck_bound_for(model, round[1..]), queue = Queue()
+  add(edit queue, 0, ahead)
+  var same_deck = copy deck, longer = copy queue
+  add(edit longer, ahead.size, behind)
+  expect longer.load(edit same_deck, direct)[..ahead.size] == queue.load(edit deck, direct)
+}
