@@ -13,22 +13,32 @@ stet test     # runs the tests, some of them in Chromium
 ```
 
 ## What's proved
-These hold for every boat, queue and order of calls. The claims are in site/src/rules, on types that no other code can write to.
+These hold for every boat, queue and order that the player gives. The claims are in site/src/rules and site/src/world, on types that no other code can write to, and they reach up to the whole world.
 
-- **The vehicles in a lane never exceed its length.**
+- **The vehicles in a lane never exceed its length.** That's the length that the boat's model gives the lane, through every loading and call.
 - **Nobody is parked where they would block another.** At each call, all who are booked to that port get off, and they're the ones nearest to the ramp, so nobody else has to move. Nobody gets off at any other port, however the boat's later calls are changed.
 - **No vehicle stays aboard when its boat calls at its own island.** If that island is among the calls that a boat has planned when it loads, the boat is going the vehicle's way, whatever the rounds are. The vehicle is considered in its turn, and if it sails, it gets off at the first call there.
-- **Anyone left behind is considered ahead of newcomers.** Newcomers join the back of a queue, and those who are left keep their order. Whether a vehicle sails depends on those ahead of it, and never on those behind. So it never loses its place to one from behind that's bound for the same island and is at least as long.
-- **Nobody is left behind without a reason.** A vehicle that's going the boat's way sails if, at its turn, some lane is long enough and the loader's check for traps passes there. That the check is no stricter than it needs to be is only tested.
-- **Loading loses nobody.** Each vehicle either stays in the queue or is in the lane that it was given.
+- **Other vehicles take the fewest boats that the rounds allow.** A boat that loads has planned a call at every port of its round. It's going such a vehicle's way just when one of those ports would leave it with one boat fewer to take, and only takes it to such a port. If the rounds lead to a vehicle's island, one that calls at its pier has such a port.
+- **Anyone left behind is considered ahead of newcomers.** Each pier keeps one queue for good, in the order in which vehicles joined it. Whether a vehicle sails, and in which lane, depends on those ahead of it, and never on those behind. So it never loses its place to one from behind that's bound for the same island and is at least as long.
+- **Nobody is left behind without a reason.** A vehicle that's going the boat's way sails if, at its turn, some lane is long enough, and everyone in that lane could still drive off with it parked by the ramp. Otherwise it's given the true reason.
+- **The line on the road is the queue.** Apart from those who have been called aboard, it has the same vehicles in the same order. Each verdict is given to the vehicle that it's about.
+- **Nobody is lost or copied.** Everyone who sets out is in exactly one queue, on one deck or on one road up from a pier, until they arrive at their own island. The player's orders never touch a deck. A boat that's being sold takes nobody on, and doesn't go until it's empty.
+- **The money adds up.** The coins and the prices of the boats together grow by just the fares of those who arrive. There are never more than ten boats.
+
+Where the proofs stop:
+- They say what's true of a step that ends without a panic, and not that anything ever happens. That a boat reaches its pier, loads there and leaves is only tested.
+- They take the tables as given: the lengths of vehicles and lanes, which end is ashore at each call, prices and fares.
+- They're about one world. Nothing stops page/session.stet from putting a new one in its place, and no claim says what's drawn.
+
+That a boat has a next call to sail to is checked at run time.
 
 ## What's only tested
-- Which calls a boat plans. Which boat a vehicle takes, and where it changes, when its own island isn't among those calls. The proofs take these choices as given.
-- That everyone who sets out is in exactly one place until they arrive, and that boats can always be emptied and sold, whatever the player orders.
-- That a vehicle which boards after a redraw never causes an extra call off the new round, and that a boat that's being sold loads nobody.
+- That a boat makes its round's calls in order, that a vehicle changes boats at the first of several places that are as good, and which lane the loader prefers.
+- That buying, selling and redrawing change just the boat or round that was named, that every round has a boat, and that boats can always be emptied and sold, whatever the player orders.
+- That a vehicle which boards after a redraw never causes an extra call off the new round. It's only proved that each plan keeps no such call beyond the last that someone aboard is waiting for.
 - That boats use a berth one at a time, keep off the land, and berth with the right ramp ashore.
-- Money, demand, fairs and the opening of piers.
-- That the picture follows the rules. site/src/app.tests looks in it for the sea, land, piers, rounds, boats, wakes, vehicles, dots, badges and lamps. The gulls, sheep, whale and bunting have only been looked for by eye.
+- Who stays home, demand, fairs and the opening of piers.
+- That the picture follows the rules: that vehicles stand within their lanes, and that badges and piers' cards give the loader's reason. site/src/app.tests looks in the picture for the sea, land, piers, rounds, boats, wakes, vehicles, dots, badges and lamps. The gulls, sheep, whale and bunting have only been looked for by eye.
 
 Boats edge away from each other, but nothing stops two from overlapping for a moment in a crowded sound. Frames have only been drawn by a software GPU.
 
@@ -37,13 +47,14 @@ Boats edge away from each other, but nothing stops two from overlapping for a mo
 - The loader chooses who sails in the order of the queue, and then calls them aboard in the order that the lanes need. Those who are aboard already are never moved to another lane.
 - A short vehicle may sail while a longer one that's ahead of it is left. Being considered first doesn't promise a place.
 - A boat that's going to call at a vehicle's own island is going its way, even if this pier or that island is on no round. The vehicle sails straight there, with no dot on its roof, or is left behind with the usual badge. Other vehicles go by the rounds, and take the fewest boats that they can. One that changes boats joins the next queue as a newcomer.
+- A boat's call at a pier that's off its round isn't counted as a way to travel. So there it only takes a vehicle to change boats at a port that's exactly one boat nearer by the rounds, even if another would save two.
 - If no round can take a vehicle, its pier's card says so, even if it also has a badge from a boat that left it behind.
 - Nobody leaves a queue except by boat. Islanders stay home if their road is full, if 400 vehicles are already traveling, or if no round can take them and two are already waiting for the same island.
 - A boat that's sold, or whose round is redrawn, first makes the calls that it has promised. One that's being sold takes nobody on. A boat sells for what it cost, and the fleet is limited to ten.
 - The game has no end, and isn't saved. A reload starts it again from the same morning.
 
 ## The code
-It's in site/src. Each folder builds on those above it.
+It's in site/src. Each folder builds on those above it. The lemmas for rules and world are in their proofs folders.
 
 | Folder | What's there |
 |-|-|
