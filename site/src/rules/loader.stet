@@ -104,6 +104,12 @@ pub fn decide(deck: Deck, queue: [Vehicle], connections: Connections) -> List<De
     nobody_is_overtaken(result, deck, connections)
   }
 
+  claim every decision in result {
+    if decision.verdict is :board(lane, rider) {
+      lane < deck.lanes.size and deck.lanes[lane].admits(rider, deck.ramp())
+    }
+  }
+
   // Even the choice of lane is made without looking at those behind.
   claim every i in 0..result.size {
     result[i].verdict == consider(deck, result[..i], queue[i], connections)

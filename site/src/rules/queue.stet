@@ -142,6 +142,10 @@ pub fn Queue.load(edit self, edit deck: Deck, connections: Connections) -> List<
       one_more_lane(i, decisions, vehicle)
     }
 
+    prove every rider in loader.boarders(decisions, i) {
+      (old deck.lanes)[i].admits(rider, old deck.ramp())
+    }
+
     deck.take_on(i, loader.boarders(decisions, i))
   }
 
