@@ -1,3 +1,6 @@
+import random { Rng }
+import ./fleet { Fleet }
+import ./pier { Pier }
 import ./world { World }
 
 // How far a boat's deck reaches from its middle in a direction.
@@ -37,5 +40,33 @@ test "three more Puffins on round 2 don't wait for a berth on top of each other"
   for _ in 0..6000 {
     world.step(0.1)
     overlaps.expect_to_be_brief(world.fleet.ferries)
+  }
+}
+
+// Ten boats that are all bought at once, for up to three short rounds anywhere on the chart.
+fn crowded_fleet(edit rng: Rng) -> Fleet {
+  var crowd = Fleet(9000), ports: List<Port> = Port.all
+  for _ in 0..=rng.below(3) {
+    rng.shuffle(edit ports)
+    crowd.start_round(Round(ports[..2 + rng.below(2)]), Model.all[rng.below(4)])
+  }
+
+  while crowd.ferries.size < 10 { crowd.add_boat(1 + rng.below(3), Model.all[rng.below(4)]) }
+  crowd
+}
+
+test "in any crowd, boats move smoothly, keep off the land, and never overlap for long" (
+  seed: Int,
+) {
+  var rng = random.new(seed), piers = Port.all.map(port => Pier(port)), overlaps = Overlaps {}
+  var crowd = crowded_fleet(edit rng)
+  for _ in 0..600 {
+    before = crowd.ferries.map(ferry => ferry.pose().at)
+    crowd.step(edit piers, 0.1)
+    overlaps.expect_to_be_brief(crowd.ferries)
+    for i, ferry in crowd.ferries {
+      expect (ferry.pose().at - before[i]).length() < 8
+      expect islands.offshore(ferry.pose().at) > 8
+    }
   }
 }
