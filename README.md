@@ -37,10 +37,11 @@ That a boat has a next call to sail to is checked at run time.
 - That buying, selling and redrawing change just the boat or round that was named, that every round has a boat, and that boats can always be emptied and sold, whatever the player orders.
 - That a vehicle which boards after a redraw never causes an extra call off the new round. It's only proved that each plan keeps no such call beyond the last that someone aboard is waiting for.
 - That boats use a berth one at a time, keep off the land, and berth with the right ramp ashore.
+- That two boats never overlap for as long as ten seconds. They edge away from each other, and spread out while they wait for a berth, but in a crowded sound one can still pass through another.
 - Who stays home, demand, fairs and the opening of piers.
 - That the picture follows the rules: that vehicles stand within their lanes, and that badges and piers' cards give the loader's reason. site/src/app.tests looks in the picture for the sea, land, piers, rounds, boats, wakes, vehicles, dots, badges and lamps. The gulls, sheep, whale and bunting have only been looked for by eye.
 
-Boats edge away from each other, but nothing stops two from overlapping for a moment in a crowded sound. Frames have only been drawn by a software GPU.
+Frames have only been drawn by a software GPU.
 
 ## What the brief left open
 - A boat with one ramp turns and backs in, so its last on are first ashore. A boat with two never turns. It comes in with each end by turns, so those for the next port drive through, and those for the one after back off.

@@ -68,6 +68,16 @@ pub fn Island.inland(self, at: Vec2) -> F32 {
 // Roughly how far a place is from the nearest land.
 pub fn offshore(place: Vec2) -> F32 { all_land.map(land => -land.inland(place)).min() else 0 }
 
+// A place that has been moved out to sea, if need be, to be roughly this far from all land.
+pub fn kept_offshore(place: Vec2, distance: F32) -> Vec2 {
+  var moved = place
+  for land in all_land {
+    moved += (moved - land.center).normalize_or_zero() * max(land.inland(moved) + distance, 0)
+  }
+
+  moved
+}
+
 // The island that a place is on, or just off.
 pub fn port_at(place: Vec2) -> Port? {
   Port.all.first_where(port => island(port).inland(place) > -8)

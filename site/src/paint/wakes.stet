@@ -1,5 +1,6 @@
 // The foam that a boat leaves on the part of its course that it has just sailed.
 import shading { floor, random, saturate, smoothstep, srgb }
+import ../chart/path { Pose }
 import ../world/ferry { Ferry }
 import ./shapes { Shapes, box, disc }
 
@@ -20,7 +21,7 @@ pub fn add(edit sketch: Shapes, ferry: Ferry) {
     age = behind / wake_length
     pose = voyage.course.pose_at(mark * spacing)
     opacity = strength * (1 - age) * (1 - age) * smoothstep(8, 24, mark * spacing)
-    shifted = pose.moved(0, ferry.sidestep.dot(pose.heading.perpendicular()))
+    shifted = Pose { at: pose.at + ferry.sidestep, heading: pose.heading }
     churn = disc(
       shifted.place(0, (random(seed) - 0.5) * 6),
       1.2 + age * 3 + random(seed + 1) * 1.5,

@@ -16,7 +16,7 @@ import ./voyage { Voyage }
 part proofs/ferry
 
 const rolling_speed: F32 = 14
-const widest_sidestep: F32 = 19
+const fastest_sidestep: F32 = 22
 
 // A boat that has been sold fades away while it's `leaving`.
 pub type Phase = sailing | unloading | loading | leaving
@@ -147,21 +147,40 @@ pub fn Ferry.cast_off(edit self) {
   @begin(:sailing)
 }
 
-// Edges away from boats that are too close. Near a pier it has to hold its course, and they give
-// way.
+// Edges away from boats that are too close, and otherwise comes back to its course. A boat that's
+// waiting for a berth is in no hurry to, so a crowd of them spreads out over the sound.
 fn Ferry.give_way(edit self, others: [Pose], seconds: F32) {
-  track = @voyage.track()
-  var wanted = Vec2.zero()
-  for other in others {
-    apart = @pose().at - other.at
-    side = track.heading.perpendicular()
-    push = shading.smoothstep(52, 26, apart.length()) * widest_sidestep
-    wanted += side * (if apart.dot(side) < -1 { -push } else { push })
+  (here, on_course) = (@pose().at, @voyage.track().at)
+  var velocity = if @voyage.is_held {
+    at_most(@sidestep * -0.3, 3) + toward_open_water(here)
+  } else {
+    @sidestep * -1
   }
 
-  freedom = shading.smoothstep(26, 60, min(@voyage.along, @voyage.to_go()))
-  sea_room = max(islands.offshore(track.at) - 13, 0)
-  @sidestep = @sidestep.mix(wanted, min(seconds * 1.6, 1))
-  @sidestep = @sidestep.normalize_or_zero()
-    * min(@sidestep.length(), min(widest_sidestep * freedom, sea_room))
+  for other in others {
+    // Boats that were bought together can start at the very same place.
+    away = (here - other.at).normalize() else shading.direction(F32(@id))
+    velocity += away * (shading.smoothstep(44, 16, (here - other.at).length()) * 50)
+  }
+
+  // Close to a pier it has to hold its course, and the others give way.
+  leeway = max(min((@voyage.along - 26) * 2, (@voyage.to_go() - 26) * 0.9), 0)
+  wanted = at_most(@sidestep + at_most(velocity, fastest_sidestep) * seconds, leeway)
+  @sidestep = islands.kept_offshore(on_course + wanted, 12) - on_course
+}
+
+// How fast a waiting boat backs away from the shore, and from the berths, which it mustn't be
+// crowded into.
+fn toward_open_water(place: Vec2) -> Vec2 {
+  var velocity = (islands.kept_offshore(place, 24) - place) * 2
+  for port in Port.all {
+    from_berth = place - islands.island(port).pier_head().place(15)
+    velocity += from_berth.normalize_or_zero() * (max(45 - from_berth.length(), 0) * 4)
+  }
+
+  velocity
+}
+
+fn at_most(vector: Vec2, length: F32) -> Vec2 {
+  vector.normalize_or_zero() * min(vector.length(), length)
 }
