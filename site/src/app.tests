@@ -114,6 +114,15 @@ test "a boat that's tapped is shown close up, with each vehicle on deck in its d
   expect astern.r > color_of(tab, ferry.pose().place(0, 30), close).r + 30
 }
 
+test "a tap on Morag's bow follows her" {
+  set_time_limit(5m)
+  tab = open_paused()
+  tab.set_gpu_drawing(false)
+  morag = World.under_way(1).fleet.ferries[0]
+  tap(tab, morag.pose().place(morag.hull().deck_length / 2 + 6))
+  expect tab.attribute("Follow Morag", "aria-pressed") == "true"
+}
+
 test "an island that's tapped is shown close up, with its queue, and badges on those left behind" {
   set_time_limit(5m)
   tab = open_paused()
