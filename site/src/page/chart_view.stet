@@ -47,7 +47,7 @@ fn lift(event: PointerEvent) {
   (@drawing_from, @pen) = (none, none)
   if not @pointers.lift(event) { return }
   if planner.draft is none {
-    lookout.watch(lookout.subject_at(place_of(event)))
+    lookout.watch(lookout.subject_at(place_of(event), session.world.fleet.ferries))
   } else if islands.port_at(place_of(event)) is some(port) {
     planner.toggle(port)
   }

@@ -3,6 +3,7 @@ import shading { Vec2 }
 import extra/gestures { Motion }
 import ../chart/islands
 import ../rules/ports { Port }
+import ../world/ferry { Ferry }
 import ./camera { Camera }
 import ./session
 
@@ -49,8 +50,7 @@ fn wanted_view() -> Camera {
 }
 
 // The boat or island at a place on the chart.
-pub fn subject_at(place: Vec2) -> Subject? {
-  ferries = session.world.fleet.ferries
+pub fn subject_at(place: Vec2, ferries: [Ferry]) -> Subject? {
   if ferries.first_where(ferry => (ferry.pose().at - place).length() < 18) is some(ferry) {
     return :boat(ferry.id)
   }
