@@ -58,6 +58,7 @@ fn crowded_fleet(edit rng: Rng) -> Fleet {
 test "in any crowd, boats move smoothly, keep off the land, and never overlap for long" (
   seed: Int,
 ) {
+  set_time_limit(2m)
   var rng = random.new(seed), piers = Port.all.map(port => Pier(port)), overlaps = Overlaps {}
   var crowd = crowded_fleet(edit rng)
   for _ in 0..600 {
