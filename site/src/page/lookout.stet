@@ -7,6 +7,9 @@ import ../world/ferry { Ferry }
 import ./camera { Camera }
 import ./session
 
+// A tap that misses a boat by less than this many meters still picks it.
+const near_miss: F32 = 8
+
 pub type Subject = boat(id: Int) | pier(Port)
 
 // Until the canvas has been measured, this guesses at its size.
@@ -49,11 +52,10 @@ fn wanted_view() -> Camera {
   }
 }
 
-// The boat or island at a place on the chart.
+// The nearest boat, or else the island, at a place on the chart.
 pub fn subject_at(place: Vec2, ferries: [Ferry]) -> Subject? {
-  if ferries.first_where(ferry => (ferry.pose().at - place).length() < 18) is some(ferry) {
-    return :boat(ferry.id)
-  }
+  gaps = ferries.map(ferry => (ferry.id, ferry.hull().distance_to(ferry.pose(), place)))
+  if gaps.min_by(it => it.1) is some((id, gap)) and gap < near_miss { return :boat(id) }
 
   :pier(try islands.port_at(place))
 }

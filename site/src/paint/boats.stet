@@ -38,8 +38,7 @@ pub fn add(edit sketch: Shapes, ferry: Ferry) {
 
 // A boat with one ramp has its bridge on the foredeck.
 fn add_pointed_hull(edit sketch: Shapes, pose: Pose, hull: Hull) {
-  outline =
-    box(pose.moved(4.9), hull.deck_length + 11.4, hull.deck_width + 3.4, hull_black, rounding: 1)
+  outline = box(pose.moved(hull.ahead), hull.length, hull.beam, hull_black, rounding: 1)
   add_solid(edit sketch, Shape { ..outline, bow: 15 }, 1.8)
   sketch.push(Shape { ..outline, size: outline.size - 1, color: paintwork.opaque(), bow: 14.5 })
 
@@ -53,7 +52,7 @@ fn add_pointed_hull(edit sketch: Shapes, pose: Pose, hull: Hull) {
 
 // A boat with two has its bridge on one side, out of the way of those who drive through.
 fn add_double_ended_hull(edit sketch: Shapes, pose: Pose, hull: Hull) {
-  outline = box(pose, hull.deck_length + 2.4, hull.deck_width + 5.6, hull_black, rounding: 3.4)
+  outline = box(pose, hull.length, hull.beam, hull_black, rounding: 3.4)
   add_solid(edit sketch, outline, 1.8)
   sketch.push(Shape { ..outline, size: outline.size - 1, color: paintwork.opaque(), rounding: 3 })
 
