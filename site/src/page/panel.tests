@@ -24,3 +24,12 @@ test "a deck plan has a tile for each vehicle aboard, in its destination's color
   expect tab.count(css("{plan} .tile.port-samphire")) == 2
   expect tab.count(css("{plan} .sticker.port-harebell")) == 2
 }
+
+test "a zoom stops following a boat, and its button then follows it again" {
+  tab = open_tab("/")
+  tab.click("Follow Isla")
+  tab.click("Zoom in")
+  expect tab.attribute("Follow Isla", "aria-pressed") == "false"
+  tab.click("Follow Isla")
+  expect tab.attribute("Follow Isla", "aria-pressed") == "true"
+}
