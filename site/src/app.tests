@@ -182,6 +182,44 @@ test "a drag on the sea moves the chart, and draws nothing" {
   expect (after.x - before.x, after.y - before.y) == (60, -30) and tab.count(css(".draft")) == 0
 }
 
+type Steering = nothing | button | key | wheel | drag
+
+fn steer(tab: BrowserTab, how: Steering) {
+  match how {
+    :nothing => {}
+    :button => tab.click("Zoom out")
+    :key => tab.press("i")
+    :wheel => tab.scroll_by(css("canvas"), 0, 100)
+    :drag => {
+      tab.point_at(css("canvas"), 450, 350)
+      tab.pointer_down()
+      tab.point_at(css("canvas"), 500, 400)
+      tab.pointer_up()
+    }
+  }
+}
+
+test "however the chart is moved, the panel shows a boat as followed just when it is" {
+  set_time_limit(5m)
+  tab = open_paused()
+  tab.set_gpu_drawing(false)
+  for how in Steering.all {
+    tab.press("escape")
+    tab.click("Follow Isla")
+    wait(4s)
+    steer(tab, how)
+
+    // Isla is under way all this while, so the islands slide past if she's being followed.
+    before = tab.bounding_box("Gorse")
+    tab.click("Play")
+    wait(500ms)
+    tab.click("Pause")
+    is_followed = tab.bounding_box("Gorse") != before
+    expect (tab.attribute("Follow Isla", "aria-pressed") == "true") == is_followed
+    expect is_followed == (how == :nothing)
+  }
+}
+
 test "night falls and the lamps are lit, while arrivals mount up and Thrift's pier opens" {
   set_time_limit(5m)
   tab = open_paused()
