@@ -22,9 +22,11 @@ var is_steered = false
 // Watching nothing shows the whole chart.
 pub fn watch(chosen: Subject?) { (@subject, @is_steered) = (chosen, false) }
 
+// This stops following a boat, but leaves a pier's card open.
 pub fn steer(motion: Motion) {
   @camera.follow(motion)
   @is_steered = true
+  if @subject is some(:boat(_)) { @subject = none }
 }
 
 pub fn zoom(factor: F64) {
