@@ -1,4 +1,4 @@
-import test_tabs { open_tab, role }
+import test_tabs { css, open_tab, role }
 
 with test_tabs
 
@@ -12,4 +12,12 @@ test "the keys draw a round, cancel it, pause, and open the help" {
   expect tab.attribute("Pause", "aria-pressed") == "true"
   tab.press("?")
   expect tab.has_text(role(:dialog), "Nobody can overtake in a deck lane.")
+}
+
+test "N doesn't throw away a round that's being redrawn" {
+  tab = open_tab("/")
+  tab.click("Redraw round 1")
+  for name in ["Gorse", "Rowan"] { tab.press_in(name, "enter") }
+  tab.press("n")
+  expect tab.texts(css(".draft h2, .draft li")) == ["Redraw round 1", "Gorse", "Rowan"]
 }
