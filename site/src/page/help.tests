@@ -21,3 +21,14 @@ test "N doesn't throw away a round that's being redrawn" {
   tab.press("n")
   expect tab.texts(css(".draft h2, .draft li")) == ["Redraw round 1", "Gorse", "Rowan"]
 }
+
+test "a draft outlasts every key but the one that cancels it" {
+  command = each(commands)
+  (start, title) = each(("Draw a round", "A new round"), ("Redraw round 2", "Redraw round 2"))
+  tab = open_tab("/")
+  tab.click(start)
+  for name in ["Samphire", "Rowan"] { tab.press_in(name, "enter") }
+  tab.press(command.keys)
+  kept: List<Text> = if command.id == :back { [] } else { [title, "Samphire", "Rowan"] }
+  expect tab.texts(css(".draft h2, .draft li")) == kept
+}
