@@ -10,8 +10,9 @@ import ./session
 
 pub var draft: Draft? = none
 
+// A draft that's under way is kept, since only finishing or canceling it may end it.
 pub fn begin(replaces: Int? = none) {
-  @draft = Draft { replaces }
+  if @draft is none { @draft = Draft { replaces } }
   lookout.watch(none)
 }
 
