@@ -169,6 +169,21 @@ test "a drag across islands draws a round, which stays on the water once it has 
   expect 3 < dashes(tab, :samphire, :rowan) < 12
 }
 
+test "a redraw that's canceled in the middle of a drag stays canceled" {
+  set_time_limit(5m)
+  tab = open_paused()
+  tab.set_gpu_drawing(false)
+  tab.click("Redraw round 1")
+  point_at(tab, islands.island(:rowan).center)
+  tab.pointer_down()
+  point_at(tab, islands.island(:gorse).center)
+  expect tab.texts(css(".draft li")) == ["Rowan", "Gorse"]
+  tab.press("escape")
+  point_at(tab, islands.island(:gorse).center + vec2(2, 2))
+  tab.pointer_up()
+  expect tab.texts(css(".draft h2")).is_empty()
+}
+
 test "a drag on the sea moves the chart, and draws nothing" {
   set_time_limit(5m)
   tab = open_paused()
