@@ -184,6 +184,35 @@ test "a redraw that's canceled in the middle of a drag stays canceled" {
   expect tab.texts(css(".draft h2")).is_empty()
 }
 
+fn drag_over(tab: BrowserTab, ports: [Port]) {
+  for port in ports { point_at(tab, islands.island(port).center) }
+}
+
+test "however a draft ends during a drag, the rest of that drag does nothing, and the next draws" {
+  set_time_limit(5m)
+  (is_redraw, ending) = (each(false, true), each("Escape", "Cancel", "Finish"))
+  tab = open_tab("/")
+  tab.resize(1240, 700)
+  if is_redraw { tab.click("Redraw round 1") }
+  drag_over(tab, [:rowan])
+  tab.pointer_down()
+  drag_over(tab, [:gorse])
+  match ending {
+    "Escape" => tab.press("escape")
+    "Cancel" => tab.press_in("Cancel", "enter")
+    else => tab.press_in(if is_redraw { "Use this round" } else { "Puffin" }, "enter")
+  }
+
+  before = (tab.screen(), tab.bounding_box("Gorse"))
+  drag_over(tab, [:harebell, :samphire])
+  tab.pointer_up()
+  expect tab.count(css(".draft")) == 0 and (tab.screen(), tab.bounding_box("Gorse")) == before
+
+  tab.pointer_down()
+  drag_over(tab, [:gorse])
+  expect tab.texts(css(".draft h2, .draft li")) == ["A new round", "Samphire", "Gorse"]
+}
+
 test "a drag on the sea moves the chart, and draws nothing" {
   set_time_limit(5m)
   tab = open_paused()
