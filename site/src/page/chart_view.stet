@@ -38,7 +38,10 @@ fn press(event: PointerEvent) {
 fn drag(event: PointerEvent) {
   motion = @pointers.move(event) else return
   first = @drawing_from else return lookout.steer(motion)
-  planner.pass_over(first)
+
+  // Only a drag's first move may begin a draft, or one that has just been ended would come back.
+  if @pen is none { planner.pass_over(first) }
+  if planner.draft is none { return }
   @pen = place_of(event)
   if islands.port_at(place_of(event)) is some(port) { planner.pass_over(port) }
 }
