@@ -3,7 +3,7 @@
 Car ferries in a small archipelago, written in Stet and drawn in the browser by WebGPU. Each vehicle is the color of the island that it's bound for. Nobody can overtake in a deck lane, so at each pier a loader packs the queue in port order, and those who don't fit trail back up the island's road. Days and nights pass, fairs draw crowds, and three outer piers open as more vehicles arrive.
 
 - **Drag from island to island** to draw a round, or press "Draw a round" and pick them. Then choose a boat, with a ramp at one end or at both.
-- **Tap a boat** to follow it, or **an island** to see who's waiting there and why. Drag the sea to move the chart, and scroll or pinch to zoom. Either stops following a boat.
+- **Tap a boat** to follow it, or **an island** to see who's waiting there and why. Drag the sea to move the chart, or Tab to it and use the arrow keys, and scroll or pinch to zoom. Either stops following a boat.
 - **Spend the fares** on more boats, redraw rounds, or sell boats. "How to play" lists the keys.
 
 ```sh

@@ -63,6 +63,7 @@ dialog h2 { margin-bottom: 14px; font-size: 20px; }
 /* The chart */
 .chart { position: relative; overflow: clip; background: #14506e; user-select: none; }
 canvas { position: absolute; inset: 0; width: 100%; height: 100%; touch-action: none; }
+canvas:focus-visible { outline: 2px solid white; outline-offset: -4px; }
 .notice { position: absolute; inset: 45% 0 auto; text-align: center; color: white; }
 
 .clock { position: absolute; top: 12px; right: 12px; display: flex; align-items: center; gap: 10px; padding: 4px 4px 4px 12px; border-radius: 10px; background: var(--paper); box-shadow: 0 2px 10px #0004; font-weight: 600; font-variant-numeric: tabular-nums; }

@@ -61,6 +61,13 @@ fn abandon(event: PointerEvent) {
   @pointers.cancel(event)
 }
 
+fn steer_by_key(event: KeyEvent) {
+  size = lookout.camera.size.to_f64()
+  motion = gestures.key(event, size.x, size.y) else return
+  event.prevent_default()
+  lookout.steer(motion)
+}
+
 fn choose(port: Port) {
   if planner.draft is none { lookout.watch(:pier(port)) } else { planner.toggle(port) }
 }
@@ -74,12 +81,14 @@ pub view Chart(on.mount: HTMLCanvasElement, children: view()) {
   <div class="chart">
     <canvas
       role="img"
+      tabindex="0"
       aria-label="Seven islands, with ferries sailing between them and vehicles queuing on their roads"
       on.mount={on.mount(element)}
       on.pointerdown={press(event)}
       on.pointermove={drag(event)}
       on.pointerup={lift(event)}
       on.pointercancel={abandon(event)}
+      on.keydown={steer_by_key(event)}
       on.wheel.prevent={lookout.steer(gestures.wheel(event, always_zooms: true))}
     ></canvas>
     for port in Port.all {

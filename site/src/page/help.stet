@@ -55,6 +55,7 @@ pub view Help() {
         "A boat with two comes straight in, and those for the next port drive through."
       </p>
       <p>"Arrivals pay for more boats, and open the outer piers. A boat sells for what it cost."</p>
+      <p>"To move the chart without a pointer, Tab to it and use the arrow keys."</p>
       <shortcuts.Sheet commands={commands}/>
       <footer>
         <button class="primary" on.click={@is_open = false}>"Back to the boats"</button>
