@@ -1,7 +1,9 @@
 // These look at the picture itself. The page is paused before its first frame, so it shows the same
 // world as `World.under_way(1)`, and that says where each thing should be.
 import shading { Vec2, vec2 }
-import test_tabs { BrowserTab, TestColor, becomes_true, css, open_blank_tab, open_tab, wait }
+import test_tabs {
+  BoundingBox, BrowserTab, TestColor, becomes_true, css, open_blank_tab, open_tab, wait,
+}
 import ./chart/islands
 import ./chart/landmarks
 import ./chart/seaways
@@ -277,6 +279,29 @@ test "night falls and the lamps are lit, while arrivals mount up and Thrift's pi
   expect color_of(tab, open_sea).g < sea_by_day.g * 6 / 10
   expect color_of(tab, lighthouse).r > rock_by_day.r * 8 / 10
   expect tab.texts(css(".sign.trouble")) == ["Thrift No boat calls"]
+}
+
+// The game is paused on its second day, by when the queues are long and have several reasons.
+fn open_with_long_queues() -> BrowserTab {
+  tab = open_paused()
+  tab.set_gpu_drawing(false)
+  tab.click("Fast forward")
+  wait(70s)
+  tab.click("Pause")
+  tab
+}
+
+fn is_on_chart(tab: BrowserTab, part: BoundingBox) -> Bool {
+  chart = tab.bounding_box(css(".chart"))
+  chart.y <= part.y and part.y + part.height <= chart.y + chart.height
+}
+
+test "on a phone that's held sideways, the card of a busy pier isn't cut off" {
+  set_time_limit(5m)
+  tab = open_with_long_queues()
+  tab.resize(740, 360)
+  tab.press_in("Harebell", "enter")
+  expect is_on_chart(tab, tab.bounding_box(css(".sheet")))
 }
 
 // Plays on until the panel says that Morag is doing this.
