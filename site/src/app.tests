@@ -304,6 +304,22 @@ test "on a phone that's held sideways, the card of a busy pier isn't cut off" {
   expect is_on_chart(tab, tab.bounding_box(css(".sheet")))
 }
 
+test "on any screen, each pier's card can be closed, and read to its last line" {
+  set_time_limit(5m)
+  tab = open_with_long_queues()
+  for (width, height) in [(480, 280), (568, 320), (320, 480), (390, 660), (740, 360), (1240, 700)] {
+    tab.resize(width, height)
+    for port in Port.all[..5] {
+      tab.press_in(port.title, "enter")
+      expect is_on_chart(tab, tab.bounding_box("Close"))
+      tab.scroll_by(css(".sheet"), 0, 2000)
+      lines = tab.bounding_boxes(css(".sheet p, .sheet li"))
+      expect is_on_chart(tab, lines[lines.size - 1])
+      tab.press("escape")
+    }
+  }
+}
+
 // Plays on until the panel says that Morag is doing this.
 fn wait_for_morag(tab: BrowserTab, doing: Str) {
   expect becomes_true(1m, () => tab.texts(css("[aria-label='Follow Morag'] small")) == [doing])
