@@ -75,7 +75,7 @@ canvas:focus-visible { outline: 2px solid white; outline-offset: -4px; }
 .sign.closed .name { background: #101820b0; color: color-mix(in srgb, var(--port) 70%, white); box-shadow: none; }
 .sign.trouble small { background: #a82818; font-weight: 700; }
 
-.sheet { position: absolute; top: 12px; left: 12px; display: grid; gap: 8px; width: min(380px, 100% - 250px); padding: 10px 14px 14px; border-radius: 12px; background: var(--paper); box-shadow: 0 4px 20px #0006; z-index: 2; }
+.sheet { position: absolute; top: 12px; left: 12px; display: grid; gap: 8px; width: min(380px, 100% - 250px); max-height: calc(100% - 24px); overflow-y: auto; padding: 10px 14px 14px; border-radius: 12px; background: var(--paper); box-shadow: 0 4px 20px #0006; z-index: 2; }
 .sheet header { display: flex; align-items: center; justify-content: space-between; }
 .sheet p { margin: 0; }
 
