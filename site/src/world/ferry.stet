@@ -28,7 +28,7 @@ pub type Phase = sailing | unloading | loading | leaving
 pub type Ferry {
   pub readonly id: Int,
   pub readonly model: Model,
-  pub route: Int?,
+  pub readonly route: Int?,
   pub readonly deck: Deck,
   pub voyage: Voyage,
   pub readonly slack: List<F32>,
@@ -42,6 +42,8 @@ pub type Ferry {
   // A boat is never sold with anyone aboard.
   claim if @phase == :leaving { @deck.is_empty() }
   claim every method { @id == old @id and @model == old @model }
+  // A boat keeps its round's number until it's put up for sale, and that can't be undone.
+  claim every method { @route == old @route or @route is none }
   // Nobody gets on, gets off or is moved, except by loading at a pier and by making a call.
   claim every method except [load_from, berth] {
     @deck.lanes == old @deck.lanes
@@ -105,11 +107,14 @@ pub fn Ferry.berth(edit self) -> List<Rider> {
 
 // Takes on those whom the loader chooses, and returns what it decided for each in the queue.
 pub fn Ferry.load_from(edit self, edit waiting: Queue, connections: Connections) -> List<Decision> {
-  proved require @phase == :loading
+  // This is the only way aboard, so a boat that's being sold takes nobody on.
+  proved require @phase == :loading and @route is not none
   claim waiting.is_loaded(old waiting, @deck, old @deck, connections, result)
 
   waiting.load(edit @deck, connections)
 }
+
+pub fn Ferry.retire(edit self) { @route = none }
 
 pub fn Ferry.is_gone(self) -> Bool { @phase == :leaving and @opacity == 0 }
 

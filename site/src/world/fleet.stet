@@ -90,7 +90,7 @@ pub fn Fleet.redraw(edit self, number: Int, round: Round) {
 // The boat takes on nobody else. Once it's empty, it's sold for what it cost.
 pub fn Fleet.retire(edit self, id: Int) {
   for edit ferry in @ferries {
-    if ferry.id == id { ferry.route = none }
+    if ferry.id == id { ferry.retire() }
   }
 
   worked = @ferries.filter_map(ferry => ferry.route)
@@ -160,6 +160,7 @@ fn release_berths(edit piers: [Pier], gone: [Ferry]) {
 // `round` is none for a boat that's retiring.
 fn work(edit ferry: Ferry, edit piers: [Pier], round: Round?, all_rounds: [Round], seconds: F32) {
   proved require is_in_port_order(piers)
+  proved require round is none or ferry.route is not none
   claim has_same_queues(piers, old piers)
   claim every vehicle: Vehicle {
     places_of(vehicle, [ferry], piers) == places_of(vehicle, [old ferry], old piers)
@@ -206,6 +207,7 @@ fn load(
 ) -> ignorable List<Decision> {
   proved require ferry.phase == :unloading and ferry.port() == pier.port
   proved require pier.boarding.is_empty()
+  proved require worked is none or ferry.route is not none
   claim loses_nobody(pier, ferry, old pier, old ferry)
 
   // A boat that's being sold takes nobody on. Any other considers the whole queue.

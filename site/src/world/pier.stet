@@ -127,6 +127,7 @@ pub fn Pier.load(
   connections: Connections,
 ) -> ignorable List<Decision> {
   proved require ferry.phase == :loading and ferry.port() == @port and @boarding.is_empty()
+  proved require ferry.route is not none
   claim loses_nobody(self, ferry, old self, old ferry)
   claim @queue.is_loaded(old @queue, ferry.deck, old ferry.deck, connections, result)
   claim @line.has_heard(old @line, result)
