@@ -40,9 +40,10 @@ pub fn Demand.traveler(edit self, from: Port, season: Season, seconds: F64) -> V
   claim if result is some(vehicle) { old @next_id <= vehicle.id < @next_id }
 
   if not @rng.chance(trips_per_second(from, season) * seconds) { return none }
-  kind = Kind.all[try @rng.weighted(Kind.all.map(share))]
+  kind = Kind.all[@rng.weighted(Kind.all.map(share)) else panic("some kind has a share")]
   others = season.open_ports.filter(port => port != from)
-  destination = others[try @rng.weighted(others.map(port => appeal(port, season)))]
+  chosen = @rng.weighted(others.map(port => appeal(port, season)))
+  destination = others[chosen else panic("several piers are always open")]
   @next_id += 1
   Vehicle { id: @next_id - 1, kind, destination }
 }

@@ -73,7 +73,8 @@ pub fn Fleet.add_boat(edit self, number: Int, model: Model) {
   if not @can_buy(model) { return }
   route = @route(number) else return
   others = @ferries.filter(ferry => ferry.route == number).map(ferry => ferry.pose().at)
-  leg = route.legs.max_by(leg => others.map(at => leg.distance_to(at)).min() else 0) else return
+  leg = route.legs.max_by(leg => others.map(at => leg.distance_to(at)).min() else 0)
+    else panic("a round has at least two legs")
   ferry = Ferry(@boats_bought + 1, model, number, leg.from, leg.to)
   @ferries.push(ferry)
   @boats_bought += 1

@@ -11,7 +11,8 @@ pub data Hull { deck_length: F32, deck_width: F32, length: F32, beam: F32, ahead
 
 pub fn Hull.of(model: Model) -> Hull {
   lanes = models.lane_lengths(model)
-  (deck_length, deck_width) = (F32(lanes.max() else 0), F32(lanes.size) * lane_width)
+  deck_length = F32(lanes.max() else panic("every model has lanes"))
+  deck_width = F32(lanes.size) * lane_width
   (length, beam, ahead) = match model.ramps {
     :one_end => (deck_length + 11.4, deck_width + 3.4, F32(4.9))
     :both_ends => (deck_length + 2.4, deck_width + 5.6, F32(0))
