@@ -38,7 +38,7 @@ That a boat has a next call to sail to is checked at run time.
 - That buying, selling and redrawing change just the boat or round that was named, that every round has a boat, and that boats can always be emptied and sold, whatever the player orders.
 - That a vehicle which boards after a redraw never causes an extra call off the new round. It's only proved that each plan keeps no such call beyond the last that someone aboard is waiting for.
 - That boats use a berth one at a time, keep off the land, and berth with the right ramp ashore.
-- That two boats never overlap for as long as ten seconds. They edge away from each other, and spread out while they wait for a berth, but in a crowded sound one can still pass through another.
+- That two boats' decks never overlap for as long as ten seconds. Boats edge away from each other, and spread out while they wait for a berth, but in a crowded sound one can still pass through another.
 - Who stays home, demand, fairs and the opening of piers.
 - That a tap picks the boat that's under it, that only finishing or canceling ends a round that's being drawn, and that piers' cards can be read on small screens.
 - That the picture follows the rules: that vehicles stand within their lanes, and that badges and piers' cards give the loader's reason. site/src/app.tests looks in the picture for the sea, land, piers, rounds, boats, wakes, vehicles, dots, badges and lamps. The gulls, sheep, whale and bunting have only been looked for by eye.
@@ -52,7 +52,7 @@ Frames have only been drawn by a software GPU.
 - A boat that's going to call at a vehicle's own island is going its way, even if this pier or that island is on no round. The vehicle sails straight there, with no dot on its roof, or is left behind with the usual badge. Other vehicles go by the rounds, and take the fewest boats that they can. One that changes boats joins the next queue as a newcomer.
 - A boat's call at a pier that's off its round isn't counted as a way to travel. So there it only takes a vehicle to change boats at a port that's exactly one boat nearer by the rounds, even if another would save two. If the pier is on no round at all, it takes nobody to change boats, even with room to spare, and they wait until a round calls there again.
 - If no round can take a vehicle, its pier's card says so, even if it also has a badge from a boat that left it behind.
-- Nobody leaves a queue except by boat. Islanders stay home if their road is full, if 400 vehicles are already traveling, or if no round can take them and two are already waiting for the same island. Those who change boats join a queue even if its road is full, so a jam at one pier can use up the 400 and keep people at home on every island.
+- Nobody leaves a queue except by boat. Islanders stay home if their road is full, if 400 vehicles are already traveling, or if no round can take them and two are already waiting for the same island. Those who change boats join a queue even if its road is full, so a jam at one pier can take up much of the 400, and keep people at home on every island.
 - A boat that's sold, or whose round is redrawn, first makes the calls that it has promised. One that's being sold takes nobody on. A boat sells for what it cost, and the fleet is limited to ten. A sale can't be undone, and selling a round's last boat ends that round at once.
 - The game has no end, and isn't saved. A reload starts it again from the same morning.
 

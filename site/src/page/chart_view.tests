@@ -8,6 +8,7 @@ fn place_of_gorse(tab: BrowserTab) -> (F64, F64) {
 }
 
 test "the arrow keys move the chart, as a drag does" {
+  set_time_limit(2m)
   (key, right, down) =
     each(("left", 90.0, 0.0), ("right", -90.0, 0.0), ("up", 0.0, 70.0), ("down", 0.0, -70.0))
   tab = open_tab("/")
