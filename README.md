@@ -52,9 +52,12 @@ Frames have only been drawn by a software GPU.
 - A boat that's going to call at a vehicle's own island is going its way, even if this pier or that island is on no round. The vehicle sails straight there, with no dot on its roof, or is left behind with the usual badge. Other vehicles go by the rounds, and take the fewest boats that they can. One that changes boats joins the next queue as a newcomer.
 - A boat's call at a pier that's off its round isn't counted as a way to travel. So there it only takes a vehicle to change boats at a port that's exactly one boat nearer by the rounds, even if another would save two. If the pier is on no round at all, it takes nobody to change boats, even with room to spare, and they wait until a round calls there again.
 - If no round can take a vehicle, its pier's card says so, even if it also has a badge from a boat that left it behind.
-- Nobody leaves a queue except by boat. Islanders stay home if their road is full, if 400 vehicles are already traveling, or if no round can take them and two are already waiting for the same island. Those who change boats join a queue even if its road is full, so a jam at one pier can take up much of the 400, and keep people at home on every island.
-- A boat that's sold, or whose round is redrawn, first makes the calls that it has promised. One that's being sold takes nobody on. A boat sells for what it cost, and the fleet is limited to ten. A sale can't be undone, and selling a round's last boat ends that round at once.
-- The game has no end, and isn't saved. A reload starts it again from the same morning.
+- Nobody leaves a queue except by boat. Islanders stay home if their road is full, if the road is full at a pier where they might change boats, if 400 vehicles are already traveling, or if no round can take them and two are already waiting for the same island.
+- They might change boats at any pier where some journey by the fewest boats changes, whether that's its first change or a later one. Someone who needs one boat, or whom no round can take, has no such pier. It's judged once, by the rounds as they are when they would set out. After that they carry on, and join the back of the queue where they change, even if its road is full. While a road is full, its pier's card says whom that keeps at home.
+- When the limit of 400 keeps someone home, the panel says so, until it has kept nobody home for ten seconds of the world's time. Someone who would have stayed home anyway, as for a full road, isn't counted as kept by the limit.
+- A boat that's sold, or whose round is redrawn, first makes the calls that it has promised. One that's being sold takes nobody on. A boat sells for what it cost, and the fleet is limited to ten. A sale can't be undone.
+- Selling a round's last boat ends that round, so a dialog asks first, and she works as usual until the player confirms. Boats that are being sold don't count as a round's boats. Any other sale takes one press.
+- The game has no end, and isn't saved. A reload starts it again from the same morning. Once the player has started or redrawn a round, or bought or sold a boat, the browser asks before the page is reloaded, closed or left.
 
 ## The code
 It's in site/src. Each folder builds on those above it. The lemmas for rules and world are in their proofs folders.
