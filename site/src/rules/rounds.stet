@@ -79,6 +79,28 @@ fn reach(edit rides: Map<Port, Int>, round: Round, count: Int) {
 
 pub fn has_way(from: Port, to: Port, rounds: [Round]) -> Bool { rides_to(to, rounds).has(from) }
 
+// Whether some journey by the fewest boats is made of one to this port, and another on from it.
+pub spec fn is_change(port: Port, from: Port, to: Port, rounds: [Round]) -> Bool {
+  port != from and port != to and any before: Int {
+    any after: Int {
+      can_reach(port, from, before, rounds)
+        and can_reach(to, port, after, rounds)
+        and takes(to, from, before + after, rounds)
+    }
+  }
+}
+
+// Whether a vehicle might change boats at this port, on its way between two others.
+pub fn might_change_at(port: Port, from: Port, to: Port, rounds: [Round]) -> Bool {
+  claim result == is_change(port, from, to, rounds)
+
+  if port == from or port == to { return false }
+  rides = rides_to(to, rounds)
+  before = rides_to(port, rounds).get(from) else return false
+  after = rides.get(port) else return false
+  rides.get(from) == before + after
+}
+
 // Whether a vehicle that went from `here` to `port` would then need one boat fewer.
 pub spec fn is_nearer(port: Port, here: Port, destination: Port, rounds: [Round]) -> Bool {
   any boats: Int {

@@ -66,3 +66,52 @@ test "of two places to change that are as good, a vehicle takes the first that t
   expect connections(:rowan, [:gorse, :harebell, :samphire], rounds).get(:thrift) == :harebell
   expect connections(:rowan, [:samphire, :harebell, :gorse], rounds).get(:thrift) == :samphire
 }
+
+fn changes(from: Port, to: Port, rounds: [Round]) -> List<Port> {
+  Port.all.filter(port => might_change_at(port, from, to, rounds))
+}
+
+test "someone who needs one boat, or whom no round can take, changes nowhere" {
+  expect changes(:rowan, :harebell, [west, east]).is_empty()
+  expect changes(:rowan, :thrift, [west, east]).is_empty()
+  expect changes(:rowan, :gorse, []).is_empty()
+}
+
+test "later changes count, and ports where the boat only calls don't" {
+  expect changes(:rowan, :thrift, [west, east, far_east]) == [Port.harebell, Port.samphire]
+}
+
+test "each journey by the fewest boats counts, and no longer one does" {
+  middle: Round = [:gorse, :harebell, :samphire]
+  expect changes(:rowan, :samphire, [west, middle]) == [Port.gorse, Port.harebell]
+  expect changes(:rowan, :samphire, [west, middle, [:rowan, :samphire]]).is_empty()
+}
+
+// Every journey by the fewest boats, as the ports where it starts, changes and ends.
+fn shortest_journeys(from: Port, to: Port, rounds: [Round]) -> List<List<Port>> {
+  var journeys: List<List<Port>> = [[from]]
+  while not journeys.is_empty() and not journeys.any(journey => journey.has(to)) {
+    journeys = journeys.flat_map(journey => {
+      here = journey[journey.size - 1]
+      Port.all
+        .filter(port => not journey.has(port) and rounds.any(it => it.has(here) and it.has(port)))
+        .map(port => journey + [port])
+    })
+  }
+
+  journeys.filter(journey => journey.has(to))
+}
+
+// Short rounds make for journeys with several changes.
+test "the places to change are those in a plain list of the journeys" (
+  drawn: List<(Port, Port, Port?)>,
+) {
+  rounds = drawn.filter_map(((a, b, c)) => Round.of([some(a), some(b), c].filter_map(it => it)))
+  for from in Port.all {
+    for to in Port.all {
+      journeys = shortest_journeys(from, to, rounds)
+      expect changes(from, to, rounds)
+        == Port.all.filter(port => port != from and port != to and journeys.any(it => it.has(port)))
+    }
+  }
+}
