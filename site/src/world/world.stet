@@ -113,12 +113,17 @@ fn World.set_out(edit self, from: Port, vehicle: Vehicle) {
   }
 }
 
-// Islanders stay at home if the queue reaches their door. If no boat can take them, only a few
-// hopeful ones go down to the pier, so that they don't crowd out everyone else.
+// Islanders stay at home if the queue reaches their door, or if the road is full where they might
+// change boats. If no boat can take them, only a few hopeful ones go down to the pier, so that they
+// don't crowd out everyone else.
 fn World.is_worth_trying(self, from: Port, to: Port) -> Bool {
-  pier = @pier(from)
+  (pier, all_rounds) = (@pier(from), @fleet.rounds())
   if pier.is_jammed() or @tally.traveling() >= most_travelers { return false }
-  rounds.has_way(from, to, @fleet.rounds())
+  if @piers.any(it => it.is_jammed() and rounds.might_change_at(it.port, from, to, all_rounds)) {
+    return false
+  }
+
+  rounds.has_way(from, to, all_rounds)
     or pier.queue.vehicles.count(other => other.destination == to) < most_hopefuls
 }
 
