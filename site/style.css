@@ -78,6 +78,7 @@ canvas:focus-visible { outline: 2px solid white; outline-offset: -4px; }
 .sheet { position: absolute; top: 12px; left: 12px; display: grid; gap: 8px; width: min(380px, 100% - 250px); max-height: calc(100% - 24px); overflow-y: auto; padding: 10px 14px 14px; border-radius: 12px; background: var(--paper); box-shadow: 0 4px 20px #0006; z-index: 2; }
 .sheet header { display: flex; align-items: center; justify-content: space-between; }
 .sheet p { margin: 0; }
+.sheet .jam { color: #a82818; font-weight: 600; }
 
 .queue { display: flex; flex-wrap: wrap; gap: 4px 2px; padding: 5px; border-radius: 5px; background: #454b55; }
 .queue:empty, .reasons:empty { display: none; }

@@ -320,6 +320,27 @@ test "on any screen, each pier's card can be closed, and read to its last line" 
   }
 }
 
+test "a pier's card says who's kept at home just while its sign says that the road is full" {
+  set_time_limit(5m)
+  tab = open_paused()
+  tab.set_gpu_drawing(false)
+  tab.click("Sell Morag")
+  tab.press_in("Harebell", "enter")
+  expect tab.count(css(".sheet .jam")) == 0
+  tab.click("Fast forward")
+  expect becomes_true(1m, () => tab.count(css(".port-harebell.trouble")) == 1)
+  tab.click("Pause")
+  expect tab.texts(css(".port-harebell.trouble small")) == ["Road full"]
+  expect tab.texts(css(".sheet .jam")) == [
+    "The road is full. That keeps at home both Harebell's own islanders "
+      + "and those who would change boats here.",
+  ]
+
+  tab.click("Fast forward")
+  expect becomes_true(1m, () => tab.count(css(".port-harebell.trouble")) == 0)
+  expect tab.count(css(".sheet .jam")) == 0
+}
+
 // Plays on until the panel says that Morag is doing this.
 fn wait_for_morag(tab: BrowserTab, doing: Str) {
   expect becomes_true(1m, () => tab.texts(css("[aria-label='Follow Morag'] small")) == [doing])

@@ -54,6 +54,10 @@ pub view Help() {
         "A boat with one ramp has to turn and back in, and its last on are first ashore. "
         "A boat with two comes straight in, and those for the next port drive through."
       </p>
+      <p>
+        "While a pier's road is full, that keeps at home both its own islanders "
+        "and those who would change boats there."
+      </p>
       <p>"Arrivals pay for more boats, and open the outer piers. A boat sells for what it cost."</p>
       <p>"To move the chart without a pointer, Tab to it and use the arrow keys."</p>
       <shortcuts.Sheet commands={commands}/>

@@ -14,6 +14,15 @@ test "the keys draw a round, cancel it, pause, and open the help" {
   expect tab.has_text(role(:dialog), "Nobody can overtake in a deck lane.")
 }
 
+test "How to play says whom a full road keeps at home" {
+  tab = open_tab("/")
+  tab.click("How to play")
+  expect tab.is_visible(
+    "While a pier's road is full, that keeps at home both its own islanders "
+      + "and those who would change boats there."
+  )
+}
+
 test "N doesn't throw away a round that's being redrawn" {
   tab = open_tab("/")
   tab.click("Redraw round 1")

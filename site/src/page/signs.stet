@@ -45,6 +45,12 @@ pub view PierCard(port: Port) {
       </button>
     </header>
     <p>{@report.summary()}</p>
+    if @report.is_jammed {
+      <p class="jam">
+        "The road is full. That keeps at home both {port.title}'s own islanders "
+        "and those who would change boats here."
+      </p>
+    }
     <div class="queue" aria-hidden="true">
       for queued in @report.queue {
         <i
