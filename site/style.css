@@ -27,6 +27,7 @@ main { position: fixed; inset: 0; display: grid; grid-template-columns: 340px mi
 h1 { margin: 0; font: italic 700 26px/1.1 Georgia, "Liberation Serif", serif; color: #14506e; }
 h2 { margin: 0; font-size: 15px; }
 
+.panel > .alert { position: sticky; bottom: 0; margin: 0; }
 .panel > footer { margin-top: auto; color: var(--muted-foreground); }
 .panel > footer p { margin: 0 0 2px; }
 .help { width: min(560px, 100% - 20px); }

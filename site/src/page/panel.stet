@@ -15,6 +15,10 @@ pub view Panel() {
     <h1>"Last On, First Ashore"</h1>
     <Figures/>
     if planner.draft is some(draft) { <DraftCard shown={draft}/> } else { <Rounds/> }
+    if session.world.is_overcrowded() {
+      // This comes after the boats, so that it never moves a Sell button from under the pointer.
+      <p class="alert warning" role="alert">"Too many are traveling for anyone else to set out."</p>
+    }
     <footer>
       <p>"Drag from island to island to draw a round. Tap a boat or an island to watch it."</p>
       <button class="link" on.click={help.open()}>"How to play"</button>

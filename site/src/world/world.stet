@@ -12,6 +12,10 @@ import ./tally { Tally }
 const most_travelers = 400
 const most_hopefuls = 2
 
+// The limit on travelers is reported for this long after it has kept someone home, so that the
+// notice doesn't flicker.
+const limit_notice_seconds = 10.0
+
 // The outer islands get their piers once this many vehicles have arrived.
 pub table arrivals_to_open(port: Port) -> Int {
   :thrift  => 60
@@ -21,6 +25,7 @@ pub table arrivals_to_open(port: Port) -> Int {
 }
 
 // The piers are in the order of `Port.all`. Each midnight, one island is chosen to `host` a fair.
+// `last_held_back` is the time at which the limit on travelers last kept someone home.
 // Only proofs have `departures` and `arrivals`: all who have ever set out, and ever got there.
 pub type World {
   pub readonly time: F64 = 0,
@@ -29,6 +34,7 @@ pub type World {
   pub readonly tally: Tally = Tally {},
   demand: Demand,
   host: Port? = none,
+  last_held_back: F64? = none,
   departures: ProofOnly<List<Vehicle>> = proof_only([]),
   arrivals: ProofOnly<List<Vehicle>> = proof_only([]),
 }
@@ -77,6 +83,11 @@ pub fn World.date(self) -> Date { Date.at(@time) }
 
 pub fn World.is_open(self, port: Port) -> Bool { @tally.arrived >= arrivals_to_open(port) }
 
+// Whether the limit on travelers has kept anyone home lately.
+pub fn World.is_overcrowded(self) -> Bool {
+  @last_held_back is some(then) and @time - then < limit_notice_seconds
+}
+
 pub fn World.season(self) -> Season {
   open_ports = Port.all.filter(port => @is_open(port))
   fair = if @date().is_fair_time() { @host } else { none }
@@ -104,12 +115,15 @@ pub fn World.step(edit self, seconds: F32) {
 fn World.set_out(edit self, from: Port, vehicle: Vehicle) {
   proved require vehicle.id < @demand.next_id and not @departures.has(vehicle)
 
-  if @is_worth_trying(from, vehicle.destination) {
+  if not @is_worth_trying(from, vehicle.destination) {
+    @tally.stayed_home += 1
+  } else if @tally.traveling() >= most_travelers {
+    @tally.stayed_home += 1
+    @last_held_back = @time
+  } else {
     @piers[Int(from)].join(vehicle)
     @tally.set_out += 1
     @departures = proof_only(@departures + [vehicle])
-  } else {
-    @tally.stayed_home += 1
   }
 }
 
@@ -118,7 +132,7 @@ fn World.set_out(edit self, from: Port, vehicle: Vehicle) {
 // don't crowd out everyone else.
 fn World.is_worth_trying(self, from: Port, to: Port) -> Bool {
   (pier, all_rounds) = (@pier(from), @fleet.rounds())
-  if pier.is_jammed() or @tally.traveling() >= most_travelers { return false }
+  if pier.is_jammed() { return false }
   if @piers.any(it => it.is_jammed() and rounds.might_change_at(it.port, from, to, all_rounds)) {
     return false
   }

@@ -311,10 +311,51 @@ test "one Otter to the outer islands doesn't swamp Harebell, whenever on Day 5 i
   expect world.is_open(:yarrow) and world.fleet.routes.size == 3
   for _ in 0..20_000 {
     world.step(0.1)
-    expect world.pier(:harebell).queue.meters() < 400
+    expect world.pier(:harebell).queue.meters() < 400 and not world.is_overcrowded()
   }
 
   expect world.date().day == 15
+}
+
+// A world in which 400 are traveling, though no road is full.
+fn at_the_limit() -> World {
+  var world = World(1)
+  world.tally = Tally { set_out: 398 }
+  expect try_trucks(edit world, 2, :rowan, :thrift) == 2
+  world
+}
+
+test "the limit is reported from when it keeps someone home until ten seconds after" {
+  var world = at_the_limit()
+  expect not world.is_overcrowded()
+  expect try_trucks(edit world, 1, :rowan, :gorse) == 0 and world.is_overcrowded()
+  world.tally.arrived += 50
+  run(edit world, 9)
+  expect world.is_overcrowded() and world.tally.set_out > 400
+  run(edit world, 2)
+  expect not world.is_overcrowded()
+}
+
+test "each islander whom the limit keeps home starts the ten seconds again" {
+  var world = at_the_limit()
+  for _ in 0..3 {
+    expect try_trucks(edit world, 1, :rowan, :gorse) == 0
+    world.time += 9.9
+    expect world.is_overcrowded()
+  }
+
+  world.time += 0.2
+  expect not world.is_overcrowded()
+}
+
+test "the limit isn't blamed for someone who would have stayed home anyway" {
+  var world = at_the_limit()
+  world.tally.arrived += 50
+  jam(edit world, :harebell, :samphire)
+  world.tally.arrived = world.tally.set_out - 400
+  (from, to) =
+    each((Port.harebell, Port.rowan), (Port.rowan, Port.samphire), (Port.rowan, Port.thrift))
+  expect try_trucks(edit world, 1, from, to) == 0 and not world.is_overcrowded()
 }
 
 fn open_after(arrivals: Int) -> Int {
