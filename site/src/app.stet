@@ -3,6 +3,7 @@ import browser
 import gpu
 import graphics
 import shading { vec2 }
+import widgets/dialog
 import widgets/toasts
 import widgets/tooltips
 import ./page/chart_view { Chart }
@@ -54,6 +55,7 @@ view Page() {
       if @has_gpu == false { <p class="notice">"This page needs WebGPU."</p> }
     </Chart>
     <help.Help/>
+    <dialog.ConfirmDialog/>
     <toasts.ToastList/>
     <tooltips.Tooltips/>
   </main>

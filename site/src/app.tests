@@ -367,10 +367,35 @@ test "after a redraw, Morag's vehicles for Gorse have no dot, and all drive off 
   expect tab.count(css("{plan} .tile.port-gorse")) == 0
 }
 
+// What the panel says about Effie, even behind a dialog.
+fn effie_is(tab: BrowserTab, doing: Str) -> Bool {
+  tab.count(css("[aria-label='Follow Effie'] small", text: doing)) == 1
+}
+
+test "Effie works until her sale is confirmed, and then finishes her calls" {
+  set_time_limit(5m)
+  tab = open_paused()
+  tab.set_gpu_drawing(false)
+  tab.click("Fast forward")
+  plan = "[aria-label='Follow Effie']"
+  tab.click("Sell Effie")
+  expect becomes_true(1m, () => effie_is(tab, "Loading at Samphire"))
+  expect tab.count(css("{plan} .tile.port-rowan")) > 0 and tab.is_focused("Keep her")
+  tab.press("escape")
+  expect becomes_true(1m, () => effie_is(tab, "Loading at Harebell"))
+  expect tab.count(css("{plan} .tile.port-samphire")) > 0
+
+  tab.click("Sell Effie")
+  tab.click("Sell her")
+  expect becomes_true(1m, () => effie_is(tab, "Unloading at Samphire"))
+  expect becomes_true(1m, () => tab.texts(css("h2")) == ["Round 1"])
+}
+
 test "the same world is drawn again after the GPU has been lost" {
   set_time_limit(5m)
   tab = open_paused()
   tab.click("Sell Effie")
+  tab.click("Sell her")
 
   // Drawing stays on, since the terrain has to be surveyed again.
   tab.lose_gpu(missing_for: 1s)

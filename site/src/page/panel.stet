@@ -118,10 +118,28 @@ view Boat(boat: BoatCard, is_retiring: Bool = false) {
         class="ghost icon small"
         aria-label="Sell {boat.name}"
         data-tip="Sell this {boat.model.title} for {boat.model.price} coins"
-        on.click={session.retire(boat.id)}
+        on.click={sell(boat)}
       >
         <Icon name={icons.x}/>
       </button>
     }
   </div>
+}
+
+// A round that has ended can't be brought back, so selling its last boat asks first.
+action sell(boat: BoatCard) {
+  skip if running
+
+  if session.world.fleet.round_ended_by(boat.id) is some(number) {
+    is_confirmed = await dialog.confirm(
+      "Sell {boat.name} for {boat.model.price} coins?",
+      detail: "She's the last boat on round {number}, so that round will end.",
+      accept: "Sell her",
+      decline: "Keep her",
+      is_destructive: true,
+    )
+    if not is_confirmed { return }
+  }
+
+  session.retire(boat.id)
 }

@@ -1,4 +1,4 @@
-import test_tabs { css, open_tab }
+import test_tabs { BrowserTab, css, open_tab }
 
 with test_tabs
 
@@ -9,10 +9,55 @@ test "the panel lists each round's ports in order, and its boats" {
   expect tab.texts(css("[aria-label='Round 2'] strong")) == ["Effie"]
 }
 
-test "selling a round's last boat ends the round" {
+fn question(tab: BrowserTab) -> List<Text> { tab.texts(css("dialog h2, dialog p")) }
+
+fn boats_in(tab: BrowserTab, section: Str) -> List<Text> {
+  tab.texts(css("[aria-label='{section}'] strong"))
+}
+
+test "selling a round's last boat asks first, and then ends the round" {
   tab = open_tab("/")
   tab.click("Sell Effie")
+  expect question(tab)
+    == ["Sell Effie for 180 coins?", "She's the last boat on round 2, so that round will end."]
+  expect tab.is_focused("Keep her")
+  tab.click("Sell her")
   expect tab.texts(css("h2")) == ["Round 1", "Finishing their last calls"]
+  expect boats_in(tab, "Retiring") == ["Effie"]
+}
+
+test "a last boat that's kept stays on her round, and can still be sold" {
+  tab = open_tab("/")
+  tab.click("Follow Isla")
+  tab.click("Sell Effie")
+  match each("Escape", "Enter", "Button") {
+    "Escape" => tab.press("escape")
+    "Enter" => tab.press("enter")
+    else => tab.click("Keep her")
+  }
+
+  expect question(tab).is_empty() and boats_in(tab, "Round 2") == ["Effie"]
+  expect tab.is_focused("Sell Effie") and tab.attribute("Follow Isla", "aria-pressed") == "true"
+  tab.click("Sell Effie")
+  tab.click("Sell her")
+  expect boats_in(tab, "Retiring") == ["Effie"]
+}
+
+test "any other boat is sold by one press, and no longer counts as one of her round's" {
+  tab = open_tab("/")
+  tab.click("Sell Isla")
+  expect question(tab).is_empty() and boats_in(tab, "Retiring") == ["Isla"]
+  tab.click("Sell Morag")
+  expect question(tab)
+    == ["Sell Morag for 320 coins?", "She's the last boat on round 1, so that round will end."]
+}
+
+test "a double click on a boat's button doesn't answer the question" {
+  tab = open_tab("/")
+  tab.double_click("Sell Effie")
+  expect tab.is_focused("Keep her")
+  tab.press("escape")
+  expect boats_in(tab, "Round 2") == ["Effie"]
 }
 
 test "a deck plan has a tile for each vehicle aboard, in its destination's color" {

@@ -88,14 +88,20 @@ pub fn Fleet.redraw(edit self, number: Int, round: Round) {
   }
 }
 
+// The round that selling this boat would end, if any. Boats that are being sold work no round.
+pub fn Fleet.round_ended_by(self, id: Int) -> Int? {
+  number = try @ferry(id)?.route
+  if @ferries.any(other => other.id != id and other.route == number) { none } else { number }
+}
+
 // The boat takes on nobody else. Once it's empty, it's sold for what it cost.
 pub fn Fleet.retire(edit self, id: Int) {
+  ended = @round_ended_by(id)
   for edit ferry in @ferries {
     if ferry.id == id { ferry.retire() }
   }
 
-  worked = @ferries.filter_map(ferry => ferry.route)
-  @routes.retain(route => worked.has(route.number))
+  @routes.retain(route => route.number != ended)
 }
 
 // Whether each pier still has the queue that it had, though some may have sailed from it.

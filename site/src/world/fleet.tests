@@ -59,6 +59,16 @@ test "a retiring boat takes those aboard to their port, takes nobody else, and i
   expect harbor.piers[Int(Port.harebell)].queue.vehicles.size == 1
 }
 
+test "a sale ends a round just when no other boat works it" {
+  var fleet = Fleet(360)
+  fleet.start_round([:rowan, :gorse], :puffin)
+  fleet.add_boat(1, :puffin)
+  fleet.start_round([:gorse, :harebell], :puffin)
+  expect [1, 2, 3, 4].map(id => fleet.round_ended_by(id)) == [none, none, 2, none]
+  fleet.retire(2)
+  expect [1, 2, 3].map(id => fleet.round_ended_by(id)) == [1, none, 2]
+}
+
 test "a boat whose round is redrawn keeps its promises, and then takes up the new round" {
   var harbor = with_a_car_aboard()
   harbor.piers[Int(Port.thrift)].join(Vehicle { id: 2, kind: :bus, destination: :heather })
