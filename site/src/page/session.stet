@@ -1,4 +1,5 @@
 // The world that's being played, and the player's orders to it.
+import router
 import widgets/toasts
 import ./news { Newsdesk }
 import ../rules/models { Model }
@@ -17,6 +18,14 @@ pub table Pace | factor: F64 {
 pub var world = World.under_way(1)
 pub var pace = Pace.normal
 var newsdesk = Newsdesk(@world.season())
+var has_given_orders = false
+
+// The game isn't saved, but until the player's first order there's nothing of theirs to lose.
+task guard_the_game {
+  run while @has_given_orders
+
+  await router.ask_before_leaving("This game isn't saved. Leave it?")
+}
 
 pub fn set_pace(chosen: Pace) { @pace = chosen }
 
@@ -33,7 +42,22 @@ pub fn advance(real_seconds: F64) {
   }
 }
 
-pub fn start_round(round: Round, model: Model) { @world.start_round(round, model) }
-pub fn redraw(number: Int, round: Round) { @world.redraw(number, round) }
-pub fn add_boat(number: Int, model: Model) { @world.add_boat(number, model) }
-pub fn retire(ferry: Int) { @world.retire(ferry) }
+pub fn start_round(round: Round, model: Model) {
+  @world.start_round(round, model)
+  @has_given_orders = true
+}
+
+pub fn redraw(number: Int, round: Round) {
+  @world.redraw(number, round)
+  @has_given_orders = true
+}
+
+pub fn add_boat(number: Int, model: Model) {
+  @world.add_boat(number, model)
+  @has_given_orders = true
+}
+
+pub fn retire(ferry: Int) {
+  @world.retire(ferry)
+  @has_given_orders = true
+}
