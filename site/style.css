@@ -30,7 +30,7 @@ h2 { margin: 0; font-size: 15px; }
 .panel > .alert { position: sticky; bottom: 0; margin: 0; }
 .panel > footer { margin-top: auto; color: var(--muted-foreground); }
 .panel > footer p { margin: 0 0 2px; }
-.help { width: min(560px, 100% - 20px); }
+.help { width: min(640px, 100% - 20px); }
 dialog h2 { margin-bottom: 14px; font-size: 20px; }
 .toasts { --toasts-inset: auto auto 12px 352px; }
 

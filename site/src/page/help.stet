@@ -44,7 +44,9 @@ pub view Help() {
       <p>
         "Each vehicle is the color of the island that it's bound for. "
         "Drag from island to island to draw a round, and choose a boat to work it. "
-        "Vehicles change boats where rounds meet, and a dot on the roof shows where."
+        "Vehicles change boats where rounds meet, and a dot on the roof shows where. "
+        "While a pier's road is full, that keeps at home both its own islanders "
+        "and those who would change boats there."
       </p>
       <p>
         "Nobody can overtake in a deck lane. So the loader leaves behind whoever is too long (−), "
@@ -53,10 +55,6 @@ pub view Help() {
       <p>
         "A boat with one ramp has to turn and back in, and its last on are first ashore. "
         "A boat with two comes straight in, and those for the next port drive through."
-      </p>
-      <p>
-        "While a pier's road is full, that keeps at home both its own islanders "
-        "and those who would change boats there."
       </p>
       <p>"Arrivals pay for more boats, and open the outer piers. A boat sells for what it cost."</p>
       <p>"To move the chart without a pointer, Tab to it and use the arrow keys."</p>

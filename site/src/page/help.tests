@@ -17,9 +17,10 @@ test "the keys draw a round, cancel it, pause, and open the help" {
 test "How to play says whom a full road keeps at home" {
   tab = open_tab("/")
   tab.click("How to play")
-  expect tab.is_visible(
+  expect tab.has_text(
+    role(:dialog),
     "While a pier's road is full, that keeps at home both its own islanders "
-      + "and those who would change boats there."
+      + "and those who would change boats there.",
   )
 }
 
