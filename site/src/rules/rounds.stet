@@ -77,15 +77,22 @@ fn reach(edit rides: Map<Port, Int>, round: Round, count: Int) {
   for port in round { _ = rides.get_or_insert(port, count) }
 }
 
-pub fn has_way(from: Port, to: Port, rounds: [Round]) -> Bool { rides_to(to, rounds).has(from) }
+// Whether any number of boats can take a vehicle from one port to the other.
+pub spec fn is_linked(from: Port, to: Port, rounds: [Round]) -> Bool {
+  any boats: Int { takes(to, from, boats, rounds) }
+}
 
-// Whether some journey by the fewest boats is made of one to this port, and another on from it.
+pub fn has_way(from: Port, to: Port, rounds: [Round]) -> Bool {
+  claim result == is_linked(from, to, rounds)
+
+  rides_to(to, rounds).has(from)
+}
+
+// Whether a journey that's broken at this port still takes the fewest boats.
 pub spec fn is_change(port: Port, from: Port, to: Port, rounds: [Round]) -> Bool {
-  port != from and port != to and any before: Int {
-    any after: Int {
-      can_reach(port, from, before, rounds)
-        and can_reach(to, port, after, rounds)
-        and takes(to, from, before + after, rounds)
+  port != from and port != to and any fewest: Int {
+    takes(to, from, fewest, rounds) and any before: Int {
+      takes(port, from, before, rounds) and takes(to, port, fewest - before, rounds)
     }
   }
 }
@@ -96,9 +103,9 @@ pub fn might_change_at(port: Port, from: Port, to: Port, rounds: [Round]) -> Boo
 
   if port == from or port == to { return false }
   rides = rides_to(to, rounds)
+  fewest = rides.get(from) else return false
   before = rides_to(port, rounds).get(from) else return false
-  after = rides.get(port) else return false
-  rides.get(from) == before + after
+  rides.get(port) == fewest - before
 }
 
 // Whether a vehicle that went from `here` to `port` would then need one boat fewer.

@@ -53,6 +53,8 @@ pub type World {
       == old (@fleet.worth() - @arrivals.sum(it => it.kind.fare))
   }
   claim is_in_port_order(@piers)
+  // There's no way to set out but `set_out`, which `step` calls.
+  claim every method except [set_out, step] { @departures == old @departures }
   // Each pier keeps its own queue for good, so all who wait there are in the order that they came.
   claim every method {
     every i, pier in old @piers { @piers[i].queue.continues(pier.queue) }
@@ -112,8 +114,39 @@ pub fn World.step(edit self, seconds: F32) {
   @fleet.step(edit @piers, seconds)
 }
 
+// Whether a road is full at an islander's own pier or at one where they might change boats, or else
+// they have no way, and two hopefuls are waiting already.
+spec fn World.is_put_off(self, from: Port, to: Port) -> Bool {
+  is_jam_ahead = any port: Port {
+    @pier(port).is_jammed() and (port == from or rounds.is_change(port, from, to, @fleet.rounds()))
+  }
+
+  is_jam_ahead
+    or (not rounds.is_linked(from, to, @fleet.rounds())
+      and @pier(from).queue.vehicles.count(other => other.destination == to) >= 2)
+}
+
 fn World.set_out(edit self, from: Port, vehicle: Vehicle) {
   proved require vehicle.id < @demand.next_id and not @departures.has(vehicle)
+
+  // An islander sets out unless there's a reason not to, and otherwise counts as staying home.
+  spec has_own_reason = old @is_put_off(from, vehicle.destination)
+  spec is_at_limit = old @tally.traveling() >= 400
+  claim if has_own_reason or is_at_limit {
+    identical(@piers, old @piers)
+      and @departures == old @departures
+      and @tally.stayed_home == old @tally.stayed_home + 1
+  } else {
+    @pier(from).queue.vehicles == old @pier(from).queue.vehicles + [vehicle]
+      and @departures == old @departures + [vehicle]
+      and @tally.stayed_home == old @tally.stayed_home
+  }
+
+  // The limit is only blamed for someone who would have set out but for it.
+  claim identical(
+    @last_held_back,
+    if is_at_limit and not has_own_reason { some(@time) } else { old @last_held_back },
+  )
 
   if not @is_worth_trying(from, vehicle.destination) {
     @tally.stayed_home += 1
@@ -131,6 +164,8 @@ fn World.set_out(edit self, from: Port, vehicle: Vehicle) {
 // change boats. If no boat can take them, only a few hopeful ones go down to the pier, so that they
 // don't crowd out everyone else.
 fn World.is_worth_trying(self, from: Port, to: Port) -> Bool {
+  claim result == not @is_put_off(from, to)
+
   (pier, all_rounds) = (@pier(from), @fleet.rounds())
   if pier.is_jammed() { return false }
   if @piers.any(it => it.is_jammed() and rounds.might_change_at(it.port, from, to, all_rounds)) {
