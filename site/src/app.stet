@@ -12,6 +12,12 @@ import ./page/lookout
 import ./page/panel { Panel }
 import ./page/session
 import ./paint/picture { Backdrop }
+import ./world/fleet { Fleet }
+
+// Only a sale can end a round, and the page makes no such sale until the player has said yes.
+claim before Fleet.retire(_, id) {
+  Fleet.round_ended_by(_, id) returned none or dialog.confirm returned true
+}
 
 var screen: HTMLCanvasElement? = none
 var has_gpu: Bool? = none

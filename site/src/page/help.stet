@@ -7,15 +7,18 @@ import ./session
 
 type Action = draw | pause | hurry | zoom_in | zoom_out | back | explain
 
-const commands: List<Command<Action>> = [
-  Command { id: :draw, label: "Draw a round", keys: "n" },
-  Command { id: :pause, label: "Pause, or go on", keys: "p" },
-  Command { id: :hurry, label: "Fast forward", keys: "f" },
-  Command { id: :zoom_in, label: "Zoom in", keys: "i" },
-  Command { id: :zoom_out, label: "Zoom out", keys: "o" },
-  Command { id: :back, label: "Cancel, and show the whole chart", keys: "escape" },
-  Command { id: :explain, label: "How to play", keys: "?" },
-]
+// As a constant, this would hold up the claim in app.stet, whose proof can't check the keys.
+fn commands() -> List<Command<Action>> {
+  [
+    Command { id: :draw, label: "Draw a round", keys: "n" },
+    Command { id: :pause, label: "Pause, or go on", keys: "p" },
+    Command { id: :hurry, label: "Fast forward", keys: "f" },
+    Command { id: :zoom_in, label: "Zoom in", keys: "i" },
+    Command { id: :zoom_out, label: "Zoom out", keys: "o" },
+    Command { id: :back, label: "Cancel, and show the whole chart", keys: "escape" },
+    Command { id: :explain, label: "How to play", keys: "?" },
+  ]
+}
 
 var listener = shortcuts.Listener()
 var is_open = false
@@ -23,7 +26,7 @@ var is_open = false
 pub fn open() { @is_open = true }
 
 pub fn press(event: KeyEvent) {
-  match @listener.press(event, commands) else return {
+  match @listener.press(event, commands()) else return {
     :draw => planner.begin()
     :pause => session.toggle_pace(:paused)
     :hurry => session.toggle_pace(:fast)
@@ -58,7 +61,7 @@ pub view Help() {
       </p>
       <p>"Arrivals pay for more boats, and open the outer piers. A boat sells for what it cost."</p>
       <p>"To move the chart without a pointer, Tab to it and use the arrow keys."</p>
-      <shortcuts.Sheet commands={commands}/>
+      <shortcuts.Sheet commands={commands()}/>
       <footer>
         <button class="primary" on.click={@is_open = false}>"Back to the boats"</button>
       </footer>

@@ -33,7 +33,7 @@ test "N doesn't throw away a round that's being redrawn" {
 }
 
 test "a draft outlasts every key but the one that cancels it" {
-  command = each(commands)
+  command = each(commands())
   (start, title) = each(("Draw a round", "A new round"), ("Redraw round 2", "Redraw round 2"))
   tab = open_tab("/")
   tab.click(start)

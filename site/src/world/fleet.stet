@@ -28,6 +28,10 @@ pub type Fleet {
   claim @ferries.size <= 10
   // A boat costs its price and sells for the same, so only fares change what the company is worth.
   claim every method except [earn] { @worth() == old @worth() }
+  // Nothing but a sale ends a round.
+  claim every method except [retire] {
+    every route in old @routes { @has_round(route.number) }
+  }
   // The player's orders never touch a deck, and a boat that's bought is empty.
   claim every method except [step] {
     @ferries.size >= old @ferries.size and every i, ferry in @ferries {
@@ -40,6 +44,8 @@ pub type Fleet {
   }
 
 pub spec fn Fleet.worth(self) -> Int { @coins + @ferries.sum(ferry => ferry.model.price) }
+
+pub spec fn Fleet.has_round(self, number: Int) -> Bool { @routes.any(it => it.number == number) }
 
 pub fn Fleet.new(coins: Size) -> Fleet { Fleet { coins } }
 
@@ -90,12 +96,22 @@ pub fn Fleet.redraw(edit self, number: Int, round: Round) {
 
 // The round that selling this boat would end, if any. Boats that are being sold work no round.
 pub fn Fleet.round_ended_by(self, id: Int) -> Int? {
+  claim every number: Int {
+    (result == number)
+      == (@ferry(id)?.route == number
+        and every it in @ferries { it.route != number or it.id == id })
+  }
+
   number = try @ferry(id)?.route
   if @ferries.any(other => other.id != id and other.route == number) { none } else { number }
 }
 
 // The boat takes on nobody else. Once it's empty, it's sold for what it cost.
 pub fn Fleet.retire(edit self, id: Int) {
+  claim every route in old @routes {
+    @has_round(route.number) == (route.number != old @round_ended_by(id))
+  }
+
   ended = @round_ended_by(id)
   for edit ferry in @ferries {
     if ferry.id == id { ferry.retire() }
