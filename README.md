@@ -14,7 +14,7 @@ stet test     # runs the tests, some of them in Chromium
 ```
 
 ## What's proved
-These hold for every boat, queue and order that the player gives. The claims are in site/src/rules and site/src/world, on types that no other code can write to, and they reach up to the whole world.
+These hold for every boat, queue and order that the player gives. The claims are in site/src/rules and site/src/world, on types that no other code can write to, and they reach up to the whole world. One more, in site/src/app.stet, covers the page's sales.
 
 - **The vehicles in a lane never exceed its length.** That's the length that the boat's model gives the lane, through every loading and call.
 - **Nobody is parked where they would block another.** At each call, all who are booked to that port get off, and they're the ones nearest to the ramp, so nobody else has to move. Nobody gets off at any other port, however the boat's later calls are changed.
@@ -24,11 +24,13 @@ These hold for every boat, queue and order that the player gives. The claims are
 - **Nobody is left behind without a reason.** A vehicle that's going the boat's way sails if, at its turn, some lane is long enough, and everyone in that lane could still drive off with it parked by the ramp. Otherwise it's given the true reason.
 - **The line on the road is the queue.** Apart from those who have been called aboard, it has the same vehicles in the same order. Each verdict is given to the vehicle that it's about.
 - **Nobody is lost or copied.** Everyone who sets out is in exactly one queue, on one deck or on one road up from a pier, until they arrive at their own island. The player's orders never touch a deck. A boat that's being sold takes nobody on, and doesn't go until it's empty.
+- **Nobody sets out toward a jam, and no other full road keeps anyone home.** An islander who wants to travel stays home just when the road is full at their own pier or at one where a journey by the fewest boats changes, when 400 are traveling, or when no round can take them and two are already waiting for the same island. Then they're counted as staying home, and otherwise they join their queue.
+- **No round ends unless the player has confirmed it.** Only a sale ends a round, and only that of a boat which is the last to work it. The page makes no sale unless it has found that the sale ends no round, or the player has said yes in a dialog. What the dialog says is only tested.
 - **The money adds up.** The coins and the prices of the boats together grow by just the fares of those who arrive. There are never more than ten boats.
 
 Where the proofs stop:
 - They say what's true of a step that ends without a panic, and not that anything ever happens. That a boat reaches its pier, loads there and leaves is only tested.
-- They take the tables as given: the lengths of vehicles and lanes, which end is ashore at each call, prices and fares.
+- They take the tables as given: the lengths of vehicles and lanes, which end is ashore at each call, prices and fares. They also take as given when a road is full, which is the test that the sign "Road full" uses.
 - They're about one world. Nothing stops page/session.stet from putting a new one in its place, and no claim says what's drawn.
 
 That a boat has a next call to sail to is checked at run time.
@@ -39,7 +41,10 @@ That a boat has a next call to sail to is checked at run time.
 - That a vehicle which boards after a redraw never causes an extra call off the new round. It's only proved that each plan keeps no such call beyond the last that someone aboard is waiting for.
 - That boats use a berth one at a time, keep off the land, and berth with the right ramp ashore.
 - That two boats' decks never overlap for as long as ten seconds. Boats edge away from each other, and spread out while they wait for a berth, but in a crowded sound one can still pass through another.
-- Who stays home, demand, fairs and the opening of piers.
+- Demand, fairs and the opening of piers.
+- That while the rounds stay the same, nobody ends up changing boats where the road was full when they set out, and that one Otter to the outer islands keeps Harebell's queue under 400 m for ten days.
+- When the notice about too many travelers comes and goes. test/limit_notice.sh reads it back from a copy of the page that has a lower limit.
+- When the browser asks before the page is left. The words are the browser's own, and a phone may not ask.
 - That a tap picks the boat that's under it, that only finishing or canceling ends a round that's being drawn, and that piers' cards can be read on small screens.
 - That the picture follows the rules: that vehicles stand within their lanes, and that badges and piers' cards give the loader's reason. site/src/app.tests looks in the picture for the sea, land, piers, rounds, boats, wakes, vehicles, dots, badges and lamps. The gulls, sheep, whale and bunting have only been looked for by eye.
 

@@ -103,6 +103,9 @@ pub fn World.add_boat(edit self, number: Int, model: Model) { @fleet.add_boat(nu
 pub fn World.retire(edit self, ferry: Int) { @fleet.retire(ferry) }
 
 pub fn World.step(edit self, seconds: F32) {
+  // Only those who set out, and those who are changing boats, join a queue.
+  claim never uses Pier.join except [World.set_out, World.move_traffic]
+
   season = @season()
   @time += seconds
   if @date().day > season.date.day { @host = @demand.choose_host(season.open_ports) }
