@@ -6,6 +6,7 @@ Car ferries in a small archipelago, written in Stet and drawn in the browser by 
 - **Tap a boat** to follow it, or **an island** to see who's waiting there and why.
 - **Drag the sea** to move the chart, or Tab to it and use the arrow keys. Scroll or pinch to zoom. Moving or zooming stops following a boat.
 - **Spend the fares** on more boats, redraw rounds, or sell boats. "How to play" lists the keys.
+- **Accept a charter** in the panel, and get its whole party there within twelve hours. Keep seven to win the Islands' Pennant.
 
 ```sh
 stet run      # serves it at http://127.0.0.1:8080
@@ -62,7 +63,26 @@ Frames have only been drawn by a software GPU.
 - When the limit of 400 keeps someone home, the panel says so, until it has kept nobody home for ten seconds of the world's time. Someone who would have stayed home anyway, as for a full road, isn't counted as kept by the limit.
 - A boat that's sold, or whose round is redrawn, first makes the calls that it has promised. One that's being sold takes nobody on. A boat sells for what it cost, and the fleet is limited to ten. A sale can't be undone.
 - Selling a round's last boat ends that round, so a dialog asks first, and she works as usual until the player confirms. Boats that are being sold don't count as a round's boats. Any other sale takes one press.
-- The game has no end, and isn't saved. A reload starts it again from the same morning. Once the player has started or redrawn a round, or bought or sold a boat, the browser asks before the page is reloaded, closed or left.
+- The game has no end, and isn't saved. A reload starts it again from the same morning. Once the player has started or redrawn a round, bought or sold a boat, or accepted a charter, the browser asks before the page is reloaded, closed or left.
+
+## Charters
+A charter is a party that sails together or not at all.
+
+| Party | Vehicles, in order | Fee |
+|-|-|-|
+| Wedding | bus, three cars | 80 |
+| Sheep sale | three trucks | 120 |
+| Funfair | two trucks, two campers, van | 160 |
+| Road gang | four trucks | 200 |
+
+- A game opens with a wedding from Harebell to Rowan on offer. At each 06:00 after that, unless a charter is under way, a random party between two open piers replaces any old offer. A game in which nothing is accepted goes just as it would without them.
+- An offer can't be accepted if the rounds don't lead there, if a full road would keep an islander on that trip at home, or if more than 400 would then be traveling. The panel gives the first of those reasons that applies. A party that's turned down isn't counted as staying home. One that no boat in the fleet could take can still be accepted.
+- The party joins the back of its queue at once, and takes one turn at the loader. It sails if there's any way to give all its vehicles lanes, beside those who have lanes already, with nobody trapped. Otherwise it's all left, and keeps its place, with × if there's a way by length alone, and otherwise −. Those behind are considered as usual.
+- Where it changes boats, its vehicles wait in the village for the last of them. Then they join the back of the queue together, in the table's order, even if the road is full. While they're in the village they count as traveling, but not as waiting.
+- It's kept if its last vehicle reaches the village on its own island within twelve of the world's hours, and the fee is then paid on top of the fares. Otherwise it's missed when the time is up. Its vehicles then carry on singly from where they are, and any in a village join the queue. A charter can't be canceled.
+- The seventh that's kept wins the Islands' Pennant, which every boat then flies, and the game goes on.
+- A party's vehicles have a turquoise ring around them until the charter ends. A message tells of each 06:00 offer, each outcome and the pennant. The opening offer has none, since it's in the panel from the start.
+- The panel's card for charters is always the same height, so that it never moves a Sell button.
 
 ## The code
 It's in site/src. Each folder builds on those above it. The lemmas for rules and world are in their proofs folders.
