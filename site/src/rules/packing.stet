@@ -1,0 +1,48 @@
+// Sharing out several vehicles among lanes, by their lengths alone.
+import ./vehicles { Kind }
+
+// How many meters of a lane are taken, if each vehicle is given the lane at its place in `lanes`.
+pub spec fn share(lane: Int, lanes: [Size], kinds: [Kind]) -> Int {
+  claim result >= 0
+
+  if lanes.is_empty() or kinds.is_empty() { return 0 }
+  (if lanes[0] == lane { Int(kinds[0].meters) } else { 0 }) + share(lane, lanes[1..], kinds[1..])
+}
+
+// Whether each vehicle is given a lane, and no lane is given more than the room that it has.
+pub spec fn is_packing(lanes: [Size], kinds: [Kind], room: [Size]) -> Bool {
+  lanes.size == kinds.size
+    and (every lane in lanes { lane < room.size })
+    and every lane in 0..room.size { share(lane, lanes, kinds) <= room[lane] }
+}
+
+// A lane for each vehicle, or none if there's no way to fit them all. Each gets the earliest lane
+// in `choices` that leaves a way for the rest. This may try every way, so it's only for a few
+// vehicles.
+pub fn pack(kinds: [Kind], room: [Size], choices: [Size]) -> List<Size>? {
+  proved require every lane in choices { lane < room.size }
+  proved require every lane in 0..room.size { choices.has(lane) }
+  claim if result is some(found) { is_packing(found, kinds, room) }
+  claim if result is none {
+    every lanes: List<Size> { not is_packing(lanes, kinds, room) }
+  }
+
+  first = kinds.first() else return []
+  for lane in choices {
+    if room[lane] < first.meters { continue }
+    var left: List<Size> = room
+    left[lane] -= first.meters
+    if pack(kinds[1..], left, choices) is some(rest) { return [lane] + rest }
+  }
+
+  none
+}
+
+// The numbers of this many lanes.
+pub fn all_lanes(count: Size) -> List<Size> { List.filled_by(count, lane => Size(lane)) }
+
+pub fn can_pack(kinds: [Kind], room: [Size]) -> Bool {
+  claim result == any lanes: List<Size> { is_packing(lanes, kinds, room) }
+
+  pack(kinds, room, all_lanes(room.size)) is not none
+}
