@@ -1,8 +1,9 @@
 // The loader, who walks down the queue and gives each vehicle a lane, or a reason why there's none.
 import ./deck { Deck }
 import ./lane { Lane, Rider, can_all_leave }
+import ./packing
 import ./ports { Port }
-import ./vehicles { Vehicle }
+import ./vehicles { Vehicle, is_one_trip }
 
 part proofs/loader
 
@@ -16,6 +17,11 @@ pub fn Decision.is_boarding(self) -> Bool { @verdict is :board(_, _) }
 // For each destination that the rounds lead to by this boat, the port at which to get off. A
 // vehicle only goes by these if the boat won't call at its own island.
 pub type Connections = Map<Port, Port>
+
+// The places in a queue, from `start` up to `end`, of a party that takes one turn between them.
+pub data Span { start: Size = 0, end: Size = 0 } where start <= end
+
+pub spec fn Span.covers(self, place: Int) -> Bool { @start <= place < @end }
 
 spec fn booking(deck: Deck, connections: Connections, vehicle: Vehicle) -> Rider? {
   deck.book(vehicle, connections.get(vehicle.destination))
@@ -69,6 +75,76 @@ pub spec fn is_fair(
   is_owed(decision.verdict, rider, ahead, deck, deck.lanes.size)
 }
 
+// Whether a party's vehicles could be given these lanes by length alone, beside those who are
+// aboard and those who are `ahead`.
+spec fn has_length(lanes: [Size], party: [Vehicle], ahead: [Decision], deck: Deck) -> Bool {
+  lanes.size == party.size
+    and (every lane in lanes { lane < deck.lanes.size })
+    and every lane in 0..deck.lanes.size {
+      meters_given(ahead, lane) + packing.share(lane, lanes, party.map(it => it.kind))
+        <= deck.lanes[lane].free_meters()
+    }
+}
+
+// Whether everyone could still leave if these lanes had riders who leave when this one does.
+spec fn traps_nobody(lanes: [Size], rider: Rider, deck: Deck) -> Bool {
+  every lane in lanes {
+    can_all_leave(deck.lanes[lane].with_rider(rider, deck.ramp()))
+  }
+}
+
+// A party all sails if there's any way to park it all. Otherwise it's all left, with the true
+// reason.
+pub spec fn is_fair_to_party(
+  turn: [Decision],
+  party: [Vehicle],
+  ahead: [Decision],
+  deck: Deck,
+  connections: Connections,
+) -> Bool {
+  leader = party.first() else return true
+  rider = booking(deck, connections, leader)
+    else return every decision in turn { decision.verdict is :not_this_way }
+  is_long_enough = any lanes: List<Size> { has_length(lanes, party, ahead, deck) }
+  is_parkable = any lanes: List<Size> {
+    has_length(lanes, party, ahead, deck) and traps_nobody(lanes, rider, deck)
+  }
+
+  every decision in turn {
+    match decision.verdict {
+      :board(_, boarder) => is_parkable and boarder.call == rider.call
+      :would_trap => is_long_enough and not is_parkable
+      :no_room => not is_long_enough
+      :not_this_way => false
+    }
+  }
+}
+
+// Whether each vehicle has had a fair turn at its place in the queue, alone or with its party.
+pub spec fn is_fair_to_all(
+  decisions: [Decision],
+  queue: [Vehicle],
+  party: Span,
+  deck: Deck,
+  connections: Connections,
+) -> Bool {
+  (start, end) = (party.start, party.end)
+  decisions.map(decision => decision.vehicle) == queue
+    and end <= queue.size
+    and is_fair_to_party(
+      decisions[start..end],
+      queue[start..end],
+      decisions[..start],
+      deck,
+      connections,
+    )
+    and every i, decision in decisions {
+      if decision.is_boarding() or not party.covers(i) {
+        is_fair(decision, decisions[..i], deck, connections)
+      }
+    }
+}
+
 // Whether a verdict fits a boat that's going to make these calls. It's going a vehicle's way if it
 // calls at the vehicle's own island, or else at its place to change, and takes it just there.
 pub spec fn is_directed(decision: Decision, calls: [Port], connections: Connections) -> Bool {
@@ -90,18 +166,25 @@ pub spec fn is_overtaken(earlier: Decision, later: Decision) -> Bool {
 }
 
 // Decides who sails, from the front of the queue to the back.
-pub fn decide(deck: Deck, queue: [Vehicle], connections: Connections) -> List<Decision> {
-  claim result.map(decision => decision.vehicle) == queue
-  claim every i in 0..result.size { is_fair(result[i], result[..i], deck, connections) }
+pub fn decide(
+  deck: Deck,
+  queue: [Vehicle],
+  party: Span,
+  connections: Connections,
+) -> List<Decision> {
+  proved require party.end <= queue.size and is_one_trip(queue[party.start..party.end])
+  claim is_fair_to_all(result, queue, party, deck, connections)
   claim every decision in result { is_directed(decision, deck.itinerary[1..], connections) }
   claim every lane in 0..deck.lanes.size {
     meters_given(result, lane) <= deck.lanes[lane].free_meters()
   }
 
   claim every later in 0..result.size {
-    every earlier in 0..later { not is_overtaken(result[earlier], result[later]) }
+    every earlier in 0..later {
+      party.covers(earlier) or not is_overtaken(result[earlier], result[later])
+    }
   } by {
-    nobody_is_overtaken(result, deck, connections)
+    nobody_is_overtaken(result, party, deck, connections)
   }
 
   claim every decision in result {
@@ -112,24 +195,29 @@ pub fn decide(deck: Deck, queue: [Vehicle], connections: Connections) -> List<De
 
   // Even the choice of lane is made without looking at those behind.
   claim every i in 0..result.size {
-    result[i].verdict == consider(deck, result[..i], queue[i], connections)
+    party.covers(i) or result[i].verdict == consider(deck, result[..i], queue[i], connections)
   }
+
+  claim result[party.start..party.end]
+    == consider_party(deck, result[..party.start], queue[party.start..party.end], connections)
 
   var decisions = List<Decision>()
-  for vehicle in queue {
-    // Each verdict is settled before the next vehicle is looked at, and is never changed.
-    invariant every i in 0..decisions.size {
-      is_fair(decisions[i], decisions[..i], deck, connections)
-    }
+  consider_each(edit decisions, deck, queue[..party.start], connections)
+  decisions.append(consider_party(deck, decisions, queue[party.start..party.end], connections))
+  consider_each(edit decisions, deck, queue[party.end..], connections)
+  decisions
+}
 
-    invariant every i in 0..decisions.size {
-      decisions[i].verdict == consider(deck, decisions[..i], queue[i], connections)
-    }
-
+// Each verdict is settled before the next vehicle is looked at, and is never changed.
+fn consider_each(
+  edit decisions: List<Decision>,
+  deck: Deck,
+  vehicles: [Vehicle],
+  connections: Connections,
+) {
+  for vehicle in vehicles {
     decisions.push(Decision { vehicle, verdict: consider(deck, decisions, vehicle, connections) })
   }
-
-  decisions
 }
 
 // The verdict on one vehicle. This is never told who's behind it.
@@ -157,6 +245,39 @@ fn find_lane(deck: Deck, ahead: [Decision], rider: Rider) -> Verdict {
   }
 
   verdict
+}
+
+// The verdicts on a party, which is never told who's behind it either. Its vehicles all leave at
+// the same call, so a lane that would admit one of them would admit any.
+fn consider_party(
+  deck: Deck,
+  ahead: [Decision],
+  party: [Vehicle],
+  connections: Connections,
+) -> List<Decision> {
+  proved require is_one_trip(party)
+
+  leader = party.first() else return []
+  rider =
+    deck.book(leader, connections.get(leader.destination)) else return refuse(party, :not_this_way)
+  numbers = packing.all_lanes(deck.lanes.size)
+  free =
+    numbers.map(i => Size(deck.lanes[i].free_meters() - boarders(ahead, i).sum(it => it.meters())))
+  usable = numbers.map(i => if deck.lanes[i].admits(rider, deck.ramp()) { free[i] } else { 0 })
+  choices =
+    numbers.sorted_by(i => (mixing(deck.lanes[i].riders + boarders(ahead, i), rider), free[i]))
+
+  kinds = party.map(vehicle => vehicle.kind)
+  lanes = packing.pack(kinds, usable, choices)
+    else return refuse(party, if packing.can_pack(kinds, free) { :would_trap } else { :no_room })
+  List.filled_by(party.size, k => Decision {
+    vehicle: party[k],
+    verdict: :board(lanes[k], Rider { ..rider, vehicle: party[k] }),
+  })
+}
+
+fn refuse(party: [Vehicle], verdict: Verdict) -> List<Decision> {
+  party.map(vehicle => Decision { vehicle, verdict })
 }
 
 // A lane that's all for one port empties at once, and is then open to anyone. So the loader would

@@ -1,7 +1,7 @@
 // The vehicles that are waiting at one pier.
 import ./deck { Deck }
-import ./loader { Connections, Decision }
-import ./vehicles { Vehicle }
+import ./loader { Connections, Decision, Span }
+import ./vehicles { Vehicle, is_one_trip }
 
 part proofs/queue
 
@@ -15,14 +15,17 @@ spec fn keeps_order(few: [Vehicle], all: [Vehicle]) -> Bool {
 
 // The front of the queue comes first. `joined` is everyone who has ever joined it, in order. Only
 // proofs have that, and the code that holds a queue claims never to rewrite it, so it can't build
-// another queue in a different order and put that in this one's place.
+// another queue in a different order and put that in this one's place. `party` is where
+// those stand who sail together or not at all, and is empty if there are none.
 pub type Queue {
   pub readonly vehicles: List<Vehicle> = [],
+  pub readonly party: Span = Span {},
   pub readonly joined: ProofOnly<List<Vehicle>> = proof_only([]),
 }
   // Whoever is left behind stays ahead of everyone who comes later.
   claim keeps_order(@vehicles, @joined)
   claim every method { @continues(old self) }
+  claim @party.end <= @vehicles.size and is_one_trip(@vehicles[@party.start..@party.end])
 
 // Whether all who had joined an earlier queue have joined this one, before anyone else did.
 pub spec fn Queue.continues(self, earlier: Queue) -> Bool {
@@ -42,6 +45,22 @@ pub fn Queue.join(edit self, vehicle: Vehicle) {
   @joined = proof_only(@joined + [vehicle])
 }
 
+pub fn Queue.join_together(edit self, party: [Vehicle]) {
+  proved require is_one_trip(party)
+  claim @vehicles == old @vehicles + party and @joined == old @joined + party
+
+  start = @vehicles.size
+  for vehicle in party { @join(vehicle) }
+  @party = Span { start, end: @vehicles.size }
+}
+
+// A party's vehicles keep their places, and take their turns singly from now on.
+pub fn Queue.disband(edit self) {
+  claim identical(self, Queue { ..old self, party: Span {} })
+
+  @party = Span {}
+}
+
 // Whether a queue and a deck are what these decisions make of an earlier queue and deck. All that
 // leads to `Queue.load` claims this, so that nothing on the way can add to what the loader did.
 pub spec fn Queue.is_loaded(
@@ -52,10 +71,9 @@ pub spec fn Queue.is_loaded(
   connections: Connections,
   decisions: [Decision],
 ) -> Bool {
-  decisions.map(decision => decision.vehicle) == before.vehicles
-    and (every i in 0..decisions.size {
-      loader.is_fair(decisions[i], decisions[..i], deck_before, connections)
-        and loader.is_directed(decisions[i], deck_before.itinerary[1..], connections)
+  loader.is_fair_to_all(decisions, before.vehicles, before.party, deck_before, connections)
+    and (every decision in decisions {
+      loader.is_directed(decision, deck_before.itinerary[1..], connections)
     })
     and @vehicles == decisions.filter(it => not it.is_boarding()).map(it => it.vehicle)
     and @joined == before.joined
@@ -70,9 +88,7 @@ pub spec fn Queue.is_loaded(
 pub fn Queue.load(edit self, edit deck: Deck, connections: Connections) -> List<Decision> {
   // Everyone is considered, in the order in which they came.
   claim result.map(decision => decision.vehicle) == old @vehicles
-  claim every i in 0..result.size {
-    loader.is_fair(result[i], result[..i], old deck, connections)
-  }
+  claim loader.is_fair_to_all(result, old @vehicles, old @party, old deck, connections)
 
   // A boat that will call at a vehicle's own island is going its way, and books it to that island.
   claim every decision in result {
@@ -90,9 +106,12 @@ pub fn Queue.load(edit self, edit deck: Deck, connections: Connections) -> List<
     loader.is_directed(decision, (old deck.itinerary)[1..], connections)
   }
 
-  // Nobody watches a vehicle from behind them sail, if it's going the same way and is no shorter.
+  // Nobody who's on their own watches a vehicle from behind them sail, if it's going the same way
+  // and is no shorter.
   claim every later in 0..result.size {
-    every earlier in 0..later { not loader.is_overtaken(result[earlier], result[later]) }
+    every earlier in 0..later {
+      (old @party).covers(earlier) or not loader.is_overtaken(result[earlier], result[later])
+    }
   }
 
   // Those who don't board stay in the queue, in the same order.
@@ -118,7 +137,7 @@ pub fn Queue.load(edit self, edit deck: Deck, connections: Connections) -> List<
     all_sail_or_stay(result, deck.lanes.size, vehicle)
   }
 
-  decisions = loader.decide(deck, @vehicles, connections)
+  decisions = loader.decide(deck, @vehicles, @party, connections)
   for i in 0..deck.lanes.size {
     invariant (deck.model, deck.call, deck.itinerary) == old (deck.model, deck.call, deck.itinerary)
     invariant deck.lanes.size == old deck.lanes.size
@@ -159,5 +178,12 @@ pub fn Queue.load(edit self, edit deck: Deck, connections: Connections) -> List<
 
   proof those_left_keep_order(decisions, @joined)
   @vehicles = decisions.filter(it => not it.is_boarding()).map(it => it.vehicle)
+  @party = Span {
+    start: count_left(decisions[..@party.start]),
+    end: count_left(decisions[..@party.end]),
+  }
+
   decisions
 }
+
+fn count_left(decisions: [Decision]) -> Size { decisions.count(it => not it.is_boarding()) }

@@ -198,3 +198,173 @@ test "those who come later change nothing for those ahead, not even their lanes"
   add(edit longer, ahead.size, behind)
   expect longer.load(edit same_deck, direct)[..ahead.size] == queue.load(edit deck, direct)
 }
+
+const wedding: List<Kind> = [:bus, :car, :car, :car]
+const sheep_sale: List<Kind> = [:truck, :truck, :truck]
+const funfair: List<Kind> = [:truck, :truck, :camper, :camper, :van]
+const road_gang: List<Kind> = [:truck, :truck, :truck, :truck]
+
+// A party's vehicles are numbered from 101.
+fn add_party(edit queue: Queue, kinds: [Kind], destination: Port) {
+  queue.join_together(List.filled_by(kinds.size, k => Vehicle {
+    id: 101 + k,
+    kind: kinds[k],
+    destination,
+  }))
+}
+
+// Parks vehicles for Gorse in each lane, all with the number 0.
+fn park(edit deck: Deck, lanes: [List<Kind>]) {
+  for lane, kinds in lanes {
+    riders = kinds.filter_map(kind => deck.book(Vehicle { id: 0, kind, destination: :gorse }, none))
+    deck.take_on(lane, riders)
+  }
+}
+
+fn verdicts(decisions: [Decision]) -> List<Verdict> { decisions.map(it => it.verdict) }
+
+test "a funfair sails on an Otter that has just 11, 16 and 12 m free" {
+  var deck = deck_bound_for(:otter, [:gorse]), queue = Queue()
+  park(edit deck, [[:bus], [:car], [:car, :car]])
+  add_party(edit queue, funfair, :gorse)
+  _ = queue.load(edit deck, direct)
+  expect deck.lanes.map(lane => lane.riders.map(rider => rider.vehicle.kind))
+    == [[:bus, :truck], [:car, :truck, :van], [:car, :car, :camper, :camper]]
+  expect waiting(queue).is_empty()
+}
+
+test "with a meter less it's all left, and a lone van passes it, but it's first for the next boat" {
+  var deck = deck_bound_for(:otter, [:gorse]), queue = Queue()
+  park(edit deck, [[:bus], [:van], [:car, :car]])
+  add_party(edit queue, funfair, :gorse)
+  add(edit queue, 1, [(:van, :gorse)])
+  expect verdicts(queue.load(edit deck, direct))[..5] == List.filled(5, Verdict.no_room)
+  expect waiting(queue) == [101, 102, 103, 104, 105]
+
+  add(edit queue, 2, [(:truck, :gorse); 10])
+  var next = deck_bound_for(:otter, [:gorse])
+  expect queue.load(edit next, direct)[..5].all(it => it.is_boarding())
+  expect waiting(queue).all(id => id < 100)
+}
+
+test "a sheep sale is all left if one of its trucks would trap a car that's aboard" {
+  var deck = deck_bound_for(:puffin, [:gorse, :harebell, :rowan]), queue = Queue()
+  park(edit deck, [[:car]])
+  add_party(edit queue, sheep_sale, :harebell)
+  expect verdicts(queue.load(edit deck, direct)) == List.filled(3, Verdict.would_trap)
+  expect waiting(queue) == [101, 102, 103]
+}
+
+test "if that car is just ahead in the queue, all four sail, and it drives off first" {
+  var deck = deck_bound_for(:puffin, [:gorse, :harebell, :rowan]), queue = Queue()
+  add(edit queue, 1, [(:car, :gorse)])
+  add_party(edit queue, sheep_sale, :harebell)
+  _ = queue.load(edit deck, direct)
+  expect parked(deck) == [[103, 1], [102], [101]]
+  expect deck.arrive().map(ashore => ashore.map(it => it.vehicle.id)) == [[1], [], []]
+  expect parked(deck).all(lane => lane.size == 1)
+}
+
+test "an empty Selkie takes a road gang, and an empty Otter only takes three once it's disbanded" {
+  var selkie = deck_bound_for(:selkie, [:gorse]), otter = deck_bound_for(:otter, [:gorse])
+  var queue = Queue()
+  add_party(edit queue, road_gang, :gorse)
+  var same = copy queue
+  expect same.load(edit selkie, direct).all(it => it.is_boarding())
+  expect verdicts(queue.load(edit otter, direct)) == List.filled(4, Verdict.no_room)
+
+  queue.disband()
+  _ = queue.load(edit otter, direct)
+  expect parked(otter) == [[101], [102], [103]] and waiting(queue) == [104]
+}
+
+test "a party stays together as those ahead of it sail, and binds nobody else once it has gone" {
+  var queue = Queue()
+  add(edit queue, 1, [(:truck, :gorse), (:car, :thrift), (:truck, :gorse)])
+  add_party(edit queue, sheep_sale, :gorse)
+  add(edit queue, 4, [(:truck, :gorse); 7])
+  var left = List<List<Int>>()
+  for _ in 0..3 {
+    var deck = deck_bound_for(:puffin, [:gorse])
+    _ = queue.load(edit deck, direct)
+    left.push(waiting(queue))
+  }
+
+  expect left == [[2, 101, 102, 103, 5, 6, 7, 8, 9, 10], [2, 5, 6, 7, 8, 9, 10], [2, 8, 9, 10]]
+}
+
+test "a party changes boats where anyone would, and ignores a boat that isn't going its way" {
+  var deck = deck_bound_for(:puffin, [:gorse]), queue = Queue()
+  add_party(edit queue, wedding, :yarrow)
+  expect verdicts(queue.load(edit deck, Connections())) == List.filled(4, Verdict.not_this_way)
+  _ = queue.load(edit deck, Map.of([Port.yarrow], port => (port, Port.gorse)))
+  expect deck.riders().map(rider => rider.port) == List.filled(4, Port.gorse)
+}
+
+// Whether some way of giving out the lanes works, where `is_open` says which may be used.
+fn has_some_way(kinds: [Kind], free: [Int], is_open: [Bool]) -> Bool {
+  for way in 0..free.size.pow(kinds.size) {
+    var left: List<Int> = free, is_allowed = true
+    for i, kind in kinds {
+      lane = way / free.size.pow(i) % free.size
+      left[lane] -= kind.meters
+      is_allowed = is_allowed and is_open[lane]
+    }
+
+    if is_allowed and left.all(meters => meters >= 0) { return true }
+  }
+
+  false
+}
+
+// The model tries every way to give out the lanes, and plays out the next lap to look for traps.
+test "call after call, a party sails just when there's a way, and changes nothing for those ahead" {
+  set_time_limit(2m)
+  model = each(Model.all)
+  var rng = random.new(1), deck = deck_bound_for(model, round[1..]), seen = Set<Text>()
+  for call in 0..300 {
+    var queue = Queue()
+    onward = List.filled_by(3, k => round[(call + 1 + k) % 4])
+    add(
+      edit queue,
+      0,
+      List.filled_by(rng.below(9), _ => (Kind.all[rng.below(5)], onward[rng.below(3)])),
+    )
+    var alone = copy queue, same_deck = copy deck
+    ahead = alone.load(edit same_deck, direct)
+
+    (kinds, port) = ([wedding, sheep_sale, funfair, road_gang][rng.below(4)], onward[rng.below(3)])
+    free = same_deck.lanes.map(lane => lane.free_meters())
+    is_open = deck.lanes.map(lane => {
+      ports = lane.riders.map(rider => rider.port)
+      is_bow_in = model.ramps == :both_ends and call % 2 == 1
+      empties_in_a_lap(if is_bow_in { [port] + ports } else { ports + [port] }, model, call)
+    })
+
+    owed = if has_some_way(kinds, free, is_open) {
+      "sails"
+    } else if has_some_way(kinds, free, free.map(_ => true)) {
+      "×"
+    } else {
+      "−"
+    }
+
+    add_party(edit queue, kinds, port)
+    decisions = queue.load(edit deck, direct)
+    expect decisions[..ahead.size] == ahead
+    for verdict in verdicts(decisions[ahead.size..]) {
+      expect owed == match verdict {
+        :board(_, _) => "sails"
+        :would_trap => "×"
+        :no_room => "−"
+        :not_this_way => "?"
+      }
+    }
+
+    seen.add(owed)
+    deck.add_call(round[call % 4])
+    _ = deck.arrive()
+  }
+
+  expect seen.size == 3
+}

@@ -12,3 +12,8 @@ pub table Kind | meters: Meters | fare: Size {
 }
 
 pub data Vehicle { id: Int, kind: Kind, destination: Port }
+
+// Whether these are all bound for one island, as a party's vehicles are.
+pub spec fn is_one_trip(vehicles: [Vehicle]) -> Bool {
+  every vehicle in vehicles { vehicle.destination == vehicles[0].destination }
+}

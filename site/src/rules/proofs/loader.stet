@@ -1,11 +1,25 @@
 part of loader
 
-proof fn nobody_is_overtaken(decisions: [Decision], deck: Deck, connections: Connections) {
-  require every i in 0..decisions.size { is_fair(decisions[i], decisions[..i], deck, connections) }
+proof fn nobody_is_overtaken(
+  decisions: [Decision],
+  party: Span,
+  deck: Deck,
+  connections: Connections,
+) {
+  require every i, decision in decisions {
+    if decision.is_boarding() or not party.covers(i) {
+      is_fair(decision, decisions[..i], deck, connections)
+    }
+  }
+
   claim every later in 0..decisions.size {
-    every earlier in 0..later { not is_overtaken(decisions[earlier], decisions[later]) }
+    every earlier in 0..later {
+      party.covers(earlier) or not is_overtaken(decisions[earlier], decisions[later])
+    }
   } by {
-    not_overtaken(decisions, earlier, later, deck, connections)
+    if decisions[later].is_boarding() and not party.covers(earlier) {
+      not_overtaken(decisions, earlier, later, deck, connections)
+    }
   }
 }
 
