@@ -6,7 +6,7 @@ import ../rules/lane { Rider }
 import ../rules/loader { Connections, Decision }
 import ../rules/ports { Port }
 import ../rules/queue { Queue }
-import ../rules/vehicles { Vehicle }
+import ../rules/vehicles { Vehicle, is_one_trip }
 import ./ferry { Ferry }
 import ./line { Line, road_speed }
 import ./stowage { Spot }
@@ -15,13 +15,15 @@ import ./trip { Trip }
 part proofs/pier
 
 // `callers` has the ids of the boats that are at the berth or waiting for it, in their turn. Those
-// who are `boarding` are aboard as far as the rules go, but are still driving to their lanes.
+// who are `boarding` are aboard as far as the rules go, but are still driving to their lanes. Those
+// who are `in_village` are changing boats, and waiting for the rest of their party.
 pub type Pier {
   pub readonly port: Port,
   pub readonly queue: Queue = Queue(),
   pub readonly line: Line,
   pub readonly boarding: List<Trip> = [],
   pub readonly landing: List<Trip> = [],
+  pub readonly in_village: List<Vehicle> = [],
   road_up: Path,
   callers: List<Int> = [],
 }
@@ -30,13 +32,17 @@ pub type Pier {
   claim every waiting in @line.waiting {
     if waiting.is_called() { @boarding.any(trip => trip.vehicle == waiting.vehicle) }
   }
-  // The queue only changes when a newcomer joins it, and when a boat is loaded.
-  claim every method except [join, load] { identical(@queue, old @queue) }
+  // The queue only changes when newcomers join it, a party is disbanded, or a boat is loaded.
+  claim every method except [join, join_together, gather, disband, load] {
+    identical(@queue, old @queue)
+  }
   claim every method { @port == old @port }
 
-// In how many places a vehicle is, in the queue or on its way up to the village.
+// In how many places a vehicle is, in the queue, on its way up to the village, or waiting there.
 pub spec fn Pier.places_of(self, vehicle: Vehicle) -> Int {
-  @queue.places_of(vehicle) + @landing.count(trip => trip.vehicle == vehicle)
+  @queue.places_of(vehicle)
+    + @landing.count(trip => trip.vehicle == vehicle)
+    + @in_village.count(it => it == vehicle)
 }
 
 // Whether a pier and a boat have just the same vehicles between them as they had before.
@@ -49,6 +55,7 @@ pub spec fn loses_nobody(pier: Pier, ferry: Ferry, pier_before: Pier, ferry_befo
 
 pub fn Pier.new(port: Port) -> Pier {
   claim result.port == port and result.queue.vehicles.is_empty() and result.landing.is_empty()
+  claim result.in_village.is_empty()
 
   land = islands.island(port)
   Pier { port, line: Line(land), road_up: land.road_up() }
@@ -72,6 +79,35 @@ pub fn Pier.join(edit self, vehicle: Vehicle) {
 
   @queue.join(vehicle)
   @line.join(vehicle)
+}
+
+pub fn Pier.join_together(edit self, party: [Vehicle]) {
+  proved require is_one_trip(party)
+  claim @queue.vehicles == old @queue.vehicles + party
+  claim @queue.joined == old @queue.joined + party
+
+  @queue.join_together(party)
+  for vehicle in party { @line.join(vehicle) }
+}
+
+// One of a party has reached the village, where it waits for the rest. A party's ids are in order.
+pub fn Pier.gather(edit self, vehicle: Vehicle, party: [Vehicle]) {
+  proved require is_one_trip(party)
+
+  @in_village.push(vehicle)
+  @in_village.sort_by(it => it.id)
+  if @in_village == party {
+    @in_village.clear()
+    @join_together(party)
+  }
+}
+
+// A party's vehicles carry on singly, so any who were waiting in the village join the queue.
+pub fn Pier.disband(edit self) {
+  claim @queue.vehicles == old (@queue.vehicles + @in_village) and @in_village.is_empty()
+
+  @queue.disband()
+  for vehicle in replace(edit @in_village, []) { @join(vehicle) }
 }
 
 // Berths a boat, and starts those who get off here on their way up to the village.

@@ -65,3 +65,27 @@ test "however long the queue is, trucks sail in the order in which they came" {
     expect pier.queue.vehicles.map(it => it.id) == List.filled_by(last + 1 - first, k => first + k)
   }
 }
+
+const trucks = List.filled_by(4, k => Vehicle { id: 11 + k, kind: :truck, destination: :gorse })
+
+fn Pier.ids(self) -> List<Int> { @queue.vehicles.map(vehicle => vehicle.id) }
+
+test "a party waits in the village for its last vehicle, and then queues together, in order" {
+  var pier = Pier(:rowan)
+  for k in [2, 0, 3] { pier.gather(trucks[k], trucks) }
+  pier.add(1, :car, :gorse)
+  expect pier.ids() == [1]
+  pier.gather(trucks[1], trucks)
+  expect pier.ids() == [1, 11, 12, 13, 14] and pier.in_village.is_empty()
+  pier.send_boat_to(:gorse)
+  expect pier.badges() == trucks.map(truck => (truck.id, some(Verdict.no_room)))
+}
+
+test "when a party is disbanded, those in the village join the back of the queue" {
+  var pier = Pier(:rowan)
+  for k in [2, 0] { pier.gather(trucks[k], trucks) }
+  pier.add(1, :car, :gorse)
+  pier.disband()
+  expect pier.ids() == [1, 11, 13] and pier.in_village.is_empty()
+  pier.expect_line_to_be_queue()
+}
