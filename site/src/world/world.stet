@@ -4,6 +4,7 @@ import ../rules/ports { Port }
 import ../rules/rounds { Round }
 import ../rules/vehicles { Vehicle }
 import ./calendar { Date }
+import ./charters { Charters }
 import ./demand { Demand, Season }
 import ./fleet { Fleet, is_in_port_order, places_of }
 import ./pier { Pier }
@@ -32,6 +33,7 @@ pub type World {
   pub readonly piers: List<Pier>,
   pub readonly fleet: Fleet,
   pub readonly tally: Tally = Tally {},
+  pub readonly charters: Charters,
   demand: Demand,
   host: Port? = none,
   last_held_back: F64? = none,
@@ -69,7 +71,7 @@ pub fn World.new(seed: Int, spare_coins: Size = 160) -> World {
   var piers = List<Pier>()
   for port in Port.all { piers.push(Pier(port)) }
 
-  World { piers, fleet: inherited, demand: Demand(seed) }
+  World { piers, fleet: inherited, charters: Charters(seed), demand: Demand(seed) }
 }
 
 // A world whose boats have been running for a while, so that there's something to see at once.
@@ -114,6 +116,7 @@ pub fn World.step(edit self, seconds: F32) {
     @move_traffic(port, seconds)
   }
 
+  @charters.renew(@date(), season.open_ports)
   @fleet.step(edit @piers, seconds)
 }
 

@@ -365,3 +365,14 @@ fn open_after(arrivals: Int) -> Int {
 }
 
 expect [0, 59, 60, 239, 240, 519, 520].map(open_after) == [4, 4, 5, 5, 6, 6, 7]
+
+// These figures were taken before there were charters.
+test "a game in which no offer is accepted goes just as it did without them" {
+  var world = World.under_way(1)
+  expect world.charters.offer()?.day == 1
+  run(edit world, 800)
+  expect world.charters.offer()?.day == 5
+  expect world.tally == Tally { set_out: 680, arrived: 593, stayed_home: 597 }
+  expect (world.fleet.coins, world.demand.next_id, world.host) == (1775, 1278, some(Port.gorse))
+  expect world.piers.map(pier => pier.queue.meters()) == [44, 35, 50, 42, 73, 62, 57]
+}
