@@ -3,6 +3,7 @@ import math { tau }
 import shading { cos, smoothstep }
 
 const day_seconds = 200.0
+pub const hour_seconds = day_seconds / 24
 const first_hour = 0.5
 
 // `day` counts from 1, and `hour` runs from 0 to 24.

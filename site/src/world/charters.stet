@@ -1,16 +1,31 @@
 // The charters: what's on offer, the one that's under way, and how the earlier ones ended.
 import random { Rng }
 import ../rules/ports { Port }
+import ../rules/vehicles { Vehicle }
 import ./calendar { Date }
 import ./offer { Offer, Party }
 
 const offer_hour = 6
+const hours_allowed = 12.0
 
-pub type Stage = idle | offered(Offer)
+// An offer that has been accepted. `due` is the time by which all its vehicles have to arrive.
+pub data Charter { offer: Offer, vehicles: List<Vehicle>, due: F64 }
+
+// `time` is when the charter ended.
+pub data Outcome { charter: Charter, is_kept: Bool, time: F64 }
+
+pub type Stage = idle | offered(Offer) | under_way(Charter)
 
 // Offers have their own random numbers, so that they change nothing else in the world.
-// `last_morning` is the latest day whose hour for an offer has come.
-pub type Charters { pub readonly stage: Stage, rng: Rng, last_morning: Int = 1 }
+// `last_morning` is the latest day whose hour for an offer has come. `to_arrive` has those of the
+// party who are still traveling.
+pub type Charters {
+  pub readonly stage: Stage,
+  pub readonly outcomes: List<Outcome> = [],
+  pub readonly to_arrive: List<Vehicle> = [],
+  rng: Rng,
+  last_morning: Int = 1,
+}
 
 // The first day's offer is always the same.
 pub fn Charters.new(seed: Int) -> Charters {
@@ -22,11 +37,44 @@ pub fn Charters.offer(self) -> Offer? {
   if @stage is :offered(offer) { offer } else { none }
 }
 
-// Makes the day's offer, if it's time to.
+// The vehicles that have to sail together. There are none unless a charter is under way.
+pub fn Charters.party(self) -> List<Vehicle> {
+  if @stage is :under_way(charter) { charter.vehicles } else { [] }
+}
+
+pub fn Charters.kept(self) -> Int { @outcomes.count(outcome => outcome.is_kept) }
+pub fn Charters.missed(self) -> Int { @outcomes.count(outcome => not outcome.is_kept) }
+
+pub spec fn Charters.fees(self) -> Int {
+  @outcomes.sum(outcome => if outcome.is_kept { outcome.charter.offer.party.fee } else { 0 })
+}
+
+// Makes the day's offer, if it's time to. A day on which a charter is under way then has none.
 pub fn Charters.renew(edit self, date: Date, open: [Port]) {
   if date.day <= @last_morning or date.hour < offer_hour { return }
   @last_morning = date.day
+  if @stage is :under_way(_) { return }
   party = Party.all[@rng.below(Party.all.size)]
   [from, to] = @rng.sample(open, 2) else panic("several piers are always open")
   @stage = :offered(Offer { day: date.day, party, from, to })
+}
+
+// Starts the clock for the party that's on offer, which has set out in these vehicles.
+pub fn Charters.begin(edit self, vehicles: [Vehicle], now: F64) {
+  offer = @offer() else panic("only an offer can be accepted")
+  @stage = :under_way(Charter { offer, vehicles, due: now + hours_allowed * calendar.hour_seconds })
+  @to_arrive = vehicles
+}
+
+pub fn Charters.note_arrival(edit self, vehicle: Vehicle) { @to_arrive.retain(it => it != vehicle) }
+
+// Ends the charter that's under way, if its time is up or all its party has arrived.
+pub fn Charters.settle(edit self, now: F64) -> Outcome? {
+  :under_way(charter) = @stage else return none
+  is_in_time = now <= charter.due
+  if is_in_time and not @to_arrive.is_empty() { return none }
+  outcome = Outcome { charter, is_kept: is_in_time, time: now }
+  @outcomes.push(outcome)
+  @stage = :idle
+  outcome
 }

@@ -28,3 +28,8 @@ test "any party may be offered, between any two open piers and no others" {
 
   expect (parties.size, trips.size) == (4, 20)
 }
+
+// Charters that have this on offer, for the tests of other modules.
+pub fn offering(asked: Offer) -> Charters {
+  Charters { ..Charters(1), stage: :offered(asked), last_morning: asked.day }
+}

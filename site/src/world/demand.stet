@@ -47,3 +47,15 @@ pub fn Demand.traveler(edit self, from: Port, season: Season, seconds: F64) -> V
   @next_id += 1
   Vehicle { id: @next_id - 1, kind, destination }
 }
+
+// The vehicles of a party. This draws no random numbers.
+pub fn Demand.party(edit self, kinds: [Kind], destination: Port) -> List<Vehicle> {
+  claim @next_id == old @next_id + kinds.size and result.size == kinds.size
+  claim every k, vehicle in result {
+    vehicle == Vehicle { id: old @next_id + k, kind: kinds[k], destination }
+  }
+
+  first_id = @next_id
+  @next_id += kinds.size
+  List.filled_by(kinds.size, k => Vehicle { id: first_id + k, kind: kinds[k], destination })
+}

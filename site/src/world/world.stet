@@ -7,6 +7,7 @@ import ./calendar { Date }
 import ./charters { Charters }
 import ./demand { Demand, Season }
 import ./fleet { Fleet, is_in_port_order, places_of }
+import ./offer { Offer }
 import ./pier { Pier }
 import ./tally { Tally }
 
@@ -24,6 +25,9 @@ pub table arrivals_to_open(port: Port) -> Int {
   :yarrow  => 520
   else     => 0
 }
+
+// Why a charter can't be accepted.
+pub type Obstacle = no_way | road_full(Port) | too_many(limit: Int)
 
 // The piers are in the order of `Port.all`. Each midnight, one island is chosen to `host` a fair.
 // `last_held_back` is the time at which the limit on travelers last kept someone home.
@@ -49,14 +53,14 @@ pub type World {
   }
   claim every vehicle in @departures { vehicle.id < @demand.next_id }
   claim @tally.set_out == @departures.size and @tally.arrived == @arrivals.size
-  // The company gains just the fares of those who arrive.
+  // The company gains just the fares of those who arrive, and the fees of charters that are kept.
   claim every method {
-    @fleet.worth() - @arrivals.sum(it => it.kind.fare)
-      == old (@fleet.worth() - @arrivals.sum(it => it.kind.fare))
+    @fleet.worth() - @arrivals.sum(it => it.kind.fare) - @charters.fees()
+      == old (@fleet.worth() - @arrivals.sum(it => it.kind.fare) - @charters.fees())
   }
   claim is_in_port_order(@piers)
-  // There's no way to set out but `set_out`, which `step` calls.
-  claim every method except [set_out, step] { @departures == old @departures }
+  // There's no way to set out but with a charter, or by `set_out`, which `step` calls.
+  claim every method except [accept_charter, set_out, step] { @departures == old @departures }
   // Each pier keeps its own queue for good, so all who wait there are in the order that they came.
   claim every method {
     every i, pier in old @piers { @piers[i].queue.continues(pier.queue) }
@@ -104,9 +108,29 @@ pub fn World.redraw(edit self, number: Int, round: Round) { @fleet.redraw(number
 pub fn World.add_boat(edit self, number: Int, model: Model) { @fleet.add_boat(number, model) }
 pub fn World.retire(edit self, ferry: Int) { @fleet.retire(ferry) }
 
+// What stands in the way of accepting an offer, if anything.
+pub fn World.obstacle_to(self, asked: Offer) -> Obstacle? {
+  if not rounds.has_way(asked.from, asked.to, @fleet.rounds()) { return :no_way }
+  if @jam_ahead(asked.from, asked.to) is some(port) { return :road_full(port) }
+  traveling = @tally.traveling() + offer.kinds_of(asked.party).size
+  if traveling > most_travelers { :too_many(most_travelers) } else { none }
+}
+
+// Has the party that's on offer set out, and returns whether it could.
+pub fn World.accept_charter(edit self) -> ignorable Bool {
+  asked = @charters.offer() else return false
+  if @obstacle_to(asked) is not none { return false }
+  party = @demand.party(offer.kinds_of(asked.party), asked.to)
+  @piers[Int(asked.from)].join_together(party)
+  @tally.set_out += party.size
+  @departures = proof_only(@departures + party)
+  @charters.begin(party, @time)
+  true
+}
+
 pub fn World.step(edit self, seconds: F32) {
   // Only those who set out, and those who are changing boats, join a queue.
-  claim never uses Pier.join except [World.set_out, World.move_traffic]
+  claim never uses Pier.join except [World.set_out, World.move_traffic, World.settle_charter]
 
   season = @season()
   @time += seconds
@@ -116,6 +140,7 @@ pub fn World.step(edit self, seconds: F32) {
     @move_traffic(port, seconds)
   }
 
+  @settle_charter()
   @charters.renew(@date(), season.open_ports)
   @fleet.step(edit @piers, seconds)
 }
@@ -172,18 +197,22 @@ fn World.set_out(edit self, from: Port, vehicle: Vehicle) {
 fn World.is_worth_trying(self, from: Port, to: Port) -> Bool {
   claim result == not @is_put_off(from, to)
 
-  (pier, all_rounds) = (@pier(from), @fleet.rounds())
-  if pier.is_jammed() { return false }
-  if @piers.any(it => it.is_jammed() and rounds.might_change_at(it.port, from, to, all_rounds)) {
-    return false
-  }
+  if @jam_ahead(from, to) is not none { return false }
+  rounds.has_way(from, to, @fleet.rounds())
+    or @pier(from).queue.vehicles.count(other => other.destination == to) < most_hopefuls
+}
 
-  rounds.has_way(from, to, all_rounds)
-    or pier.queue.vehicles.count(other => other.destination == to) < most_hopefuls
+// A pier whose road is full, where a trip would start or might change boats.
+fn World.jam_ahead(self, from: Port, to: Port) -> Port? {
+  if @pier(from).is_jammed() { return from }
+  all_rounds = @fleet.rounds()
+  Port.all.first_where(port => {
+    @pier(port).is_jammed() and rounds.might_change_at(port, from, to, all_rounds)
+  })
 }
 
 // A vehicle pays when it gets where it's going. One that's changing boats drives round through the
-// village, and queues as a newcomer.
+// village, and queues as a newcomer, with its party if it has one.
 fn World.move_traffic(edit self, port: Port, seconds: F32) {
   // Nobody is counted as having arrived anywhere but at their own island.
   claim every vehicle in @arrivals[old @arrivals.size..] { vehicle.destination == port }
@@ -204,8 +233,18 @@ fn World.move_traffic(edit self, port: Port, seconds: F32) {
       @tally.arrived += 1
       @arrivals = proof_only(@arrivals + [vehicle])
       @fleet.earn(vehicle.kind.fare)
+      @charters.note_arrival(vehicle)
+    } else if @charters.party().has(vehicle) {
+      @piers[Int(port)].gather(vehicle, @charters.party())
     } else {
       @piers[Int(port)].join(vehicle)
     }
   }
+}
+
+// A charter that has been kept earns its fee. However it ends, its vehicles are no longer a party.
+fn World.settle_charter(edit self) {
+  outcome = @charters.settle(@time) else return
+  if outcome.is_kept { @fleet.earn(outcome.charter.offer.party.fee) }
+  for edit pier in @piers { pier.disband() }
 }

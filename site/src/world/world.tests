@@ -1,6 +1,8 @@
 import random
 import ../rules/lane { Rider }
+import ../rules/loader { Verdict }
 import ./ferry { Ferry }
+import ./offer { Party }
 
 test "each boat calls at its round's ports in order, and no two share a berth" {
   var world = World(1), calls = List.filled(3, List<Port>())
@@ -23,6 +25,7 @@ fn run(edit world: World, seconds: Int) {
 
 fn travelers(world: World) -> List<Vehicle> {
   world.piers.flat_map(pier => pier.queue.vehicles + pier.landing.map(trip => trip.vehicle))
+    + world.piers.flat_map(pier => pier.in_village)
     + world.fleet.ferries.flat_map(ferry => ferry.deck.riders().map(rider => rider.vehicle))
 }
 
@@ -184,6 +187,7 @@ test "two hopefuls wait for each island that no round leads to, and more come on
 fn step_quietly(edit world: World) {
   world.time += 0.1
   for port in Port.all { world.move_traffic(port, 0.1) }
+  world.settle_charter()
   world.fleet.step(edit world.piers, 0.1)
 }
 
@@ -375,4 +379,121 @@ test "a game in which no offer is accepted goes just as it did without them" {
   expect world.tally == Tally { set_out: 680, arrived: 593, stayed_home: 597 }
   expect (world.fleet.coins, world.demand.next_id, world.host) == (1775, 1278, some(Port.gorse))
   expect world.piers.map(pier => pier.queue.meters()) == [44, 35, 50, 42, 73, 62, 57]
+}
+
+test "the opening wedding, accepted at once, sails on one boat and brings 91 coins" {
+  var world = World.under_way(1), boats = Set<Int>()
+  ahead = copy world.pier(:harebell).queue.vehicles
+  expect world.accept_charter() and not world.accept_charter()
+  party = world.charters.party()
+  expect party.map(it => (it.kind, it.destination))
+    == [(:bus, :rowan), (:car, :rowan), (:car, :rowan), (:car, :rowan)]
+  expect world.pier(:harebell).queue.vehicles == ahead + party
+
+  var earned = 0
+  while world.charters.outcomes.is_empty() {
+    (before, coins) = (travelers(world), world.fleet.coins)
+    world.step(0.1)
+    after = travelers(world)
+    others = before.filter(it => not after.has(it) and not party.has(it))
+    earned += world.fleet.coins - coins - others.sum(it => it.kind.fare)
+    for ferry in world.fleet.ferries {
+      if ferry.deck.riders().any(rider => party.has(rider.vehicle)) { boats.add(ferry.id) }
+    }
+  }
+
+  expect (boats.size, earned, world.charters.kept(), world.charters.missed()) == (1, 91, 1, 0)
+}
+
+fn put_on_offer(edit world: World, party: Party, from: Port, to: Port) {
+  world.charters = charters.offering(Offer { day: world.date().day, party, from, to })
+}
+
+fn hours_since(world: World, then: F64) -> F64 { (world.time - then) / 200 * 24 }
+
+test "an Otter leaves a road gang until its time is up, and then takes it singly, for no fee" {
+  var world = World(1)
+  put_on_offer(edit world, :road_gang, :samphire, :harebell)
+  expect world.accept_charter()
+  gang = world.charters.party()
+  while world.charters.missed() == 0 {
+    expect world.pier(:samphire).queue.vehicles == gang
+    step_quietly(edit world)
+  }
+
+  expect 12 < hours_since(world, 0) < 12.02 and world.charters.party().is_empty()
+  expect world.pier(:samphire).line.waiting.map(it => it.verdict)
+    == List.filled(4, some(Verdict.no_room))
+  while world.pier(:samphire).queue.vehicles == gang { step_quietly(edit world) }
+  expect world.pier(:samphire).queue.vehicles == gang[3..]
+  while world.tally.arrived < 4 { step_quietly(edit world) }
+  expect (world.fleet.coins, world.charters.kept(), world.charters.missed()) == (160 + 24, 0, 1)
+}
+
+// A wedding from Rowan to Samphire, whose first vehicle has just reached Harebell's village.
+fn with_a_wedding_changing_boats() -> World {
+  var world = World(1)
+  put_on_offer(edit world, :wedding, :rowan, :samphire)
+  expect world.accept_charter()
+  while world.pier(:harebell).in_village.is_empty() { step_quietly(edit world) }
+  expect world.pier(:harebell).in_village.size == 1
+  world
+}
+
+test "an islander who sets out while a party gathers is ahead of it all, even on a full road" {
+  var world = with_a_wedding_changing_boats()
+  expect try_trucks(edit world, 1, :harebell, :samphire) == 1
+  if each(false, true) { jam(edit world, :harebell, :samphire) }
+  ahead = copy world.pier(:harebell).queue.vehicles
+  while not world.pier(:harebell).in_village.is_empty() {
+    expect world.pier(:harebell).queue.vehicles == ahead
+    step_quietly(edit world)
+  }
+
+  expect world.pier(:harebell).queue.vehicles == ahead + world.charters.party()
+}
+
+test "if time runs out while a party gathers, each joins the queue without waiting for the rest" {
+  var world = with_a_wedding_changing_boats(), sizes = Set<Int>()
+  first = copy world.pier(:harebell).in_village
+  world.time = 100
+  step_quietly(edit world)
+  expect world.charters.missed() == 1 and world.pier(:harebell).queue.vehicles == first
+  while world.tally.arrived < 4 {
+    sizes.add(world.pier(:harebell).queue.vehicles.size)
+    step_quietly(edit world)
+  }
+
+  expect sizes.size == 5 and world.fleet.coins == 160 + 11
+}
+
+// What stands in the way of a wedding from Rowan. It can be accepted just when nothing does.
+fn obstacle_to_wedding(take world: World, to: Port) -> Obstacle? {
+  put_on_offer(edit world, :wedding, :rowan, to)
+  found = world.obstacle_to(world.charters.offer() else panic("nothing is on offer"))
+  before = world.tally
+  expect world.accept_charter() == (found is none)
+  expect world.tally
+    == Tally { ..before, set_out: before.set_out + (if found is none { 4 } else { 0 }) }
+  found
+}
+
+test "a charter needs a way there, no full road ahead, and room under the limit for all its party" {
+  var world = World(1)
+  jam(edit world, :harebell, :samphire)
+  expect obstacle_to_wedding(world, :samphire) == some(:road_full(:harebell))
+  expect obstacle_to_wedding(world, :thrift) == some(:no_way)
+  world.start_round([:gorse, :thrift], :puffin)
+  expect obstacle_to_wedding(world, :thrift) is none
+
+  world.tally = Tally { set_out: 396 }
+  expect obstacle_to_wedding(world, :harebell) is none
+  world.tally = Tally { set_out: 397 }
+  expect obstacle_to_wedding(world, :harebell) == some(:too_many(400))
+}
+
+test "a charter can't be accepted while its own road is full" {
+  var world = World(1)
+  jam(edit world, :rowan, :gorse)
+  expect obstacle_to_wedding(world, :gorse) == some(:road_full(:rowan))
 }
