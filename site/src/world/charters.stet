@@ -7,6 +7,7 @@ import ./offer { Offer, Party }
 
 const offer_hour = 6
 const hours_allowed = 12.0
+pub const kept_for_pennant = 7
 
 // An offer that has been accepted. `due` is the time by which all its vehicles have to arrive.
 pub data Charter { offer: Offer, vehicles: List<Vehicle>, due: F64 }
@@ -44,6 +45,12 @@ pub fn Charters.party(self) -> List<Vehicle> {
 
 pub fn Charters.kept(self) -> Int { @outcomes.count(outcome => outcome.is_kept) }
 pub fn Charters.missed(self) -> Int { @outcomes.count(outcome => not outcome.is_kept) }
+
+// The day on which the Islands' Pennant was won, if it has been.
+pub fn Charters.pennant_day(self) -> Int? {
+  winning = try @outcomes.filter(outcome => outcome.is_kept).get(kept_for_pennant - 1)
+  Date.at(winning.time).day
+}
 
 pub spec fn Charters.fees(self) -> Int {
   @outcomes.sum(outcome => if outcome.is_kept { outcome.charter.offer.party.fee } else { 0 })

@@ -1,6 +1,7 @@
 import random
 import ../rules/lane { Rider }
 import ../rules/loader { Verdict }
+import ./charters { offering, time_at, with_record }
 import ./ferry { Ferry }
 import ./offer { Party }
 
@@ -406,7 +407,7 @@ test "the opening wedding, accepted at once, sails on one boat and brings 91 coi
 }
 
 fn put_on_offer(edit world: World, party: Party, from: Port, to: Port) {
-  world.charters = charters.offering(Offer { day: world.date().day, party, from, to })
+  world.charters = offering(world.charters, Offer { day: world.date().day, party, from, to })
 }
 
 fn hours_since(world: World, then: F64) -> F64 { (world.time - then) / 200 * 24 }
@@ -496,4 +497,78 @@ test "a charter can't be accepted while its own road is full" {
   var world = World(1)
   jam(edit world, :rowan, :gorse)
   expect obstacle_to_wedding(world, :gorse) == some(:road_full(:rowan))
+}
+
+// Six have been kept and two missed. A sheep sale is accepted at 19:00 on Day 12, and its last
+// truck arrives at this hour of Day 13. The world is left as it was just before that.
+fn with_last_truck_due_at(hour: F64) -> World {
+  var world = World(1)
+  world.charters = with_record([true, true, false, true, true, false, true, true])
+  world.time = time_at(12, 19)
+  put_on_offer(edit world, :sheep_sale, :gorse, :harebell)
+  expect world.accept_charter()
+  while world.tally.arrived < 2 { step_quietly(edit world) }
+  world.time = time_at(13, 6)
+  world.step(0.01)
+  expect world.charters.offer() is none
+
+  while not world.pier(:harebell).landing.any(it => it.way.length() - it.along < 2.7) {
+    step_quietly(edit world)
+  }
+
+  world.time = time_at(13, hour) - 0.1
+  world
+}
+
+test "a last truck at 06:55 wins the fee and the pennant, and the next offer waits for Day 14" {
+  var world = with_last_truck_due_at(6 + 55.0 / 60)
+  world.step(0.1)
+  expect (world.charters.kept(), world.charters.missed()) == (7, 2)
+  expect world.fleet.coins == 160 + 18 + 120 and world.charters.pennant_day() == 13
+  while world.charters.offer() is none { world.step(0.1) }
+  expect world.date().day == 14 and 6 <= world.date().hour < 6.02
+}
+
+test "a last truck at 07:05 wins neither, though the other two were in time" {
+  var world = with_last_truck_due_at(7 + 5.0 / 60)
+  world.step(0.1)
+  expect (world.tally.arrived, world.charters.kept(), world.charters.missed()) == (3, 6, 3)
+  expect world.fleet.coins == 160 + 18 and world.charters.pennant_day() is none
+}
+
+// This looks at the decks and queues themselves, and not at what the loader says.
+fn expect_party_to_be_together(world: World) {
+  party = world.charters.party()
+  for ferry in world.fleet.ferries {
+    aboard = ferry.deck.riders().count(rider => party.has(rider.vehicle))
+    expect aboard == 0 or aboard == party.size
+  }
+
+  for pier in world.piers {
+    expect pier.in_village.all(it => party.has(it))
+    at = pier.queue.vehicles.find_where(it => party.has(it)) else continue
+    expect pier.queue.vehicles[at..at + party.size] == party
+  }
+}
+
+test "whatever the player orders, a party is never split, and nobody is lost when its time is up" (
+  seed: Int,
+) {
+  set_time_limit(2m)
+  var world = World(seed, spare_coins: 2000), rng = random.new(seed)
+  for _ in 0..6000 {
+    world.step(0.1)
+    world.accept_charter()
+    expect_party_to_be_together(world)
+    if rng.below(300) > 0 { continue }
+    round = round_of(Set.of(rng.sample(world.season().open_ports, 2 + rng.below(3))))
+    match rng.below(3) {
+      0 => world.start_round(round, Model.all[rng.below(4)])
+      1 => world.redraw(1 + rng.below(4), round)
+      else => world.retire(1 + rng.below(8))
+    }
+  }
+
+  expect not world.charters.outcomes.is_empty()
+  expect travelers(world).size == world.tally.traveling()
 }
