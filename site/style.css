@@ -47,6 +47,17 @@ dialog h2 { margin-bottom: 14px; font-size: 20px; }
 .calls li::before { content: ""; display: inline-block; width: 10px; height: 10px; margin-right: 4px; border-radius: 50%; background: var(--port); box-shadow: inset 0 0 0 1px #0004; }
 .calls li:not(:last-child)::after { content: "›"; margin-left: 8px; color: var(--muted-foreground); }
 
+/* The height is fixed, so that the Sell buttons below stay where they are. */
+.charters { display: flex; flex-direction: column; gap: 1px; height: 14em; overflow-y: auto; overflow-anchor: none; padding: 8px 12px; border: 1px solid var(--rule); border-radius: 10px; background: #fffdf7; font-size: 13px; line-height: 1.35; }
+.charters header, .terms, .action { display: flex; align-items: center; justify-content: space-between; gap: 8px; }
+.charters header { margin-bottom: 3px; }
+.charters p { margin: 0; font-size: 12px; }
+.charters .action { margin-top: 4px; font-size: 12px; text-align: right; font-variant-numeric: tabular-nums; }
+.charters .action button { flex: none; }
+.charters .obstacle { color: #a82818; font-weight: 600; }
+.charters .pennant { display: flex; align-items: center; gap: 4px; margin-top: auto; color: var(--muted-foreground); }
+.charters .pennant.won { color: var(--ink); font-weight: 700; }
+
 .boat { display: flex; align-items: center; gap: 6px; }
 .boat > .plain { display: flex; flex: 1; align-items: center; gap: 8px; margin-left: -4px; padding: 4px; border-radius: 6px; cursor: pointer; }
 .boat > .plain:hover { background: var(--paper); }
@@ -106,4 +117,9 @@ canvas:focus-visible { outline: 2px solid white; outline-offset: -4px; }
   .toasts { --toasts-inset: auto 10px 10px 10px; }
   h1 { font-size: 20px; }
   .sheet { top: auto; bottom: 6px; left: 6px; width: calc(100% - 12px); }
+}
+
+/* This leaves room for what a boat is doing, which would otherwise push her Sell button about. */
+@media (max-width: 359px) {
+  .boat .deck-plan { width: 136px; }
 }

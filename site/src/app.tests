@@ -388,7 +388,7 @@ test "Effie works until her sale is confirmed, and then finishes her calls" {
   tab.click("Sell Effie")
   tab.click("Sell her")
   expect becomes_true(1m, () => effie_is(tab, "Unloading at Samphire"))
-  expect becomes_true(1m, () => tab.texts(css("h2")) == ["Round 1"])
+  expect becomes_true(1m, () => tab.texts(css("h2")) == ["Charters", "Round 1"])
 }
 
 test "the same world is drawn again after the GPU has been lost" {
@@ -401,7 +401,7 @@ test "the same world is drawn again after the GPU has been lost" {
   tab.lose_gpu(missing_for: 1s)
   wait(2750ms)
   expect is_sea(color_of(tab, open_sea))
-  expect tab.texts(css("h2")) == ["Round 1", "Finishing their last calls"]
+  expect tab.texts(css("h2")) == ["Charters", "Round 1", "Finishing their last calls"]
 }
 
 test "a browser with no GPU is told so" {

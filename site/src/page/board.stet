@@ -28,7 +28,7 @@ pub fn boats(fleet: Fleet, route: Int?) -> List<BoatCard> {
 }
 
 // Once the names have run out, they're used again with a number.
-fn name_of(ferry: Int) -> Text {
+pub fn name_of(ferry: Int) -> Text {
   (name, times_used) = (boat_names[(ferry - 1) % boat_names.size], (ferry - 1) / boat_names.size)
   if times_used == 0 { name } else { "{name} {times_used + 1}" }
 }

@@ -1,7 +1,8 @@
-// The panel beside the chart: the company's figures, and each round with its boats.
+// The panel beside the chart: the company's figures, its charters, and each round with its boats.
 import icons { Icon }
 import widgets/dialog
 import ./board { BoatCard, RoundCard }
+import ./charter_card { CharterCard }
 import ./deck_plan { DeckPlan }
 import ./help
 import ./lookout
@@ -14,7 +15,15 @@ pub view Panel() {
   <aside class="panel">
     <h1>"Last On, First Ashore"</h1>
     <Figures/>
-    if planner.draft is some(draft) { <DraftCard shown={draft}/> } else { <Rounds/> }
+    if planner.draft is some(draft) {
+      <DraftCard shown={draft}/>
+    } else {
+      <button class="primary" on.click={planner.begin()}>
+        <Icon name={icons.route}/>"Draw a round"
+      </button>
+    }
+    <CharterCard/>
+    if planner.draft is none { <Rounds/> }
     if session.world.is_overcrowded() {
       // This comes after the boats, so that it never moves a Sell button from under the pointer.
       <p class="alert warning" role="alert">"Too many are traveling for anyone else to set out."</p>
@@ -30,9 +39,6 @@ view Rounds() {
   live rounds = board.rounds(session.world.fleet)
   live retiring = board.boats(session.world.fleet, none)
 
-  <button class="primary" on.click={planner.begin()}>
-    <Icon name={icons.route}/>"Draw a round"
-  </button>
   for round in @rounds { <Round round={round}/> }
   if @rounds.is_empty() {
     <p class="empty">"There are no rounds, so nobody can leave their island."</p>

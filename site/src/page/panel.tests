@@ -22,7 +22,7 @@ test "selling a round's last boat asks first, and then ends the round" {
     == ["Sell Effie for 180 coins?", "She's the last boat on round 2, so that round will end."]
   expect tab.is_focused("Keep her")
   tab.click("Sell her")
-  expect tab.texts(css("h2")) == ["Round 1", "Finishing their last calls"]
+  expect tab.texts(css("h2")) == ["Charters", "Round 1", "Finishing their last calls"]
   expect boats_in(tab, "Retiring") == ["Effie"]
 }
 

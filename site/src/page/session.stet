@@ -57,6 +57,10 @@ pub fn add_boat(number: Int, model: Model) {
   @has_given_orders = true
 }
 
+pub fn accept_charter() {
+  if @world.accept_charter() { @has_given_orders = true }
+}
+
 pub fn retire(ferry: Int) {
   @world.retire(ferry)
   @has_given_orders = true

@@ -13,7 +13,7 @@ fn draft(tab: BrowserTab, button: Str) {
   for name in ["Gorse", "Samphire"] { tab.press_in(name, "enter") }
 }
 
-type Order = start | redraw | buy | sell | sell_last
+type Order = start | redraw | buy | sell | sell_last | accept
 
 fn give(tab: BrowserTab, order: Order) {
   match order {
@@ -29,6 +29,7 @@ fn give(tab: BrowserTab, order: Order) {
       tab.click("Add a boat to round 2")
       tab.click("Puffin")
     }
+    :accept => tab.click("Accept")
     :sell => tab.click("Sell Isla")
     :sell_last => {
       tab.click("Sell Effie")

@@ -1,0 +1,78 @@
+// The panel's card for charters. Its height never changes, so it never moves a Sell button.
+import icons { Icon }
+import ../world/charters { Charter }
+import ../world/offer { Offer }
+import ./calls { Calls }
+import ./charter_report { Whereabouts }
+import ./lookout
+import ./session
+
+pub view CharterCard() {
+  live record = session.world.charters
+
+  // The card takes the focus if a charter ends while its button has it.
+  <section class="charters" aria-label="Charters" tabindex="-1">
+    <header>
+      <h2>"Charters"</h2>
+      <span class="record">"{@record.kept()} kept, {@record.missed()} missed"</span>
+    </header>
+    match @record.stage {
+      :idle => <p class="muted">"The next offer comes at 06:00."</p>
+      :offered(asked) => {
+        <Terms asked={asked}/>
+        <Acceptance asked={asked}/>
+      }
+      :under_way(charter) => {
+        <Terms asked={charter.offer}/>
+        <Progress charter={charter}/>
+      }
+    }
+    <p class="pennant" class.won={@record.pennant_day() is not none}>
+      <Icon name={icons.flag_triangle_right}/>{charter_report.pennant(@record)}
+    </p>
+  </section>
+}
+
+view Terms(asked: Offer) {
+  <div class="terms">
+    <strong>{asked.party.title}</strong>
+    <span>"{asked.party.fee} coins"</span>
+  </div>
+  <Calls ports={[asked.from, asked.to]}/>
+  <p>{charter_report.makeup(asked.party)}</p>
+  <p>{charter_report.fit(asked.party)}</p>
+}
+
+view Acceptance(asked: Offer) {
+  live obstacle = session.world.obstacle_to(asked)
+
+  <div class="action">
+    <button
+      class="small"
+      disabled={@obstacle is not none}
+      aria-describedby="charter-note"
+      on.click={session.accept_charter()}
+    >
+      "Accept"
+    </button>
+    <span id="charter-note" class.obstacle={@obstacle is not none}>
+      if @obstacle is some(found) {
+        {charter_report.reason(found)}
+      } else {
+        "It must arrive within 12 hours."
+      }
+    </span>
+  </div>
+}
+
+// This takes the place of "Accept", and so takes the focus from it.
+view Progress(charter: Charter) {
+  live place = Whereabouts.of(session.world, charter)
+
+  <div class="action">
+    <button class="small" autofocus on.click={lookout.watch(@place.subject)}>
+      <Icon name={icons.eye}/>{@place.words}
+    </button>
+    <span role="timer">{charter_report.time_left(charter, session.world.time)}</span>
+  </div>
+}

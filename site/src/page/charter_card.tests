@@ -1,0 +1,95 @@
+import test_tabs { BrowserTab, becomes_true, css, open_blank_tab, open_tab, wait }
+
+with test_tabs
+
+fn lines(tab: BrowserTab) -> List<Text> {
+  tab.texts(css(".charters span, .charters strong, .charters li, .charters p"))
+}
+
+test "a new game offers a wedding, which all four models could take" {
+  expect lines(open_tab("/")) == [
+    "0 kept, 0 missed",
+    "Wedding",
+    "80 coins",
+    "Harebell",
+    "Rowan",
+    "Bus, three cars: 9, 4, 4, 4 m",
+    "Fits an empty Puffin, Otter, Selkie or Narwhal.",
+    "It must arrive within 12 hours.",
+    "Keep 7 to win the Islands' Pennant.",
+  ]
+}
+
+test "an offer can't be accepted while the rounds don't lead there, and the card says so" {
+  tab = open_tab("/")
+  tab.click("Redraw round 1")
+  for name in ["Gorse", "Harebell"] { tab.press_in(name, "enter") }
+  tab.click("Use this round")
+  expect tab.is_disabled("Accept") and tab.is_visible("The rounds don't lead there.")
+  tab.click("Draw a round")
+  for name in ["Gorse", "Rowan"] { tab.press_in(name, "enter") }
+  tab.click("Puffin")
+  expect not tab.is_disabled("Accept") and not tab.is_visible("The rounds don't lead there.")
+}
+
+test "by keyboard alone, a charter is accepted and its pier is watched" {
+  tab = open_tab("/")
+  expect tab.texts(css(".figures dd"))[2] == "24"
+  tab.press_in("Accept", "enter")
+  expect tab.is_focused("Waiting at Harebell") and tab.is_visible("12 h 00 min left")
+  expect tab.texts(css(".figures dd"))[2] == "28"
+  tab.press("enter")
+  expect tab.texts(css(".sheet h2")) == ["Harebell pier"]
+}
+
+// The world runs, but nothing is drawn.
+fn open_running(width: Int, height: Int) -> BrowserTab {
+  tab = open_blank_tab()
+  tab.add_gpu()
+  tab.set_gpu_drawing(false)
+  if width < 720 { tab.add_touch_screen() }
+  tab.resize(width, height)
+  tab.set_frame_rate(4)
+  tab.visit("/")
+  tab
+}
+
+test "the opening wedding is followed aboard its boat, and is kept" {
+  set_time_limit(5m)
+  tab = open_running(1240, 700)
+  tab.click("Accept")
+  tab.click("Fast forward")
+  expect becomes_true(1m, () => tab.is_visible("Aboard Morag"))
+  tab.click("Aboard Morag")
+  expect tab.attribute("Follow Morag", "aria-pressed") == "true"
+  expect becomes_true(1m, () => tab.is_visible("1 kept, 0 missed"))
+  expect lines(tab)[1] == "The next offer comes at 06:00." and tab.is_focused(css(".charters"))
+}
+
+fn expect_card_to_fit(tab: BrowserTab) {
+  (card, last) = (tab.bounding_box(css(".charters")), tab.bounding_box(css(".charters .pennant")))
+  expect last.y + last.height <= card.y + card.height
+  expect not tab.overflows_horizontally(css(".charters"))
+}
+
+test "no Sell button moves as a charter comes and goes, however far the panel is scrolled" {
+  set_time_limit(5m)
+  (width, height) = each((1240, 700), (320, 660))
+  tab = open_running(width, height)
+  tab.click("Fast forward")
+  tab.focus("Accept")
+  before = tab.bounding_box("Sell Isla")
+  expect_card_to_fit(tab)
+  tab.press("enter")
+  expect tab.bounding_box("Sell Isla") == before
+  expect_card_to_fit(tab)
+
+  tab.scroll_by(css(".panel"), 0, 2000)
+  scrolled = tab.bounding_box("Sell Isla")
+  expect scrolled.y < before.y
+  for awaited in ["1 kept, 0 missed", "Accept"] {
+    expect becomes_true(1m, () => tab.is_visible(awaited))
+    expect tab.bounding_box("Sell Isla") == scrolled
+    expect_card_to_fit(tab)
+  }
+}
