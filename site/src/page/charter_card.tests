@@ -64,6 +64,9 @@ test "the opening wedding is followed aboard its boat, and is kept" {
   expect tab.attribute("Follow Morag", "aria-pressed") == "true"
   expect becomes_true(1m, () => tab.is_visible("1 kept, 0 missed"))
   expect lines(tab)[1] == "The next offer comes at 06:00." and tab.is_focused(css(".charters"))
+  expect tab.is_visible(
+    "Charter kept: the wedding from Harebell to Rowan arrived in time, and paid 80 coins."
+  )
 }
 
 fn expect_card_to_fit(tab: BrowserTab) {

@@ -1,10 +1,20 @@
 // The things that happen in the world that are worth telling the player about.
+import ../world/charters { Charters, Outcome }
 import ../world/demand { Season }
+import ../world/offer { Offer }
 import ../world/tally { Tally }
 
 // `at_midnight` is the tally as it stood when the day began, and `best_day` the most arrivals in
-// one.
-pub type Newsdesk { season: Season, at_midnight: Tally = Tally {}, best_day: Int = 0 }
+// one. `offer_day` is that of the latest offer that the player knows of, and a game opens with the
+// first day's.
+pub type Newsdesk {
+  season: Season,
+  at_midnight: Tally = Tally {},
+  best_day: Int = 0,
+  offer_day: Int = 1,
+  outcomes_told: Size = 0,
+  has_told_of_pennant: Bool = false,
+}
 
 pub fn Newsdesk.new(season: Season) -> Newsdesk { Newsdesk { season } }
 
@@ -30,4 +40,34 @@ fn Newsdesk.close_the_day(edit self, tally: Tally) -> Text {
   praise = if arrived > @best_day > 0 { " That's your best day yet." } else { "" }
   (@at_midnight, @best_day) = (tally, max(@best_day, arrived))
   "Day {@season.date.day} is over: {arrived} arrived, and {stayed_home} stayed home.{praise}"
+}
+
+// What has happened to charters since it was last asked.
+pub fn Newsdesk.charter_headlines(edit self, record: Charters) -> List<Text> {
+  var found = record.outcomes[@outcomes_told..].map(outcome => tell_of(outcome))
+  @outcomes_told = record.outcomes.size
+  if not @has_told_of_pennant and record.pennant_day() is not none {
+    found.push("You've won the Islands' Pennant! Every boat now flies it.")
+    @has_told_of_pennant = true
+  }
+
+  if record.offer() is some(asked) and asked.day > @offer_day {
+    found.push("A new charter is on offer: a {describe(asked)}, for {asked.party.fee} coins.")
+    @offer_day = asked.day
+  }
+
+  found
+}
+
+fn tell_of(outcome: Outcome) -> Text {
+  asked = outcome.charter.offer
+  if outcome.is_kept {
+    "Charter kept: the {describe(asked)} arrived in time, and paid {asked.party.fee} coins."
+  } else {
+    "Charter missed: time is up for the {describe(asked)}, so there's no fee."
+  }
+}
+
+fn describe(asked: Offer) -> Text {
+  "{asked.party.title.lower_ascii()} from {asked.from.title} to {asked.to.title}"
 }

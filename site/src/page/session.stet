@@ -37,9 +37,9 @@ pub fn advance(real_seconds: F64) {
   seconds = real_seconds * @pace.factor
   steps = (seconds / longest_step).ceil().to_int_clamped(0, 100)
   for _ in 0..steps { @world.step(F32(seconds / F64(steps))) }
-  for headline in @newsdesk.headlines(@world.season(), @world.tally) {
-    toasts.show(headline, duration: 9s)
-  }
+  var headlines = @newsdesk.headlines(@world.season(), @world.tally)
+  headlines.append(@newsdesk.charter_headlines(@world.charters))
+  for headline in headlines { toasts.show(headline, duration: 9s) }
 }
 
 pub fn start_round(round: Round, model: Model) {
