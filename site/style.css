@@ -7,6 +7,7 @@
   --paper: #f6f1e4;
   --ink: #1b2838;
   --rule: #ddd4bf;
+  --charter: #35fff0;
 }
 
 /* These match the colors in src/rules/ports.stet. */
@@ -69,6 +70,7 @@ dialog h2 { margin-bottom: 14px; font-size: 20px; }
 .deck-plan .hull { fill: #fff; stroke: var(--ink); stroke-width: 0.3; }
 .deck-plan .ramp { fill: #8b96a0; }
 .deck-plan .lane { fill: #2e3642; stroke: #5a6472; stroke-width: 0.12; }
+.deck-plan .ring { fill: none; stroke: var(--charter); stroke-width: 0.45; }
 .deck-plan .tile { fill: var(--port); }
 .deck-plan .sticker { fill: var(--port); stroke: var(--ink); stroke-width: 0.25; }
 
@@ -95,6 +97,7 @@ canvas:focus-visible { outline: 2px solid white; outline-offset: -4px; }
 .queue { display: flex; flex-wrap: wrap; gap: 4px 2px; padding: 5px; border-radius: 5px; background: #454b55; }
 .queue:empty, .reasons:empty { display: none; }
 .queue i { display: grid; place-content: center; height: 14px; border-radius: 3px; background: var(--port); font: 700 12px/1 system-ui, sans-serif; }
+.queue .ring { margin-inline: 3px; box-shadow: 0 0 0 1px var(--ink), 0 0 0 3px var(--charter); }
 .reasons { margin: 0; padding: 0; list-style: none; }
 .reasons li { margin: 0; }
 .reasons li::before { display: inline-block; width: 18px; font-weight: 700; }

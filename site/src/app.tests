@@ -143,6 +143,32 @@ test "an island that's tapped is shown close up, with its queue, and badges on t
   }
 }
 
+test "a party on the road has a ring around each vehicle, whose color still shows" {
+  set_time_limit(5m)
+  tab = open_paused()
+  tab.set_gpu_drawing(false)
+  tab.click("Accept")
+  tab.press("enter")
+  tab.click("Play")
+  wait(7s)
+  tab.click("Pause")
+  skip(tab, 1s)
+
+  var shown = World.under_way(1)
+  shown.accept_charter()
+  for _ in 0..70 { shown.step(0.1) }
+  close = overview.close_on(islands.island(:harebell).place(0, 0.45), 175)
+  line = shown.pier(:harebell).line
+  party = line.waiting.filter(waiting => shown.charters.party().has(waiting.vehicle))
+  expect party.size == 4
+  for waiting in party {
+    seen = Sighting { vehicle: waiting.vehicle, pose: line.pose_of(waiting) }
+    expect port_of(color_of(tab, paint_of(seen), close)) == :rowan
+    ring = color_of(tab, seen.pose.place(0, -1.65), close)
+    expect ring.r < 110 and min(ring.g, ring.b) > 190
+  }
+}
+
 // How many of some places along the middle of a course are in the color of the port that it leads
 // to.
 fn dashes(tab: BrowserTab, from: Port, to: Port) -> Int {

@@ -1,5 +1,4 @@
 import ../rules/queue { Queue }
-import ../rules/vehicles { Vehicle }
 
 test "a deck plan shows each vehicle where it's parked, and says who's aboard" {
   var ferry = Ferry(2, :puffin, 1, :rowan, :gorse), queue = Queue()
@@ -8,7 +7,7 @@ test "a deck plan shows each vehicle where it's parked, and says who's aboard" {
   _ = ferry.load_from(edit queue, Map.of([Port.gorse, Port.thrift], port => (port, Port.gorse)))
 
   // The first lane runs from 9.5 m aft of the middle of the deck to 5.5 m ahead of it.
-  card = BoatCard.of(ferry)
+  card = BoatCard.of(ferry, [])
   expect card.tiles.map(tile => (tile.id, tile.ahead, tile.port))
     == [(1, F32(0), Port.gorse), (2, F32(-7.5), Port.gorse)]
   expect card.tiles.all(tile => (tile.right + 2.9).abs() < 0.01)

@@ -40,6 +40,9 @@ test "by keyboard alone, a charter is accepted and its pier is watched" {
   expect tab.texts(css(".figures dd"))[2] == "28"
   tab.press("enter")
   expect tab.texts(css(".sheet h2")) == ["Harebell pier"]
+  expect tab.count(css(".queue .ring"))
+    == 4
+    == tab.count(css(".queue .ring.port-rowan:nth-last-child(-n+4)"))
 }
 
 // The world runs, but nothing is drawn.
@@ -62,6 +65,8 @@ test "the opening wedding is followed aboard its boat, and is kept" {
   expect becomes_true(1m, () => tab.is_visible("Aboard Morag"))
   tab.click("Aboard Morag")
   expect tab.attribute("Follow Morag", "aria-pressed") == "true"
+  expect tab.count(css(".ring")) == 4 == tab.count(css("[aria-label='Follow Morag'] .ring"))
+  expect tab.count(css("svg[aria-label$='including a party of 4']")) == 1
   expect becomes_true(1m, () => tab.is_visible("1 kept, 0 missed"))
   expect lines(tab)[1] == "The next offer comes at 06:00." and tab.is_focused(css(".charters"))
   expect tab.is_visible(

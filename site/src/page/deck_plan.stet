@@ -36,8 +36,18 @@ pub view DeckPlan(model: Model, tiles: [Tile], label: Str) {
         height={lane}
       />
     }
+    for tile in tiles {
+      if tile.is_in_party { <Ring tile={tile}/> }
+    }
     for tile in tiles { <Vehicle tile={tile}/> }
   </svg>
+}
+
+// The rings around a party go under all the vehicles, so they hide nothing.
+view Ring(tile: Tile) {
+  (x, y, length) = (F64(tile.ahead), F64(tile.right), F64(tile.meters) + 0.2)
+
+  <rect class="ring" x={x - length / 2} y={y - 1.5} width={length} height="3" rx="0.8"/>
 }
 
 view Vehicle(tile: Tile) {

@@ -36,8 +36,8 @@ pub view Panel() {
 }
 
 view Rounds() {
-  live rounds = board.rounds(session.world.fleet)
-  live retiring = board.boats(session.world.fleet, none)
+  live rounds = board.rounds(session.world.fleet, session.world.charters.party())
+  live retiring = board.boats(session.world.fleet, none, session.world.charters.party())
 
   for round in @rounds { <Round round={round}/> }
   if @rounds.is_empty() {

@@ -11,7 +11,13 @@ pub table Wait | reason: Str {
   newcomer     | "still to see a boat that's going their way"
 }
 
-pub data Queued { key id: Int, destination: Port, meters: Int, wait: Wait }
+pub data Queued {
+  key id: Int,
+  destination: Port,
+  meters: Int,
+  wait: Wait,
+  is_in_party: Bool = false,
+}
 
 pub data PierReport {
   queue: List<Queued>,
@@ -26,10 +32,17 @@ pub fn PierReport.of(seen: World, port: Port) -> PierReport {
 
   // Rounds go in circles, so the ports with a way here are the ones that can be reached from here.
   reachable = rounds.rides_to(port, all_rounds)
+  party = seen.charters.party()
   queue = pier.line.waiting.filter(waiting => not waiting.is_called()).map(waiting => {
     (id, destination) = (waiting.vehicle.id, waiting.vehicle.destination)
     wait = if reachable.has(destination) { wait_of(waiting) } else { Wait.no_way }
-    Queued { id, destination, meters: waiting.vehicle.kind.meters, wait }
+    Queued {
+      id,
+      destination,
+      meters: waiting.vehicle.kind.meters,
+      wait,
+      is_in_party: party.has(waiting.vehicle),
+    }
   })
 
   PierReport {

@@ -55,6 +55,7 @@ pub view PierCard(port: Port) {
       for queued in @report.queue {
         <i
           class="port-{queued.destination.name} {queued.wait.name}"
+          class.ring={queued.is_in_party}
           style.width="{queued.meters * 4}px"
         ></i>
       }
@@ -64,5 +65,8 @@ pub view PierCard(port: Port) {
         <li class="{wait.name}">"{count} {wait.reason}"</li>
       }
     </ul>
+    if @report.queue.any(queued => queued.is_in_party) {
+      <p>"Those with rings are a party, which only sails if there are lanes for it all."</p>
+    }
   </section>
 }

@@ -14,6 +14,10 @@ const gap: F32 = 0.5
 
 pub fn sketch_of(vehicles: [Sighting]) -> Shapes {
   var sketch = Shapes()
+  for sighting in vehicles {
+    if sighting.is_in_party { add_ring(edit sketch, sighting) }
+  }
+
   for sighting in vehicles { add(edit sketch, sighting) }
   for sighting in vehicles {
     if sighting.refusal is some(verdict) { add_badge(edit sketch, sighting.pose.at, verdict) }
@@ -36,6 +40,15 @@ fn add(edit sketch: Shapes, sighting: Sighting) {
 
   if sighting.changes_at is some(port) { add_sticker(edit sketch, pose, colors.of(port)) }
   shapes.fade_since(edit sketch, first, sighting.opacity)
+}
+
+// A party's vehicles have rings around them. These go under every vehicle, so they hide nothing.
+fn add_ring(edit sketch: Shapes, sighting: Sighting) {
+  length = F32(sighting.vehicle.kind.meters) - gap
+  for (margin, color) in [(F32(1.5), colors.charter), (F32(0.3), glass)] {
+    ring = box(sighting.pose, length + margin, width + margin, color, rounding: 0.5 + margin / 2)
+    sketch.push(ring.faded(sighting.opacity))
+  }
 }
 
 // A vehicle that's going to change boats has a sticker in the color of the port where it gets off.

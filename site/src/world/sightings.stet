@@ -20,11 +20,15 @@ pub data Sighting {
   is_driving: Bool = false,
   changes_at: Port? = none,
   refusal: Verdict? = none,
+  is_in_party: Bool = false,
 }
 
 pub fn of(world: World) -> List<Sighting> {
-  world.fleet.ferries.flat_map(ferry => on_deck(ferry, world.pier(ferry.port())))
+  var seen = world.fleet.ferries.flat_map(ferry => on_deck(ferry, world.pier(ferry.port())))
     + world.piers.flat_map(pier => on_roads(pier))
+  party = world.charters.party()
+  for edit sighting in seen { sighting.is_in_party = party.has(sighting.vehicle) }
+  seen
 }
 
 fn on_deck(ferry: Ferry, pier: Pier) -> List<Sighting> {

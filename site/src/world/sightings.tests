@@ -85,3 +85,21 @@ test "no vehicle is drawn beyond either end of the lane that's painted on its bo
 
   expect full_lanes > 0
 }
+
+test "a party's vehicles are marked wherever they're seen, and only until its time is up" {
+  var world = World(1), marked = Set<Int>(), seen_after = Set<Int>()
+  world.redraw(1, [:harebell, :gorse])
+  world.start_round([:gorse, :thrift, :samphire, :rowan], :puffin)
+  expect world.accept_charter()
+  party = world.charters.party()
+  for _ in 0..1500 {
+    world.step(0.1)
+    for seen in of(world) {
+      expect seen.is_in_party == (party.has(seen.vehicle) and world.time <= 100)
+      if seen.is_in_party { marked.add(seen.vehicle.id) }
+      if party.has(seen.vehicle) and world.time > 100 { seen_after.add(seen.vehicle.id) }
+    }
+  }
+
+  expect marked.size == 4 == seen_after.size
+}
