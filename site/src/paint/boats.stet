@@ -1,4 +1,5 @@
 // The ferries, as they look from above.
+import math { pi }
 import shading { smoothstep, srgb }
 import ../chart/path { Pose }
 import ../rules/lane { End }
@@ -68,6 +69,21 @@ fn add_wheelhouse(edit sketch: Shapes, pose: Pose, length: F32, width: F32) {
   sketch.push(box(pose, length - 0.9, width - 0.9, paintwork, rounding: 0.6))
   add_solid(edit sketch, disc(pose.at, 0.95, funnel_red), 0.4)
   sketch.push(disc(pose.at, 0.5, hull_black))
+}
+
+// The Islands' Pennant streams from the wheelhouse, away from the deck so that it hides nobody.
+pub fn add_pennant(edit sketch: Shapes, ferry: Ferry, time: F32) {
+  (pose, hull) = (ferry.pose(), ferry.hull())
+  mast = match ferry.model.ramps {
+    :one_end => pose.moved(hull.deck_length / 2 + 2.6, hull.deck_width * 0.31)
+    :both_ends => pose.moved(0, hull.deck_width / 2 + 3)
+  }
+
+  flutter = shading.sin(time * 4 + F32(ferry.id)) * 0.12
+  cloth = box(mast.turned(pi / 2 + flutter).moved(4.5), 9, 3.6, glass).faded(ferry.opacity)
+  add_solid(edit sketch, Shape { ..cloth, bow: 9 }, 1.5)
+  color = colors.charter.with_alpha(ferry.opacity)
+  sketch.push(Shape { ..cloth, size: cloth.size - 0.7, color, bow: 8.3 })
 }
 
 // `outward` heads toward the ramp's end of the boat. A raised ramp looks short from above.

@@ -85,6 +85,9 @@ fn moving_things(world: World) -> Shapes {
   for port in Port.all { roads.add_pier(edit sketch, port, world.is_open(port)) }
   if world.season().fair is some(port) { scenery.add_bunting(edit sketch, port, time) }
   for ferry in ferries { boats.add(edit sketch, ferry) }
+  if world.charters.pennant_day() is not none {
+    for ferry in ferries { boats.add_pennant(edit sketch, ferry, time) }
+  }
 
   sketch
 }
