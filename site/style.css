@@ -31,7 +31,8 @@ h2 { margin: 0; font-size: 15px; }
 .panel > .alert { position: sticky; bottom: 0; margin: 0; }
 .panel > footer { margin-top: auto; color: var(--muted-foreground); }
 .panel > footer p { margin: 0 0 2px; }
-.help { width: min(640px, 100% - 20px); }
+.help { width: min(780px, 100% - 20px); }
+.help p { margin: 0 0 8px; }
 dialog h2 { margin-bottom: 14px; font-size: 20px; }
 .toasts { --toasts-inset: auto auto 12px 352px; }
 
@@ -53,7 +54,8 @@ dialog h2 { margin-bottom: 14px; font-size: 20px; }
 .charters header, .terms, .action { display: flex; align-items: center; justify-content: space-between; gap: 8px; }
 .charters header { margin-bottom: 3px; }
 .charters p { margin: 0; font-size: 12px; }
-.charters .action { margin-top: 4px; font-size: 12px; text-align: right; font-variant-numeric: tabular-nums; }
+.charters .muted { margin-top: auto; text-align: center; }
+.charters .action { margin-top: 6px; font-size: 12px; text-align: right; font-variant-numeric: tabular-nums; }
 .charters .action button { flex: none; }
 .charters .obstacle { color: #a82818; font-weight: 600; }
 .charters .pennant { display: flex; align-items: center; gap: 4px; margin-top: auto; color: var(--muted-foreground); }
@@ -112,6 +114,7 @@ canvas:focus-visible { outline: 2px solid white; outline-offset: -4px; }
 .boatyard { display: grid; grid-template-columns: 1fr 1fr; gap: 6px; }
 .boatyard button { display: grid; grid-template-columns: 100%; gap: 1px; justify-items: start; align-content: end; height: auto; padding: 8px; line-height: 1.3; white-space: normal; text-align: left; }
 .boatyard .deck-plan { width: 124px; height: 52px; }
+.boatyard .lanes { font-size: 12px; }
 .boatyard small { color: var(--muted-foreground); font-weight: 400; }
 
 @media (max-width: 720px) {
@@ -122,7 +125,8 @@ canvas:focus-visible { outline: 2px solid white; outline-offset: -4px; }
   .sheet { top: auto; bottom: 6px; left: 6px; width: calc(100% - 12px); }
 }
 
-/* This leaves room for what a boat is doing, which would otherwise push her Sell button about. */
+/* Smaller plans leave room for the words, which would otherwise push a Sell button about. */
 @media (max-width: 359px) {
   .boat .deck-plan { width: 136px; }
+  .boatyard .deck-plan { width: 112px; }
 }

@@ -20,7 +20,8 @@ pub view Boatyard(on.choose: Model) {
         on.click={on.choose(model)}
       >
         <DeckPlan model={model} tiles={[]} label="{models.lane_lengths(model).size} lanes"/>
-        <strong>"{model.title}, {models.lane_lengths(model).sum()} m"</strong>
+        <strong>"{model.title}, {models.lane_lengths(model).size} lanes"</strong>
+        <span class="lanes">"{models.lane_lengths(model).map(length => "{length}").join(", ")} m"</span>
         <small>{describe(model.ramps)}</small>
         <span>"{model.price} coins"</span>
       </button>

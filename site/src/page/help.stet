@@ -59,6 +59,11 @@ pub view Help() {
         "A boat with one ramp has to turn and back in, and its last on are first ashore. "
         "A boat with two comes straight in, and those for the next port drive through."
       </p>
+      <p>
+        "A charter is a party that sails together or not at all, and its vehicles have rings. "
+        "One is offered at 06:00. Accept it, and get it all there within twelve hours for the fee. "
+        "Keep seven to win the Islands' Pennant."
+      </p>
       <p>"Arrivals pay for more boats, and open the outer piers. A boat sells for what it cost."</p>
       <p>"To move the chart without a pointer, Tab to it and use the arrow keys."</p>
       <shortcuts.Sheet commands={commands()}/>

@@ -24,6 +24,12 @@ test "How to play says whom a full road keeps at home" {
   )
 }
 
+test "How to play explains charters" {
+  tab = open_tab("/")
+  tab.click("How to play")
+  expect tab.has_text(role(:dialog), "A charter is a party that sails together or not at all")
+}
+
 test "N doesn't throw away a round that's being redrawn" {
   tab = open_tab("/")
   tab.click("Redraw round 1")

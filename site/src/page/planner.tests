@@ -40,3 +40,10 @@ test "a boat can be added to a round" {
   expect tab.texts(css("[aria-label='Round 2'] strong")) == ["Effie", "Ailsa"]
   expect tab.texts(css(".figures dd"))[0] == "68"
 }
+
+test "the boatyard gives the length of each lane" {
+  tab = open_tab("/")
+  tab.click("Add a boat to round 2")
+  expect tab.texts(css(".boatyard .lanes"))
+    == ["15, 19, 15 m", "20, 20, 20 m", "24, 29, 29, 24 m", "28, 28, 28, 28, 28 m"]
+}
