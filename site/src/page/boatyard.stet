@@ -21,7 +21,9 @@ pub view Boatyard(on.choose: Model) {
       >
         <DeckPlan model={model} tiles={[]} label="{models.lane_lengths(model).size} lanes"/>
         <strong>"{model.title}, {models.lane_lengths(model).size} lanes"</strong>
-        <span class="lanes">"{models.lane_lengths(model).map(length => "{length}").join(", ")} m"</span>
+        <span class="lanes">
+          "{models.lane_lengths(model).map(length => "{length}").join(", ")} m"
+        </span>
         <small>{describe(model.ramps)}</small>
         <span>"{model.price} coins"</span>
       </button>

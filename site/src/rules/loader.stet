@@ -3,7 +3,7 @@ import ./deck { Deck }
 import ./lane { Lane, Rider, can_all_leave }
 import ./packing
 import ./ports { Port }
-import ./vehicles { Vehicle, is_one_trip }
+import ./vehicles { Kind, Vehicle, is_one_trip }
 
 part proofs/loader
 
@@ -208,14 +208,46 @@ pub fn decide(
   decisions
 }
 
-// Each verdict is settled before the next vehicle is looked at, and is never changed.
+// Whether no lane has been given more than it has free.
+spec fn is_within_lanes(decisions: [Decision], deck: Deck) -> Bool {
+  every lane in 0..deck.lanes.size {
+    meters_given(decisions, lane) <= deck.lanes[lane].free_meters()
+  }
+}
+
+// Gives each of these vehicles a turn of its own.
 fn consider_each(
   edit decisions: List<Decision>,
   deck: Deck,
   vehicles: [Vehicle],
   connections: Connections,
 ) {
-  for vehicle in vehicles {
+  proved require is_within_lanes(decisions, deck)
+  spec first = old decisions.size
+  claim decisions.size == first + vehicles.size and decisions[..first] == old decisions
+  claim is_within_lanes(decisions, deck)
+  claim every i in first..decisions.size {
+    decisions[i].vehicle == vehicles[i - first]
+      and decisions[i].verdict == consider(deck, decisions[..i], vehicles[i - first], connections)
+  }
+
+  claim every i in first..decisions.size {
+    is_fair(decisions[i], decisions[..i], deck, connections)
+  }
+
+  for k, vehicle in vehicles {
+    // Each verdict is settled before the next vehicle is looked at, and is never changed.
+    invariant decisions.size == first + k and decisions[..first] == old decisions
+    invariant is_within_lanes(decisions, deck)
+    invariant every i in first..decisions.size {
+      is_fair(decisions[i], decisions[..i], deck, connections)
+    }
+
+    invariant every i in first..decisions.size {
+      decisions[i].vehicle == vehicles[i - first]
+        and decisions[i].verdict == consider(deck, decisions[..i], vehicles[i - first], connections)
+    }
+
     decisions.push(Decision { vehicle, verdict: consider(deck, decisions, vehicle, connections) })
   }
 }
@@ -247,32 +279,94 @@ fn find_lane(deck: Deck, ahead: [Decision], rider: Rider) -> Verdict {
   verdict
 }
 
-// The verdicts on a party, which is never told who's behind it either. Its vehicles all leave at
-// the same call, so a lane that would admit one of them would admit any.
+// The verdicts on a party. This is never told who's behind it either.
 fn consider_party(
   deck: Deck,
   ahead: [Decision],
   party: [Vehicle],
   connections: Connections,
 ) -> List<Decision> {
-  proved require is_one_trip(party)
+  proved require is_one_trip(party) and is_within_lanes(ahead, deck)
+  claim result.size == party.size and every k, it in result { it.vehicle == party[k] }
+  claim is_fair_to_party(result, party, ahead, deck, connections)
+  claim every decision in result { is_directed(decision, deck.itinerary[1..], connections) }
+  claim is_within_lanes(ahead + result, deck)
+  claim every k, decision in result {
+    if decision.is_boarding() { is_fair(decision, ahead + result[..k], deck, connections) }
+  }
 
   leader = party.first() else return []
   rider =
     deck.book(leader, connections.get(leader.destination)) else return refuse(party, :not_this_way)
-  numbers = packing.all_lanes(deck.lanes.size)
-  free =
-    numbers.map(i => Size(deck.lanes[i].free_meters() - boarders(ahead, i).sum(it => it.meters())))
-  usable = numbers.map(i => if deck.lanes[i].admits(rider, deck.ramp()) { free[i] } else { 0 })
-  choices =
-    numbers.sorted_by(i => (mixing(deck.lanes[i].riders + boarders(ahead, i), rider), free[i]))
-
   kinds = party.map(vehicle => vehicle.kind)
-  lanes = packing.pack(kinds, usable, choices)
+  free = room_left(deck, ahead)
+  prove every lanes: List<Size> {
+    packing.is_packing(lanes, kinds, free) == has_length(lanes, party, ahead, deck)
+  }
+
+  lanes = find_lanes(deck, ahead, kinds, free, rider)
     else return refuse(party, if packing.can_pack(kinds, free) { :would_trap } else { :no_room })
-  List.filled_by(party.size, k => Decision {
-    vehicle: party[k],
-    verdict: :board(lanes[k], Rider { ..rider, vehicle: party[k] }),
+  turn = call_aboard(party, lanes, rider)
+  prove every k, decision in turn { is_fair(decision, ahead + turn[..k], deck, connections) } by {
+    has_its_lane(turn, k, ahead, rider, deck, connections)
+  }
+
+  turn
+}
+
+// How many meters each lane has, once it has taken its share of those who are `ahead`.
+fn room_left(deck: Deck, ahead: [Decision]) -> List<Size> {
+  proved require is_within_lanes(ahead, deck)
+  claim result.size == deck.lanes.size
+  claim every i, lane in deck.lanes { result[i] == lane.free_meters() - meters_given(ahead, i) }
+
+  List.filled_by(
+    deck.lanes.size,
+    i => Size(deck.lanes[i].free_meters() - boarders(ahead, i).sum(it => it.meters())),
+  )
+}
+
+// A party's vehicles all leave when this rider does, so a lane that admits it would admit any of
+// them. They prefer the same lanes as it would alone.
+fn find_lanes(
+  deck: Deck,
+  ahead: [Decision],
+  kinds: [Kind],
+  free: [Size],
+  rider: Rider,
+) -> List<Size>? {
+  proved require free.size == deck.lanes.size
+  claim if result is some(found) {
+    packing.is_packing(found, kinds, free) and traps_nobody(found, rider, deck)
+  }
+
+  claim if result is none {
+    every lanes: List<Size> {
+      not (packing.is_packing(lanes, kinds, free) and traps_nobody(lanes, rider, deck))
+    }
+  }
+
+  choices = packing.all_lanes(free.size)
+    .filter(i => deck.lanes[i].admits(rider, deck.ramp()))
+    .sorted_by(i => (mixing(deck.lanes[i].riders + boarders(ahead, i), rider), free[i]))
+  packing.pack(kinds, free, choices)
+}
+
+// Gives each of a party its lane, and books it to leave when this rider does.
+fn call_aboard(party: [Vehicle], lanes: [Size], rider: Rider) -> List<Decision> {
+  proved require lanes.size == party.size
+  claim result.size == party.size and every k, vehicle in party {
+    result[k] == Decision { vehicle, verdict: :board(lanes[k], Rider { ..rider, vehicle }) }
+  }
+
+  claim every lane: Int {
+    meters_given(result, lane) == packing.share(lane, lanes, party.map(it => it.kind))
+  } by {
+    given_its_share(result, lane, lanes, party.map(it => it.kind))
+  }
+
+  List.filled_by(party.size, k => {
+    Decision { vehicle: party[k], verdict: :board(lanes[k], Rider { ..rider, vehicle: party[k] }) }
   })
 }
 

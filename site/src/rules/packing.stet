@@ -16,22 +16,40 @@ pub spec fn is_packing(lanes: [Size], kinds: [Kind], room: [Size]) -> Bool {
     and every lane in 0..room.size { share(lane, lanes, kinds) <= room[lane] }
 }
 
-// A lane for each vehicle, or none if there's no way to fit them all. Each gets the earliest lane
-// in `choices` that leaves a way for the rest. This may try every way, so it's only for a few
+// The same, with no lanes but these.
+pub spec fn is_way(lanes: [Size], kinds: [Kind], room: [Size], choices: [Size]) -> Bool {
+  is_packing(lanes, kinds, room) and every lane in lanes { choices.has(lane) }
+}
+
+// A lane among `choices` for each vehicle, or none if there's no way to fit them all. Each gets the
+// earliest choice that leaves a way for the rest. This may try every way, so it's only for a few
 // vehicles.
 pub fn pack(kinds: [Kind], room: [Size], choices: [Size]) -> List<Size>? {
   proved require every lane in choices { lane < room.size }
-  proved require every lane in 0..room.size { choices.has(lane) }
-  claim if result is some(found) { is_packing(found, kinds, room) }
+  claim if result is some(found) { is_way(found, kinds, room, choices) }
   claim if result is none {
-    every lanes: List<Size> { not is_packing(lanes, kinds, room) }
+    every lanes: List<Size> { not is_way(lanes, kinds, room, choices) }
   }
 
   first = kinds.first() else return []
-  for lane in choices {
+  for i, lane in choices {
+    invariant every lanes: List<Size> {
+      if is_way(lanes, kinds, room, choices) { not choices[..i].has(lanes[0]) }
+    }
+
+    prove every lanes: List<Size> {
+      if is_way(lanes, kinds, room, choices) and lanes[0] == lane { first.meters <= room[lane] }
+    }
+
     if room[lane] < first.meters { continue }
     var left: List<Size> = room
     left[lane] -= first.meters
+    prove every lanes: List<Size> {
+      if is_way(lanes, kinds, room, choices) and lanes[0] == lane {
+        is_way(lanes[1..], kinds[1..], left, choices)
+      }
+    }
+
     if pack(kinds[1..], left, choices) is some(rest) { return [lane] + rest }
   }
 
@@ -39,7 +57,13 @@ pub fn pack(kinds: [Kind], room: [Size], choices: [Size]) -> List<Size>? {
 }
 
 // The numbers of this many lanes.
-pub fn all_lanes(count: Size) -> List<Size> { List.filled_by(count, lane => Size(lane)) }
+pub fn all_lanes(count: Size) -> List<Size> {
+  claim every lane: Size { result.has(lane) == (lane < count) }
+
+  lanes = List.filled_by(count, lane => Size(lane))
+  prove every lane in 0..count { lanes[lane] == lane }
+  lanes
+}
 
 pub fn can_pack(kinds: [Kind], room: [Size]) -> Bool {
   claim result == any lanes: List<Size> { is_packing(lanes, kinds, room) }

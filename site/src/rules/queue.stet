@@ -177,6 +177,7 @@ pub fn Queue.load(edit self, edit deck: Deck, connections: Connections) -> List<
   }
 
   proof those_left_keep_order(decisions, @joined)
+  proof party_sails_or_stays(decisions, @party)
   @vehicles = decisions.filter(it => not it.is_boarding()).map(it => it.vehicle)
   @party = Span {
     start: count_left(decisions[..@party.start]),

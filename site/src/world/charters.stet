@@ -1,7 +1,7 @@
 // The charters: what's on offer, the one that's under way, and how the earlier ones ended.
 import random { Rng }
 import ../rules/ports { Port }
-import ../rules/vehicles { Vehicle }
+import ../rules/vehicles { Vehicle, is_one_trip }
 import ./calendar { Date }
 import ./offer { Offer, Party }
 
@@ -27,6 +27,7 @@ pub type Charters {
   rng: Rng,
   last_morning: Int = 1,
 }
+  claim if @stage is :under_way(charter) { is_one_trip(charter.vehicles) }
 
 // The first day's offer is always the same.
 pub fn Charters.new(seed: Int) -> Charters {
@@ -68,6 +69,8 @@ pub fn Charters.renew(edit self, date: Date, open: [Port]) {
 
 // Starts the clock for the party that's on offer, which has set out in these vehicles.
 pub fn Charters.begin(edit self, vehicles: [Vehicle], now: F64) {
+  proved require is_one_trip(vehicles)
+
   offer = @offer() else panic("only an offer can be accepted")
   @stage = :under_way(Charter { offer, vehicles, due: now + hours_allowed * calendar.hour_seconds })
   @to_arrive = vehicles

@@ -55,7 +55,20 @@ pub fn Demand.party(edit self, kinds: [Kind], destination: Port) -> List<Vehicle
     vehicle == Vehicle { id: old @next_id + k, kind: kinds[k], destination }
   }
 
-  first_id = @next_id
-  @next_id += kinds.size
-  List.filled_by(kinds.size, k => Vehicle { id: first_id + k, kind: kinds[k], destination })
+  claim every vehicle: Vehicle { result.count(it => it == vehicle) <= 1 }
+
+  var party = List<Vehicle>()
+  for kind in kinds {
+    invariant @next_id == old @next_id + party.size
+    invariant every k, vehicle in party {
+      vehicle == Vehicle { id: old @next_id + k, kind: kinds[k], destination }
+    }
+
+    invariant every vehicle: Vehicle { party.count(it => it == vehicle) <= 1 }
+
+    party.push(Vehicle { id: @next_id, kind, destination })
+    @next_id += 1
+  }
+
+  party
 }

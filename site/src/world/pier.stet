@@ -86,13 +86,25 @@ pub fn Pier.join_together(edit self, party: [Vehicle]) {
   claim @queue.vehicles == old @queue.vehicles + party
   claim @queue.joined == old @queue.joined + party
 
+  for k, vehicle in party {
+    invariant @line.queued() == @queue.vehicles + party[..k]
+    invariant every waiting in @line.waiting {
+      if waiting.is_called() { @boarding.any(trip => trip.vehicle == waiting.vehicle) }
+    }
+
+    @line.join(vehicle)
+  }
+
   @queue.join_together(party)
-  for vehicle in party { @line.join(vehicle) }
 }
 
 // One of a party has reached the village, where it waits for the rest. A party's ids are in order.
 pub fn Pier.gather(edit self, vehicle: Vehicle, party: [Vehicle]) {
   proved require is_one_trip(party)
+  claim @queue.continues(old @queue)
+  claim every other: Vehicle {
+    @places_of(other) == old @places_of(other) + (if other == vehicle { 1 } else { 0 })
+  }
 
   @in_village.push(vehicle)
   @in_village.sort_by(it => it.id)
@@ -105,6 +117,8 @@ pub fn Pier.gather(edit self, vehicle: Vehicle, party: [Vehicle]) {
 // A party's vehicles carry on singly, so any who were waiting in the village join the queue.
 pub fn Pier.disband(edit self) {
   claim @queue.vehicles == old (@queue.vehicles + @in_village) and @in_village.is_empty()
+  claim @queue.continues(old @queue)
+  claim every vehicle: Vehicle { @places_of(vehicle) == old @places_of(vehicle) }
 
   @queue.disband()
   for vehicle in replace(edit @in_village, []) { @join(vehicle) }

@@ -46,3 +46,42 @@ proof fn not_overtaken(
     prove deck.lanes[lane].admits(left, deck.ramp())
   }
 }
+
+proof fn given_its_share(turn: [Decision], lane: Int, lanes: [Size], kinds: [Kind]) {
+  require turn.size == lanes.size == kinds.size
+  require every k, decision in turn {
+    decision.verdict is :board(given, rider)
+      and given == lanes[k]
+      and rider.vehicle.kind == kinds[k]
+  }
+
+  claim meters_given(turn, lane) == packing.share(lane, lanes, kinds)
+
+  if turn.size > 0 { given_its_share(turn[1..], lane, lanes[1..], kinds[1..]) }
+}
+
+// A lane that has room for its whole share of a party had room for each of them in turn.
+proof fn has_its_lane(
+  turn: [Decision],
+  k: Int,
+  ahead: [Decision],
+  leader: Rider,
+  deck: Deck,
+  connections: Connections,
+) {
+  require 0 <= k < turn.size and is_within_lanes(ahead + turn, deck)
+  require booking(deck, connections, leader.vehicle) == leader
+  require turn[k].vehicle.destination == leader.vehicle.destination
+  require turn[k].verdict is :board(lane, rider)
+    and rider == Rider { ..leader, vehicle: turn[k].vehicle }
+    and lane < deck.lanes.size
+    and deck.lanes[lane].admits(leader, deck.ramp())
+  claim is_fair(turn[k], ahead + turn[..k], deck, connections)
+
+  if turn[k].verdict is :board(lane, rider) {
+    prove booking(deck, connections, turn[k].vehicle) == rider
+    prove deck.lanes[lane].admits(rider, deck.ramp())
+    prove meters_given(turn[..k], lane) + rider.meters() <= meters_given(turn, lane)
+    prove has_room(deck, ahead + turn[..k], lane, rider)
+  }
+}

@@ -42,3 +42,29 @@ proof fn all_sail_or_stay(decisions: [Decision], lanes: Int, vehicle: Vehicle) {
         .map(it => it.vehicle)
         .count(it => it == vehicle)
 }
+
+spec fn those_left(decisions: [Decision]) -> [Vehicle] {
+  decisions.filter(it => not it.is_boarding()).map(it => it.vehicle)
+}
+
+// Those who are left are those left ahead of a party, then all of it or none, then those behind.
+proof fn party_sails_or_stays(decisions: [Decision], party: Span) {
+  spec ahead = decisions[..party.start]
+  spec turn = decisions[party.start..party.end]
+  spec behind = decisions[party.end..]
+
+  require party.end <= decisions.size
+  require turn.all(it => it.is_boarding()) or turn.all(it => not it.is_boarding())
+
+  claim those_left(decisions) == those_left(ahead) + those_left(turn) + those_left(behind)
+  claim count_left(ahead) == those_left(ahead).size
+  claim count_left(decisions[..party.end]) == those_left(ahead).size + those_left(turn).size
+  claim those_left(turn).is_empty() or those_left(turn) == turn.map(it => it.vehicle)
+
+  prove decisions == ahead + turn + behind and decisions[..party.end] == ahead + turn
+  if turn.all(it => it.is_boarding()) {
+    filter_none(turn, it => not it.is_boarding())
+  } else {
+    filter_all(turn, it => not it.is_boarding())
+  }
+}
