@@ -34,12 +34,39 @@ pub spec fn Queue.continues(self, earlier: Queue) -> Bool {
 
 pub spec fn Queue.places_of(self, vehicle: Vehicle) -> Int { @vehicles.count(it => it == vehicle) }
 
+// Those who take one turn between them, and whether a vehicle is waiting for a turn of its own.
+pub spec fn Queue.together(self) -> [Vehicle] { @vehicles[@party.start..@party.end] }
+
+pub spec fn Queue.has_alone(self, vehicle: Vehicle) -> Bool {
+  @vehicles[..@party.start].has(vehicle) or @vehicles[@party.end..].has(vehicle)
+}
+
+// Whether either none of this party is in the queue, or it's all there and takes one turn. Nobody
+// else has to share a turn.
+pub spec fn Queue.keeps_together(self, party: [Vehicle]) -> Bool {
+  (@together().is_empty() or @together() == party)
+    and every vehicle in party { not @has_alone(vehicle) }
+}
+
+// Whether this is what's left of an earlier queue, whose party has either all gone or all stayed.
+pub spec fn Queue.is_left_of(self, before: Queue) -> Bool {
+  @joined == before.joined
+    and (@together().is_empty() or @together() == before.together())
+    and every vehicle: Vehicle {
+      if @has_alone(vehicle) { before.has_alone(vehicle) }
+    }
+}
+
 pub fn Queue.new() -> Queue { Queue {} }
 
 pub fn Queue.meters(self) -> Int { @vehicles.sum(vehicle => vehicle.kind.meters) }
 
 pub fn Queue.join(edit self, vehicle: Vehicle) {
   claim @vehicles == old @vehicles + [vehicle] and @joined == old @joined + [vehicle]
+  claim @together() == old @together()
+  claim every other: Vehicle {
+    @has_alone(other) == (old @has_alone(other) or other == vehicle)
+  }
 
   @vehicles.push(vehicle)
   @joined = proof_only(@joined + [vehicle])
@@ -48,6 +75,8 @@ pub fn Queue.join(edit self, vehicle: Vehicle) {
 pub fn Queue.join_together(edit self, party: [Vehicle]) {
   proved require is_one_trip(party)
   claim @vehicles == old @vehicles + party and @joined == old @joined + party
+  claim @together() == party
+  claim every other: Vehicle { @has_alone(other) == (old @vehicles).has(other) }
 
   start = @vehicles.size
   for vehicle in party { @join(vehicle) }
@@ -76,7 +105,7 @@ pub spec fn Queue.is_loaded(
       loader.is_directed(decision, deck_before.itinerary[1..], connections)
     })
     and @vehicles == decisions.filter(it => not it.is_boarding()).map(it => it.vehicle)
-    and @joined == before.joined
+    and @is_left_of(before)
     and deck.itinerary == deck_before.itinerary
     and deck.lanes.size == deck_before.lanes.size
     and every i, lane in deck_before.lanes {
@@ -116,7 +145,14 @@ pub fn Queue.load(edit self, edit deck: Deck, connections: Connections) -> List<
 
   // Those who don't board stay in the queue, in the same order.
   claim @vehicles == result.filter(it => not it.is_boarding()).map(it => it.vehicle)
-  claim @joined == old @joined
+  claim @is_left_of(old self)
+
+  // A party is never split. Either it's all on deck, or it's all still waiting for its one turn.
+  claim if @together().is_empty() {
+    every vehicle in old @together() { deck.carries(vehicle) }
+  } else {
+    @together() == old @together()
+  }
 
   // Each lane gains just those who were given it, and loses nobody.
   claim deck.lanes.size == old deck.lanes.size and deck.itinerary == old deck.itinerary
@@ -182,6 +218,17 @@ pub fn Queue.load(edit self, edit deck: Deck, connections: Connections) -> List<
   @party = Span {
     start: count_left(decisions[..@party.start]),
     end: count_left(decisions[..@party.end]),
+  }
+
+  spec before = old self
+  prove @vehicles[..@party.start] == those_left(decisions[..before.party.start])
+  prove @together() == those_left(decisions[before.party.start..before.party.end])
+  prove @vehicles[@party.end..] == those_left(decisions[before.party.end..])
+  proof were_all_there(decisions[..before.party.start], before.vehicles[..before.party.start])
+  proof were_all_there(decisions[before.party.end..], before.vehicles[before.party.end..])
+  prove every k, vehicle in before.together() {
+    decisions[before.party.start + k].vehicle == vehicle
+      and (decisions[before.party.start + k].is_boarding() or not @together().is_empty())
   }
 
   decisions

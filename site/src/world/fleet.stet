@@ -123,7 +123,9 @@ pub fn Fleet.retire(edit self, id: Int) {
 // Whether each pier still has the queue that it had, though some may have sailed from it.
 spec fn has_same_queues(piers: [Pier], before: [Pier]) -> Bool {
   piers.size == before.size and every i, pier in before {
-    piers[i].port == pier.port and piers[i].queue.joined == pier.queue.joined
+    piers[i].port == pier.port
+      and piers[i].queue.is_left_of(pier.queue)
+      and piers[i].in_village == pier.in_village
   }
 }
 

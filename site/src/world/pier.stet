@@ -36,6 +36,7 @@ pub type Pier {
   claim every method except [join, join_together, gather, disband, load] {
     identical(@queue, old @queue)
   }
+  claim every method except [gather, disband] { @in_village == old @in_village }
   claim every method { @port == old @port }
 
 // In how many places a vehicle is, in the queue, on its way up to the village, or waiting there.
@@ -43,6 +44,11 @@ pub spec fn Pier.places_of(self, vehicle: Vehicle) -> Int {
   @queue.places_of(vehicle)
     + @landing.count(trip => trip.vehicle == vehicle)
     + @in_village.count(it => it == vehicle)
+}
+
+// Whether this party is the only one that the pier knows of, and none of it is queuing alone.
+pub spec fn Pier.keeps_together(self, party: [Vehicle]) -> Bool {
+  @queue.keeps_together(party) and every vehicle in @in_village { party.has(vehicle) }
 }
 
 // Whether a pier and a boat have just the same vehicles between them as they had before.
@@ -55,7 +61,7 @@ pub spec fn loses_nobody(pier: Pier, ferry: Ferry, pier_before: Pier, ferry_befo
 
 pub fn Pier.new(port: Port) -> Pier {
   claim result.port == port and result.queue.vehicles.is_empty() and result.landing.is_empty()
-  claim result.in_village.is_empty()
+  claim result.in_village.is_empty() and result.keeps_together([])
 
   land = islands.island(port)
   Pier { port, line: Line(land), road_up: land.road_up() }
@@ -85,6 +91,8 @@ pub fn Pier.join_together(edit self, party: [Vehicle]) {
   proved require is_one_trip(party)
   claim @queue.vehicles == old @queue.vehicles + party
   claim @queue.joined == old @queue.joined + party
+  claim @queue.together() == party
+  claim every other: Vehicle { @queue.has_alone(other) == (old @queue.vehicles).has(other) }
 
   for k, vehicle in party {
     invariant @line.queued() == @queue.vehicles + party[..k]
@@ -100,8 +108,9 @@ pub fn Pier.join_together(edit self, party: [Vehicle]) {
 
 // One of a party has reached the village, where it waits for the rest. A party's ids are in order.
 pub fn Pier.gather(edit self, vehicle: Vehicle, party: [Vehicle]) {
-  proved require is_one_trip(party)
-  claim @queue.continues(old @queue)
+  proved require is_one_trip(party) and @keeps_together(party)
+  proved require party.has(vehicle) and not @queue.vehicles.has(vehicle)
+  claim @queue.continues(old @queue) and @keeps_together(party)
   claim every other: Vehicle {
     @places_of(other) == old @places_of(other) + (if other == vehicle { 1 } else { 0 })
   }
@@ -117,7 +126,7 @@ pub fn Pier.gather(edit self, vehicle: Vehicle, party: [Vehicle]) {
 // A party's vehicles carry on singly, so any who were waiting in the village join the queue.
 pub fn Pier.disband(edit self) {
   claim @queue.vehicles == old (@queue.vehicles + @in_village) and @in_village.is_empty()
-  claim @queue.continues(old @queue)
+  claim @queue.continues(old @queue) and @keeps_together([])
   claim every vehicle: Vehicle { @places_of(vehicle) == old @places_of(vehicle) }
 
   @queue.disband()

@@ -6,7 +6,7 @@ import ../rules/vehicles { Vehicle }
 import ./calendar { Date }
 import ./charters { Charters }
 import ./demand { Demand, Season }
-import ./fleet { Fleet, is_in_port_order, places_of }
+import ./fleet { Fleet, is_in_no_queue, is_in_port_order, places_of }
 import ./offer { Offer }
 import ./pier { Pier }
 import ./tally { Tally }
@@ -59,6 +59,10 @@ pub type World {
       == old (@fleet.worth() - @arrivals.sum(it => it.kind.fare) - @charters.fees())
   }
   claim is_in_port_order(@piers)
+  // Wherever a charter's party queues, it's all there, and takes one turn. Nobody else does that,
+  // or waits in a village.
+  claim every pier in @piers { pier.keeps_together(@charters.party()) }
+  claim every vehicle in @charters.party() { @departures.has(vehicle) }
   // There's no way to set out but with a charter, or by `set_out`, which `step` calls.
   claim every method except [accept_charter, set_out, step] { @departures == old @departures }
   // Each pier keeps its own queue for good, so all who wait there are in the order that they came.
@@ -121,6 +125,14 @@ pub fn World.accept_charter(edit self) -> ignorable Bool {
   asked = @charters.offer() else return false
   if @obstacle_to(asked) is not none { return false }
   party = @demand.party(offer.kinds_of(asked.party), asked.to)
+  prove every pier in @piers { pier.keeps_together([]) }
+  prove every vehicle in party {
+    every pier in @piers { not pier.queue.vehicles.has(vehicle) }
+  } by {
+    is_in_no_queue(vehicle, @fleet.ferries, @piers)
+  }
+
+  prove every pier in @piers { pier.keeps_together(party) }
   @piers[Int(asked.from)].join_together(party)
   @tally.set_out += party.size
   @departures = proof_only(@departures + party)
@@ -222,6 +234,8 @@ fn World.move_traffic(edit self, port: Port, seconds: F32) {
 
   in_village = @piers[Int(port)].step(seconds)
   for i, vehicle in in_village {
+    invariant @charters.party() == old @charters.party()
+    invariant every pier in @piers { pier.keeps_together(@charters.party()) }
     invariant every other: Vehicle {
       places_of(other, @fleet.ferries, @piers)
           + @arrivals.count(it => it == other)
@@ -235,6 +249,7 @@ fn World.move_traffic(edit self, port: Port, seconds: F32) {
       @fleet.earn(vehicle.kind.fare)
       @charters.note_arrival(vehicle)
     } else if @charters.party().has(vehicle) {
+      proof is_in_no_queue(vehicle, @fleet.ferries, @piers)
       @piers[Int(port)].gather(vehicle, @charters.party())
     } else {
       @piers[Int(port)].join(vehicle)

@@ -59,7 +59,8 @@ proof fn party_sails_or_stays(decisions: [Decision], party: Span) {
   claim those_left(decisions) == those_left(ahead) + those_left(turn) + those_left(behind)
   claim count_left(ahead) == those_left(ahead).size
   claim count_left(decisions[..party.end]) == those_left(ahead).size + those_left(turn).size
-  claim those_left(turn).is_empty() or those_left(turn) == turn.map(it => it.vehicle)
+  claim those_left(turn)
+    == if turn.all(it => it.is_boarding()) { [] } else { turn.map(it => it.vehicle) }
 
   prove decisions == ahead + turn + behind and decisions[..party.end] == ahead + turn
   if turn.all(it => it.is_boarding()) {
@@ -67,4 +68,9 @@ proof fn party_sails_or_stays(decisions: [Decision], party: Span) {
   } else {
     filter_all(turn, it => not it.is_boarding())
   }
+}
+
+proof fn were_all_there(decisions: [Decision], queue: [Vehicle]) {
+  require decisions.map(it => it.vehicle) == queue
+  claim every vehicle in those_left(decisions) { queue.has(vehicle) }
 }

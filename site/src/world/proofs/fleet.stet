@@ -27,3 +27,12 @@ proof fn sold_boats_are_empty(ferries: [Ferry]) {
 
   if ferries.size > 0 { sold_boats_are_empty(ferries[..ferries.size - 1]) }
 }
+
+// A vehicle that's in no place isn't in any queue.
+pub proof fn is_in_no_queue(vehicle: Vehicle, ferries: [Ferry], piers: [Pier]) {
+  require places_of(vehicle, ferries, piers) <= 0
+  claim every pier in piers { not pier.queue.vehicles.has(vehicle) }
+
+  prove ferries.sum(ferry => ferry.deck.places_of(vehicle)) >= 0
+  prove every pier in piers { pier.places_of(vehicle) == 0 }
+}
