@@ -17,6 +17,14 @@ pub data Outcome { charter: Charter, is_kept: Bool, time: F64 }
 
 pub type Stage = idle | offered(Offer) | under_way(Charter)
 
+spec fn Stage.offer_day(self) -> Int? {
+  match self {
+    :idle => none
+    :offered(asked) => asked.day
+    :under_way(charter) => charter.offer.day
+  }
+}
+
 // Offers have their own random numbers, so that they change nothing else in the world.
 // `last_morning` is the latest day whose hour for an offer has come. `to_arrive` has those of the
 // party who are still traveling.
@@ -28,6 +36,20 @@ pub type Charters {
   last_morning: Int = 1,
 }
   claim if @stage is :under_way(charter) { is_one_trip(charter.vehicles) }
+  // No offer has two outcomes, so no fee is earned twice.
+  claim every later, outcome in @outcomes {
+    outcome.charter.offer.day <= @last_morning and every earlier in 0..later {
+      @outcomes[earlier].charter.offer.day < outcome.charter.offer.day
+    }
+  }
+  claim if @stage.offer_day() is some(day) {
+    day <= @last_morning and every outcome in @outcomes { outcome.charter.offer.day < day }
+  }
+  // A charter can't be canceled or replaced, and only `settle` adds an outcome.
+  claim every method except [settle] {
+    identical(@outcomes, old @outcomes)
+      and (old @stage is not :under_way(_) or identical(@stage, old @stage))
+  }
 
 // The first day's offer is always the same.
 pub fn Charters.new(seed: Int) -> Charters {

@@ -131,6 +131,8 @@ spec fn has_same_queues(piers: [Pier], before: [Pier]) -> Bool {
 
 // In how many places a vehicle is, on these boats and at these piers.
 pub spec fn places_of(vehicle: Vehicle, ferries: [Ferry], piers: [Pier]) -> Int {
+  claim result >= 0
+
   ferries.sum(ferry => ferry.deck.places_of(vehicle)) + piers.sum(pier => pier.places_of(vehicle))
 }
 

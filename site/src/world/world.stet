@@ -4,7 +4,7 @@ import ../rules/ports { Port }
 import ../rules/rounds { Round }
 import ../rules/vehicles { Vehicle }
 import ./calendar { Date }
-import ./charters { Charters }
+import ./charters { Charters, Outcome }
 import ./demand { Demand, Season }
 import ./fleet { Fleet, is_in_no_queue, is_in_port_order, places_of }
 import ./offer { Offer }
@@ -62,7 +62,23 @@ pub type World {
   // Wherever a charter's party queues, it's all there, and takes one turn. Nobody else does that,
   // or waits in a village.
   claim every pier in @piers { pier.keeps_together(@charters.party()) }
-  claim every vehicle in @charters.party() { @departures.has(vehicle) }
+  claim every vehicle in @charters.party() {
+    @departures.has(vehicle) and @charters.to_arrive.has(vehicle) != @arrivals.has(vehicle)
+  }
+  claim @charters.stage is not :under_way(_)
+    or every vehicle in @charters.to_arrive { @charters.party().has(vehicle) }
+  // A charter is only kept if all its party has arrived, and that was in time.
+  claim every outcome in @charters.outcomes {
+    if outcome.is_kept {
+      outcome.time <= outcome.charter.due and outcome.charter.vehicles.all(it => @arrivals.has(it))
+    }
+  }
+  // Nothing but `settle_charter`, which `step` calls, ends a charter.
+  claim every method except [settle_charter, step] {
+    identical(@charters.outcomes, old @charters.outcomes)
+      and (old @charters.stage is not :under_way(_)
+        or identical(@charters.stage, old @charters.stage))
+  }
   // There's no way to set out but with a charter, or by `set_out`, which `step` calls.
   claim every method except [accept_charter, set_out, step] { @departures == old @departures }
   // Each pier keeps its own queue for good, so all who wait there are in the order that they came.
@@ -114,6 +130,15 @@ pub fn World.retire(edit self, ferry: Int) { @fleet.retire(ferry) }
 
 // What stands in the way of accepting an offer, if anything.
 pub fn World.obstacle_to(self, asked: Offer) -> Obstacle? {
+  spec is_linked = rounds.is_linked(asked.from, asked.to, @fleet.rounds())
+  spec is_too_many = @tally.traveling() + offer.kinds_of(asked.party).size > 400
+  claim match result {
+    some(:no_way) => not is_linked
+    some(:road_full(port)) => @is_jam_ahead(port, asked.from, asked.to)
+    some(:too_many(_)) => is_too_many
+    none => is_linked and not @is_put_off(asked.from, asked.to) and not is_too_many
+  }
+
   if not rounds.has_way(asked.from, asked.to, @fleet.rounds()) { return :no_way }
   if @jam_ahead(asked.from, asked.to) is some(port) { return :road_full(port) }
   traveling = @tally.traveling() + offer.kinds_of(asked.party).size
@@ -122,9 +147,28 @@ pub fn World.obstacle_to(self, asked: Offer) -> Obstacle? {
 
 // Has the party that's on offer set out, and returns whether it could.
 pub fn World.accept_charter(edit self) -> ignorable Bool {
+  claim result == (old @charters.offer() is some(asked) and old @obstacle_to(asked) is none)
+  claim if not result { identical(self, old self) }
+
+  // The party that was offered joins the back of its queue, and has twelve hours, which is 100
+  // seconds.
+  claim if result {
+    @charters.stage is :under_way(charter)
+      and charter.offer == old @charters.offer()
+      and charter.vehicles.map(it => it.kind) == offer.kinds_of(charter.offer.party)
+      and charter.vehicles.all(it => it.destination == charter.offer.to)
+      and @pier(charter.offer.from).queue.vehicles
+        == (old self).pier(charter.offer.from).queue.vehicles + charter.vehicles
+      and identical(charter.due, @time + 100)
+  }
+
   asked = @charters.offer() else return false
   if @obstacle_to(asked) is not none { return false }
   party = @demand.party(offer.kinds_of(asked.party), asked.to)
+  prove every vehicle in party {
+    places_of(vehicle, @fleet.ferries, @piers) == 0 and not @arrivals.has(vehicle)
+  }
+
   prove every pier in @piers { pier.keeps_together([]) }
   prove every vehicle in party {
     every pier in @piers { not pier.queue.vehicles.has(vehicle) }
@@ -143,6 +187,10 @@ pub fn World.accept_charter(edit self) -> ignorable Bool {
 pub fn World.step(edit self, seconds: F32) {
   // Only those who set out, and those who are changing boats, join a queue.
   claim never uses Pier.join except [World.set_out, World.move_traffic, World.settle_charter]
+  claim never uses Pier.join_together except [World.move_traffic]
+
+  // No boat loads until the charter's clock has been looked at.
+  claim before Fleet.step { World.settle_charter called }
 
   season = @season()
   @time += seconds
@@ -157,14 +205,15 @@ pub fn World.step(edit self, seconds: F32) {
   @fleet.step(edit @piers, seconds)
 }
 
+// Whether this pier's road is full, and a trip starts there or might change boats there.
+spec fn World.is_jam_ahead(self, port: Port, from: Port, to: Port) -> Bool {
+  @pier(port).is_jammed() and (port == from or rounds.is_change(port, from, to, @fleet.rounds()))
+}
+
 // Whether a road is full at an islander's own pier or at one where they might change boats, or else
 // they have no way, and two hopefuls are waiting already.
 spec fn World.is_put_off(self, from: Port, to: Port) -> Bool {
-  is_jam_ahead = any port: Port {
-    @pier(port).is_jammed() and (port == from or rounds.is_change(port, from, to, @fleet.rounds()))
-  }
-
-  is_jam_ahead
+  (any port: Port { @is_jam_ahead(port, from, to) })
     or (not rounds.is_linked(from, to, @fleet.rounds())
       and @pier(from).queue.vehicles.count(other => other.destination == to) >= 2)
 }
@@ -259,6 +308,19 @@ fn World.move_traffic(edit self, port: Port, seconds: F32) {
 
 // A charter that has been kept earns its fee. However it ends, its vehicles are no longer a party.
 fn World.settle_charter(edit self) {
+  // A charter is missed when its time is up, and until then it's kept as soon as all have arrived.
+  claim match old @charters.stage {
+    :under_way(charter)
+      if not (@time <= charter.due) or charter.vehicles.all(it => @arrivals.has(it)) =>
+        @charters.stage is :idle
+          and identical(
+            @charters.outcomes,
+            old @charters.outcomes
+              + [Outcome { charter, is_kept: @time <= charter.due, time: @time }],
+          )
+    else => identical(self, old self)
+  }
+
   outcome = @charters.settle(@time) else return
   if outcome.is_kept { @fleet.earn(outcome.charter.offer.party.fee) }
   for edit pier in @piers { pier.disband() }
