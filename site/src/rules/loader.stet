@@ -238,14 +238,8 @@ fn consider_each(
   for k, vehicle in vehicles {
     // Each verdict is settled before the next vehicle is looked at, and is never changed.
     invariant decisions.size == first + k and decisions[..first] == old decisions
-    invariant is_within_lanes(decisions, deck)
     invariant every i in first..decisions.size {
       is_fair(decisions[i], decisions[..i], deck, connections)
-    }
-
-    invariant every i in first..decisions.size {
-      decisions[i].vehicle == vehicles[i - first]
-        and decisions[i].verdict == consider(deck, decisions[..i], vehicles[i - first], connections)
     }
 
     decisions.push(Decision { vehicle, verdict: consider(deck, decisions, vehicle, connections) })
@@ -361,8 +355,6 @@ fn call_aboard(party: [Vehicle], lanes: [Size], rider: Rider) -> List<Decision> 
 
   claim every lane: Int {
     meters_given(result, lane) == packing.share(lane, lanes, party.map(it => it.kind))
-  } by {
-    given_its_share(result, lane, lanes, party.map(it => it.kind))
   }
 
   List.filled_by(party.size, k => {

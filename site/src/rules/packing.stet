@@ -33,23 +33,14 @@ pub fn pack(kinds: [Kind], room: [Size], choices: [Size]) -> List<Size>? {
 
   first = kinds.first() else return []
   for i, lane in choices {
+    // No way begins with a lane that has been tried.
     invariant every lanes: List<Size> {
       if is_way(lanes, kinds, room, choices) { not choices[..i].has(lanes[0]) }
-    }
-
-    prove every lanes: List<Size> {
-      if is_way(lanes, kinds, room, choices) and lanes[0] == lane { first.meters <= room[lane] }
     }
 
     if room[lane] < first.meters { continue }
     var left: List<Size> = room
     left[lane] -= first.meters
-    prove every lanes: List<Size> {
-      if is_way(lanes, kinds, room, choices) and lanes[0] == lane {
-        is_way(lanes[1..], kinds[1..], left, choices)
-      }
-    }
-
     if pack(kinds[1..], left, choices) is some(rest) { return [lane] + rest }
   }
 
@@ -60,9 +51,7 @@ pub fn pack(kinds: [Kind], room: [Size], choices: [Size]) -> List<Size>? {
 pub fn all_lanes(count: Size) -> List<Size> {
   claim every lane: Size { result.has(lane) == (lane < count) }
 
-  lanes = List.filled_by(count, lane => Size(lane))
-  prove every lane in 0..count { lanes[lane] == lane }
-  lanes
+  List.filled_by(count, lane => Size(lane))
 }
 
 pub fn can_pack(kinds: [Kind], room: [Size]) -> Bool {

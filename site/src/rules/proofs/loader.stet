@@ -39,25 +39,14 @@ proof fn not_overtaken(
   if is_overtaken(decisions[earlier], decisions[later])
       and decisions[later].verdict is :board(lane, sailed)
       and booking(deck, connections, decisions[earlier].vehicle) is some(left) {
-    // The two would leave together, and the lane was no fuller at the earlier one's turn.
+    // The two would leave together.
     prove left.call == sailed.call and left.exit == sailed.exit
+
+    // The lane was no fuller at the earlier one's turn.
     prove meters_given(decisions[..earlier], lane) <= meters_given(decisions[..later], lane)
     prove deck.lanes[lane].admits(sailed, deck.ramp())
     prove deck.lanes[lane].admits(left, deck.ramp())
   }
-}
-
-proof fn given_its_share(turn: [Decision], lane: Int, lanes: [Size], kinds: [Kind]) {
-  require turn.size == lanes.size == kinds.size
-  require every k, decision in turn {
-    decision.verdict is :board(given, rider)
-      and given == lanes[k]
-      and rider.vehicle.kind == kinds[k]
-  }
-
-  claim meters_given(turn, lane) == packing.share(lane, lanes, kinds)
-
-  if turn.size > 0 { given_its_share(turn[1..], lane, lanes[1..], kinds[1..]) }
 }
 
 // A lane that has room for its whole share of a party had room for each of them in turn.
@@ -79,9 +68,7 @@ proof fn has_its_lane(
   claim is_fair(turn[k], ahead + turn[..k], deck, connections)
 
   if turn[k].verdict is :board(lane, rider) {
-    prove booking(deck, connections, turn[k].vehicle) == rider
     prove deck.lanes[lane].admits(rider, deck.ramp())
     prove meters_given(turn[..k], lane) + rider.meters() <= meters_given(turn, lane)
-    prove has_room(deck, ahead + turn[..k], lane, rider)
   }
 }

@@ -32,7 +32,4 @@ proof fn sold_boats_are_empty(ferries: [Ferry]) {
 pub proof fn is_in_no_queue(vehicle: Vehicle, ferries: [Ferry], piers: [Pier]) {
   require places_of(vehicle, ferries, piers) <= 0
   claim every pier in piers { not pier.queue.vehicles.has(vehicle) }
-
-  prove ferries.sum(ferry => ferry.deck.places_of(vehicle)) >= 0
-  prove every pier in piers { pier.places_of(vehicle) == 0 }
 }
