@@ -148,7 +148,7 @@ test "a party on the road has a ring around each vehicle, whose color still show
   tab = open_paused()
   tab.set_gpu_drawing(false)
   tab.click("Accept")
-  tab.press("enter")
+  tab.press_in("Waiting at Harebell", "enter")
   tab.click("Play")
   wait(7s)
   tab.click("Pause")

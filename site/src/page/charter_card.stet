@@ -10,7 +10,8 @@ import ./session
 pub view CharterCard() {
   live record = session.world.charters
 
-  // The card takes the focus if a charter ends while its button has it.
+  // The card takes the focus when its button goes. Giving it to the next button could scroll the
+  // panel.
   <section class="charters" aria-label="Charters" tabindex="-1">
     <header>
       <h2>"Charters"</h2>
@@ -65,12 +66,11 @@ view Acceptance(asked: Offer) {
   </div>
 }
 
-// This takes the place of "Accept", and so takes the focus from it.
 view Progress(charter: Charter) {
   live place = Whereabouts.of(session.world, charter)
 
   <div class="action">
-    <button class="small" autofocus on.click={lookout.watch(@place.subject)}>
+    <button class="small" on.click={lookout.watch(@place.subject)}>
       <Icon name={icons.eye}/>{@place.words}
     </button>
     <span role="timer">{charter_report.time_left(charter, session.world.time)}</span>

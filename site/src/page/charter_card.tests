@@ -36,6 +36,7 @@ test "by keyboard alone, a charter is accepted and its pier is watched" {
   tab = open_tab("/")
   expect tab.texts(css(".figures dd"))[2] == "24"
   tab.press_in("Accept", "enter")
+  tab.press("tab")
   expect tab.is_focused("Waiting at Harebell") and tab.is_visible("12 h 00 min left")
   expect tab.texts(css(".figures dd"))[2] == "28"
   tab.press("enter")
@@ -74,6 +75,41 @@ test "the opening wedding is followed aboard its boat, and is kept" {
   )
 }
 
+test "a charter that no boat comes for is missed, its rings go, and another is offered" {
+  set_time_limit(5m)
+  tab = open_running(1240, 700)
+  for button in ["Sell Isla", "Accept", "Sell Morag", "Sell her", "Waiting at Harebell"] {
+    tab.click(button)
+  }
+
+  tab.click("Fast forward")
+  wait(32s)
+  expect tab.count(css(".queue .ring")) == 4 and tab.is_visible("0 kept, 0 missed")
+  wait(2s)
+  expect tab.count(css(".queue .ring")) == 0 and tab.is_visible("0 kept, 1 missed")
+  expect tab.is_visible(
+    "Charter missed: time is up for the wedding from Harebell to Rowan, so there's no fee."
+  )
+
+  expect becomes_true(1m, () => tab.is_visible("Accept"))
+  expect tab.is_visible("Day 2, 06:00")
+  expect tab.is_visible(
+    "A new charter is on offer: a sheep sale from Thrift to Rowan, for 120 coins."
+  )
+}
+
+test "a press on Accept while it's half out of sight doesn't scroll the panel" {
+  tab = open_tab("/")
+  tab.resize(390, 660)
+  (panel, button) = (tab.bounding_box(css(".panel")), tab.bounding_box("Accept"))
+  tab.scroll_by(css(".panel"), 0, button.y + button.height / 2 - panel.y)
+  before = tab.bounding_box("Sell Morag")
+  tab.point_at(css(".panel"), 50, 5)
+  tab.pointer_down()
+  tab.pointer_up()
+  expect tab.is_visible("Waiting at Harebell") and tab.bounding_box("Sell Morag") == before
+}
+
 fn expect_card_to_fit(tab: BrowserTab) {
   (card, last) = (tab.bounding_box(css(".charters")), tab.bounding_box(css(".charters .pennant")))
   expect last.y + last.height <= card.y + card.height
@@ -92,6 +128,8 @@ test "no Sell button moves as a charter comes and goes, however far the panel is
   expect tab.bounding_box("Sell Isla") == before
   expect_card_to_fit(tab)
 
+  // The focus is left on the button that's going to go.
+  tab.press("tab")
   tab.scroll_by(css(".panel"), 0, 2000)
   scrolled = tab.bounding_box("Sell Isla")
   expect scrolled.y < before.y
