@@ -21,33 +21,40 @@ These hold for every boat, queue and order that the player gives. The claims are
 - **Nobody is parked where they would block another.** At each call, all who are booked to that port get off, and they're the ones nearest to the ramp, so nobody else has to move. Nobody gets off at any other port, however the boat's later calls are changed.
 - **No vehicle stays aboard when its boat calls at its own island.** If that island is among the calls that a boat has planned when it loads, the boat is going the vehicle's way, whatever the rounds are. The vehicle is considered in its turn, and if it sails, it gets off at the first call there.
 - **Other vehicles take the fewest boats that the rounds allow.** A boat that loads has planned a call at every port of its round. It's going such a vehicle's way just when one of those ports would leave it with one boat fewer to take, and only takes it to such a port. If the rounds lead to a vehicle's island, one that calls at its pier has such a port.
-- **Anyone left behind is considered ahead of newcomers.** Each pier keeps one queue for good, in the order in which vehicles joined it. Whether a vehicle sails, and in which lane, depends on those ahead of it, and never on those behind. So it never loses its place to one from behind that's bound for the same island and is at least as long.
-- **Nobody is left behind without a reason.** A vehicle that's going the boat's way sails if, at its turn, some lane is long enough, and everyone in that lane could still drive off with it parked by the ramp. Otherwise it's given the true reason.
+- **Anyone left behind is considered ahead of newcomers.** Each pier keeps one queue for good, in the order in which vehicles joined it. Whether a vehicle sails, and in which lane, depends on those ahead of it and on the rest of its party, if it has one, and never on others behind. So one that's on its own never loses its place to one from behind that's bound for the same island and is at least as long.
+- **Nobody is left behind without a reason.** A vehicle that's on its own, and going the boat's way, sails if, at its turn, some lane is long enough, and everyone in that lane could still drive off with it parked by the ramp. Otherwise it's given the true reason.
+- **Until its time is up, a boat takes all of a party or none of it.** Wherever any of a charter's party is queuing, it's all there, with nobody between, and takes one turn. Those who sail are all booked to the same call. When no charter is under way, nobody shares a turn or waits in a village.
+- **A party is only left if there's no way to park it all.** At its place in the queue, a boat that's going its way takes it if any way of giving out the lanes fits, beside those who have lanes already, and traps nobody. Otherwise it's all given the true reason. Nobody ahead loses or changes their lane for it.
 - **The line on the road is the queue.** Apart from those who have been called aboard, it has the same vehicles in the same order. Each verdict is given to the vehicle that it's about.
-- **Nobody is lost or copied.** Everyone who sets out is in exactly one queue, on one deck or on one road up from a pier, until they arrive at their own island. The player's orders never touch a deck. A boat that's being sold takes nobody on, and doesn't go until it's empty.
+- **Nobody is lost or copied.** Everyone who sets out is in exactly one queue, on one deck, on one road up from a pier or in one village, until they arrive at their own island. The player's orders never touch a deck. A boat that's being sold takes nobody on, and doesn't go until it's empty.
 - **Nobody sets out toward a jam, and no other full road keeps anyone home.** An islander who wants to travel stays home just when the road is full at their own pier or at one where a journey by the fewest boats changes, when 400 are traveling, or when no round can take them and two are already waiting for the same island. Then they're counted as staying home, and otherwise they join their queue.
+- **A charter can be accepted just when nothing stands in its way.** That's when the rounds lead there, no full road would keep an islander on that trip at home, and at most 400 would be traveling. The party that was offered then joins the back of its queue, and is given twelve hours. Otherwise nothing changes.
+- **A fee is paid once, and only for a charter that's kept.** The clock is looked at before any boat loads. A charter is missed if its time is then up, and otherwise kept if all its party has arrived. Nothing else ends one, and no offer has two outcomes.
 - **No round ends unless the player has confirmed it.** Only a sale ends a round, and only that of a boat which is the last to work it. The page makes no sale unless it has found that the sale ends no round, or the player has said yes in a dialog. What the dialog says is only tested.
-- **The money adds up.** The coins and the prices of the boats together grow by just the fares of those who arrive. There are never more than ten boats.
+- **The money adds up.** The coins and the prices of the boats together grow by just the fares of those who arrive and the fees of the charters that are kept. There are never more than ten boats.
 
 Where the proofs stop:
 - They say what's true of a step that ends without a panic, and not that anything ever happens. That a boat reaches its pier, loads there and leaves is only tested.
-- They take the tables as given: the lengths of vehicles and lanes, which end is ashore at each call, prices and fares. They also take as given when a road is full, which is the test that the sign "Road full" uses.
+- They take the tables as given: the lengths of vehicles and lanes, which end is ashore at each call, prices, fares, and each party's vehicles and fee. They also take as given when a road is full, which is the test that the sign "Road full" uses.
 - They're about one world. Nothing stops page/session.stet from putting a new one in its place, and no claim says what's drawn.
 
 That a boat has a next call to sail to is checked at run time.
 
 ## What's only tested
-- That a boat makes its round's calls in order, that a vehicle changes boats at the first of several places that are as good, and which lane the loader prefers.
+- That a boat makes its round's calls in order, that a vehicle changes boats at the first of several places that are as good, and which lanes the loader prefers.
 - That buying, selling and redrawing change just the boat or round that was named, that every round has a boat, and that boats can always be emptied and sold, whatever the player orders.
 - That a vehicle which boards after a redraw never causes an extra call off the new round. It's only proved that each plan keeps no such call beyond the last that someone aboard is waiting for.
 - That boats use a berth one at a time, keep off the land, and berth with the right ramp ashore.
 - That two boats' decks never overlap for as long as ten seconds. Boats edge away from each other, and spread out while they wait for a berth, but in a crowded sound one can still pass through another.
 - Demand, fairs and the opening of piers.
+- When charters are offered and which, that a game in which none is accepted goes as it did without them, and that a party leaves a village as soon as its last vehicle gets there.
+- What the charters' card and messages say, that the card moves no Sell button, and that just a party's vehicles have rings.
+- When the pennant is won. test/pennant.sh looks for it in a copy of the page where one charter is enough.
 - That while the rounds stay the same, nobody ends up changing boats where the road was full when they set out, and that one Otter to the outer islands keeps Harebell's queue under 400 m for ten days.
 - When the notice about too many travelers comes and goes. test/limit_notice.sh reads it back from a copy of the page that has a lower limit.
 - When the browser asks before the page is left. The words are the browser's own, and a phone may not ask.
 - That a tap picks the boat that's under it, that only finishing or canceling ends a round that's being drawn, and that piers' cards can be read on small screens.
-- That the picture follows the rules: that vehicles stand within their lanes, and that badges and piers' cards give the loader's reason. site/src/app.tests looks in the picture for the sea, land, piers, rounds, boats, wakes, vehicles, dots, badges and lamps. The gulls, sheep, whale and bunting have only been looked for by eye.
+- That the picture follows the rules: that vehicles stand within their lanes, and that badges and piers' cards give the loader's reason. site/src/app.tests looks in the picture for the sea, land, piers, rounds, boats, wakes, vehicles, dots, badges, rings and lamps. The gulls, sheep, whale and bunting have only been looked for by eye.
 
 Frames have only been drawn by a software GPU.
 
