@@ -189,8 +189,9 @@ pub fn World.step(edit self, seconds: F32) {
   claim never uses Pier.join except [World.set_out, World.move_traffic, World.settle_charter]
   claim never uses Pier.join_together except [World.move_traffic]
 
-  // No boat loads until the charter's clock has been looked at.
+  // No boat loads until the charter's clock has been looked at, and nothing else ends a charter.
   claim before Fleet.step { World.settle_charter called }
+  claim never uses Charters.settle except [World.settle_charter]
 
   season = @season()
   @time += seconds
