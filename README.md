@@ -84,9 +84,12 @@ A charter is a party that sails together or not at all.
 
 - A game opens with a wedding from Harebell to Rowan on offer. At each 06:00 after that, unless a charter is under way, a random party between two open piers replaces any old offer. A game in which nothing is accepted goes just as it would without them.
 - An offer can't be accepted if the rounds don't lead there, if a full road would keep an islander on that trip at home, or if more than 400 would then be traveling. The panel gives the first of those reasons that applies. A party that's turned down isn't counted as staying home. One that no boat in the fleet could take can still be accepted.
-- The party joins the back of its queue at once, and takes one turn at the loader. It sails if there's any way to give all its vehicles lanes, beside those who have lanes already, with nobody trapped. Otherwise it's all left, and keeps its place, with × if there's a way by length alone, and otherwise −. Those behind are considered as usual.
-- Where it changes boats, its vehicles wait in the village for the last of them. Then they join the back of the queue together, in the table's order, even if the road is full. While they're in the village they count as traveling, but not as waiting.
-- It's kept if its last vehicle reaches the village on its own island within twelve of the world's hours, and the fee is then paid on top of the fares. Otherwise it's missed when the time is up. Its vehicles then carry on singly from where they are, and any in a village join the queue. A charter can't be canceled.
+- The party joins its queue at once, and is waved up it, together and in the table's order. It goes to the front, unless someone there has been left behind, with − or ×. The brief puts them ahead of newcomers, so the party then goes just behind the last of them, wherever they're bound. Everyone else keeps their order. Someone who has only seen boats that weren't going their way hasn't been left behind, and can be passed.
+- It has its new place at once, and is only waved up as it joins. A boat that's already loading sails with just those whom she has called.
+- On the road, it drives past the queue on the other side, and pulls in once those behind have backed up to make room. While anyone who has been called aboard has yet to pull out, nobody backs up, and the party doesn't leave the village.
+- It takes one turn at the loader. It sails if there's any way to give all its vehicles lanes, beside those who have lanes already, with nobody trapped. Otherwise it's all left, and keeps its place, with × if there's a way by length alone, and otherwise −. Those behind are considered as usual.
+- Where it changes boats, its vehicles wait in the village for the last of them. Then they join the queue together, and are waved up it in the same way, even if the road is full. While they're in the village they count as traveling, but not as waiting.
+- It's kept if its last vehicle reaches the village on its own island within twelve of the world's hours, and the fee is then paid on top of the fares. Otherwise it's missed when the time is up. Its vehicles then carry on singly from where they are. Those in a queue keep their places, and the rest join the back of any queue, beginning with those in a village. A charter can't be canceled.
 - The seventh that's kept wins the Islands' Pennant, which every boat then flies, and the game goes on.
 - A party's vehicles have a turquoise ring around them until the charter ends. A message tells of each 06:00 offer, each outcome and the pennant. The opening offer has none, since it's in the panel from the start.
 - The panel's card for charters is always the same height, so that it never moves a Sell button.
