@@ -13,6 +13,7 @@ pub type Verdict = board(lane: Size, rider: Rider) | no_room | would_trap | not_
 pub data Decision { vehicle: Vehicle, verdict: Verdict }
 
 pub fn Decision.is_boarding(self) -> Bool { @verdict is :board(_, _) }
+pub fn Decision.is_refused(self) -> Bool { @verdict is :no_room | :would_trap }
 
 // For each destination that the rounds lead to by this boat, the port at which to get off. A
 // vehicle only goes by these if the boat won't call at its own island.

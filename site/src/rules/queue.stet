@@ -16,10 +16,12 @@ spec fn keeps_order(few: [Vehicle], all: [Vehicle]) -> Bool {
 // The front of the queue comes first. `joined` is everyone who has ever joined it, in order. Only
 // proofs have that, and the code that holds a queue claims never to rewrite it, so it can't build
 // another queue in a different order and put that in this one's place. `party` is where
-// those stand who sail together or not at all, and is empty if there are none.
+// those stand who sail together or not at all, and is empty if there are none. `left_behind`
+// has those in the queue whom a boat that was going their way has refused.
 pub type Queue {
   pub readonly vehicles: List<Vehicle> = [],
   pub readonly party: Span = Span {},
+  pub readonly left_behind: List<Vehicle> = [],
   pub readonly joined: ProofOnly<List<Vehicle>> = proof_only([]),
 }
   // Whoever is left behind stays ahead of everyone who comes later.
@@ -60,6 +62,13 @@ pub spec fn Queue.is_left_of(self, before: Queue) -> Bool {
 pub fn Queue.new() -> Queue { Queue {} }
 
 pub fn Queue.meters(self) -> Int { @vehicles.sum(vehicle => vehicle.kind.meters) }
+
+// The nearest place to the front that a newcomer can have, which is behind all who were left
+// behind.
+pub fn Queue.first_open_place(self) -> Size {
+  last = @vehicles.find_last_where(vehicle => @left_behind.has(vehicle)) else return 0
+  last + 1
+}
 
 pub fn Queue.join(edit self, vehicle: Vehicle) {
   claim @vehicles == old @vehicles + [vehicle] and @joined == old @joined + [vehicle]
@@ -211,6 +220,10 @@ pub fn Queue.load(edit self, edit deck: Deck, connections: Connections) -> List<
         and deck.lanes[lane].riders.has(rider)
     }
   }
+
+  @left_behind = decisions
+    .filter(it => it.is_refused() or (not it.is_boarding() and @left_behind.has(it.vehicle)))
+    .map(it => it.vehicle)
 
   proof those_left_keep_order(decisions, @joined)
   proof party_sails_or_stays(decisions, @party)

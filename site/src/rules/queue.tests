@@ -55,7 +55,21 @@ test "a car for a later port is left behind when it would trap those aboard, tho
   add(edit at_gorse, 4, [(:car, :yarrow), (:car, :thrift), (:car, :heather)])
   verdicts = at_gorse.load(edit deck, direct).map(decision => decision.verdict)
   expect verdicts[0] == :would_trap and verdicts[2] == :not_this_way
-  expect waiting(at_gorse) == [4, 6]
+  expect waiting(at_gorse) == [4, 6] and at_gorse.first_open_place() == 1
+}
+
+test "a vehicle counts as left behind from when it's refused until it sails" {
+  var queue = Queue(), places = List<Int>()
+  add(edit queue, 1, [(:car, :thrift)])
+  add(edit queue, 2, [(:truck, :gorse); 4])
+  add(edit queue, 6, [(:car, :thrift)])
+  for port in [Port.yarrow, Port.gorse, Port.yarrow, Port.gorse] {
+    var deck = deck_bound_for(:puffin, [port])
+    _ = queue.load(edit deck, direct)
+    places.push(queue.first_open_place())
+  }
+
+  expect places == [0, 2, 2, 0] and waiting(queue) == [1, 6]
 }
 
 test "a vehicle that changes boats is booked to the port where it changes" {

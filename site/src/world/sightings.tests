@@ -54,6 +54,8 @@ test "those who were left behind wear the loader's reason, and nobody else wears
   for _ in 0..300 {
     for _ in 0..10 { world.step(0.1) }
     lines = world.piers.flat_map(pier => pier.line.waiting)
+    expect lines.filter(it => it.was_left()).map(it => it.vehicle)
+      == world.piers.flat_map(pier => pier.queue.left_behind)
     for seen in of(world) {
       verdict = lines.first_where(it => it.vehicle == seen.vehicle)?.verdict
       expect seen.refusal == if verdict is some(:no_room | :would_trap) { verdict } else { none }
