@@ -11,19 +11,35 @@ pub const road_speed: F32 = 27
 
 // A vehicle never brakes to less than this, or it would never quite close a gap.
 const creeping_speed: F32 = 0.5
+const backing_speed: F32 = 14
 
-// The queue keeps this far to one side of the road, so that those who are called can pass it.
+// Those who are being passed leave this much room to spare, for a party to pull in by.
+const swinging_room: F32 = 6
+const pulling_in_seconds: F32 = 0.4
+
+// The queue keeps this far to one side of the road, so that those who are called, or waved up, can
+// pass it.
 const lane_offset: F32 = 1.6
 const stop_line: F32 = 3
 
 // `along` is how far down the road the middle of the vehicle is. While that's negative, it's still
-// out of sight in the village. `verdict` is the latest from a boat that was going its way.
-pub data Waiting { vehicle: Vehicle, along: F32, speed: F32 = road_speed, verdict: Verdict? = none }
+// out of sight in the village. `verdict` is the latest from a boat that was going its way. `aside`
+// is 1 while it's on the other side of the road, passing the queue, and falls to 0 as it pulls in.
+pub data Waiting {
+  vehicle: Vehicle,
+  along: F32,
+  aside: F32 = 0,
+  speed: F32 = road_speed,
+  verdict: Verdict? = none,
+}
 
 pub fn Waiting.is_called(self) -> Bool { @verdict is some(:board(_, _)) }
 pub fn Waiting.was_left(self) -> Bool { @verdict is some(:no_room | :would_trap) }
 
 fn Waiting.half_length(self) -> F32 { F32(@vehicle.kind.meters) / 2 }
+fn Waiting.nose(self) -> F32 { @along + @half_length() }
+fn Waiting.tail(self) -> F32 { @along - @half_length() }
+fn Waiting.is_passing(self) -> Bool { @aside == 1 }
 
 // `lane` is the side of the road on which the queue stands.
 pub type Line { lane: Path, hand: F32, pub readonly waiting: List<Waiting> = [] }
@@ -45,7 +61,10 @@ pub fn Line.new(land: Island) -> Line {
 pub fn Line.capacity(self) -> Int { (@lane.length() - stop_line).to_int_clamped(0, 1000) }
 
 pub fn Line.pose_of(self, waiting: Waiting) -> Pose {
-  @lane.pose_at(waiting.along, span: waiting.half_length() * 1.5)
+  in_line = @lane.pose_at(waiting.along, span: waiting.half_length() * 1.5)
+  if waiting.aside == 0 { return in_line }
+  swerve = waiting.aside * (1 - waiting.aside)
+  in_line.moved(0, -2 * lane_offset * @hand * waiting.aside).turned(swerve * @hand)
 }
 
 pub fn Line.join(edit self, vehicle: Vehicle) {
@@ -54,8 +73,28 @@ pub fn Line.join(edit self, vehicle: Vehicle) {
   claim @waiting.last() is some(last) and last.vehicle == vehicle and last.verdict is none
   claim @queued() == old @queued() + [vehicle]
 
-  tail = @waiting.last().map(last => last.along - last.half_length()) else @lane.length()
-  @waiting.push(Waiting { vehicle, along: min(tail - F32(vehicle.kind.meters) / 2, 0) })
+  @waiting.push(@newcomer(vehicle, @waiting.size))
+}
+
+// A vehicle that's about to leave the village, behind the first `at` of those in the line.
+fn Line.newcomer(self, vehicle: Vehicle, at: Size) -> Waiting {
+  tail = @waiting[..at].last().map(last => last.tail()) else @lane.length()
+  along = min(tail - F32(vehicle.kind.meters) / 2, 0)
+  Waiting { vehicle, along, aside: if at < @waiting.size { 1 } else { 0 } }
+}
+
+// Gives a vehicle this place among those who haven't been called. It has yet to drive there.
+pub fn Line.wave_up(edit self, vehicle: Vehicle, place: Size) {
+  proved require place <= @queued().size
+  claim @queued() == (old @queued())[..place] + [vehicle] + (old @queued())[place..]
+
+  var at: Size = 0, ahead = 0
+  while ahead < place {
+    if not @waiting[at].is_called() { ahead += 1 }
+    at += 1
+  }
+
+  @waiting.insert(at, @newcomer(vehicle, at))
 }
 
 // Whether each vehicle has the verdict that was given on it, or else the one that it had before, if
@@ -108,8 +147,9 @@ pub fn Line.pull_out(edit self, vehicle: Vehicle) {
   @waiting.retain(it => not (it.is_called() and it.vehicle == vehicle))
 }
 
-// Each vehicle closes up on the one ahead, and brakes as the gap shrinks. One that has been called
-// stays where it is until it pulls out.
+// Each vehicle closes up on the one ahead, and those who are being passed make room. One that has
+// been called stays where it is until it pulls out, so nobody may back up until then, and a party
+// that's still in the village leaves the other side of the road to it.
 pub fn Line.step(edit self, seconds: F32) {
   claim @waiting.size == old @waiting.size
   claim every i, before in old @waiting {
@@ -118,16 +158,50 @@ pub fn Line.step(edit self, seconds: F32) {
 
   claim @queued() == old @queued() by { same_queued(@waiting, old @waiting) }
 
-  var tail = @lane.length() - stop_line
+  is_boarding = @waiting.any(it => it.is_called())
+  stop = @lane.length() - stop_line
+
+  // `place` is where the next vehicle's nose belongs. `tail` is that of the last who isn't passing,
+  // and `last_tail` is that of the last on either side of the road.
+  var place = stop, tail = stop, last_tail = stop, is_passed = false, follows_passer = false
   for edit waiting in @waiting {
-    gap = if waiting.is_called() {
-      F32(0)
+    is_passing = waiting.is_passing()
+    if follows_passer and not is_passing { place -= swinging_room }
+    ahead = if is_passing { last_tail } else { tail }
+    if waiting.is_called() or (is_boarding and is_passing and waiting.along <= 0) {
+      waiting.drive(0, seconds)
+    } else if is_passed and waiting.nose() > place and not is_boarding {
+      waiting.speed = 0
+      waiting.along -= min(backing_speed * seconds, waiting.nose() - place)
     } else {
-      max(tail - waiting.half_length() - waiting.along, 0)
+      limit = if is_passed { min(ahead, place) } else { ahead }
+      waiting.drive(max(limit - waiting.half_length() - waiting.along, 0), seconds)
     }
 
-    waiting.speed = min(waiting.speed + 40 * seconds, min(road_speed, gap * 4 + creeping_speed))
-    waiting.along += min(waiting.speed * seconds, gap)
-    tail = waiting.along - waiting.half_length()
+    place -= F32(waiting.vehicle.kind.meters)
+    last_tail = waiting.tail()
+    if is_passing { is_passed = true } else { tail = last_tail }
+    follows_passer = is_passing
+  }
+
+  pull_in(edit @waiting, seconds)
+}
+
+// A vehicle brakes as the gap ahead of it shrinks.
+fn Waiting.drive(edit self, gap: F32, seconds: F32) {
+  @speed = min(@speed + 40 * seconds, min(road_speed, gap * 4 + creeping_speed))
+  @along += min(@speed * seconds, gap)
+}
+
+// One who's passing pulls in once it's clear of all who come after it, give or take rounding.
+fn pull_in(edit line: [Waiting], seconds: F32) {
+  var foremost = line.last().map(last => last.tail()) else return
+  for edit waiting in reverse line {
+    is_clear = not waiting.is_passing() or waiting.tail() > foremost - 0.005
+    if is_clear and not waiting.is_called() {
+      waiting.aside = max(waiting.aside - seconds / pulling_in_seconds, 0)
+    }
+
+    foremost = max(foremost, waiting.nose())
   }
 }
