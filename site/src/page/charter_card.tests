@@ -43,7 +43,7 @@ test "by keyboard alone, a charter is accepted and its pier is watched" {
   expect tab.texts(css(".sheet h2")) == ["Harebell pier"]
   expect tab.count(css(".queue .ring"))
     == 4
-    == tab.count(css(".queue .ring.port-rowan:nth-last-child(-n+4)"))
+    == tab.count(css(".queue .ring.port-rowan:nth-child(-n+4)"))
 }
 
 // The world runs, but nothing is drawn.

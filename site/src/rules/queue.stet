@@ -13,25 +13,30 @@ spec fn keeps_order(few: [Vehicle], all: [Vehicle]) -> Bool {
   keeps_order(few, earlier) or (all.last() == last and keeps_order(few[..few.size - 1], earlier))
 }
 
-// The front of the queue comes first. `joined` is everyone who has ever joined it, in order. Only
-// proofs have that, and the code that holds a queue claims never to rewrite it, so it can't build
-// another queue in a different order and put that in this one's place. `party` is where
-// those stand who sail together or not at all, and is empty if there are none. `left_behind`
-// has those in the queue whom a boat that was going their way has refused.
+// The front of the queue comes first. `party` is where those stand who sail together or not at all,
+// and is empty if there are none. `left_behind` has those in the queue whom a boat that was going
+// their way has refused. `joined` is everyone who has ever joined the back, in order, and
+// `waved_up` is everyone who has joined with a party. Only proofs have those two, and the code that
+// holds a queue claims never to rewrite them, so it can't build another queue in a different order
+// and put that in this one's place.
 pub type Queue {
   pub readonly vehicles: List<Vehicle> = [],
   pub readonly party: Span = Span {},
   pub readonly left_behind: List<Vehicle> = [],
   pub readonly joined: ProofOnly<List<Vehicle>> = proof_only([]),
+  pub readonly waved_up: ProofOnly<List<Vehicle>> = proof_only([]),
 }
-  // Whoever is left behind stays ahead of everyone who comes later.
-  claim keeps_order(@vehicles, @joined)
+  // All but those who were waved up are in the order in which they came.
+  claim keeps_order(@vehicles.filter(it => not @waved_up.has(it)), @joined)
   claim every method { @continues(old self) }
   claim @party.end <= @vehicles.size and is_one_trip(@vehicles[@party.start..@party.end])
 
 // Whether all who had joined an earlier queue have joined this one, before anyone else did.
 pub spec fn Queue.continues(self, earlier: Queue) -> Bool {
-  earlier.joined.size <= @joined.size and @joined[..earlier.joined.size] == earlier.joined
+  earlier.joined.size <= @joined.size
+    and @joined[..earlier.joined.size] == earlier.joined
+    and earlier.waved_up.size <= @waved_up.size
+    and @waved_up[..earlier.waved_up.size] == earlier.waved_up
 }
 
 pub spec fn Queue.places_of(self, vehicle: Vehicle) -> Int { @vehicles.count(it => it == vehicle) }
@@ -53,6 +58,7 @@ pub spec fn Queue.keeps_together(self, party: [Vehicle]) -> Bool {
 // Whether this is what's left of an earlier queue, whose party has either all gone or all stayed.
 pub spec fn Queue.is_left_of(self, before: Queue) -> Bool {
   @joined == before.joined
+    and @waved_up == before.waved_up
     and (@together().is_empty() or @together() == before.together())
     and every vehicle: Vehicle {
       if @has_alone(vehicle) { before.has_alone(vehicle) }
@@ -81,15 +87,27 @@ pub fn Queue.join(edit self, vehicle: Vehicle) {
   @joined = proof_only(@joined + [vehicle])
 }
 
+// Whether this is an earlier queue with a party put in, whole and in order, as far forward as it
+// can be without passing anyone who was left behind.
+pub spec fn Queue.has_waved_up(self, party: [Vehicle], before: Queue) -> Bool {
+  place = @party.start
+  place <= before.vehicles.size
+    and @vehicles == before.vehicles[..place] + party + before.vehicles[place..]
+    and (every passed in before.vehicles[place..] { not before.left_behind.has(passed) })
+    and (place == 0 or before.left_behind.has(before.vehicles[place - 1]))
+}
+
+// A party is waved up the queue as it joins.
 pub fn Queue.join_together(edit self, party: [Vehicle]) {
   proved require is_one_trip(party)
-  claim @vehicles == old @vehicles + party and @joined == old @joined + party
+  claim @has_waved_up(party, old self)
   claim @together() == party
   claim every other: Vehicle { @has_alone(other) == (old @vehicles).has(other) }
 
-  start = @vehicles.size
-  for vehicle in party { @join(vehicle) }
-  @party = Span { start, end: @vehicles.size }
+  start = @first_open_place()
+  @vehicles = @vehicles[..start] + party + @vehicles[start..]
+  @party = Span { start, end: start + party.size }
+  @waved_up = proof_only(@waved_up + party)
 }
 
 // A party's vehicles keep their places, and take their turns singly from now on.
@@ -124,7 +142,7 @@ pub spec fn Queue.is_loaded(
 
 // Loads a boat that's at the pier, and returns what the loader decided for each vehicle.
 pub fn Queue.load(edit self, edit deck: Deck, connections: Connections) -> List<Decision> {
-  // Everyone is considered, in the order in which they came.
+  // Everyone is considered, in the order of the queue.
   claim result.map(decision => decision.vehicle) == old @vehicles
   claim loader.is_fair_to_all(result, old @vehicles, old @party, old deck, connections)
 

@@ -235,6 +235,30 @@ fn park(edit deck: Deck, lanes: [List<Kind>]) {
   }
 }
 
+// A full boat calls, so that a party which comes later has to stay behind all who are waiting.
+fn leave_all_behind(edit queue: Queue) {
+  var full = deck_bound_for(:puffin, Port.all[1..] + [Port.rowan])
+  park(edit full, [[:truck, :car], [:truck, :car, :car], [:truck, :car]])
+  expect queue.load(edit full, direct).all(it => it.verdict == :no_room)
+}
+
+test "a party is waved past everyone, unless it would pass one who was left behind" {
+  var queue = Queue()
+  add(edit queue, 1, [(:car, :thrift)])
+  add(edit queue, 2, [(:truck, :gorse); 4])
+  add(edit queue, 6, [(:car, :thrift)])
+  var before_the_boat = copy queue, deck = deck_bound_for(:puffin, [:gorse])
+  add_party(edit before_the_boat, sheep_sale, :gorse)
+  expect waiting(before_the_boat) == [101, 102, 103, 1, 2, 3, 4, 5, 6]
+
+  _ = queue.load(edit deck, direct)
+  add(edit queue, 7, [(:van, :gorse)])
+  add_party(edit queue, sheep_sale, each(Port.gorse, Port.yarrow))
+  expect waiting(queue) == [1, 5, 101, 102, 103, 6, 7]
+  queue.disband()
+  expect waiting(queue) == [1, 5, 101, 102, 103, 6, 7]
+}
+
 fn verdicts(decisions: [Decision]) -> List<Verdict> { decisions.map(it => it.verdict) }
 
 test "a funfair sails on an Otter that has just 11, 16 and 12 m free" {
@@ -272,6 +296,7 @@ test "a sheep sale is all left if one of its trucks would trap a car that's aboa
 test "if that car is just ahead in the queue, all four sail, and it drives off first" {
   var deck = deck_bound_for(:puffin, [:gorse, :harebell, :rowan]), queue = Queue()
   add(edit queue, 1, [(:car, :gorse)])
+  leave_all_behind(edit queue)
   add_party(edit queue, sheep_sale, :harebell)
   _ = queue.load(edit deck, direct)
   expect parked(deck) == [[103, 1], [102], [101]]
@@ -295,6 +320,7 @@ test "an empty Selkie takes a road gang, and an empty Otter only takes three onc
 test "a party stays together as those ahead of it sail, and binds nobody else once it has gone" {
   var queue = Queue()
   add(edit queue, 1, [(:truck, :gorse), (:car, :thrift), (:truck, :gorse)])
+  leave_all_behind(edit queue)
   add_party(edit queue, sheep_sale, :gorse)
   add(edit queue, 4, [(:truck, :gorse); 7])
   var left = List<List<Int>>()
@@ -344,6 +370,7 @@ test "call after call, a party sails just when there's a way, and changes nothin
       0,
       List.filled_by(rng.below(9), _ => (Kind.all[rng.below(5)], onward[rng.below(3)])),
     )
+    leave_all_behind(edit queue)
     var alone = copy queue, same_deck = copy deck
     ahead = alone.load(edit same_deck, direct)
 

@@ -89,18 +89,18 @@ pub fn Pier.join(edit self, vehicle: Vehicle) {
 
 pub fn Pier.join_together(edit self, party: [Vehicle]) {
   proved require is_one_trip(party)
-  claim @queue.vehicles == old @queue.vehicles + party
-  claim @queue.joined == old @queue.joined + party
+  claim @queue.has_waved_up(party, old @queue) and @queue.continues(old @queue)
   claim @queue.together() == party
   claim every other: Vehicle { @queue.has_alone(other) == (old @queue.vehicles).has(other) }
 
+  place = @queue.first_open_place()
   for k, vehicle in party {
-    invariant @line.queued() == @queue.vehicles + party[..k]
+    invariant @line.queued() == @queue.vehicles[..place] + party[..k] + @queue.vehicles[place..]
     invariant every waiting in @line.waiting {
       if waiting.is_called() { @boarding.any(trip => trip.vehicle == waiting.vehicle) }
     }
 
-    @line.join(vehicle)
+    @line.wave_up(vehicle, place + k)
   }
 
   @queue.join_together(party)

@@ -76,7 +76,7 @@ test "a party waits in the village for its last vehicle, and then queues togethe
   pier.add(1, :car, :gorse)
   expect pier.ids() == [1]
   pier.gather(trucks[1], trucks)
-  expect pier.ids() == [1, 11, 12, 13, 14] and pier.in_village.is_empty()
+  expect pier.ids() == [11, 12, 13, 14, 1] and pier.in_village.is_empty()
   pier.send_boat_to(:gorse)
   expect pier.badges() == trucks.map(truck => (truck.id, some(Verdict.no_room)))
 }

@@ -81,7 +81,7 @@ pub type World {
   }
   // There's no way to set out but with a charter, or by `set_out`, which `step` calls.
   claim every method except [accept_charter, set_out, step] { @departures == old @departures }
-  // Each pier keeps its own queue for good, so all who wait there are in the order that they came.
+  // Each pier keeps its own queue for good, so only a party that's waved up ever passes anyone.
   claim every method {
     every i, pier in old @piers { @piers[i].queue.continues(pier.queue) }
   }
@@ -150,15 +150,14 @@ pub fn World.accept_charter(edit self) -> ignorable Bool {
   claim result == (old @charters.offer() is some(asked) and old @obstacle_to(asked) is none)
   claim if not result { identical(self, old self) }
 
-  // The party that was offered joins the back of its queue, and has twelve hours, which is 100
-  // seconds.
+  // The party that was offered is waved up its queue, and has twelve hours, which is 100 seconds.
   claim if result {
     @charters.stage is :under_way(charter)
       and charter.offer == old @charters.offer()
       and charter.vehicles.map(it => it.kind) == offer.kinds_of(charter.offer.party)
       and charter.vehicles.all(it => it.destination == charter.offer.to)
-      and @pier(charter.offer.from).queue.vehicles
-        == (old self).pier(charter.offer.from).queue.vehicles + charter.vehicles
+      and @pier(charter.offer.from).queue
+        .has_waved_up(charter.vehicles, (old self).pier(charter.offer.from).queue)
       and identical(charter.due, @time + 100)
   }
 

@@ -1,9 +1,13 @@
 import random
+import shading { Vec2 }
+import ../chart/islands
 import ../rules/lane { Rider }
 import ../rules/loader { Verdict }
+import ../rules/vehicles { Kind }
 import ./charters { offering, time_at, with_record }
 import ./ferry { Ferry }
 import ./offer { Party }
+import ./sightings { Sighting }
 
 test "each boat calls at its round's ports in order, and no two share a berth" {
   var world = World(1), calls = List.filled(3, List<Port>())
@@ -382,14 +386,14 @@ test "a game in which no offer is accepted goes just as it did without them" {
   expect world.piers.map(pier => pier.queue.meters()) == [44, 35, 50, 42, 73, 62, 57]
 }
 
-test "the opening wedding, accepted at once, sails on one boat and brings 91 coins" {
+test "the opening wedding, accepted at once, is first in the queue, sails on Morag and brings 91 coins" {
   var world = World.under_way(1), boats = Set<Int>()
-  ahead = copy world.pier(:harebell).queue.vehicles
+  passed = copy world.pier(:harebell).queue.vehicles
   expect world.accept_charter() and not world.accept_charter()
   party = world.charters.party()
   expect party.map(it => (it.kind, it.destination))
     == [(:bus, :rowan), (:car, :rowan), (:car, :rowan), (:car, :rowan)]
-  expect world.pier(:harebell).queue.vehicles == ahead + party
+  expect world.pier(:harebell).queue.vehicles == party + passed and passed.size == 7
 
   var earned = 0
   while world.charters.outcomes.is_empty() {
@@ -403,7 +407,8 @@ test "the opening wedding, accepted at once, sails on one boat and brings 91 coi
     }
   }
 
-  expect (boats.size, earned, world.charters.kept(), world.charters.missed()) == (1, 91, 1, 0)
+  expect boats == Set.of([1])
+  expect (earned, world.charters.kept(), world.charters.missed()) == (91, 1, 0)
 }
 
 fn put_on_offer(edit world: World, party: Party, from: Port, to: Port) {
@@ -441,17 +446,17 @@ fn with_a_wedding_changing_boats() -> World {
   world
 }
 
-test "an islander who sets out while a party gathers is ahead of it all, even on a full road" {
+test "an islander who sets out while a party gathers is behind it all, even on a full road" {
   var world = with_a_wedding_changing_boats()
   expect try_trucks(edit world, 1, :harebell, :samphire) == 1
   if each(false, true) { jam(edit world, :harebell, :samphire) }
-  ahead = copy world.pier(:harebell).queue.vehicles
+  passed = copy world.pier(:harebell).queue.vehicles
   while not world.pier(:harebell).in_village.is_empty() {
-    expect world.pier(:harebell).queue.vehicles == ahead
+    expect world.pier(:harebell).queue.vehicles == passed
     step_quietly(edit world)
   }
 
-  expect world.pier(:harebell).queue.vehicles == ahead + world.charters.party()
+  expect world.pier(:harebell).queue.vehicles == world.charters.party() + passed
 }
 
 test "if time runs out while a party gathers, each joins the queue without waiting for the rest" {
@@ -466,6 +471,132 @@ test "if time runs out while a party gathers, each joins the queue without waiti
   }
 
   expect sizes.size == 5 and world.fleet.coins == 160 + 11
+}
+
+// Has this many islanders set out, and returns their vehicles.
+fn send(edit world: World, count: Int, kind: Kind, from: Port, to: Port) -> List<Vehicle> {
+  sent =
+    List.filled_by(count, k => Vehicle { id: -1 - k - world.tally.set_out, kind, destination: to })
+  for vehicle in sent { world.set_out(from, vehicle) }
+  sent
+}
+
+fn accept(edit world: World, party: Party, from: Port, to: Port) -> List<Vehicle> {
+  put_on_offer(edit world, party, from, to)
+  expect world.accept_charter()
+  world.charters.party()
+}
+
+// Goes on until a boat has called someone aboard at this pier, and returns that boat.
+fn next_to_load(edit world: World, port: Port) -> Ferry {
+  while not world.pier(port).boarding.is_empty() { step_quietly(edit world) }
+  while world.pier(port).boarding.is_empty() { step_quietly(edit world) }
+  world.fleet.ferries.first_where(it => it.phase == :loading and it.port() == port)
+    else panic("no boat is loading")
+}
+
+fn aboard(ferry: Ferry) -> Set<Vehicle> { Set.of(ferry.deck.riders().map(rider => rider.vehicle)) }
+
+fn with_a_bar(pier: Pier) -> List<Vehicle> {
+  pier.line.waiting.filter(it => it.verdict is some(:no_room)).map(it => it.vehicle)
+}
+
+test "a sheep sale that's waved past twelve cars sails with the first six" {
+  var world = World(1)
+  cars = send(edit world, 12, :car, :harebell, :samphire)
+  trucks = accept(edit world, :sheep_sale, :harebell, :samphire)
+  otter = next_to_load(edit world, :harebell)
+  expect otter.deck.lanes.map(lane => lane.riders.map(it => it.vehicle.kind.meters).sorted())
+    == [[4, 4, 11], [4, 4, 11], [4, 4, 11]]
+  expect aboard(otter) == Set.of(trucks + cars[..6])
+  expect world.pier(:harebell).queue.vehicles == cars[6..] == with_a_bar(world.pier(:harebell))
+}
+
+test "a road gang that an Otter leaves stays first, and the cars that it passed still sail" {
+  var world = World(1)
+  cars = send(edit world, 3, :car, :harebell, :samphire)
+  gang = accept(edit world, :road_gang, :harebell, :samphire)
+  expect world.pier(:harebell).queue.vehicles == gang + cars
+  expect aboard(next_to_load(edit world, :harebell)) == Set.of(cars)
+  van = send(edit world, 1, :van, :harebell, :samphire)
+  expect world.pier(:harebell).queue.vehicles == gang + van
+  expect with_a_bar(world.pier(:harebell)) == gang
+}
+
+test "a party doesn't pass those whom the last boat left behind, who sail on the next" {
+  var world = World(1)
+  trucks = send(edit world, 5, :truck, :harebell, :samphire)
+  _ = next_to_load(edit world, :harebell)
+  bus = send(edit world, 1, :bus, :harebell, :samphire)
+  sale = accept(edit world, :sheep_sale, :harebell, :samphire)
+  expect world.pier(:harebell).queue.vehicles == trucks[3..] + sale + bus
+  expect aboard(next_to_load(edit world, :harebell)) == Set.of(trucks[3..] + bus)
+}
+
+test "a Puffin that's loading sails with just those she has called, though a party is waved up" {
+  var world = World(1)
+  world.retire(1)
+  cars = send(edit world, 5, :car, :rowan, :gorse)
+  expect next_to_load(edit world, :rowan).model == :puffin
+  van = send(edit world, 1, :van, :rowan, :gorse)
+  wedding = accept(edit world, :wedding, :rowan, :gorse)
+  while world.fleet.ferry(2)?.phase == :loading { step_quietly(edit world) }
+  expect world.fleet.ferry(2).map(ferry => aboard(ferry)) == Set.of(cars)
+  expect world.pier(:rowan).queue.vehicles == wedding + van
+}
+
+test "if time runs out with two of a party in the village, all four join the back of the queue" {
+  var world = with_a_wedding_changing_boats()
+  while world.pier(:harebell).in_village.size < 2 { step_quietly(edit world) }
+  in_village = copy world.pier(:harebell).in_village
+  on_the_road = world.pier(:harebell).landing.map(trip => trip.vehicle)
+  vans = send(edit world, 3, :van, :harebell, :samphire)
+  world.time = 100
+  step_quietly(edit world)
+  expect world.pier(:harebell).queue.vehicles == vans + in_village and on_the_road.size == 2
+  while not world.pier(:harebell).landing.is_empty() { step_quietly(edit world) }
+  expect world.pier(:harebell).queue.vehicles == vans + in_village + on_the_road
+}
+
+// A vehicle is drawn 2.4 m wide, with round corners, and half a meter short of its length.
+fn overlaps(a: Sighting, b: Sighting) -> Bool {
+  spine_of(a).any(here => spine_of(b).any(there => (here - there).length() < 2.4))
+}
+
+fn spine_of(seen: Sighting) -> List<Vec2> {
+  reach = (F32(seen.vehicle.kind.meters) - 0.5 - 2.4) / 2
+  List.filled_by(21, k => seen.pose.place(reach * F32(k - 10) / 10))
+}
+
+test "a funfair is seen to drive past eight cars, and twenty seconds later it stands ahead of them" {
+  var world = World(1), passers = Set<Int>()
+  port = each(Port.rowan, Port.gorse, Port.harebell, Port.samphire)
+  to = if port == :rowan { Port.gorse } else { Port.rowan }
+  cars = send(edit world, 8, :car, port, to)
+
+  // The boats are kept where they are.
+  for _ in 0..200 { world.move_traffic(port, 0.1) }
+  funfair = accept(edit world, :funfair, port, to)
+  for _ in 0..200 {
+    world.move_traffic(port, 0.1)
+    seen = sightings.of(world)
+    for it in seen.filter(it => it.is_in_party and it.is_driving) {
+      gaps = seen
+        .filter(other => not other.is_in_party)
+        .map(other => (other.pose.at - it.pose.at).length())
+      expect gaps.all(gap => gap > 2.4)
+      if gaps.any(gap => gap < 4) { passers.add(it.vehicle.id) }
+    }
+  }
+
+  road = islands.island(port).road_down()
+  standing = sightings.of(world).sorted_by(
+    it => road.poses(road.length(), 0, -1).find_where(on => (on.at - it.pose.at).length() < 2)
+      else panic("off the road")
+  )
+  expect passers.size == 5 and standing.map(it => it.vehicle) == funfair + cars
+  expect standing.map(it => it.is_in_party) == List.filled(5, true) + List.filled(8, false)
+  for i, it in standing { expect standing[..i].all(other => not overlaps(it, other)) }
 }
 
 // What stands in the way of a wedding from Rowan. It can be accepted just when nothing does.
