@@ -100,10 +100,15 @@ pub fn Charters.begin(edit self, vehicles: [Vehicle], now: F64) {
 
 pub fn Charters.note_arrival(edit self, vehicle: Vehicle) { @to_arrive.retain(it => it != vehicle) }
 
+// Whether a charter is under way, and its time isn't up.
+pub fn Charters.is_in_time(self, now: F64) -> Bool {
+  @stage is :under_way(charter) and now <= charter.due
+}
+
 // Ends the charter that's under way, if its time is up or all its party has arrived.
 pub fn Charters.settle(edit self, now: F64) -> Outcome? {
   :under_way(charter) = @stage else return none
-  is_in_time = now <= charter.due
+  is_in_time = @is_in_time(now)
   if is_in_time and not @to_arrive.is_empty() { return none }
   outcome = Outcome { charter, is_kept: is_in_time, time: now }
   @outcomes.push(outcome)

@@ -107,7 +107,8 @@ pub fn Pier.join_together(edit self, party: [Vehicle]) {
 }
 
 // One of a party has reached the village, where it waits for the rest. A party's ids are in order.
-pub fn Pier.gather(edit self, vehicle: Vehicle, party: [Vehicle]) {
+// If its time has just run out, it isn't waved up, and stays there until it's disbanded.
+pub fn Pier.gather(edit self, vehicle: Vehicle, party: [Vehicle], is_in_time: Bool) {
   proved require is_one_trip(party) and @keeps_together(party)
   proved require party.has(vehicle) and not @queue.vehicles.has(vehicle)
   claim @queue.continues(old @queue) and @keeps_together(party)
@@ -117,7 +118,7 @@ pub fn Pier.gather(edit self, vehicle: Vehicle, party: [Vehicle]) {
 
   @in_village.push(vehicle)
   @in_village.sort_by(it => it.id)
-  if @in_village == party {
+  if is_in_time and @in_village == party {
     @in_village.clear()
     @join_together(party)
   }

@@ -72,10 +72,10 @@ fn Pier.ids(self) -> List<Int> { @queue.vehicles.map(vehicle => vehicle.id) }
 
 test "a party waits in the village for its last vehicle, and then queues together, in order" {
   var pier = Pier(:rowan)
-  for k in [2, 0, 3] { pier.gather(trucks[k], trucks) }
+  for k in [2, 0, 3] { pier.gather(trucks[k], trucks, true) }
   pier.add(1, :car, :gorse)
   expect pier.ids() == [1]
-  pier.gather(trucks[1], trucks)
+  pier.gather(trucks[1], trucks, true)
   expect pier.ids() == [11, 12, 13, 14, 1] and pier.in_village.is_empty()
   pier.send_boat_to(:gorse)
   expect pier.badges() == trucks.map(truck => (truck.id, some(Verdict.no_room)))
@@ -83,7 +83,7 @@ test "a party waits in the village for its last vehicle, and then queues togethe
 
 test "when a party is disbanded, those in the village join the back of the queue" {
   var pier = Pier(:rowan)
-  for k in [2, 0] { pier.gather(trucks[k], trucks) }
+  for k in [2, 0] { pier.gather(trucks[k], trucks, true) }
   pier.add(1, :car, :gorse)
   pier.disband()
   expect pier.ids() == [1, 11, 13] and pier.in_village.is_empty()

@@ -299,7 +299,7 @@ fn World.move_traffic(edit self, port: Port, seconds: F32) {
       @charters.note_arrival(vehicle)
     } else if @charters.party().has(vehicle) {
       proof is_in_no_queue(vehicle, @fleet.ferries, @piers)
-      @piers[Int(port)].gather(vehicle, @charters.party())
+      @piers[Int(port)].gather(vehicle, @charters.party(), @charters.is_in_time(@time))
     } else {
       @piers[Int(port)].join(vehicle)
     }

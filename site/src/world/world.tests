@@ -558,6 +558,20 @@ test "if time runs out with two of a party in the village, all four join the bac
   expect world.pier(:harebell).queue.vehicles == vans + in_village + on_the_road
 }
 
+test "a party whose last vehicle reaches the village in the step when time runs out isn't waved up" {
+  var world = with_a_wedding_changing_boats()
+  wedding = world.charters.party()
+  while world.pier(:harebell).landing.any(it => it.way.length() - it.along > 2.7) {
+    step_quietly(edit world)
+  }
+
+  van = send(edit world, 1, :van, :harebell, :samphire)
+  is_late = each(false, true)
+  world.time = if is_late { 99.95 } else { 99.85 }
+  step_quietly(edit world)
+  expect world.pier(:harebell).queue.vehicles == if is_late { van + wedding } else { wedding + van }
+}
+
 // A vehicle is drawn 2.4 m wide, with round corners, and half a meter short of its length.
 fn overlaps(a: Sighting, b: Sighting) -> Bool {
   spine_of(a).any(here => spine_of(b).any(there => (here - there).length() < 2.4))
