@@ -81,6 +81,27 @@ test "a party waits in the village for its last vehicle, and then queues togethe
   expect pier.badges() == trucks.map(truck => (truck.id, some(Verdict.no_room)))
 }
 
+test "a party that comes while others are boarding waits for them, and nobody backs into them" {
+  var pier = Pier(:rowan), ferry = puffin_for(:gorse)
+  for id in 1..=8 {
+    pier.add(id, :car, if id % 2 == 0 { :gorse } else { :thrift })
+  }
+
+  for _ in 0..200 { _ = pier.step(0.1) }
+  pier.load(edit ferry, Connections())
+  pier.join_together(trucks)
+  expect pier.ids() == [11, 12, 13, 14, 1, 3, 5, 7]
+  first = pier.line.waiting[4]
+  while pier.line.waiting.any(it => it.is_called()) {
+    expect pier.line.waiting[0].along == 0 and pier.line.waiting[4].along == first.along
+    pier.expect_line_to_be_queue()
+    _ = pier.step(0.1)
+  }
+
+  for _ in 0..200 { _ = pier.step(0.1) }
+  expect (pier.line.waiting[4].along - (first.along - 44)).abs() < 0.1
+}
+
 test "when a party is disbanded, those in the village join the back of the queue" {
   var pier = Pier(:rowan)
   for k in [2, 0] { pier.gather(trucks[k], trucks, true) }

@@ -2,8 +2,20 @@ import shading { Vec2 }
 import ../rules/models
 
 test "no vehicle jumps or is seen twice, and none spins round as it parks or sets off" {
-  var world = World(3), before = Map<Int, Pose>()
-  for _ in 0..2400 {
+  expect_to_move_smoothly(World(3), 2400)
+}
+
+test "that's so too if a party is waved up, whether before, as or after its boat comes in" {
+  set_time_limit(2m)
+  var world = World.under_way(1)
+  for _ in 0..each(0..12) * 20 { world.step(0.1) }
+  expect world.accept_charter()
+  expect_to_move_smoothly(world, 600)
+}
+
+fn expect_to_move_smoothly(take world: World, steps: Int) {
+  var before = Map<Int, Pose>()
+  for _ in 0..steps {
     world.step(0.05)
     seen = of(world)
     now = Map.of(seen, it => (it.vehicle.id, it.pose))

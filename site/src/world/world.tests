@@ -696,6 +696,42 @@ fn expect_party_to_be_together(world: World) {
   }
 }
 
+// This goes by the badges on the road, and not by what the queue remembers.
+fn expect_fair_passing(now: Pier, before: Pier, party: [Vehicle]) {
+  (old_queue, queue) = (before.queue.vehicles, now.queue.vehicles)
+  expect queue.filter(it => old_queue.has(it)) == old_queue.filter(it => queue.has(it))
+  for waiting in before.line.waiting.filter(it => it.was_left()) {
+    at = queue.find(waiting.vehicle) else continue
+    expect queue[..at].all(it => old_queue.has(it))
+  }
+
+  last_old = queue.find_last_where(it => old_queue.has(it)) else return
+  expect queue[..last_old].all(it => old_queue.has(it) or party.has(it))
+}
+
+test "only a party that's joining passes anyone, and never one who wears a badge" {
+  set_time_limit(2m)
+  var world = World(each(1, 2), spare_coins: 500), passes = 0, stops = 0
+  world.start_round([:gorse, :thrift, :heather, :yarrow], :selkie)
+  for tick in 0..20_000 {
+    before = copy world.piers
+    if tick % 70 == 0 { world.accept_charter() } else { world.step(0.1) }
+    for i, pier in world.piers {
+      if pier.queue.vehicles == before[i].queue.vehicles { continue }
+      expect_fair_passing(pier, before[i], world.charters.party())
+      span = pier.queue.party
+      if span.start == span.end or before[i].queue.party.start < before[i].queue.party.end {
+        continue
+      }
+
+      if span.end < pier.queue.vehicles.size { passes += 1 }
+      if span.start > 0 { stops += 1 }
+    }
+  }
+
+  expect passes > 0 and stops > 0
+}
+
 test "whatever the player orders, a party is never split, and nobody is lost when its time is up" (
   seed: Int,
 ) {
