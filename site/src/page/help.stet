@@ -61,6 +61,7 @@ pub view Help() {
       </p>
       <p>
         "A charter is a party that sails together or not at all, and its vehicles have rings. "
+        "It's waved up each queue, but never past anyone who was left behind. "
         "One is offered at 06:00. Accept it, and get it all there within twelve hours for the fee. "
         "Keep seven to win the Islands' Pennant."
       </p>

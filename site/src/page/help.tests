@@ -28,6 +28,10 @@ test "How to play explains charters" {
   tab = open_tab("/")
   tab.click("How to play")
   expect tab.has_text(role(:dialog), "A charter is a party that sails together or not at all")
+  expect tab.has_text(
+    role(:dialog),
+    "It's waved up each queue, but never past anyone who was left behind.",
+  )
 }
 
 test "N doesn't throw away a round that's being redrawn" {
