@@ -13,6 +13,10 @@ spec fn keeps_order(few: [Vehicle], all: [Vehicle]) -> Bool {
   keeps_order(few, earlier) or (all.last() == last and keeps_order(few[..few.size - 1], earlier))
 }
 
+spec fn without(all: [Vehicle], left_out: [Vehicle]) -> [Vehicle] {
+  all.filter(it => not left_out.has(it))
+}
+
 // The front of the queue comes first. `party` is where those stand who sail together or not at all,
 // and is empty if there are none. `left_behind` has those in the queue whom a boat that was going
 // their way has refused. `joined` is everyone who has ever joined the back, in order, and
@@ -27,8 +31,10 @@ pub type Queue {
   pub readonly waved_up: ProofOnly<List<Vehicle>> = proof_only([]),
 }
   // All but those who were waved up are in the order in which they came.
-  claim keeps_order(@vehicles.filter(it => not @waved_up.has(it)), @joined)
+  claim keeps_order(without(@vehicles, @waved_up), @joined)
   claim every method { @continues(old self) }
+  // Whoever is left behind stays ahead of everyone who comes later, even a party.
+  claim every method except [load] { @respects_those_left(old self) }
   claim @party.end <= @vehicles.size and is_one_trip(@vehicles[@party.start..@party.end])
 
 // Whether all who had joined an earlier queue have joined this one, before anyone else did.
@@ -37,6 +43,15 @@ pub spec fn Queue.continues(self, earlier: Queue) -> Bool {
     and @joined[..earlier.joined.size] == earlier.joined
     and earlier.waved_up.size <= @waved_up.size
     and @waved_up[..earlier.waved_up.size] == earlier.waved_up
+}
+
+// Whether all who were left behind in an earlier queue still have just the same vehicles ahead.
+pub spec fn Queue.respects_those_left(self, earlier: Queue) -> Bool {
+  @left_behind == earlier.left_behind and every i, vehicle in earlier.vehicles {
+    if earlier.left_behind.has(vehicle) {
+      i < @vehicles.size and every k in 0..=i { @vehicles[k] == earlier.vehicles[k] }
+    }
+  }
 }
 
 pub spec fn Queue.places_of(self, vehicle: Vehicle) -> Int { @vehicles.count(it => it == vehicle) }
@@ -101,10 +116,16 @@ pub spec fn Queue.has_waved_up(self, party: [Vehicle], before: Queue) -> Bool {
 pub fn Queue.join_together(edit self, party: [Vehicle]) {
   proved require is_one_trip(party)
   claim @has_waved_up(party, old self)
+  claim every other: Vehicle {
+    @places_of(other) == old @places_of(other) + party.count(it => it == other)
+  }
+
   claim @together() == party
   claim every other: Vehicle { @has_alone(other) == (old @vehicles).has(other) }
 
   start = @first_open_place()
+  proof others_keep_order(@vehicles, @waved_up, party, @joined)
+  proof same_others(@vehicles, start, party, @waved_up + party)
   @vehicles = @vehicles[..start] + party + @vehicles[start..]
   @party = Span { start, end: start + party.size }
   @waved_up = proof_only(@waved_up + party)
@@ -115,6 +136,20 @@ pub fn Queue.disband(edit self) {
   claim identical(self, Queue { ..old self, party: Span {} })
 
   @party = Span {}
+}
+
+// Whether `left` has just those who were refused by this boat, or by an
+// earlier one if this wasn't going their way.
+spec fn is_left_by(left: [Vehicle], decisions: [Decision], earlier: [Vehicle]) -> Bool {
+  every vehicle: Vehicle {
+    left.has(vehicle) == decisions.any(
+      it => it.vehicle == vehicle and match it.verdict {
+        :no_room | :would_trap => true
+        :not_this_way => earlier.has(vehicle)
+        :board(_, _) => false
+      }
+    )
+  }
 }
 
 // Whether a queue and a deck are what these decisions make of an earlier queue and deck. All that
@@ -133,6 +168,7 @@ pub spec fn Queue.is_loaded(
     })
     and @vehicles == decisions.filter(it => not it.is_boarding()).map(it => it.vehicle)
     and @is_left_of(before)
+    and is_left_by(@left_behind, decisions, before.left_behind)
     and deck.itinerary == deck_before.itinerary
     and deck.lanes.size == deck_before.lanes.size
     and every i, lane in deck_before.lanes {
@@ -172,7 +208,7 @@ pub fn Queue.load(edit self, edit deck: Deck, connections: Connections) -> List<
 
   // Those who don't board stay in the queue, in the same order.
   claim @vehicles == result.filter(it => not it.is_boarding()).map(it => it.vehicle)
-  claim @is_left_of(old self)
+  claim @is_left_of(old self) and is_left_by(@left_behind, result, old @left_behind)
 
   // A party is never split. Either it's all on deck, or it's all still waiting for its one turn.
   claim if @together().is_empty() {
@@ -239,11 +275,9 @@ pub fn Queue.load(edit self, edit deck: Deck, connections: Connections) -> List<
     }
   }
 
-  @left_behind = decisions
-    .filter(it => it.is_refused() or (not it.is_boarding() and @left_behind.has(it.vehicle)))
-    .map(it => it.vehicle)
+  @left_behind = still_left(decisions, @left_behind)
 
-  proof those_left_keep_order(decisions, @joined)
+  proof those_left_keep_order(decisions, @waved_up, @joined)
   proof party_sails_or_stays(decisions, @party)
   @vehicles = decisions.filter(it => not it.is_boarding()).map(it => it.vehicle)
   @party = Span {
@@ -263,6 +297,15 @@ pub fn Queue.load(edit self, edit deck: Deck, connections: Connections) -> List<
   }
 
   decisions
+}
+
+// Those whom this boat has refused, and those whom an earlier one did, unless they're now boarding.
+fn still_left(decisions: [Decision], earlier: [Vehicle]) -> List<Vehicle> {
+  claim is_left_by(result, decisions, earlier)
+
+  decisions
+    .filter(it => it.is_refused() or (not it.is_boarding() and earlier.has(it.vehicle)))
+    .map(it => it.vehicle)
 }
 
 fn count_left(decisions: [Decision]) -> Size { decisions.count(it => not it.is_boarding()) }

@@ -87,13 +87,19 @@ fn Line.newcomer(self, vehicle: Vehicle, at: Size) -> Waiting {
 pub fn Line.wave_up(edit self, vehicle: Vehicle, place: Size) {
   proved require place <= @queued().size
   claim @queued() == (old @queued())[..place] + [vehicle] + (old @queued())[place..]
+  claim every waiting in @waiting {
+    not waiting.is_called() or (old @waiting).any(it => identical(it, waiting))
+  }
 
   var at: Size = 0, ahead = 0
   while ahead < place {
+    invariant at <= @waiting.size and queued_in(@waiting[..at]).size == ahead <= place
+
     if not @waiting[at].is_called() { ahead += 1 }
     at += 1
   }
 
+  proof queued_around(@waiting, at, @newcomer(vehicle, at))
   @waiting.insert(at, @newcomer(vehicle, at))
 }
 

@@ -36,6 +36,9 @@ pub type Pier {
   claim every method except [join, join_together, gather, disband, load] {
     identical(@queue, old @queue)
   }
+  claim every method except [load] { @queue.respects_those_left(old @queue) }
+  // Those who have been called aboard carry on, whoever joins the queue.
+  claim every method except [load, step] { identical(@boarding, old @boarding) }
   claim every method except [gather, disband] { @in_village == old @in_village }
   claim every method { @port == old @port }
 
@@ -90,6 +93,10 @@ pub fn Pier.join(edit self, vehicle: Vehicle) {
 pub fn Pier.join_together(edit self, party: [Vehicle]) {
   proved require is_one_trip(party)
   claim @queue.has_waved_up(party, old @queue) and @queue.continues(old @queue)
+  claim every other: Vehicle {
+    @places_of(other) == old @places_of(other) + party.count(it => it == other)
+  }
+
   claim @queue.together() == party
   claim every other: Vehicle { @queue.has_alone(other) == (old @queue.vehicles).has(other) }
 
@@ -112,6 +119,7 @@ pub fn Pier.gather(edit self, vehicle: Vehicle, party: [Vehicle], is_in_time: Bo
   proved require is_one_trip(party) and @keeps_together(party)
   proved require party.has(vehicle) and not @queue.vehicles.has(vehicle)
   claim @queue.continues(old @queue) and @keeps_together(party)
+  claim identical(@queue, old @queue) or (is_in_time and @queue.has_waved_up(party, old @queue))
   claim every other: Vehicle {
     @places_of(other) == old @places_of(other) + (if other == vehicle { 1 } else { 0 })
   }

@@ -85,6 +85,15 @@ pub type World {
   claim every method {
     every i, pier in old @piers { @piers[i].queue.continues(pier.queue) }
   }
+  // Nobody passes one who was left behind, or takes a lane that has been given. All that `step`
+  // adds to the other methods is the boats' work.
+  claim every method except [step] {
+    every i, pier in old @piers { @piers[i].queue.respects_those_left(pier.queue) }
+  }
+  claim every method except [step] {
+    @fleet.ferries.size >= old @fleet.ferries.size
+      and every i, ferry in old @fleet.ferries { @fleet.ferries[i].deck == ferry.deck }
+  }
 
 // The player inherits three boats on two rounds.
 pub fn World.new(seed: Int, spare_coins: Size = 160) -> World {
@@ -280,6 +289,10 @@ fn World.move_traffic(edit self, port: Port, seconds: F32) {
 
   // One who's changing boats queues at this pier, and no other.
   claim every i, pier in old @piers { i == Int(port) or identical(@piers[i], pier) }
+
+  // Once a party's time is up, nobody is waved up.
+  claim (@charters.stage is :under_way(charter) and @time <= charter.due)
+    or @pier(port).queue.waved_up == (old self).pier(port).queue.waved_up
 
   in_village = @piers[Int(port)].step(seconds)
   for i, vehicle in in_village {

@@ -1,17 +1,54 @@
 part of queue
 
-proof fn those_left_keep_order(decisions: [Decision], joined: [Vehicle]) {
-  require keeps_order(decisions.map(it => it.vehicle), joined)
-  claim keeps_order(decisions.filter(it => not it.is_boarding()).map(it => it.vehicle), joined)
+proof fn those_left_keep_order(decisions: [Decision], waved_up: [Vehicle], joined: [Vehicle]) {
+  require keeps_order(without(decisions.map(it => it.vehicle), waved_up), joined)
+  claim keeps_order(without(those_left(decisions), waved_up), joined)
 
-  if decisions.size > 0 and joined.size > 0 {
-    earlier = joined[..joined.size - 1]
-    if keeps_order(decisions.map(it => it.vehicle), earlier) {
-      those_left_keep_order(decisions, earlier)
-    } else {
-      those_left_keep_order(decisions[..decisions.size - 1], earlier)
+  if decisions.last() is some(last) {
+    rest = decisions[..decisions.size - 1]
+    if waved_up.has(last.vehicle) {
+      those_left_keep_order(rest, waved_up, joined)
+    } else if joined.size > 0 {
+      earlier = joined[..joined.size - 1]
+      if keeps_order(without(decisions.map(it => it.vehicle), waved_up), earlier) {
+        those_left_keep_order(decisions, waved_up, earlier)
+      } else {
+        those_left_keep_order(rest, waved_up, earlier)
+      }
     }
   }
+}
+
+proof fn others_keep_order(
+  queue: [Vehicle],
+  waved_up: [Vehicle],
+  party: [Vehicle],
+  joined: [Vehicle],
+) {
+  require keeps_order(without(queue, waved_up), joined)
+  claim keeps_order(without(queue, waved_up + party), joined)
+
+  if queue.last() is some(last) {
+    rest = queue[..queue.size - 1]
+    if waved_up.has(last) {
+      others_keep_order(rest, waved_up, party, joined)
+    } else if joined.size > 0 {
+      earlier = joined[..joined.size - 1]
+      if keeps_order(without(queue, waved_up), earlier) {
+        others_keep_order(queue, waved_up, party, earlier)
+      } else {
+        others_keep_order(rest, waved_up, party, earlier)
+      }
+    }
+  }
+}
+
+proof fn same_others(queue: [Vehicle], place: Int, party: [Vehicle], waved_up: [Vehicle]) {
+  require 0 <= place <= queue.size and every vehicle in party { waved_up.has(vehicle) }
+  claim without(queue[..place] + party + queue[place..], waved_up) == without(queue, waved_up)
+
+  filter_none(party, it => not waved_up.has(it))
+  prove queue == queue[..place] + queue[place..]
 }
 
 // How many times these decisions put a vehicle in one of the lanes before this one.
