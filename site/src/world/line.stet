@@ -99,7 +99,6 @@ pub fn Line.wave_up(edit self, vehicle: Vehicle, place: Size) {
     at += 1
   }
 
-  proof queued_around(@waiting, at, @newcomer(vehicle, at))
   @waiting.insert(at, @newcomer(vehicle, at))
 }
 

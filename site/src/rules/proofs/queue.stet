@@ -48,7 +48,6 @@ proof fn same_others(queue: [Vehicle], place: Int, party: [Vehicle], waved_up: [
   claim without(queue[..place] + party + queue[place..], waved_up) == without(queue, waved_up)
 
   filter_none(party, it => not waved_up.has(it))
-  prove queue == queue[..place] + queue[place..]
 }
 
 // How many times these decisions put a vehicle in one of the lanes before this one.

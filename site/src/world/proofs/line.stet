@@ -35,16 +35,3 @@ proof fn same_after_pulling_out(waiting: [Waiting], vehicle: Vehicle) {
 
   if waiting.size > 0 { same_after_pulling_out(waiting[..waiting.size - 1], vehicle) }
 }
-
-proof fn queued_around(waiting: [Waiting], at: Int, newcomer: Waiting) {
-  spec place = queued_in(waiting[..at]).size
-
-  require 0 <= at <= waiting.size and not newcomer.is_called()
-
-  claim place <= queued_in(waiting).size
-  claim queued_in(waiting[..at] + [newcomer] + waiting[at..])
-    == queued_in(waiting)[..place] + [newcomer.vehicle] + queued_in(waiting)[place..]
-
-  prove identical(waiting, waiting[..at] + waiting[at..])
-  prove queued_in(waiting) == queued_in(waiting[..at]) + queued_in(waiting[at..])
-}
