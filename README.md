@@ -21,14 +21,16 @@ These hold for every boat, queue and order that the player gives. The claims are
 - **Nobody is parked where they would block another.** At each call, all who are booked to that port get off, and they're the ones nearest to the ramp, so nobody else has to move. Nobody gets off at any other port, however the boat's later calls are changed.
 - **No vehicle stays aboard when its boat calls at its own island.** If that island is among the calls that a boat has planned when it loads, the boat is going the vehicle's way, whatever the rounds are. The vehicle is considered in its turn, and if it sails, it gets off at the first call there.
 - **Other vehicles take the fewest boats that the rounds allow.** A boat that loads has planned a call at every port of its round. It's going such a vehicle's way just when one of those ports would leave it with one boat fewer to take, and only takes it to such a port. If the rounds lead to a vehicle's island, one that calls at its pier has such a port.
-- **Anyone left behind is considered ahead of newcomers.** Each pier keeps one queue for good, in the order in which vehicles joined it. Whether a vehicle sails, and in which lane, depends on those ahead of it and on the rest of its party, if it has one, and never on others behind. So one that's on its own never loses its place to one from behind that's bound for the same island and is at least as long.
+- **Anyone left behind is considered ahead of newcomers.** Each pier keeps one queue for good. Once a boat that's going its way has refused a vehicle, nobody gets ahead of it until it sails, not even a party. All but those who were waved up are in the order in which they joined. Whether a vehicle sails, and in which lane, depends on those ahead of it and on the rest of its party, if it has one, and never on others behind. So one that's on its own never loses its place to one from behind that's bound for the same island and is at least as long.
 - **Nobody is left behind without a reason.** A vehicle that's on its own, and going the boat's way, sails if, at its turn, some lane is long enough, and everyone in that lane could still drive off with it parked by the ramp. Otherwise it's given the true reason.
 - **Until its time is up, a boat takes all of a party or none of it.** Wherever any of a charter's party is queuing, it's all there, with nobody between, and takes one turn. Those who sail are all booked to the same call. When no charter is under way, nobody shares a turn or waits in a village.
+- **A party that's waved up stays whole, and leaves the others in their order.** It goes to the front, or just behind the last who was left behind. Nobody is waved up once the time is up, and those in a queue then keep their places.
+- **Nobody who has been given a lane loses it to a party.** Accepting a charter, or waving a party up, changes no deck, and nobody's trip down to the boat.
 - **A party is only left if there's no way to park it all.** At its place in the queue, a boat that's going its way takes it if any way of giving out the lanes fits, beside those who have lanes already, and traps nobody. Otherwise it's all given the true reason. Nobody ahead loses or changes their lane for it.
 - **The line on the road is the queue.** Apart from those who have been called aboard, it has the same vehicles in the same order. Each verdict is given to the vehicle that it's about.
 - **Nobody is lost or copied.** Everyone who sets out is in exactly one queue, on one deck, on one road up from a pier or in one village, until they arrive at their own island. The player's orders never touch a deck. A boat that's being sold takes nobody on, and doesn't go until it's empty.
 - **Nobody sets out toward a jam, and no other full road keeps anyone home.** An islander who wants to travel stays home just when the road is full at their own pier or at one where a journey by the fewest boats changes, when 400 are traveling, or when no round can take them and two are already waiting for the same island. Then they're counted as staying home, and otherwise they join their queue.
-- **A charter can be accepted just when nothing stands in its way.** That's when the rounds lead there, no full road would keep an islander on that trip at home, and at most 400 would be traveling. The party that was offered then joins the back of its queue, and is given twelve hours. Otherwise nothing changes.
+- **A charter can be accepted just when nothing stands in its way.** That's when the rounds lead there, no full road would keep an islander on that trip at home, and at most 400 would be traveling. The party that was offered is then waved up its queue, and is given twelve hours. Otherwise nothing changes.
 - **A fee is paid once, and only for a charter that's kept.** The clock is looked at before any boat loads. A charter is missed if its time is then up, and otherwise kept if all its party has arrived. Nothing else ends one, and no offer has two outcomes.
 - **No round ends unless the player has confirmed it.** Only a sale ends a round, and only that of a boat which is the last to work it. The page makes no sale unless it has found that the sale ends no round, or the player has said yes in a dialog. What the dialog says is only tested.
 - **The money adds up.** The coins and the prices of the boats together grow by just the fares of those who arrive and the fees of the charters that are kept. There are never more than ten boats.
@@ -48,6 +50,8 @@ That a boat has a next call to sail to is checked at run time.
 - That two boats' decks never overlap for as long as ten seconds. Boats edge away from each other, and spread out while they wait for a berth, but in a crowded sound one can still pass through another.
 - Demand, fairs and the opening of piers.
 - When charters are offered and which, that a game in which none is accepted goes as it did without them, and that a party leaves a village as soon as its last vehicle gets there.
+- That those whom a party may not pass are just those who wear − or ×.
+- That a party is seen to drive past the queue, that those behind make room, and that all then settle nose to tail. If a boat calls vehicles aboard while a party is still passing, they share one side of the road, and can be seen to drive through each other for a second or two.
 - What the charters' card and messages say, that the card moves no Sell button, and that just a party's vehicles have rings.
 - When the pennant is won. test/pennant.sh looks for it in a copy of the page where one charter is enough.
 - That while the rounds stay the same, nobody ends up changing boats where the road was full when they set out, and that one Otter to the outer islands keeps Harebell's queue under 400 m for ten days.
