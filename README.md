@@ -21,7 +21,7 @@ These hold for every boat, queue and order that the player gives. The claims are
 - **Nobody is parked where they would block another.** At each call, all who are booked to that port get off, and they're the ones nearest to the ramp, so nobody else has to move. Nobody gets off at any other port, however the boat's later calls are changed.
 - **No vehicle stays aboard when its boat calls at its own island.** If that island is among the calls that a boat has planned when it loads, the boat is going the vehicle's way, whatever the rounds are. The vehicle is considered in its turn, and if it sails, it gets off at the first call there.
 - **Other vehicles take the fewest boats that the rounds allow.** A boat that loads has planned a call at every port of its round. It's going such a vehicle's way just when one of those ports would leave it with one boat fewer to take, and only takes it to such a port. If the rounds lead to a vehicle's island, one that calls at its pier has such a port.
-- **Anyone left behind is considered ahead of newcomers.** Each pier keeps one queue for good. Once a boat that's going its way has refused a vehicle, nobody gets ahead of it until it sails, not even a party. All but those who were waved up are in the order in which they joined. Whether a vehicle sails, and in which lane, depends on those ahead of it and on the rest of its party, if it has one, and never on others behind. So one that's on its own never loses its place to one from behind that's bound for the same island and is at least as long.
+- **Anyone left behind is considered ahead of newcomers.** Each pier keeps one queue for good. Once a boat that's going its way has refused a vehicle, nobody gets ahead of it in that queue, not even a party. All but those who were waved up are in the order in which they joined. Whether a vehicle sails, and in which lane, depends on those ahead of it and on the rest of its party, if it has one, and never on others behind. So one that's on its own never loses its place to one from behind that's bound for the same island and is at least as long.
 - **Nobody is left behind without a reason.** A vehicle that's on its own, and going the boat's way, sails if, at its turn, some lane is long enough, and everyone in that lane could still drive off with it parked by the ramp. Otherwise it's given the true reason.
 - **Until its time is up, a boat takes all of a party or none of it.** Wherever any of a charter's party is queuing, it's all there, with nobody between, and takes one turn. Those who sail are all booked to the same call. When no charter is under way, nobody shares a turn or waits in a village.
 - **A party that's waved up stays whole, and leaves the others in their order.** It goes to the front, or just behind the last who was left behind. Nobody is waved up once the time is up, and those in a queue then keep their places.
