@@ -15,32 +15,40 @@ stet test     # runs the tests, some of them in Chromium
 ```
 
 ## What's proved
-These hold for every boat, queue and order that the player gives. The claims are in site/src/rules and site/src/world, on types that no other code can write to, and they reach up to the whole world. One more, in site/src/app.stet, covers the page's sales.
+These hold in every game, whatever the player orders. The claims are in site/src/rules and site/src/world, apart from the one about confirming a sale, which is in site/src/app.stet.
 
-- **The vehicles in a lane never exceed its length.** That's the length that the boat's model gives the lane, through every loading and call.
-- **Nobody is parked where they would block another.** At each call, all who are booked to that port get off, and they're the ones nearest to the ramp, so nobody else has to move. Nobody gets off at any other port, however the boat's later calls are changed.
-- **No vehicle stays aboard when its boat calls at its own island.** If that island is among the calls that a boat has planned when it loads, the boat is going the vehicle's way, whatever the rounds are. The vehicle is considered in its turn, and if it sails, it gets off at the first call there.
-- **Other vehicles take the fewest boats that the rounds allow.** A boat that loads has planned a call at every port of its round. It's going such a vehicle's way just when one of those ports would leave it with one boat fewer to take, and only takes it to such a port. If the rounds lead to a vehicle's island, one that calls at its pier has such a port.
-- **Anyone left behind is considered ahead of newcomers.** Each pier keeps one queue for good. Once a boat that's going its way has refused a vehicle, nobody gets ahead of it in that queue, not even a party. All but those who were waved up are in the order in which they joined. Whether a vehicle sails, and in which lane, depends on those ahead of it and on the rest of its party, if it has one, and never on others behind. So one that's on its own never loses its place to one from behind that's bound for the same island and is at least as long.
-- **Nobody is left behind without a reason.** A vehicle that's on its own, and going the boat's way, sails if, at its turn, some lane is long enough, and everyone in that lane could still drive off with it parked by the ramp. Otherwise it's given the true reason.
-- **Until its time is up, a boat takes all of a party or none of it.** Wherever any of a charter's party is queuing, it's all there, with nobody between, and takes one turn. Those who sail are all booked to the same call. When no charter is under way, nobody shares a turn or waits in a village.
-- **A party that's waved up stays whole, and leaves the others in their order.** It goes to the front, or just behind the last who was left behind. Nobody is waved up once the time is up, and those in a queue then keep their places.
-- **Nobody who has been given a lane loses it to a party.** Accepting a charter, or waving a party up, changes no deck, and nobody's trip down to the boat.
-- **A party is only left if there's no way to park it all.** At its place in the queue, a boat that's going its way takes it if any way of giving out the lanes fits, beside those who have lanes already, and traps nobody. Otherwise it's all given the true reason. Nobody ahead loses or changes their lane for it.
-- **The line on the road is the queue.** Apart from those who have been called aboard, it has the same vehicles in the same order. Each verdict is given to the vehicle that it's about.
-- **Nobody is lost or copied.** Everyone who sets out is in exactly one queue, on one deck, on one road up from a pier or in one village, until they arrive at their own island. The player's orders never touch a deck. A boat that's being sold takes nobody on, and doesn't go until it's empty.
-- **Nobody sets out toward a jam, and no other full road keeps anyone home.** An islander who wants to travel stays home just when the road is full at their own pier or at one where a journey by the fewest boats changes, when 400 are traveling, or when no round can take them and two are already waiting for the same island. Then they're counted as staying home, and otherwise they join their queue.
-- **A charter can be accepted just when nothing stands in its way.** That's when the rounds lead there, no full road would keep an islander on that trip at home, and at most 400 would be traveling. The party that was offered is then waved up its queue, and is given twelve hours. Otherwise nothing changes.
-- **A fee is paid once, and only for a charter that's kept.** The clock is looked at before any boat loads. A charter is missed if its time is then up, and otherwise kept if all its party has arrived. Nothing else ends one, and no offer has two outcomes.
-- **No round ends unless the player has confirmed it.** Only a sale ends a round, and only that of a boat which is the last to work it. The page makes no sale unless it has found that the sale ends no round, or the player has said yes in a dialog. What the dialog says is only tested.
+On deck:
+- **The vehicles in a lane never exceed its length.**
+- **Nobody is parked where they would block another.** At each call, all who are booked to that port get off, and they're the ones nearest to the ramp. Nobody gets off at any other port, even if the round is redrawn.
+- **No vehicle stays aboard when its boat calls at its own island.**
+
+At the pier:
+- **A boat that will call at a vehicle's own island is going its way,** whatever the rounds are. If the vehicle sails, it gets off at the first call there.
+- **Other vehicles take the fewest boats that the rounds allow.** A boat is going their way just when some port of its round would leave them with one boat fewer to take, and it only takes them to such a port. If the rounds lead to a vehicle's island at all, some round at its pier has such a port.
+- **Anyone left behind is considered ahead of newcomers.** Once a boat that's going its way has refused a vehicle, nobody gets ahead of it in that queue, not even a party. Apart from parties, everyone queues in the order in which they came.
+- **Those behind only get the room that's left.** Whether a vehicle sails, and in which lane, never depends on those behind it, unless they're in its own party. So a vehicle on its own is never left while one from behind sails that's bound for the same island and is at least as long.
+- **Nobody is left behind without a reason.** A vehicle that's on its own, and going the boat's way, sails if at its turn some lane has the length, and everyone in that lane could still drive off with it parked by the ramp. Otherwise it's given the true reason.
+- **The road has just those who are queuing or being called aboard,** and each is given the loader's own answer. Where they stand on the road is only tested, and a party has its place in the queue before it has driven there.
+
+For charters:
+- **A charter can be accepted just when nothing stands in its way.** The rounds have to lead there, the road mustn't be full where the party starts or might change boats, and at most 400 may then be traveling. The party that was offered is waved up its queue, and has twelve hours. Otherwise nothing changes.
+- **A party that's waved up stays whole, and leaves the others in their order.** It goes to the front, or else just behind the last who was left behind, even if they want another boat. Nobody is waved up once the time is up, and those in a queue then keep their places.
+- **Nobody who has been given a lane loses it to a party.**
+- **Until its time is up, a boat takes all of a party or none of it.** The party queues with nobody between, takes one turn, and gets off at one call. Nobody else ever shares a turn or waits in a village.
+- **A party is only left if there's no way to park it all,** beside those who have lanes already, with nobody trapped. Then it's all given the true reason. Nobody is moved to another lane to make room.
+- **A fee is paid once, and only for a charter that's kept.** It's kept if all its party arrives in time, and missed when the time is up. Nothing else ends it.
+
+Across the islands:
+- **Nobody is lost or copied.** Everyone who sets out is in exactly one place until they reach their own island. The player's orders never touch a deck. A boat that's being sold takes nobody on, and doesn't go until it's empty.
+- **Islanders stay home for just three reasons.** The road is full, at their own pier or at one where they might change boats. Or 400 are traveling. Or no round can take them, and two are already waiting for the same island. It's judged as they set out, so they may still meet a road that fills up later.
+- **No round ends unless the player has confirmed it.** Only selling its last boat ends a round, and the page only does that after a yes in a dialog. What the dialog says is only tested.
 - **The money adds up.** The coins and the prices of the boats together grow by just the fares of those who arrive and the fees of the charters that are kept. There are never more than ten boats.
 
 Where the proofs stop:
-- They say what's true of a step that ends without a panic, and not that anything ever happens. That a boat reaches its pier, loads there and leaves is only tested.
-- They take the tables as given: the lengths of vehicles and lanes, which end is ashore at each call, prices, fares, and each party's vehicles and fee. They also take as given when a road is full, which is the test that the sign "Road full" uses.
-- They're about one world. Nothing stops page/session.stet from putting a new one in its place, and no claim says what's drawn.
-
-That a boat has a next call to sail to is checked at run time.
+- They don't say that anything ever happens, or that the game never stops with an error. That a boat reaches its pier, loads there and leaves is only tested, and that it has a next call to sail to is checked as the game runs.
+- They don't limit how long anyone waits. A vehicle that's considered first can be left again and again, by boats that come in too full.
+- They take these as given: the lengths of vehicles and lanes, which end is ashore at each call, prices, fares, each party's vehicles and fee, and when a road counts as full.
+- They say nothing about what's drawn, and don't stop the page from replacing one game with another.
 
 ## What's only tested
 - That a boat makes its round's calls in order, that a vehicle changes boats at the first of several places that are as good, and which lanes the loader prefers.
