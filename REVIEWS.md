@@ -20,3 +20,40 @@ README.md names each of these, so they aren't counted as bugs.
 - **Waving up,** with each party, on all seven roads, past standing and moving queues. After twenty seconds everyone had pulled in, and no vehicle stood on another.
 - **The page, in Chromium,** at a laptop's size and a phone's: double clicks on Sell, Accept, a boat to buy and "Use this round", a double tap and a held Enter on Sell, keys while a dialog is open, a hidden tab and a lost GPU during a charter, 300 random steps, and four days of deck plans read back against their lanes.
 - **Not tried:** a real GPU or phone.
+
+## 2027-01-09, a second look, at f7f7b1a
+This looked where the first didn't: a panel that's scrolled, fingers, other screens, ordinary traffic on the roads, and very long games. It found five bugs, all in the page or the picture, and saw each in Chromium. Nothing was found wrong with the rules. The boat that rides up on the land wasn't tried again.
+
+### Bug 1: the Sell buttons move by themselves, so a press can sell the wrong boat
+- **Input.** In a window of 1240 × 700, fast forward for a minute and pause. Add four Puffins to round 2, and sell Isla and Effie. Press Play, scroll the panel to its end, and rest the pointer on Una's Sell button. Press it just as Effie goes from "Finishing their last calls", about two seconds later.
+- **Right answer.** Una is sold. A sale takes one press and can't be undone, and README.md fixes the height of the charters' card just so that no Sell button moves.
+- **What it did.** Every boat dropped by 64 px, which is exactly one row, and Catriona was sold with no question. Una stayed on her round. If the boat that goes is the only one being sold, they drop by 113 px. The price comes back, so no coins are lost.
+
+### Bug 2: on a phone, the card for drawing a round can open out of sight
+- **Input.** On a touch screen of 390 × 664, start a game, scroll down to round 2, and tap its Redraw. Then tap Rowan and Samphire. Or scroll the panel to its end, and drag from Rowan to Samphire.
+- **Right answer.** The panel shows the round's card, since that has the only hint, the only Cancel, and "Use this round" or the boats to choose from.
+- **What it did.** The rounds vanished, and the panel showed just the charters and "Tap a boat or an island to watch it", which isn't true while a round is being drawn. The whole card was above the top of the panel, and stayed there as the islands were picked. The new course is drawn on the chart, but nothing says that it's unfinished, or that there's more to scroll up to.
+- **Where.** The card was wholly hidden at 375 × 667 and 360 × 640 too, and nearly so at 412 × 780. It was in sight on a laptop.
+
+### Bug 3: "How to play" opens at its end
+- **Input.** On a touch screen of 390 × 664, tap "How to play".
+- **Right answer.** It opens at its title, since the first paragraph is the one that says how to play.
+- **What it did.** It opened scrolled to the bottom, on "A charter is a party…" and the list of keys. The title and the first three paragraphs were out of sight. A laptop's window of 1280 × 590 loses the title and the first paragraph, and one of 1240 × 700 loses nothing.
+
+### Bug 4: most headlands don't count as their island
+- **Input.** In a new game, tap the sheep on the headland to the southwest of Samphire. Then drag from there to Harebell. That's (71, 569) on the canvas, in a window of 1240 × 700.
+- **Right answer.** Samphire's card opens, and the drag draws a round. README.md says to tap an island, or drag from island to island, and the picture shows this as one piece of land.
+- **What it did.** The tap opened nothing, and the drag moved the chart by 355 px, as one on the sea does. A tap in the middle of nine of the fourteen headlands opened no card.
+
+### Bug 5: vehicles that are boarding drive on top of each other, with no party about
+- **Input.** Give no orders, and watch Morag load at Harebell on Day 1 at 19:00. In a page test, that's `open_paused()` and then 123 frames of fast forward.
+- **Right answer.** They drive down in single file. README.md only allows for vehicles overlapping while a party is passing.
+- **What it did.** A van and a car went down the road to the pier with one covering a third of the other. In seven days with no orders, 22 pairs overlapped by over 1 m for a second or more, while 918 vehicles arrived. With a Narwhal added, one pair overlapped by over 2 m. It's only in the picture.
+
+### What else was tried
+- **A game of 120 days** with random orders, in which 35,619 vehicles arrived, and games of four days in the steps of a 240 Hz and a 360 Hz screen. Nothing panicked, nobody was lost, and no boat got stuck.
+- **The worst crowds:** ten boats of each model between every pair of piers, and ten on rounds that all meet at one pier. No two decks overlapped for more than 4.3 s.
+- **"Nobody leaves a queue except by boat."** Effie was sold at 60 moments of the first six days, and those whom that stranded never kept Harebell's road full for good.
+- **Fingers:** a pinch that begins on two islands, a second finger during a drag, a touch that's canceled, and turning the phone while drawing.
+- **Screens:** dark mode, reduced motion, pixel ratios of 1.5 and 2, and widths from 360 to 2560 px.
+- **Not tried:** a real GPU or phone, a screen reader, or any browser but Chromium.
