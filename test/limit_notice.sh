@@ -12,18 +12,14 @@ sed 's/^const most_travelers = 400$/const most_travelers = 75/' site/src/world/w
 cd "$copy"
 
 cat > site/src/app.tests <<'END'
-import test_tabs { becomes_true, css, open_blank_tab, role, wait }
+import test_tabs { becomes_true, css, role, wait }
+import ./page/helpers { open_running }
 
 const notice = "Too many are traveling for anyone else to set out."
 
 test "the panel's notice comes and goes by the world's time, and moves no button" with test_tabs {
   set_time_limit(5m)
-  tab = open_blank_tab()
-  tab.add_gpu()
-  tab.set_gpu_drawing(false)
-  tab.resize(1240, 700)
-  tab.set_frame_rate(4)
-  tab.visit("/")
+  tab = open_running(1240, 700)
   before = tab.bounding_box("Sell Isla")
   expect not tab.is_visible(notice)
   tab.click("Fast forward")
@@ -42,6 +38,20 @@ test "the panel's notice comes and goes by the world's time, and moves no button
 
   tab.click("Fast forward")
   expect becomes_true(1m, () => not tab.is_visible(notice))
+}
+
+test "at the panel's end, no Sell button moves as the notice goes and comes back" with test_tabs {
+  set_time_limit(5m)
+  (width, height) = each((1240, 700), (390, 664))
+  tab = open_running(width, height)
+  tab.click("Fast forward")
+  expect becomes_true(1m, () => tab.is_visible(notice))
+  tab.scroll_by(css(".panel"), 0, 2000)
+  before = tab.bounding_boxes(css("[aria-label^='Sell ']"))
+  for is_shown in [false, true] {
+    expect becomes_true(1m, () => tab.is_visible(notice) == is_shown)
+    expect tab.bounding_boxes(css("[aria-label^='Sell ']")) == before
+  }
 }
 END
 

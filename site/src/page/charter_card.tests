@@ -1,4 +1,5 @@
-import test_tabs { BrowserTab, becomes_true, css, open_blank_tab, open_tab, wait }
+import test_tabs { BrowserTab, becomes_true, css, open_tab, wait }
+import ./helpers { open_running }
 
 with test_tabs
 
@@ -44,18 +45,6 @@ test "by keyboard alone, a charter is accepted and its pier is watched" {
   expect tab.count(css(".queue .ring"))
     == 4
     == tab.count(css(".queue .ring.port-rowan:nth-child(-n+4)"))
-}
-
-// The world runs, but nothing is drawn.
-fn open_running(width: Int, height: Int) -> BrowserTab {
-  tab = open_blank_tab()
-  tab.add_gpu()
-  tab.set_gpu_drawing(false)
-  if width < 720 { tab.add_touch_screen() }
-  tab.resize(width, height)
-  tab.set_frame_rate(4)
-  tab.visit("/")
-  tab
 }
 
 test "the opening wedding is followed aboard its boat, and is kept" {

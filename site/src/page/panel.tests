@@ -1,4 +1,5 @@
-import test_tabs { BrowserTab, css, open_tab }
+import test_tabs { BrowserTab, becomes_true, css, open_tab, wait }
+import ./helpers { open_running }
 
 with test_tabs
 
@@ -77,4 +78,34 @@ test "a zoom stops following a boat, and its button then follows it again" {
   expect tab.attribute("Follow Isla", "aria-pressed") == "false"
   tab.click("Follow Isla")
   expect tab.attribute("Follow Isla", "aria-pressed") == "true"
+}
+
+const sell_buttons = "[aria-label^='Sell ']"
+
+fn buy_puffin(tab: BrowserTab) {
+  tab.click("Add a boat to round 2")
+  tab.click("Puffin")
+}
+
+test "a press that's aimed at Una sells Una, though two sold boats have gone meanwhile" {
+  set_time_limit(5m)
+  tab = open_running(1240, 700)
+  tab.click("Fast forward")
+  wait(1m)
+  tab.click("Pause")
+  for _ in 0..4 { buy_puffin(tab) }
+  for button in ["Sell Isla", "Sell Effie", "Play"] { tab.click(button) }
+  tab.scroll_by(css(".panel"), 0, 2000)
+  tab.hover("Sell Una")
+  before = tab.bounding_boxes(css(sell_buttons))
+  expect boats_in(tab, "Retiring") == ["Isla", "Effie"]
+
+  for still_there in [1, 0] {
+    expect becomes_true(30s, () => boats_in(tab, "Retiring").size == still_there)
+    expect tab.bounding_boxes(css(sell_buttons)) == before
+  }
+
+  tab.pointer_down()
+  tab.pointer_up()
+  expect boats_in(tab, "Round 2") == ["Ailsa", "Nessa", "Catriona"]
 }
