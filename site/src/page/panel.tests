@@ -1,4 +1,5 @@
-import test_tabs { BrowserTab, becomes_true, css, open_tab, wait }
+import random
+import test_tabs { BrowserTab, css, open_tab, wait }
 import ./helpers { open_running }
 
 with test_tabs
@@ -87,6 +88,18 @@ fn buy_puffin(tab: BrowserTab) {
   tab.click("Puffin")
 }
 
+fn expect_no_sell_button_to_move_as_two_boats_go(tab: BrowserTab) {
+  before = tab.bounding_boxes(css(sell_buttons))
+  expect boats_in(tab, "Retiring").size == 2
+  for _ in 0..30 {
+    wait(2s)
+    expect tab.bounding_boxes(css(sell_buttons)) == before
+    if boats_in(tab, "Retiring").is_empty() { return }
+  }
+
+  panic("they hadn't gone in a minute")
+}
+
 test "a press that's aimed at Una sells Una, though two sold boats have gone meanwhile" {
   set_time_limit(5m)
   tab = open_running(1240, 700)
@@ -97,15 +110,26 @@ test "a press that's aimed at Una sells Una, though two sold boats have gone mea
   for button in ["Sell Isla", "Sell Effie", "Play"] { tab.click(button) }
   tab.scroll_by(css(".panel"), 0, 2000)
   tab.hover("Sell Una")
-  before = tab.bounding_boxes(css(sell_buttons))
-  expect boats_in(tab, "Retiring") == ["Isla", "Effie"]
-
-  for still_there in [1, 0] {
-    expect becomes_true(30s, () => boats_in(tab, "Retiring").size == still_there)
-    expect tab.bounding_boxes(css(sell_buttons)) == before
-  }
-
+  expect_no_sell_button_to_move_as_two_boats_go(tab)
   tab.pointer_down()
   tab.pointer_up()
   expect boats_in(tab, "Round 2") == ["Ailsa", "Nessa", "Catriona"]
+}
+
+// Meanwhile the boats make their calls, and two that were sold go, one perhaps with the focus. On
+// the narrowest screen, some of the things that a boat can be doing take an extra line to say.
+test "while the player does nothing, no Sell button moves, on any screen and at any scroll" {
+  set_time_limit(5m)
+  (width, height) = each((1240, 700), (740, 360), (390, 664), (290, 560))
+  var rng = random.new(width)
+  tab = open_running(width, height)
+  tab.click("Accept")
+  buy_puffin(tab)
+  sold = [["Isla", "Morag"][rng.below(2)], ["Effie", "Ailsa"][rng.below(2)]]
+  for name in sold { tab.press_in("Sell {name}", "enter") }
+  tab.click("Fast forward")
+  if rng.below(2) == 0 { tab.focus("Follow {sold[0]}") }
+  tab.scroll_by(css(".panel"), 0, 2000)
+  tab.scroll_by(css(".panel"), 0, -F64(each(0, 1 + rng.below(200))))
+  expect_no_sell_button_to_move_as_two_boats_go(tab)
 }
