@@ -60,7 +60,8 @@ Where the proofs stop:
 - When charters are offered and which, that a game in which none is accepted goes as it did without them, and that a party leaves a village as soon as its last vehicle gets there.
 - That those whom a party may not pass are just those who wear − or ×.
 - That a party is seen to drive past the queue, that those behind make room, and that all then settle nose to tail. If a boat calls vehicles aboard while a party is still passing, they share one side of the road, and can be seen to drive through each other for a second or two.
-- What the charters' card and messages say, that the card moves no Sell button, and that just a party's vehicles have rings.
+- What the charters' card and messages say, and that just a party's vehicles have rings.
+- That no Sell button moves while the player does nothing.
 - When the pennant is won. test/pennant.sh looks for it in a copy of the page where one charter is enough.
 - That while the rounds stay the same, nobody ends up changing boats where the road was full when they set out, and that one Otter to the outer islands keeps Harebell's queue under 400 m for ten days.
 - When the notice about too many travelers comes and goes. test/limit_notice.sh reads it back from a copy of the page that has a lower limit.
@@ -82,6 +83,7 @@ Frames have only been drawn by a software GPU.
 - When the limit of 400 keeps someone home, the panel says so, until it has kept nobody home for ten seconds of the world's time. Someone who would have stayed home anyway, as for a full road, isn't counted as kept by the limit.
 - A boat that's sold, or whose round is redrawn, first makes the calls that it has promised. One that's being sold takes nobody on. A boat sells for what it cost, and the fleet is limited to ten. A sale can't be undone.
 - Selling a round's last boat ends that round, so a dialog asks first, and she works as usual until the player confirms. Boats that are being sold don't count as a round's boats. Any other sale takes one press.
+- A Sell button only moves because of something that the player did, however the panel is scrolled. So when something goes from the panel's end, it may leave a blank space, until the player scrolls back.
 - The game has no end, and isn't saved. A reload starts it again from the same morning. Once the player has started or redrawn a round, bought or sold a boat, or accepted a charter, the browser asks before the page is reloaded, closed or left.
 
 ## Charters

@@ -8,6 +8,7 @@
   --ink: #1b2838;
   --rule: #ddd4bf;
   --charter: #35fff0;
+  --panel-width: 340px;
 }
 
 /* These match the colors in src/rules/ports.stet. */
@@ -20,24 +21,24 @@
 .port-yarrow { --port: #f6f3e6; }
 
 html, body { height: 100%; overflow: hidden; }
-main { position: fixed; inset: 0; display: grid; grid-template-columns: 340px minmax(0, 1fr); color: var(--ink); }
+main { position: fixed; inset: 0; display: grid; grid-template-columns: var(--panel-width) minmax(0, 1fr); color: var(--ink); }
 
-/* The panel */
-.panel { display: flex; flex-direction: column; gap: 12px; padding: 18px 16px; overflow-y: auto; background: var(--paper); }
-.panel > * { flex: none; }
+/* The panel. A scrollbar fits in the room on the right, so it moves nothing as it comes and goes. */
+.panel { padding: 18px 0 18px 16px; overflow: hidden auto; overflow-anchor: none; scrollbar-width: thin; background: var(--paper); }
+.contents { display: flex; flex-direction: column; gap: 12px; width: calc(var(--panel-width) - 32px); }
 h1 { margin: 0; font: italic 700 26px/1.1 Georgia, "Liberation Serif", serif; color: #14506e; }
 h2 { margin: 0; font-size: 15px; }
 
-.panel > .alert { position: sticky; bottom: 0; margin: 0; }
-.panel > footer { margin-top: auto; color: var(--muted-foreground); }
-.panel > footer p { margin: 0 0 2px; }
+.contents > .alert { position: sticky; top: 0; bottom: 0; margin: 0; }
+.contents > footer { margin-top: auto; color: var(--muted-foreground); }
+.contents > footer p { margin: 0 0 2px; }
 .help { width: min(780px, 100% - 20px); }
 .help p { margin: 0 0 8px; }
 dialog h2 { margin-bottom: 14px; font-size: 20px; }
 .toasts { --toasts-inset: auto auto 12px 352px; }
 
 .figures { display: flex; justify-content: space-between; margin: 0; padding: 8px 0; border-block: 1px solid var(--rule); }
-.figures dt { font-size: 12px; color: var(--muted-foreground); }
+.figures dt { font-size: 12px; white-space: nowrap; color: var(--muted-foreground); }
 .figures dd { margin: 0; font-size: 20px; font-weight: 700; font-variant-numeric: tabular-nums; }
 
 .round { display: grid; gap: 6px; padding: 8px 8px 8px 12px; border: 1px solid var(--rule); border-radius: 10px; background: #fffdf7; }
@@ -61,12 +62,13 @@ dialog h2 { margin-bottom: 14px; font-size: 20px; }
 .charters .pennant { display: flex; align-items: center; gap: 4px; margin-top: auto; color: var(--muted-foreground); }
 .charters .pennant.won { color: var(--ink); font-weight: 700; }
 
-.boat { display: flex; align-items: center; gap: 6px; }
-.boat > .plain { display: flex; flex: 1; align-items: center; gap: 8px; margin-left: -4px; padding: 4px; border-radius: 6px; cursor: pointer; }
+/* A row's size doesn't depend on what its boat is doing, so its Sell button stays where it is. */
+.boat { display: flex; align-items: center; gap: 6px; min-width: 0; }
+.boat > .plain { display: flex; flex: 1; min-width: 0; align-items: center; gap: 8px; margin-left: -4px; padding: 4px; border-radius: 6px; cursor: pointer; }
 .boat > .plain:hover { background: var(--paper); }
 .boat > .plain[aria-pressed="true"] { background: #d9ebee; }
 .boat .about { display: grid; flex: 1; min-width: 0; line-height: 1.25; text-align: left; }
-.boat small { min-height: 2.5em; color: var(--muted-foreground); }
+.boat small { height: 2.5em; color: var(--muted-foreground); }
 
 .deck-plan { flex: none; width: 168px; overflow: visible; }
 .deck-plan .hull { fill: #fff; stroke: var(--ink); stroke-width: 0.3; }
@@ -119,13 +121,13 @@ canvas:focus-visible { outline: 2px solid white; outline-offset: -4px; }
 
 @media (max-width: 720px) {
   main { grid-template: minmax(0, 3fr) minmax(0, 2fr) / minmax(0, 1fr); }
-  .panel { order: 1; padding-top: 12px; }
+  .panel { --panel-width: 100vw; order: 1; padding-top: 12px; }
   .toasts { --toasts-inset: auto 10px 10px 10px; }
   h1 { font-size: 20px; }
   .sheet { top: auto; bottom: 6px; left: 6px; width: calc(100% - 12px); }
 }
 
-/* Smaller plans leave room for the words, which would otherwise push a Sell button about. */
+/* Smaller plans leave room for the words. */
 @media (max-width: 359px) {
   .boat .deck-plan { width: 136px; }
   .boatyard .deck-plan { width: 112px; }

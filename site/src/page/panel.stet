@@ -12,27 +12,36 @@ import ./session
 import ./boatyard { Boatyard }
 
 pub view Panel() {
-  <aside class="panel">
-    <h1>"Last On, First Ashore"</h1>
-    <Figures/>
-    if planner.draft is some(draft) {
-      <DraftCard shown={draft}/>
-    } else {
-      <button class="primary" on.click={planner.begin()}>
-        <Icon name={icons.route}/>"Draw a round"
-      </button>
-    }
-    <CharterCard/>
-    if planner.draft is none { <Rounds/> }
-    if session.world.is_overcrowded() {
-      // This comes after the boats, so that it never moves a Sell button from under the pointer.
-      <p class="alert warning" role="alert">"Too many are traveling for anyone else to set out."</p>
-    }
-    <footer>
-      <p>"Drag from island to island to draw a round. Tap a boat or an island to watch it."</p>
-      <button class="link" on.click={help.open()}>"How to play"</button>
-    </footer>
+  // This leaves out any bounce past the end, which a phone may allow.
+  var scrolled = 0.0
+
+  // The contents always reach the foot of what's in sight. If they could end above it, the browser
+  // would scroll back whenever something went, and put another Sell button under the pointer.
+  <aside class="panel" on.scroll={@scrolled = event.top + min(event.distance_to_bottom, 0)}>
+    <div class="contents" style.min-height="calc(100% + {@scrolled}px)"><Contents/></div>
   </aside>
+}
+
+view Contents() {
+  <h1>"Last On, First Ashore"</h1>
+  <Figures/>
+  if planner.draft is some(draft) {
+    <DraftCard shown={draft}/>
+  } else {
+    <button class="primary" on.click={planner.begin()}>
+      <Icon name={icons.route}/>"Draw a round"
+    </button>
+  }
+  <CharterCard/>
+  if planner.draft is none { <Rounds/> }
+  if session.world.is_overcrowded() {
+    // This comes after the boats, so that it never moves a Sell button from under the pointer.
+    <p class="alert warning" role="alert">"Too many are traveling for anyone else to set out."</p>
+  }
+  <footer>
+    <p>"Drag from island to island to draw a round. Tap a boat or an island to watch it."</p>
+    <button class="link" on.click={help.open()}>"How to play"</button>
+  </footer>
 }
 
 view Rounds() {

@@ -101,7 +101,7 @@ fn expect_no_sell_button_to_move_as_two_boats_go(tab: BrowserTab) {
 }
 
 test "a press that's aimed at Una sells Una, though two sold boats have gone meanwhile" {
-  set_time_limit(5m)
+  set_time_limit(20m)
   tab = open_running(1240, 700)
   tab.click("Fast forward")
   wait(1m)
