@@ -1,4 +1,5 @@
-import test_tabs { BrowserTab, css, open_tab }
+import test_tabs { BrowserTab, css, open_tab, wait }
+import ./helpers { is_in_sight, open_running }
 
 with test_tabs
 
@@ -46,4 +47,73 @@ test "the boatyard gives the length of each lane" {
   tab.click("Add a boat to round 2")
   expect tab.texts(css(".boatyard .lanes"))
     == ["15, 19, 15 m", "20, 20, 20 m", "24, 29, 29, 24 m", "28, 28, 28, 28, 28 m"]
+}
+
+fn is_in_panel(tab: BrowserTab, target: Str) -> Bool { is_in_sight(tab, target, css(".panel")) }
+
+fn expect_top_of_card_in_sight(tab: BrowserTab, title: Str) {
+  expect tab.texts(css(".draft h2")) == [title]
+  for part in [css(".draft h2"), "Cancel", css(".draft [role=status]")] {
+    expect is_in_panel(tab, part)
+  }
+}
+
+// Where an island's name is on the canvas, which is what hears a finger there.
+fn place_of(tab: BrowserTab, island: Str) -> (F64, F64) {
+  (sign, canvas) = (tab.bounding_box(island), tab.bounding_box(css("canvas")))
+  (sign.x + sign.width / 2 - canvas.x, sign.y + sign.height / 2 - canvas.y)
+}
+
+// A finger comes down on the first island, and is lifted from the last.
+fn touch(tab: BrowserTab, islands: [Str]) {
+  for i, (x, y) in islands.map(island => place_of(tab, island)) {
+    if i == 0 { tab.finger_down(css("canvas"), x, y) } else { tab.finger_move(css("canvas"), x, y) }
+  }
+
+  tab.finger_up()
+}
+
+// The chart is fitted to the screen at its first frame.
+fn open_scrolled_to_end(width: Int, height: Int) -> BrowserTab {
+  tab = open_running(width, height)
+  wait(750ms)
+  tab.scroll_by(css(".panel"), 0, 2000)
+  tab
+}
+
+test "on a phone, round 2 is redrawn with no scrolling back to its card" {
+  set_time_limit(5m)
+  (width, height) = each((390, 664), (360, 640))
+  tab = open_scrolled_to_end(width, height)
+  tab.tap("Redraw round 2")
+  expect_top_of_card_in_sight(tab, "Redraw round 2")
+  for island in ["Rowan", "Samphire"] { touch(tab, [island]) }
+  expect_top_of_card_in_sight(tab, "Redraw round 2")
+  expect is_in_panel(tab, "Use this round")
+  tab.tap("Use this round")
+  expect tab.texts(css("[aria-label='Round 2'] li")) == ["Rowan", "Samphire"]
+}
+
+test "on a phone, a drag brings the new round's card into sight, and it can then be scrolled" {
+  set_time_limit(5m)
+  tab = open_scrolled_to_end(390, 664)
+  touch(tab, ["Rowan", "Samphire"])
+  expect_top_of_card_in_sight(tab, "A new round")
+  (panel, puffin) = (tab.bounding_box(css(".panel")), tab.bounding_box("Puffin"))
+  expect puffin.y + 50 < panel.y + panel.height
+
+  tab.scroll_by(css(".panel"), 0, 220)
+  expect is_in_panel(tab, "Narwhal") and not is_in_panel(tab, "Cancel")
+  before = tab.bounding_box("Narwhal")
+  wait(5s)
+  expect tab.bounding_box("Narwhal") == before
+}
+
+test "the panel only says to tap an island to watch it while no round is being drawn" {
+  tab = open_tab("/")
+  expect tab.has_text(css(".panel"), "Tap a boat or an island to watch it.")
+  tab.click(each("Draw a round", "Redraw round 1"))
+  expect not tab.screen().contains("watch")
+  tab.click("Cancel")
+  expect tab.has_text(css(".panel"), "Tap a boat or an island to watch it.")
 }
