@@ -1,3 +1,4 @@
+import random
 import test_tabs { BrowserTab, css, open_tab, wait }
 import ./helpers { is_in_sight, open_running }
 
@@ -116,4 +117,59 @@ test "the panel only says to tap an island to watch it while no round is being d
   expect not tab.screen().contains("watch")
   tab.click("Cancel")
   expect tab.has_text(css(".panel"), "Tap a boat or an island to watch it.")
+}
+
+type Beginning = button | key | redraw | drag
+
+fn begin_by(tab: BrowserTab, how: Beginning) {
+  match how {
+    :button => tab.click("Draw a round")
+    :key => tab.press("n")
+    :redraw => tab.click("Redraw round 2")
+    :drag => touch(tab, ["Rowan", "Gorse"])
+  }
+}
+
+// Either all of the card shows, or it begins at the panel's top, give or take a margin.
+fn expect_as_much_of_card_as_fits(tab: BrowserTab) {
+  below_top = tab.bounding_box(css(".draft")).y - tab.bounding_box(css(".panel")).y
+  expect below_top >= 0 and (below_top < 10 or is_in_panel(tab, css(".draft")))
+}
+
+test "however a round is begun or changed, on any screen and at any scroll, its card is shown" {
+  set_time_limit(5m)
+  (width, height) = each((1240, 700), (1280, 400), (740, 360), (390, 664), (320, 480))
+  var rng = random.new(width)
+  tab = open_scrolled_to_end(width, height)
+  tab.click("Pause")
+  for how in Beginning.all {
+    tab.scroll_by(css(".panel"), 0, F64(rng.below(900)))
+    begin_by(tab, how)
+    expect_as_much_of_card_as_fits(tab)
+    for _ in 0..3 {
+      tab.scroll_by(css(".panel"), 0, F64(rng.below(900) - 300))
+      pick(tab, [["Rowan", "Gorse", "Harebell", "Samphire"][rng.below(4)]])
+      expect_as_much_of_card_as_fits(tab)
+    }
+
+    tab.press("escape")
+  }
+}
+
+test "a double tap that ends a draft presses nothing that takes the card's place" {
+  set_time_limit(5m)
+  (width, height) = each((390, 664), (360, 640))
+  tab = open_scrolled_to_end(width, height)
+  for ending in ["Use this round", "Cancel"] {
+    tab.tap("Redraw round 2")
+    pick(tab, ["Harebell", "Samphire"])
+    (panel, button) = (tab.bounding_box(css(".panel")), tab.bounding_box(ending))
+    for _ in 0..2 {
+      tab.finger_down(css(".panel"), button.x + button.width - 10, button.y + 10 - panel.y)
+      tab.finger_up()
+    }
+
+    wait(1s)
+    expect tab.texts(css("h2")) == ["Charters", "Round 1", "Round 2"] and tab.is_visible("Accept")
+  }
 }
