@@ -61,7 +61,7 @@ Where the proofs stop:
 - That those whom a party may not pass are just those who wear − or ×.
 - That a party is seen to drive past the queue, that those behind make room, and that all then settle nose to tail. If a boat calls vehicles aboard while a party is still passing, they share one side of the road, and can be seen to drive through each other for a second or two.
 - What the charters' card and messages say, and that just a party's vehicles have rings.
-- That no Sell button moves while the player does nothing.
+- That no Sell button moves while the player does nothing, and that the card of a round that's being drawn comes into sight.
 - When the pennant is won. test/pennant.sh looks for it in a copy of the page where one charter is enough.
 - That while the rounds stay the same, nobody ends up changing boats where the road was full when they set out, and that one Otter to the outer islands keeps Harebell's queue under 400 m for ten days.
 - When the notice about too many travelers comes and goes. test/limit_notice.sh reads it back from a copy of the page that has a lower limit.
@@ -84,6 +84,7 @@ Frames have only been drawn by a software GPU.
 - A boat that's sold, or whose round is redrawn, first makes the calls that it has promised. One that's being sold takes nobody on. A boat sells for what it cost, and the fleet is limited to ten. A sale can't be undone.
 - Selling a round's last boat ends that round, so a dialog asks first, and she works as usual until the player confirms. Boats that are being sold don't count as a round's boats. Any other sale takes one press.
 - A Sell button only moves because of something that the player did, however the panel is scrolled. So when something goes from the panel's end, it may leave a blank space, until the player scrolls back.
+- When the player begins to draw a round, and each time that its islands change, the panel scrolls to show its card from the top, with as much of the rest as fits. In between, the panel stays where it's put. The notice about too many travelers never covers that card.
 - The game has no end, and isn't saved. A reload starts it again from the same morning. Once the player has started or redrawn a round, bought or sold a boat, or accepted a charter, the browser asks before the page is reloaded, closed or left.
 
 ## Charters

@@ -111,7 +111,9 @@ canvas:focus-visible { outline: 2px solid white; outline-offset: -4px; }
 .no_way::before { content: "?"; }
 
 .calls:empty { display: none; }
-.draft { padding: 8px 10px 10px; border-color: #14506e; }
+/* The notice never covers this card, and it's brought into sight with room below for a message. */
+.draft { padding: 8px 10px 10px; border-color: #14506e; scroll-margin: 6px 0 120px; }
+.draft ~ .alert { position: static; }
 .draft p { margin: 0; }
 .boatyard { display: grid; grid-template-columns: 1fr 1fr; gap: 6px; }
 .boatyard button { display: grid; grid-template-columns: 100%; gap: 1px; justify-items: start; align-content: end; height: auto; padding: 8px; line-height: 1.3; white-space: normal; text-align: left; }

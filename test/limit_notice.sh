@@ -36,6 +36,13 @@ test "the panel's notice comes and goes by the world's time, and moves no button
   (panel, shown) = (tab.bounding_box(css(".panel")), tab.bounding_box(role(:alert)))
   expect panel.y <= shown.y and shown.y + shown.height <= panel.y + panel.height
 
+  // It doesn't cover the card of a round that's being drawn.
+  tab.click("Draw a round")
+  for name in ["Rowan", "Samphire"] { tab.press_in(name, "enter") }
+  card = tab.bounding_box(css(".draft"))
+  expect card.y + card.height < tab.bounding_box(role(:alert)).y
+  tab.click("Cancel")
+
   tab.click("Fast forward")
   expect becomes_true(1m, () => not tab.is_visible(notice))
 }

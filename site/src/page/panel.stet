@@ -17,7 +17,7 @@ pub view Panel() {
 
   // The contents always reach the foot of what's in sight. If they could end above it, the browser
   // would scroll back whenever something went, and put another Sell button under the pointer.
-  <aside class="panel" on.scroll={@scrolled = event.top + min(event.distance_to_bottom, 0)}>
+  <aside id="panel" class="panel" on.scroll={@scrolled = event.top + min(event.distance_to_bottom, 0)}>
     <div class="contents" style.min-height="calc(100% + {@scrolled}px)"><Contents/></div>
   </aside>
 }
@@ -39,7 +39,9 @@ view Contents() {
     <p class="alert warning" role="alert">"Too many are traveling for anyone else to set out."</p>
   }
   <footer>
-    <p>"Drag from island to island to draw a round. Tap a boat or an island to watch it."</p>
+    if planner.draft is none {
+      <p>"Drag from island to island to draw a round. Tap a boat or an island to watch it."</p>
+    }
     <button class="link" on.click={help.open()}>"How to play"</button>
   </footer>
 }

@@ -40,7 +40,15 @@ fn replace_round(number: Int) {
 }
 
 pub view DraftCard(shown: Draft) {
-  <section class="round draft" aria-label="Draft">
+  // Coming down from the panel's top stops at the card's own top if it's too tall to show whole.
+  task come_into_sight {
+    restart on shown.ports
+
+    Window.scroll("panel", 0, 0)
+    Window.scroll_into_view("draft")
+  }
+
+  <section id="draft" class="round draft" aria-label="Draft">
     <header>
       <h2>
         if shown.replaces is some(number) { "Redraw round {number}" } else { "A new round" }
