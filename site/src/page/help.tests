@@ -1,4 +1,5 @@
-import test_tabs { css, open_tab, role }
+import test_tabs { BrowserTab, css, open_tab, role, wait }
+import ./helpers { is_in_sight }
 
 with test_tabs
 
@@ -51,4 +52,29 @@ test "a draft outlasts every key but the one that cancels it" {
   tab.press(command.keys)
   kept: List<Text> = if command.id == :back { [] } else { [title, "Samphire", "Rowan"] }
   expect tab.texts(css(".draft h2, .draft li")) == kept
+}
+
+// The title shows, and so do the first lines under it.
+fn expect_to_be_at_title(tab: BrowserTab) {
+  expect is_in_sight(tab, css("dialog h2"), css("dialog"))
+  (frame, title) = (tab.bounding_box(css("dialog")), tab.bounding_box(css("dialog h2")))
+  expect title.y + title.height + 50 < frame.y + frame.height
+}
+
+test "How to play opens at its title, from the link or the key, wherever it was left" {
+  set_time_limit(2m)
+  (width, height) = each((390, 664), (1280, 590))
+  tab = open_tab("/")
+  tab.resize(width, height)
+  tab.click("How to play")
+  expect_to_be_at_title(tab)
+  tab.scroll_by(css("dialog"), 0, 2000)
+  expect not is_in_sight(tab, css("dialog h2"), css("dialog"))
+  tab.click("Back to the boats")
+  for closing_key in ["escape", "enter", "space"] {
+    tab.press("?")
+    expect_to_be_at_title(tab)
+    tab.press(closing_key)
+    expect tab.count(role(:dialog)) == 0
+  }
 }
