@@ -1,4 +1,4 @@
-import test_tabs { BrowserTab, css, open_tab, role, wait }
+import test_tabs { BrowserTab, css, open_tab, role }
 import ./helpers { is_in_sight }
 
 with test_tabs
@@ -76,5 +76,24 @@ test "How to play opens at its title, from the link or the key, wherever it was 
     expect_to_be_at_title(tab)
     tab.press(closing_key)
     expect tab.count(role(:dialog)) == 0
+  }
+}
+
+// The Puffin leaves too few coins for any other boat, so the boatyard is seen both ways.
+test "on any screen, each dialog opens at its title, with the focus in sight" {
+  set_time_limit(2m)
+  (width, height) = each((1240, 700), (740, 360), (568, 320), (390, 664), (320, 480))
+  tab = open_tab("/")
+  tab.resize(width, height)
+  for (opener, closer) in [
+    ("Sell Effie", "Keep her"),
+    ("Add a boat to round 1", "Puffin"),
+    ("Add a boat to round 1", "Not now"),
+    ("How to play", "Back to the boats"),
+  ] {
+    tab.click(opener)
+    expect_to_be_at_title(tab)
+    expect is_in_sight(tab, css("dialog :focus"), css("dialog"))
+    tab.click(closer)
   }
 }
