@@ -61,7 +61,7 @@ Where the proofs stop:
 - That those whom a party may not pass are just those who wear − or ×.
 - That a party is seen to drive past the queue, that those behind make room, and that all then settle nose to tail. If a boat calls vehicles aboard while a party is still passing, they share one side of the road, and can be seen to drive through each other for a second or two.
 - What the charters' card and messages say, and that just a party's vehicles have rings.
-- That no Sell button moves while the player does nothing, and that the card of a round that's being drawn comes into sight.
+- That no Sell button moves while the player does nothing, that the card of a round that's being drawn comes into sight, and that each dialog opens at its title.
 - When the pennant is won. test/pennant.sh looks for it in a copy of the page where one charter is enough.
 - That while the rounds stay the same, nobody ends up changing boats where the road was full when they set out, and that one Otter to the outer islands keeps Harebell's queue under 400 m for ten days.
 - When the notice about too many travelers comes and goes. test/limit_notice.sh reads it back from a copy of the page that has a lower limit.

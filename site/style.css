@@ -34,7 +34,13 @@ h2 { margin: 0; font-size: 15px; }
 .contents > footer p { margin: 0 0 2px; }
 .help { width: min(780px, 100% - 20px); }
 .help p { margin: 0 0 8px; }
+.help > footer { margin-top: -1px; }
 dialog h2 { margin-bottom: 14px; font-size: 20px; }
+
+/* A dialog scrolls to its first control, which may be the button at its foot. So that's always in sight. */
+dialog:has(> footer) { padding-bottom: 0; }
+dialog > footer { position: sticky; bottom: 0; margin-top: 11px; padding-block: 12px 24px; border-top: 1px solid var(--rule); background: inherit; }
+
 .toasts { --toasts-inset: auto auto 12px 352px; }
 
 .figures { display: flex; justify-content: space-between; margin: 0; padding: 8px 0; border-block: 1px solid var(--rule); }
