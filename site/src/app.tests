@@ -4,6 +4,7 @@ import shading { Vec2, vec2 }
 import test_tabs {
   BoundingBox, BrowserTab, TestColor, becomes_true, css, open_blank_tab, open_tab, wait,
 }
+import ./chart/coast
 import ./chart/islands
 import ./chart/landmarks
 import ./chart/seaways
@@ -89,6 +90,25 @@ test "the chart has its sea, grass, roads, woods, villages and piers" {
   expect port_of(color_of(tab, islands.island(:rowan).pier_head().place(-3, 6.8))) == :rowan
   between_piles = color_of(tab, land.pier_head().place(-2.4))
   expect between_piles.g > between_piles.r + 40
+}
+
+// Sand, grass and rock have at least as much red as blue, and water has less.
+test "land is drawn just where the coast says that it is" {
+  set_time_limit(5m)
+  tab = open_paused()
+  var wet = 0, dry = 0
+  for land in islands.all_land {
+    for k in 0..12 {
+      place = land.place((F32(k) + 0.5) / 12, 1)
+      pixel = overview.pixel_of(place)
+      if min(pixel.x, pixel.y) < 0 or not (1.3 < coast.inland(place).abs() < 2.5) { continue }
+      color = color_of(tab, place)
+      expect (color.r + 5 >= color.b) == (coast.inland(place) > 0)
+      if coast.inland(place) > 0 { dry += 1 } else { wet += 1 }
+    }
+  }
+
+  expect min(wet, dry) >= 10
 }
 
 test "a boat that's tapped is shown close up, with each vehicle on deck in its destination's color" {

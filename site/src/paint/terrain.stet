@@ -4,7 +4,8 @@ import graphics as g
 import shading {
   Camera2d, Rgb, Vec2, abs, floor, fract, noise, rgba, saturate, sin, smoothstep, srgb, vec2,
 }
-import ../chart/islands { Island }
+import ../chart/coast { Ground }
+import ../chart/islands
 import ./colors { foam }
 
 // Everything outside this is deep water.
@@ -30,30 +31,17 @@ pub fn survey() -> g.Texture {
     pass.camera = surveyed
     pass.fill_with_alpha(:replace, pixel => {
       at = pixel.position_2d()
-      (green, bare) = (inland_of(green_land.items(), at), inland_of(skerries.items(), at))
+      ground = Ground.at(at, green_land.items(), skerries.items())
+      (green, bare, coves) = (ground.green, ground.bare, ground.coves)
       inland = max(green, bare)
-      coves = (noise(at * 0.075) - 0.5) * 5 + (noise(at * 0.21) - 0.5) * 2.2
       hills = (noise(at * 0.055 + 9) - 0.5) * 15 + (noise(at * 0.15) - 0.5) * 4
       banks = (noise(at * 0.016) - 0.5) * 46 + (noise(at * 0.05) - 0.5) * 14
       rockiness = smoothstep(-4, 4, bare - green)
       height = inland * 0.62 + hills * smoothstep(0, 22, inland) + coves * rockiness
-      depth = -merged(green, bare * 1.5) + banks * smoothstep(0, -45, inland) - coves
-      rgba(inland + coves, height, rockiness, depth)
+      depth = -coast.merged(green, bare * 1.5) + banks * smoothstep(0, -45, inland) - coves
+      rgba(ground.inland(), height, rockiness, depth)
     })
   })
-}
-
-fn inland_of(lands: [Island], at: Vec2) -> F32 {
-  var inland: F32 = -200
-  for land in lands { inland = merged(inland, land.inland(at)) }
-
-  inland
-}
-
-// The greater of two distances inland, with the crease between them filled in.
-fn merged(a: F32, b: F32) -> F32 {
-  overlap = max(9 - abs(a - b), 0)
-  max(a, b) + overlap * overlap / 36
 }
 
 fn look_up(survey: g.Texture, at: Vec2) -> shading.Rgba {
