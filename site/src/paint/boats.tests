@@ -1,5 +1,11 @@
+import random { Rng }
 import ../chart/coast
 import ../chart/path { Path }
+import ../rules/models { Model }
+import ../rules/ports { Port }
+import ../rules/rounds { Round }
+import ../world/fleet { Fleet, any_round }
+import ../world/pier { Pier }
 import ../world/world { World }
 
 // How far inland the worst place is, around the box in which a boat's hull is drawn.
@@ -48,4 +54,50 @@ test "a Narwhal on Gorse, Samphire stays on the water for three days, whenever o
   world.start_round([:gorse, :samphire], :narwhal)
   expect world.fleet.ferries.size == 4
   run_afloat(edit world, 6000, 0.1)
+}
+
+// A boat is bought if there's room, and otherwise one is sold or a round is redrawn.
+fn give_some_order(edit crowd: Fleet, edit rng: Rng) {
+  (ferry, model) = (copy crowd.ferries[rng.below(crowd.ferries.size)], Model.all[rng.below(4)])
+  number = ferry.route else return
+  match (crowd.can_buy(model), rng.below(3)) {
+    (true, 0) => crowd.start_round(any_round(edit rng), model)
+    (true, _) => crowd.add_boat(number, model)
+    (false, 0) => crowd.retire(ferry.id)
+    (false, _) => crowd.redraw(number, any_round(edit rng))
+  }
+}
+
+test "whatever the player orders, every hull is on the water, and every boat makes her calls" (
+  seed: Int,
+) {
+  set_time_limit(2m)
+  var rng = random.new(seed), piers = Port.all.map(port => Pier(port)), crowd = Fleet(9000)
+  crowd.start_round(any_round(edit rng), Model.all[rng.below(4)])
+  while crowd.ferries.size < 10 { give_some_order(edit crowd, edit rng) }
+
+  // For each call of each boat, this has the seconds that she has spent on it.
+  var spent = Map<(Int, Int), F32>()
+  for tick in 1..=1500 {
+    seconds = [F32(0.1), 0.1, 0.1, 0.016][rng.below(4)]
+    crowd.step(edit piers, seconds)
+    if tick % 150 == 0 { give_some_order(edit crowd, edit rng) }
+    for ferry in crowd.ferries {
+      edit so_far = spent.get_or_insert((ferry.id, ferry.deck.call), 0)
+      so_far += seconds
+      expect farthest_inland(ferry) < 0 and so_far < 90
+    }
+  }
+}
+
+test "a boat on her own is on the water all the way between any two piers" {
+  set_time_limit(2m)
+  (from, to, model) = (each(Port.all), each(Port.all), each(Model.all))
+  if Int(from) >= Int(to) { return }
+  var piers = Port.all.map(port => Pier(port)), lone = Fleet(9000)
+  lone.start_round(Round([from, to]), model)
+  while lone.ferries[0].deck.call < 3 {
+    expect farthest_inland(lone.ferries[0]) < 0
+    lone.step(edit piers, 0.1)
+  }
 }

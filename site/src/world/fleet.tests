@@ -333,7 +333,7 @@ fn Harbor.expect_fair_loading(self, ferry: Ferry, before: [Waiting]) {
   }
 }
 
-fn any_round(edit rng: Rng) -> Round {
+pub fn any_round(edit rng: Rng) -> Round {
   var ports: List<Port> = Port.all
   rng.shuffle(edit ports)
   ports.truncate([2, 2, 3, 3, 4, 5][rng.below(6)])
