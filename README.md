@@ -54,7 +54,8 @@ Where the proofs stop:
 - That a boat makes its round's calls in order, that a vehicle changes boats at the first of several places that are as good, and which lanes the loader prefers.
 - That buying, selling and redrawing change just the boat or round that was named, that every round has a boat, and that boats can always be emptied and sold, whatever the player orders.
 - That a vehicle which boards after a redraw never causes an extra call off the new round. It's only proved that each plan keeps no such call beyond the last that someone aboard is waiting for.
-- That boats use a berth one at a time, keep off the land, and berth with the right ramp ashore.
+- That boats use a berth one at a time, and berth with the right ramp ashore.
+- That no part of any hull is drawn on an island, a headland or a skerry, whatever the player orders.
 - That two boats' decks never overlap for as long as ten seconds. Boats edge away from each other, and spread out while they wait for a berth, but in a crowded sound one can still pass through another.
 - Demand, fairs and the opening of piers.
 - When charters are offered and which, that a game in which none is accepted goes as it did without them, and that a party leaves a village as soon as its last vehicle gets there.

@@ -68,12 +68,20 @@ pub fn Island.inland(self, at: Vec2) -> F32 {
 // Roughly how far a place is from the nearest land.
 pub fn offshore(place: Vec2) -> F32 { all_land.map(land => -land.inland(place)).min() else 0 }
 
+// The land that may come within this distance of a place. No reach is a quarter over its radius.
+pub fn land_near(place: Vec2, distance: F32) -> List<Island> {
+  all_land.filter(land => (land.center - place).length() < land.radius * 1.25 + distance)
+}
+
+// How far a place has to be moved out to sea, if at all, to be roughly this far from the coast.
+pub fn Island.way_offshore(self, place: Vec2, distance: F32) -> Vec2 {
+  (place - @center).normalize_or_zero() * max(@inland(place) + distance, 0)
+}
+
 // A place that has been moved out to sea, if need be, to be roughly this far from all land.
 pub fn kept_offshore(place: Vec2, distance: F32) -> Vec2 {
   var moved = place
-  for land in all_land {
-    moved += (moved - land.center).normalize_or_zero() * max(land.inland(moved) + distance, 0)
-  }
+  for land in all_land { moved += land.way_offshore(moved, distance) }
 
   moved
 }

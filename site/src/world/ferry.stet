@@ -155,7 +155,7 @@ pub fn Ferry.cast_off(edit self) {
 // Edges away from boats that are too close, and otherwise comes back to its course. A boat that's
 // waiting for a berth is in no hurry to, so a crowd of them spreads out over the sound.
 fn Ferry.give_way(edit self, others: [Pose], seconds: F32) {
-  (here, on_course) = (@pose().at, @voyage.track().at)
+  here = @pose().at
   var velocity = if @voyage.is_held {
     at_most(@sidestep * -0.3, 3) + toward_open_water(here)
   } else {
@@ -170,8 +170,13 @@ fn Ferry.give_way(edit self, others: [Pose], seconds: F32) {
 
   // Close to a pier it has to hold its course, and the others give way.
   leeway = max(min((@voyage.along - 26) * 2, (@voyage.to_go() - 26) * 0.9), 0)
-  wanted = at_most(@sidestep + at_most(velocity, fastest_sidestep) * seconds, leeway)
-  @sidestep = islands.kept_offshore(on_course + wanted, 12) - on_course
+  @sidestep = at_most(@sidestep + at_most(velocity, fastest_sidestep) * seconds, leeway)
+}
+
+// This comes after all else that moves or turns a boat. One that's wedged goes back to its course,
+// which is clear all the way.
+pub fn Ferry.keep_off_land(edit self) {
+  @sidestep = if @hull().way_offshore(@pose()) is some(way) { @sidestep + way } else { Vec2.zero() }
 }
 
 // How fast a waiting boat backs away from the shore, and from the berths, which it mustn't be

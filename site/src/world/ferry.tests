@@ -1,4 +1,5 @@
 import random { Rng }
+import ../chart/coast
 import ./fleet { Fleet }
 import ./pier { Pier }
 import ./world { World }
@@ -68,6 +69,27 @@ test "in any crowd, boats move smoothly, keep off the land, and never overlap fo
     for i, ferry in crowd.ferries {
       expect (ferry.pose().at - before[i]).length() < 8
       expect islands.offshore(ferry.pose().at) > 8
+    }
+  }
+}
+
+test "wherever on the chart a boat is pushed, and however it's turned, it ends up on the water" (
+  seed: Int,
+) {
+  var rng = random.new(seed), ports: List<Port> = Port.all
+  for _ in 0..20 {
+    rng.shuffle(edit ports)
+    var ferry = Ferry(1, Model.all[rng.below(4)], 1, ports[0], ports[1])
+    for _ in 0..rng.below(100) { ferry.voyage.step(0.1, 0) }
+    land = islands.all_land[rng.below(islands.all_land.size)]
+    ferry.sidestep = land.place(F32(rng.float()), F32(rng.float()) * 2) - ferry.pose().at
+    ferry.keep_off_land()
+
+    hull = ferry.hull()
+    for _ in 0..40 {
+      (along, across) = (F32(rng.below(21) - 10) / 20, F32(rng.below(7) - 3) / 6)
+      expect coast.inland(ferry.pose().place(hull.ahead + hull.length * along, hull.beam * across))
+        < 0
     }
   }
 }

@@ -164,6 +164,7 @@ pub fn Fleet.step(edit self, edit piers: [Pier], seconds: F32) {
     round = @route(@ferries[i].route).map(route => route.round)
     @ferries[i].drift(poses[..i] + poses[i + 1..], seconds)
     work(edit @ferries[i], edit piers, round, all_rounds, seconds)
+    @ferries[i].keep_off_land()
   }
 
   gone = @ferries.filter(ferry => ferry.is_gone())
