@@ -261,6 +261,47 @@ test "however a draft ends during a drag, the rest of that drag does nothing, an
   expect tab.texts(css(".draft h2, .draft li")) == ["A new round", "Samphire", "Gorse"]
 }
 
+fn tap_pixel(tab: BrowserTab, x: F64, y: F64) {
+  tab.point_at(css("canvas"), x, y)
+  tab.pointer_down()
+  tab.pointer_up()
+}
+
+test "a tap on a headland opens its island's card, and one on a skerry opens nothing" {
+  set_time_limit(5m)
+  tab = open_paused()
+  tab.set_gpu_drawing(false)
+  for (x, y, name) in [
+    (71.0, 569.0, "Samphire"),
+    (31.0, 598.0, "Samphire"),
+    (36.0, 160.0, "Rowan"),
+    (444.0, 56.0, "Gorse"),
+  ] {
+    tap_pixel(tab, x, y)
+    expect tab.texts(css(".sheet h2")) == ["{name} pier"]
+    tab.press("escape")
+  }
+
+  tap_pixel(tab, 235, 55)
+  expect tab.count(css(".sheet")) == 0
+}
+
+test "a drag from a headland draws a round, and a tap on one then picks its island" {
+  set_time_limit(5m)
+  tab = open_paused()
+  tab.set_gpu_drawing(false)
+  before = tab.bounding_box("Harebell")
+  tab.point_at(css("canvas"), 71, 569)
+  tab.pointer_down()
+  drag_over(tab, [:harebell])
+  tab.pointer_up()
+  expect tab.texts(css(".draft li")) == ["Samphire", "Harebell"]
+  expect tab.bounding_box("Harebell") == before
+  tap_pixel(tab, 36, 160)
+  tap_pixel(tab, 235, 55)
+  expect tab.texts(css(".draft li")) == ["Samphire", "Harebell", "Rowan"]
+}
+
 test "a drag on the sea moves the chart, and draws nothing" {
   set_time_limit(5m)
   tab = open_paused()
