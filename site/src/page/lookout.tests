@@ -1,4 +1,5 @@
 import random
+import ../chart/coast
 import ../paint/boats
 import ../paint/shapes { Shape, Shapes }
 import ../rules/models { Model }
@@ -35,6 +36,21 @@ test "a tap anywhere on a boat picks it, and one that's well away from all boats
 
       if hulls.all(it => not is_within(place, it, 13)) {
         expect subject_at(place, ferries) == islands.port_at(place).map(port => Subject.pier(port))
+      }
+    }
+  }
+}
+
+test "a tap on an island's land picks the island, however close a boat is" (seed: Int) {
+  var rng = random.new(seed), seen = World(seed, spare_coins: 9000)
+  for _ in 0..7 { seen.add_boat(1 + rng.below(2), Model.all[rng.below(4)]) }
+  for _ in 0..10 + rng.below(300) { seen.step(0.1) }
+
+  for ferry in seen.fleet.ferries {
+    for _ in 0..100 {
+      place = ferry.pose().place(F32(rng.float() - 0.5) * 60, F32(rng.float() - 0.5) * 40)
+      if coast.inland(place) > 0 and islands.port_at(place) is some(port) {
+        expect subject_at(place, seen.fleet.ferries) == some(:pier(port))
       }
     }
   }
