@@ -67,7 +67,7 @@ Where the proofs stop:
 - That while the rounds stay the same, nobody ends up changing boats where the road was full when they set out, and that one Otter to the outer islands keeps Harebell's queue under 400 m for ten days.
 - When the notice about too many travelers comes and goes. test/limit_notice.sh reads it back from a copy of the page that has a lower limit.
 - When the browser asks before the page is left. The words are the browser's own, and a phone may not ask.
-- That a tap picks the boat that's under it, that only finishing or canceling ends a round that's being drawn, and that piers' cards can be read on small screens.
+- That a tap picks the boat that's under it, that all of an island's land counts as that island, that only finishing or canceling ends a round that's being drawn, and that piers' cards can be read on small screens.
 - That the picture follows the rules: that vehicles stand within their lanes, and that badges and piers' cards give the loader's reason. site/src/app.tests looks in the picture for the sea, land, piers, rounds, boats, wakes, vehicles, dots, badges, rings and lamps. The gulls, sheep, whale and bunting have only been looked for by eye.
 
 Frames have only been drawn by a software GPU.
@@ -86,6 +86,7 @@ Frames have only been drawn by a software GPU.
 - Selling a round's last boat ends that round, so a dialog asks first, and she works as usual until the player confirms. Boats that are being sold don't count as a round's boats. Any other sale takes one press.
 - A Sell button only moves because of something that the player did, however the panel is scrolled. So when something goes from the panel's end, it may leave a blank space, until the player scrolls back.
 - When the player begins to draw a round, and each time that its islands change, the panel scrolls to show its card from the top, with as much of the rest as fits. In between, the panel stays where it's put. The notice about too many travelers never covers that card.
+- An island's headlands and pier count as that island, for taps and drags. A skerry belongs to no island. A tap that just misses a boat still picks her, unless it's on an island's land.
 - The game has no end, and isn't saved. A reload starts it again from the same morning. Once the player has started or redrawn a round, bought or sold a boat, or accepted a charter, the browser asks before the page is reloaded, closed or left.
 
 ## Charters

@@ -33,23 +33,34 @@ pub const skerries: List<Island> = [
 ]
 
 // These join on to the islands, away from the sea lanes, and give each its own outline.
-pub const headlands: List<Island> = [
-  Island { center: vec2(-258, -118), radius: 22, seed: 0.7 },
-  Island { center: vec2(-283, -141), radius: 12, seed: 1.9 },
-  Island { center: vec2(-182, -160), radius: 14, seed: 2.6 },
-  Island { center: vec2(24, -190), radius: 19, seed: 3.1 },
-  Island { center: vec2(-80, -172), radius: 14, seed: 4.4 },
-  Island { center: vec2(49, 48), radius: 15, seed: 5.0 },
-  Island { center: vec2(-236, 160), radius: 21, seed: 6.3 },
-  Island { center: vec2(-262, 181), radius: 11, seed: 7.4 },
-  Island { center: vec2(-172, 166), radius: 13, seed: 8.0 },
-  Island { center: vec2(232, -172), radius: 20, seed: 8.8 },
-  Island { center: vec2(160, -186), radius: 13, seed: 9.1 },
-  Island { center: vec2(292, 14), radius: 18, seed: 0.2 },
-  Island { center: vec2(284, 102), radius: 15, seed: 1.1 },
-  Island { center: vec2(176, 208), radius: 18, seed: 2.2 },
-]
+table headlands_of(port: Port) -> List<Island> {
+  :rowan    => [
+    Island { center: vec2(-258, -118), radius: 22, seed: 0.7 },
+    Island { center: vec2(-283, -141), radius: 12, seed: 1.9 },
+    Island { center: vec2(-182, -160), radius: 14, seed: 2.6 },
+  ]
+  :gorse    => [
+    Island { center: vec2(24, -190), radius: 19, seed: 3.1 },
+    Island { center: vec2(-80, -172), radius: 14, seed: 4.4 },
+  ]
+  :harebell => [Island { center: vec2(49, 48), radius: 15, seed: 5.0 }]
+  :samphire => [
+    Island { center: vec2(-236, 160), radius: 21, seed: 6.3 },
+    Island { center: vec2(-262, 181), radius: 11, seed: 7.4 },
+    Island { center: vec2(-172, 166), radius: 13, seed: 8.0 },
+  ]
+  :thrift   => [
+    Island { center: vec2(232, -172), radius: 20, seed: 8.8 },
+    Island { center: vec2(160, -186), radius: 13, seed: 9.1 },
+  ]
+  :heather  => [
+    Island { center: vec2(292, 14), radius: 18, seed: 0.2 },
+    Island { center: vec2(284, 102), radius: 15, seed: 1.1 },
+  ]
+  :yarrow   => [Island { center: vec2(176, 208), radius: 18, seed: 2.2 }]
+}
 
+pub const headlands: List<Island> = Port.all.flat_map(port => headlands_of(port))
 pub const green_land: List<Island> = Port.all.map(port => island(port)) + headlands
 pub const all_land: List<Island> = green_land + skerries
 
@@ -86,9 +97,14 @@ pub fn kept_offshore(place: Vec2, distance: F32) -> Vec2 {
   moved
 }
 
-// The island that a place is on, or just off.
+// The island that a place is on, or just off. Its headlands and its pier are part of it.
 pub fn port_at(place: Vec2) -> Port? {
-  Port.all.first_where(port => island(port).inland(place) > -8)
+  Port.all.first_where(port => {
+    from_pier = place - island(port).pier_head().place(-pier_length / 2)
+    island(port).inland(place) > -8
+      or headlands_of(port).any(land => land.inland(place) > -8)
+      or from_pier.length() < 11
+  })
 }
 
 // The place that's a part of a turn round from the pier, and a part of the way out to the coast.

@@ -1,13 +1,14 @@
 // What the player is watching, and the camera that follows it.
 import shading { Vec2 }
 import extra/gestures { Motion }
+import ../chart/coast
 import ../chart/islands
 import ../rules/ports { Port }
 import ../world/ferry { Ferry }
 import ./camera { Camera }
 import ./session
 
-// A tap that misses a boat by less than this many meters still picks it.
+// A tap that misses a boat by less than this many meters still picks it, unless it's on an island.
 const near_miss: F32 = 8
 
 pub type Subject = boat(id: Int) | pier(Port)
@@ -56,6 +57,7 @@ fn wanted_view() -> Camera {
 
 // The nearest boat, or else the island, at a place on the chart.
 pub fn subject_at(place: Vec2, ferries: [Ferry]) -> Subject? {
+  if coast.inland(place) > 0 and islands.port_at(place) is some(port) { return :pier(port) }
   gaps = ferries.map(ferry => (ferry.id, ferry.hull().distance_to(ferry.pose(), place)))
   if gaps.min_by(it => it.1) is some((id, gap)) and gap < near_miss { return :boat(id) }
 
