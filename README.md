@@ -60,7 +60,7 @@ Where the proofs stop:
 - Demand, fairs and the opening of piers.
 - When charters are offered and which, that a game in which none is accepted goes as it did without them, and that a party leaves a village as soon as its last vehicle gets there.
 - That those whom a party may not pass are just those who wear − or ×.
-- That a party is seen to drive past the queue, that those behind make room, and that all then settle nose to tail. If a boat calls vehicles aboard while a party is still passing, they share one side of the road, and can be seen to drive through each other for a second or two.
+- That a party is seen to drive past the queue, that those behind make room, and that all then settle nose to tail.
 - What the charters' card and messages say, and that just a party's vehicles have rings.
 - That no Sell button moves while the player does nothing, that the card of a round that's being drawn comes into sight, and that each dialog opens at its title.
 - When the pennant is won. test/pennant.sh looks for it in a copy of the page where one charter is enough.
@@ -70,12 +70,14 @@ Where the proofs stop:
 - That a tap picks the boat that's under it, that all of an island's land counts as that island, that only finishing or canceling ends a round that's being drawn, and that piers' cards can be read on small screens.
 - That the picture follows the rules: that vehicles stand within their lanes, and that badges and piers' cards give the loader's reason. site/src/app.tests looks in the picture for the sea, land, piers, rounds, boats, wakes, vehicles, dots, badges, rings and lamps. The gulls, sheep, whale and bunting have only been looked for by eye.
 
+Vehicles that are driving aboard may briefly overlap in the picture, with or without a party. A party that's still passing shares their side of the road, so it can be seen to drive through them for up to about three seconds. That changes nothing in the queue or on deck.
+
 Frames have only been drawn by a software GPU.
 
 ## What the brief left open
 - A boat with one ramp turns and backs in, so its last on are first ashore. A boat with two never turns. It comes in with each end by turns, so those for the next port drive through, and those for the one after back off.
 - The loader chooses who sails in the order of the queue, and then calls them aboard in the order that the lanes need. Those who are aboard already are never moved to another lane.
-- A short vehicle may sail while a longer one that's ahead of it is left. Being considered first doesn't promise a place, and on a long round, several boats in a row may come in too full for the vehicle at the front.
+- A short vehicle may sail while a longer one that's ahead of it is left. Being considered first doesn't promise a place, and on a long round, several boats in a row may come in too full for the vehicle at the front. Nothing limits how long a vehicle can be left behind.
 - A boat that's going to call at a vehicle's own island is going its way, even if this pier or that island is on no round. The vehicle sails straight there, with no dot on its roof, or is left behind with the usual badge. Other vehicles go by the rounds, and take the fewest boats that they can. One that changes boats joins the next queue as a newcomer.
 - A boat's call at a pier that's off its round isn't counted as a way to travel. So there it only takes a vehicle to change boats at a port that's exactly one boat nearer by the rounds, even if another would save two. If the pier is on no round at all, it takes nobody to change boats, even with room to spare, and they wait until a round calls there again.
 - If no round can take a vehicle, its pier's card says so, even if it also has a badge from a boat that left it behind.
@@ -117,7 +119,7 @@ It's in site/src. Each folder builds on those above it. The lemmas for rules and
 | Folder | What's there |
 |-|-|
 | rules | Lanes, decks, queues, the loader and rounds, all in whole numbers. Start with lane.stet |
-| chart | The islands, roads and sea courses, which never change |
+| chart | The islands, their coasts, roads and sea courses, which never change |
 | world | Boats, piers, traffic and money, as time passes |
 | paint | The shaders, and the shapes that everything is drawn with |
 | page | The panel, the camera and the player's input |
