@@ -4,6 +4,7 @@ import ../chart/path { Path }
 import ../rules/models { Model }
 import ../rules/ports { Port }
 import ../rules/rounds { Round }
+import ../world/ferry { Overlaps }
 import ../world/fleet { Fleet, any_round }
 import ../world/pier { Pier }
 import ../world/world { World }
@@ -29,8 +30,10 @@ fn farthest_inland(ferry: Ferry) -> F32 {
 }
 
 fn run_afloat(edit world: World, steps: Int, seconds: F32) {
+  var overlaps = Overlaps {}
   for _ in 0..steps {
     world.step(seconds)
+    overlaps.expect_to_be_brief(world.fleet.ferries)
     for ferry in world.fleet.ferries { expect farthest_inland(ferry) < 0 }
   }
 }
@@ -77,10 +80,11 @@ test "whatever the player orders, every hull is on the water, and every boat mak
   while crowd.ferries.size < 10 { give_some_order(edit crowd, edit rng) }
 
   // For each call of each boat, this has the seconds that she has spent on it.
-  var spent = Map<(Int, Int), F32>()
+  var spent = Map<(Int, Int), F32>(), overlaps = Overlaps {}
   for tick in 1..=1500 {
     seconds = [F32(0.1), 0.1, 0.1, 0.016][rng.below(4)]
     crowd.step(edit piers, seconds)
+    if seconds == 0.1 { overlaps.expect_to_be_brief(crowd.ferries) }
     if tick % 150 == 0 { give_some_order(edit crowd, edit rng) }
     for ferry in crowd.ferries {
       edit so_far = spent.get_or_insert((ferry.id, ferry.deck.call), 0)

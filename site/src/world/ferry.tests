@@ -22,10 +22,10 @@ fn decks_overlap(one: Ferry, other: Ferry) -> Bool {
 }
 
 // For how many steps on end each pair of boats has overlapped.
-type Overlaps { steps: Map<(Int, Int), Int> = Map() }
+pub data Overlaps { steps: Map<(Int, Int), Int> = Map() }
 
 // Looks at the boats after a step of a tenth of a second.
-fn Overlaps.expect_to_be_brief(edit self, ferries: [Ferry]) {
+pub fn Overlaps.expect_to_be_brief(edit self, ferries: [Ferry]) {
   for i, one in ferries {
     for other in ferries[..i] {
       edit steps = @steps.get_or_insert((one.id, other.id), 0)
@@ -41,6 +41,36 @@ test "three more Puffins on round 2 don't wait for a berth on top of each other"
   for _ in 0..6000 {
     world.step(0.1)
     overlaps.expect_to_be_brief(world.fleet.ferries)
+  }
+}
+
+// A Narwhal that's third in turn for a berth, and has been pushed from her course to this place.
+fn waiting_at(place: Vec2, id: Int, from: Port, to: Port) -> Ferry {
+  var ferry = Ferry(id, :narwhal, 1, from, to)
+  ferry.voyage = Voyage(ferry.deck, ferry.hull())
+  for _ in 0..300 {
+    ferry.voyage.step(0.1, if ferry.voyage.to_go() < 125 { 2 } else { 0 })
+  }
+
+  ferry.sidestep = place - ferry.pose().at
+  ferry
+}
+
+test "two Narwhals that have been pushed past each other off Harebell don't stay pinned there" {
+  var overlaps = Overlaps {}
+  var pair = [
+    waiting_at(shading.vec2(24, -36), 1, :gorse, :heather),
+    waiting_at(shading.vec2(48, -29), 2, :heather, :harebell),
+  ]
+  expect decks_overlap(pair[0], pair[1])
+  for _ in 0..300 {
+    for i in 0..2 {
+      other = pair[1 - i].pose()
+      pair[i].drift([other], 0.1)
+      pair[i].keep_off_land()
+    }
+
+    overlaps.expect_to_be_brief(pair)
   }
 }
 
