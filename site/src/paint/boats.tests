@@ -79,9 +79,10 @@ test "whatever the player orders, every hull is on the water, and every boat mak
   crowd.start_round(any_round(edit rng), Model.all[rng.below(4)])
   while crowd.ferries.size < 10 { give_some_order(edit crowd, edit rng) }
 
-  // For each call of each boat, this has the seconds that she has spent on it.
+  // For each call of each boat, this has the seconds that she has spent on it. She may have a long
+  // crossing, and then find nine boats ahead of her, which take over ten seconds each.
   var spent = Map<(Int, Int), F32>(), overlaps = Overlaps {}
-  for tick in 1..=1500 {
+  for tick in 1..=2200 {
     seconds = [F32(0.1), 0.1, 0.1, 0.016][rng.below(4)]
     crowd.step(edit piers, seconds)
     if seconds == 0.1 { overlaps.expect_to_be_brief(crowd.ferries) }
@@ -89,7 +90,7 @@ test "whatever the player orders, every hull is on the water, and every boat mak
     for ferry in crowd.ferries {
       edit so_far = spent.get_or_insert((ferry.id, ferry.deck.call), 0)
       so_far += seconds
-      expect farthest_inland(ferry) < 0 and so_far < 90
+      expect farthest_inland(ferry) < 0 and so_far < 140
     }
   }
 }

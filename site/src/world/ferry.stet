@@ -36,6 +36,7 @@ pub type Ferry {
   pub readonly seconds_in_phase: F32 = 0,
   pub readonly opacity: F32 = 0,
   pub readonly sidestep: Vec2 = Vec2.zero(),
+  seconds_crowded: F32 = 0,
 }
   // The deck that's loaded is that of the boat that's paid for and drawn.
   claim @deck.model == @model
@@ -162,10 +163,16 @@ fn Ferry.give_way(edit self, others: [Pose], seconds: F32) {
     @sidestep * -1
   }
 
+  // Two that are waiting can pin each other between the shore and the end of their leeway. So each
+  // also edges round the other, first one way and then, if that doesn't free it, the other way.
+  is_crowded = @voyage.is_held and others.any(other => (here - other.at).length() < 33)
+  @seconds_crowded = if is_crowded { @seconds_crowded + seconds } else { 0 }
+  edging = shading.sin(@seconds_crowded) * 1.2
   for other in others {
     // Boats that were bought together can start at the very same place.
     away = (here - other.at).normalize() else shading.direction(F32(@id))
-    velocity += away * (shading.smoothstep(44, 16, (here - other.at).length()) * 50)
+    urgency = shading.smoothstep(44, 16, (here - other.at).length()) * 50
+    velocity += (away - away.perpendicular() * edging) * urgency
   }
 
   // Close to a pier it has to hold its course, and the others give way.
