@@ -34,6 +34,7 @@ h2 { margin: 0; font-size: 15px; }
 .contents > footer p { margin: 0 0 2px; }
 .help { width: min(780px, 100% - 20px); }
 .help p { margin: 0 0 8px; }
+.help dl { margin-bottom: 0; }
 .help > footer { margin-top: -1px; }
 dialog h2 { margin-bottom: 14px; font-size: 20px; }
 
