@@ -17,7 +17,11 @@ pub view Panel() {
 
   // The contents always reach the foot of what's in sight. If they could end above it, the browser
   // would scroll back whenever something went, and put another Sell button under the pointer.
-  <aside id="panel" class="panel" on.scroll={@scrolled = event.top + min(event.distance_to_bottom, 0)}>
+  <aside
+    id="panel"
+    class="panel"
+    on.scroll={@scrolled = event.top + min(event.distance_to_bottom, 0)}
+  >
     <div class="contents" style.min-height="calc(100% + {@scrolled}px)"><Contents/></div>
   </aside>
 }

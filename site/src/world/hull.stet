@@ -55,7 +55,8 @@ pub fn Hull.way_offshore(self, boat: Pose) -> Vec2? {
     near =
       islands.land_near(moved.place(@ahead), shading.vec2(@length, @beam).length() / 2 + sea_room)
     if near.is_empty() { return way }
-    pushes = @soundings(moved).flat_map(place => near.map(land => land.way_offshore(place, sea_room)))
+    pushes =
+      @soundings(moved).flat_map(place => near.map(land => land.way_offshore(place, sea_room)))
     push = pushes.max_by(it => it.length_squared()) else panic("there are soundings")
     way += push
     if push.length() < 0.05 { return way }
