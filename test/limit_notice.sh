@@ -2,18 +2,11 @@
 # Reads the notice about too many travelers back from the page. A page test can only play from the
 # first morning, and 400 travelers are many days off, so this tests a copy whose limit is lower.
 set -eu
-copy=$(mktemp -d)
-trap 'rm -rf "$copy"' EXIT
-mkdir "$copy/site"
-cp package.stet "$copy"
-cp -R site/src site/index.html site/style.css "$copy/site"
-sed 's/^const most_travelers = 400$/const most_travelers = 75/' site/src/world/world.stet \
-  > "$copy/site/src/world/world.stet"
-cd "$copy"
+. test/changed_copy.sh
 
-cat > site/src/app.tests <<'END'
+test_changed_copy site/src/world/world.stet 'const most_travelers' 75 <<'END'
 import test_tabs { becomes_true, css, role, wait }
-import ./page/helpers { open_running }
+import ./page/helpers { is_in_sight, open_running, pick }
 
 const notice = "Too many are traveling for anyone else to set out."
 
@@ -33,12 +26,11 @@ test "the panel's notice comes and goes by the world's time, and moves no button
 
   // On a phone, the panel is too short for all its rounds.
   tab.resize(390, 660)
-  (panel, shown) = (tab.bounding_box(css(".panel")), tab.bounding_box(role(:alert)))
-  expect panel.y <= shown.y and shown.y + shown.height <= panel.y + panel.height
+  expect is_in_sight(tab, role(:alert), css(".panel"))
 
   // It doesn't cover the card of a round that's being drawn.
   tab.click("Draw a round")
-  for name in ["Rowan", "Samphire"] { tab.press_in(name, "enter") }
+  pick(tab, ["Rowan", "Samphire"])
   card = tab.bounding_box(css(".draft"))
   expect card.y + card.height < tab.bounding_box(role(:alert)).y
   tab.click("Cancel")
@@ -61,5 +53,3 @@ test "at the panel's end, no Sell button moves as the notice goes and comes back
   }
 }
 END
-
-stet test site/src/app.tests

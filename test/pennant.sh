@@ -2,17 +2,11 @@
 # Reads the pennant back from the page. A page test can only play from the first morning, and seven
 # charters take a week, so this tests a copy in which the first that's kept wins it.
 set -eu
-copy=$(mktemp -d)
-trap 'rm -rf "$copy"' EXIT
-mkdir "$copy/site"
-cp package.stet "$copy"
-cp -R site/src site/index.html site/style.css "$copy/site"
-sed 's/^pub const kept_for_pennant = 7$/pub const kept_for_pennant = 1/' site/src/world/charters.stet \
-  > "$copy/site/src/world/charters.stet"
-cd "$copy"
+. test/changed_copy.sh
 
-cat > site/src/app.tests <<'END2'
-import test_tabs { BrowserTab, becomes_true, css, open_blank_tab, wait }
+test_changed_copy site/src/world/charters.stet 'pub const kept_for_pennant' 1 <<'END'
+import test_tabs { BrowserTab, becomes_true, css, wait }
+import ./page/helpers { open_paused }
 
 // How many of some places around a boat that's being followed are in the pennant's color.
 fn turquoise_near(tab: BrowserTab, boat: Str) -> Int {
@@ -35,13 +29,7 @@ fn turquoise_near(tab: BrowserTab, boat: Str) -> Int {
 
 test "once the pennant is won, the panel and a message say so, and the boats fly it" with test_tabs {
   set_time_limit(5m)
-  tab = open_blank_tab()
-  tab.add_gpu()
-  tab.resize(1240, 700)
-  tab.set_frame_rate(4)
-  tab.visit("/")
-  tab.press("p")
-  wait(750ms)
+  tab = open_paused(is_drawn: true)
   tab.set_gpu_drawing(false)
   expect turquoise_near(tab, "Morag") == 0
 
@@ -52,6 +40,4 @@ test "once the pennant is won, the panel and a message say so, and the boats fly
   expect tab.is_visible("You've won the Islands' Pennant! Every boat now flies it.")
   for boat in ["Morag", "Effie"] { expect turquoise_near(tab, boat) > 0 }
 }
-END2
-
-stet test site/src/app.tests
+END

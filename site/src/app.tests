@@ -1,14 +1,13 @@
 // These look at the picture itself. The page is paused before its first frame, so it shows the same
 // world as `World.under_way(1)`, and that says where each thing should be.
 import shading { Vec2, vec2 }
-import test_tabs {
-  BoundingBox, BrowserTab, TestColor, becomes_true, css, open_blank_tab, open_tab, wait,
-}
+import test_tabs { BrowserTab, TestColor, becomes_true, css, open_tab, wait }
 import ./chart/coast
 import ./chart/islands
 import ./chart/landmarks
 import ./chart/seaways
 import ./page/camera { Camera }
+import ./page/helpers { is_in_sight, open_paused, pick }
 import ./rules/ports { Port }
 import ./world/sightings { Sighting }
 import ./world/stowage
@@ -18,17 +17,6 @@ with test_tabs
 
 const overview = Camera { size: vec2(900, 700) }.framing(Port.all)
 const open_sea = vec2(-20, 140)
-
-fn open_paused() -> BrowserTab {
-  tab = open_blank_tab()
-  tab.add_gpu()
-  tab.resize(1240, 700)
-  tab.set_frame_rate(4)
-  tab.visit("/")
-  tab.press("p")
-  wait(750ms)
-  tab
-}
 
 // Time passes much more quickly while nothing is drawn.
 fn skip(tab: BrowserTab, time: Duration) {
@@ -74,7 +62,7 @@ fn paint_of(sighting: Sighting) -> Vec2 {
 
 test "the chart has its sea, grass, roads, woods, villages and piers" {
   set_time_limit(5m)
-  tab = open_paused()
+  tab = open_paused(is_drawn: true)
   land = islands.island(:yarrow)
   expect is_sea(color_of(tab, open_sea))
   grass = color_of(tab, landmarks.pastures[0].center + vec2(-11, 6))
@@ -95,7 +83,7 @@ test "the chart has its sea, grass, roads, woods, villages and piers" {
 // Sand, grass and rock have at least as much red as blue, and water has less.
 test "land is drawn just where the coast says that it is" {
   set_time_limit(5m)
-  tab = open_paused()
+  tab = open_paused(is_drawn: true)
   var wet = 0, dry = 0
   for land in islands.all_land {
     for k in 0..12 {
@@ -113,7 +101,7 @@ test "land is drawn just where the coast says that it is" {
 
 test "a boat that's tapped is shown close up, with each vehicle on deck in its destination's color" {
   set_time_limit(5m)
-  tab = open_paused()
+  tab = open_paused(is_drawn: true)
   shown = World.under_way(1)
   ferry = shown.fleet.ferries[1]
   tap(tab, ferry.pose().at)
@@ -139,7 +127,6 @@ test "a boat that's tapped is shown close up, with each vehicle on deck in its d
 test "a tap on Morag's bow follows her" {
   set_time_limit(5m)
   tab = open_paused()
-  tab.set_gpu_drawing(false)
   morag = World.under_way(1).fleet.ferries[0]
   tap(tab, morag.pose().place(morag.hull().deck_length / 2 + 6))
   expect tab.attribute("Follow Morag", "aria-pressed") == "true"
@@ -147,7 +134,7 @@ test "a tap on Morag's bow follows her" {
 
 test "an island that's tapped is shown close up, with its queue, and badges on those left behind" {
   set_time_limit(5m)
-  tab = open_paused()
+  tab = open_paused(is_drawn: true)
   line = World.under_way(1).pier(:gorse).line
   tap(tab, islands.island(:gorse).center)
   skip(tab, 4s)
@@ -165,7 +152,7 @@ test "an island that's tapped is shown close up, with its queue, and badges on t
 
 test "a party on the road has a ring around each vehicle, whose color still shows" {
   set_time_limit(5m)
-  tab = open_paused()
+  tab = open_paused(is_drawn: true)
   tab.set_gpu_drawing(false)
   tab.click("Accept")
   tab.press_in("Waiting at Harebell", "enter")
@@ -199,7 +186,7 @@ fn dashes(tab: BrowserTab, from: Port, to: Port) -> Int {
 
 test "a drag across islands draws a round, which stays on the water once it has a boat" {
   set_time_limit(5m)
-  tab = open_paused()
+  tab = open_paused(is_drawn: true)
   expect dashes(tab, :samphire, :rowan) == 0
   point_at(tab, islands.island(:samphire).center)
   tab.pointer_down()
@@ -220,7 +207,6 @@ test "a drag across islands draws a round, which stays on the water once it has 
 test "a redraw that's canceled in the middle of a drag stays canceled" {
   set_time_limit(5m)
   tab = open_paused()
-  tab.set_gpu_drawing(false)
   tab.click("Redraw round 1")
   point_at(tab, islands.island(:rowan).center)
   tab.pointer_down()
@@ -270,7 +256,6 @@ fn tap_pixel(tab: BrowserTab, x: F64, y: F64) {
 test "a tap on a headland opens its island's card, and one on a skerry opens nothing" {
   set_time_limit(5m)
   tab = open_paused()
-  tab.set_gpu_drawing(false)
   for (x, y, name) in [
     (71.0, 569.0, "Samphire"),
     (31.0, 598.0, "Samphire"),
@@ -289,7 +274,6 @@ test "a tap on a headland opens its island's card, and one on a skerry opens not
 test "a drag from a headland draws a round, and a tap on one then picks its island" {
   set_time_limit(5m)
   tab = open_paused()
-  tab.set_gpu_drawing(false)
   before = tab.bounding_box("Harebell")
   tab.point_at(css("canvas"), 71, 569)
   tab.pointer_down()
@@ -335,7 +319,6 @@ fn steer(tab: BrowserTab, how: Steering) {
 test "however the chart is moved, the panel shows a boat as followed just when it is" {
   set_time_limit(5m)
   tab = open_paused()
-  tab.set_gpu_drawing(false)
   for how in Steering.all {
     tab.press("escape")
     tab.click("Follow Isla")
@@ -355,7 +338,7 @@ test "however the chart is moved, the panel shows a boat as followed just when i
 
 test "night falls and the lamps are lit, while arrivals mount up and Thrift's pier opens" {
   set_time_limit(5m)
-  tab = open_paused()
+  tab = open_paused(is_drawn: true)
   lighthouse = landmarks.lighthouses[2] + vec2(-5, 0)
   (sea_by_day, rock_by_day) = (color_of(tab, open_sea), color_of(tab, lighthouse))
   tab.click("Fast forward")
@@ -371,16 +354,10 @@ test "night falls and the lamps are lit, while arrivals mount up and Thrift's pi
 // The game is paused on its second day, by when the queues are long and have several reasons.
 fn open_with_long_queues() -> BrowserTab {
   tab = open_paused()
-  tab.set_gpu_drawing(false)
   tab.click("Fast forward")
   wait(70s)
   tab.click("Pause")
   tab
-}
-
-fn is_on_chart(tab: BrowserTab, part: BoundingBox) -> Bool {
-  chart = tab.bounding_box(css(".chart"))
-  chart.y <= part.y and part.y + part.height <= chart.y + chart.height
 }
 
 test "on a phone that's held sideways, the card of a busy pier isn't cut off" {
@@ -388,20 +365,20 @@ test "on a phone that's held sideways, the card of a busy pier isn't cut off" {
   tab = open_with_long_queues()
   tab.resize(740, 360)
   tab.press_in("Harebell", "enter")
-  expect is_on_chart(tab, tab.bounding_box(css(".sheet")))
+  expect is_in_sight(tab, css(".sheet"), css(".chart"))
 }
 
 test "on any screen, each pier's card can be closed, and read to its last line" {
   set_time_limit(5m)
   tab = open_with_long_queues()
+  last_line = css(".sheet > p:last-child, .sheet > :last-child > li:last-child")
   for (width, height) in [(480, 280), (568, 320), (320, 480), (390, 660), (740, 360), (1240, 700)] {
     tab.resize(width, height)
     for port in Port.all[..5] {
       tab.press_in(port.title, "enter")
-      expect is_on_chart(tab, tab.bounding_box("Close"))
+      expect is_in_sight(tab, "Close", css(".chart"))
       tab.scroll_by(css(".sheet"), 0, 2000)
-      lines = tab.bounding_boxes(css(".sheet p, .sheet li"))
-      expect is_on_chart(tab, lines[lines.size - 1])
+      expect is_in_sight(tab, last_line, css(".chart"))
       tab.press("escape")
     }
   }
@@ -410,7 +387,6 @@ test "on any screen, each pier's card can be closed, and read to its last line" 
 test "a pier's card says who's kept at home just while its sign says that the road is full" {
   set_time_limit(5m)
   tab = open_paused()
-  tab.set_gpu_drawing(false)
   tab.click("Sell Morag")
   tab.press_in("Harebell", "enter")
   expect tab.count(css(".sheet .jam")) == 0
@@ -436,12 +412,11 @@ fn wait_for_morag(tab: BrowserTab, doing: Str) {
 test "after a redraw, Morag's vehicles for Gorse have no dot, and all drive off there" {
   set_time_limit(5m)
   tab = open_paused()
-  tab.set_gpu_drawing(false)
   tab.click("Draw a round")
-  for name in ["Rowan", "Harebell"] { tab.press_in(name, "enter") }
+  pick(tab, ["Rowan", "Harebell"])
   tab.click("Puffin")
   tab.click("Redraw round 1")
-  for name in ["Gorse", "Harebell"] { tab.press_in(name, "enter") }
+  pick(tab, ["Gorse", "Harebell"])
   tab.click("Use this round")
   tab.click("Play")
 
@@ -462,7 +437,6 @@ fn effie_is(tab: BrowserTab, doing: Str) -> Bool {
 test "Effie works until her sale is confirmed, and then finishes her calls" {
   set_time_limit(5m)
   tab = open_paused()
-  tab.set_gpu_drawing(false)
   tab.click("Fast forward")
   plan = "[aria-label='Follow Effie']"
   tab.click("Sell Effie")
@@ -480,7 +454,7 @@ test "Effie works until her sale is confirmed, and then finishes her calls" {
 
 test "the same world is drawn again after the GPU has been lost" {
   set_time_limit(5m)
-  tab = open_paused()
+  tab = open_paused(is_drawn: true)
   tab.click("Sell Effie")
   tab.click("Sell her")
 

@@ -1,5 +1,5 @@
 import test_tabs { BrowserTab, becomes_true, css, open_tab, wait }
-import ./helpers { open_running }
+import ./helpers { open_running, pick }
 
 with test_tabs
 
@@ -24,11 +24,11 @@ test "a new game offers a wedding, which all four models could take" {
 test "an offer can't be accepted while the rounds don't lead there, and the card says so" {
   tab = open_tab("/")
   tab.click("Redraw round 1")
-  for name in ["Gorse", "Harebell"] { tab.press_in(name, "enter") }
+  pick(tab, ["Gorse", "Harebell"])
   tab.click("Use this round")
   expect tab.is_disabled("Accept") and tab.is_visible("The rounds don't lead there.")
   tab.click("Draw a round")
-  for name in ["Gorse", "Rowan"] { tab.press_in(name, "enter") }
+  pick(tab, ["Gorse", "Rowan"])
   tab.click("Puffin")
   expect not tab.is_disabled("Accept") and not tab.is_visible("The rounds don't lead there.")
 }

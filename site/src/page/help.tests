@@ -1,5 +1,5 @@
 import test_tabs { BrowserTab, css, open_tab, role }
-import ./helpers { is_in_sight }
+import ./helpers { is_in_sight, pick }
 
 with test_tabs
 
@@ -38,7 +38,7 @@ test "How to play explains charters" {
 test "N doesn't throw away a round that's being redrawn" {
   tab = open_tab("/")
   tab.click("Redraw round 1")
-  for name in ["Gorse", "Rowan"] { tab.press_in(name, "enter") }
+  pick(tab, ["Gorse", "Rowan"])
   tab.press("n")
   expect tab.texts(css(".draft h2, .draft li")) == ["Redraw round 1", "Gorse", "Rowan"]
 }
@@ -48,7 +48,7 @@ test "a draft outlasts every key but the one that cancels it" {
   (start, title) = each(("Draw a round", "A new round"), ("Redraw round 2", "Redraw round 2"))
   tab = open_tab("/")
   tab.click(start)
-  for name in ["Samphire", "Rowan"] { tab.press_in(name, "enter") }
+  pick(tab, ["Samphire", "Rowan"])
   tab.press(command.keys)
   kept: List<Text> = if command.id == :back { [] } else { [title, "Samphire", "Rowan"] }
   expect tab.texts(css(".draft h2, .draft li")) == kept

@@ -1,19 +1,37 @@
-import test_tabs { BrowserTab, open_blank_tab }
+// What the page's tests share.
+import test_tabs { BrowserTab, open_blank_tab, wait }
 
-// Whether the whole height of something shows in the box that it scrolls in.
-pub fn is_in_sight(tab: BrowserTab, target: Str, within: Str) -> Bool {
-  (part, frame) = (tab.bounding_box(target), tab.bounding_box(within))
-  frame.y <= part.y and part.y + part.height <= frame.y + frame.height
-}
-
-// The world runs, but nothing is drawn.
-pub fn open_running(width: Int, height: Int) -> BrowserTab {
+// Time passes much more quickly while nothing is drawn.
+fn open_game(width: Int, height: Int, is_drawn: Bool) -> BrowserTab {
   tab = open_blank_tab()
   tab.add_gpu()
-  tab.set_gpu_drawing(false)
+  tab.set_gpu_drawing(is_drawn)
   if width < 720 { tab.add_touch_screen() }
   tab.resize(width, height)
   tab.set_frame_rate(4)
   tab.visit("/")
   tab
+}
+
+// The world runs, but nothing is drawn.
+pub fn open_running(width: Int, height: Int) -> BrowserTab { open_game(width, height, false) }
+
+// The page is paused before its first frame, so it shows the same world as `World.under_way(1)`.
+// The terrain is only surveyed once, so a test that's going to read pixels has to start `is_drawn`.
+pub fn open_paused(is_drawn: Bool = false) -> BrowserTab {
+  tab = open_game(1240, 700, is_drawn)
+  tab.press("p")
+  wait(750ms)
+  tab
+}
+
+// Picks these islands by their signs, from the keyboard.
+pub fn pick(tab: BrowserTab, names: [Str]) {
+  for name in names { tab.press_in(name, "enter") }
+}
+
+// Whether the whole height of something shows in the box that it scrolls in.
+pub fn is_in_sight(tab: BrowserTab, target: Str, within: Str) -> Bool {
+  (part, frame) = (tab.bounding_box(target), tab.bounding_box(within))
+  frame.y <= part.y and part.y + part.height <= frame.y + frame.height
 }

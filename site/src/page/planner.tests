@@ -1,12 +1,8 @@
 import random
 import test_tabs { BrowserTab, css, open_tab, wait }
-import ./helpers { is_in_sight, open_running }
+import ./helpers { is_in_sight, open_running, pick }
 
 with test_tabs
-
-fn pick(tab: BrowserTab, islands: [Str]) {
-  for name in islands { tab.press_in(name, "enter") }
-}
 
 test "a new round calls at the islands in the order they were picked, and its boat is paid for" {
   tab = open_tab("/")

@@ -1,4 +1,5 @@
 import test_tabs { BrowserTab, open_blank_tab, open_tab }
+import ./helpers { pick }
 
 with test_tabs
 
@@ -10,7 +11,7 @@ fn asks_at_reload(tab: BrowserTab) -> Bool {
 
 fn draft(tab: BrowserTab, button: Str) {
   tab.click(button)
-  for name in ["Gorse", "Samphire"] { tab.press_in(name, "enter") }
+  pick(tab, ["Gorse", "Samphire"])
 }
 
 type Order = start | redraw | buy | sell | sell_last | accept
