@@ -1,13 +1,13 @@
-// These look at the picture itself. The page is paused before its first frame, so it shows the same
-// world as `World.under_way(1)`, and that says where each thing should be.
+// These read the picture's pixels, apart from the last, which has no GPU to draw one. The game
+// starts paused, so `World.under_way(1)` says where each thing should be.
 import shading { Vec2, vec2 }
-import test_tabs { BrowserTab, TestColor, becomes_true, css, open_tab, wait }
+import test_tabs { BrowserTab, TestColor, css, open_tab, wait }
 import ./chart/coast
 import ./chart/islands
 import ./chart/landmarks
 import ./chart/seaways
 import ./page/camera { Camera }
-import ./page/helpers { is_in_sight, open_paused, pick }
+import ./page/helpers { open_paused, overview, point_at, tap }
 import ./rules/ports { Port }
 import ./world/sightings { Sighting }
 import ./world/stowage
@@ -15,10 +15,9 @@ import ./world/world { World }
 
 with test_tabs
 
-const overview = Camera { size: vec2(900, 700) }.framing(Port.all)
 const open_sea = vec2(-20, 140)
 
-// Time passes much more quickly while nothing is drawn.
+// Lets time pass with nothing drawn, and then draws the picture again.
 fn skip(tab: BrowserTab, time: Duration) {
   tab.set_gpu_drawing(false)
   wait(time)
@@ -29,17 +28,6 @@ fn skip(tab: BrowserTab, time: Duration) {
 fn color_of(tab: BrowserTab, place: Vec2, camera: Camera = overview) -> TestColor {
   pixel = camera.pixel_of(place).to_f64()
   tab.color_at(css("canvas"), pixel.x, pixel.y)
-}
-
-fn point_at(tab: BrowserTab, place: Vec2) {
-  pixel = overview.pixel_of(place).to_f64()
-  tab.point_at(css("canvas"), pixel.x, pixel.y)
-}
-
-fn tap(tab: BrowserTab, place: Vec2) {
-  point_at(tab, place)
-  tab.pointer_down()
-  tab.pointer_up()
 }
 
 // The port whose color this is, give or take some shade.
@@ -124,14 +112,6 @@ test "a boat that's tapped is shown close up, with each vehicle on deck in its d
   expect astern.r > color_of(tab, ferry.pose().place(0, 30), close).r + 30
 }
 
-test "a tap on Morag's bow follows her" {
-  set_time_limit(5m)
-  tab = open_paused()
-  morag = World.under_way(1).fleet.ferries[0]
-  tap(tab, morag.pose().place(morag.hull().deck_length / 2 + 6))
-  expect tab.attribute("Follow Morag", "aria-pressed") == "true"
-}
-
 test "an island that's tapped is shown close up, with its queue, and badges on those left behind" {
   set_time_limit(5m)
   tab = open_paused(is_drawn: true)
@@ -204,138 +184,6 @@ test "a drag across islands draws a round, which stays on the water once it has 
   expect 3 < dashes(tab, :samphire, :rowan) < 12
 }
 
-test "a redraw that's canceled in the middle of a drag stays canceled" {
-  set_time_limit(5m)
-  tab = open_paused()
-  tab.click("Redraw round 1")
-  point_at(tab, islands.island(:rowan).center)
-  tab.pointer_down()
-  point_at(tab, islands.island(:gorse).center)
-  expect tab.texts(css(".draft li")) == ["Rowan", "Gorse"]
-  tab.press("escape")
-  point_at(tab, islands.island(:gorse).center + vec2(2, 2))
-  tab.pointer_up()
-  expect tab.texts(css(".draft h2")).is_empty()
-}
-
-fn drag_over(tab: BrowserTab, ports: [Port]) {
-  for port in ports { point_at(tab, islands.island(port).center) }
-}
-
-test "however a draft ends during a drag, the rest of that drag does nothing, and the next draws" {
-  set_time_limit(5m)
-  (is_redraw, ending) = (each(false, true), each("Escape", "Cancel", "Finish"))
-  tab = open_tab("/")
-  tab.resize(1240, 700)
-  if is_redraw { tab.click("Redraw round 1") }
-  drag_over(tab, [:rowan])
-  tab.pointer_down()
-  drag_over(tab, [:gorse])
-  match ending {
-    "Escape" => tab.press("escape")
-    "Cancel" => tab.press_in("Cancel", "enter")
-    else => tab.press_in(if is_redraw { "Use this round" } else { "Puffin" }, "enter")
-  }
-
-  before = (tab.screen(), tab.bounding_box("Gorse"))
-  drag_over(tab, [:harebell, :samphire])
-  tab.pointer_up()
-  expect tab.count(css(".draft")) == 0 and (tab.screen(), tab.bounding_box("Gorse")) == before
-
-  tab.pointer_down()
-  drag_over(tab, [:gorse])
-  expect tab.texts(css(".draft h2, .draft li")) == ["A new round", "Samphire", "Gorse"]
-}
-
-fn tap_pixel(tab: BrowserTab, x: F64, y: F64) {
-  tab.point_at(css("canvas"), x, y)
-  tab.pointer_down()
-  tab.pointer_up()
-}
-
-test "a tap on a headland opens its island's card, and one on a skerry opens nothing" {
-  set_time_limit(5m)
-  tab = open_paused()
-  for (x, y, name) in [
-    (71.0, 569.0, "Samphire"),
-    (31.0, 598.0, "Samphire"),
-    (36.0, 160.0, "Rowan"),
-    (444.0, 56.0, "Gorse"),
-  ] {
-    tap_pixel(tab, x, y)
-    expect tab.texts(css(".sheet h2")) == ["{name} pier"]
-    tab.press("escape")
-  }
-
-  tap_pixel(tab, 235, 55)
-  expect tab.count(css(".sheet")) == 0
-}
-
-test "a drag from a headland draws a round, and a tap on one then picks its island" {
-  set_time_limit(5m)
-  tab = open_paused()
-  before = tab.bounding_box("Harebell")
-  tab.point_at(css("canvas"), 71, 569)
-  tab.pointer_down()
-  drag_over(tab, [:harebell])
-  tab.pointer_up()
-  expect tab.texts(css(".draft li")) == ["Samphire", "Harebell"]
-  expect tab.bounding_box("Harebell") == before
-  tap_pixel(tab, 36, 160)
-  tap_pixel(tab, 235, 55)
-  expect tab.texts(css(".draft li")) == ["Samphire", "Harebell", "Rowan"]
-}
-
-test "a drag on the sea moves the chart, and draws nothing" {
-  set_time_limit(5m)
-  tab = open_paused()
-  before = tab.bounding_box("Harebell")
-  tab.point_at(css("canvas"), 400, 600)
-  tab.pointer_down()
-  tab.point_at(css("canvas"), 460, 570)
-  tab.pointer_up()
-  wait(500ms)
-  after = tab.bounding_box("Harebell")
-  expect (after.x - before.x, after.y - before.y) == (60, -30) and tab.count(css(".draft")) == 0
-}
-
-type Steering = nothing | button | key | wheel | drag
-
-fn steer(tab: BrowserTab, how: Steering) {
-  match how {
-    :nothing => {}
-    :button => tab.click("Zoom out")
-    :key => tab.press("i")
-    :wheel => tab.scroll_by(css("canvas"), 0, 100)
-    :drag => {
-      tab.point_at(css("canvas"), 450, 350)
-      tab.pointer_down()
-      tab.point_at(css("canvas"), 500, 400)
-      tab.pointer_up()
-    }
-  }
-}
-
-test "however the chart is moved, the panel shows a boat as followed just when it is" {
-  set_time_limit(5m)
-  tab = open_paused()
-  for how in Steering.all {
-    tab.press("escape")
-    tab.click("Follow Isla")
-    wait(4s)
-    steer(tab, how)
-
-    // Isla is under way all this while, so the islands slide past if she's being followed.
-    before = tab.bounding_box("Gorse")
-    tab.click("Play")
-    wait(500ms)
-    tab.click("Pause")
-    is_followed = tab.bounding_box("Gorse") != before
-    expect (tab.attribute("Follow Isla", "aria-pressed") == "true") == is_followed
-    expect is_followed == (how == :nothing)
-  }
-}
-
 test "night falls and the lamps are lit, while arrivals mount up and Thrift's pier opens" {
   set_time_limit(5m)
   tab = open_paused(is_drawn: true)
@@ -349,107 +197,6 @@ test "night falls and the lamps are lit, while arrivals mount up and Thrift's pi
   expect color_of(tab, open_sea).g < sea_by_day.g * 6 / 10
   expect color_of(tab, lighthouse).r > rock_by_day.r * 8 / 10
   expect tab.texts(css(".sign.trouble")) == ["Thrift No boat calls"]
-}
-
-// The game is paused on its second day, by when the queues are long and have several reasons.
-fn open_with_long_queues() -> BrowserTab {
-  tab = open_paused()
-  tab.click("Fast forward")
-  wait(70s)
-  tab.click("Pause")
-  tab
-}
-
-test "on a phone that's held sideways, the card of a busy pier isn't cut off" {
-  set_time_limit(5m)
-  tab = open_with_long_queues()
-  tab.resize(740, 360)
-  tab.press_in("Harebell", "enter")
-  expect is_in_sight(tab, css(".sheet"), css(".chart"))
-}
-
-test "on any screen, each pier's card can be closed, and read to its last line" {
-  set_time_limit(5m)
-  tab = open_with_long_queues()
-  last_line = css(".sheet > p:last-child, .sheet > :last-child > li:last-child")
-  for (width, height) in [(480, 280), (568, 320), (320, 480), (390, 660), (740, 360), (1240, 700)] {
-    tab.resize(width, height)
-    for port in Port.all[..5] {
-      tab.press_in(port.title, "enter")
-      expect is_in_sight(tab, "Close", css(".chart"))
-      tab.scroll_by(css(".sheet"), 0, 2000)
-      expect is_in_sight(tab, last_line, css(".chart"))
-      tab.press("escape")
-    }
-  }
-}
-
-test "a pier's card says who's kept at home just while its sign says that the road is full" {
-  set_time_limit(5m)
-  tab = open_paused()
-  tab.click("Sell Morag")
-  tab.press_in("Harebell", "enter")
-  expect tab.count(css(".sheet .jam")) == 0
-  tab.click("Fast forward")
-  expect becomes_true(1m, () => tab.count(css(".port-harebell.trouble")) == 1)
-  tab.click("Pause")
-  expect tab.texts(css(".port-harebell.trouble small")) == ["Road full"]
-  expect tab.texts(css(".sheet .jam")) == [
-    "The road is full. That keeps at home both Harebell's own islanders "
-      + "and those who would change boats here.",
-  ]
-
-  tab.click("Fast forward")
-  expect becomes_true(1m, () => tab.count(css(".port-harebell.trouble")) == 0)
-  expect tab.count(css(".sheet .jam")) == 0
-}
-
-// Plays on until the panel says that Morag is doing this.
-fn wait_for_morag(tab: BrowserTab, doing: Str) {
-  expect becomes_true(1m, () => tab.texts(css("[aria-label='Follow Morag'] small")) == [doing])
-}
-
-test "after a redraw, Morag's vehicles for Gorse have no dot, and all drive off there" {
-  set_time_limit(5m)
-  tab = open_paused()
-  tab.click("Draw a round")
-  pick(tab, ["Rowan", "Harebell"])
-  tab.click("Puffin")
-  tab.click("Redraw round 1")
-  pick(tab, ["Gorse", "Harebell"])
-  tab.click("Use this round")
-  tab.click("Play")
-
-  plan = "[aria-label='Follow Morag']"
-  wait_for_morag(tab, "Loading at Rowan")
-  expect tab.attribute(css("{plan} svg"), "aria-label")
-    == "Morag's deck: 9 for Gorse, 1 for Harebell, 6 for Samphire"
-  expect tab.count(css("{plan} .tile.port-gorse + .sticker")) == 0
-  wait_for_morag(tab, "Unloading at Gorse")
-  expect tab.count(css("{plan} .tile.port-gorse")) == 0
-}
-
-// What the panel says about Effie, even behind a dialog.
-fn effie_is(tab: BrowserTab, doing: Str) -> Bool {
-  tab.count(css("[aria-label='Follow Effie'] small", text: doing)) == 1
-}
-
-test "Effie works until her sale is confirmed, and then finishes her calls" {
-  set_time_limit(5m)
-  tab = open_paused()
-  tab.click("Fast forward")
-  plan = "[aria-label='Follow Effie']"
-  tab.click("Sell Effie")
-  expect becomes_true(1m, () => effie_is(tab, "Loading at Samphire"))
-  expect tab.count(css("{plan} .tile.port-rowan")) > 0 and tab.is_focused("Keep her")
-  tab.press("escape")
-  expect becomes_true(1m, () => effie_is(tab, "Loading at Harebell"))
-  expect tab.count(css("{plan} .tile.port-samphire")) > 0
-
-  tab.click("Sell Effie")
-  tab.click("Sell her")
-  expect becomes_true(1m, () => effie_is(tab, "Unloading at Samphire"))
-  expect becomes_true(1m, () => tab.texts(css("h2")) == ["Charters", "Round 1"])
 }
 
 test "the same world is drawn again after the GPU has been lost" {

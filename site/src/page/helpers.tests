@@ -1,5 +1,11 @@
 // What the page's tests share.
-import test_tabs { BrowserTab, open_blank_tab, wait }
+import shading { Vec2, vec2 }
+import test_tabs { BrowserTab, css, open_blank_tab, wait }
+import ../rules/ports { Port }
+import ./camera { Camera }
+
+// The view that a game opens with, in a window of 1240 × 700.
+pub const overview = Camera { size: vec2(900, 700) }.framing(Port.all)
 
 // Time passes much more quickly while nothing is drawn.
 fn open_game(width: Int, height: Int, is_drawn: Bool) -> BrowserTab {
@@ -28,6 +34,18 @@ pub fn open_paused(is_drawn: Bool = false) -> BrowserTab {
 // Picks these islands by their signs, from the keyboard.
 pub fn pick(tab: BrowserTab, names: [Str]) {
   for name in names { tab.press_in(name, "enter") }
+}
+
+// Moves the pointer to a place on the chart, while that shows the overview.
+pub fn point_at(tab: BrowserTab, place: Vec2) {
+  pixel = overview.pixel_of(place).to_f64()
+  tab.point_at(css("canvas"), pixel.x, pixel.y)
+}
+
+pub fn tap(tab: BrowserTab, place: Vec2) {
+  point_at(tab, place)
+  tab.pointer_down()
+  tab.pointer_up()
 }
 
 // Whether the whole height of something shows in the box that it scrolls in.

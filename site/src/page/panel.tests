@@ -1,6 +1,6 @@
 import random
-import test_tabs { BrowserTab, css, open_tab, wait }
-import ./helpers { open_running }
+import test_tabs { BrowserTab, becomes_true, css, open_tab, wait }
+import ./helpers { open_paused, open_running, pick }
 
 with test_tabs
 
@@ -62,6 +62,29 @@ test "a double click on a boat's button doesn't answer the question" {
   expect boats_in(tab, "Round 2") == ["Effie"]
 }
 
+// What the panel says about Effie, even behind a dialog.
+fn effie_is(tab: BrowserTab, doing: Str) -> Bool {
+  tab.count(css("[aria-label='Follow Effie'] small", text: doing)) == 1
+}
+
+test "Effie works until her sale is confirmed, and then finishes her calls" {
+  set_time_limit(5m)
+  tab = open_paused()
+  tab.click("Fast forward")
+  plan = "[aria-label='Follow Effie']"
+  tab.click("Sell Effie")
+  expect becomes_true(1m, () => effie_is(tab, "Loading at Samphire"))
+  expect tab.count(css("{plan} .tile.port-rowan")) > 0 and tab.is_focused("Keep her")
+  tab.press("escape")
+  expect becomes_true(1m, () => effie_is(tab, "Loading at Harebell"))
+  expect tab.count(css("{plan} .tile.port-samphire")) > 0
+
+  tab.click("Sell Effie")
+  tab.click("Sell her")
+  expect becomes_true(1m, () => effie_is(tab, "Unloading at Samphire"))
+  expect becomes_true(1m, () => tab.texts(css("h2")) == ["Charters", "Round 1"])
+}
+
 test "a deck plan has a tile for each vehicle aboard, in its destination's color" {
   tab = open_tab("/")
   plan = "[aria-label='Follow Isla']"
@@ -70,6 +93,31 @@ test "a deck plan has a tile for each vehicle aboard, in its destination's color
   expect tab.count(css("{plan} .tile.port-gorse")) == 4
   expect tab.count(css("{plan} .tile.port-samphire")) == 2
   expect tab.count(css("{plan} .sticker.port-harebell")) == 2
+}
+
+// Plays on until the panel says that Morag is doing this.
+fn wait_for_morag(tab: BrowserTab, doing: Str) {
+  expect becomes_true(1m, () => tab.texts(css("[aria-label='Follow Morag'] small")) == [doing])
+}
+
+test "after a redraw, Morag's vehicles for Gorse have no dot, and all drive off there" {
+  set_time_limit(5m)
+  tab = open_paused()
+  tab.click("Draw a round")
+  pick(tab, ["Rowan", "Harebell"])
+  tab.click("Puffin")
+  tab.click("Redraw round 1")
+  pick(tab, ["Gorse", "Harebell"])
+  tab.click("Use this round")
+  tab.click("Play")
+
+  plan = "[aria-label='Follow Morag']"
+  wait_for_morag(tab, "Loading at Rowan")
+  expect tab.attribute(css("{plan} svg"), "aria-label")
+    == "Morag's deck: 9 for Gorse, 1 for Harebell, 6 for Samphire"
+  expect tab.count(css("{plan} .tile.port-gorse + .sticker")) == 0
+  wait_for_morag(tab, "Unloading at Gorse")
+  expect tab.count(css("{plan} .tile.port-gorse")) == 0
 }
 
 test "a zoom stops following a boat, and its button then follows it again" {
