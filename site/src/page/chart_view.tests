@@ -1,6 +1,6 @@
 import test_tabs { BrowserTab, css, open_tab, wait }
 import ../world/world { World }
-import ./helpers { open_paused, point_at, tap }
+import ./helpers { open_paused, pick, pixel_of, point_at, tap }
 
 with test_tabs
 
@@ -17,6 +17,18 @@ fn tap_pixel(tab: BrowserTab, x: F64, y: F64) {
   tab.point_at(css("canvas"), x, y)
   tab.pointer_down()
   tab.pointer_up()
+}
+
+// Drags from an island by this many pixels, and returns how far that moves the chart.
+fn drag_from(tab: BrowserTab, island: Str, right: F64, down: F64) -> (F64, F64) {
+  (before, (x, y)) = (place_of_gorse(tab), pixel_of(tab, island))
+  tab.point_at(css("canvas"), x, y)
+  tab.pointer_down()
+  tab.point_at(css("canvas"), x + right, y + down)
+  tab.pointer_up()
+  wait(500ms)
+  after = place_of_gorse(tab)
+  (after.0 - before.0, after.1 - before.1)
 }
 
 test "the arrow keys move the chart, as a drag does" {
@@ -83,6 +95,28 @@ test "a drag on the sea moves the chart, and draws nothing" {
   wait(500ms)
   after = tab.bounding_box("Harebell")
   expect (after.x - before.x, after.y - before.y) == (60, -30) and tab.count(css(".draft")) == 0
+}
+
+test "a drag from an island whose pier isn't open moves the chart, and one over it passes it by" {
+  set_time_limit(5m)
+  tab = open_paused()
+  expect drag_from(tab, "Thrift", -60, 30) == (-60, 30) and tab.count(css(".draft")) == 0
+  tab.press("escape")
+  wait(4s)
+  drag_over(tab, [:gorse])
+  tab.pointer_down()
+  drag_over(tab, [:thrift, :harebell])
+  tab.pointer_up()
+  expect tab.texts(css(".draft h2, .draft li")) == ["A new round", "Gorse", "Harebell"]
+}
+
+test "close up, a drag from an island moves the chart, draws nothing, and leaves its card open" {
+  set_time_limit(5m)
+  tab = open_paused()
+  pick(tab, ["Gorse"])
+  wait(4s)
+  expect drag_from(tab, "Gorse", 60, 30) == (60, 30) and tab.count(css(".draft")) == 0
+  expect tab.texts(css(".sheet h2")) == ["Gorse pier"]
 }
 
 test "a redraw that's canceled in the middle of a drag stays canceled" {

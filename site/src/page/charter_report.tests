@@ -2,6 +2,8 @@ import ../rules/ports { Port }
 import ../world/charters { with_record }
 import ../world/offer { Offer }
 
+expect makeup(:sheep_sale) == "Three trucks: 11, 11, 11 m"
+expect makeup(:road_gang) == "Four trucks: 11, 11, 11, 11 m"
 expect makeup(:funfair) == "Two trucks, two campers, van: 11, 11, 6, 6, 5 m"
 expect fit(:road_gang) == "Fits an empty Selkie or Narwhal."
 expect reason(:road_full(:harebell)) == "Harebell's road is full."

@@ -1,5 +1,5 @@
 import test_tabs { BrowserTab, css, open_tab, role }
-import ./helpers { is_in_sight, pick }
+import ./helpers { is_in_sight, open_paused, pick }
 
 with test_tabs
 
@@ -13,6 +13,22 @@ test "the keys draw a round, cancel it, pause, and open the help" {
   expect tab.attribute("Pause", "aria-pressed") == "true"
   tab.press("?")
   expect tab.has_text(role(:dialog), "Nobody can overtake in a deck lane.")
+}
+
+test "F and P each set their pace, or go back to the normal one if it's set already" {
+  set_time_limit(5m)
+  tab = open_paused()
+  for (key, pace) in [
+    ("f", "Fast forward"),
+    ("p", "Pause"),
+    ("p", "Play"),
+    ("f", "Fast forward"),
+    ("f", "Play"),
+    ("p", "Pause"),
+  ] {
+    tab.press(key)
+    expect tab.attribute(css(".clock [aria-pressed=true]"), "aria-label") == pace
+  }
 }
 
 test "How to play says whom a full road keeps at home" {

@@ -48,6 +48,12 @@ pub fn tap(tab: BrowserTab, place: Vec2) {
   tab.pointer_up()
 }
 
+// Where an island's name is on the canvas, which is what hears a pointer or a finger there.
+pub fn pixel_of(tab: BrowserTab, island: Str) -> (F64, F64) {
+  (sign, canvas) = (tab.bounding_box(island), tab.bounding_box(css("canvas")))
+  (sign.x + sign.width / 2 - canvas.x, sign.y + sign.height / 2 - canvas.y)
+}
+
 // Whether the whole height of something shows in the box that it scrolls in.
 pub fn is_in_sight(tab: BrowserTab, target: Str, within: Str) -> Bool {
   (part, frame) = (tab.bounding_box(target), tab.bounding_box(within))

@@ -1,6 +1,7 @@
 import random
 import test_tabs { BrowserTab, becomes_true, css, open_tab, wait }
-import ./helpers { open_paused, open_running, pick }
+import ../rules/ports { Port }
+import ./helpers { open_paused, open_running, pick, pixel_of }
 
 with test_tabs
 
@@ -60,6 +61,35 @@ test "a double click on a boat's button doesn't answer the question" {
   expect tab.is_focused("Keep her")
   tab.press("escape")
   expect boats_in(tab, "Round 2") == ["Effie"]
+}
+
+fn places_of_islands(tab: BrowserTab) -> List<(F64, F64)> {
+  Port.all.map(port => pixel_of(tab, port.title))
+}
+
+test "once every boat is sold, the page says so, and the next round is numbered 1 again" {
+  set_time_limit(5m)
+  tab = open_paused()
+  in_overview = places_of_islands(tab)
+  expect tab.attribute("Sell Effie", "data-tip") == "Sell this Otter for 180 coins"
+  for button in ["Follow Effie", "Sell Isla", "Sell Morag", "Sell her", "Sell Effie", "Sell her"] {
+    tab.click(button)
+  }
+
+  expect tab.is_visible("There are no rounds, so nobody can leave their island.")
+  expect tab.texts(css(".sign.trouble"))
+    == ["Rowan", "Gorse", "Harebell", "Samphire"].map(name => "{name} No boat calls")
+  tab.click("Fast forward")
+  wait(2s)
+  expect places_of_islands(tab) != in_overview
+  wait(38s)
+  expect tab.count(css(".boat")) == 0
+  expect places_of_islands(tab) == in_overview
+
+  tab.click("Draw a round")
+  pick(tab, ["Rowan", "Gorse"])
+  tab.click("Puffin")
+  expect tab.texts(css("h2")) == ["Charters", "Round 1"] and boats_in(tab, "Round 1") == ["Ailsa"]
 }
 
 // What the panel says about Effie, even behind a dialog.

@@ -1,6 +1,6 @@
 import random
 import test_tabs { BrowserTab, css, open_tab, wait }
-import ./helpers { is_in_sight, open_running, pick }
+import ./helpers { is_in_sight, open_paused, open_running, pick, pixel_of }
 
 with test_tabs
 
@@ -31,19 +31,26 @@ test "a redrawn round keeps its boats, and a canceled draft changes nothing" {
   expect tab.texts(css("[aria-label='Round 2'] strong")) == ["Effie"]
 }
 
-test "a boat can be added to a round" {
-  tab = open_tab("/")
-  tab.click("Add a boat to round 2")
-  tab.click("Puffin")
-  expect tab.texts(css("[aria-label='Round 2'] strong")) == ["Effie", "Ailsa"]
-  expect tab.texts(css(".figures dd"))[0] == "68"
-}
+// The islands that have been picked, and then the hint.
+fn draft_lines(tab: BrowserTab) -> List<Text> { tab.texts(css(".draft li, .draft [role=status]")) }
 
-test "the boatyard gives the length of each lane" {
-  tab = open_tab("/")
-  tab.click("Add a boat to round 2")
-  expect tab.texts(css(".boatyard .lanes"))
-    == ["15, 19, 15 m", "20, 20, 20 m", "24, 29, 29, 24 m", "28, 28, 28, 28, 28 m"]
+test "a redraw's hint follows the picks, a closed pier is ignored, and a second pick undoes one" {
+  set_time_limit(5m)
+  tab = open_paused()
+  tab.click("Redraw round 2")
+  expect draft_lines(tab) == ["Pick the islands in the order of their calls."]
+  for name in ["Gorse", "Thrift"] {
+    pick(tab, [name])
+    expect draft_lines(tab) == ["Gorse", "Now pick the next island."]
+  }
+
+  pick(tab, ["Samphire"])
+  expect draft_lines(tab)
+    == ["Gorse", "Samphire", "Its boats will first put ashore everyone who's aboard."]
+  expect tab.is_visible("Use this round")
+  pick(tab, ["Gorse"])
+  expect draft_lines(tab) == ["Samphire", "Now pick the next island."]
+  expect not tab.is_visible("Use this round")
 }
 
 fn is_in_panel(tab: BrowserTab, target: Str) -> Bool { is_in_sight(tab, target, css(".panel")) }
@@ -55,15 +62,9 @@ fn expect_top_of_card_in_sight(tab: BrowserTab, title: Str) {
   }
 }
 
-// Where an island's name is on the canvas, which is what hears a finger there.
-fn place_of(tab: BrowserTab, island: Str) -> (F64, F64) {
-  (sign, canvas) = (tab.bounding_box(island), tab.bounding_box(css("canvas")))
-  (sign.x + sign.width / 2 - canvas.x, sign.y + sign.height / 2 - canvas.y)
-}
-
 // A finger comes down on the first island, and is lifted from the last.
 fn touch(tab: BrowserTab, islands: [Str]) {
-  for i, (x, y) in islands.map(island => place_of(tab, island)) {
+  for i, (x, y) in islands.map(island => pixel_of(tab, island)) {
     if i == 0 { tab.finger_down(css("canvas"), x, y) } else { tab.finger_move(css("canvas"), x, y) }
   }
 

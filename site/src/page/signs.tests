@@ -12,6 +12,19 @@ test "an island's sign opens its card, from the keyboard too" {
   expect tab.count(css(".sheet")) == 0
 }
 
+test "a pier's card counts a party among those who are waiting, and explains its rings" {
+  set_time_limit(5m)
+  tab = open_paused()
+  tab.press_in("Harebell", "enter")
+  expect tab.texts(css(".sheet p")) == ["7 waiting, in 37 m of queue."]
+  tab.click("Accept")
+  expect tab.texts(css(".sheet p, .sheet li")) == [
+    "11 waiting, in 58 m of queue.",
+    "11 still to see a boat that's going their way",
+    "Those with rings are a party, which only sails if there are lanes for it all.",
+  ]
+}
+
 test "a pier's card says who's kept at home just while its sign says that the road is full" {
   set_time_limit(5m)
   tab = open_paused()
