@@ -159,11 +159,39 @@ pub spec fn is_directed(decision: Decision, calls: [Port], connections: Connecti
   }
 }
 
-pub spec fn is_overtaken(earlier: Decision, later: Decision) -> Bool {
+spec fn is_overtaken(earlier: Decision, later: Decision) -> Bool {
   later.is_boarding()
     and not earlier.is_boarding()
     and earlier.vehicle.destination == later.vehicle.destination
     and earlier.vehicle.kind.meters <= later.vehicle.kind.meters
+}
+
+// Whether nobody who's on their own watches a vehicle from behind them sail, if it's going the same
+// way and is no shorter.
+pub spec fn has_no_overtaking(decisions: [Decision], party: Span) -> Bool {
+  every later in 0..decisions.size {
+    every earlier in 0..later {
+      party.covers(earlier) or not is_overtaken(decisions[earlier], decisions[later])
+    }
+  }
+}
+
+// Whether no lane has been given more than it has free.
+spec fn is_within_lanes(decisions: [Decision], deck: Deck) -> Bool {
+  every lane in 0..deck.lanes.size {
+    meters_given(decisions, lane) <= deck.lanes[lane].free_meters()
+  }
+}
+
+// Whether all who are boarding are booked on this boat, to lanes that have the room and admit them.
+pub spec fn can_be_parked(decisions: [Decision], deck: Deck) -> Bool {
+  is_within_lanes(decisions, deck) and every decision in decisions {
+    if decision.verdict is :board(lane, rider) {
+      rider == deck.book(decision.vehicle, rider.port)
+        and lane < deck.lanes.size
+        and deck.lanes[lane].admits(rider, deck.ramp())
+    }
+  }
 }
 
 // Decides who sails, from the front of the queue to the back.
@@ -176,22 +204,9 @@ pub fn decide(
   proved require party.end <= queue.size and is_one_trip(queue[party.start..party.end])
   claim is_fair_to_all(result, queue, party, deck, connections)
   claim every decision in result { is_directed(decision, deck.itinerary[1..], connections) }
-  claim every lane in 0..deck.lanes.size {
-    meters_given(result, lane) <= deck.lanes[lane].free_meters()
-  }
-
-  claim every later in 0..result.size {
-    every earlier in 0..later {
-      party.covers(earlier) or not is_overtaken(result[earlier], result[later])
-    }
-  } by {
+  claim can_be_parked(result, deck)
+  claim has_no_overtaking(result, party) by {
     nobody_is_overtaken(result, party, deck, connections)
-  }
-
-  claim every decision in result {
-    if decision.verdict is :board(lane, rider) {
-      lane < deck.lanes.size and deck.lanes[lane].admits(rider, deck.ramp())
-    }
   }
 
   // Even the choice of lane is made without looking at those behind.
@@ -207,13 +222,6 @@ pub fn decide(
   decisions.append(consider_party(deck, decisions, queue[party.start..party.end], connections))
   consider_each(edit decisions, deck, queue[party.end..], connections)
   decisions
-}
-
-// Whether no lane has been given more than it has free.
-spec fn is_within_lanes(decisions: [Decision], deck: Deck) -> Bool {
-  every lane in 0..deck.lanes.size {
-    meters_given(decisions, lane) <= deck.lanes[lane].free_meters()
-  }
 }
 
 // Gives each of these vehicles a turn of its own.

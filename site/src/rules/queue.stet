@@ -138,6 +138,10 @@ pub fn Queue.disband(edit self) {
   @party = Span {}
 }
 
+spec fn those_left(decisions: [Decision]) -> [Vehicle] {
+  decisions.filter(it => not it.is_boarding()).map(it => it.vehicle)
+}
+
 // Whether `left` has just those who were refused by this boat, or by an
 // earlier one if this wasn't going their way.
 spec fn is_left_by(left: [Vehicle], decisions: [Decision], earlier: [Vehicle]) -> Bool {
@@ -152,8 +156,18 @@ spec fn is_left_by(left: [Vehicle], decisions: [Decision], earlier: [Vehicle]) -
   }
 }
 
-// Whether a queue and a deck are what these decisions make of an earlier queue and deck. All that
-// leads to `Queue.load` claims this, so that nothing on the way can add to what the loader did.
+// Whether each lane has gained just those who were given it, and the deck is otherwise as it was.
+spec fn has_parked(deck: Deck, before: Deck, decisions: [Decision]) -> Bool {
+  (deck.model, deck.call, deck.itinerary) == (before.model, before.call, before.itinerary)
+    and deck.lanes.size == before.lanes.size
+    and every i, lane in before.lanes {
+      is_permutation(deck.lanes[i].riders, lane.riders + loader.boarders(decisions, i))
+    }
+}
+
+// The rule of loading. Everyone has had a fair turn, in order, with a verdict that fits the boat's
+// calls. Those who were given lanes are parked in them, and the rest keep their order in the queue.
+// All that leads to `Queue.load` claims this, so that nothing on the way can add to what it did.
 pub spec fn Queue.is_loaded(
   self,
   before: Queue,
@@ -166,49 +180,18 @@ pub spec fn Queue.is_loaded(
     and (every decision in decisions {
       loader.is_directed(decision, deck_before.itinerary[1..], connections)
     })
-    and @vehicles == decisions.filter(it => not it.is_boarding()).map(it => it.vehicle)
+    and has_parked(deck, deck_before, decisions)
+    and @vehicles == those_left(decisions)
     and @is_left_of(before)
     and is_left_by(@left_behind, decisions, before.left_behind)
-    and deck.itinerary == deck_before.itinerary
-    and deck.lanes.size == deck_before.lanes.size
-    and every i, lane in deck_before.lanes {
-      is_permutation(deck.lanes[i].riders, lane.riders + loader.boarders(decisions, i))
-    }
 }
 
 // Loads a boat that's at the pier, and returns what the loader decided for each vehicle.
 pub fn Queue.load(edit self, edit deck: Deck, connections: Connections) -> List<Decision> {
-  // Everyone is considered, in the order of the queue.
-  claim result.map(decision => decision.vehicle) == old @vehicles
-  claim loader.is_fair_to_all(result, old @vehicles, old @party, old deck, connections)
+  claim @is_loaded(old self, deck, old deck, connections, result)
 
-  // A boat that will call at a vehicle's own island is going its way, and books it to that island.
-  claim every decision in result {
-    home = decision.vehicle.destination
-    if (old deck.itinerary)[1..].has(home) {
-      match decision.verdict {
-        :board(_, rider) => rider.port == home
-        :no_room | :would_trap => true
-        :not_this_way => false
-      }
-    }
-  }
-
-  claim every decision in result {
-    loader.is_directed(decision, (old deck.itinerary)[1..], connections)
-  }
-
-  // Nobody who's on their own watches a vehicle from behind them sail, if it's going the same way
-  // and is no shorter.
-  claim every later in 0..result.size {
-    every earlier in 0..later {
-      (old @party).covers(earlier) or not loader.is_overtaken(result[earlier], result[later])
-    }
-  }
-
-  // Those who don't board stay in the queue, in the same order.
-  claim @vehicles == result.filter(it => not it.is_boarding()).map(it => it.vehicle)
-  claim @is_left_of(old self) and is_left_by(@left_behind, result, old @left_behind)
+  // That was the rule, and these are the harms that it must never do. Nobody is unfairly overtaken.
+  claim loader.has_no_overtaking(result, old @party)
 
   // A party is never split. Either it's all on deck, or it's all still waiting for its one turn.
   claim if @together().is_empty() {
@@ -217,18 +200,7 @@ pub fn Queue.load(edit self, edit deck: Deck, connections: Connections) -> List<
     @together() == old @together()
   }
 
-  // Each lane gains just those who were given it, and loses nobody.
-  claim deck.lanes.size == old deck.lanes.size and deck.itinerary == old deck.itinerary
-  claim deck.model == old deck.model and deck.call == old deck.call
-  claim every i in 0..deck.lanes.size {
-    is_permutation(deck.lanes[i].riders, (old deck.lanes)[i].riders + loader.boarders(result, i))
-  }
-
-  claim every decision in result {
-    if decision.is_boarding() { deck.carries(decision.vehicle) }
-  }
-
-  // Nobody is lost between the two, and nobody is in both.
+  // Nobody is lost between the queue and the deck, and nobody is in both.
   claim every vehicle: Vehicle {
     @places_of(vehicle) + deck.places_of(vehicle)
       == old (@places_of(vehicle) + deck.places_of(vehicle))
@@ -237,6 +209,32 @@ pub fn Queue.load(edit self, edit deck: Deck, connections: Connections) -> List<
   }
 
   decisions = loader.decide(deck, @vehicles, @party, connections)
+  park_boarders(edit deck, decisions)
+  proof those_left_keep_order(decisions, @waved_up, @joined)
+  proof party_is_left_whole(decisions, @vehicles, @party)
+  @vehicles = decisions.filter(it => not it.is_boarding()).map(it => it.vehicle)
+  @party = Span {
+    start: count_left(decisions[..@party.start]),
+    end: count_left(decisions[..@party.end]),
+  }
+
+  @left_behind = still_left(decisions, @left_behind)
+  decisions
+}
+
+// Parks each vehicle that's boarding in the lane that it was given.
+fn park_boarders(edit deck: Deck, decisions: [Decision]) {
+  proved require loader.can_be_parked(decisions, deck)
+  claim has_parked(deck, old deck, decisions)
+  claim every decision in decisions {
+    if decision.is_boarding() { deck.carries(decision.vehicle) }
+  }
+
+  claim every vehicle: Vehicle {
+    deck.places_of(vehicle)
+      == old deck.places_of(vehicle) + parked_before(deck.lanes.size, decisions, vehicle)
+  }
+
   for i in 0..deck.lanes.size {
     invariant (deck.model, deck.call, deck.itinerary) == old (deck.model, deck.call, deck.itinerary)
     invariant deck.lanes.size == old deck.lanes.size
@@ -252,51 +250,13 @@ pub fn Queue.load(edit self, edit deck: Deck, connections: Connections) -> List<
       deck.places_of(vehicle) == old deck.places_of(vehicle) + parked_before(i, decisions, vehicle)
     }
 
-    prove every vehicle: Vehicle {
-      parked_before(i + 1, decisions, vehicle)
-        == parked_before(i, decisions, vehicle)
-          + loader.boarders(decisions, i).count(it => it.vehicle == vehicle)
-    } by {
-      one_more_lane(i, decisions, vehicle)
-    }
-
-    prove every rider in loader.boarders(decisions, i) {
-      (old deck.lanes)[i].admits(rider, old deck.ramp())
-    }
-
+    proof one_more_lane(i, decisions, old deck)
     deck.take_on(i, loader.boarders(decisions, i))
   }
 
   prove every decision in decisions {
-    if decision.verdict is :board(lane, rider) {
-      rider.vehicle == decision.vehicle
-        and lane < deck.lanes.size
-        and deck.lanes[lane].riders.has(rider)
-    }
+    if decision.verdict is :board(lane, rider) { deck.lanes[lane].riders.has(rider) }
   }
-
-  @left_behind = still_left(decisions, @left_behind)
-
-  proof those_left_keep_order(decisions, @waved_up, @joined)
-  proof party_sails_or_stays(decisions, @party)
-  @vehicles = decisions.filter(it => not it.is_boarding()).map(it => it.vehicle)
-  @party = Span {
-    start: count_left(decisions[..@party.start]),
-    end: count_left(decisions[..@party.end]),
-  }
-
-  spec before = old self
-  prove @vehicles[..@party.start] == those_left(decisions[..before.party.start])
-  prove @together() == those_left(decisions[before.party.start..before.party.end])
-  prove @vehicles[@party.end..] == those_left(decisions[before.party.end..])
-  proof were_all_there(decisions[..before.party.start], before.vehicles[..before.party.start])
-  proof were_all_there(decisions[before.party.end..], before.vehicles[before.party.end..])
-  prove every k, vehicle in before.together() {
-    decisions[before.party.start + k].vehicle == vehicle
-      and (decisions[before.party.start + k].is_boarding() or not @together().is_empty())
-  }
-
-  decisions
 }
 
 // Those whom this boat has refused, and those whom an earlier one did, unless they're now boarding.

@@ -44,10 +44,12 @@ fn Waiting.is_passing(self) -> Bool { @aside == 1 }
 // `lane` is the side of the road on which the queue stands.
 pub type Line { lane: Path, hand: F32, pub readonly waiting: List<Waiting> = [] }
 
-// Those on the road who haven't been called aboard, from the front.
-pub spec fn Line.queued(self) -> [Vehicle] {
-  @waiting.filter(it => not it.is_called()).map(it => it.vehicle)
+// Those on a stretch of the road who haven't been called aboard, from the front.
+spec fn queued_in(stretch: [Waiting]) -> [Vehicle] {
+  stretch.filter(it => not it.is_called()).map(it => it.vehicle)
 }
+
+pub spec fn Line.queued(self) -> [Vehicle] { queued_in(@waiting) }
 
 pub fn Line.new(land: Island) -> Line {
   claim result.waiting.is_empty()

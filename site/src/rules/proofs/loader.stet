@@ -12,7 +12,9 @@ proof fn nobody_is_overtaken(
     }
   }
 
-  claim every later in 0..decisions.size {
+  claim has_no_overtaking(decisions, party)
+
+  prove every later in 0..decisions.size {
     every earlier in 0..later {
       party.covers(earlier) or not is_overtaken(decisions[earlier], decisions[later])
     }

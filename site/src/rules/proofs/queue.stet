@@ -57,7 +57,23 @@ spec fn parked_before(lane: Int, decisions: [Decision], vehicle: Vehicle) -> Int
   )
 }
 
-proof fn one_more_lane(lane: Int, decisions: [Decision], vehicle: Vehicle) {
+// A lane admits all who were given it, and they're just those whom it adds to the count.
+proof fn one_more_lane(lane: Int, decisions: [Decision], deck: Deck) {
+  require 0 <= lane < deck.lanes.size and loader.can_be_parked(decisions, deck)
+  claim every rider in loader.boarders(decisions, lane) {
+    deck.lanes[lane].admits(rider, deck.ramp())
+  }
+
+  claim every vehicle: Vehicle {
+    parked_before(lane + 1, decisions, vehicle)
+      == parked_before(lane, decisions, vehicle)
+        + loader.boarders(decisions, lane).count(it => it.vehicle == vehicle)
+  } by {
+    one_more_count(lane, decisions, vehicle)
+  }
+}
+
+proof fn one_more_count(lane: Int, decisions: [Decision], vehicle: Vehicle) {
   claim parked_before(lane + 1, decisions, vehicle)
     == parked_before(lane, decisions, vehicle) + decisions.count(
       it => it.verdict is :board(given, rider) and given == lane and rider.vehicle == vehicle
@@ -72,15 +88,41 @@ proof fn all_sail_or_stay(decisions: [Decision], lanes: Int, vehicle: Vehicle) {
   }
 
   claim decisions.map(it => it.vehicle).count(it => it == vehicle)
-    == parked_before(lanes, decisions, vehicle)
-      + decisions
-        .filter(it => not it.is_boarding())
-        .map(it => it.vehicle)
-        .count(it => it == vehicle)
+    == parked_before(lanes, decisions, vehicle) + those_left(decisions).count(it => it == vehicle)
 }
 
-spec fn those_left(decisions: [Decision]) -> [Vehicle] {
-  decisions.filter(it => not it.is_boarding()).map(it => it.vehicle)
+// Once those who are boarding have gone, a party's span has all of it, unless it's all boarding.
+// Those on either side of it were on that side before.
+proof fn party_is_left_whole(decisions: [Decision], queue: [Vehicle], party: Span) {
+  spec turn = decisions[party.start..party.end]
+  spec left = those_left(decisions)
+  spec start = count_left(decisions[..party.start])
+  spec end = count_left(decisions[..party.end])
+
+  require party.end <= decisions.size and decisions.map(it => it.vehicle) == queue
+  require turn.all(it => it.is_boarding()) or turn.all(it => not it.is_boarding())
+
+  claim start <= end <= left.size
+  claim every vehicle in left[..start] { queue[..party.start].has(vehicle) }
+  claim every vehicle in left[end..] { queue[party.end..].has(vehicle) }
+  claim if start == end {
+    every vehicle in queue[party.start..party.end] {
+      decisions.any(it => it.vehicle == vehicle and it.is_boarding())
+    }
+  } else {
+    left[start..end] == queue[party.start..party.end]
+  }
+
+  party_sails_or_stays(decisions, party)
+  prove left[..start] == those_left(decisions[..party.start])
+  prove left[start..end] == those_left(turn)
+  prove left[end..] == those_left(decisions[party.end..])
+  were_all_there(decisions[..party.start], queue[..party.start])
+  were_all_there(decisions[party.end..], queue[party.end..])
+  prove every k, vehicle in queue[party.start..party.end] {
+    decisions[party.start + k].vehicle == vehicle
+      and (decisions[party.start + k].is_boarding() or start < end)
+  }
 }
 
 // Those who are left are those left ahead of a party, then all of it or none, then those behind.

@@ -1,10 +1,5 @@
 part of line
 
-// The same as `Line.queued`, for a part of a line.
-spec fn queued_in(waiting: [Waiting]) -> [Vehicle] {
-  waiting.filter(it => not it.is_called()).map(it => it.vehicle)
-}
-
 proof fn same_queued(a: [Waiting], b: [Waiting]) {
   require a.size == b.size
   require every i in 0..a.size {
