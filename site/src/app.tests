@@ -77,10 +77,10 @@ test "land is drawn just where the coast says that it is" {
     for k in 0..12 {
       place = land.place((F32(k) + 0.5) / 12, 1)
       pixel = overview.pixel_of(place)
-      if min(pixel.x, pixel.y) < 0 or not (1.3 < coast.inland(place).abs() < 2.5) { continue }
+      if min(pixel.x, pixel.y) < 0 or not (1.3 < coast.drawn_inland(place).abs() < 2.5) { continue }
       color = color_of(tab, place)
-      expect (color.r + 5 >= color.b) == (coast.inland(place) > 0)
-      if coast.inland(place) > 0 { dry += 1 } else { wet += 1 }
+      expect (color.r + 5 >= color.b) == (coast.drawn_inland(place) > 0)
+      if coast.drawn_inland(place) > 0 { dry += 1 } else { wet += 1 }
     }
   }
 

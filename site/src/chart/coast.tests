@@ -6,7 +6,7 @@ fn joined_to(start: Vec2) -> List<Vec2> {
   var found = List<Vec2>(), seen = Set<(Int, Int)>(), to_visit: List<(Int, Int)> = [(0, 0)]
   while to_visit.pop() is some((x, y)) {
     place = start + vec2(F32(x), F32(y))
-    if seen.add((x, y)) and inland(place) > 0 {
+    if seen.add((x, y)) and drawn_inland(place) > 0 {
       found.push(place)
       to_visit.extend([(x + 1, y), (x - 1, y), (x, y + 1), (x, y - 1)])
     }
@@ -36,7 +36,7 @@ test "the open sea counts as no island" {
   for x in -350..350 by 5 {
     for y in -270..270 by 5 {
       place = vec2(F32(x), F32(y))
-      if inland(place) < -18 { expect islands.port_at(place) is none }
+      if drawn_inland(place) < -18 { expect islands.port_at(place) is none }
     }
   }
 }

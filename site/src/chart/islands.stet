@@ -1,4 +1,5 @@
-// Where the islands are, and the shapes of their coasts and roads.
+// Where the islands are, and the shapes of their smooth coasts and their roads. Boats steer by the
+// smooth coasts. The one that the player sees is more ragged, and is in coast.stet.
 import math { pi, tau }
 import shading { Vec2, cos, direction, sin, vec2 }
 import ../rules/ports { Port }
@@ -64,45 +65,34 @@ pub const headlands: List<Island> = Port.all.flat_map(port => headlands_of(port)
 pub const green_land: List<Island> = Port.all.map(port => island(port)) + headlands
 pub const all_land: List<Island> = green_land + skerries
 
-// How far the coast is from the center, at this angle.
+// How far the smooth coast is from the center, at this angle.
 pub fn Island.reach(self, angle: F32) -> F32 {
   bays = cos(angle * 2 + @seed * 2.1) * 0.12 + cos(angle * 3 + @seed * 4.7) * 0.08
   @radius * (1 + bays + cos(angle * 5 + @seed * 1.3) * 0.045)
 }
 
-// Roughly how far a place is from the sea. It's negative offshore.
-pub fn Island.inland(self, at: Vec2) -> F32 {
+// Roughly how far a place is inside the smooth coast. It's negative offshore.
+pub fn Island.smooth_inland(self, at: Vec2) -> F32 {
   offset = at - @center
   @reach(offset.y.atan2(offset.x)) - offset.length()
 }
-
-// Roughly how far a place is from the nearest land.
-pub fn offshore(place: Vec2) -> F32 { all_land.map(land => -land.inland(place)).min() else 0 }
 
 // The land that may come within this distance of a place. No reach is a quarter over its radius.
 pub fn land_near(place: Vec2, distance: F32) -> List<Island> {
   all_land.filter(land => (land.center - place).length() < land.radius * 1.25 + distance)
 }
 
-// How far a place has to be moved out to sea, if at all, to be roughly this far from the coast.
-pub fn Island.way_offshore(self, place: Vec2, distance: F32) -> Vec2 {
-  (place - @center).normalize_or_zero() * max(@inland(place) + distance, 0)
-}
-
-// A place that has been moved out to sea, if need be, to be roughly this far from all land.
-pub fn kept_offshore(place: Vec2, distance: F32) -> Vec2 {
-  var moved = place
-  for land in all_land { moved += land.way_offshore(moved, distance) }
-
-  moved
+// How far a place has to be moved out to sea, if at all, to be this far from the smooth coast.
+pub fn Island.way_off_smooth_coast(self, place: Vec2, distance: F32) -> Vec2 {
+  (place - @center).normalize_or_zero() * max(@smooth_inland(place) + distance, 0)
 }
 
 // The island that a place is on, or just off. Its headlands and its pier are part of it.
 pub fn port_at(place: Vec2) -> Port? {
   Port.all.first_where(port => {
     from_pier = place - island(port).pier_head().place(-pier_length / 2)
-    island(port).inland(place) > -8
-      or headlands_of(port).any(land => land.inland(place) > -8)
+    island(port).smooth_inland(place) > -8
+      or headlands_of(port).any(land => land.smooth_inland(place) > -8)
       or from_pier.length() < 11
   })
 }

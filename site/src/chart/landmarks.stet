@@ -48,7 +48,7 @@ pub fn woods(houses: [House]) -> List<Tree> {
         + direction(random(seed) * tau) * (random(seed + 1).sqrt() * land.radius * 1.1)
       if noise(at * 0.06) + random(seed + 2) * 0.22 < 0.64 { continue }
       is_free = houses.all(house => (house.pose.at - at).length() > 5.5)
-        and pastures.all(pasture => pasture.inland(at) < 3)
+        and pastures.all(pasture => pasture.smooth_inland(at) < 3)
         and trees.all(tree => (tree.at - at).length() > 2.6)
       if is_free and is_open_ground(at, roads, 6.4) {
         trees.push(Tree { at, radius: 1.6 + random(seed + 3) * 1.1, shade: random(seed + 2) })
@@ -61,6 +61,6 @@ pub fn woods(houses: [House]) -> List<Tree> {
 
 // Whether a place is above the beach, and at least `clearance` from the middle of each road.
 pub fn is_open_ground(at: Vec2, roads: [Path], clearance: F32) -> Bool {
-  islands.green_land.any(land => land.inland(at) > 5.5)
+  islands.green_land.any(land => land.smooth_inland(at) > 5.5)
     and roads.all(road => road.distance_to(at) > clearance)
 }

@@ -35,7 +35,7 @@ fn way_round(from: Vec2, to: Vec2, depth: Int) -> List<Vec2> {
   for land in islands.green_land {
     along = saturate((land.center - from).dot(to - from) / (to - from).length_squared())
     nearest = from.mix(to, along)
-    if land.inland(nearest) > -20 and 0 < along < 1 {
+    if land.smooth_inland(nearest) > -20 and 0 < along < 1 {
       corner = clear_of(land, nearest)
       return way_round(from, corner, depth - 1) + [corner] + way_round(corner, to, depth - 1)
     }

@@ -3,7 +3,7 @@ test "every course keeps a boat's width from all land, once it has left the pier
   if from == to { return }
   path = course(from, to)
   for pose in path.poses(20, path.length() - 20, 3) {
-    expect islands.all_land.all(land => land.inland(pose.at) < -12)
+    expect islands.all_land.all(land => land.smooth_inland(pose.at) < -12)
   }
 }
 

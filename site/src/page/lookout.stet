@@ -57,7 +57,7 @@ fn wanted_view() -> Camera {
 
 // The nearest boat, or else the island, at a place on the chart.
 pub fn subject_at(place: Vec2, ferries: [Ferry]) -> Subject? {
-  if coast.inland(place) > 0 and islands.port_at(place) is some(port) { return :pier(port) }
+  if coast.drawn_inland(place) > 0 and islands.port_at(place) is some(port) { return :pier(port) }
   gaps = ferries.map(ferry => (ferry.id, ferry.hull().distance_to(ferry.pose(), place)))
   if gaps.min_by(it => it.1) is some((id, gap)) and gap < near_miss { return :boat(id) }
 

@@ -49,7 +49,7 @@ test "a tap on an island's land picks the island, however close a boat is" (seed
   for ferry in seen.fleet.ferries {
     for _ in 0..100 {
       place = ferry.pose().place(F32(rng.float() - 0.5) * 60, F32(rng.float() - 0.5) * 40)
-      if coast.inland(place) > 0 and islands.port_at(place) is some(port) {
+      if coast.drawn_inland(place) > 0 and islands.port_at(place) is some(port) {
         expect subject_at(place, seen.fleet.ferries) == some(:pier(port))
       }
     }

@@ -4,8 +4,8 @@ import ../chart/path { Path }
 import ../rules/models { Model }
 import ../rules/ports { Port }
 import ../rules/rounds { Round }
-import ../world/ferry { Overlaps }
 import ../world/fleet { Fleet, any_round }
+import ../world/helm { Overlaps }
 import ../world/pier { Pier }
 import ../world/world { World }
 
@@ -21,7 +21,7 @@ fn farthest_inland(ferry: Ferry) -> F32 {
   // Far from the land, it's safe to look less often.
   var rim = Path.new(corners), along: F32 = 0, farthest: F32 = -999
   while along < rim.length() {
-    inland = coast.inland(rim.place_at(along))
+    inland = coast.drawn_inland(rim.place_at(along))
     farthest = max(farthest, inland)
     along += max(inland / -3, 0.5)
   }

@@ -39,7 +39,7 @@ pub fn survey() -> g.Texture {
       rockiness = smoothstep(-4, 4, bare - green)
       height = inland * 0.62 + hills * smoothstep(0, 22, inland) + coves * rockiness
       depth = -coast.merged(green, bare * 1.5) + banks * smoothstep(0, -45, inland) - coves
-      rgba(ground.inland(), height, rockiness, depth)
+      rgba(ground.drawn_inland(), height, rockiness, depth)
     })
   })
 }

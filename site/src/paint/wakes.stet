@@ -21,7 +21,7 @@ pub fn add(edit sketch: Shapes, ferry: Ferry) {
     age = behind / wake_length
     pose = voyage.course.pose_at(mark * spacing)
     opacity = strength * (1 - age) * (1 - age) * smoothstep(8, 24, mark * spacing)
-    shifted = Pose { at: pose.at + ferry.sidestep, heading: pose.heading }
+    shifted = Pose { at: pose.at + ferry.helm.sidestep, heading: pose.heading }
     churn = disc(
       shifted.place(0, (random(seed) - 0.5) * 6),
       1.2 + age * 3 + random(seed + 1) * 1.5,

@@ -1,6 +1,5 @@
 // One boat, as it goes from call to call.
-import shading { Vec2 }
-import ../chart/islands
+import shading
 import ../chart/path { Pose }
 import ../rules/deck { Deck }
 import ../rules/lane { Lane, Rider }
@@ -10,33 +9,32 @@ import ../rules/ports { Port }
 import ../rules/queue { Queue }
 import ../rules/rounds { Round }
 import ../rules/vehicles { Vehicle }
+import ./helm { Helm }
 import ./hull { Hull }
 import ./voyage { Voyage }
 
 part proofs/ferry
 
 const rolling_speed: F32 = 14
-const fastest_sidestep: F32 = 22
 
 // A boat that has been sold fades away while it's `leaving`.
 pub type Phase = sailing | unloading | loading | leaving
 
 // `route` is the number of the round that it works, or none if it's retiring. `voyage` is the
-// latest, which is over while the boat is at a pier. `sidestep` is how far it has left its course
-// to give way to other boats. `slack` is how far each lane's vehicles have yet to roll, to close up
-// away from the ramp.
+// latest, which is over while the boat is at a pier. Its `helm` takes it off that course, to keep
+// clear of other boats and the land. `slack` is how far each lane's vehicles have yet to roll, to
+// close up away from the ramp.
 pub type Ferry {
   pub readonly id: Int,
   pub readonly model: Model,
   pub readonly route: Int?,
   pub readonly deck: Deck,
   pub voyage: Voyage,
+  pub helm: Helm = Helm(),
   pub readonly slack: List<F32>,
   pub readonly phase: Phase = :sailing,
   pub readonly seconds_in_phase: F32 = 0,
   pub readonly opacity: F32 = 0,
-  pub readonly sidestep: Vec2 = Vec2.zero(),
-  seconds_crowded: F32 = 0,
 }
   // The deck that's loaded is that of the boat that's paid for and drawn.
   claim @deck.model == @model
@@ -65,10 +63,7 @@ pub fn Ferry.new(id: Int, model: Model, route: Int, from: Port, to: Port) -> Fer
 
 pub fn Ferry.hull(self) -> Hull { Hull.of(@model) }
 
-pub fn Ferry.pose(self) -> Pose {
-  on_course = @voyage.pose()
-  Pose { at: on_course.at + @sidestep, heading: on_course.heading }
-}
+pub fn Ferry.pose(self) -> Pose { @helm.pose(@voyage) }
 
 // The port that it's at, or else the one that it's sailing to.
 pub fn Ferry.port(self) -> Port {
@@ -123,9 +118,12 @@ pub fn Ferry.is_gone(self) -> Bool { @phase == :leaving and @opacity == 0 }
 pub fn Ferry.drift(edit self, others: [Pose], seconds: F32) {
   @seconds_in_phase += seconds
   @opacity = shading.saturate(@opacity + (if @phase == :leaving { -seconds } else { seconds }))
-  @give_way(others, seconds)
+  @helm.give_way(@voyage, @id, others, seconds)
   for edit slack in @slack { slack = max(slack - rolling_speed * seconds, 0) }
 }
+
+// This has to come after all else that moves or turns the boat.
+pub fn Ferry.keep_off_land(edit self) { @helm.keep_off_land(@voyage, @hull()) }
 
 // Plans a whole lap of the round, after any calls that it still owes to those aboard.
 pub fn Ferry.plan_calls(edit self, round: Round) {
@@ -151,53 +149,4 @@ pub fn Ferry.plan_calls(edit self, round: Round) {
 pub fn Ferry.cast_off(edit self) {
   @voyage = Voyage(@deck, @hull())
   @begin(:sailing)
-}
-
-// Edges away from boats that are too close, and otherwise comes back to its course. A boat that's
-// waiting for a berth is in no hurry to, so a crowd of them spreads out over the sound.
-fn Ferry.give_way(edit self, others: [Pose], seconds: F32) {
-  here = @pose().at
-  var velocity = if @voyage.is_held {
-    at_most(@sidestep * -0.3, 3) + toward_open_water(here)
-  } else {
-    @sidestep * -1
-  }
-
-  // Two that are waiting can pin each other between the shore and the end of their leeway. So each
-  // also edges round the other, first one way and then, if that doesn't free it, the other way.
-  is_crowded = @voyage.is_held and others.any(other => (here - other.at).length() < 33)
-  @seconds_crowded = if is_crowded { @seconds_crowded + seconds } else { 0 }
-  edging = shading.sin(@seconds_crowded) * 1.2
-  for other in others {
-    // Boats that were bought together can start at the very same place.
-    away = (here - other.at).normalize() else shading.direction(F32(@id))
-    urgency = shading.smoothstep(44, 16, (here - other.at).length()) * 50
-    velocity += (away - away.perpendicular() * edging) * urgency
-  }
-
-  // Close to a pier it has to hold its course, and the others give way.
-  leeway = max(min((@voyage.along - 26) * 2, (@voyage.to_go() - 26) * 0.9), 0)
-  @sidestep = at_most(@sidestep + at_most(velocity, fastest_sidestep) * seconds, leeway)
-}
-
-// This comes after all else that moves or turns a boat. One that's wedged goes back to its course,
-// which is clear all the way.
-pub fn Ferry.keep_off_land(edit self) {
-  @sidestep = if @hull().way_offshore(@pose()) is some(way) { @sidestep + way } else { Vec2.zero() }
-}
-
-// How fast a waiting boat backs away from the shore, and from the berths, which it mustn't be
-// crowded into.
-fn toward_open_water(place: Vec2) -> Vec2 {
-  var velocity = (islands.kept_offshore(place, 24) - place) * 2
-  for port in Port.all {
-    from_berth = place - islands.island(port).pier_head().place(15)
-    velocity += from_berth.normalize_or_zero() * (max(45 - from_berth.length(), 0) * 4)
-  }
-
-  velocity
-}
-
-fn at_most(vector: Vec2, length: F32) -> Vec2 {
-  vector.normalize_or_zero() * min(vector.length(), length)
 }

@@ -208,7 +208,7 @@ test "ten boats that crowd one pier all get their turn, one at a time, and none 
       harbor.fleet.ferries.filter(ferry => ferry.phase != :sailing and ferry.port() == :harebell)
     expect berthed.size <= 1
     for ferry in berthed { served.add(ferry.id) }
-    for ferry in harbor.fleet.ferries { expect islands.offshore(ferry.pose().at) > 8 }
+    for ferry in harbor.fleet.ferries { expect islands.smooth_offshore(ferry.pose().at) > 8 }
   }
 
   expect served.size == 10

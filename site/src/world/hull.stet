@@ -1,15 +1,10 @@
 // The measurements of a boat. A boat's pose is at the middle of its deck, and heads toward its bow.
 import shading { Vec2 }
-import ../chart/islands
 import ../chart/path { Pose }
 import ../rules/models { Model }
 
 pub const lane_width: F32 = 2.9
 pub const ramp_length: F32 = 3
-
-// A hull keeps this far from the land's smooth outline. That's more than the drawn coast ever juts
-// out, and less than a berth allows.
-const sea_room: F32 = 5
 
 // `length` and `beam` are those of the whole boat, whose middle is `ahead` of its deck's.
 pub data Hull { deck_length: F32, deck_width: F32, length: F32, beam: F32, ahead: F32 }
@@ -31,38 +26,6 @@ pub fn Hull.distance_to(self, boat: Pose, place: Vec2) -> F32 {
   offset = place - boat.place(@ahead)
   local = shading.vec2(offset.dot(boat.heading), offset.dot(boat.heading.perpendicular()))
   (local.abs() - shading.vec2(@length, @beam) / 2).max(Vec2.zero()).length()
-}
-
-// Places round that box and along its middle, too close together for a skerry to come between them.
-fn Hull.soundings(self, boat: Pose) -> List<Vec2> {
-  var places = List<Vec2>()
-  for along in -4..=4 {
-    for across in -2..=2 {
-      if along.abs() < 4 and across.abs() == 1 { continue }
-      places.push(boat.place(@ahead + @length * F32(along) / 8, @beam * F32(across) / 4))
-    }
-  }
-
-  places
-}
-
-// How far a boat has to be moved for the whole of it to be on the water. This is none if it's
-// wedged between pieces of land.
-pub fn Hull.way_offshore(self, boat: Pose) -> Vec2? {
-  var way = Vec2.zero()
-  for _ in 0..30 {
-    moved = Pose { at: boat.at + way, heading: boat.heading }
-    near =
-      islands.land_near(moved.place(@ahead), shading.vec2(@length, @beam).length() / 2 + sea_room)
-    if near.is_empty() { return way }
-    pushes =
-      @soundings(moved).flat_map(place => near.map(land => land.way_offshore(place, sea_room)))
-    push = pushes.max_by(it => it.length_squared()) else panic("there are soundings")
-    way += push
-    if push.length() < 0.05 { return way }
-  }
-
-  none
 }
 
 // How far the middle of a berthed boat is from the pier head.

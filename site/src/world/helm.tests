@@ -1,5 +1,8 @@
 import random { Rng }
 import ../chart/coast
+import ../rules/models { Model }
+import ../rules/rounds { Round }
+import ./ferry { Ferry }
 import ./fleet { Fleet }
 import ./pier { Pier }
 import ./world { World }
@@ -52,7 +55,7 @@ fn waiting_at(place: Vec2, id: Int, from: Port, to: Port) -> Ferry {
     ferry.voyage.step(0.1, if ferry.voyage.to_go() < 125 { 2 } else { 0 })
   }
 
-  ferry.sidestep = place - ferry.pose().at
+  ferry.helm.sidestep = place - ferry.pose().at
   ferry
 }
 
@@ -98,7 +101,7 @@ test "in any crowd, boats move smoothly, keep off the land, and never overlap fo
     overlaps.expect_to_be_brief(crowd.ferries)
     for i, ferry in crowd.ferries {
       expect (ferry.pose().at - before[i]).length() < 8
-      expect islands.offshore(ferry.pose().at) > 8
+      expect islands.smooth_offshore(ferry.pose().at) > 8
     }
   }
 }
@@ -112,14 +115,15 @@ test "wherever on the chart a boat is pushed, and however it's turned, it ends u
     var ferry = Ferry(1, Model.all[rng.below(4)], 1, ports[0], ports[1])
     for _ in 0..rng.below(100) { ferry.voyage.step(0.1, 0) }
     land = islands.all_land[rng.below(islands.all_land.size)]
-    ferry.sidestep = land.place(F32(rng.float()), F32(rng.float()) * 2) - ferry.pose().at
+    ferry.helm.sidestep = land.place(F32(rng.float()), F32(rng.float()) * 2) - ferry.pose().at
     ferry.keep_off_land()
 
     hull = ferry.hull()
     for _ in 0..40 {
       (along, across) = (F32(rng.below(21) - 10) / 20, F32(rng.below(7) - 3) / 6)
-      expect coast.inland(ferry.pose().place(hull.ahead + hull.length * along, hull.beam * across))
-        < 0
+      expect coast.drawn_inland(
+        ferry.pose().place(hull.ahead + hull.length * along, hull.beam * across)
+      ) < 0
     }
   }
 }
