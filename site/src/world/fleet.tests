@@ -1,8 +1,9 @@
-import random { Rng }
+import random
 import ../chart/islands
 import ../rules/loader { Verdict }
 import ../rules/vehicles { Kind, Vehicle }
 import ./line { Waiting }
+import ./orders { Habits, RoundStyle, give_some_order, random_model, random_round }
 
 type Harbor { fleet: Fleet, piers: List<Pier>, landed: List<(Int, Port)> = [] }
 
@@ -214,25 +215,13 @@ test "ten boats that crowd one pier all get their turn, one at a time, and none 
   expect served.size == 10
 }
 
-// With only four islands, a new round often shares some with the old one, and with the others.
-const inner: List<Port> = [:rowan, :gorse, :harebell, :samphire]
-
-fn some_round(edit rng: Rng) -> Round {
-  var ports = inner
-  rng.shuffle(edit ports)
-  ports.truncate(2 + rng.below(3))
-  Round(ports)
-}
-
-// Mostly redraws, with now and then a boat that's bought or sold.
-fn Harbor.give_some_order(edit self, edit rng: Rng) {
-  (number, model) = (1 + rng.below(3), Model.all[rng.below(4)])
-  match rng.below(8) {
-    0 => @fleet.start_round(some_round(edit rng), model)
-    1 => @fleet.add_boat(number, model)
-    2 => @fleet.retire(1 + rng.below(5))
-    else => @fleet.redraw(number, some_round(edit rng))
-  }
+// Mostly redraws, with now and then a boat that's bought or sold. With only four islands, a new
+// round often shares some with the old one, and with the others.
+const restless = Habits {
+  redraws: 5,
+  rounds: [1, 2, 3],
+  boats: [1, 2, 3, 4, 5],
+  style: RoundStyle { ports: [:rowan, :gorse, :harebell, :samphire], sizes: [2, 3, 4] },
 }
 
 // Two minutes in which the player gives an order every ten seconds, and a vehicle sets out every
@@ -240,13 +229,13 @@ fn Harbor.give_some_order(edit self, edit rng: Rng) {
 fn play_restlessly(seed: Int, watch: fn(Ferry, Ferry, Round?)) {
   var harbor = Harbor(9000), rng = random.new(seed)
   for _ in 0..3 {
-    harbor.fleet.start_round(some_round(edit rng), Model.all[rng.below(4)])
+    harbor.fleet.start_round(random_round(edit rng, restless.style), random_model(edit rng))
   }
 
   for tick in 1..=1200 {
-    if tick % 100 == 0 { harbor.give_some_order(edit rng) }
+    if tick % 100 == 0 { give_some_order(edit harbor.fleet, edit rng, restless) }
     if tick % 10 == 0 {
-      (trip, kind) = (some_round(edit rng), Kind.all[rng.below(5)])
+      (trip, kind) = (random_round(edit rng, restless.style), Kind.all[rng.below(5)])
       harbor.join(trip[0], tick, kind, trip[1])
     }
 
@@ -333,23 +322,19 @@ fn Harbor.expect_fair_loading(self, ferry: Ferry, before: [Waiting]) {
   }
 }
 
-pub fn any_round(edit rng: Rng) -> Round {
-  var ports: List<Port> = Port.all
-  rng.shuffle(edit ports)
-  ports.truncate([2, 2, 3, 3, 4, 5][rng.below(6)])
-  Round(ports)
-}
-
 test "all over the chart, each boat considers just those who are going its way" (seed: Int) {
   var harbor = Harbor(9000), rng = random.new(seed), loadings = 0
   for _ in 0..4 {
-    harbor.fleet.start_round(any_round(edit rng), Model.all[rng.below(4)])
+    harbor.fleet.start_round(random_round(edit rng), random_model(edit rng))
   }
 
   for tick in 1..=1200 {
-    if tick % 300 == 0 { harbor.fleet.redraw(1 + rng.below(4), any_round(edit rng)) }
+    if tick % 300 == 0 {
+      harbor.fleet.redraw(1 + rng.below(4), random_round(edit rng))
+    }
+
     if tick % 5 == 0 {
-      trip = any_round(edit rng)
+      trip = random_round(edit rng)
       harbor.join(trip[0], tick, Kind.all[rng.below(5)], trip[1])
     }
 
@@ -404,7 +389,7 @@ fn expect_to_match_ledger(coins: Size, orders: [Order]) {
   var harbor = Harbor(coins), rng = random.new(1)
   var ledger = Ledger { coins, rounds: List.filled(11, none) }
   for order in orders {
-    round = any_round(edit rng)
+    round = random_round(edit rng)
     ledger.follow(order, round)
     match order {
       :start(model) => harbor.fleet.start_round(round, model)

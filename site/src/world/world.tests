@@ -7,6 +7,7 @@ import ../rules/vehicles { Kind }
 import ./charters { offering, time_at, with_record }
 import ./ferry { Ferry }
 import ./offer { Party }
+import ./orders { Habits, RoundStyle, give_some_order }
 import ./sightings { Sighting }
 
 test "each boat calls at its round's ports in order, and no two share a berth" {
@@ -96,31 +97,17 @@ test "after her round is redrawn, Morag puts those from Rowan for Gorse ashore a
   expect from_rowan.map(rider => rider.port) == List.filled(5, Port.gorse)
 }
 
-type Few = Int where 1 <= it <= 4
-type Order = start(Set<Port>, Model) | add(Few, Model) | redraw(Few, Set<Port>) | retire(Few) | wait
-type Orders = List<Order> where it.size <= 8
-
-fn round_of(ports: Set<Port>) -> rounds.Round {
-  var listed = List<Port>()
-  for port in ports { listed.push(port) }
-  rounds.Round.of(listed) else [:gorse, :samphire]
-}
-
 test "whatever the player orders, nobody is lost, and every boat can still be emptied and sold" (
-  orders: Orders,
+  seed: Int,
 ) {
-  var world = World(4)
+  var world = World(4), rng = random.new(seed)
   world.tally = Tally { set_out: 600, arrived: 600 }
   world.fleet.earn(2000)
-  for order in orders {
+  style = RoundStyle { sizes: [2, 3, 4, 5, 6, 7] }
+  habits = Habits { rounds: [1, 2, 3, 4], boats: [1, 2, 3, 4], style }
+  for _ in 0..rng.below(9) {
     run(edit world, 9)
-    match order {
-      :start(ports, model) => world.start_round(round_of(ports), model)
-      :add(number, model) => world.add_boat(number, model)
-      :redraw(number, ports) => world.redraw(number, round_of(ports))
-      :retire(id) => world.retire(id)
-      :wait => {}
-    }
+    if rng.chance(0.8) { give_some_order(edit world.fleet, edit rng, habits) }
   }
 
   for id in 1..20 { world.retire(id) }
@@ -742,12 +729,9 @@ test "whatever the player orders, a party is never split, and nobody is lost whe
     world.accept_charter()
     expect_party_to_be_together(world)
     if rng.below(300) > 0 { continue }
-    round = round_of(Set.of(rng.sample(world.season().open_ports, 2 + rng.below(3))))
-    match rng.below(3) {
-      0 => world.start_round(round, Model.all[rng.below(4)])
-      1 => world.redraw(1 + rng.below(4), round)
-      else => world.retire(1 + rng.below(8))
-    }
+    style = RoundStyle { ports: world.season().open_ports, sizes: [2, 3, 4] }
+    habits = Habits { adds: 0, rounds: [1, 2, 3, 4], boats: [1, 2, 3, 4, 5, 6, 7, 8], style }
+    give_some_order(edit world.fleet, edit rng, habits)
   }
 
   expect not world.charters.outcomes.is_empty()
