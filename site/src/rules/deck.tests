@@ -1,4 +1,5 @@
-fn deck_bound_for(model: Model, onward: [Port]) -> Deck {
+// An empty boat at Rowan, which is going to make these calls.
+pub fn deck_bound_for(model: Model, onward: [Port]) -> Deck {
   var deck = Deck.new(model, :rowan)
   for port in onward { deck.add_call(port) }
   deck

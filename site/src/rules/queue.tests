@@ -1,16 +1,11 @@
 import random
+import ./deck { deck_bound_for }
 import ./loader { Verdict }
 import ./models { Model }
 import ./ports { Port }
 import ./vehicles { Kind }
 
 const direct: Connections = Map.of(Port.all, port => (port, port))
-
-fn deck_bound_for(model: Model, onward: [Port]) -> Deck {
-  var deck = Deck.new(model, :rowan)
-  for port in onward { deck.add_call(port) }
-  deck
-}
 
 // The vehicles are numbered from `first_id`.
 fn add(edit queue: Queue, first_id: Int, wanted: [(Kind, Port)]) {

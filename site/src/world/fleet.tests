@@ -2,6 +2,7 @@ import random
 import ../chart/islands
 import ../rules/loader { Verdict }
 import ../rules/vehicles { Kind, Vehicle }
+import ./helpers { Running, run_until }
 import ./line { Waiting }
 import ./orders { Habits, RoundStyle, give_some_order, random_model, random_round }
 
@@ -11,20 +12,13 @@ fn Harbor.new(coins: Size) -> Harbor {
   Harbor { fleet: Fleet(coins), piers: Port.all.map(port => Pier(port)) }
 }
 
-fn Harbor.step(edit self) {
-  @fleet.step(edit @piers, 0.1)
-  for edit pier in @piers {
-    for vehicle in pier.step(0.1) { @landed.push((vehicle.id, pier.port)) }
+Harbor is Running {
+  fn tick(edit self) {
+    @fleet.step(edit @piers, 0.1)
+    for edit pier in @piers {
+      for vehicle in pier.step(0.1) { @landed.push((vehicle.id, pier.port)) }
+    }
   }
-}
-
-fn Harbor.run_until(edit self, is_done: fn(Harbor) -> Bool) {
-  for _ in 0..3000 {
-    if is_done(self) { return }
-    @step()
-  }
-
-  panic("it didn't happen in five minutes")
 }
 
 // One Puffin, which has just taken on a car at Gorse for Rowan, two calls away.
@@ -32,7 +26,7 @@ fn with_a_car_aboard() -> Harbor {
   var harbor = Harbor(120)
   harbor.fleet.start_round([:rowan, :gorse, :harebell], :puffin)
   harbor.piers[Int(Port.gorse)].join(Vehicle { id: 1, kind: :car, destination: :rowan })
-  harbor.run_until(it => it.fleet.ferries[0].deck.riders().size == 1)
+  run_until(edit harbor, it => it.fleet.ferries[0].deck.riders().size == 1)
   harbor
 }
 
@@ -55,7 +49,7 @@ test "a retiring boat takes those aboard to their port, takes nobody else, and i
   harbor.piers[Int(Port.harebell)].join(Vehicle { id: 2, kind: :car, destination: :rowan })
   harbor.fleet.retire(1)
   expect harbor.fleet.routes.is_empty() and harbor.fleet.coins == 0
-  harbor.run_until(it => it.fleet.ferries.is_empty() and not it.landed.is_empty())
+  run_until(edit harbor, it => it.fleet.ferries.is_empty() and not it.landed.is_empty())
   expect harbor.landed == [(1, Port.rowan)] and harbor.fleet.coins == 120
   expect harbor.piers[Int(Port.harebell)].queue.vehicles.size == 1
 }
@@ -74,7 +68,7 @@ test "a boat whose round is redrawn keeps its promises, and then takes up the ne
   var harbor = with_a_car_aboard()
   harbor.piers[Int(Port.thrift)].join(Vehicle { id: 2, kind: :bus, destination: :heather })
   harbor.fleet.redraw(1, [:thrift, :heather])
-  harbor.run_until(it => it.landed.size == 2)
+  run_until(edit harbor, it => it.landed.size == 2)
   expect harbor.landed == [(1, Port.rowan), (2, Port.heather)]
 }
 
@@ -95,8 +89,8 @@ fn Harbor.bookings(self) -> List<(Int, Port)> {
 
 // Runs until the first boat has made its next call and cast off, and returns that call's port.
 fn Harbor.make_call(edit self) -> Port {
-  @run_until(it => it.fleet.ferries[0].phase != :sailing)
-  @run_until(it => it.fleet.ferries[0].phase == :sailing)
+  run_until(edit self, it => it.fleet.ferries[0].phase != :sailing)
+  run_until(edit self, it => it.fleet.ferries[0].phase == :sailing)
   @fleet.ferries[0].deck.port()
 }
 
@@ -108,8 +102,9 @@ fn sailing_with(model: Model, round: Round, aboard: [(Kind, Port)]) -> Harbor {
     harbor.join(round[round.size - 1], i + 1, kind, destination)
   }
 
-  harbor.run_until(
-    it => it.bookings().size == aboard.size and it.fleet.ferries[0].phase == :sailing
+  run_until(
+    edit harbor,
+    it => it.bookings().size == aboard.size and it.fleet.ferries[0].phase == :sailing,
   )
   harbor
 }
@@ -191,7 +186,7 @@ test "a boat that's being sold takes nobody on, even for an island that it's goi
   harbor.fleet.start_round([:gorse, :harebell], :puffin)
   harbor.fleet.retire(1)
   expect harbor.make_call() == :rowan and harbor.bookings() == [(1, Port.gorse)]
-  harbor.run_until(it => it.fleet.ferry(1) is none and not it.landed.is_empty())
+  run_until(edit harbor, it => it.fleet.ferry(1) is none and not it.landed.is_empty())
   expect harbor.landed == [(1, Port.gorse)] and harbor.fleet.coins == 880
   expect harbor.waiting_at(:rowan) == [(2, none)]
 }
@@ -240,7 +235,7 @@ fn play_restlessly(seed: Int, watch: fn(Ferry, Ferry, Round?)) {
     }
 
     ferries = harbor.fleet.ferries
-    harbor.step()
+    harbor.tick()
     for before in ferries {
       after = harbor.fleet.ferry(before.id) else continue
       watch(before, after, harbor.fleet.route(after.route).map(route => route.round))
@@ -282,7 +277,7 @@ test "a vehicle boards for a change of boats, however many calls away that is" {
   while harbor.make_call() != :heather {}
   harbor.join(:rowan, 1, :car, :yarrow)
   expect harbor.make_call() == :rowan and harbor.bookings() == [(1, long_round[calls_away - 1])]
-  harbor.run_until(it => not it.landed.is_empty())
+  run_until(edit harbor, it => not it.landed.is_empty())
   expect harbor.landed == [(1, long_round[calls_away - 1])]
 }
 
@@ -341,7 +336,7 @@ test "all over the chart, each boat considers just those who are going its way" 
     unloading = harbor.fleet.ferries
       .filter(ferry => ferry.phase == :unloading)
       .map(ferry => (ferry.id, harbor.piers[Int(ferry.port())].line.waiting))
-    harbor.step()
+    harbor.tick()
     for (id, line) in unloading {
       if harbor.fleet.ferry(id) is some(ferry) and ferry.phase == :loading {
         harbor.expect_fair_loading(ferry, line)
@@ -398,7 +393,7 @@ fn expect_to_match_ledger(coins: Size, orders: [Order]) {
       :sell(id) => harbor.fleet.retire(id)
     }
 
-    harbor.run_until(it => it.fleet.ferries.all(ferry => ferry.route is not none))
+    run_until(edit harbor, it => it.fleet.ferries.all(ferry => ferry.route is not none))
     expect harbor.fleet.coins == ledger.coins
     expect harbor.fleet.ferries.map(it => Boat {
       id: it.id,
