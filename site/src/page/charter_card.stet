@@ -36,12 +36,12 @@ pub view CharterCard() {
 
 view Terms(asked: Offer) {
   <div class="terms">
-    <strong>{asked.party.title}</strong>
-    <span>"{asked.party.fee} coins"</span>
+    <strong>{asked.occasion.title}</strong>
+    <span>"{asked.occasion.fee} coins"</span>
   </div>
   <Calls ports={[asked.from, asked.to]}/>
-  <p>{charter_report.makeup(asked.party)}</p>
-  <p>{charter_report.fit(asked.party)}</p>
+  <p>{charter_report.makeup(asked.occasion)}</p>
+  <p>{charter_report.fit(asked.occasion)}</p>
 }
 
 view Acceptance(asked: Offer) {

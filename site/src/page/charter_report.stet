@@ -1,19 +1,19 @@
 // What the panel says about charters.
 import ../world/calendar
 import ../world/charters { Charter, Charters }
-import ../world/offer { Party }
+import ../world/offer { Occasion }
 import ../world/world { Obstacle, World }
 import ./board
 import ./lookout { Subject }
 
 // Such as "Bus, three cars: 9, 4, 4, 4 m".
-pub fn makeup(party: Party) -> Text {
-  "{party.makeup}: {offer.kinds_of(party).map(kind => "{kind.meters}").join(", ")} m"
+pub fn makeup(occasion: Occasion) -> Text {
+  "{occasion.makeup}: {offer.kinds_of(occasion).map(kind => "{kind.meters}").join(", ")} m"
 }
 
 // Such as "Fits an empty Selkie or Narwhal."
-pub fn fit(party: Party) -> Text {
-  names = party.models().map(model => model.title)
+pub fn fit(occasion: Occasion) -> Text {
+  names = occasion.models().map(model => model.title)
   last = names.size - 1
   "Fits an empty {names[..last].join(", ")} or {names[last]}."
 }

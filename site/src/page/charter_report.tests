@@ -12,7 +12,7 @@ expect pennant(with_record([true; 6])) == "Keep 7 to win the Islands' Pennant."
 expect pennant(with_record([true; 8])) == "The Islands' Pennant was won on Day 7."
 
 test "the time left runs down from twelve hours to none" {
-  asked = Offer { day: 1, party: :wedding, from: :harebell, to: :rowan }
+  asked = Offer { day: 1, occasion: :wedding, from: :harebell, to: :rowan }
   charter = Charter { offer: asked, vehicles: [], due: 170 }
   expect [70.0, 119.3, 170.0].map(now => time_left(charter, now))
     == ["12 h 00 min left", "6 h 05 min left", "0 h 00 min left"]

@@ -52,7 +52,7 @@ pub fn Newsdesk.charter_headlines(edit self, record: Charters) -> List<Text> {
   }
 
   if record.offer() is some(asked) and asked.day > @offer_day {
-    found.push("A new charter is on offer: a {describe(asked)}, for {asked.party.fee} coins.")
+    found.push("A new charter is on offer: a {describe(asked)}, for {asked.occasion.fee} coins.")
     @offer_day = asked.day
   }
 
@@ -62,12 +62,12 @@ pub fn Newsdesk.charter_headlines(edit self, record: Charters) -> List<Text> {
 fn tell_of(outcome: Outcome) -> Text {
   asked = outcome.charter.offer
   if outcome.is_kept {
-    "Charter kept: the {describe(asked)} arrived in time, and paid {asked.party.fee} coins."
+    "Charter kept: the {describe(asked)} arrived in time, and paid {asked.occasion.fee} coins."
   } else {
     "Charter missed: time is up for the {describe(asked)}, so there's no fee."
   }
 }
 
 fn describe(asked: Offer) -> Text {
-  "{asked.party.title.lower_ascii()} from {asked.from.title} to {asked.to.title}"
+  "{asked.occasion.title.lower_ascii()} from {asked.from.title} to {asked.to.title}"
 }

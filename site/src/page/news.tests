@@ -27,7 +27,7 @@ test "each new offer is announced once, even if it's the same as the last" {
   var desk = Newsdesk(season(1, 9))
   expect desk.charter_headlines(Charters(1)).is_empty()
   for day in 2..=3 {
-    record = offering(Charters(1), Offer { day, party: :road_gang, from: :gorse, to: :rowan })
+    record = offering(Charters(1), Offer { day, occasion: :road_gang, from: :gorse, to: :rowan })
     expect desk.charter_headlines(record)
       == ["A new charter is on offer: a road gang from Gorse to Rowan, for 200 coins."]
     expect desk.charter_headlines(record).is_empty()

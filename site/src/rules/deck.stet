@@ -62,7 +62,7 @@ pub spec fn Deck.places_of(self, vehicle: Vehicle) -> Int {
 }
 
 // Whether someone aboard is waiting for the call at this place in the itinerary, or a later one.
-pub spec fn Deck.is_owed(self, stop: Int) -> Bool {
+pub spec fn Deck.owes_call(self, stop: Int) -> Bool {
   @lanes.any(lane => lane.riders.any(rider => rider.call >= @call + stop))
 }
 
@@ -71,7 +71,7 @@ pub fn Deck.drop_spare_calls(edit self) {
   claim identical(self, Deck { ..old self, itinerary: @itinerary })
   claim @port() == old @port()
   claim @itinerary == (old @itinerary)[..@itinerary.size]
-  claim @itinerary.size == 1 or @is_owed(@itinerary.size - 1)
+  claim @itinerary.size == 1 or @owes_call(@itinerary.size - 1)
 
   var last_promised = @call
   for lane in @lanes {

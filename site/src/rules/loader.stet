@@ -47,7 +47,7 @@ spec fn can_take(deck: Deck, ahead: [Decision], lane: Int, rider: Rider) -> Bool
 
 // A rider boards if any of the first `lane_count` lanes can take them. If none can, the reason is
 // true.
-spec fn is_owed(
+spec fn is_right_verdict(
   verdict: Verdict,
   rider: Rider,
   ahead: [Decision],
@@ -73,7 +73,7 @@ pub spec fn is_fair(
   connections: Connections,
 ) -> Bool {
   rider = booking(deck, connections, decision.vehicle) else return decision.verdict is :not_this_way
-  is_owed(decision.verdict, rider, ahead, deck, deck.lanes.size)
+  is_right_verdict(decision.verdict, rider, ahead, deck, deck.lanes.size)
 }
 
 // Whether a party's vehicles could be given these lanes by length alone, beside those who are
@@ -125,11 +125,11 @@ pub spec fn is_fair_to_party(
 pub spec fn is_fair_to_all(
   decisions: [Decision],
   queue: [Vehicle],
-  party: Span,
+  span: Span,
   deck: Deck,
   connections: Connections,
 ) -> Bool {
-  (start, end) = (party.start, party.end)
+  (start, end) = (span.start, span.end)
   decisions.map(decision => decision.vehicle) == queue
     and end <= queue.size
     and is_fair_to_party(
@@ -140,7 +140,7 @@ pub spec fn is_fair_to_all(
       connections,
     )
     and every i, decision in decisions {
-      if decision.is_boarding() or not party.covers(i) {
+      if decision.is_boarding() or not span.covers(i) {
         is_fair(decision, decisions[..i], deck, connections)
       }
     }
@@ -168,10 +168,10 @@ spec fn is_overtaken(earlier: Decision, later: Decision) -> Bool {
 
 // Whether nobody who's on their own watches a vehicle from behind them sail, if it's going the same
 // way and is no shorter.
-pub spec fn has_no_overtaking(decisions: [Decision], party: Span) -> Bool {
+pub spec fn has_no_overtaking(decisions: [Decision], span: Span) -> Bool {
   every later in 0..decisions.size {
     every earlier in 0..later {
-      party.covers(earlier) or not is_overtaken(decisions[earlier], decisions[later])
+      span.covers(earlier) or not is_overtaken(decisions[earlier], decisions[later])
     }
   }
 }
@@ -198,29 +198,27 @@ pub spec fn can_be_parked(decisions: [Decision], deck: Deck) -> Bool {
 pub fn decide(
   deck: Deck,
   queue: [Vehicle],
-  party: Span,
+  span: Span,
   connections: Connections,
 ) -> List<Decision> {
-  proved require party.end <= queue.size and is_one_trip(queue[party.start..party.end])
-  claim is_fair_to_all(result, queue, party, deck, connections)
+  proved require span.end <= queue.size and is_one_trip(queue[span.start..span.end])
+  claim is_fair_to_all(result, queue, span, deck, connections)
   claim every decision in result { is_directed(decision, deck.itinerary[1..], connections) }
   claim can_be_parked(result, deck)
-  claim has_no_overtaking(result, party) by {
-    nobody_is_overtaken(result, party, deck, connections)
-  }
+  claim has_no_overtaking(result, span) by { nobody_is_overtaken(result, span, deck, connections) }
 
   // Even the choice of lane is made without looking at those behind.
   claim every i in 0..result.size {
-    party.covers(i) or result[i].verdict == consider(deck, result[..i], queue[i], connections)
+    span.covers(i) or result[i].verdict == consider(deck, result[..i], queue[i], connections)
   }
 
-  claim result[party.start..party.end]
-    == consider_party(deck, result[..party.start], queue[party.start..party.end], connections)
+  claim result[span.start..span.end]
+    == consider_party(deck, result[..span.start], queue[span.start..span.end], connections)
 
   var decisions = List<Decision>()
-  consider_each(edit decisions, deck, queue[..party.start], connections)
-  decisions.append(consider_party(deck, decisions, queue[party.start..party.end], connections))
-  consider_each(edit decisions, deck, queue[party.end..], connections)
+  consider_each(edit decisions, deck, queue[..span.start], connections)
+  decisions.append(consider_party(deck, decisions, queue[span.start..span.end], connections))
+  consider_each(edit decisions, deck, queue[span.end..], connections)
   decisions
 }
 
@@ -263,7 +261,7 @@ fn consider(deck: Deck, ahead: [Decision], vehicle: Vehicle, connections: Connec
 
 // Of the lanes that can take the rider, this prefers the least mixed, and then the tightest fit.
 fn find_lane(deck: Deck, ahead: [Decision], rider: Rider) -> Verdict {
-  claim is_owed(result, rider, ahead, deck, deck.lanes.size)
+  claim is_right_verdict(result, rider, ahead, deck, deck.lanes.size)
 
   var verdict = Verdict.no_room, best = (0, 0)
   for i, lane in deck.lanes {

@@ -17,15 +17,15 @@ spec fn without(all: [Vehicle], left_out: [Vehicle]) -> [Vehicle] {
   all.filter(it => not left_out.has(it))
 }
 
-// The front of the queue comes first. `party` is where those stand who sail together or not at all,
-// and is empty if there are none. `left_behind` has those in the queue whom a boat that was going
-// their way has refused. `joined` is everyone who has ever joined the back, in order, and
+// The front of the queue comes first. `party_span` has the places of those who sail together or not
+// at all, and is empty if there are none. `left_behind` has those in the queue whom a boat that was
+// going their way has refused. `joined` is everyone who has ever joined the back, in order, and
 // `waved_up` is everyone who has joined with a party. Only proofs have those two, and the code that
 // holds a queue claims never to rewrite them, so it can't build another queue in a different order
 // and put that in this one's place.
 pub type Queue {
   pub readonly vehicles: List<Vehicle> = [],
-  pub readonly party: Span = Span {},
+  pub readonly party_span: Span = Span {},
   pub readonly left_behind: List<Vehicle> = [],
   pub readonly joined: ProofOnly<List<Vehicle>> = proof_only([]),
   pub readonly waved_up: ProofOnly<List<Vehicle>> = proof_only([]),
@@ -35,7 +35,8 @@ pub type Queue {
   claim every method { @continues(old self) }
   // Whoever is left behind stays ahead of everyone who comes later, even a party.
   claim every method except [load] { @respects_those_left(old self) }
-  claim @party.end <= @vehicles.size and is_one_trip(@vehicles[@party.start..@party.end])
+  claim @party_span.end <= @vehicles.size
+    and is_one_trip(@vehicles[@party_span.start..@party_span.end])
 
 // Whether all who had joined an earlier queue have joined this one, before anyone else did.
 pub spec fn Queue.continues(self, earlier: Queue) -> Bool {
@@ -57,24 +58,23 @@ pub spec fn Queue.respects_those_left(self, earlier: Queue) -> Bool {
 pub spec fn Queue.places_of(self, vehicle: Vehicle) -> Int { @vehicles.count(it => it == vehicle) }
 
 // Those who take one turn between them, and whether a vehicle is waiting for a turn of its own.
-pub spec fn Queue.together(self) -> [Vehicle] { @vehicles[@party.start..@party.end] }
+pub spec fn Queue.party(self) -> [Vehicle] { @vehicles[@party_span.start..@party_span.end] }
 
 pub spec fn Queue.has_alone(self, vehicle: Vehicle) -> Bool {
-  @vehicles[..@party.start].has(vehicle) or @vehicles[@party.end..].has(vehicle)
+  @vehicles[..@party_span.start].has(vehicle) or @vehicles[@party_span.end..].has(vehicle)
 }
 
 // Whether either none of this party is in the queue, or it's all there and takes one turn. Nobody
 // else has to share a turn.
 pub spec fn Queue.keeps_together(self, party: [Vehicle]) -> Bool {
-  (@together().is_empty() or @together() == party)
-    and every vehicle in party { not @has_alone(vehicle) }
+  (@party().is_empty() or @party() == party) and every vehicle in party { not @has_alone(vehicle) }
 }
 
 // Whether this is what's left of an earlier queue, whose party has either all gone or all stayed.
 pub spec fn Queue.is_left_of(self, before: Queue) -> Bool {
   @joined == before.joined
     and @waved_up == before.waved_up
-    and (@together().is_empty() or @together() == before.together())
+    and (@party().is_empty() or @party() == before.party())
     and every vehicle: Vehicle {
       if @has_alone(vehicle) { before.has_alone(vehicle) }
     }
@@ -93,7 +93,7 @@ pub fn Queue.first_open_place(self) -> Size {
 
 pub fn Queue.join(edit self, vehicle: Vehicle) {
   claim @vehicles == old @vehicles + [vehicle] and @joined == old @joined + [vehicle]
-  claim @together() == old @together()
+  claim @party() == old @party()
   claim every other: Vehicle {
     @has_alone(other) == (old @has_alone(other) or other == vehicle)
   }
@@ -105,7 +105,7 @@ pub fn Queue.join(edit self, vehicle: Vehicle) {
 // Whether this is an earlier queue with a party put in, whole and in order, as far forward as it
 // can be without passing anyone who was left behind.
 pub spec fn Queue.has_waved_up(self, party: [Vehicle], before: Queue) -> Bool {
-  place = @party.start
+  place = @party_span.start
   place <= before.vehicles.size
     and @vehicles == before.vehicles[..place] + party + before.vehicles[place..]
     and (every passed in before.vehicles[place..] { not before.left_behind.has(passed) })
@@ -113,29 +113,29 @@ pub spec fn Queue.has_waved_up(self, party: [Vehicle], before: Queue) -> Bool {
 }
 
 // A party is waved up the queue as it joins.
-pub fn Queue.join_together(edit self, party: [Vehicle]) {
+pub fn Queue.wave_up(edit self, party: [Vehicle]) {
   proved require is_one_trip(party)
   claim @has_waved_up(party, old self)
   claim every other: Vehicle {
     @places_of(other) == old @places_of(other) + party.count(it => it == other)
   }
 
-  claim @together() == party
+  claim @party() == party
   claim every other: Vehicle { @has_alone(other) == (old @vehicles).has(other) }
 
   start = @first_open_place()
   proof others_keep_order(@vehicles, @waved_up, party, @joined)
   proof same_others(@vehicles, start, party, @waved_up + party)
   @vehicles = @vehicles[..start] + party + @vehicles[start..]
-  @party = Span { start, end: start + party.size }
+  @party_span = Span { start, end: start + party.size }
   @waved_up = proof_only(@waved_up + party)
 }
 
 // A party's vehicles keep their places, and take their turns singly from now on.
 pub fn Queue.disband(edit self) {
-  claim identical(self, Queue { ..old self, party: Span {} })
+  claim identical(self, Queue { ..old self, party_span: Span {} })
 
-  @party = Span {}
+  @party_span = Span {}
 }
 
 spec fn those_left(decisions: [Decision]) -> [Vehicle] {
@@ -176,7 +176,7 @@ pub spec fn Queue.is_loaded(
   connections: Connections,
   decisions: [Decision],
 ) -> Bool {
-  loader.is_fair_to_all(decisions, before.vehicles, before.party, deck_before, connections)
+  loader.is_fair_to_all(decisions, before.vehicles, before.party_span, deck_before, connections)
     and (every decision in decisions {
       loader.is_directed(decision, deck_before.itinerary[1..], connections)
     })
@@ -191,13 +191,13 @@ pub fn Queue.load(edit self, edit deck: Deck, connections: Connections) -> List<
   claim @is_loaded(old self, deck, old deck, connections, result)
 
   // That was the rule, and these are the harms that it must never do. Nobody is unfairly overtaken.
-  claim loader.has_no_overtaking(result, old @party)
+  claim loader.has_no_overtaking(result, old @party_span)
 
   // A party is never split. Either it's all on deck, or it's all still waiting for its one turn.
-  claim if @together().is_empty() {
-    every vehicle in old @together() { deck.carries(vehicle) }
+  claim if @party().is_empty() {
+    every vehicle in old @party() { deck.carries(vehicle) }
   } else {
-    @together() == old @together()
+    @party() == old @party()
   }
 
   // Nobody is lost between the queue and the deck, and nobody is in both.
@@ -208,14 +208,14 @@ pub fn Queue.load(edit self, edit deck: Deck, connections: Connections) -> List<
     all_sail_or_stay(result, deck.lanes.size, vehicle)
   }
 
-  decisions = loader.decide(deck, @vehicles, @party, connections)
+  decisions = loader.decide(deck, @vehicles, @party_span, connections)
   park_boarders(edit deck, decisions)
   proof those_left_keep_order(decisions, @waved_up, @joined)
-  proof party_is_left_whole(decisions, @vehicles, @party)
+  proof party_is_left_whole(decisions, @vehicles, @party_span)
   @vehicles = decisions.filter(it => not it.is_boarding()).map(it => it.vehicle)
-  @party = Span {
-    start: count_left(decisions[..@party.start]),
-    end: count_left(decisions[..@party.end]),
+  @party_span = Span {
+    start: count_left(decisions[..@party_span.start]),
+    end: count_left(decisions[..@party_span.end]),
   }
 
   @left_behind = still_left(decisions, @left_behind)

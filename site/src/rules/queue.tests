@@ -215,7 +215,7 @@ const road_gang: List<Kind> = [:truck, :truck, :truck, :truck]
 
 // A party's vehicles are numbered from 101.
 fn add_party(edit queue: Queue, kinds: [Kind], destination: Port) {
-  queue.join_together(List.filled_by(kinds.size, k => Vehicle {
+  queue.wave_up(List.filled_by(kinds.size, k => Vehicle {
     id: 101 + k,
     kind: kinds[k],
     destination,
@@ -377,7 +377,7 @@ test "call after call, a party sails just when there's a way, and changes nothin
       empties_in_a_lap(if is_bow_in { [port] + ports } else { ports + [port] }, model, call)
     })
 
-    owed = if has_some_way(kinds, free, is_open) {
+    expected = if has_some_way(kinds, free, is_open) {
       "sails"
     } else if has_some_way(kinds, free, free.map(_ => true)) {
       "×"
@@ -389,7 +389,7 @@ test "call after call, a party sails just when there's a way, and changes nothin
     decisions = queue.load(edit deck, direct)
     expect decisions[..ahead.size] == ahead
     for verdict in verdicts(decisions[ahead.size..]) {
-      expect owed == match verdict {
+      expect expected == match verdict {
         :board(_, _) => "sails"
         :would_trap => "×"
         :no_room => "−"
@@ -397,7 +397,7 @@ test "call after call, a party sails just when there's a way, and changes nothin
       }
     }
 
-    seen.add(owed)
+    seen.add(expected)
     deck.add_call(round[call % 4])
     _ = deck.arrive()
   }

@@ -3,7 +3,7 @@ import random { Rng }
 import ../rules/ports { Port }
 import ../rules/vehicles { Vehicle, is_one_trip }
 import ./calendar { Date }
-import ./offer { Offer, Party }
+import ./offer { Occasion, Offer }
 
 const offer_hour = 6
 const hours_allowed = 12.0
@@ -53,7 +53,7 @@ pub type Charters {
 
 // The first day's offer is always the same.
 pub fn Charters.new(seed: Int) -> Charters {
-  wedding = Offer { day: 1, party: :wedding, from: :harebell, to: :rowan }
+  wedding = Offer { day: 1, occasion: :wedding, from: :harebell, to: :rowan }
   Charters { stage: :offered(wedding), rng: random.stream(seed, 1) }
 }
 
@@ -76,7 +76,7 @@ pub fn Charters.pennant_day(self) -> Int? {
 }
 
 pub spec fn Charters.fees(self) -> Int {
-  @outcomes.sum(outcome => if outcome.is_kept { outcome.charter.offer.party.fee } else { 0 })
+  @outcomes.sum(outcome => if outcome.is_kept { outcome.charter.offer.occasion.fee } else { 0 })
 }
 
 // Makes the day's offer, if it's time to. A day on which a charter is under way then has none.
@@ -84,9 +84,9 @@ pub fn Charters.renew(edit self, date: Date, open: [Port]) {
   if date.day <= @last_morning or date.hour < offer_hour { return }
   @last_morning = date.day
   if @stage is :under_way(_) { return }
-  party = Party.all[@rng.below(Party.all.size)]
+  occasion = Occasion.all[@rng.below(Occasion.all.size)]
   [from, to] = @rng.sample(open, 2) else panic("several piers are always open")
-  @stage = :offered(Offer { day: date.day, party, from, to })
+  @stage = :offered(Offer { day: date.day, occasion, from, to })
 }
 
 // Starts the clock for the party that's on offer, which has set out in these vehicles.

@@ -3,7 +3,7 @@ const open: List<Port> = [:rowan, :gorse, :harebell, :samphire, :thrift]
 test "the opening offer stands until 06:00 on Day 2, and each one after it for a day" {
   var charters = Charters(1)
   wedding = charters.offer()
-  expect wedding == Offer { day: 1, party: :wedding, from: :harebell, to: :rowan }
+  expect wedding == Offer { day: 1, occasion: :wedding, from: :harebell, to: :rowan }
   for date in [Date { day: 1, hour: 6 }, Date { day: 1, hour: 23 }, Date { day: 2, hour: 5.99 }] {
     charters.renew(date, open)
     expect charters.offer() == wedding
@@ -17,16 +17,16 @@ test "the opening offer stands until 06:00 on Day 2, and each one after it for a
 }
 
 test "any party may be offered, between any two open piers and no others" {
-  var charters = Charters(1), parties = Set<Party>(), trips = Set<(Port, Port)>()
+  var charters = Charters(1), occasions = Set<Occasion>(), trips = Set<(Port, Port)>()
   for day in 2..400 {
     charters.renew(Date { day, hour: 6 }, open)
     offered = charters.offer() else panic("nothing is on offer")
     expect offered.from != offered.to and open.has(offered.from) and open.has(offered.to)
-    parties.add(offered.party)
+    occasions.add(offered.occasion)
     trips.add((offered.from, offered.to))
   }
 
-  expect (parties.size, trips.size) == (4, 20)
+  expect (occasions.size, trips.size) == (4, 20)
 }
 
 // The world's time at an hour of a day.

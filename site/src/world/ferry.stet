@@ -133,7 +133,7 @@ pub fn Ferry.plan_calls(edit self, round: Round) {
   // It makes no call off the round, except on the way to put ashore someone who's aboard already.
   claim every stop in 1..@deck.itinerary.size {
     round.has(@deck.itinerary[stop])
-      or (old @deck.is_owed(stop) and @deck.itinerary[stop] == (old @deck.itinerary)[stop])
+      or (old @deck.owes_call(stop) and @deck.itinerary[stop] == (old @deck.itinerary)[stop])
   }
 
   @deck.drop_spare_calls()

@@ -1,7 +1,7 @@
 import random
 import ../rules/ports { Port }
 import ../rules/vehicles { Kind }
-import ./offer { Party }
+import ./offer { Occasion }
 
 test "vehicles come to rest nose to tail at the pier, and never overlap on the way" (
   kinds: List<Kind>,
@@ -34,8 +34,8 @@ fn Line.add(edit self, kind: Kind) {
   @join(Vehicle { id: @waiting.size, kind, destination: :gorse })
 }
 
-fn Line.add_party(edit self, party: Party, place: Size) {
-  for k, kind in offer.kinds_of(party) {
+fn Line.add_party(edit self, occasion: Occasion, place: Size) {
+  for k, kind in offer.kinds_of(occasion) {
     @wave_up(Vehicle { id: @waiting.size, kind, destination: :gorse }, place + k)
   }
 }
@@ -71,7 +71,7 @@ test "a party drives past on the other side of the road, and hits nobody on the 
   var line = Line(islands.island(each(Port.rowan, Port.gorse))), was_abreast = false
   for _ in 0..each(8, 30, 60) { line.add(:car) }
   line.run(each(F32(1), F32(30)))
-  line.add_party(each(Party.all), each(Size(0), Size(3)))
+  line.add_party(each(Occasion.all), each(Size(0), Size(3)))
   step = each(F32(0.1), F32(0.02))
   for _ in 0..(30 / step).round().to_int_clamped() {
     line.run(step, step)
@@ -103,7 +103,7 @@ test "however parties and others come on each other's heels, all settle nose to 
   for _ in 0..8 {
     for _ in 0..rng.below(6) { line.add(Kind.all[rng.below(5)]) }
     if rng.chance(0.5) {
-      line.add_party(Party.all[rng.below(4)], Size(rng.below(line.waiting.size + 1)))
+      line.add_party(Occasion.all[rng.below(4)], Size(rng.below(line.waiting.size + 1)))
     }
 
     line.run(F32(rng.below(70)) / 10)

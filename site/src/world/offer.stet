@@ -1,29 +1,29 @@
-// The parties that ask to charter a passage.
+// What a charter can be for. Its occasion sets the fee, and the kinds of vehicle in its party.
 import ../rules/models { Model }
 import ../rules/packing
 import ../rules/ports { Port }
 import ../rules/vehicles { Kind }
 
-pub table Party | title: Str   | makeup: Str                    | fee: Size {
-  wedding       | "Wedding"    | "Bus, three cars"              | 80
-  sheep_sale    | "Sheep sale" | "Three trucks"                 | 120
-  funfair       | "Funfair"    | "Two trucks, two campers, van" | 160
-  road_gang     | "Road gang"  | "Four trucks"                  | 200
+pub table Occasion | title: Str   | makeup: Str                    | fee: Size {
+  wedding          | "Wedding"    | "Bus, three cars"              | 80
+  sheep_sale       | "Sheep sale" | "Three trucks"                 | 120
+  funfair          | "Funfair"    | "Two trucks, two campers, van" | 160
+  road_gang        | "Road gang"  | "Four trucks"                  | 200
 }
 
-pub table kinds_of(party: Party) -> List<Kind> {
+pub table kinds_of(occasion: Occasion) -> List<Kind> {
   :wedding    => [:bus, :car, :car, :car]
   :sheep_sale => [:truck, :truck, :truck]
   :funfair    => [:truck, :truck, :camper, :camper, :van]
   :road_gang  => [:truck, :truck, :truck, :truck]
 }
 
-// The models that could take the whole party when they're empty.
-pub fn Party.models(self) -> List<Model> {
+// The models that could take the occasion's whole party when they're empty.
+pub fn Occasion.models(self) -> List<Model> {
   Model.all.filter(model => {
     packing.can_pack(kinds_of(self), models.lane_lengths(model).map(length => Size(length)))
   })
 }
 
 // There's at most one offer on any `day`.
-pub data Offer { day: Int, party: Party, from: Port, to: Port }
+pub data Offer { day: Int, occasion: Occasion, from: Port, to: Port }

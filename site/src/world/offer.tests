@@ -1,5 +1,5 @@
 test "every model could take every party when empty, except that a road gang needs four lanes" {
-  party = each(Party.all)
-  able: List<Model> = if party == :road_gang { [:selkie, :narwhal] } else { Model.all }
-  expect party.models() == able
+  occasion = each(Occasion.all)
+  able: List<Model> = if occasion == :road_gang { [:selkie, :narwhal] } else { Model.all }
+  expect occasion.models() == able
 }

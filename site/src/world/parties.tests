@@ -6,7 +6,7 @@ import ../rules/ports { Port }
 import ../rules/vehicles { Kind, Vehicle }
 import ./ferry { Ferry }
 import ./helpers { jam, travelers, try_trucks }
-import ./offer { Party }
+import ./offer { Occasion }
 import ./orders { Habits, RoundStyle, give_some_order }
 import ./pier { Pier }
 import ./sightings { Sighting }
@@ -20,8 +20,8 @@ fn send(edit world: World, count: Int, kind: Kind, from: Port, to: Port) -> List
   sent
 }
 
-fn accept(edit world: World, party: Party, from: Port, to: Port) -> List<Vehicle> {
-  put_on_offer(edit world, party, from, to)
+fn accept(edit world: World, occasion: Occasion, from: Port, to: Port) -> List<Vehicle> {
+  put_on_offer(edit world, occasion, from, to)
   expect world.accept_charter()
   world.charters.party()
 }
@@ -173,8 +173,9 @@ test "only a party that's joining passes anyone, and never one who wears a badge
     for i, pier in world.piers {
       if pier.queue.vehicles == before[i].queue.vehicles { continue }
       expect_fair_passing(pier, before[i], world.charters.party())
-      span = pier.queue.party
-      if span.start == span.end or before[i].queue.party.start < before[i].queue.party.end {
+      span = pier.queue.party_span
+      if span.start == span.end
+          or before[i].queue.party_span.start < before[i].queue.party_span.end {
         continue
       }
 

@@ -33,9 +33,7 @@ pub type Pier {
     if waiting.is_called() { @boarding.any(trip => trip.vehicle == waiting.vehicle) }
   }
   // The queue only changes when newcomers join it, a party is disbanded, or a boat is loaded.
-  claim every method except [join, join_together, gather, disband, load] {
-    identical(@queue, old @queue)
-  }
+  claim every method except [join, wave_up, gather, disband, load] { identical(@queue, old @queue) }
   claim every method except [load] { @queue.respects_those_left(old @queue) }
   // Those who have been called aboard carry on, whoever joins the queue.
   claim every method except [load, step] { identical(@boarding, old @boarding) }
@@ -90,14 +88,14 @@ pub fn Pier.join(edit self, vehicle: Vehicle) {
   @line.join(vehicle)
 }
 
-pub fn Pier.join_together(edit self, party: [Vehicle]) {
+pub fn Pier.wave_up(edit self, party: [Vehicle]) {
   proved require is_one_trip(party)
   claim @queue.has_waved_up(party, old @queue) and @queue.continues(old @queue)
   claim every other: Vehicle {
     @places_of(other) == old @places_of(other) + party.count(it => it == other)
   }
 
-  claim @queue.together() == party
+  claim @queue.party() == party
   claim every other: Vehicle { @queue.has_alone(other) == (old @queue.vehicles).has(other) }
 
   place = @queue.first_open_place()
@@ -110,7 +108,7 @@ pub fn Pier.join_together(edit self, party: [Vehicle]) {
     @line.wave_up(vehicle, place + k)
   }
 
-  @queue.join_together(party)
+  @queue.wave_up(party)
 }
 
 // One of a party has reached the village, where it waits for the rest. A party's ids are in order.
@@ -128,7 +126,7 @@ pub fn Pier.gather(edit self, vehicle: Vehicle, party: [Vehicle], is_in_time: Bo
   @in_village.sort_by(it => it.id)
   if is_in_time and @in_village == party {
     @in_village.clear()
-    @join_together(party)
+    @wave_up(party)
   }
 }
 
@@ -275,7 +273,7 @@ fn drive_up(edit landing: List<Trip>, seconds: F32) -> List<Vehicle> {
 
   for edit leaving in landing { leaving.along += road_speed * seconds }
   proof each_is_home_or_on_the_way(old landing, landing)
-  in_village = landing.filter(it => it.is_over()).map(it => it.vehicle)
+  finished = landing.filter(it => it.is_over()).map(it => it.vehicle)
   landing.retain(it => not it.is_over())
-  in_village
+  finished
 }

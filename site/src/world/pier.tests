@@ -89,7 +89,7 @@ test "a party that comes while others are boarding waits for them, and nobody ba
 
   for _ in 0..200 { _ = pier.step(0.1) }
   pier.load(edit ferry, Connections())
-  pier.join_together(trucks)
+  pier.wave_up(trucks)
   expect pier.ids() == [11, 12, 13, 14, 1, 3, 5, 7]
   first = pier.line.waiting[4]
   while pier.line.waiting.any(it => it.is_called()) {

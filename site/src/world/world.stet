@@ -140,7 +140,7 @@ pub fn World.retire(edit self, ferry: Int) { @fleet.retire(ferry) }
 // What stands in the way of accepting an offer, if anything.
 pub fn World.obstacle_to(self, asked: Offer) -> Obstacle? {
   spec is_linked = rounds.is_linked(asked.from, asked.to, @fleet.rounds())
-  spec is_too_many = @tally.traveling() + offer.kinds_of(asked.party).size > 400
+  spec is_too_many = @tally.traveling() + offer.kinds_of(asked.occasion).size > 400
   claim match result {
     some(:no_way) => not is_linked
     some(:road_full(port)) => @is_jam_ahead(port, asked.from, asked.to)
@@ -150,7 +150,7 @@ pub fn World.obstacle_to(self, asked: Offer) -> Obstacle? {
 
   if not rounds.has_way(asked.from, asked.to, @fleet.rounds()) { return :no_way }
   if @jam_ahead(asked.from, asked.to) is some(port) { return :road_full(port) }
-  traveling = @tally.traveling() + offer.kinds_of(asked.party).size
+  traveling = @tally.traveling() + offer.kinds_of(asked.occasion).size
   if traveling > most_travelers { :too_many(most_travelers) } else { none }
 }
 
@@ -163,7 +163,7 @@ pub fn World.accept_charter(edit self) -> ignorable Bool {
   claim if result {
     @charters.stage is :under_way(charter)
       and charter.offer == old @charters.offer()
-      and charter.vehicles.map(it => it.kind) == offer.kinds_of(charter.offer.party)
+      and charter.vehicles.map(it => it.kind) == offer.kinds_of(charter.offer.occasion)
       and charter.vehicles.all(it => it.destination == charter.offer.to)
       and @pier(charter.offer.from).queue
         .has_waved_up(charter.vehicles, (old self).pier(charter.offer.from).queue)
@@ -172,7 +172,7 @@ pub fn World.accept_charter(edit self) -> ignorable Bool {
 
   asked = @charters.offer() else return false
   if @obstacle_to(asked) is not none { return false }
-  party = @demand.party(offer.kinds_of(asked.party), asked.to)
+  party = @demand.party(offer.kinds_of(asked.occasion), asked.to)
   prove every vehicle in party {
     places_of(vehicle, @fleet.ferries, @piers) == 0 and not @arrivals.has(vehicle)
   }
@@ -185,7 +185,7 @@ pub fn World.accept_charter(edit self) -> ignorable Bool {
   }
 
   prove every pier in @piers { pier.keeps_together(party) }
-  @piers[Int(asked.from)].join_together(party)
+  @piers[Int(asked.from)].wave_up(party)
   @tally.set_out += party.size
   @departures = proof_only(@departures + party)
   @charters.begin(party, @time)
@@ -195,7 +195,7 @@ pub fn World.accept_charter(edit self) -> ignorable Bool {
 pub fn World.step(edit self, seconds: F32) {
   // Only those who set out, and those who are changing boats, join a queue.
   claim never uses Pier.join except [World.set_out, World.move_traffic, World.settle_charter]
-  claim never uses Pier.join_together except [World.move_traffic]
+  claim never uses Pier.wave_up except [World.move_traffic]
 
   // No boat loads until the charter's clock has been looked at, and nothing else ends a charter.
   claim before Fleet.step { World.settle_charter called }
@@ -294,14 +294,14 @@ fn World.move_traffic(edit self, port: Port, seconds: F32) {
   claim (@charters.stage is :under_way(charter) and @time <= charter.due)
     or @pier(port).queue.waved_up == (old self).pier(port).queue.waved_up
 
-  in_village = @piers[Int(port)].step(seconds)
-  for i, vehicle in in_village {
+  incomers = @piers[Int(port)].step(seconds)
+  for i, vehicle in incomers {
     invariant @charters.party() == old @charters.party()
     invariant every pier in @piers { pier.keeps_together(@charters.party()) }
     invariant every other: Vehicle {
       places_of(other, @fleet.ferries, @piers)
           + @arrivals.count(it => it == other)
-          + in_village[i..].count(it => it == other)
+          + incomers[i..].count(it => it == other)
         == @departures.count(it => it == other)
     }
 
@@ -335,6 +335,6 @@ fn World.settle_charter(edit self) {
   }
 
   outcome = @charters.settle(@time) else return
-  if outcome.is_kept { @fleet.earn(outcome.charter.offer.party.fee) }
+  if outcome.is_kept { @fleet.earn(outcome.charter.offer.occasion.fee) }
   for edit pier in @piers { pier.disband() }
 }

@@ -3,7 +3,7 @@
 import random
 import ./charters { offering }
 import ./helpers { aboard_for, run, run_until, travelers }
-import ./offer { Party }
+import ./offer { Occasion }
 import ./orders { Habits, RoundStyle, give_some_order }
 
 pub fn set_time(edit world: World, time: F64) { world.time = time }
@@ -25,8 +25,8 @@ pub fn step_quietly(edit world: World) {
   world.fleet.step(edit world.piers, 0.1)
 }
 
-pub fn put_on_offer(edit world: World, party: Party, from: Port, to: Port) {
-  world.charters = offering(world.charters, Offer { day: world.date().day, party, from, to })
+pub fn put_on_offer(edit world: World, occasion: Occasion, from: Port, to: Port) {
+  world.charters = offering(world.charters, Offer { day: world.date().day, occasion, from, to })
 }
 
 fn open_after(arrivals: Int) -> Int {

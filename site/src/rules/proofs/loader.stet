@@ -2,24 +2,24 @@ part of loader
 
 proof fn nobody_is_overtaken(
   decisions: [Decision],
-  party: Span,
+  span: Span,
   deck: Deck,
   connections: Connections,
 ) {
   require every i, decision in decisions {
-    if decision.is_boarding() or not party.covers(i) {
+    if decision.is_boarding() or not span.covers(i) {
       is_fair(decision, decisions[..i], deck, connections)
     }
   }
 
-  claim has_no_overtaking(decisions, party)
+  claim has_no_overtaking(decisions, span)
 
   prove every later in 0..decisions.size {
     every earlier in 0..later {
-      party.covers(earlier) or not is_overtaken(decisions[earlier], decisions[later])
+      span.covers(earlier) or not is_overtaken(decisions[earlier], decisions[later])
     }
   } by {
-    if decisions[later].is_boarding() and not party.covers(earlier) {
+    if decisions[later].is_boarding() and not span.covers(earlier) {
       not_overtaken(decisions, earlier, later, deck, connections)
     }
   }

@@ -93,54 +93,54 @@ proof fn all_sail_or_stay(decisions: [Decision], lanes: Int, vehicle: Vehicle) {
 
 // Once those who are boarding have gone, a party's span has all of it, unless it's all boarding.
 // Those on either side of it were on that side before.
-proof fn party_is_left_whole(decisions: [Decision], queue: [Vehicle], party: Span) {
-  spec turn = decisions[party.start..party.end]
+proof fn party_is_left_whole(decisions: [Decision], queue: [Vehicle], span: Span) {
+  spec turn = decisions[span.start..span.end]
   spec left = those_left(decisions)
-  spec start = count_left(decisions[..party.start])
-  spec end = count_left(decisions[..party.end])
+  spec start = count_left(decisions[..span.start])
+  spec end = count_left(decisions[..span.end])
 
-  require party.end <= decisions.size and decisions.map(it => it.vehicle) == queue
+  require span.end <= decisions.size and decisions.map(it => it.vehicle) == queue
   require turn.all(it => it.is_boarding()) or turn.all(it => not it.is_boarding())
 
   claim start <= end <= left.size
-  claim every vehicle in left[..start] { queue[..party.start].has(vehicle) }
-  claim every vehicle in left[end..] { queue[party.end..].has(vehicle) }
+  claim every vehicle in left[..start] { queue[..span.start].has(vehicle) }
+  claim every vehicle in left[end..] { queue[span.end..].has(vehicle) }
   claim if start == end {
-    every vehicle in queue[party.start..party.end] {
+    every vehicle in queue[span.start..span.end] {
       decisions.any(it => it.vehicle == vehicle and it.is_boarding())
     }
   } else {
-    left[start..end] == queue[party.start..party.end]
+    left[start..end] == queue[span.start..span.end]
   }
 
-  party_sails_or_stays(decisions, party)
-  prove left[..start] == those_left(decisions[..party.start])
+  party_sails_or_stays(decisions, span)
+  prove left[..start] == those_left(decisions[..span.start])
   prove left[start..end] == those_left(turn)
-  prove left[end..] == those_left(decisions[party.end..])
-  were_all_there(decisions[..party.start], queue[..party.start])
-  were_all_there(decisions[party.end..], queue[party.end..])
-  prove every k, vehicle in queue[party.start..party.end] {
-    decisions[party.start + k].vehicle == vehicle
-      and (decisions[party.start + k].is_boarding() or start < end)
+  prove left[end..] == those_left(decisions[span.end..])
+  were_all_there(decisions[..span.start], queue[..span.start])
+  were_all_there(decisions[span.end..], queue[span.end..])
+  prove every k, vehicle in queue[span.start..span.end] {
+    decisions[span.start + k].vehicle == vehicle
+      and (decisions[span.start + k].is_boarding() or start < end)
   }
 }
 
 // Those who are left are those left ahead of a party, then all of it or none, then those behind.
-proof fn party_sails_or_stays(decisions: [Decision], party: Span) {
-  spec ahead = decisions[..party.start]
-  spec turn = decisions[party.start..party.end]
-  spec behind = decisions[party.end..]
+proof fn party_sails_or_stays(decisions: [Decision], span: Span) {
+  spec ahead = decisions[..span.start]
+  spec turn = decisions[span.start..span.end]
+  spec behind = decisions[span.end..]
 
-  require party.end <= decisions.size
+  require span.end <= decisions.size
   require turn.all(it => it.is_boarding()) or turn.all(it => not it.is_boarding())
 
   claim those_left(decisions) == those_left(ahead) + those_left(turn) + those_left(behind)
   claim count_left(ahead) == those_left(ahead).size
-  claim count_left(decisions[..party.end]) == those_left(ahead).size + those_left(turn).size
+  claim count_left(decisions[..span.end]) == those_left(ahead).size + those_left(turn).size
   claim those_left(turn)
     == if turn.all(it => it.is_boarding()) { [] } else { turn.map(it => it.vehicle) }
 
-  prove decisions == ahead + turn + behind and decisions[..party.end] == ahead + turn
+  prove decisions == ahead + turn + behind and decisions[..span.end] == ahead + turn
   if turn.all(it => it.is_boarding()) {
     filter_none(turn, it => not it.is_boarding())
   } else {
