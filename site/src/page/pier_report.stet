@@ -55,10 +55,10 @@ pub fn PierReport.of(seen: World, port: Port) -> PierReport {
 }
 
 fn wait_of(waiting: Waiting) -> Wait {
-  match waiting.verdict {
+  match waiting.refusal() {
     some(:no_room) => :no_room
     some(:would_trap) => :would_trap
-    else => :newcomer
+    none => :newcomer
   }
 }
 

@@ -36,8 +36,8 @@ test "a report lists just the queue, in order, each with the loader's latest rea
       for it in queue {
         reasons.add(it.wait)
         verdict = pier.line.waiting.first_where(other => other.vehicle.id == it.id)?.verdict
-        expect (it.wait == :no_room) == (verdict is some(:no_room))
-        expect (it.wait == :would_trap) == (verdict is some(:would_trap))
+        expect (it.wait == :no_room) == (verdict is some(:refused(:no_room)))
+        expect (it.wait == :would_trap) == (verdict is some(:refused(:would_trap)))
       }
     }
   }

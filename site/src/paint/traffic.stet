@@ -1,7 +1,7 @@
 // Cars, vans, campers, buses and trucks, each in the color of the island that it's bound for.
 import shading { Rgb, Vec2, srgb, vec2 }
 import ../chart/path { Pose }
-import ../rules/loader { Verdict }
+import ../rules/loader { Refusal }
 import ../world/sightings { Sighting }
 import ./colors { glass, paintwork }
 import ./shapes { Shapes, add_solid, box, disc }
@@ -20,7 +20,7 @@ pub fn sketch_of(vehicles: [Sighting]) -> Shapes {
 
   for sighting in vehicles { add(edit sketch, sighting) }
   for sighting in vehicles {
-    if sighting.refusal is some(verdict) { add_badge(edit sketch, sighting.pose.at, verdict) }
+    if sighting.refusal is some(refusal) { add_badge(edit sketch, sighting.pose.at, refusal) }
   }
 
   sketch
@@ -59,13 +59,14 @@ fn add_sticker(edit sketch: Shapes, pose: Pose, color: Rgb) {
 
 // A vehicle that was left behind wears a badge: a bar if it was too long, and a cross if it would
 // have trapped someone.
-fn add_badge(edit sketch: Shapes, vehicle: Vec2, verdict: Verdict) {
+fn add_badge(edit sketch: Shapes, vehicle: Vec2, refusal: Refusal) {
   level = Pose { at: vehicle + vec2(1.5, -1.9), heading: vec2(1, 0) }
   add_solid(edit sketch, disc(level.at, 1.3, paintwork), 0.5)
-  if verdict == :no_room {
-    sketch.push(box(level, 1.6, 0.5, glass))
-  } else {
-    for angle in [F32(-0.79), 0.79] { sketch.push(box(level.turned(angle), 1.8, 0.45, warning)) }
+  match refusal {
+    :no_room => sketch.push(box(level, 1.6, 0.5, glass))
+    :would_trap => for angle in [F32(-0.79), 0.79] {
+      sketch.push(box(level.turned(angle), 1.8, 0.45, warning))
+    }
   }
 }
 

@@ -1,7 +1,7 @@
 import ../rules/vehicles { Vehicle }
 
 // The colors of the strokes that a badge adds to a car, on top of its disc and the disc's shadow.
-fn strokes(refusal: Verdict) -> List<Rgb> {
+fn strokes(refusal: Refusal) -> List<Rgb> {
   pose = Pose { at: vec2(0, 0), heading: vec2(1, 0) }
   car = Sighting { vehicle: Vehicle { id: 1, kind: :car, destination: :gorse }, pose }
   plain = sketch_of([car])

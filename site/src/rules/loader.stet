@@ -7,13 +7,16 @@ import ./vehicles { Kind, Vehicle, is_one_trip }
 
 part proofs/loader
 
+// Why a vehicle is left behind. No lane has the length, or each that has would trap someone.
+pub type Refusal = no_room | would_trap
+
 // A vehicle that isn't going this way is waiting for some other boat, and isn't being refused.
-pub type Verdict = board(lane: Size, rider: Rider) | no_room | would_trap | not_this_way
+pub type Verdict = board(lane: Size, rider: Rider) | refused(Refusal) | not_this_way
 
 pub data Decision { vehicle: Vehicle, verdict: Verdict }
 
 pub fn Decision.is_boarding(self) -> Bool { @verdict is :board(_, _) }
-pub fn Decision.is_refused(self) -> Bool { @verdict is :no_room | :would_trap }
+pub fn Decision.is_refused(self) -> Bool { @verdict is :refused(_) }
 
 // For each destination that the rounds lead to by this boat, the port at which to get off. A
 // vehicle only goes by these if the boat won't call at its own island.
@@ -57,8 +60,8 @@ spec fn is_right_verdict(
   match verdict {
     :board(lane, boarder) =>
       boarder == rider and lane < lane_count and can_take(deck, ahead, lane, rider)
-    :no_room => every lane in 0..lane_count { not has_room(deck, ahead, lane, rider) }
-    :would_trap => (any lane in 0..lane_count { has_room(deck, ahead, lane, rider) })
+    :refused(:no_room) => every lane in 0..lane_count { not has_room(deck, ahead, lane, rider) }
+    :refused(:would_trap) => (any lane in 0..lane_count { has_room(deck, ahead, lane, rider) })
       and every lane in 0..lane_count { not can_take(deck, ahead, lane, rider) }
     :not_this_way => false
   }
@@ -114,8 +117,8 @@ pub spec fn is_fair_to_party(
   every decision in turn {
     match decision.verdict {
       :board(_, boarder) => is_parkable and boarder.call == rider.call
-      :would_trap => is_long_enough and not is_parkable
-      :no_room => not is_long_enough
+      :refused(:would_trap) => is_long_enough and not is_parkable
+      :refused(:no_room) => not is_long_enough
       :not_this_way => false
     }
   }
@@ -154,7 +157,7 @@ pub spec fn is_directed(decision: Decision, calls: [Port], connections: Connecti
   is_its_way = stop is some(port) and calls.has(port)
   match decision.verdict {
     :board(_, rider) => is_its_way and rider.port == stop
-    :no_room | :would_trap => is_its_way
+    :refused(_) => is_its_way
     :not_this_way => not is_its_way
   }
 }
@@ -263,13 +266,13 @@ fn consider(deck: Deck, ahead: [Decision], vehicle: Vehicle, connections: Connec
 fn find_lane(deck: Deck, ahead: [Decision], rider: Rider) -> Verdict {
   claim is_right_verdict(result, rider, ahead, deck, deck.lanes.size)
 
-  var verdict = Verdict.no_room, best = (0, 0)
+  var verdict = Verdict.refused(:no_room), best = (0, 0)
   for i, lane in deck.lanes {
     given = boarders(ahead, i)
     free = lane.free_meters() - given.sum(other => other.meters())
     if free < rider.meters() { continue }
     if not lane.admits(rider, deck.ramp()) {
-      if verdict is :no_room { verdict = :would_trap }
+      if verdict is :refused(:no_room) { verdict = :refused(:would_trap) }
       continue
     }
 
@@ -297,16 +300,19 @@ fn consider_party(
   }
 
   leader = party.first() else return []
-  rider =
-    deck.book(leader, connections.get(leader.destination)) else return refuse(party, :not_this_way)
+  rider = deck.book(leader, connections.get(leader.destination))
+    else return tell_all(party, :not_this_way)
   kinds = party.map(vehicle => vehicle.kind)
   free = room_left(deck, ahead)
   prove every lanes: List<Size> {
     packing.is_packing(lanes, kinds, free) == has_length(lanes, party, ahead, deck)
   }
 
-  lanes = find_lanes(deck, ahead, kinds, free, rider)
-    else return refuse(party, if packing.can_pack(kinds, free) { :would_trap } else { :no_room })
+  lanes = find_lanes(deck, ahead, kinds, free, rider) else {
+    is_long_enough = packing.can_pack(kinds, free)
+    return tell_all(party, :refused(if is_long_enough { :would_trap } else { :no_room }))
+  }
+
   turn = call_aboard(party, lanes, rider)
   prove every k, decision in turn { is_fair(decision, ahead + turn[..k], deck, connections) } by {
     has_its_lane(turn, k, ahead, rider, deck, connections)
@@ -369,7 +375,7 @@ fn call_aboard(party: [Vehicle], lanes: [Size], rider: Rider) -> List<Decision> 
   })
 }
 
-fn refuse(party: [Vehicle], verdict: Verdict) -> List<Decision> {
+fn tell_all(party: [Vehicle], verdict: Verdict) -> List<Decision> {
   party.map(vehicle => Decision { vehicle, verdict })
 }
 

@@ -148,7 +148,7 @@ spec fn is_left_by(left: [Vehicle], decisions: [Decision], earlier: [Vehicle]) -
   every vehicle: Vehicle {
     left.has(vehicle) == decisions.any(
       it => it.vehicle == vehicle and match it.verdict {
-        :no_room | :would_trap => true
+        :refused(_) => true
         :not_this_way => earlier.has(vehicle)
         :board(_, _) => false
       }

@@ -31,7 +31,7 @@ test "a short car slips aboard past a truck that doesn't fit, and the truck is f
   var deck = deck_bound_for(:puffin, [:gorse]), queue = Queue()
   add(edit queue, 1, [(:truck, :gorse); 4])
   add(edit queue, 5, [(:car, :gorse)])
-  expect queue.load(edit deck, direct)[3].verdict == :no_room
+  expect queue.load(edit deck, direct)[3].verdict == :refused(:no_room)
   expect waiting(queue) == [4]
 
   add(edit queue, 6, [(:truck, :gorse); 3])
@@ -49,7 +49,7 @@ test "a car for a later port is left behind when it would trap those aboard, tho
   _ = deck.arrive()
   add(edit at_gorse, 4, [(:car, :yarrow), (:car, :thrift), (:car, :heather)])
   verdicts = at_gorse.load(edit deck, direct).map(decision => decision.verdict)
-  expect verdicts[0] == :would_trap and verdicts[2] == :not_this_way
+  expect verdicts[0] == :refused(:would_trap) and verdicts[2] == :not_this_way
   expect waiting(at_gorse) == [4, 6] and at_gorse.first_open_place() == 1
 }
 
@@ -167,7 +167,8 @@ fn count_fair_refusals(model: Model, arrivals: [List<(Kind, Offset)>]) -> Int {
       }
 
       has_room = free.any(length => length >= meters)
-      expect decision.verdict == if has_room { Verdict.would_trap } else { Verdict.no_room }
+      expect decision.verdict
+        == if has_room { Verdict.refused(:would_trap) } else { Verdict.refused(:no_room) }
       if has_room { traps += 1 }
     }
 
@@ -234,7 +235,7 @@ fn park(edit deck: Deck, lanes: [List<Kind>]) {
 fn leave_all_behind(edit queue: Queue) {
   var full = deck_bound_for(:puffin, Port.all[1..] + [Port.rowan])
   park(edit full, [[:truck, :car], [:truck, :car, :car], [:truck, :car]])
-  expect queue.load(edit full, direct).all(it => it.verdict == :no_room)
+  expect queue.load(edit full, direct).all(it => it.verdict == :refused(:no_room))
 }
 
 test "a party is waved past everyone, unless it would pass one who was left behind" {
@@ -271,7 +272,7 @@ test "with a meter less it's all left, and a lone van passes it, but it's first 
   park(edit deck, [[:bus], [:van], [:car, :car]])
   add_party(edit queue, funfair, :gorse)
   add(edit queue, 1, [(:van, :gorse)])
-  expect verdicts(queue.load(edit deck, direct))[..5] == List.filled(5, Verdict.no_room)
+  expect verdicts(queue.load(edit deck, direct))[..5] == List.filled(5, Verdict.refused(:no_room))
   expect waiting(queue) == [101, 102, 103, 104, 105]
 
   add(edit queue, 2, [(:truck, :gorse); 10])
@@ -284,7 +285,7 @@ test "a sheep sale is all left if one of its trucks would trap a car that's aboa
   var deck = deck_bound_for(:puffin, [:gorse, :harebell, :rowan]), queue = Queue()
   park(edit deck, [[:car]])
   add_party(edit queue, sheep_sale, :harebell)
-  expect verdicts(queue.load(edit deck, direct)) == List.filled(3, Verdict.would_trap)
+  expect verdicts(queue.load(edit deck, direct)) == List.filled(3, Verdict.refused(:would_trap))
   expect waiting(queue) == [101, 102, 103]
 }
 
@@ -305,7 +306,7 @@ test "an empty Selkie takes a road gang, and an empty Otter only takes three onc
   add_party(edit queue, road_gang, :gorse)
   var same = copy queue
   expect same.load(edit selkie, direct).all(it => it.is_boarding())
-  expect verdicts(queue.load(edit otter, direct)) == List.filled(4, Verdict.no_room)
+  expect verdicts(queue.load(edit otter, direct)) == List.filled(4, Verdict.refused(:no_room))
 
   queue.disband()
   _ = queue.load(edit otter, direct)
@@ -391,8 +392,8 @@ test "call after call, a party sails just when there's a way, and changes nothin
     for verdict in verdicts(decisions[ahead.size..]) {
       expect expected == match verdict {
         :board(_, _) => "sails"
-        :would_trap => "×"
-        :no_room => "−"
+        :refused(:would_trap) => "×"
+        :refused(:no_room) => "−"
         :not_this_way => "?"
       }
     }

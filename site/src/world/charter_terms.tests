@@ -97,7 +97,7 @@ test "an Otter leaves a road gang until its time is up, and then takes it singly
 
   expect 12 < hours_since(world, 0) < 12.02 and world.charters.party().is_empty()
   expect world.pier(:samphire).line.waiting.map(it => it.verdict)
-    == List.filled(4, some(Verdict.no_room))
+    == List.filled(4, some(Verdict.refused(:no_room)))
   while world.pier(:samphire).queue.vehicles == gang { step_quietly(edit world) }
   expect world.pier(:samphire).queue.vehicles == gang[3..]
   while world.tally.arrived < 4 { step_quietly(edit world) }

@@ -275,7 +275,7 @@ spec fn is_routed(
   is_its_way = calls.has(home) or round.any(port => rounds.is_nearer(port, here, home, all_rounds))
   match decision.verdict {
     :not_this_way => not is_its_way
-    :no_room | :would_trap => is_its_way
+    :refused(_) => is_its_way
     :board(_, rider) if calls.has(home) => rider.port == home
     :board(_, rider) =>
       round.has(rider.port) and rounds.is_nearer(rider.port, here, home, all_rounds)

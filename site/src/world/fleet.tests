@@ -169,7 +169,7 @@ test "a car that would trap a truck on the way to its own island is left, and no
   harbor.join(:rowan, 6, :car, :gorse)
   expect harbor.make_call() == :rowan and harbor.bookings()[4..] == [(6, Port.gorse)]
   harbor.join(:rowan, 7, :car, :gorse)
-  expect harbor.waiting_at(:rowan) == [(5, some(Verdict.would_trap)), (7, none)]
+  expect harbor.waiting_at(:rowan) == [(5, some(Verdict.refused(:would_trap))), (7, none)]
 }
 
 test "a truck that's too long for a last call at its own island is left with the usual reason" {
@@ -178,7 +178,7 @@ test "a truck that's too long for a last call at its own island is left with the
   harbor.join(:rowan, 4, :truck, :gorse)
   harbor.join(:rowan, 5, :van, :gorse)
   expect harbor.make_call() == :rowan and harbor.bookings()[3..] == [(5, Port.gorse)]
-  expect harbor.waiting_at(:rowan) == [(4, some(Verdict.no_room))]
+  expect harbor.waiting_at(:rowan) == [(4, some(Verdict.refused(:no_room)))]
 }
 
 test "a boat that's being sold takes nobody on, even for an island that it's going to call at" {

@@ -2,7 +2,7 @@
 import shading { Vec2 }
 import ../chart/islands { Island }
 import ../chart/path { Path, Pose }
-import ../rules/loader { Decision, Verdict }
+import ../rules/loader { Decision, Refusal, Verdict }
 import ../rules/vehicles { Vehicle }
 
 part proofs/line
@@ -34,7 +34,11 @@ pub data Waiting {
 }
 
 pub fn Waiting.is_called(self) -> Bool { @verdict is some(:board(_, _)) }
-pub fn Waiting.was_left(self) -> Bool { @verdict is some(:no_room | :would_trap) }
+pub fn Waiting.was_left(self) -> Bool { @verdict is some(:refused(_)) }
+
+pub fn Waiting.refusal(self) -> Refusal? {
+  if @verdict is some(:refused(reason)) { reason } else { none }
+}
 
 fn Waiting.half_length(self) -> F32 { F32(@vehicle.kind.meters) / 2 }
 fn Waiting.nose(self) -> F32 { @along + @half_length() }

@@ -47,7 +47,7 @@ fn next_to_load(edit world: World, port: Port) -> Ferry {
 fn aboard(ferry: Ferry) -> Set<Vehicle> { Set.of(ferry.deck.riders().map(rider => rider.vehicle)) }
 
 fn with_a_bar(pier: Pier) -> List<Vehicle> {
-  pier.line.waiting.filter(it => it.verdict is some(:no_room)).map(it => it.vehicle)
+  pier.line.waiting.filter(it => it.verdict is some(:refused(:no_room))).map(it => it.vehicle)
 }
 
 // A vehicle is drawn 2.4 m wide, with round corners, and half a meter short of its length.

@@ -34,9 +34,9 @@ test "a badge goes on the vehicle that was refused, and stays when a boat for el
   pier.add(6, :car, :gorse)
   pier.add(7, :car, :yarrow)
   pier.send_boat_to(:gorse)
-  expect pier.badges() == [(1, none), (5, some(Verdict.no_room)), (7, none)]
+  expect pier.badges() == [(1, none), (5, some(Verdict.refused(:no_room))), (7, none)]
   pier.send_boat_to(:thrift)
-  expect pier.badges() == [(5, some(Verdict.no_room)), (7, none)]
+  expect pier.badges() == [(5, some(Verdict.refused(:no_room))), (7, none)]
 }
 
 test "one who comes while others are boarding stands at the back, and is left for the next boat" {
@@ -49,7 +49,7 @@ test "one who comes while others are boarding stands at the back, and is left fo
     _ = pier.step(0.1)
   }
 
-  expect pier.badges() == [(4, some(Verdict.no_room)), (5, none)]
+  expect pier.badges() == [(4, some(Verdict.refused(:no_room))), (5, none)]
 }
 
 test "however long the queue is, trucks sail in the order in which they came" {
@@ -78,7 +78,7 @@ test "a party waits in the village for its last vehicle, and then queues togethe
   pier.gather(trucks[1], trucks, true)
   expect pier.ids() == [11, 12, 13, 14, 1] and pier.in_village.is_empty()
   pier.send_boat_to(:gorse)
-  expect pier.badges() == trucks.map(truck => (truck.id, some(Verdict.no_room)))
+  expect pier.badges() == trucks.map(truck => (truck.id, some(Verdict.refused(:no_room))))
 }
 
 test "a party that comes while others are boarding waits for them, and nobody backs into them" {

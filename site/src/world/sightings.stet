@@ -1,7 +1,7 @@
 // Every vehicle that can be seen, wherever it is.
 import shading { saturate }
 import ../chart/path { Pose }
-import ../rules/loader { Verdict }
+import ../rules/loader { Refusal }
 import ../rules/ports { Port }
 import ../rules/vehicles { Vehicle }
 import ./ferry { Ferry }
@@ -19,7 +19,7 @@ pub data Sighting {
   opacity: F32 = 1,
   is_driving: Bool = false,
   changes_at: Port? = none,
-  refusal: Verdict? = none,
+  refusal: Refusal? = none,
   is_in_party: Bool = false,
 }
 
@@ -46,13 +46,12 @@ fn on_roads(pier: Pier) -> List<Sighting> {
   for waiting in pier.line.waiting {
     if waiting.along <= 0 { continue }
     opacity = saturate(waiting.along / fading_distance)
-    refusal = if waiting.was_left() { waiting.verdict } else { none }
     seen.push(Sighting {
       vehicle: waiting.vehicle,
       pose: pier.line.pose_of(waiting),
       opacity,
       is_driving: waiting.speed > 1,
-      refusal,
+      refusal: waiting.refusal(),
     })
   }
 

@@ -70,7 +70,7 @@ test "those who were left behind wear the loader's reason, and nobody else wears
       == world.piers.flat_map(pier => pier.queue.left_behind)
     for seen in of(world) {
       verdict = lines.first_where(it => it.vehicle == seen.vehicle)?.verdict
-      expect seen.refusal == if verdict is some(:no_room | :would_trap) { verdict } else { none }
+      expect seen.refusal == if verdict is some(:refused(given)) { some(given) } else { none }
       if seen.refusal is some(reason) {
         worn.add(if reason == :no_room { "bar" } else { "cross" })
       }
