@@ -19,10 +19,12 @@ spec fn without(all: [Vehicle], left_out: [Vehicle]) -> [Vehicle] {
 
 // The front of the queue comes first. `party_span` has the places of those who sail together or not
 // at all, and is empty if there are none. `left_behind` has those in the queue whom a boat that was
-// going their way has refused. `joined` is everyone who has ever joined the back, in order, and
-// `waved_up` is everyone who has joined with a party. Only proofs have those two, and the code that
-// holds a queue claims never to rewrite them, so it can't build another queue in a different order
-// and put that in this one's place.
+// going their way has refused. Their reasons are kept on the road, in `Waiting.verdict`, and Pier
+// claims that the two agree.
+//
+// `joined` is everyone who has ever joined the back, in order, and `waved_up` is everyone who has
+// joined with a party. Only proofs have those two, and the code that holds a queue claims never to
+// rewrite them, so it can't build another queue in a different order and put that in its place.
 pub type Queue {
   pub readonly vehicles: List<Vehicle> = [],
   pub readonly party_span: Span = Span {},

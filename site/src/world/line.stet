@@ -23,8 +23,10 @@ const lane_offset: F32 = 1.6
 const stop_line: F32 = 3
 
 // `along` is how far down the road the middle of the vehicle is. While that's negative, it's still
-// out of sight in the village. `verdict` is the latest from a boat that was going its way. `aside`
-// is 1 while it's on the other side of the road, passing the queue, and falls to 0 as it pulls in.
+// out of sight in the village. `aside` is 1 while it's on the other side of the road, passing the
+// queue, and falls to 0 as it pulls in. `verdict` is the latest from a boat that was going its way.
+// That gives the reason for its badge, and is a refusal just when the vehicle is in the queue's
+// `left_behind`. Pier claims that the two agree.
 pub data Waiting {
   vehicle: Vehicle,
   along: F32,
@@ -47,6 +49,13 @@ fn Waiting.is_passing(self) -> Bool { @aside == 1 }
 
 // `lane` is the side of the road on which the queue stands.
 pub type Line { lane: Path, hand: F32, pub readonly waiting: List<Waiting> = [] }
+  claim every method except [hear] {
+    every vehicle: Vehicle { @has_badge_on(vehicle) == old @has_badge_on(vehicle) }
+  }
+
+pub spec fn Line.has_badge_on(self, vehicle: Vehicle) -> Bool {
+  @waiting.any(it => it.vehicle == vehicle and it.was_left())
+}
 
 // Those on a stretch of the road who haven't been called aboard, from the front.
 spec fn queued_in(stretch: [Waiting]) -> [Vehicle] {

@@ -32,6 +32,10 @@ pub type Pier {
   claim every waiting in @line.waiting {
     if waiting.is_called() { @boarding.any(trip => trip.vehicle == waiting.vehicle) }
   }
+  // Those who wear badges on the road are just those whom the queue won't let a party pass.
+  claim every vehicle: Vehicle {
+    @line.has_badge_on(vehicle) == @queue.left_behind.has(vehicle)
+  }
   // The queue only changes when newcomers join it, a party is disbanded, or a boat is loaded.
   claim every method except [join, wave_up, gather, disband, load] { identical(@queue, old @queue) }
   claim every method except [load] { @queue.respects_those_left(old @queue) }
