@@ -6,6 +6,7 @@ import ./calls { Calls }
 import ./charter_report { Whereabouts }
 import ./lookout
 import ./session
+import ./wording
 
 pub view CharterCard() {
   live record = session.world.charters
@@ -18,7 +19,9 @@ pub view CharterCard() {
       <span class="record">"{@record.kept()} kept, {@record.missed()} missed"</span>
     </header>
     match @record.stage {
-      :idle => <p class="muted">"The next offer comes at 06:00."</p>
+      :idle => <p class="muted">
+        "The next offer comes at {wording.time_of_day(charters.offer_hour)}."
+      </p>
       :offered(asked) => {
         <Terms asked={asked}/>
         <Acceptance asked={asked}/>
@@ -60,7 +63,7 @@ view Acceptance(asked: Offer) {
       if @obstacle is some(found) {
         {charter_report.reason(found)}
       } else {
-        "It must arrive within 12 hours."
+        "It must arrive within {charters.hours_allowed} hours."
       }
     </span>
   </div>

@@ -5,10 +5,12 @@ import ../world/offer { Occasion }
 import ../world/world { Obstacle, World }
 import ./board
 import ./lookout { Subject }
+import ./wording
 
 // Such as "Bus, three cars: 9, 4, 4, 4 m".
 pub fn makeup(occasion: Occasion) -> Text {
-  "{occasion.makeup}: {offer.kinds_of(occasion).map(kind => "{kind.meters}").join(", ")} m"
+  kinds = offer.kinds_of(occasion)
+  "{wording.vehicles(kinds)}: {kinds.map(kind => "{kind.meters}").join(", ")} m"
 }
 
 // Such as "Fits an empty Selkie or Narwhal."

@@ -1,13 +1,14 @@
 // The clock, and the buttons that set its pace.
 import icons { Icon }
 import ./session { Pace }
+import ./wording
 
 pub view Clock() {
   live day = session.world.date().day
   live hour = session.world.date().hour.to_int_clamped(0, 23)
 
   <div class="clock">
-    <span role="timer">"Day {@day}, {@hour.zero_pad(2)}:00"</span>
+    <span role="timer">"Day {@day}, {wording.time_of_day(@hour)}"</span>
     <div class="segmented" role="group" aria-label="Pace">
       <PaceButton pace={:paused} label="Pause"><Icon name={icons.pause}/></PaceButton>
       <PaceButton pace={:normal} label="Play"><Icon name={icons.play}/></PaceButton>

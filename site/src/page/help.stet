@@ -1,9 +1,11 @@
 // The keys, and the page that explains the game.
 import widgets/dialog
 import widgets/shortcuts { Command }
+import ../world/charters
 import ./lookout
 import ./planner
 import ./session
+import ./wording
 
 type Action = draw | pause | hurry | zoom_in | zoom_out | back | explain
 
@@ -62,8 +64,9 @@ pub view Help() {
       <p>
         "A charter is a party that sails together or not at all, and its vehicles have rings. "
         "It's waved up each queue, but never past anyone who was left behind. "
-        "One is offered at 06:00. Accept it, and get it all there within twelve hours for the fee. "
-        "Keep seven to win the Islands' Pennant."
+        "One is offered at {wording.time_of_day(charters.offer_hour)}. Accept it, and get it all "
+        "there within {wording.number(charters.hours_allowed)} hours for the fee. "
+        "Keep {wording.number(charters.kept_for_pennant)} to win the Islands' Pennant."
       </p>
       <p>"Arrivals pay for more boats, and open the outer piers. A boat sells for what it cost."</p>
       <p>"To move the chart without a pointer, Tab to it and use the arrow keys."</p>

@@ -49,6 +49,11 @@ test "How to play explains charters" {
     role(:dialog),
     "It's waved up each queue, but never past anyone who was left behind.",
   )
+  expect tab.has_text(
+    role(:dialog),
+    "One is offered at 06:00. Accept it, and get it all there within twelve hours for the fee. "
+      + "Keep seven to win the Islands' Pennant.",
+  )
 }
 
 test "N doesn't throw away a round that's being redrawn" {

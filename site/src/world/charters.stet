@@ -5,8 +5,8 @@ import ../rules/vehicles { Vehicle, is_one_trip }
 import ./calendar { Date }
 import ./offer { Occasion, Offer }
 
-const offer_hour = 6
-const hours_allowed = 12.0
+pub const offer_hour = 6
+pub const hours_allowed = 12
 pub const kept_for_pennant = 7
 
 // An offer that has been accepted. `due` is the time by which all its vehicles have to arrive.
@@ -94,7 +94,8 @@ pub fn Charters.begin(edit self, vehicles: [Vehicle], now: F64) {
   proved require is_one_trip(vehicles)
 
   offer = @offer() else panic("only an offer can be accepted")
-  @stage = :under_way(Charter { offer, vehicles, due: now + hours_allowed * calendar.hour_seconds })
+  due = now + F64(hours_allowed) * calendar.hour_seconds
+  @stage = :under_way(Charter { offer, vehicles, due })
   @to_arrive = vehicles
 }
 
