@@ -44,6 +44,10 @@ pub fn press(event: KeyEvent) {
 
 pub view Help() {
   if @is_open {
+    time = wording.time_of_day(charters.offer_hour)
+    hours = wording.number(charters.hours_allowed)
+    count = wording.number(charters.kept_for_pennant)
+
     <dialog.Dialog class="help" aria-label="How to play" on.close={@is_open = false}>
       <h2>"How to play"</h2>
       <p>
@@ -64,9 +68,8 @@ pub view Help() {
       <p>
         "A charter is a party that sails together or not at all, and its vehicles have rings. "
         "It's waved up each queue, but never past anyone who was left behind. "
-        "One is offered at {wording.time_of_day(charters.offer_hour)}. Accept it, and get it all "
-        "there within {wording.number(charters.hours_allowed)} hours for the fee. "
-        "Keep {wording.number(charters.kept_for_pennant)} to win the Islands' Pennant."
+        "One is offered at {time}. Accept it, and get it all there within {hours} hours for the fee. "
+        "Keep {count} to win the Islands' Pennant."
       </p>
       <p>"Arrivals pay for more boats, and open the outer piers. A boat sells for what it cost."</p>
       <p>"To move the chart without a pointer, Tab to it and use the arrow keys."</p>

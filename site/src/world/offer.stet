@@ -4,11 +4,11 @@ import ../rules/packing
 import ../rules/ports { Port }
 import ../rules/vehicles { Kind }
 
-pub table Occasion | title: Str | fee: Size {
-  wedding | "Wedding" | 80
-  sheep_sale | "Sheep sale" | 120
-  funfair | "Funfair" | 160
-  road_gang | "Road gang" | 200
+pub table Occasion | title: Str   | fee: Size {
+  wedding          | "Wedding"    | 80
+  sheep_sale       | "Sheep sale" | 120
+  funfair          | "Funfair"    | 160
+  road_gang        | "Road gang"  | 200
 }
 
 pub table kinds_of(occasion: Occasion) -> List<Kind> {
