@@ -7,18 +7,10 @@
   --paper: #f6f1e4;
   --ink: #1b2838;
   --rule: #ddd4bf;
-  --charter: #35fff0;
   --panel-width: 340px;
 }
 
-/* These match the colors in src/rules/ports.stet. */
-.port-rowan { --port: #f2503c; }
-.port-gorse { --port: #ffc82e; }
-.port-harebell { --port: #3f9bff; }
-.port-samphire { --port: #3fdc8a; }
-.port-thrift { --port: #ff94c8; }
-.port-heather { --port: #a56bff; }
-.port-yarrow { --port: #f6f3e6; }
+/* The colors of the ports and of charters are --port and --charter, from src/page/palette.stet. */
 
 html, body { height: 100%; overflow: hidden; }
 main { position: fixed; inset: 0; display: grid; grid-template-columns: var(--panel-width) minmax(0, 1fr); color: var(--ink); }

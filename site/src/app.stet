@@ -9,6 +9,7 @@ import widgets/tooltips
 import ./page/chart_view { Chart }
 import ./page/help
 import ./page/lookout
+import ./page/palette
 import ./page/panel { Panel }
 import ./page/session
 import ./paint/picture { Backdrop }
@@ -55,7 +56,7 @@ task play {
 }
 
 view Page() {
-  <main class="light" on.keydown={help.press(event)}>
+  <main class="light" style.--charter="{palette.charter}" on.keydown={help.press(event)}>
     <Panel/>
     <Chart on.mount={@screen = value}>
       if @has_gpu == false { <p class="notice">"This page needs WebGPU."</p> }

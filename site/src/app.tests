@@ -7,7 +7,7 @@ import ./chart/islands
 import ./chart/landmarks
 import ./chart/seaways
 import ./page/camera { Camera }
-import ./page/helpers { open_paused, overview, point_at, tap }
+import ./page/helpers { open_paused, overview, pick, point_at, tap }
 import ./rules/ports { Port }
 import ./world/sightings { Sighting }
 import ./world/stowage
@@ -42,6 +42,11 @@ fn port_of(color: TestColor) -> Port? {
 fn is_white(color: TestColor) -> Bool { min(color.r, min(color.g, color.b)) > 195 }
 fn is_sea(color: TestColor) -> Bool { color.b > color.g > color.r + 35 and color.b < 160 }
 fn brightness(color: TestColor) -> Int { color.r + color.g + color.b }
+
+// Selects whatever gives style.css just this color, in one of its variables.
+fn setting(variable: Str, color: TestColor) -> Text {
+  "[style*='--{variable}: #{color.r.hex(2)}{color.g.hex(2)}{color.b.hex(2)}ff']"
+}
 
 // A place on a vehicle that has no window, hatch or sticker.
 fn paint_of(sighting: Sighting) -> Vec2 {
@@ -154,6 +159,56 @@ test "a party on the road has a ring around each vehicle, whose color still show
     ring = color_of(tab, seen.pose.place(0, -1.65), close)
     expect ring.r < 110 and min(ring.g, ring.b) > 190
   }
+
+  // The page's own rings have the same color. These places are on the side that the bus doesn't
+  // shade, though some are on the ring's edge, and blend.
+  beside = line.pose_of(party[0]).moved(0, 1.65)
+  rings = List.filled_by(21, k => color_of(tab, beside.place(F32(k - 10) * 0.3), close))
+  expect rings.any(ring => tab.count(css("main{setting("charter", ring)}")) == 1)
+}
+
+// All the markup that stands for a port is given just the color of one of its pixels. The others
+// may be on an edge, and blend.
+fn expect_page_to_have(tab: BrowserTab, pixels: Map<Port, List<TestColor>>) {
+  for port, found in pixels {
+    marked = ".port-{port.name}"
+    expect found.any(
+      it => tab.count(css(marked + setting("port", it))) == tab.count(css(marked)) > 0
+    )
+  }
+}
+
+// By Day 5 all the piers are open. No boat calls at the outer ones, so their queues stand still.
+test "each port has the same color in the panel, on its sign and in a pier's card as on the chart" {
+  set_time_limit(10m)
+  tab = open_paused(is_drawn: true)
+  tab.set_gpu_drawing(false)
+  tab.click("Fast forward")
+  wait(280s)
+  tab.click("Pause")
+  var shown = World.under_way(1), on_chart = Map<Port, List<TestColor>>()
+  for _ in 0..280 * 32 { shown.step(0.09375) }
+  for port in [Port.thrift, Port.heather] {
+    pick(tab, [port.title])
+    skip(tab, 4s)
+    (line, close) =
+      (shown.pier(port).line, overview.close_on(islands.island(port).place(0, 0.45), 175))
+    for waiting in line.waiting {
+      seen = Sighting { vehicle: waiting.vehicle, pose: line.pose_of(waiting) }
+      for right in [F32(-0.3), 0, 0.3] {
+        place = paint_of(seen) + seen.pose.heading.perpendicular() * right
+        on_chart.get_or_insert(seen.vehicle.destination, []).push(color_of(tab, place, close))
+      }
+    }
+  }
+
+  tab.set_gpu_drawing(false)
+  expect on_chart.size == 7 and tab.count(css(".tile, .sticker, .queue i")) > 0
+  expect_page_to_have(tab, on_chart)
+  tab.click("Draw a round")
+  pick(tab, Port.all.map(port => port.title))
+  expect tab.count(css(".draft li")) == 7
+  expect_page_to_have(tab, on_chart)
 }
 
 // How many of some places along the middle of a course are in the color of the port that it leads

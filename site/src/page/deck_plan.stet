@@ -2,6 +2,7 @@
 import ../rules/models { Model }
 import ../world/hull { Hull, lane_width }
 import ./board { Tile }
+import ./palette
 
 pub view DeckPlan(model: Model, tiles: [Tile], label: Str) {
   hull = Hull.of(model)
@@ -55,6 +56,7 @@ view Vehicle(tile: Tile) {
 
   <rect
     class="tile port-{tile.destination.name}"
+    style.--port="{palette.of(tile.destination)}"
     x={x - length / 2}
     y={y - 1.2}
     width={length}
@@ -62,6 +64,12 @@ view Vehicle(tile: Tile) {
     rx="0.5"
   />
   if tile.port != tile.destination {
-    <circle class="sticker port-{tile.port.name}" cx={x} cy={y} r="0.8"/>
+    <circle
+      class="sticker port-{tile.port.name}"
+      style.--port="{palette.of(tile.port)}"
+      cx={x}
+      cy={y}
+      r="0.8"
+    />
   }
 }

@@ -4,6 +4,7 @@ import icons { Icon }
 import ../chart/islands
 import ../rules/ports { Port }
 import ./lookout
+import ./palette
 import ./pier_report { PierReport }
 import ./session
 
@@ -17,6 +18,7 @@ pub view Sign(port: Port, on.choose) {
     class="plain sign port-{port.name}"
     class.closed={@report.arrivals_to_go > 0}
     class.trouble={@report.trouble() is not none}
+    style.--port="{palette.of(port)}"
     style.left="{@at.x.round()}px"
     style.top="{@at.y.round()}px"
     style.font-size="{@text_size}px"
@@ -56,6 +58,7 @@ pub view PierCard(port: Port) {
         <i
           class="port-{queued.destination.name} {queued.wait.name}"
           class.ring={queued.is_in_party}
+          style.--port="{palette.of(queued.destination)}"
           style.width="{queued.meters * 4}px"
         ></i>
       }
