@@ -47,11 +47,11 @@ test "by keyboard alone, a charter is accepted and its pier is watched" {
     == tab.count(css(".queue .ring.port-rowan:nth-child(-n+4)"))
 }
 
+// This is README.md's first game.
 test "the opening wedding is followed aboard its boat, and is kept" {
   set_time_limit(5m)
   tab = open_running(1240, 700)
-  tab.click("Accept")
-  tab.click("Fast forward")
+  for button in ["Accept", "Waiting at Harebell", "Fast forward"] { tab.click(button) }
   expect becomes_true(1m, () => tab.is_visible("Aboard Morag"))
   tab.click("Aboard Morag")
   expect tab.attribute("Follow Morag", "aria-pressed") == "true"

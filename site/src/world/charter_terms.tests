@@ -2,7 +2,7 @@
 import ../rules/loader { Verdict }
 import ../rules/ports { Port }
 import ./charters { time_at, with_record }
-import ./helpers { jam, travelers }
+import ./helpers { aboard, jam, run, run_until, travelers }
 import ./tally { Tally }
 import ./world { Obstacle, World, put_on_offer, set_charters, set_tally, set_time, step_quietly }
 
@@ -63,6 +63,19 @@ test "the opening wedding, accepted at once, is first in the queue, sails on Mor
 
   expect boats == Set.of([1])
   expect (earned, world.charters.kept(), world.charters.missed()) == (91, 1, 0)
+}
+
+// README.md's first game relies on this. Half a minute of fast forward is 90 seconds.
+test "accepted at any second of the first minute, the wedding takes Morag or Isla and is kept" {
+  set_time_limit(2m)
+  var world = World.under_way(1)
+  run(edit world, each(0..=60))
+  accepted_at = world.time
+  expect world.accept_charter()
+  bus = world.charters.party()[0]
+  run_until(edit world, it => it.fleet.ferries[..2].any(boat => aboard(boat).has(bus)))
+  run_until(edit world, it => not it.charters.outcomes.is_empty())
+  expect world.charters.kept() == 1 and world.time - accepted_at < 90
 }
 
 test "a charter needs a way there, no full road ahead, and room under the limit for all its party" {

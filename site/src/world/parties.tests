@@ -5,7 +5,7 @@ import ../chart/islands
 import ../rules/ports { Port }
 import ../rules/vehicles { Kind, Vehicle }
 import ./ferry { Ferry }
-import ./helpers { jam, travelers, try_trucks }
+import ./helpers { aboard, jam, travelers, try_trucks }
 import ./offer { Occasion }
 import ./orders { Habits, RoundStyle, give_some_order }
 import ./pier { Pier }
@@ -43,8 +43,6 @@ fn next_to_load(edit world: World, port: Port) -> Ferry {
   world.fleet.ferries.first_where(it => it.phase == :loading and it.port() == port)
     else panic("no boat is loading")
 }
-
-fn aboard(ferry: Ferry) -> Set<Vehicle> { Set.of(ferry.deck.riders().map(rider => rider.vehicle)) }
 
 fn with_a_bar(pier: Pier) -> List<Vehicle> {
   pier.line.waiting.filter(it => it.verdict is some(:refused(:no_room))).map(it => it.vehicle)
