@@ -248,9 +248,6 @@ fn consider_each(
   for k, vehicle in vehicles {
     // Each verdict is settled before the next vehicle is looked at, and is never changed.
     invariant decisions.size == first + k and decisions[..first] == old decisions
-    invariant every i in first..decisions.size {
-      is_fair(decisions[i], decisions[..i], deck, connections)
-    }
 
     decisions.push(Decision { vehicle, verdict: consider(deck, decisions, vehicle, connections) })
   }

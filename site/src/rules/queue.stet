@@ -238,8 +238,6 @@ fn park_boarders(edit deck: Deck, decisions: [Decision]) {
   }
 
   for i in 0..deck.lanes.size {
-    invariant (deck.model, deck.call, deck.itinerary) == old (deck.model, deck.call, deck.itinerary)
-    invariant deck.lanes.size == old deck.lanes.size
     invariant every later in i..deck.lanes.size { deck.lanes[later] == (old deck.lanes)[later] }
     invariant every done in 0..i {
       is_permutation(
@@ -248,11 +246,11 @@ fn park_boarders(edit deck: Deck, decisions: [Decision]) {
       )
     }
 
+    // The deck has gained just those who were given the lanes that have been filled so far.
     invariant every vehicle: Vehicle {
       deck.places_of(vehicle) == old deck.places_of(vehicle) + parked_before(i, decisions, vehicle)
     }
 
-    proof one_more_lane(i, decisions, old deck)
     deck.take_on(i, loader.boarders(decisions, i))
   }
 

@@ -31,7 +31,9 @@ pub fn travelers(world: World) -> List<Vehicle> {
     + world.fleet.ferries.flat_map(ferry => ferry.deck.riders().map(rider => rider.vehicle))
 }
 
-pub fn aboard(ferry: Ferry) -> Set<Vehicle> { Set.of(ferry.deck.riders().map(rider => rider.vehicle)) }
+pub fn aboard(ferry: Ferry) -> Set<Vehicle> {
+  Set.of(ferry.deck.riders().map(rider => rider.vehicle))
+}
 
 pub fn aboard_for(ferry: Ferry, destination: Port) -> List<Rider> {
   ferry.deck.riders().filter(rider => rider.vehicle.destination == destination)

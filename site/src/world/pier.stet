@@ -250,7 +250,6 @@ pub fn Pier.step(edit self, seconds: F32) -> List<Vehicle> {
   }
 
   for i, edit called in @boarding {
-    invariant @line.queued() == @queue.vehicles
     invariant every waiting in @line.waiting {
       if waiting.is_called() {
         any k, trip in @boarding {

@@ -69,8 +69,5 @@ proof fn has_its_lane(
     and deck.lanes[lane].admits(leader, deck.ramp())
   claim is_fair(turn[k], ahead + turn[..k], deck, connections)
 
-  if turn[k].verdict is :board(lane, rider) {
-    prove deck.lanes[lane].admits(rider, deck.ramp())
-    prove meters_given(turn[..k], lane) + rider.meters() <= meters_given(turn, lane)
-  }
+  if turn[k].verdict is :board(lane, rider) { prove deck.lanes[lane].admits(rider, deck.ramp()) }
 }

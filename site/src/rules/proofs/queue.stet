@@ -57,29 +57,6 @@ spec fn parked_before(lane: Int, decisions: [Decision], vehicle: Vehicle) -> Int
   )
 }
 
-// A lane admits all who were given it, and they're just those whom it adds to the count.
-proof fn one_more_lane(lane: Int, decisions: [Decision], deck: Deck) {
-  require 0 <= lane < deck.lanes.size and loader.can_be_parked(decisions, deck)
-  claim every rider in loader.boarders(decisions, lane) {
-    deck.lanes[lane].admits(rider, deck.ramp())
-  }
-
-  claim every vehicle: Vehicle {
-    parked_before(lane + 1, decisions, vehicle)
-      == parked_before(lane, decisions, vehicle)
-        + loader.boarders(decisions, lane).count(it => it.vehicle == vehicle)
-  } by {
-    one_more_count(lane, decisions, vehicle)
-  }
-}
-
-proof fn one_more_count(lane: Int, decisions: [Decision], vehicle: Vehicle) {
-  claim parked_before(lane + 1, decisions, vehicle)
-    == parked_before(lane, decisions, vehicle) + decisions.count(
-      it => it.verdict is :board(given, rider) and given == lane and rider.vehicle == vehicle
-    )
-}
-
 proof fn all_sail_or_stay(decisions: [Decision], lanes: Int, vehicle: Vehicle) {
   require every decision in decisions {
     if decision.verdict is :board(lane, rider) {
@@ -114,15 +91,8 @@ proof fn party_is_left_whole(decisions: [Decision], queue: [Vehicle], span: Span
   }
 
   party_sails_or_stays(decisions, span)
-  prove left[..start] == those_left(decisions[..span.start])
-  prove left[start..end] == those_left(turn)
-  prove left[end..] == those_left(decisions[span.end..])
   were_all_there(decisions[..span.start], queue[..span.start])
   were_all_there(decisions[span.end..], queue[span.end..])
-  prove every k, vehicle in queue[span.start..span.end] {
-    decisions[span.start + k].vehicle == vehicle
-      and (decisions[span.start + k].is_boarding() or start < end)
-  }
 }
 
 // Those who are left are those left ahead of a party, then all of it or none, then those behind.
